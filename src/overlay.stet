@@ -1,0 +1,64 @@
+// Lays shapes over each other, and cuts the plane into cells that each shape covers either wholly
+// or not at all. Counting each cell once is what keeps overlaps from being counted twice.
+import ./geometry { Area, Point, Segment }
+import ./planar { Edge, Graph, outside }
+
+// A shape covers the points that its boundary winds around, in either direction.
+pub data Shape<Tag> { tag: Tag, boundary: List<Segment> }
+
+// The boundary has the cell on its left.
+pub data Cell<Tag> { area: Area, tags: List<Tag>, boundary: List<Segment> }
+
+// The cells are numbered as the graph's faces are. The outside has no tags and no area.
+pub type Overlay<Tag> { pub readonly graph: Graph, pub readonly cells: List<Cell<Tag>> }
+
+// How many times the shape at this position winds around a cell. It's never zero.
+data Winding { shape: Size, turns: Int }
+
+pub fn Overlay.of<Tag: Copy + Owned>(shapes: [Shape<Tag>]) -> Overlay<Tag> {
+  var segments = List<Segment>(), shape_of = List<Size>()
+  for position, shape in shapes {
+    segments.extend(shape.boundary)
+    shape_of.grow_by(shape.boundary.size, position)
+  }
+
+  graph = Graph.of(segments)
+  areas = graph.face_areas()
+  windings = find_windings(graph, shape_of)
+  var cells = List.filled_by(graph.face_count, face => Cell {
+    area: if face == outside { 0 } else { areas[face] },
+    tags: windings[face].map(winding => shapes[winding.shape].tag),
+    boundary: [],
+  })
+
+  for edge in graph.edges {
+    cells[edge.left].boundary.push(edge.line)
+    cells[edge.right].boundary.push(edge.line.reversed())
+  }
+
+  Overlay { graph, cells }
+}
+
+// Spreads from the outside, where nothing winds, to each face across one of its edges.
+fn find_windings(graph: Graph, shape_of: [Size]) -> List<List<Winding>> {
+  var windings = List.filled(graph.face_count, List<Winding>())
+  graph.spread((edge, from, to) => {
+    var around = copy windings[from]
+    for source in edge.sources {
+      is_entering = source.is_forward == (to == edge.left)
+      add_turn(edit around, shape_of[source.position], if is_entering { 1 } else { -1 })
+    }
+
+    windings[to] = around
+  })
+
+  windings
+}
+
+fn add_turn(edit windings: List<Winding>, shape: Size, turns: Int) {
+  at = windings.find_where(winding => winding.shape == shape)
+    else return windings.push(Winding { shape, turns })
+
+  windings[at].turns += turns
+  if windings[at].turns == 0 { _ = windings.remove(at) }
+}
