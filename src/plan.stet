@@ -1,0 +1,115 @@
+// What's drawn on each floor, and the file that it's read from.
+import ./geometry { Point, Segment }
+import ./units
+
+pub type Thickness = Int where it > 0
+
+// `line` is the wall's centre line.
+pub data Wall { line: Segment, thickness: Thickness } where line.from != line.to
+pub Wall is Ordered
+
+pub data Label { name: Text, at: Point }
+pub Label is Ordered
+
+pub type Corners = List<Point> where it.size >= 3
+
+pub data Floor {
+  name: Text,
+  walls: List<Wall> = [],
+  labels: List<Label> = [],
+  voids: List<Corners> = [],
+  // Where walls of no length were drawn. They have no direction, so they can't have faces.
+  specks: List<Point> = [],
+}
+
+pub table Mistake | message: Str {
+  unknown_word    | "expected a line that starts with floor, wall, room or void"
+  no_floor        | "expected a line such as 'floor Ground' before this one"
+  bad_floor       | "expected: floor NAME"
+  bad_wall        | "expected: wall X1 Y1 X2 Y2 THICKNESS"
+  bad_room        | "expected: room X Y NAME"
+  bad_void        | "expected: void X1 Y1 X2 Y2 ..., with two or more points"
+  bad_number      | "expected a number of millimetres, from -10000000000 to 10000000000"
+  bad_thickness   | "a wall has to be at least 0.001 mm thick"
+}
+
+pub data BadLine { number: Int, mistake: Mistake }
+
+// Returns the floors in the order that they're first named.
+pub fn parse(text: Str) -> List<Floor> {
+  var floors = Map<Text, Floor>(), current: Text? = none
+  for index, line in text.trim_prefix("\u{feff}").lines() {
+    words = line.words().list()
+    if words.is_empty() or words[0].starts_with("#") { continue }
+    number = index + 1
+    if words[0] == "floor" {
+      if words.size == 1 { fail BadLine { number, mistake: :bad_floor } }
+      name = words[1..].join(" ")
+      if not floors.has(name) { floors[name] = Floor { name } }
+      current = name
+      continue
+    }
+
+    name = current else fail BadLine { number, mistake: :no_floor }
+    edit floor = floors.get(name) else panic("the current floor has been added")
+    floor.add(words[0], words[1..]) catch mistake { fail BadLine { number, mistake } }
+  }
+
+  floors.values()
+}
+
+fn Floor.add(edit self, keyword: Str, fields: [Str]) {
+  match keyword {
+    "wall" => @add_wall(fields)
+    "room" => @labels.push(parse_label(fields))
+    "void" => @voids.push(parse_void(fields))
+    else => fail Mistake.unknown_word
+  }
+}
+
+fn Floor.add_wall(edit self, fields: [Str]) {
+  [x1, y1, x2, y2, width] = fields else fail Mistake.bad_wall
+  line = Segment { from: parse_point(x1, y1), to: parse_point(x2, y2) }
+  thickness = Thickness.of(parse_length(width)) else fail Mistake.bad_thickness
+  if line.from == line.to { @specks.push(line.from) } else { @walls.push(Wall { line, thickness }) }
+}
+
+fn parse_label(fields: [Str]) -> Label {
+  if fields.size < 3 { fail Mistake.bad_room }
+  Label { name: fields[2..].join(" "), at: parse_point(fields[0], fields[1]) }
+}
+
+// Two points are the opposite corners of a rectangle.
+fn parse_void(fields: [Str]) -> Corners {
+  if fields.size < 4 or fields.size % 2 != 0 { fail Mistake.bad_void }
+  var points = List<Point>()
+  for i in 0..fields.size by 2 { points.push(parse_point(fields[i], fields[i + 1])) }
+  [a, b] = points else return points
+  [a, Point { x: b.x, y: a.y }, b, Point { x: a.x, y: b.y }]
+}
+
+fn parse_point(x: Str, y: Str) -> Point { Point { x: parse_length(x), y: parse_length(y) } }
+
+fn parse_length(text: Str) -> Int { units.read_length(text) else fail Mistake.bad_number }
+
+// Returns the same drawing in a form that doesn't depend on the order of its lines, on which way
+// its walls were drawn, or on lines that are repeated.
+pub fn Floor.in_standard_order(self) -> Floor {
+  Floor {
+    name: @name,
+    walls: distinct(@walls.map(wall => wall.undirected())),
+    labels: distinct(@labels),
+    voids: distinct(@voids),
+    specks: distinct(@specks),
+  }
+}
+
+fn Wall.undirected(self) -> Wall {
+  if @line.from < @line.to { self } else { Wall { ..self, line: @line.reversed() } }
+}
+
+fn distinct<T: Copy + Ordered>(items: [T]) -> List<T> {
+  var ascending = items.sorted()
+  ascending.dedup()
+  ascending
+}
