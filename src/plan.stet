@@ -1,12 +1,7 @@
 // What's drawn on each floor, and the file that it's read from.
 import ./geometry { Point, Segment }
 import ./units
-
-pub type Thickness = Int where it > 0
-
-// `line` is the wall's centre line.
-pub data Wall { line: Segment, thickness: Thickness } where line.from != line.to
-pub Wall is Ordered
+import ./wall { Thickness, Wall }
 
 pub data Label { name: Text, at: Point }
 pub Label is Ordered
@@ -97,15 +92,11 @@ fn parse_length(text: Str) -> Int { units.read_length(text) else fail Mistake.ba
 pub fn Floor.in_standard_order(self) -> Floor {
   Floor {
     name: @name,
-    walls: distinct(@walls.map(wall => wall.undirected())),
+    walls: distinct(@walls.map(drawn => drawn.undirected())),
     labels: distinct(@labels),
     voids: distinct(@voids),
     specks: distinct(@specks),
   }
-}
-
-fn Wall.undirected(self) -> Wall {
-  if @line.from < @line.to { self } else { Wall { ..self, line: @line.reversed() } }
 }
 
 fn distinct<T: Copy + Ordered>(items: [T]) -> List<T> {

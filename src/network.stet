@@ -1,0 +1,90 @@
+// The graph of a floor's centre lines. Its faces are the spaces that the walls enclose, and its
+// points are where corners need filling in.
+import ./geometry { Point, Vector, sides }
+import ./planar { Edge, Graph, Spoke }
+import ./polygon
+import ./wall { Thickness, Wall, are_nearly_parallel }
+
+// A sharp corner is cut off this many half thicknesses from its point, which is below 28 degrees.
+const mitre_limit = 4.0
+
+pub type Network {
+  pub readonly graph: Graph,
+  // The thickest wall along each edge, pointing the way that the edge does.
+  walls: List<Wall>,
+}
+
+// The piece between the square ends of the walls along two edges, out to where their faces meet.
+pub data Mitre { at: Point, edges: [Size; 2], thickness: Thickness, body: List<Point> }
+
+// An edge at a point, with its wall pointing away from there.
+data Arm { spoke: Spoke, wall: Wall }
+
+pub fn Network.of(walls: [Wall]) -> Network {
+  graph = Graph.of(walls.map(each => each.line))
+  Network { walls: graph.edges.map(edge => thickest_along(edge, walls)), graph }
+}
+
+fn thickest_along(edge: Edge, walls: [Wall]) -> Wall {
+  source = edge.sources.max_by(each => walls[each.position].thickness) else panic("it has a source")
+  if source.is_forward { walls[source.position] } else { walls[source.position].reversed() }
+}
+
+// Returns the wall's body along an edge.
+pub fn Network.body(self, edge: Size) -> List<Point> {
+  @walls[edge].body_along(@graph.edges[edge].line)
+}
+
+// Returns the point's arms, counterclockwise.
+fn Network.arms_at(self, point: Point) -> List<Arm> {
+  arms = @graph.spokes_at(point).map(spoke => {
+    along = @walls[spoke.edge]
+    Arm { spoke, wall: if spoke.is_forward { along } else { along.reversed() } }
+  })
+
+  arms.sorted_by(arm => arm.wall.direction().y.atan2(arm.wall.direction().x))
+}
+
+// Returns a mitre for each corner: a point where the arms leave more than a half turn empty.
+pub fn Network.corners(self) -> List<Mitre> {
+  var mitres = List<Mitre>()
+  for point, _ in @graph.spokes {
+    all_arms = @arms_at(point)
+    arms = all_arms.filter(arm => not @is_slight_overshoot(arm, all_arms))
+    for i, arm in arms {
+      next = arms[(i + 1) % arms.size]
+      is_reflex = arm.wall.direction().cross(next.wall.direction()) < 0
+      if is_reflex and mitre(point, arm, next) is some(corner) { mitres.push(corner) }
+    }
+  }
+
+  mitres
+}
+
+// Tests whether the arm is just the end of a wall that was drawn past a junction, but not as far as
+// the far face. The corner there is mitred as if the wall had stopped in time.
+fn Network.is_slight_overshoot(self, arm: Arm, arms: [Arm]) -> Bool {
+  line = @graph.line(arm.spoke)
+  arms.size > 2
+    and @graph.spokes_at(line.to).size == 1
+    and arms.any(other => line.length() < other.wall.half_thickness())
+}
+
+// Returns what both walls would cover if they ran on past the point, or none if that's nothing.
+fn mitre(at: Point, a: Arm, b: Arm) -> Mitre? {
+  (first, second) = (a.wall.direction(), b.wall.direction())
+  if are_nearly_parallel(a.wall, b.wall) and first.dot(second) > 0 { return none }
+
+  reach = mitre_limit * max(a.wall.half_thickness(), b.wall.half_thickness())
+  left = first.perpendicular() * a.wall.half_thickness()
+  var corners: List<Vector> = [left, left - first * reach, -left - first * reach, -left]
+  corners = polygon.clip(corners, point => second.dot(point))
+  corners = polygon.clip(corners, point => -second.dot(point) - reach)
+  corners = polygon.clip(corners, point => second.cross(point) - b.wall.half_thickness())
+  corners = polygon.clip(corners, point => -second.cross(point) - b.wall.half_thickness())
+
+  body = corners.map(corner => at.moved(corner))
+  if sides(body).sum(side => side.swept_area()) <= 0 { return none }
+  thickness = min(a.wall.thickness, b.wall.thickness)
+  Mitre { at, edges: [a.spoke.edge, b.spoke.edge], thickness, body }
+}

@@ -1,0 +1,36 @@
+// One straight wall. Its body is a rectangle, which stops square at the ends of its centre line.
+import ./geometry { Point, Segment, Vector }
+
+pub type Thickness = Int where it > 0
+
+// `line` is the centre line.
+pub data Wall { line: Segment, thickness: Thickness } where line.from != line.to
+pub Wall is Ordered
+
+pub fn Wall.reversed(self) -> Wall { Wall { ..self, line: @line.reversed() } }
+
+pub fn Wall.undirected(self) -> Wall {
+  if @line.from < @line.to { self } else { @reversed() }
+}
+
+// Has a length of one.
+pub fn Wall.direction(self) -> Vector { @line.from.vector_to(@line.to) / @line.length() }
+
+pub fn Wall.half_thickness(self) -> F64 { F64(@thickness) / 2 }
+
+// Returns the corners of the body along a stretch of the centre line, counterclockwise. A short
+// stretch has no accurate direction of its own, so this uses the whole wall's.
+pub fn Wall.body_along(self, stretch: Segment) -> List<Point> {
+  left = @direction().perpendicular() * @half_thickness()
+  [
+    stretch.from.moved(-left),
+    stretch.to.moved(-left),
+    stretch.to.moved(left),
+    stretch.from.moved(left),
+  ]
+}
+
+// Within about 15 degrees, walls run alongside each other and don't make a corner.
+pub fn are_nearly_parallel(a: Wall, b: Wall) -> Bool {
+  a.direction().cross(b.direction()).abs() < 0.25
+}
