@@ -137,3 +137,12 @@ pub fn sides(corners: [Point]) -> List<Segment> {
     to: corners[(i + 1) % corners.size],
   })
 }
+
+// Returns the distance from the point that's `offset` away from `origin`.
+pub fn Segment.distance_from(self, origin: Point, offset: Vector) -> F64 {
+  start = origin.vector_to(@from) - offset
+  run = @from.vector_to(@to)
+  if start.dot(run) >= 0 { return start.length() }
+  if (start + run).dot(run) <= 0 { return (start + run).length() }
+  start.cross(run).abs() / run.length()
+}

@@ -6,8 +6,7 @@ import ./planar { Edge, Graph, outside }
 // A shape covers the points that its boundary winds around, in either direction.
 pub data Shape<Tag> { tag: Tag, boundary: List<Segment> }
 
-// The boundary has the cell on its left.
-pub data Cell<Tag> { area: Area, tags: List<Tag>, boundary: List<Segment> }
+pub data Cell<Tag> { area: Area, tags: List<Tag> }
 
 // The cells are numbered as the graph's faces are. The outside has no tags and no area.
 pub type Overlay<Tag> { pub readonly graph: Graph, pub readonly cells: List<Cell<Tag>> }
@@ -25,23 +24,17 @@ pub fn Overlay.of<Tag: Copy + Owned>(shapes: [Shape<Tag>]) -> Overlay<Tag> {
   graph = Graph.of(segments)
   areas = graph.face_areas()
   windings = find_windings(graph, shape_of)
-  var cells = List.filled_by(graph.face_count, face => Cell {
+  cells = List.filled_by(graph.face_count(), face => Cell {
     area: if face == outside { 0 } else { areas[face] },
     tags: windings[face].map(winding => shapes[winding.shape].tag),
-    boundary: [],
   })
-
-  for edge in graph.edges {
-    cells[edge.left].boundary.push(edge.line)
-    cells[edge.right].boundary.push(edge.line.reversed())
-  }
 
   Overlay { graph, cells }
 }
 
 // Spreads from the outside, where nothing winds, to each face across one of its edges.
 fn find_windings(graph: Graph, shape_of: [Size]) -> List<List<Winding>> {
-  var windings = List.filled(graph.face_count, List<Winding>())
+  var windings = List.filled(graph.face_count(), List<Winding>())
   graph.spread((edge, from, to) => {
     var around = copy windings[from]
     for source in edge.sources {

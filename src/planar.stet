@@ -18,11 +18,14 @@ pub data Edge { line: Segment, sources: List<Source>, left: Size = outside, righ
 // An edge, as seen from one of its ends.
 pub data Spoke { edge: Size, is_forward: Bool }
 
+pub type Ring = List<Point>
+
 pub type Graph {
   pub readonly edges: List<Edge>,
   // Each point's spokes are in counterclockwise order, and the points are in ascending order.
   pub readonly spokes: Map<Point, List<Spoke>>,
-  pub readonly face_count: Size,
+  // Each face's rim and the rims of its islands, with the face on their left.
+  pub readonly rings: List<List<Ring>>,
   index: BoxTree,
 }
 
@@ -30,7 +33,7 @@ pub fn Graph.of(segments: [Segment]) -> Graph {
   points = meeting_points(segments)
   edges = split_at(segments, points)
   index = BoxTree.of(edges.map(edge => edge.line.bounds()))
-  var graph = Graph { edges, spokes: Map(), face_count: 1, index }
+  var graph = Graph { edges, spokes: Map(), rings: [[]], index }
   graph.spokes = graph.spokes_around(points)
   graph.number_faces()
   graph
@@ -89,6 +92,8 @@ fn Graph.spokes_around(self, points: [Point]) -> Map<Point, List<Spoke>> {
   spokes
 }
 
+pub fn Graph.face_count(self) -> Size { @rings.size }
+
 // Returns the spoke's edge, starting from the spoke's own end.
 pub fn Graph.line(self, spoke: Spoke) -> Segment {
   line = @edges[spoke.edge].line
@@ -119,8 +124,10 @@ fn Graph.number_faces(edit self) {
     if walked.has(first) { continue }
     ring = @ring_from(first)
     is_rim = ring.sum(spoke => @line(spoke).swept_area()) > 0
-    face = if is_rim { @face_count } else { @face_at(@line(first).from) }
-    if is_rim { @face_count += 1 }
+    face = if is_rim { @face_count() } else { @face_at(@line(first).from) }
+    if is_rim { @rings.push([]) }
+    corners = ring.map(spoke => @line(spoke).from)
+    @rings[face].push(corners)
 
     walked.extend(ring)
     for spoke in ring {
@@ -154,7 +161,7 @@ fn is_east_of(a: Segment, b: Segment) -> Bool {
 
 // Returns each face's area. The outside's is minus the sum of the others.
 pub fn Graph.face_areas(self) -> List<Area> {
-  var areas = List.filled(@face_count, Area(0))
+  var areas = List.filled(@face_count(), Area(0))
   for edge in @edges {
     areas[edge.left] += edge.line.swept_area()
     areas[edge.right] -= edge.line.swept_area()
@@ -166,13 +173,13 @@ pub fn Graph.face_areas(self) -> List<Area> {
 // Calls `step(edge, from, to)` once for each face `to` but the outside, with an edge between it and
 // a face `from` that's the outside or has had its own call.
 pub fn Graph.spread(self, step: fn(Edge, Size, Size)) {
-  var borders = List.filled(@face_count, List<Size>())
+  var borders = List.filled(@face_count(), List<Size>())
   for number, edge in @edges {
     borders[edge.left].push(number)
     borders[edge.right].push(number)
   }
 
-  var is_reached = List.filled(@face_count, false), waiting: List<Size> = [outside]
+  var is_reached = List.filled(@face_count(), false), waiting: List<Size> = [outside]
   is_reached[outside] = true
   while waiting.pop() is some(from) {
     for number in borders[from] {

@@ -12,7 +12,7 @@ test "crossing and overlapping segments enclose a face" {
     segment(0, -5, 0, 15),
     segment(10, 15, 10, -5),
   ])
-  expect plane.face_count == 2 and plane.area_at(5, 5) == 100
+  expect plane.face_count() == 2 and plane.area_at(5, 5) == 100
   expect plane.face_at(Point { x: 12, y: 5 }) == outside
 }
 
@@ -42,6 +42,6 @@ test "the faces satisfy Euler's formula, and each has an area" (segments: List<S
     }
   }
 
-  expect plane.face_count == ring_count + 1
+  expect plane.face_count() == ring_count + 1
   expect plane.face_areas()[1..].all(area => area > 0)
 }

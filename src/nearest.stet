@@ -1,0 +1,136 @@
+// Shares out a piece of wall among the rooms that its points are nearest to. Between two parallel
+// faces, that splits it down the middle.
+import vectors { vec2 }
+import ./box_tree { BoxTree }
+import ./geometry { Bounds, Point, Segment, Vector, rounded }
+import ./ledger { Share }
+import ./planar { Ring }
+import ./polygon
+import ./units { millimetre }
+
+// A piece is halved until it's nearest to one room or is this small, and is then cut in a straight
+// line. That's exact between straight faces, and close around a corner.
+const finest_radius = F64(10 * millimetre)
+const finest_area = F64(100 * millimetre * millimetre)
+
+// A very long piece isn't cut finer than this part of itself, which bounds the work.
+const finest_fraction = 0.001
+
+const total_weight = 1e12
+
+// A stretch of the edge of a space's floor.
+pub data Border { line: Segment, space: Size }
+
+pub type Borders { all: List<Border>, index: BoxTree }
+
+// A region's rings, measured from the origin of the Division that it's part of.
+type Region = List<List<Vector>>
+
+type Division { origin: Point, finest: F64, areas: Map<Size, F64> }
+
+pub fn Borders.of(take all: List<Border>) -> Borders {
+  Borders { index: BoxTree.of(all.map(border => border.line.bounds())), all }
+}
+
+// Returns the shares of the region inside these rings. There's always at least one.
+pub fn Borders.shares(self, rings: [Ring]) -> List<Share> {
+  require @all.size > 0
+
+  origin = rings[0][0]
+  region = rings.map(ring => ring.map(point => origin.vector_to(point)))
+  radius = extent(region).radius()
+  finest = max(finest_radius, radius * finest_fraction)
+  var division = Division { origin, finest, areas: Map() }
+  candidates = @near(Bounds.around(rings[0]))
+  division.divide(region, candidates)
+
+  whole = area_of(region)
+  shares = division.areas.filter_map((space, area) => {
+    weight = rounded(area / whole * total_weight)
+    if weight > 0 { Share { space, weight } } else { none }
+  })
+
+  if not shares.is_empty() { return shares }
+
+  // The region is too thin for floats to measure.
+  [Share { space: division.closest(candidates, vec2(0.0, 0.0)).space, weight: 1 }]
+}
+
+// Returns some borders, which include the nearest one to each point of the box.
+fn Borders.near(self, box: Bounds) -> List<Border> {
+  var margin = 100 * millimetre
+  while @index.overlapping(box.grown(margin)).is_empty() { margin *= 2 }
+
+  // A border's box is near, so that border bounds the distance from everywhere in this box.
+  farthest = @index.overlapping(box.grown(margin))
+      .map(found => rounded(@all[found].line.distance_from(box.low, vec2(0.0, 0.0))))
+      .min()
+    else panic("the search found a border")
+  diagonal = rounded(box.low.vector_to(box.high).length())
+  @index.overlapping(box.grown(farthest + diagonal + 1)).map(found => @all[found])
+}
+
+fn Division.divide(edit self, region: Region, candidates: [Border]) {
+  area = area_of(region)
+  if area <= 0 { return }
+
+  box = extent(region)
+  centre = box.centre()
+  best = @closest(candidates, centre)
+  limit = @distance(best, centre) + 2 * box.radius()
+  close = candidates.filter(border => @distance(border, centre) <= limit)
+  rivals = close.filter(border => border.space != best.space)
+  if rivals.is_empty() { return @credit(best.space, area) }
+  if box.radius() <= @finest or area <= finest_area {
+    return @cut_between(region, best, @closest(rivals, centre))
+  }
+
+  size = box.high - box.low
+  axis = if size.x > size.y { vec2(1.0, 0.0) } else { vec2(0.0, 1.0) }
+  for side in [axis, -axis] {
+    @divide(region.map(ring => polygon.clip(ring, point => side.dot(point - centre))), close)
+  }
+}
+
+fn Division.cut_between(edit self, region: Region, a: Border, b: Border) {
+  part = area_of(region.map(ring => {
+    polygon.clip(ring, point => @distance(a, point) - @distance(b, point))
+  }))
+
+  @credit(a.space, part)
+  @credit(b.space, area_of(region) - part)
+}
+
+fn Division.credit(edit self, space: Size, area: F64) { @areas.get_or_insert(space, 0.0) += area }
+
+fn Division.distance(self, border: Border, point: Vector) -> F64 {
+  border.line.distance_from(@origin, point)
+}
+
+fn Division.closest(self, borders: [Border], point: Vector) -> Border {
+  borders.min_by(border => @distance(border, point)) else panic("some border is nearest")
+}
+
+fn area_of(region: Region) -> F64 {
+  var area = 0.0
+  for ring in region { area += polygon.area(ring) }
+  area
+}
+
+data Extent { low: Vector, high: Vector }
+
+fn extent(region: Region) -> Extent {
+  far = vec2(F64.infinity(), F64.infinity())
+  var box = Extent { low: far, high: -far }
+  for ring in region {
+    for point in ring {
+      box = Extent { low: box.low.min(point), high: box.high.max(point) }
+    }
+  }
+
+  box
+}
+
+fn Extent.centre(self) -> Vector { (@low + @high) / 2 }
+
+fn Extent.radius(self) -> F64 { (@high - @low).length() / 2 }
