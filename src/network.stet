@@ -1,7 +1,7 @@
 // The graph of a floor's centre lines. Its faces are the spaces that the walls enclose, and its
 // points are where corners need filling in.
 import ./geometry { Point, Vector, sides }
-import ./planar { Edge, Graph, Spoke }
+import ./planar { Edge, Graph, Spoke, outside }
 import ./polygon
 import ./wall { Thickness, Wall, are_nearly_parallel }
 
@@ -55,6 +55,24 @@ pub fn Network.corners(self) -> List<Mitre> {
       next = arms[(i + 1) % arms.size]
       is_reflex = arm.wall.direction().cross(next.wall.direction()) < 0
       if is_reflex and mitre(point, arm, next) is some(corner) { mitres.push(corner) }
+    }
+  }
+
+  mitres
+}
+
+// Returns a mitre for each pair of arms at each junction on the outside. Walls cover those already,
+// but if the other arms run off into the open, this is the part that makes the building's corner.
+pub fn Network.joints(self) -> List<Mitre> {
+  var mitres = List<Mitre>()
+  for point, spokes in @graph.spokes {
+    if spokes.size < 3 or not spokes.any(spoke => @graph.edges[spoke.edge].borders(outside)) {
+      continue
+    }
+
+    arms = @arms_at(point)
+    for i, arm in arms {
+      mitres.extend(arms[..i].filter_map(other => mitre(point, other, arm)))
     }
   }
 

@@ -9,7 +9,7 @@ pub data Shape<Tag> { tag: Tag, boundary: List<Segment> }
 pub data Cell<Tag> { area: Area, tags: List<Tag> }
 
 // The cells are numbered as the graph's faces are. The outside has no tags and no area.
-pub type Overlay<Tag> { pub readonly graph: Graph, pub readonly cells: List<Cell<Tag>> }
+pub data Overlay<Tag> { graph: Graph, cells: List<Cell<Tag>> }
 
 // How many times the shape at this position winds around a cell. It's never zero.
 data Winding { shape: Size, turns: Int }

@@ -1,0 +1,59 @@
+// Cuts a floor into tiles, by laying its faces, walls and voids over each other.
+import ./geometry { Area, Point, sides }
+import ./network { Network }
+import ./overlay { Cell, Overlay, Shape }
+import ./plan { Corners }
+import ./planar { Graph, outside }
+
+// Faces and edges are the network's, and a void is numbered by its position in the floor's list.
+type Cover = face(Size) | wall(Size) | corner([Size; 2]) | joint([Size; 2]) | void(Size)
+
+// A piece of the plan that's the same all over.
+pub data Tile {
+  area: Area,
+  face: Size = outside,
+  is_solid: Bool = false,
+  // The edges whose walls cover it, and the pairs of edges whose mitres do.
+  walls: List<Size> = [],
+  mitres: List<[Size; 2]> = [],
+  voids: List<Size> = [],
+}
+
+// The tiles are numbered as the graph's faces are.
+pub data Layout { graph: Graph, tiles: List<Tile> }
+
+pub fn Layout.of(network: Network, voids: [Corners]) -> Layout {
+  var shapes = List<Shape<Cover>>()
+  for face, rings in network.graph.rings {
+    if face == outside { continue }
+    shapes.push(Shape { tag: :face(face), boundary: rings.flat_map(ring => sides(ring)) })
+  }
+
+  for edge in 0..network.graph.edges.size { shapes.push(shape(:wall(edge), network.body(edge))) }
+  shapes.extend(network.corners().map(mitre => shape(:corner(mitre.edges), mitre.body)))
+  shapes.extend(network.joints().map(mitre => shape(:joint(mitre.edges), mitre.body)))
+  for position, corners in voids { shapes.push(shape(:void(position), corners)) }
+
+  Overlay { graph, cells } = Overlay.of(shapes)
+  Layout { graph, tiles: cells.map(cell => tile_of(cell)) }
+}
+
+fn shape(tag: Cover, corners: [Point]) -> Shape<Cover> { Shape { tag, boundary: sides(corners) } }
+
+fn tile_of(cell: Cell<Cover>) -> Tile {
+  var tile = Tile { area: cell.area }
+  for cover in cell.tags {
+    match cover {
+      :face(face) => tile.face = face
+      :wall(edge) => tile.walls.push(edge)
+      :corner(edges) | :joint(edges) => tile.mitres.push(edges)
+      :void(position) => tile.voids.push(position)
+    }
+
+    if cover is :wall(_) | :corner(_) { tile.is_solid = true }
+  }
+
+  tile
+}
+
+pub fn Layout.tile_at(self, point: Point) -> read Tile { @tiles[@graph.face_at(point)] }

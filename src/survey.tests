@@ -1,0 +1,74 @@
+import ./plan
+import ./samples { walls }
+
+// Areas in these tests are in square metres, to four places.
+fn square_metres(area: Area) -> F64 { F64(Int((area + 100_000_000) / 200_000_000)) / 10_000 }
+
+// `marks` has the plan's other lines.
+fn survey(lines: Str, marks: Str = "") -> Survey {
+  floor = plan.parse("floor G\n{marks}")[0]
+  Survey.of(Network.of(walls(lines)), floor.labels, floor.voids)
+}
+
+// Returns each space's net, gross and void areas, from left to right.
+fn areas(lines: Str, marks: Str = "") -> List<(F64, F64, F64)> {
+  survey(lines, marks).ledger.spaces.map(space => {
+    (square_metres(space.net), square_metres(space.gross), square_metres(space.void))
+  })
+}
+
+const hut = "0 0 4000 0 200; 4000 0 4000 3000 200; 4000 3000 0 3000 200; 0 3000 0 0 200"
+
+test "outside walls are counted whole" { expect areas(hut) == [(10.64, 13.44, 0.0)] }
+
+test "a shared wall is split down the middle" {
+  expect areas("{hut}; 1000 0 1000 3000 100") == [(2.38, 3.52, 0.0), (7.98, 9.92, 0.0)]
+}
+
+test "outside walls of different thicknesses stay with their own rooms" {
+  expect areas("{hut}; 1000 0 1000 3000 100; 0 0 1000 0 600")
+    == [(2.21, 3.74, 0.0), (7.98, 9.92, 0.0)]
+}
+
+test "walls that run on into the open aren't part of the building" {
+  crossed = "-900 0 4900 0 200; 4000 -900 4000 3030 200; 4020 3000 0 3000 200; 0 3900 0 -50 200"
+  expect areas("{crossed}; 2000 0 2000 -9000 300; 9000 0 9000 500 100") == areas(hut)
+}
+
+test "a wall that's drawn twice is counted once" {
+  expect areas("{hut}; 500 0 3000 0 200; 0 3000 0 0 100") == areas(hut)
+}
+
+test "a wall that stands in a room takes only from its net area" {
+  expect areas("{hut}; 1000 1000 1000 2000 100") == [(10.54, 13.44, 0.0)]
+}
+
+test "a room inside a room shares all of its walls" {
+  inner = "1000 1000 2000 1000 100; 2000 1000 2000 2000 100; 2000 2000 1000 2000 100; 1000 2000 1000 1000 100"
+  expect areas("{hut}; {inner}") == [(9.43, 12.44, 0.0), (0.81, 1.0, 0.0)]
+}
+
+test "a triangle's faces are a smaller and a larger triangle" {
+  // The circle inside this triangle has a radius of 1 m, so they're 0.9 and 1.1 times its size.
+  expect areas("0 0 4000 0 200; 4000 0 0 3000 200; 0 3000 0 0 200") == [(4.86, 7.26, 0.0)]
+}
+
+test "overlapping voids are subtracted once" {
+  expect areas(hut, "void 1000 1000 2000 2000\nvoid 1500 1000 2500 2000") == [(9.14, 11.94, 1.5)]
+}
+
+test "a void across a wall takes that wall from the gross areas alone" {
+  expect areas("{hut}; 1000 0 1000 3000 100", "void 500 1000 2000 2000")
+    == [(1.93, 3.02, 0.5), (7.03, 8.92, 1.0)]
+}
+
+test "a void counts only as far as the outline" {
+  marks = "void 3000 1000 5000 2000"
+  expect areas(hut, marks) == [(9.74, 12.34, 1.1)]
+  expect survey(hut, marks).void_overhangs.map(area => square_metres(area)) == [0.9]
+}
+
+test "a label is in a space, in a wall or in the open" {
+  expect survey(hut, "room 500 500 a\nroom 50 500 b\nroom -500 500 c").places
+    == [Place.in_space(0), :in_wall, :in_the_open]
+}
