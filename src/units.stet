@@ -1,5 +1,5 @@
-// People write lengths in millimetres. Inside, they're whole micrometres.
-import ./geometry { Point }
+// People write millimetres and read square metres. Inside, lengths are whole micrometres.
+import ./geometry { Area, Point }
 
 pub const millimetre = 1000
 
@@ -24,3 +24,19 @@ expect read_length("-12.5") == -12_500 and read_length("0.1234567") == 123
 expect read_length("1e10") == max_length
 expect ["", "12mm", "nan", "inf", "10000000000.001"].all(text => read_length(text) is none)
 expect point_text(Point { x: 4_000_000, y: -500 }) == "(4000, -0.5)"
+
+// Areas are printed to the nearest hundredth of a square metre.
+const hundredth: Area = 2 * 10_000 * millimetre * millimetre
+
+pub fn hundredths(area: Area) -> Int {
+  require area >= 0
+
+  Int((area + hundredth / 2) / hundredth)
+}
+
+type SquareMetres = Decimal(2)
+
+pub fn area_text(count: Int) -> Text { SquareMetres.units(count).text() }
+
+expect area_text(hundredths(2 * 10_645_000_000_000)) == "10.65"
+expect area_text(hundredths(2 * 10_645_000_000_000 - 1)) == "10.64"

@@ -1,0 +1,110 @@
+// Lays schedules out as text.
+import printf
+import unicode { Align }
+import ./geometry { Point }
+import ./ledger { Areas }
+import ./schedule { Fault, Schedule, Title }
+import ./units { area_text, hundredths, point_text }
+
+// Areas as they're printed, in hundredths of a square metre. Totals are sums of these, so that the
+// columns add up on paper.
+data Figures { net: Int = 0, gross: Int = 0, void: Int = 0 }
+
+// A line of the table. Rooms come first, by name, and then other spaces, by position.
+data Line { is_room: Bool, name: Text, at: Point, cells: List<Text> }
+
+const headings: List<Text> = ["Room", "At (mm)", "Net m²", "Gross m²", "Voids m²"]
+const alignments: List<Align> = [:left, :left, :right, :right, :right]
+
+pub fn render(schedules: [Schedule]) -> Text {
+  var sections = schedules.map(floor => render_floor(floor))
+  if schedules.size > 1 { sections.push(render_building(schedules)) }
+  sections.join("\n")
+}
+
+fn render_floor(floor: Schedule) -> Text {
+  var lines = floor.rows.map(row => measured_line(row.title, row.areas))
+  for flag in floor.flags {
+    cells: List<Text> = ["-", "-", "-", fault_text(flag.fault)]
+    lines.push(Line { is_room: true, name: flag.label.name, at: flag.label.at, cells })
+  }
+
+  lines.sort_by(line => (not line.is_room, line.name[..], line.at))
+  total = total_of([floor])
+  var rows: List<List<Text>> = [headings]
+  for line in lines { rows.push([line.name, point_text(line.at)] + line.cells) }
+  rows.push(["Total", ""] + total.cells())
+
+  var text = "Floor: {printf.replace_control_chars(floor.floor)}\n"
+  text += unicode.format_table(rows, alignments)
+  text += outline_text(hundredths(floor.outline), total)
+  for note in notes(floor) { text += "{note}\n" }
+  text
+}
+
+fn render_building(schedules: [Schedule]) -> Text {
+  total = total_of(schedules)
+  "All floors: {area_text(total.net)} m² net, {area_text(total.gross)} m² gross, "
+    + "{area_text(total.void)} m² voids\n"
+}
+
+fn measured_line(title: Title, areas: Areas) -> Line {
+  cells = Figures.of(areas).cells()
+  match title {
+    :room(label) => Line { is_room: true, name: label.name, at: label.at, cells }
+    :unlabeled(at) => Line { is_room: false, name: "(unlabeled space)", at, cells }
+    :undivided(at) => Line { is_room: false, name: "(undivided space)", at, cells }
+  }
+}
+
+fn fault_text(fault: Fault) -> Text {
+  match fault {
+    :not_enclosed => "NOT ENCLOSED: open to the outside"
+    :not_separated(at) => "NOT ENCLOSED: open to another room, in the space at {point_text(at)}"
+    :label_in_wall => "NOT MEASURED: the label is inside a wall"
+  }
+}
+
+fn outline_text(outline: Int, total: Figures) -> Text {
+  var text = "Outline {area_text(outline)} m² = {area_text(total.gross)} gross"
+  text += " + {area_text(total.void)} voids"
+  rounding = outline - total.gross - total.void
+  sign = if rounding < 0 { "-" } else { "+" }
+  if rounding != 0 { text += " {sign} {area_text(rounding.abs())} rounding" }
+  text + "\n"
+}
+
+fn notes(floor: Schedule) -> List<Text> {
+  var lines = List<Text>()
+  for overhang in floor.overhangs {
+    area = hundredths(overhang.area)
+    if area == 0 { continue }
+    at = point_text(overhang.at)
+    lines.push("Ignored {area_text(area)} m² of the void at {at}, which is outside the outline")
+  }
+
+  for speck in floor.specks {
+    lines.push("Ignored a wall of no length at {point_text(speck)}")
+  }
+
+  lines
+}
+
+fn Figures.of(areas: Areas) -> Figures {
+  Figures {
+    net: hundredths(areas.net),
+    gross: hundredths(areas.gross),
+    void: hundredths(areas.void),
+  }
+}
+
+fn Figures.cells(self) -> List<Text> { [area_text(@net), area_text(@gross), area_text(@void)] }
+
+fn total_of(schedules: [Schedule]) -> Figures {
+  all = schedules.flat_map(floor => floor.rows.map(row => Figures.of(row.areas)))
+  Figures {
+    net: all.sum(figures => figures.net),
+    gross: all.sum(figures => figures.gross),
+    void: all.sum(figures => figures.void),
+  }
+}
