@@ -72,3 +72,29 @@ test "a label is in a space, in a wall or in the open" {
   expect survey(hut, "room 500 500 a\nroom 50 500 b\nroom -500 500 c").places
     == [Place.in_space(0), :in_wall, :in_the_open]
 }
+
+test "overlapping walls side by side are split down the middle of the two" {
+  expect areas("{hut}; 960 0 960 3000 120; 1050 0 1050 3000 100")
+    == areas("{hut}; 1000 0 1000 3000 200")
+}
+
+test "a thin wall inside a thick one changes nothing" {
+  expect areas("{hut}; 1000 0 1000 3000 400; 1100 0 1100 3000 100")
+    == areas("{hut}; 1000 0 1000 3000 400")
+}
+
+test "a cavity is part of its wall, unless it has a label" {
+  leaves = "{hut}; 900 0 900 3000 100; 1100 0 1100 3000 100"
+  expect areas(leaves) == areas("{hut}; 1000 0 1000 3000 300")
+  expect areas(leaves, "room 1000 1000 Duct")[1] == (0.28, 0.64, 0.0)
+}
+
+test "both leaves of an outside cavity wall are counted" {
+  outer = "-200 -200 4200 -200 100; 4200 -200 4200 3200 100; 4200 3200 -200 3200 100"
+  expect areas("{hut}; {outer}; -200 3200 -200 -200 100") == [(10.64, 15.75, 0.0)]
+}
+
+test "a garden wall of two leaves isn't part of the building" {
+  expect areas("{hut}; 900 0 900 -5000 100; 1000 0 1000 -5000 100; 900 -5000 1000 -5000 100")
+    == areas(hut)
+}
