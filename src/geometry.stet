@@ -146,3 +146,13 @@ pub fn Segment.distance_from(self, origin: Point, offset: Vector) -> F64 {
   if (start + run).dot(run) <= 0 { return (start + run).length() }
   start.cross(run).abs() / run.length()
 }
+
+// Tests whether the point is neither before the segment's start nor past its end.
+pub fn Segment.is_abreast_of(self, point: Point) -> Bool { 0 <= @progress(point) <= @progress(@to) }
+
+// Returns the shortest line from the point to this segment, ending on the grid.
+pub fn Segment.shortest_from(self, point: Point) -> Segment {
+  (part, whole) = (@progress(point), @progress(@to))
+  foot = if part <= 0 { @from } else if part >= whole { @to } else { @point_at(part, whole) }
+  Segment { from: point, to: foot }
+}

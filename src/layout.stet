@@ -29,7 +29,10 @@ pub fn Layout.of(network: Network, voids: [Corners]) -> Layout {
     shapes.push(Shape { tag: :face(face), boundary: rings.flat_map(ring => sides(ring)) })
   }
 
-  for edge in 0..network.graph.edges.size { shapes.push(shape(:wall(edge), network.body(edge))) }
+  for edge in 0..network.graph.edges.size {
+    if network.body(edge) is some(body) { shapes.push(shape(:wall(edge), body)) }
+  }
+
   shapes.extend(network.corners().map(mitre => shape(:corner(mitre.edges), mitre.body)))
   shapes.extend(network.joints().map(mitre => shape(:joint(mitre.edges), mitre.body)))
   for position, corners in voids { shapes.push(shape(:void(position), corners)) }

@@ -1,6 +1,6 @@
 // The graph of a floor's centre lines. Its faces are the spaces that the walls enclose, and its
 // points are where corners need filling in.
-import ./geometry { Point, Vector, sides }
+import ./geometry { Point, Segment, Vector, sides }
 import ./planar { Edge, Graph, Spoke, outside }
 import ./polygon
 import ./wall { Thickness, Wall, are_nearly_parallel }
@@ -10,8 +10,8 @@ const mitre_limit = 4.0
 
 pub type Network {
   pub readonly graph: Graph,
-  // The thickest wall along each edge, pointing the way that the edge does.
-  walls: List<Wall>,
+  // The thickest wall along each edge, pointing the way that the edge does. A link has none.
+  walls: List<Wall?>,
 }
 
 // The piece between the square ends of the walls along two edges, out to where their faces meet.
@@ -20,25 +20,29 @@ pub data Mitre { at: Point, edges: [Size; 2], thickness: Thickness, body: List<P
 // An edge at a point, with its wall pointing away from there.
 data Arm { spoke: Spoke, wall: Wall }
 
-pub fn Network.of(walls: [Wall]) -> Network {
-  graph = Graph.of(walls.map(each => each.line))
+pub fn Network.of(walls: [Wall], links: [Segment]) -> Network {
+  graph = Graph.of(walls.map(each => each.line) + links)
   Network { walls: graph.edges.map(edge => thickest_along(edge, walls)), graph }
 }
 
-fn thickest_along(edge: Edge, walls: [Wall]) -> Wall {
-  source = edge.sources.max_by(each => walls[each.position].thickness) else panic("it has a source")
-  if source.is_forward { walls[source.position] } else { walls[source.position].reversed() }
+fn thickest_along(edge: Edge, walls: [Wall]) -> Wall? {
+  along = edge.sources.filter_map(source => {
+    drawn = try walls.get(source.position)
+    if source.is_forward { drawn } else { drawn.reversed() }
+  })
+
+  along.max_by(each => each.thickness)
 }
 
-// Returns the wall's body along an edge.
-pub fn Network.body(self, edge: Size) -> List<Point> {
-  @walls[edge].body_along(@graph.edges[edge].line)
+// Returns the wall's body along an edge, or none if the edge is only a link.
+pub fn Network.body(self, edge: Size) -> List<Point>? {
+  @walls[edge]?.body_along(@graph.edges[edge].line)
 }
 
 // Returns the point's arms, counterclockwise.
 fn Network.arms_at(self, point: Point) -> List<Arm> {
-  arms = @graph.spokes_at(point).map(spoke => {
-    along = @walls[spoke.edge]
+  arms = @graph.spokes_at(point).filter_map(spoke => {
+    along = try @walls[spoke.edge]
     Arm { spoke, wall: if spoke.is_forward { along } else { along.reversed() } }
   })
 
@@ -84,7 +88,7 @@ pub fn Network.joints(self) -> List<Mitre> {
 fn Network.is_slight_overshoot(self, arm: Arm, arms: [Arm]) -> Bool {
   line = @graph.line(arm.spoke)
   arms.size > 2
-    and @graph.spokes_at(line.to).size == 1
+    and @arms_at(line.to).size == 1
     and arms.any(other => line.length() < other.wall.half_thickness())
 }
 

@@ -1,7 +1,7 @@
 import ./samples { rectangle, walls }
 
 fn corner_bodies(lines: Str) -> List<List<Point>> {
-  Network.of(walls(lines)).corners().map(corner => corner.body.sorted())
+  Network.of(walls(lines), []).corners().map(corner => corner.body.sorted())
 }
 
 test "a right angle is filled out to both faces" {
@@ -27,6 +27,6 @@ test "a sharp corner is cut off" {
 }
 
 test "overlapping walls are as thick as the thickest" {
-  network = Network.of(walls("0 0 9 0 2; 9 0 0 0 4"))
+  network = Network.of(walls("0 0 9 0 2; 9 0 0 0 4"), [])
   expect network.body(0) == rectangle(0, -2000, 9000, 2000)
 }

@@ -1,6 +1,7 @@
 // A floor's area schedule: which rooms have which areas, and which can't be given one.
 import ./geometry { Area, Point }
 import ./ledger { Amount, Areas }
+import ./links
 import ./network { Network }
 import ./plan { Floor, Label }
 import ./survey { Survey }
@@ -31,7 +32,8 @@ pub data Schedule {
 pub fn Schedule.of(floor: Floor) -> Schedule { draw_up(floor.in_standard_order()) }
 
 fn draw_up(floor: Floor) -> Schedule {
-  found = Survey.of(Network.of(floor.walls), floor.labels, floor.voids)
+  network = Network.of(floor.walls, links.find(floor.walls))
+  found = Survey.of(network, floor.labels, floor.voids)
   var labels_in = List.filled(found.corners.size, List<Label>())
   for i, place in found.places {
     if place is :in_space(space) { labels_in[space].push(floor.labels[i]) }

@@ -1,3 +1,4 @@
+import ./links
 import ./plan
 import ./samples { walls }
 
@@ -7,7 +8,8 @@ fn square_metres(area: Area) -> F64 { F64(Int((area + 100_000_000) / 200_000_000
 // `marks` has the plan's other lines.
 fn survey(lines: Str, marks: Str = "") -> Survey {
   floor = plan.parse("floor G\n{marks}")[0]
-  Survey.of(Network.of(walls(lines)), floor.labels, floor.voids)
+  drawn = walls(lines)
+  Survey.of(Network.of(drawn, links.find(drawn)), floor.labels, floor.voids)
 }
 
 // Returns each space's net, gross and void areas, from left to right.
@@ -97,4 +99,28 @@ test "both leaves of an outside cavity wall are counted" {
 test "a garden wall of two leaves isn't part of the building" {
   expect areas("{hut}; 900 0 900 -5000 100; 1000 0 1000 -5000 100; 900 -5000 1000 -5000 100")
     == areas(hut)
+}
+
+test "a partition that's drawn from face to face divides a room" {
+  expect areas("{hut}; 1000 100 1000 2900 100") == areas("{hut}; 1000 0 1000 3000 100")
+}
+
+test "rooms that each have their own four walls share the two that touch" {
+  annex = "4200 0 6000 0 200; 6000 0 6000 3000 200; 6000 3000 4200 3000 200; 4200 3000 4200 0 200"
+  expect areas("{hut}; {annex}") == [(10.64, 13.44, 0.0), (4.48, 6.4, 0.0)]
+}
+
+test "a second leaf along part of an outside wall is counted whole" {
+  expect areas("{hut}; 1000 -150 3000 -150 100") == [(10.64, 13.64, 0.0)]
+}
+
+test "a wall whose pieces are out of line still encloses" {
+  jogged =
+    hut.replace("0 0 4000 0 200", "0 0 2000 0 200; 2000 -50 4000 -50 200; 4000 -50 4000 0 200")
+  expect areas(jogged) == [(10.735, 13.545, 0.0)]
+}
+
+test "a wall that touches only the tip of a corner encloses" {
+  porch = "-100 -100 -1100 -1100 20; -1100 -1100 -1100 1000 20; -1100 1000 0 1000 20"
+  expect areas("{hut}; {porch}").size == 2
 }

@@ -30,6 +30,8 @@ pub fn Wall.body_along(self, stretch: Segment) -> List<Point> {
   ]
 }
 
+pub fn Wall.body(self) -> List<Point> { @body_along(@line) }
+
 // Within about 15 degrees, walls run alongside each other and don't make a corner.
 pub fn are_nearly_parallel(a: Wall, b: Wall) -> Bool {
   a.direction().cross(b.direction()).abs() < 0.25

@@ -1,0 +1,35 @@
+// Walls can touch without their centre lines meeting. A link is a line of no thickness that joins
+// two such centre lines, so that the network encloses whatever the walls do.
+import ./geometry { Segment }
+import ./pieces { Pair, Pieces, touching }
+import ./wall { Wall, are_nearly_parallel }
+
+pub fn find(walls: [Wall]) -> List<Segment> {
+  solids = Pieces.of(walls)
+  solids.pairs_within(touching)
+    .flat_map(pair => join(solids, pair))
+    .filter(link => link.from != link.to)
+}
+
+fn join(solids: Pieces, pair: Pair) -> List<Segment> {
+  if solids.walls.get(pair.first) is some(a) and solids.walls.get(pair.second) is some(b) {
+    ties = side_ties(a, b) + side_ties(b, a)
+    if not ties.is_empty() { return ties }
+  }
+
+  (first, second) = (solids.all[pair.first].spine, solids.all[pair.second].spine)
+  if first.crosses(second) { return [] }
+  lines = [first.from, first.to].map(end => second.shortest_from(end))
+    + [second.from, second.to].map(end => first.shortest_from(end))
+  [lines.min_by(line => line.length()) else panic("there are four lines")]
+}
+
+// Walls that lie side by side are tied at both ends of their overlap, which encloses their core.
+fn side_ties(leaf: Wall, other: Wall) -> List<Segment> {
+  if not are_nearly_parallel(leaf, other) { return [] }
+  reach = leaf.half_thickness() + other.half_thickness() + F64(touching)
+  [leaf.line.from, leaf.line.to]
+    .filter(end => other.line.is_abreast_of(end))
+    .map(end => other.line.shortest_from(end))
+    .filter(tie => tie.length() <= reach)
+}

@@ -1,0 +1,77 @@
+// The solid pieces of a floor, which are its walls and their corners, and how near they come to
+// each other.
+import vectors { vec2 }
+import ./box_tree { BoxTree }
+import ./geometry { Bounds, Point, Segment, rounded, sides }
+import ./network { Network }
+import ./wall { Thickness, Wall }
+
+// Pieces this many micrometres apart are touching, since slanted faces are rounded to the grid.
+pub const touching = 2
+
+// The body is convex. The spine is a wall's centre line, or the point that a corner is at.
+pub data Piece { body: List<Point>, spine: Segment, thickness: Thickness }
+
+// Two pieces by their positions, the lesser first, and the clear distance between them.
+pub data Pair { first: Size, second: Size, distance: Int }
+
+// The first pieces are the walls', in the same order.
+pub type Pieces { pub readonly walls: List<Wall>, pub readonly all: List<Piece>, index: BoxTree }
+
+pub fn Pieces.of(walls: [Wall]) -> Pieces {
+  var all =
+    walls.map(each => Piece { body: each.body(), spine: each.line, thickness: each.thickness })
+  for corner in Network.of(walls, []).corners() {
+    spine = Segment { from: corner.at, to: corner.at }
+    all.push(Piece { body: corner.body, spine, thickness: corner.thickness })
+  }
+
+  Pieces { walls, index: BoxTree.of(all.map(piece => Bounds.around(piece.body))), all }
+}
+
+// Returns the positions of the pieces that may be within `reach` of the shape.
+pub fn Pieces.near(self, shape: [Point], reach: Int) -> List<Size> {
+  @index.overlapping(Bounds.around(shape).grown(reach + 1))
+}
+
+pub fn Pieces.pairs_within(self, reach: Int) -> List<Pair> {
+  var pairs = List<Pair>()
+  for first, piece in @all {
+    for second in @near(piece.body, reach) {
+      if second <= first { continue }
+      pair = Pair { first, second, distance: distance(piece.body, @all[second].body) }
+      if pair.distance <= reach { pairs.push(pair) }
+    }
+  }
+
+  pairs
+}
+
+// Returns the clear distance between two shapes, each of which is a polygon or a line's two ends.
+pub fn distance(a: [Point], b: [Point]) -> Int {
+  (a_sides, b_sides) = (sides(a), sides(b))
+  if surrounds(a_sides, b[0]) or surrounds(b_sides, a[0]) { return 0 }
+  if a_sides.any(side => b_sides.any(other => side.crosses(other))) { return 0 }
+  rounded(min(least_distance(a, b_sides), least_distance(b, a_sides)))
+}
+
+fn least_distance(points: [Point], lines: [Segment]) -> F64 {
+  var least = F64.infinity()
+  for point in points {
+    for line in lines {
+      least = min(least, line.distance_from(point, vec2(0.0, 0.0)))
+    }
+  }
+
+  least
+}
+
+// Counts the sides that are due east of the point.
+fn surrounds(boundary: [Segment], point: Point) -> Bool {
+  crossings = boundary.count(side => {
+    rising = if side.from.y < side.to.y { side } else { side.reversed() }
+    rising.from.y <= point.y < rising.to.y and rising.side(point) > 0
+  })
+
+  crossings % 2 == 1
+}
