@@ -150,9 +150,13 @@ pub fn Segment.distance_from(self, origin: Point, offset: Vector) -> F64 {
 // Tests whether the point is neither before the segment's start nor past its end.
 pub fn Segment.is_abreast_of(self, point: Point) -> Bool { 0 <= @progress(point) <= @progress(@to) }
 
+// Returns the nearest point on the segment's line, which may be past its ends.
+pub fn Segment.projection(self, point: Point) -> Point {
+  @point_at(@progress(point), @progress(@to))
+}
+
 // Returns the shortest line from the point to this segment, ending on the grid.
 pub fn Segment.shortest_from(self, point: Point) -> Segment {
-  (part, whole) = (@progress(point), @progress(@to))
-  foot = if part <= 0 { @from } else if part >= whole { @to } else { @point_at(part, whole) }
-  Segment { from: point, to: foot }
+  if @progress(point) <= 0 { return Segment { from: point, to: @from } }
+  Segment { from: point, to: if @is_abreast_of(point) { @projection(point) } else { @to } }
 }

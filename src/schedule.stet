@@ -1,5 +1,6 @@
 // A floor's area schedule: which rooms have which areas, and which can't be given one.
 import ./geometry { Area, Point }
+import ./junctions
 import ./ledger { Amount, Areas }
 import ./links
 import ./network { Network }
@@ -32,7 +33,8 @@ pub data Schedule {
 pub fn Schedule.of(floor: Floor) -> Schedule { draw_up(floor.in_standard_order()) }
 
 fn draw_up(floor: Floor) -> Schedule {
-  network = Network.of(floor.walls, links.find(floor.walls))
+  walls = junctions.neaten(floor.walls)
+  network = Network.of(walls, links.find(walls))
   found = Survey.of(network, floor.labels, floor.voids)
   var labels_in = List.filled(found.corners.size, List<Label>())
   for i, place in found.places {

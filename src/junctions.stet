@@ -1,0 +1,91 @@
+// Lengthens walls so that their centre lines meet. A junction that was drawn roughly, or only up to
+// a wall's face, then measures the same as a neat one.
+import ./geometry { Point, Segment, line_crossing }
+import ./pieces { Pair, Pieces, touching }
+import ./wall { Wall, are_nearly_parallel }
+
+// One end of the wall at this position.
+pub data End { wall: Size, is_start: Bool }
+
+// The line runs from where the end is to where it should be.
+pub data Extension { end: End, line: Segment }
+
+// Lengthens each loose end to the nearest centre line among the walls that it touches.
+pub fn neaten(walls: [Wall]) -> List<Wall> {
+  pairs = Pieces.of(walls).pairs_within(touching).filter(pair => pair.second < walls.size)
+  var joined = Set<End>()
+  for Pair { first, second, .. } in pairs {
+    joined.extend(ends_on(walls, first, second) + ends_on(walls, second, first))
+  }
+
+  var shortest = Map<End, Extension>()
+  for pair in pairs {
+    extensions = to_meet(walls, pair) else continue
+    if extensions.any(extension => joined.has(extension.end)) { continue }
+    for extension in extensions {
+      edit best = shortest.get_or_insert(extension.end, extension)
+      if extension.line.length() < best.line.length() { best = extension }
+    }
+  }
+
+  lengthened(walls, shortest.values())
+}
+
+// Returns the ends of a wall that have reached the other's centre line, and stop inside its body.
+fn ends_on(walls: [Wall], position: Size, other_position: Size) -> List<End> {
+  (own, other) = (walls[position], walls[other_position])
+  if are_nearly_parallel(own, other) { return [] }
+  crossing = line_crossing(own.line, other.line)
+  if not (own.line.is_abreast_of(crossing) and other.line.is_abreast_of(crossing)) { return [] }
+
+  [true, false].map(is_start => End { wall: position, is_start }).filter(end => {
+    other.line.shortest_from(end.point(walls)).length() <= other.half_thickness()
+  })
+}
+
+fn End.point(self, walls: [Wall]) -> Point {
+  if @is_start { walls[@wall].line.from } else { walls[@wall].line.to }
+}
+
+// Returns the extensions that make two walls meet, or none if they don't point at each other.
+pub fn to_meet(walls: [Wall], pair: Pair) -> List<Extension>? {
+  (a, b) = (walls[pair.first], walls[pair.second])
+  if are_nearly_parallel(a, b) {
+    (thin, thick) = if a.thickness <= b.thickness { (pair.first, b) } else { (pair.second, a) }
+    return [try up_to(walls, thin, thick)]
+  }
+
+  // This is far enough for walls that meet at 20 degrees.
+  reach = 3 * (a.half_thickness() + b.half_thickness()) + 2 * F64(pair.distance)
+  crossing = line_crossing(a.line, b.line)
+  extensions = [pair.first, pair.second].filter_map(position => toward(walls, position, crossing))
+  if extensions.all(extension => extension.line.length() <= reach) { extensions } else { none }
+}
+
+// Extends a wall to a point on its line. Returns none if it reaches that point already.
+fn toward(walls: [Wall], position: Size, target: Point) -> Extension? {
+  line = walls[position].line
+  if line.is_abreast_of(target) { return none }
+  end = End { wall: position, is_start: line.progress(target) < 0 }
+  Extension { end, line: Segment { from: end.point(walls), to: target } }
+}
+
+// Extends a wall until it's abreast of the next one in its run, if that lies wholly beyond one end.
+fn up_to(walls: [Wall], position: Size, next: Wall) -> Extension? {
+  line = walls[position].line
+  one = try toward(walls, position, line.projection(next.line.from))
+  other = try toward(walls, position, line.projection(next.line.to))
+  if one.end != other.end { return none }
+  if one.line.length() < other.line.length() { one } else { other }
+}
+
+// If an end has several extensions, it gets the longest.
+pub fn lengthened(walls: [Wall], extensions: [Extension]) -> List<Wall> {
+  var longer = copy walls
+  for Extension { end, line } in extensions.sorted_by(extension => extension.line.length()) {
+    edit moving = longer[end.wall]
+    if end.is_start { moving.line.from = line.to } else { moving.line.to = line.to }
+  }
+
+  longer
+}
