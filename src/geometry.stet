@@ -60,6 +60,8 @@ fn Segment.point_at(self, part: i128, whole: i128) -> Point {
   }
 }
 
+pub fn Segment.middle(self) -> Point { @point_at(1, 2) }
+
 fn nearest_share(length: Int, part: i128, whole: i128) -> Int {
   doubled = i128(2 * length).mul_div(part, whole, :floor) else panic("the point is on the drawing")
   Int((doubled + 1).floor_div(2))

@@ -82,10 +82,13 @@ fn up_to(walls: [Wall], position: Size, next: Wall) -> Extension? {
 // If an end has several extensions, it gets the longest.
 pub fn lengthened(walls: [Wall], extensions: [Extension]) -> List<Wall> {
   var longer = copy walls
-  for Extension { end, line } in extensions.sorted_by(extension => extension.line.length()) {
-    edit moving = longer[end.wall]
-    if end.is_start { moving.line.from = line.to } else { moving.line.to = line.to }
+  for extension in extensions.sorted_by(each => each.line.length()) {
+    extension.apply(edit longer[extension.end.wall])
   }
 
   longer
+}
+
+pub fn Extension.apply(self, edit moving: Wall) {
+  if @end.is_start { moving.line.from = @line.to } else { moving.line.to = @line.to }
 }

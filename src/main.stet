@@ -1,4 +1,4 @@
-// areas [PLAN]
+// areas [--tolerance MM] [PLAN]
 //
 // Reads a plan from a file or standard input, and prints each floor's area schedule.
 import cli
@@ -7,6 +7,9 @@ import system
 import ./plan
 import ./report
 import ./schedule { Schedule }
+import ./units { Millimetres }
+
+type Tolerance = Millimetres where 0 <= it <= 10_000_000_000
 
 // Prints the net and gross area of each room in a floor plan. A plan has these lines, in mm:
 //
@@ -17,10 +20,11 @@ import ./schedule { Schedule }
 //
 // Exits with 1 if some room couldn't be given an area.
 data Options {
-  plan: cli.FileOrDash?,  // the plan, which is otherwise read from standard input
+  plan: cli.FileOrDash?,      // the plan, which is otherwise read from standard input
+  tolerance: Tolerance = 10,  // close gaps that are no wider than this
 }
 
-Options is cli.Cli { plan as "PLAN" }
+Options is cli.Cli { plan as "PLAN", tolerance as "-t --tolerance MM" }
 
 const rooms_flagged = 1
 const bad_input = 2
@@ -43,7 +47,7 @@ fn main() -> u8 {
 
   if floors.is_empty() { return stop(bad_input, "the plan has no floors") }
 
-  schedules = floors.map(floor => Schedule.of(floor))
+  schedules = floors.map(floor => Schedule.of(floor, options.tolerance.units))
   io.with_stdout(add => add(report.render(schedules))) catch e {
     return stop(output_lost, "the output is incomplete: {e}")
   }

@@ -91,3 +91,28 @@ test "input that can't be used prints no schedule" with scenarios {
       == refusal("line 6: expected: wall X1 Y1 X2 Y2 THICKNESS")
   })
 }
+
+test "a gap is closed and reported only if it's within the tolerance" with scenarios {
+  input = hut.replace("wall 0 0 4000", "wall 125 0 4000") + "room 500 500 Hut"
+  expect_schedule("--tolerance 25", input, 0, """
+    Floor: Ground
+    Room   At (mm)     Net m²  Gross m²  Voids m²
+    Hut    (500, 500)   10.64     13.44      0.00
+    Total               10.64     13.44      0.00
+    Outline 13.44 m² = 13.44 gross + 0.00 voids
+    Closed a gap of 25 mm at (112.5, 0)
+    """)
+  expect_schedule(each("-t 24.999", ""), input, 1, """
+    Floor: Ground
+    Room   At (mm)     Net m²  Gross m²  Voids m²
+    Hut    (500, 500)       -         -         -  NOT ENCLOSED: open to the outside
+    Total                0.00      0.00      0.00
+    Outline 0.00 m² = 0.00 gross + 0.00 voids
+    """)
+}
+
+test "a tolerance has to be a length" with scenarios {
+  with_tool(() => {
+    expect run_command(each("-t -1 hut.plan", "-t wide hut.plan")).exit_code == 2
+  })
+}

@@ -4,7 +4,7 @@ import unicode { Align }
 import ./geometry { Point }
 import ./ledger { Areas }
 import ./schedule { Fault, Schedule, Title }
-import ./units { area_text, hundredths, point_text }
+import ./units { area_text, hundredths, length_text, point_text }
 
 // Areas as they're printed, in hundredths of a square metre. Totals are sums of these, so that the
 // columns add up on paper.
@@ -75,7 +75,10 @@ fn outline_text(outline: Int, total: Figures) -> Text {
 }
 
 fn notes(floor: Schedule) -> List<Text> {
-  var lines = List<Text>()
+  var lines = floor.closed_gaps.sorted_by(gap => gap.at).map(gap => {
+    "Closed a gap of {length_text(gap.width)} mm at {point_text(gap.at)}"
+  })
+
   for overhang in floor.overhangs {
     area = hundredths(overhang.area)
     if area == 0 { continue }

@@ -1,4 +1,5 @@
 // A floor's area schedule: which rooms have which areas, and which can't be given one.
+import ./gaps { Gap }
 import ./geometry { Area, Point }
 import ./junctions
 import ./ledger { Amount, Areas }
@@ -26,15 +27,18 @@ pub data Schedule {
   rows: List<Row>,
   outline: Amount,
   flags: List<Flag>,
+  closed_gaps: List<Gap>,
   overhangs: List<Overhang>,
   specks: List<Point>,
 }
 
-pub fn Schedule.of(floor: Floor) -> Schedule { draw_up(floor.in_standard_order()) }
+pub fn Schedule.of(floor: Floor, tolerance: Int) -> Schedule {
+  draw_up(floor.in_standard_order(), tolerance)
+}
 
-fn draw_up(floor: Floor) -> Schedule {
-  walls = junctions.neaten(floor.walls)
-  network = Network.of(walls, links.find(walls))
+fn draw_up(floor: Floor, tolerance: Int) -> Schedule {
+  closed = gaps.close(junctions.neaten(floor.walls), tolerance)
+  network = Network.of(closed.walls, links.find(closed.walls))
   found = Survey.of(network, floor.labels, floor.voids)
   var labels_in = List.filled(found.corners.size, List<Label>())
   for i, place in found.places {
@@ -60,6 +64,7 @@ fn draw_up(floor: Floor) -> Schedule {
     rows,
     outline: found.ledger.outline,
     flags,
+    closed_gaps: closed.gaps,
     overhangs,
     specks: floor.specks,
   }

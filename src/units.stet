@@ -12,7 +12,8 @@ pub fn read_length(text: Str) -> Int? {
   (millimetres * F64(millimetre)).round().to_int(-max_length, max_length)
 }
 
-type Millimetres = Decimal(3)
+// Its units are micrometres.
+pub type Millimetres = Decimal(3)
 
 pub fn length_text(length: Int) -> Text {
   Millimetres.units(length).text().without_trailing_zeros()

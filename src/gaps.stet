@@ -1,0 +1,130 @@
+// Finds the gaps that are within the tolerance, and closes them. A gap's width is the clear
+// distance between two solid pieces.
+import ./geometry { Point, Segment, rounded, sides }
+import ./junctions { Extension }
+import ./pieces { Pair, Pieces, distance, touching }
+import ./wall { Wall }
+
+pub data Gap { at: Point, width: Int }
+
+// The walls with their gaps closed, and those gaps.
+pub data Closed { walls: List<Wall>, gaps: List<Gap> }
+
+// Walls that point at each other are lengthened. Others are joined by a short wall.
+type Repair = lengthen(List<Extension>) | bridge(Wall)
+
+// The span is a shortest line between the pair.
+data Opening { pair: Pair, span: Segment, repair: Repair }
+
+// The bodies that repairs have added, and the repairs that touch each piece.
+type Patches { bodies: List<List<List<Point>>>, on_piece: List<List<Size>> }
+
+pub fn close(walls: [Wall], tolerance: Int) -> Closed {
+  solids = Pieces.of(walls)
+  var patches = Patches { bodies: [], on_piece: List.filled(solids.all.size, List<Size>()) }
+  var gaps = List<Gap>(), extensions = List<Extension>(), bridges = List<Wall>()
+  for opening in find_openings(solids, tolerance) {
+    // One gap is often between several pairs, as when a wall stops short of a junction.
+    if patches.seal(opening) { continue }
+    patches.add(solids, opening.repair.bodies(walls))
+    gaps.push(Gap { at: opening.span.middle(), width: opening.pair.distance })
+    match opening.repair {
+      :lengthen(needed) => extensions.extend(needed)
+      :bridge(bridge) => bridges.push(bridge)
+    }
+  }
+
+  Closed { walls: junctions.lengthened(walls, extensions) + bridges, gaps }
+}
+
+// Returns the narrowest first, and among those, the ones that lengthening will close.
+fn find_openings(solids: Pieces, tolerance: Int) -> List<Opening> {
+  var openings = List<Opening>()
+  for pair in solids.pairs_within(tolerance) {
+    if pair.distance <= touching { continue }
+    for span in spans(solids, pair) {
+      if is_obstructed(solids, pair, span) { continue }
+      openings.push(Opening { pair, span, repair: repair_for(solids, pair, span) })
+    }
+  }
+
+  openings.sorted_by(opening => (opening.pair.distance, opening.repair is :bridge(_)))
+}
+
+// Returns the shortest lines from the first piece to the second. Parallel faces have one at each
+// end.
+fn spans(solids: Pieces, pair: Pair) -> List<Segment> {
+  (first, second) = (solids.all[pair.first].body, solids.all[pair.second].body)
+  lines = lines_to(first, second) + lines_to(second, first).map(line => line.reversed())
+  lines.filter(line => rounded(line.length()) <= pair.distance + touching)
+}
+
+fn lines_to(from: [Point], to: [Point]) -> List<Segment> {
+  from.flat_map(corner => sides(to).map(side => side.shortest_from(corner)))
+}
+
+// Tests whether a third piece stands in the opening. Any gaps beside that piece are narrower, so
+// they're closed in their own right.
+fn is_obstructed(solids: Pieces, pair: Pair, span: Segment) -> Bool {
+  ends = [span.from, span.to]
+  solids.near(ends, touching).any(position => {
+    body = solids.all[position].body
+    distance(body, ends) <= touching
+      and distance(body, solids.all[pair.first].body) < pair.distance
+      and distance(body, solids.all[pair.second].body) < pair.distance
+  })
+}
+
+fn repair_for(solids: Pieces, pair: Pair, span: Segment) -> Repair {
+  if lengthening_for(solids.walls, pair) is some(extensions) { return :lengthen(extensions) }
+
+  (first, second) = (solids.all[pair.first], solids.all[pair.second])
+  from = first.spine.shortest_from(span.from).to
+  to = second.spine.shortest_from(span.to).to
+  :bridge(Wall { line: Segment { from, to }, thickness: min(first.thickness, second.thickness) })
+}
+
+// Returns none unless both pieces are walls, and lengthening them makes them touch.
+fn lengthening_for(walls: [Wall], pair: Pair) -> List<Extension>? {
+  if pair.second >= walls.size { return none }
+  extensions = try junctions.to_meet(walls, pair)
+  [first, second] = [pair.first, pair.second].map(position => {
+    var longer = walls[position]
+    for extension in extensions.filter(each => each.end.wall == position) {
+      extension.apply(edit longer)
+    }
+
+    longer.body()
+  }) else panic("a pair has two walls")
+
+  if distance(first, second) <= touching { extensions } else { none }
+}
+
+// Returns the bodies that the repair adds.
+fn Repair.bodies(self, walls: [Wall]) -> List<List<Point>> {
+  match self {
+    :lengthen(extensions) => extensions.map(each => walls[each.end.wall].body_along(each.line))
+    :bridge(bridge) => [bridge.body()]
+  }
+}
+
+fn Patches.add(edit self, solids: Pieces, bodies: [List<Point>]) {
+  for body in bodies {
+    for position in solids.near(body, touching) {
+      if distance(body, solids.all[position].body) > touching { continue }
+      @on_piece[position].push(@bodies.size)
+    }
+  }
+
+  @bodies.push(bodies)
+}
+
+// Tests whether an earlier repair joins the same two pieces, in the same place.
+fn Patches.seal(self, opening: Opening) -> Bool {
+  @on_piece[opening.pair.first].any(repair => {
+    @on_piece[opening.pair.second].has(repair)
+      and @bodies[repair].any(
+        body => distance(body, [opening.span.from, opening.span.to]) <= touching
+      )
+  })
+}

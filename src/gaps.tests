@@ -1,0 +1,47 @@
+import ./samples { walls }
+
+fn widths(lines: Str, tolerance: Int = 20_000) -> List<Int> {
+  close(walls(lines), tolerance).gaps.map(gap => gap.width)
+}
+
+fn expect_closed(lines: Str, width: Int, closed: Str) {
+  expect widths(lines, width) == [width] and close(walls(lines), width).walls == walls(closed)
+  expect close(walls(lines), width - 1) == Closed { walls: walls(lines), gaps: [] }
+}
+
+test "a wall that stops short of another is lengthened" {
+  expect_closed("0 0 900 0 200; 500 110 500 900 100", 10_000, "0 0 900 0 200; 500 0 500 900 100")
+}
+
+test "a break in a run is filled by the thinner wall" {
+  expect_closed("0 0 500 0 200; 512 0 900 0 100", 12_000, "0 0 500 0 200; 500 0 900 0 100")
+}
+
+test "an open corner is completed" {
+  expect_closed("103 0 900 0 200; 0 104 0 900 200", 5000, "0 0 900 0 200; 0 0 0 900 200")
+}
+
+test "walls that would pass each other are joined by a short wall" {
+  drawn = "0 0 500 0 100; 503 104 900 104 100"
+  expect_closed(drawn, 5000, "{drawn}; 500 0 503 104 100")
+}
+
+test "a gap at a junction, a corner or a repeated wall is reported once" {
+  expect widths("0 0 500 0 200; 500 0 900 0 200; 500 110 500 900 100") == [10_000]
+  expect widths("0 0 900 0 200; 0 0 0 900 200; -110 0 -900 0 200") == [10_000]
+  expect widths("0 0 900 0 200; 500 110 500 900 100; 500 110 500 700 100") == [10_000]
+}
+
+test "a slit between two walls is closed at both ends" {
+  expect widths("0 0 900 0 100; 0 110 900 110 100") == [10_000, 10_000]
+}
+
+test "there's no gap where a third wall stands between" {
+  expect widths("0 0 500 0 200; 500 0 510 0 200; 510 0 900 0 200").is_empty()
+  expect widths("0 0 900 0 10; 500 0 500 900 100; 500 -5 500 -900 100").is_empty()
+}
+
+test "a closed room that's narrower than the tolerance has no gaps" {
+  cupboard = "0 0 600 0 100; 600 0 600 2000 100; 600 2000 0 2000 100; 0 2000 0 0 100"
+  expect widths(cupboard, 900_000).is_empty()
+}
