@@ -32,16 +32,14 @@ pub fn Borders.of(take all: List<Border>) -> Borders {
   Borders { index: BoxTree.of(all.map(border => border.line.bounds())), all }
 }
 
-// Returns the shares of the region inside these rings. There's always at least one.
-pub fn Borders.shares(self, rings: [Ring]) -> List<Share> {
-  require @all.size > 0
-
+// Divides the region inside these rings among the eligible spaces, of which there has to be one.
+pub fn Borders.shares(self, rings: [Ring], is_eligible: fn(Size) -> Bool) -> List<Share> {
   origin = rings[0][0]
   region = rings.map(ring => ring.map(point => origin.vector_to(point)))
   radius = extent(region).radius()
   finest = max(finest_radius, radius * finest_fraction)
   var division = Division { origin, finest, areas: Map() }
-  candidates = @near(Bounds.around(rings[0]))
+  candidates = @near(Bounds.around(rings[0]), is_eligible)
   division.divide(region, candidates)
 
   whole = area_of(region)
@@ -56,18 +54,24 @@ pub fn Borders.shares(self, rings: [Ring]) -> List<Share> {
   [Share { space: division.closest(candidates, vec2(0.0, 0.0)).space, weight: 1 }]
 }
 
-// Returns some borders, which include the nearest one to each point of the box.
-fn Borders.near(self, box: Bounds) -> List<Border> {
+// Returns some eligible borders, which include the nearest one to each point of the box.
+fn Borders.near(self, box: Bounds, is_eligible: fn(Size) -> Bool) -> List<Border> {
   var margin = 100 * millimetre
-  while @index.overlapping(box.grown(margin)).is_empty() { margin *= 2 }
+  loop {
+    // Any one border bounds how far the box's points are from their nearest.
+    found = @within(box.grown(margin), is_eligible)
+    if found.map(border => border.line.distance_from(box.low, vec2(0.0, 0.0))).min()
+        is some(least) {
+      reach = least + box.low.vector_to(box.high).length()
+      return @within(box.grown(rounded(reach) + 1), is_eligible)
+    }
 
-  // A border's box is near, so that border bounds the distance from everywhere in this box.
-  farthest = @index.overlapping(box.grown(margin))
-      .map(found => rounded(@all[found].line.distance_from(box.low, vec2(0.0, 0.0))))
-      .min()
-    else panic("the search found a border")
-  diagonal = rounded(box.low.vector_to(box.high).length())
-  @index.overlapping(box.grown(farthest + diagonal + 1)).map(found => @all[found])
+    margin *= 2
+  }
+}
+
+fn Borders.within(self, box: Bounds, is_eligible: fn(Size) -> Bool) -> List<Border> {
+  @index.overlapping(box).map(found => @all[found]).filter(border => is_eligible(border.space))
 }
 
 fn Division.divide(edit self, region: Region, candidates: [Border]) {

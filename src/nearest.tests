@@ -12,7 +12,7 @@ fn split(region: [Ring], rooms: [Ring]) -> List<Int> {
     borders.extend(sides(room).map(line => Border { line, space }))
   }
 
-  for share in Borders.of(borders).shares(region) {
+  for share in Borders.of(borders).shares(region, _ => true) {
     parts[share.space] = rounded(F64(share.weight) / total_weight * 10_000)
   }
 

@@ -51,9 +51,11 @@ fn Surveyor.usage(self, tile: Tile) -> Usage {
 // open encloses nothing, so it's left out.
 fn Surveyor.is_inside_outline(self, tile: Tile) -> Bool {
   if not @roles.is_open(tile.face) { return true }
-  tile.is_solid
-    and (tile.walls.any(edge => @encloses(edge))
-      or tile.mitres.any(edges => edges.all(edge => @encloses(edge))))
+  tile.is_solid and (tile.walls.any(edge => @encloses(edge)) or @enclosing_mitres(tile).size > 0)
+}
+
+fn Surveyor.enclosing_mitres(self, tile: Tile) -> List<[Size; 2]> {
+  tile.mitres.filter(edges => edges.all(edge => @encloses(edge)))
 }
 
 fn Surveyor.encloses(self, edge: Size) -> Bool {
@@ -62,24 +64,30 @@ fn Surveyor.encloses(self, edge: Size) -> Bool {
 }
 
 // A space has all that's on its side of the centre lines, and the outer halves of its outside
-// walls. What that leaves unsettled goes to the nearest floor.
+// walls. A tile that several spaces claim, or none, goes to the nearest floor.
 fn Surveyor.shares(self, tile_number: Size) -> List<Share> {
   tile = @layout.tiles[tile_number]
-  owner = match @roles.faces[tile.face] {
-    :space(space) => some(space)
-    :core => none
-    :open => @sole_claimant(tile)
+  claimants: List<Size> = match @roles.faces[tile.face] {
+    :space(space) => [space]
+    :core => []
+    :open => @outside_claimants(tile)
   }
 
-  space = owner else return @borders.shares(@layout.graph.rings[tile_number])
-  [Share { space, weight: 1 }]
+  if claimants is [space] { return [Share { space, weight: 1 }] }
+  @borders.shares(
+    @layout.graph.rings[tile_number],
+    space => claimants.is_empty() or claimants.has(space),
+  )
 }
 
-// Returns the space whose outside walls cover the tile, if there's just one.
-fn Surveyor.sole_claimant(self, tile: Tile) -> Size? {
-  claimants = tile.walls.filter_map(edge => @space_inside(edge))
-  first = try claimants.first()
-  if claimants.all(space => space == first) { first } else { none }
+// Returns the spaces whose outside walls cover the tile, or else those whose corners do.
+fn Surveyor.outside_claimants(self, tile: Tile) -> List<Size> {
+  var edges = tile.walls.filter(edge => @encloses(edge))
+  if edges.is_empty() {
+    edges = @enclosing_mitres(tile).flat_map(pair => copy pair[..])
+  }
+
+  Set.of(edges.filter_map(edge => @space_inside(edge))).keys()
 }
 
 // Returns the space that this edge is an outside wall of.

@@ -124,3 +124,9 @@ test "a wall that touches only the tip of a corner encloses" {
   porch = "-100 -100 -1100 -1100 20; -1100 -1100 -1100 1000 20; -1100 1000 0 1000 20"
   expect areas("{hut}; {porch}").size == 2
 }
+
+test "a room that has neither of the outside walls at an inside corner gets none of that corner" {
+  wings = "4000 0 6000 0 200; 6000 0 6000 3000 200; 6000 3000 4000 3000 600; "
+    + "0 3000 0 5000 200; 0 5000 4000 5000 200; 4000 5000 4000 3000 600"
+  expect areas("{hut}; {wings}")[0].1 == 12.71
+}
