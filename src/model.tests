@@ -32,7 +32,7 @@ fn Side.bays(self) -> [(Int, Int); 2] {
   [(@x, @y), if @is_level { (@x, @y - 1000) } else { (@x - 1000, @y) }]
 }
 
-fn Side.has_end(self, point: (Int, Int)) -> Bool { point == (@x, @y) or point == @far_end() }
+pub fn Side.has_end(self, point: (Int, Int)) -> Bool { point == (@x, @y) or point == @far_end() }
 
 pub data GridPlan { sides: List<Side>, voids: List<Box> }
 

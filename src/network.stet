@@ -8,6 +8,9 @@ import ./wall { Thickness, Wall, are_nearly_parallel }
 // A sharp corner is cut off this many half thicknesses from its point, which is below 28 degrees.
 const mitre_limit = 4.0
 
+// Rounding to the grid can spread a junction over points that are this many micrometres apart.
+const junction_blur = 4.0
+
 pub type Network {
   pub readonly graph: Graph,
   // The thickest wall along each edge, pointing the way that the edge does. A link has none.
@@ -17,8 +20,10 @@ pub type Network {
 // The piece between the square ends of the walls along two edges, out to where their faces meet.
 pub data Mitre { at: Point, edges: [Size; 2], thickness: Thickness, body: List<Point> }
 
-// An edge at a point, with its wall pointing away from there.
+// An edge at a junction, with its wall pointing away from there.
 data Arm { spoke: Spoke, wall: Wall }
+
+data Junction { at: Point, arms: List<Arm> }
 
 pub fn Network.of(walls: [Wall], links: [Segment]) -> Network {
   graph = Graph.of(walls.map(each => each.line) + links)
@@ -39,26 +44,40 @@ pub fn Network.body(self, edge: Size) -> List<Point>? {
   @walls[edge]?.body_along(@graph.edges[edge].line)
 }
 
-// Returns the point's arms, counterclockwise.
-fn Network.arms_at(self, point: Point) -> List<Arm> {
-  arms = @graph.spokes_at(point).filter_map(spoke => {
-    along = try @walls[spoke.edge]
-    Arm { spoke, wall: if spoke.is_forward { along } else { along.reversed() } }
-  })
+// Returns the junctions, each with its arms counterclockwise.
+fn Network.junctions(self) -> List<Junction> {
+  var junctions = List<Junction>(), seen = Set<Point>()
+  for at, _ in @graph.spokes {
+    if seen.has(at) { continue }
+    var arms = List<Arm>(), waiting: List<Point> = [at]
+    while waiting.pop() is some(point) {
+      if seen.has(point) { continue }
+      seen.add(point)
+      for spoke in @graph.spokes_at(point) {
+        line = @graph.line(spoke)
+        if line.length() <= junction_blur {
+          waiting.push(line.to)
+        } else if @walls[spoke.edge] is some(along) {
+          arms.push(Arm { spoke, wall: if spoke.is_forward { along } else { along.reversed() } })
+        }
+      }
+    }
 
-  arms.sorted_by(arm => arm.wall.direction().y.atan2(arm.wall.direction().x))
+    arms.sort_by(arm => arm.wall.direction().y.atan2(arm.wall.direction().x))
+    junctions.push(Junction { at, arms: arms.filter(arm => not @is_slight_overshoot(arm, arms)) })
+  }
+
+  junctions
 }
 
-// Returns a mitre for each corner: a point where the arms leave more than a half turn empty.
+// Returns a mitre for each corner: a junction where the arms leave more than a half turn empty.
 pub fn Network.corners(self) -> List<Mitre> {
   var mitres = List<Mitre>()
-  for point, _ in @graph.spokes {
-    all_arms = @arms_at(point)
-    arms = all_arms.filter(arm => not @is_slight_overshoot(arm, all_arms))
+  for Junction { at, arms } in @junctions() {
     for i, arm in arms {
       next = arms[(i + 1) % arms.size]
       is_reflex = arm.wall.direction().cross(next.wall.direction()) < 0
-      if is_reflex and mitre(point, arm, next) is some(corner) { mitres.push(corner) }
+      if is_reflex and mitre(at, arm, next) is some(corner) { mitres.push(corner) }
     }
   }
 
@@ -69,14 +88,11 @@ pub fn Network.corners(self) -> List<Mitre> {
 // but if the other arms run off into the open, this is the part that makes the building's corner.
 pub fn Network.joints(self) -> List<Mitre> {
   var mitres = List<Mitre>()
-  for point, spokes in @graph.spokes {
-    if spokes.size < 3 or not spokes.any(spoke => @graph.edges[spoke.edge].borders(outside)) {
-      continue
-    }
-
-    arms = @arms_at(point)
+  for Junction { at, arms } in @junctions() {
+    is_on_outside = arms.any(arm => @graph.edges[arm.spoke.edge].borders(outside))
+    if arms.size < 3 or not is_on_outside { continue }
     for i, arm in arms {
-      mitres.extend(arms[..i].filter_map(other => mitre(point, other, arm)))
+      mitres.extend(arms[..i].filter_map(other => mitre(at, other, arm)))
     }
   }
 
@@ -88,7 +104,7 @@ pub fn Network.joints(self) -> List<Mitre> {
 fn Network.is_slight_overshoot(self, arm: Arm, arms: [Arm]) -> Bool {
   line = @graph.line(arm.spoke)
   arms.size > 2
-    and @arms_at(line.to).size == 1
+    and @graph.spokes_at(line.to).count(spoke => @walls[spoke.edge] is not none) == 1
     and arms.any(other => line.length() < other.wall.half_thickness())
 }
 

@@ -114,3 +114,114 @@ test "so does one whose walls are in pieces, and each break is reported once" (s
   expect_matches(found, expected, 50)
   expect found.closed_gaps.size == breaks
 }
+
+// Tests whether the side's end is at a corner, or is the stem of a tee.
+fn turns_at(grid: GridPlan, side: model.Side, end: (Int, Int)) -> Bool {
+  others = grid.sides.filter(other => other != side and other.has_end(end))
+  others.size > 0 and others.all(other => other.is_level != side.is_level)
+}
+
+test "so does one whose walls stop short of their junctions, or just past them" (seed: Int) {
+  grid = GridPlan.from_seed(seed)
+  expected = grid.measure()
+  var rng = random.stream(seed, 1)
+  var floor = Placement { angle: 7 * rng.float() }.draw(grid, expected)
+  for i, side in grid.sides {
+    edit rough = floor.walls[i]
+    step = rough.direction() * F64(millimetre)
+    if turns_at(grid, side, (side.x, side.y)) {
+      rough.line.from = rough.line.from.moved(step * F64(rng.between(-40, 200)))
+    }
+
+    if turns_at(grid, side, side.far_end()) {
+      rough.line.to = rough.line.to.moved(-step * F64(rng.between(-40, 200)))
+    }
+  }
+
+  expect_matches(Schedule.of(floor, 250 * millimetre), expected, 50)
+}
+
+// Walls at all angles in a square of 6 m, many of which start near the end of another.
+fn scribble(edit rng: random.Rng) -> Floor {
+  var floor = Floor { name: "G" }, last = random_point(edit rng)
+  for _ in 0..rng.between(3, 25) {
+    miss = vec2(rng.normal(), rng.normal()) * [0.0, 2.0, 20_000.0, 200_000.0][rng.below(4)]
+    from = if rng.chance(0.3) { random_point(edit rng) } else { last.moved(miss) }
+    last = random_point(edit rng)
+    thickness = rng.choice([100, 100, 215, 500]) else panic("there are choices")
+    if from != last {
+      floor.walls.push(Wall { line: Segment { from, to: last }, thickness: thickness * millimetre })
+    }
+  }
+
+  for i in 0..6 {
+    floor.labels.push(Label { name: "{i}", at: random_point(edit rng) })
+  }
+
+  for _ in 0..rng.below(3) {
+    floor.voids.push(List.filled_by(4, _ => random_point(edit rng)))
+  }
+
+  floor
+}
+
+// Half of the points are on a coarse grid, so that walls overlap and share their ends.
+fn random_point(edit rng: random.Rng) -> Point {
+  step = if rng.chance(0.5) { 1 } else { 1_500_000 }
+  Point { x: step * rng.between(0, 6_000_000 / step), y: step * rng.between(0, 6_000_000 / step) }
+}
+
+test "a scribble gives the same schedule in any order" (seed: Int) {
+  var rng = random.new(seed)
+  floor = scribble(edit rng)
+  var shuffled = Floor {
+    ..floor,
+    walls: floor.walls.map(each => if rng.chance(0.5) { each.reversed() } else { each }),
+  }
+
+  rng.shuffle(edit shuffled.walls)
+  rng.shuffle(edit shuffled.labels)
+  rng.shuffle(edit shuffled.voids)
+  tolerance = rng.choice([0, 10_000, 400_000]) else panic("there are choices")
+  expect Schedule.of(shuffled, tolerance) == Schedule.of(floor, tolerance)
+}
+
+// Tests whether a walk in 40 mm steps gets out of a scribble, while it stays `clearance` away from
+// every wall's rectangle. A negative clearance lets it into their edges.
+fn can_escape(walls: [Wall], start: Point, clearance: F64) -> Bool {
+  step = 40 * millimetre
+  var seen = Set.of([start]), waiting: List<Point> = [start]
+  while waiting.pop() is some(at) {
+    if walls.any(each => is_within(each, at, clearance)) { continue }
+    if max((at.x - 3_000_000).abs(), (at.y - 3_000_000).abs()) > 5_000_000 { return true }
+    for (x, y) in [(step, 0), (0, step), (-step, 0), (0, -step)] {
+      next = Point { x: at.x + x, y: at.y + y }
+      if not seen.has(next) {
+        seen.add(next)
+        waiting.push(next)
+      }
+    }
+  }
+
+  false
+}
+
+fn is_within(solid: Wall, point: Point, margin: F64) -> Bool {
+  offset = solid.line.from.vector_to(point)
+  -margin <= offset.dot(solid.direction()) <= solid.line.length() + margin
+    and offset.cross(solid.direction()).abs() <= solid.half_thickness() + margin
+}
+
+test "in a scribble, a room with a wide way out has no area, and a sealed one is enclosed" (
+  seed: Int,
+) {
+  var rng = random.new(seed)
+  floor = scribble(edit rng)
+  label = floor.labels[0]
+  found = Schedule.of(Floor { ..floor, labels: [label] }, 10 * millimetre)
+  if found.flags.is_empty() {
+    expect not can_escape(floor.walls, label.at, F64(100 * millimetre))
+  } else if found.flags[0].fault is :not_enclosed {
+    expect can_escape(floor.walls, label.at, F64(-30 * millimetre))
+  }
+}
