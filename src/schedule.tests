@@ -2,6 +2,7 @@ import random
 import vectors { vec2 }
 import ./geometry { Segment }
 import ./model { GridPlan }
+import ./samples { SmallPoint, SmallSegment }
 import ./units { millimetre }
 import ./wall { Wall }
 
@@ -224,4 +225,33 @@ test "in a scribble, a room with a wide way out has no area, and a sealed one is
   } else if found.flags[0].fault is :not_enclosed {
     expect can_escape(floor.walls, label.at, F64(-30 * millimetre))
   }
+}
+
+// From the smallest lengths that a plan can have to the largest.
+table Scale  | length: Int {
+  micrometre | 1
+  few        | 3
+  hand       | 100_000
+  continent  | 1_100_000_000_000
+}
+
+test "any walls at any scale give a schedule that adds up" (
+  drawn: List<(SmallSegment, Scale)>,
+  label: SmallPoint,
+  scale: Scale,
+  tolerance: Scale,
+) {
+  var floor = Floor { name: "G", labels: [Label { name: "A", at: scaled(label, scale) }] }
+  for (small, thickness) in drawn.first_items(12) {
+    line = Segment { from: scaled(small.from, scale), to: scaled(small.to, scale) }
+    if line.from != line.to { floor.walls.push(Wall { line, thickness: thickness.length }) }
+  }
+
+  found = Schedule.of(floor, tolerance.length)
+  expect found.rows.sum(row => row.areas.gross + row.areas.void) == found.outline
+  expect found.flags.size + found.rows.count(row => row.title is :room(_)) == 1
+}
+
+fn scaled(point: SmallPoint, scale: Scale) -> Point {
+  Point { x: point.x * scale.length, y: point.y * scale.length }
 }
