@@ -20,6 +20,8 @@ data Opening { pair: Pair, span: Segment, repair: Repair }
 type Patches { bodies: List<List<List<Point>>>, on_piece: List<List<Size>> }
 
 pub fn close(walls: [Wall], tolerance: Int) -> Closed {
+  claim every gap in result.gaps { gap.width <= tolerance }
+
   solids = Pieces.of(walls)
   var patches = Patches { bodies: [], on_piece: List.filled(solids.all.size, List<Size>()) }
   var gaps = List<Gap>(), extensions = List<Extension>(), bridges = List<Wall>()
@@ -39,6 +41,8 @@ pub fn close(walls: [Wall], tolerance: Int) -> Closed {
 
 // Returns the narrowest first, and among those, the ones that lengthening will close.
 fn find_openings(solids: Pieces, tolerance: Int) -> List<Opening> {
+  claim every opening in result { opening.pair.distance <= tolerance }
+
   var openings = List<Opening>()
   for pair in solids.pairs_within(tolerance) {
     if pair.distance <= touching { continue }

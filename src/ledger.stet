@@ -21,14 +21,23 @@ pub fn Ledger.new(space_count: Size) -> Ledger {
   Ledger { spaces: List.filled(space_count, Areas {}), outline: 0 }
 }
 
+pub spec fn Ledger.net(self) -> Int { @spaces.sum(areas => areas.net) }
+pub spec fn Ledger.voids(self) -> Int { @spaces.sum(areas => areas.void) }
+
 // Enters a piece of the plan, divided in proportion to the shares' weights.
 pub fn Ledger.enter(edit self, area: Amount, usage: Usage, shares: [Share]) {
   require shares.size > 0
   claim @outline == old @outline + area
+  claim @spaces.size == old @spaces.size
+  claim @net() == (old self).net() + if usage is :floor { area } else { 0 }
+  claim @voids() == (old self).voids() + if usage is :void { area } else { 0 }
 
   total_weight = shares.sum(share => share.weight)
   var left: Amount = area
   for share in shares[1..] {
+    invariant @net() == (old self).net() + if usage is :floor { area - left } else { 0 }
+    invariant @voids() == (old self).voids() + if usage is :void { area - left } else { 0 }
+
     part =
       area.mul_div(share.weight, total_weight, :floor) else panic("a part fits as the whole does")
     @credit(share.space, part, usage)

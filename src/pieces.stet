@@ -35,6 +35,8 @@ pub fn Pieces.near(self, shape: [Point], reach: Int) -> List<Size> {
 }
 
 pub fn Pieces.pairs_within(self, reach: Int) -> List<Pair> {
+  claim every pair in result { pair.distance <= reach }
+
   var pairs = List<Pair>()
   for first, piece in @all {
     for second in @near(piece.body, reach) {

@@ -99,6 +99,16 @@ pub fn Floor.in_standard_order(self) -> Floor {
   }
 }
 
+pub proof fn standard_order_is_shared(floor: Floor, reordered: List<Wall>) {
+  require is_permutation(floor.walls, reordered)
+  claim identical(
+    Floor { ..floor, walls: reordered }.in_standard_order(),
+    floor.in_standard_order(),
+  )
+
+  permutation_map(floor.walls, reordered, drawn => drawn.undirected())
+}
+
 fn distinct<T: Copy + Ordered>(items: [T]) -> List<T> {
   var ascending = items.sorted()
   ascending.dedup()

@@ -32,6 +32,9 @@ const hundredth: Area = 2 * 10_000 * millimetre * millimetre
 pub fn hundredths(area: Area) -> Int {
   require area >= 0
 
+  // The figure is off by no more than half a hundredth: 5,000 mm², or 10^10 of an Area's units.
+  claim (result * 20_000_000_000 - area).abs() <= 10_000_000_000
+
   Int((area + hundredth / 2) / hundredth)
 }
 
