@@ -59,6 +59,7 @@ test "rooms that can't be measured are flagged, and get no area" with scenarios 
     (undivided space)  (100, 100)    10.45     13.44      0.00
     Total                            10.45     13.44      0.00
     Outline 13.44 m² = 13.44 gross + 0.00 voids
+    Any wall beside a room that's open to the outside is counted as an outside wall
     """)
 }
 

@@ -79,6 +79,10 @@ fn notes(floor: Schedule) -> List<Text> {
     "Closed a gap of {length_text(gap.width)} mm at {point_text(gap.at)}"
   })
 
+  if floor.rows.size > 0 and floor.flags.any(flag => flag.fault is :not_enclosed) {
+    lines.push("Any wall beside a room that's open to the outside is counted as an outside wall")
+  }
+
   for overhang in floor.overhangs {
     area = hundredths(overhang.area)
     if area == 0 { continue }
