@@ -16,3 +16,22 @@
 4. A gap within my tolerance is closed, and I'm told. A wider one stays open.
 5. A room that isn't enclosed is flagged, and never gets an area.
 6. Reordering the segments never changes the answer.
+
+## Other rules
+- Numbers in a plan run from -10,000 km to 10,000 km, so that areas can be worked out exactly.
+- Walls within 0.002 mm of each other are touching, and that isn't reported as a gap.
+- Walls that touch, but whose centre lines stop short of each other, are lengthened to meet. That
+  isn't reported either. Gaps are measured after this, and from mitred corners too.
+- A wall's free end is square. A corner sharper than about 28 degrees has its tip cut off, and walls
+  that leave a point within about 15 degrees of each other get no mitre.
+- A wall that stands inside a room comes off its net area, but not its gross.
+- An unlabeled space whose floor is on average 100 mm wide or less (twice its area over its
+  perimeter) is a cavity, and counts as wall. With a label, it's a room.
+- Where two rooms' outside walls overlap or turn a corner, each point goes to the nearer room.
+- A void that covers some wall takes it from the gross area alone. The part of a void that's outside
+  the outline is ignored, with a note if it rounds to 0.01 m² or more.
+- Two labels in one space are both flagged, even with the same name, unless they're at the same
+  point too.
+- A wall of no length is ignored, with a note. One of no thickness is refused.
+- Floors are printed in the order that they're first named, and naming one again adds to it. Rooms
+  are sorted by name.
