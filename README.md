@@ -77,8 +77,9 @@ Proved, for every run that finishes:
 - Reordering a floor's walls doesn't change its schedule.
 - No gap that's reported as closed has a measured width above the tolerance. Measuring gaps, finding
   them all and leaving the wider ones open are only tested.
-- A space is listed as a room just when one label was found in it, and a label that was found in the
-  open is flagged. Finding where a label is, is only tested.
+- Given where each label is, a space is titled as a room just when it holds one label, and a label
+  in the open gets a flag. Finding where labels are, and carrying those titles and flags to the
+  page, are only tested.
 - Rounding an area for printing moves it by at most 0.005 m².
 
 The geometry, reading the plan and laying out the table are only tested. The tests compare areas
