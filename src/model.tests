@@ -114,13 +114,13 @@ fn angle_squares(sides: [Side], only_corners: Bool) -> List<Box> {
 
 // In square millimetres. `at` is a point on the room's floor. `gross` leaves out the outside
 // corners that the room has a part in along with another room, which are `contested`.
-pub data Room { at: (Int, Int), net: Int = 0, gross: Int = 0, contested: Int = 0 }
+pub data Room { at: (Int, Int), net: F64 = 0, gross: F64 = 0, contested: F64 = 0 }
 
 pub data Measures {
   rooms: Map<Int, Room>,
   open_points: List<(Int, Int)>,
-  void: Int = 0,
-  outline: Int = 0,
+  void: F64 = 0,
+  outline: F64 = 0,
 }
 
 pub fn GridPlan.measure(self) -> Measures {
@@ -153,15 +153,14 @@ pub fn GridPlan.measure(self) -> Measures {
         )
       }
 
-      measures.count(owners, is_solid, @voids.any(box => box.holds(x, y)))
+      measures.count(F64(pixel * pixel), owners, is_solid, @voids.any(box => box.holds(x, y)))
     }
   }
 
   measures
 }
 
-fn Measures.count(edit self, owners: Set<Int>, is_solid: Bool, is_void: Bool) {
-  area = pixel * pixel
+pub fn Measures.count(edit self, area: F64, owners: Set<Int>, is_solid: Bool, is_void: Bool) {
   @outline += area
   if is_void {
     @void += area

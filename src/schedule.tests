@@ -3,6 +3,7 @@ import vectors { vec2 }
 import ./geometry { Segment }
 import ./model { GridPlan }
 import ./samples { SmallPoint, SmallSegment }
+import ./slanted { SlantedPlan }
 import ./units { millimetre }
 import ./wall { Wall }
 
@@ -17,6 +18,11 @@ fn Placement.point(self, at: (Int, Int)) -> Point {
 }
 
 // Gives each room the model's number as its name, and labels each open bay too.
+fn Placement.labels(self, expected: model.Measures) -> List<Label> {
+  expected.rooms.map((number, room) => Label { name: "{number}", at: @point(room.at) })
+    + expected.open_points.map(at => Label { name: "open", at: @point(at) })
+}
+
 fn Placement.draw(self, grid: GridPlan, expected: model.Measures) -> Floor {
   Floor {
     name: "G",
@@ -24,8 +30,7 @@ fn Placement.draw(self, grid: GridPlan, expected: model.Measures) -> Floor {
       line: Segment { from: @point((side.x, side.y)), to: @point(side.far_end()) },
       thickness: side.thickness * millimetre,
     }),
-    labels: expected.rooms.map((number, room) => Label { name: "{number}", at: @point(room.at) })
-      + expected.open_points.map(at => Label { name: "open", at: @point(at) }),
+    labels: @labels(expected),
     voids: grid.voids.map(box => {
       [
         (box.left, box.bottom),
@@ -43,7 +48,7 @@ fn Schedule.areas_of(self, name: Str) -> Areas {
 }
 
 // `slack` is in square millimetres.
-fn expect_matches(found: Schedule, expected: model.Measures, slack: Int) {
+fn expect_matches(found: Schedule, expected: model.Measures, slack: F64) {
   expect found.rows.size == expected.rooms.size
   expect found.flags.map(flag => flag.fault) == expected.open_points.map(_ => Fault.not_enclosed)
   expect_between(found.outline, expected.outline - slack, expected.outline + slack)
@@ -59,8 +64,8 @@ fn expect_matches(found: Schedule, expected: model.Measures, slack: Int) {
   }
 }
 
-fn expect_between(area: Area, low: Int, high: Int) {
-  expect low * square_millimetre <= area <= high * square_millimetre
+fn expect_between(area: Area, low: F64, high: F64) {
+  expect low <= F64(Int(area)) / F64(square_millimetre) <= high
 }
 
 test "a tidy plan measures exactly as the model does" (seed: Int) {
@@ -140,6 +145,31 @@ test "so does one whose walls stop short of their junctions, or just past them" 
   }
 
   expect_matches(Schedule.of(floor, 250 * millimetre), expected, 50)
+}
+
+fn Placement.draw_slanted(self, patchwork: SlantedPlan, expected: model.Measures) -> Floor {
+  Floor {
+    name: "G",
+    walls: patchwork.spans.map(span => Wall {
+      line: Segment { from: @point(span.from), to: @point(span.to) },
+      thickness: span.thickness * millimetre,
+    }),
+    labels: @labels(expected),
+    voids: patchwork.voids.map(corners => corners.map(at => @point(at))),
+  }
+}
+
+// Rounding to the grid moves each face by under a micrometre, along some 200 m of faces.
+const slanted_slack = 100.0
+
+test "slanted walls and voids of any shape measure as their model does" (seed: Int) {
+  patchwork = SlantedPlan.from_seed(seed)
+  expected = patchwork.measure()
+  var rng = random.stream(seed, 1)
+  floor = Placement { angle: 7 * rng.float() }.draw_slanted(patchwork, expected)
+  found = Schedule.of(floor, 10 * millimetre)
+  expect_matches(found, expected, slanted_slack)
+  expect found.closed_gaps.is_empty()
 }
 
 // Walls at all angles in a square of 6 m, many of which start near the end of another.
