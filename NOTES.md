@@ -27,7 +27,9 @@
 - A wall that stands inside a room comes off its net area, but not its gross.
 - An unlabeled space whose floor is on average 100 mm wide or less (twice its area over its
   perimeter) is a cavity, and counts as wall. With a label, it's a room.
-- Where two rooms' outside walls overlap or turn a corner, each point goes to the nearer room.
+- Where two rooms' outside walls overlap or turn a corner, each point goes to the nearer room. So
+  does a junction of walls that have several leaves, which at a slant isn't quite the split that
+  one solid wall would get.
 - A void that covers some wall takes it from the gross area alone. The part of a void that's outside
   the outline is ignored, with a note if it rounds to 0.01 m² or more.
 - Two labels in one space are both flagged, even with the same name, unless they're at the same

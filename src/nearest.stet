@@ -4,6 +4,7 @@ import vectors { vec2 }
 import ./box_tree { BoxTree }
 import ./geometry { Bounds, Point, Segment, Vector, rounded }
 import ./ledger { Share }
+import ./pieces { touching }
 import ./planar { Ring }
 import ./polygon
 import ./units { millimetre }
@@ -27,6 +28,21 @@ pub type Borders { all: List<Border>, index: BoxTree }
 type Region = List<List<Vector>>
 
 type Division { origin: Point, finest: F64, areas: Map<Size, F64> }
+
+// Rounding can leave a hairline of floor between slanted walls that touch, which would make its
+// room seem nearer than it is. Returns a floor's rim without the sides of such cracks, unless
+// that's all there is.
+pub fn without_cracks(rim: [Segment]) -> List<Segment> {
+  index = BoxTree.of(rim.map(line => line.bounds().grown(touching + 1)))
+  faces = rim.filter(line => {
+    middle = line.middle()
+    index.overlapping(Bounds.around([middle])).all(other => {
+      rim[other] == line or rim[other].distance_from(middle, vec2(0.0, 0.0)) > F64(touching + 1)
+    })
+  })
+
+  if faces.is_empty() { rim } else { faces }
+}
 
 pub fn Borders.of(take all: List<Border>) -> Borders {
   Borders { index: BoxTree.of(all.map(border => border.line.bounds())), all }

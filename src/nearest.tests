@@ -39,3 +39,9 @@ test "a room is found however far away it is" {
   expect split([metres(0, 0, 1, 1)], [metres(900, 0, 901, 1), metres(0, 800, 1, 801)])
     == [0, 10_000]
 }
+
+test "a crack isn't part of a floor's rim, unless the floor is no more than that" {
+  room = sides(metres(0, 0, 3, 3))
+  crack = sides(rectangle(3_000_010, 0, 3_000_012, 50_000))
+  expect without_cracks(room + crack) == room and without_cracks(crack) == crack
+}

@@ -1,9 +1,9 @@
 import random
 import vectors { vec2 }
-import ./geometry { Segment }
+import ./geometry { Segment, sides }
 import ./model { GridPlan }
 import ./samples { SmallPoint, SmallSegment }
-import ./slanted { SlantedPlan }
+import ./slanted { Bay, Pattern, SlantedPlan, Span }
 import ./units { millimetre }
 import ./wall { Wall }
 
@@ -47,8 +47,9 @@ fn Schedule.areas_of(self, name: Str) -> Areas {
     else panic("{name} has no area")
 }
 
-// `slack` is in square millimetres.
-fn expect_matches(found: Schedule, expected: model.Measures, slack: F64) {
+// `slack` is in square millimetres. `traded` is how much more a room's gross area may be off by,
+// where it's gained from a neighbor or lost to one.
+fn expect_matches(found: Schedule, expected: model.Measures, slack: F64, traded: F64 = 0) {
   expect found.rows.size == expected.rooms.size
   expect found.flags.map(flag => flag.fault) == expected.open_points.map(_ => Fault.not_enclosed)
   expect_between(found.outline, expected.outline - slack, expected.outline + slack)
@@ -60,7 +61,11 @@ fn expect_matches(found: Schedule, expected: model.Measures, slack: F64) {
   for number, room in expected.rooms {
     areas = found.areas_of("{number}")
     expect_between(areas.net, room.net - slack, room.net + slack)
-    expect_between(areas.gross, room.gross - slack, room.gross + room.contested + slack)
+    expect_between(
+      areas.gross,
+      room.gross - slack - traded,
+      room.gross + room.contested + slack + traded,
+    )
   }
 }
 
@@ -163,13 +168,106 @@ fn Placement.draw_slanted(self, patchwork: SlantedPlan, expected: model.Measures
 const slanted_slack = 100.0
 
 test "slanted walls and voids of any shape measure as their model does" (seed: Int) {
-  patchwork = SlantedPlan.from_seed(seed)
+  patchwork = SlantedPlan.from_seed(seed, each(Pattern.all))
   expected = patchwork.measure()
   var rng = random.stream(seed, 1)
   floor = Placement { angle: 7 * rng.float() }.draw_slanted(patchwork, expected)
   found = Schedule.of(floor, 10 * millimetre)
   expect_matches(found, expected, slanted_slack)
   expect found.closed_gaps.is_empty()
+}
+
+// Returns two or three walls side by side, whose outer faces are the whole wall's. They overlap,
+// stand back to back, or have a cavity of up to 80 mm between them.
+fn leaves_of(whole: Wall, edit rng: random.Rng) -> List<Wall> {
+  width = whole.thickness
+  between = rng.choice([-20, 0, 0, 5, 40, 80]) else panic("there are choices")
+  cavity = min(between * millimetre, width / 2)
+  near = rng.between(20 * millimetre, max(width - cavity - 20 * millimetre, 20 * millimetre))
+  var faces: List<(Int, Int)> = [(0, near), (near + cavity, width)]
+  if rng.chance(0.3) { faces.push((near / 2, (near + cavity + width) / 2)) }
+  faces.map(((start, end)) => {
+    shift = whole.direction().perpendicular() * (F64(start + end - width) / 2)
+    line = Segment { from: whole.line.from.moved(shift), to: whole.line.to.moved(shift) }
+    Wall { line, thickness: end - start }
+  })
+}
+
+fn Wall.stretch(self, start: F64, end: F64) -> Wall {
+  run = @line.from.vector_to(@line.to)
+  Wall {
+    ..self,
+    line: Segment { from: @line.from.moved(run * start), to: @line.from.moved(run * end) },
+  }
+}
+
+// In a sharp triangle the leaves could overlap another wall, and would then be split along with it.
+test "so do walls that are in several leaves for part of their length" (seed: Int) {
+  patchwork = SlantedPlan.from_seed(seed, :quadrilaterals)
+  expected = patchwork.measure()
+  var rng = random.stream(seed, 1)
+  var floor = Placement { angle: 7 * rng.float() }.draw_slanted(patchwork, expected)
+  var drawn = List<Wall>()
+  for whole in floor.walls {
+    drawn.extend([whole.stretch(0, 0.4), whole.stretch(0.6, 1)])
+    drawn.extend(leaves_of(whole.stretch(0.4, 0.6), edit rng))
+  }
+
+  floor.walls = drawn
+  expect_matches(Schedule.of(floor, each(0, 10 * millimetre)), expected, slanted_slack)
+}
+
+// Returns a ring of walls whose centre lines are `inset` to the left of these corners' sides.
+fn ring_of_walls(corners: [Point], inset: Int, thickness: Int) -> List<Wall> {
+  normals = sides(corners).map(side => side.from.vector_to(side.to).perpendicular() / side.length())
+  moved = List.filled_by(corners.size, i => {
+    (before, after) = (normals[(i + corners.size - 1) % corners.size], normals[i])
+    corners[i].moved((before + after) * (F64(inset) / (1 + before.dot(after))))
+  })
+
+  sides(moved).map(line => Wall { line, thickness })
+}
+
+test "so do rooms that each have walls of their own, within an outer skin" (seed: Int) {
+  var rng = random.new(seed)
+  half = rng.between(80, 150)
+  patchwork = SlantedPlan.fully_walled(edit rng, 2 * half)
+  expected = patchwork.measure()
+  placement = Placement { angle: 7 * rng.float() }
+  var floor = Floor { ..placement.draw_slanted(patchwork, expected), walls: [] }
+  for corners in patchwork.bays.map(bay => bay.corners) + [patchwork.perimeter().reversed()] {
+    thickness = millimetre * (half + [-40, -15, 0, 0, 15][rng.below(5)])
+    inset = half * millimetre - thickness / 2
+    floor.walls.extend(ring_of_walls(corners.map(at => placement.point(at)), inset, thickness))
+  }
+
+  found = Schedule.of(floor, each(0, 10 * millimetre))
+
+  // A slanted junction goes to the nearest floors, which isn't quite along the centre lines. A room
+  // has a quarter of each of four junctions.
+  expect_matches(found, expected, slanted_slack, traded: F64(4 * half * half))
+}
+
+test "so does a slanted partition whose leaves each run into the outside walls" (seed: Int) {
+  var rng = random.new(seed)
+  foot = (rng.between(2000, 5000), 0)
+  head = (rng.between(2000, 5000), 4000)
+  partition = Span { from: foot, to: head, thickness: rng.between(100, 300) }
+  bays: List<Bay> = [
+    Bay { corners: [(0, 0), foot, head, (0, 4000)] },
+    Bay { corners: [foot, (7000, 0), (7000, 4000), head] },
+  ]
+  var patchwork = SlantedPlan { bays, spans: [], voids: [] }
+  outside = Bay { corners: patchwork.perimeter() }.sides()
+  patchwork.spans = outside.map(((from, to)) => Span { from, to, thickness: 400 }) + [partition]
+  expected = patchwork.measure()
+  var floor = Placement { angle: 7 * rng.float() }.draw_slanted(patchwork, expected)
+  whole = floor.walls.pop() else panic("the partition is last")
+  floor.walls.extend(leaves_of(whole, edit rng))
+  found = Schedule.of(floor, each(0, 10 * millimetre))
+
+  // A room has half of each of two junctions.
+  expect_matches(found, expected, slanted_slack, traded: F64(partition.thickness * 400))
 }
 
 // Walls at all angles in a square of 6 m, many of which start near the end of another.

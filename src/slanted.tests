@@ -1,5 +1,5 @@
 // A slow and plain way to measure plans whose walls meet at a slant. A plan is a patchwork of
-// triangular bays, with walls along some of their sides. It shares no code with the program.
+// convex bays, with walls along some of their sides. It shares no code with the program.
 import random
 import vectors { vec2 }
 import ./model { Measures, Room }
@@ -27,18 +27,31 @@ pub fn whole(number: F64) -> Int {
   number.round().to_int() else panic("a model's plan is small")
 }
 
-// The angles in the patchwork run from about 17 to 130 degrees.
-fn random_bays(edit rng: random.Rng) -> List<Bay> {
-  var nodes = Map<(Int, Int), Node>(), bays = List<Bay>()
+// Returns the corners of a warped grid, by column and row.
+fn random_nodes(edit rng: random.Rng) -> Map<(Int, Int), Node> {
+  var nodes = Map<(Int, Int), Node>()
   for x in 0..=columns {
     for y in 0..=rows {
       nodes[(x, y)] = (spacing * x + rng.between(-700, 700), spacing * y + rng.between(-700, 700))
-      if x == 0 or y == 0 { continue }
-      around = [(x - 1, y - 1), (x, y - 1), (x, y), (x - 1, y)].map(at => nodes[at])
-      first = rng.below(2)
-      for start in [first, first + 2] {
-        bays.push(Bay { corners: List.filled_by(3, i => around[(start + i) % 4]) })
-      }
+    }
+  }
+
+  nodes
+}
+
+fn quadrilaterals(nodes: Map<(Int, Int), Node>) -> List<Bay> {
+  nodes.keys().filter(((x, y)) => x > 0 and y > 0).map(((x, y)) => {
+    Bay { corners: [(x - 1, y - 1), (x, y - 1), (x, y), (x - 1, y)].map(at => nodes[at]) }
+  })
+}
+
+// Their angles run from about 17 to 145 degrees.
+fn random_triangles(edit rng: random.Rng) -> List<Bay> {
+  var bays = List<Bay>()
+  for around in quadrilaterals(random_nodes(edit rng)) {
+    first = rng.below(2)
+    for start in [first, first + 2] {
+      bays.push(Bay { corners: List.filled_by(3, i => around.corners[(start + i) % 4]) })
     }
   }
 
@@ -58,9 +71,15 @@ fn Span.away_from(self, end: Node) -> Spot {
 
 pub data SlantedPlan { bays: List<Bay>, spans: List<Span>, voids: List<List<Node>> }
 
-pub fn SlantedPlan.from_seed(seed: Int) -> SlantedPlan {
+pub type Pattern = triangles | quadrilaterals
+
+pub fn SlantedPlan.from_seed(seed: Int, pattern: Pattern) -> SlantedPlan {
   var rng = random.new(seed)
-  bays = random_bays(edit rng)
+  bays = match pattern {
+    :triangles => random_triangles(edit rng)
+    :quadrilaterals => quadrilaterals(random_nodes(edit rng))
+  }
+
   var spans = List<Span>()
   for (from, to) in every_side(bays) {
     if rng.chance(0.75) {
@@ -69,6 +88,22 @@ pub fn SlantedPlan.from_seed(seed: Int) -> SlantedPlan {
   }
 
   SlantedPlan { bays, spans, voids: random_voids(edit rng) }
+}
+
+// Has a four-sided room in each bay.
+pub fn SlantedPlan.fully_walled(edit rng: random.Rng, thickness: Int) -> SlantedPlan {
+  bays = quadrilaterals(random_nodes(edit rng))
+  spans = every_side(bays).map(((from, to)) => Span { from, to, thickness })
+  SlantedPlan { bays, spans, voids: random_voids(edit rng) }
+}
+
+// Returns the corners around all the bays, counterclockwise.
+pub fn SlantedPlan.perimeter(self) -> List<Node> {
+  sides = @bays.flat_map(bay => bay.sides())
+  next = Map.of_pairs(sides.filter(((from, to)) => not sides.has((to, from))))
+  var corners: List<Node> = [next.keys()[0]]
+  while corners.size < next.size { corners.push(next[corners[corners.size - 1]]) }
+  corners
 }
 
 // These are triangles, and polygons that may be concave or cross themselves. They're near each

@@ -27,7 +27,9 @@ pub fn Survey.of(network: Network, labels: [Label], voids: [Corners]) -> Survey 
   roles = Roles.of(network.graph, layout, labels.map(label => label.at))
   corners = roles.rims.map(rim => rim.map(line => line.from).min() else panic("a space has floor"))
   var borders = List<Border>()
-  for space, rim in roles.rims { borders.extend(rim.map(line => Border { line, space })) }
+  for space, rim in roles.rims {
+    borders.extend(nearest.without_cracks(rim).map(line => Border { line, space }))
+  }
 
   surveyor = Surveyor { network, layout, roles, borders: Borders.of(borders) }
   var ledger = Ledger.new(corners.size), void_overhangs = List.filled(voids.size, Area(0))

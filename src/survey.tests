@@ -130,3 +130,12 @@ test "a room that has neither of the outside walls at an inside corner gets none
     + "0 3000 0 5000 200; 0 5000 4000 5000 200; 4000 5000 4000 3000 600"
   expect areas("{hut}; {wings}")[0].1 == 12.71
 }
+
+test "a hairline between the end of a slanted wall and its leaves takes nothing from a neighbor" {
+  around = "2478.768 -3139.38 4957.537 -6278.76 400; 4957.537 -6278.76 -1321.223 -11236.297 400; "
+    + "-1321.223 -11236.297 -3799.992 -8096.917 400; -3799.992 -8096.917 2478.768 -3139.38 400"
+  ends = "-660.612 -5618.148 330.896 -6873.9 315; 826.649 -7501.777 1818.157 -8757.529 315"
+  leaves = "310.807 -6889.762 806.56 -7517.639 263.807; 426.571 -6798.358 922.324 -7426.235 71.193"
+  expect areas("{around}; {ends}; {leaves}")
+    == areas("{around}; -660.612 -5618.148 1818.157 -8757.529 315")
+}
