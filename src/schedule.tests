@@ -177,6 +177,46 @@ test "slanted walls and voids of any shape measure as their model does" (seed: I
   expect found.closed_gaps.is_empty()
 }
 
+// Returns the wall between two fractions of its length.
+fn Wall.stretch(self, start: F64, end: F64) -> Wall {
+  run = @line.from.vector_to(@line.to)
+  Wall {
+    ..self,
+    line: Segment { from: @line.from.moved(run * start), to: @line.from.moved(run * end) },
+  }
+}
+
+// Turning a plan rounds both sides of a break to the grid, which changes it by less than this.
+const blur = 3
+
+test "breaks just within any tolerance are closed, and those just over it stay open" (seed: Int) {
+  var patchwork = SlantedPlan.from_seed(seed, :quadrilaterals), rng = random.stream(seed, 1)
+  tolerance = rng.between(10, [100, 20_000, 400_000][rng.below(3)])
+  widths = patchwork.spans.map(_ => tolerance + if rng.chance(0.2) { blur } else { -blur })
+  for i, width in widths {
+    if width > tolerance { patchwork.spans[i].opening = F64(width) / F64(millimetre) }
+  }
+
+  expected = patchwork.measure()
+  var floor = Placement { angle: 7 * rng.float() }.draw_slanted(patchwork, expected)
+  var broken = List<Wall>(), narrow = List<Point>()
+  for i, whole in floor.walls {
+    half = F64(widths[i]) / whole.line.length() / 2
+    broken.extend([whole.stretch(0, 0.5 - half), whole.stretch(0.5 + half, 1)])
+    if widths[i] <= tolerance { narrow.push(whole.line.middle()) }
+  }
+
+  floor.walls = broken
+  found = Schedule.of(floor, tolerance)
+  expect_matches(found, expected, slanted_slack)
+  expect found.closed_gaps.size == narrow.size
+  expect found.closed_gaps.all(gap => tolerance - 2 * blur < gap.width <= tolerance)
+  for middle in narrow {
+    // It may be reported at either face of the wall.
+    expect found.closed_gaps.any(gap => gap.at.vector_to(middle).length() < 201_000)
+  }
+}
+
 // Returns two or three walls side by side, whose outer faces are the whole wall's. They overlap,
 // stand back to back, or have a cavity of up to 80 mm between them.
 fn leaves_of(whole: Wall, edit rng: random.Rng) -> List<Wall> {
@@ -191,14 +231,6 @@ fn leaves_of(whole: Wall, edit rng: random.Rng) -> List<Wall> {
     line = Segment { from: whole.line.from.moved(shift), to: whole.line.to.moved(shift) }
     Wall { line, thickness: end - start }
   })
-}
-
-fn Wall.stretch(self, start: F64, end: F64) -> Wall {
-  run = @line.from.vector_to(@line.to)
-  Wall {
-    ..self,
-    line: Segment { from: @line.from.moved(run * start), to: @line.from.moved(run * end) },
-  }
 }
 
 // In a sharp triangle the leaves could overlap another wall, and would then be split along with it.

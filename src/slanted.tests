@@ -58,10 +58,17 @@ fn random_triangles(edit rng: random.Rng) -> List<Bay> {
   bays
 }
 
-// A wall along one side of a bay.
-pub data Span { from: Node, to: Node, thickness: Int }
+// A wall along one side of a bay. It may have an opening in its middle, which is this wide.
+pub data Span { from: Node, to: Node, thickness: Int, opening: F64 = 0 }
 
-fn Span.body(self) -> Shape { Shape.strip(spot(@from), spot(@to), F64(@thickness)) }
+fn Span.bodies(self) -> List<Shape> {
+  (from, to) = (spot(@from), spot(@to))
+  if @opening == 0 { return [Shape.strip(from, to, F64(@thickness))] }
+  [from, to].map(end => {
+    jamb = (from + to) / 2 + direction((from + to) / 2, end) * (@opening / 2)
+    Shape.strip(end, jamb, F64(@thickness))
+  })
+}
 
 fn Span.has_end(self, end: Node) -> Bool { @from == end or @to == end }
 
@@ -134,7 +141,10 @@ fn SlantedPlan.beside(self, numbers: [Int], from: Node, to: Node) -> List<Int> {
 fn SlantedPlan.number_bays(self) -> List<Int> {
   var numbers = List.filled_by(@bays.size, bay => bay + 1)
   for (from, to) in every_side(@bays) {
-    if @spans.any(span => span.has_end(from) and span.has_end(to)) { continue }
+    if @spans.any(span => span.has_end(from) and span.has_end(to) and span.opening == 0) {
+      continue
+    }
+
     [a, b] = @beside(numbers, from, to) else panic("a side has two rooms")
     for edit number in numbers {
       if number == max(a, b) { number = min(a, b) }
@@ -190,12 +200,12 @@ fn SlantedPlan.envelope(self, numbers: [Int]) -> Envelope {
     rooms = @beside(numbers, span.from, span.to).filter(room => room != 0)
     if rooms.is_empty() { continue }
     enclosing.push(span)
-    if rooms.size == 1 {
-      envelope.outside_walls.push(Solid { shape: span.body(), rooms })
-    }
 
     rooms_at_ends = @rooms_at(numbers, span.from) + @rooms_at(numbers, span.to)
-    envelope.junctions.push(Solid { shape: span.body(), rooms: rooms_at_ends })
+    for shape in span.bodies() {
+      if rooms.size == 1 { envelope.outside_walls.push(Solid { shape, rooms }) }
+      envelope.junctions.push(Solid { shape, rooms: rooms_at_ends })
+    }
   }
 
   for (end, shape) in mitres(enclosing, false) {
@@ -226,7 +236,7 @@ pub fn SlantedPlan.measure(self) -> Measures {
   }
 
   bays = @bays.map(bay => bay.shape())
-  solids = @spans.map(span => span.body()) + mitres(@spans, true).map(found => found.1)
+  solids = @spans.flat_map(span => span.bodies()) + mitres(@spans, true).map(found => found.1)
   voids = @voids.map(corners => Shape.of(corners.map(corner => spot(corner))))
   envelope = @envelope(numbers)
   site = Shape.strip(vec2(-9000.0, 0.0), vec2(30_000.0, 0.0), 60_000)
