@@ -88,6 +88,32 @@ fn Shape.straddles(self, from: Spot, to: Spot) -> Bool {
     and @corners.any(corner => (to - from).cross(corner - from) < -1e-6)
 }
 
+// Returns the ends of a shortest line from one convex shape to another, which are the same point if
+// the shapes overlap.
+pub fn Shape.shortest_to(self, other: Shape) -> (Spot, Spot) {
+  shared = @overlap(other)
+  if not shared.corners.is_empty() { return (shared.middle(), shared.middle()) }
+  lines = @corners.map(corner => (corner, other.nearest_to(corner)))
+    + other.corners.map(corner => (@nearest_to(corner), corner))
+  lines.min_by(((from, to)) => (to - from).length()) else panic("a shape has corners")
+}
+
+// Both are convex, and the other one runs counterclockwise.
+pub fn Shape.overlap(self, other: Shape) -> Shape {
+  var shared = copy self
+  for (from, to) in other.sides() { shared = shared.left_of(from, to - from) }
+  shared
+}
+
+// Returns the nearest point of the boundary.
+pub fn Shape.nearest_to(self, at: Spot) -> Spot {
+  feet = @sides().map(((from, to)) => {
+    from + (to - from) * ((at - from).dot(to - from) / (to - from).length_squared()).clamp(0, 1)
+  })
+
+  feet.min_by(foot => (foot - at).length()) else panic("a shape has sides")
+}
+
 fn box(left: Int, bottom: Int, right: Int, top: Int) -> Shape {
   Shape.of([(left, bottom), (right, bottom), (right, top), (left, top)].map(at => spot(at)))
 }
