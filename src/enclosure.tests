@@ -2,10 +2,13 @@
 // program on both sides of it.
 import random
 import vectors { vec2 }
+import ./gaps { Gap }
 import ./geometry { Point, Segment }
+import ./junctions
+import ./pieces { Pieces }
 import ./plan { Floor, Label }
 import ./schedule { Schedule }
-import ./shapes { Shape, Spot }
+import ./shapes { Shape, Spot, spot }
 import ./slanted { whole }
 import ./wall { Wall }
 
@@ -16,28 +19,29 @@ fn Stroke.body(self) -> Shape { Shape.strip(@from, @to, @thickness) }
 
 // A way across from one body to another, and how far around the label that goes between their
 // middles.
-data Crossing { from: Size, to: Size, width: F64, angle: F64 }
+data Crossing { from: Size, to: Size, at: Spot, width: F64, angle: F64 }
 
 fn crossing(bodies: [Shape], from: Size, to: Size) -> Crossing {
   (start, end) = bodies[from].shortest_to(bodies[to])
   legs = [(bodies[from].middle(), start), (start, end), (end, bodies[to].middle())]
   angle = legs.sum(((a, b)) => a.cross(b).atan2(a.dot(b)))
-  Crossing { from, to, width: (end - start).length(), angle }
+  Crossing { from, to, at: (start + end) / 2, width: (end - start).length(), angle }
 }
 
 // Joins the bodies across their narrowest gaps first, until a loop of them goes around the label.
-// Returns the last gap's width.
-fn sealing_width(bodies: [Shape]) -> F64? {
+// Returns the last of those gaps.
+fn sealing_gap(bodies: [Shape]) -> Crossing {
   var crossings = List<Crossing>()
   for from in 0..bodies.size {
     for to in 0..from { crossings.push(crossing(bodies, from, to)) }
   }
 
   var groups = List.filled_by(bodies.size, body => body), bearings = List.filled(bodies.size, 0.0)
-  for Crossing { from, to, width, angle } in crossings.sorted_by(each => each.width) {
+  for gap in crossings.sorted_by(each => each.width) {
+    Crossing { from, to, angle, .. } = gap
     (joining, mismatch) = (groups[to], bearings[from] + angle - bearings[to])
     if joining == groups[from] {
-      if mismatch.abs() > 1 { return width }
+      if mismatch.abs() > 1 { return gap }
       continue
     }
 
@@ -48,7 +52,7 @@ fn sealing_width(bodies: [Shape]) -> F64? {
     }
   }
 
-  none
+  panic("the bodies are all around the label")
 }
 
 fn micrometres(length: F64) -> Int { whole(1000 * length) }
@@ -86,17 +90,92 @@ fn rough_ring(edit rng: random.Rng) -> List<Stroke> {
   })
 }
 
-fn expect_sealed_from(floor: Floor, least: Int) {
+// Returns the gaps that were reported when the tolerance was just enough.
+fn expect_sealed_from(floor: Floor, width: F64) -> List<Gap> {
+  least = micrometres(width)
+  if least >= 2 * blur {
+    expect Schedule.of(floor, least - blur).flags.map(flag => flag.fault) == [:not_enclosed]
+  }
+
   sealed = Schedule.of(floor, least + blur)
   expect sealed.flags.is_empty()
-  if least <= 2 * blur { return }
-  expect sealed.closed_gaps.any(gap => (gap.width - least).abs() <= blur)
-  expect Schedule.of(floor, least - blur).flags.map(flag => flag.fault) == [:not_enclosed]
+  sealed.closed_gaps
 }
 
 test "a rough ring is a room just when the tolerance covers its widest gap" (seed: Int) {
   var rng = random.new(seed)
   strokes = rough_ring(edit rng)
-  least = sealing_width(strokes.map(stroke => stroke.body())) else panic("a ring can be sealed")
-  expect_sealed_from(floor_of(strokes), micrometres(least))
+  widest = sealing_gap(strokes.map(stroke => stroke.body()))
+  reported = expect_sealed_from(floor_of(strokes), widest.width)
+  least = micrometres(widest.width)
+  expect least <= 2 * blur or reported.any(gap => (gap.width - least).abs() <= blur)
+}
+
+// Adds short walls that start near the ring's corners. Some share an end with another wall.
+fn cluttered_ring(edit rng: random.Rng) -> List<Stroke> {
+  var strokes = rough_ring(edit rng)
+  for corner in strokes.map(stroke => stroke.to) {
+    for _ in 0..rng.below(3) {
+      last = strokes[strokes.size - 1]
+      near = corner + polar(400 * rng.float(), 7 * rng.float())
+      from = [near, near, near, corner, last.to][rng.below(5)]
+      to = from + polar(50 + 700 * rng.float(), 7 * rng.float())
+      strokes.push(Stroke { from, to, thickness: F64(rng.between(10, 400)) })
+    }
+  }
+
+  strokes
+}
+
+// Gaps are measured once the walls that touch have been joined and mitred, so this takes those
+// bodies from the program. It has no part in measuring or closing the gaps between them.
+fn joined_bodies(floor: Floor) -> List<Shape> {
+  Pieces.of(junctions.neaten(floor.in_standard_order().walls)).all.map(piece => {
+    Shape.of(piece.body.map(corner => spot((corner.x, corner.y)) / 1000))
+  })
+}
+
+test "so is one with other walls near its gaps" (seed: Int) {
+  var rng = random.new(seed)
+  floor = floor_of(cluttered_ring(edit rng))
+  widest = sealing_gap(joined_bodies(floor))
+  reported = expect_sealed_from(floor, widest.width)
+
+  // Gaps that one repair closes are reported once, so this may be another at the same junction.
+  expect micrometres(widest.width) <= 2 * blur
+    or reported.any(gap => (spot((gap.at.x, gap.at.y)) / 1000 - widest.at).length() < 1500)
+}
+
+fn flagged(lines: Str, tolerance: Int) -> List<Text> {
+  Schedule.of(plan.parse("floor G\n{lines}")[0], tolerance).flags.map(flag => flag.label.name)
+}
+
+test "closing a corner's gap doesn't close a wider one beside it" {
+  // The hut's corner is 5 mm open. The annex stops 104 mm from the hut, where that corner would be.
+  lines = """
+    wall 103 0 4000 0 200
+    wall 4000 0 4000 3000 200
+    wall 4000 3000 -3000 3000 200
+    wall 0 3000 0 104 200
+    wall -3000 3000 -3000 -50 100
+    wall -3000 -50 -100 -50 100
+    room 2000 1500 Hut
+    room -1500 1500 Annex
+    """
+  expect flagged(lines, 4999) == ["Annex", "Hut"]
+  expect flagged(lines, each(5000, 103_999)) == ["Annex"]
+  expect flagged(lines, 104_000).is_empty()
+}
+
+test "closing a gap at a corner doesn't open what its mitre had sealed" {
+  lines = """
+    wall -2469.634 5074.794 -3087.89 113.245 293
+    wall -3087.89 113.245 -2904.765 264.809 27
+    wall -3258.124 225.923 -3331.4 153.762 100
+    wall -3113.897 -49.873 -4080.546 -2210.922 223
+    wall -4080.546 -2210.922 4000 0 200
+    wall 4000 0 -2469.634 5074.794 200
+    room 0 0 Room
+    """
+  expect flagged(lines, each(0, 125_000, 300_000)).is_empty()
 }

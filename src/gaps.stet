@@ -2,49 +2,90 @@
 // distance between two solid pieces.
 import ./geometry { Point, Segment, rounded, sides }
 import ./junctions { Extension }
-import ./pieces { Pair, Pieces, distance, touching }
+import ./links
+import ./patches { Patch }
+import ./pieces { Pair, Pieces, are_touching, distance, touching }
 import ./wall { Wall }
 
 pub data Gap { at: Point, width: Int }
 
-// The walls with their gaps closed, and those gaps.
-pub data Closed { walls: List<Wall>, gaps: List<Gap> }
+// The walls with their gaps closed, the links between them, and those gaps.
+pub data Closed { walls: List<Wall>, links: List<Segment>, gaps: List<Gap> }
 
-// Walls that point at each other are lengthened. Others are joined by a short wall.
-type Repair = lengthen(List<Extension>) | bridge(Wall)
+// Walls that point at each other are lengthened. Others are joined by a short wall. Where either
+// would close a wider gap as well, they're joined by a link, which has no thickness.
+type Repair = lengthen(List<Extension>) | bridge(Wall) | link
 
 // The span is a shortest line between the pair.
 data Opening { pair: Pair, span: Segment, repair: Repair }
 
 // The bodies that repairs have added, and the repairs that touch each piece.
-type Patches { bodies: List<List<List<Point>>>, on_piece: List<List<Size>> }
+type Progress { bodies: List<List<List<Point>>>, on_piece: List<List<Size>> }
 
 pub fn close(walls: [Wall], tolerance: Int) -> Closed {
   claim every gap in result.gaps { gap.width <= tolerance }
 
   solids = Pieces.of(walls)
-  var patches = Patches { bodies: [], on_piece: List.filled(solids.all.size, List<Size>()) }
-  var gaps = List<Gap>(), extensions = List<Extension>(), bridges = List<Wall>()
-  for opening in find_openings(solids, tolerance) {
-    // One gap is often between several pairs, as when a wall stops short of a junction.
-    if patches.seal(opening) { continue }
-    patches.add(solids, opening.repair.bodies(walls))
-    gaps.push(Gap { at: opening.span.middle(), width: opening.pair.distance })
+  pairs = solids.pairs_within(tolerance)
+  var openings = find_openings(solids, pairs)
+  if openings.is_empty() { return Closed { walls, links: links.find(solids), gaps: [] } }
+
+  // A repair at a corner can take its mitre away, and what that touched has to stay joined.
+  held = pairs.filter(pair => pair.second >= walls.size and pair.distance <= touching)
+  loop {
+    added = choose_repairs(solids, openings)
+    chosen = Set.of(added.map(patch => patch.repair)).keys().map(position => openings[position])
+    repaired = Pieces.of(with_repairs(walls, chosen))
+    too_big = patches.overreaching(solids, pairs, added, repaired)
+      .keys()
+      .filter(position => openings[position].repair is not :link)
+    for position in too_big { openings[position].repair = :link }
+    if too_big.size > 0 { continue }
+
+    return Closed {
+      walls: repaired.walls,
+      links: links.find(repaired)
+        + links.between(solids, held)
+        + chosen.flat_map(opening => opening.links(solids)),
+      gaps: chosen.map(opening => Gap { at: opening.span.middle(), width: opening.pair.distance }),
+    }
+  }
+}
+
+// One gap is often between several pairs, as when a wall stops short of a junction. Returns what
+// the first of its repairs adds.
+fn choose_repairs(solids: Pieces, openings: [Opening]) -> List<Patch> {
+  var progress = Progress { bodies: [], on_piece: List.filled(solids.all.size, List<Size>()) }
+  var added = List<Patch>()
+  for repair, opening in openings {
+    if progress.seals(opening) { continue }
+    bodies = opening.bodies(solids.walls)
+    progress.add(solids, bodies)
+    added.extend(bodies.map(body => Patch { repair, pair: opening.pair, body }))
+  }
+
+  added
+}
+
+fn with_repairs(walls: [Wall], openings: [Opening]) -> List<Wall> {
+  var extensions = List<Extension>(), bridges = List<Wall>()
+  for opening in openings {
     match opening.repair {
       :lengthen(needed) => extensions.extend(needed)
       :bridge(bridge) => bridges.push(bridge)
+      :link => {}
     }
   }
 
-  Closed { walls: junctions.lengthened(walls, extensions) + bridges, gaps }
+  junctions.lengthened(walls, extensions) + bridges
 }
 
 // Returns the narrowest first, and among those, the ones that lengthening will close.
-fn find_openings(solids: Pieces, tolerance: Int) -> List<Opening> {
-  claim every opening in result { opening.pair.distance <= tolerance }
+fn find_openings(solids: Pieces, pairs: [Pair]) -> List<Opening> {
+  claim every opening in result { pairs.has(opening.pair) and opening.pair.distance > touching }
 
   var openings = List<Opening>()
-  for pair in solids.pairs_within(tolerance) {
+  for pair in pairs {
     if pair.distance <= touching { continue }
     for span in spans(solids, pair) {
       if is_obstructed(solids, pair, span) { continue }
@@ -105,30 +146,36 @@ fn lengthening_for(walls: [Wall], pair: Pair) -> List<Extension>? {
 }
 
 // Returns the bodies that the repair adds.
-fn Repair.bodies(self, walls: [Wall]) -> List<List<Point>> {
-  match self {
+fn Opening.bodies(self, walls: [Wall]) -> List<List<Point>> {
+  match @repair {
     :lengthen(extensions) => extensions.map(each => walls[each.end.wall].body_along(each.line))
     :bridge(bridge) => [bridge.body()]
+    :link => [[@span.from, @span.to]]
   }
 }
 
-fn Patches.add(edit self, solids: Pieces, bodies: [List<Point>]) {
+// A link runs out from one piece's spine, along the span, and in to the other's.
+fn Opening.links(self, solids: Pieces) -> List<Segment> {
+  if @repair is not :link { return [] }
+  [
+    solids.all[@pair.first].spine.shortest_from(@span.from),
+    @span,
+    solids.all[@pair.second].spine.shortest_from(@span.to),
+  ].filter(line => line.from != line.to)
+}
+
+fn Progress.add(edit self, solids: Pieces, bodies: [List<Point>]) {
   for body in bodies {
-    for position in solids.near(body, touching) {
-      if distance(body, solids.all[position].body) > touching { continue }
-      @on_piece[position].push(@bodies.size)
-    }
+    for position in solids.touched_by(body) { @on_piece[position].push(@bodies.size) }
   }
 
   @bodies.push(bodies)
 }
 
 // Tests whether an earlier repair joins the same two pieces, in the same place.
-fn Patches.seal(self, opening: Opening) -> Bool {
+fn Progress.seals(self, opening: Opening) -> Bool {
   @on_piece[opening.pair.first].any(repair => {
     @on_piece[opening.pair.second].has(repair)
-      and @bodies[repair].any(
-        body => distance(body, [opening.span.from, opening.span.to]) <= touching
-      )
+      and @bodies[repair].any(body => are_touching(body, [opening.span.from, opening.span.to]))
   })
 }

@@ -6,7 +6,7 @@ fn widths(lines: Str, tolerance: Int = 20_000) -> List<Int> {
 
 fn expect_closed(lines: Str, width: Int, closed: Str) {
   expect widths(lines, width) == [width] and close(walls(lines), width).walls == walls(closed)
-  expect close(walls(lines), width - 1) == Closed { walls: walls(lines), gaps: [] }
+  expect close(walls(lines), width - 1) == Closed { walls: walls(lines), links: [], gaps: [] }
 }
 
 test "a wall that stops short of another is lengthened" {

@@ -4,11 +4,11 @@ import ./geometry { Segment }
 import ./pieces { Pair, Pieces, touching }
 import ./wall { Wall, are_nearly_parallel }
 
-pub fn find(walls: [Wall]) -> List<Segment> {
-  solids = Pieces.of(walls)
-  solids.pairs_within(touching)
-    .flat_map(pair => join(solids, pair))
-    .filter(link => link.from != link.to)
+pub fn find(solids: Pieces) -> List<Segment> { between(solids, solids.pairs_within(touching)) }
+
+// Each pair has to be touching.
+pub fn between(solids: Pieces, pairs: [Pair]) -> List<Segment> {
+  pairs.flat_map(pair => join(solids, pair)).filter(link => link.from != link.to)
 }
 
 fn join(solids: Pieces, pair: Pair) -> List<Segment> {

@@ -29,9 +29,15 @@ pub fn Pieces.of(walls: [Wall]) -> Pieces {
   Pieces { walls, index: BoxTree.of(all.map(piece => Bounds.around(piece.body))), all }
 }
 
+pub fn Pieces.corners(self) -> [Piece] { @all[@walls.size..] }
+
 // Returns the positions of the pieces that may be within `reach` of the shape.
 pub fn Pieces.near(self, shape: [Point], reach: Int) -> List<Size> {
   @index.overlapping(Bounds.around(shape).grown(reach + 1))
+}
+
+pub fn Pieces.touched_by(self, shape: [Point]) -> List<Size> {
+  @near(shape, touching).filter(position => are_touching(shape, @all[position].body))
 }
 
 pub fn Pieces.pairs_within(self, reach: Int) -> List<Pair> {
@@ -48,6 +54,8 @@ pub fn Pieces.pairs_within(self, reach: Int) -> List<Pair> {
 
   pairs
 }
+
+pub fn are_touching(a: [Point], b: [Point]) -> Bool { distance(a, b) <= touching }
 
 // Returns the clear distance between two shapes, each of which is a polygon or a line's two ends.
 pub fn distance(a: [Point], b: [Point]) -> Int {

@@ -3,7 +3,6 @@ import ./gaps { Gap }
 import ./geometry { Area, Point }
 import ./junctions
 import ./ledger { Amount, Areas }
-import ./links
 import ./network { Network }
 import ./plan { Floor, Label }
 import ./survey { Place, Survey }
@@ -62,7 +61,7 @@ fn draw_up(floor: Floor, tolerance: Int) -> Schedule {
   claim every gap in result.closed_gaps { gap.width <= tolerance }
 
   closed = gaps.close(junctions.neaten(floor.walls), tolerance)
-  network = Network.of(closed.walls, links.find(closed.walls))
+  network = Network.of(closed.walls, closed.links)
   found = Survey.of(network, floor.labels, floor.voids)
   titles = titles_of(floor.labels, found.places, found.corners)
   rows = List.filled_by(found.ledger.spaces.size, space => {
