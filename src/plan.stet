@@ -6,6 +6,12 @@ import ./wall { Thickness, Wall }
 pub data Label { name: Text, at: Point }
 pub Label is Ordered
 
+pub spec fn are_distinct(labels: [Label]) -> Bool {
+  every i in 0..labels.size {
+    every j in 0..i { labels[i] != labels[j] }
+  }
+}
+
 pub type Corners = List<Point> where it.size >= 3
 
 pub data Floor {
@@ -90,6 +96,9 @@ fn parse_length(text: Str) -> Int { units.read_length(text) else fail Mistake.ba
 // Returns the same drawing in a form that doesn't depend on the order of its lines, on which way
 // its walls were drawn, or on lines that are repeated.
 pub fn Floor.in_standard_order(self) -> Floor {
+  claim are_distinct(result.labels)
+  claim every label: Label { result.labels.has(label) == @labels.has(label) }
+
   Floor {
     name: @name,
     walls: distinct(@walls.map(drawn => drawn.undirected())),

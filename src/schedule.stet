@@ -1,10 +1,12 @@
 // A floor's area schedule: which rooms have which areas, and which can't be given one.
+part proofs/schedule
+
 import ./gaps { Gap }
 import ./geometry { Area, Point }
 import ./junctions
 import ./ledger { Amount, Areas }
 import ./network { Network }
-import ./plan { Floor, Label }
+import ./plan { Floor, Label, are_distinct }
 import ./survey { Place, Survey }
 import ./wall { Wall }
 
@@ -38,9 +40,54 @@ pub spec fn Schedule.adds_up(self) -> Bool {
     and every row in @rows { row.areas.net <= row.areas.gross }
 }
 
+pub spec fn Schedule.times_measured(self, label: Label) -> Int {
+  @rows.count(row => row.title == :room(label))
+}
+
+pub spec fn Schedule.times_flagged(self, label: Label) -> Int {
+  @flags.count(flag => flag.label == label)
+}
+
+// Each of these labels gets one area or one flag, and never both. No other label gets either.
+pub spec fn Schedule.accounts_for(self, labels: [Label]) -> Bool {
+  every label: Label {
+    @times_measured(label) + @times_flagged(label) == Int(labels.has(label))
+  }
+}
+
+// The rows have the survey's areas. A label titles the row of its space if it's alone there, and
+// is otherwise flagged with the reason.
+pub spec fn Schedule.follows(self, labels: [Label], found: Survey) -> Bool {
+  @rows.size == found.ledger.spaces.size
+    and @rows.size == found.corners.size
+    and labels.size == found.places.size
+    and @outline == found.ledger.outline
+    and every space, row in @rows { row.areas == found.ledger.spaces[space] }
+    and every i, label in labels {
+      match found.places[i] {
+        :in_the_open => @flags.has(Flag { label, fault: :not_enclosed })
+        :in_wall => @flags.has(Flag { label, fault: :label_in_wall })
+        :in_space(space) => space < @rows.size
+          and if found.places.count(place => place == :in_space(space)) == 1 {
+            @rows[space].title == :room(label)
+          } else {
+            @flags.has(Flag { label, fault: :not_separated(found.corners[space]) })
+          }
+      }
+    }
+}
+
 pub fn Schedule.of(floor: Floor, tolerance: Int) -> Schedule {
   claim result.adds_up()
+  claim result.accounts_for(floor.labels)
   claim every gap in result.closed_gaps { gap.width <= tolerance }
+  claim any Survey.of(_, labels, _) returned found {
+    result.follows(labels, found) and result.accounts_for(labels)
+  }
+
+  claim any gaps.close(_, limit) returned closed {
+    limit == tolerance and result.closed_gaps == closed.gaps
+  }
 
   draw_up(floor.in_standard_order(), tolerance)
 }
@@ -57,12 +104,31 @@ pub proof fn wall_order_is_ignored(floor: Floor, reordered: List<Wall>, toleranc
 }
 
 fn draw_up(floor: Floor, tolerance: Int) -> Schedule {
+  proved require are_distinct(floor.labels)
   claim result.adds_up()
+  claim result.accounts_for(floor.labels)
   claim every gap in result.closed_gaps { gap.width <= tolerance }
+  claim any Survey.of(_, labels, _) returned found {
+    result.follows(labels, found) and result.accounts_for(labels)
+  }
+
+  claim any gaps.close(_, limit) returned closed {
+    limit == tolerance and result.closed_gaps == closed.gaps
+  }
 
   closed = gaps.close(junctions.neaten(floor.walls), tolerance)
-  network = Network.of(closed.walls, closed.links)
-  found = Survey.of(network, floor.labels, floor.voids)
+  found = Survey.of(Network.of(closed.walls, closed.links), floor.labels, floor.voids)
+  list(floor, found, closed.gaps)
+}
+
+fn list(floor: Floor, found: Survey, closed_gaps: [Gap]) -> Schedule {
+  proved require are_distinct(floor.labels)
+  require found.corners.size == found.ledger.spaces.size
+  claim result.adds_up()
+  claim result.accounts_for(floor.labels)
+  claim result.follows(floor.labels, found)
+  claim result.closed_gaps == closed_gaps
+
   titles = titles_of(floor.labels, found.places, found.corners)
   rows = List.filled_by(found.ledger.spaces.size, space => {
     Row { title: titles[space], areas: found.ledger.spaces[space] }
@@ -72,15 +138,23 @@ fn draw_up(floor: Floor, tolerance: Int) -> Schedule {
     Overhang { at: floor.voids[i][0], area: found.void_overhangs[i] }
   })
 
-  Schedule {
+  drawn_up = Schedule {
     floor: floor.name,
     rows,
     outline: found.ledger.outline,
     flags: flags_of(floor.labels, found.places, titles),
-    closed_gaps: closed.gaps,
+    closed_gaps,
     overhangs,
     specks: floor.specks,
   }
+
+  prove every label: Label {
+    drawn_up.times_measured(label) + drawn_up.times_flagged(label) == Int(floor.labels.has(label))
+  } by {
+    counted_once(drawn_up, floor.labels, found.places, titles, label)
+  }
+
+  drawn_up
 }
 
 // A space is a room only if it holds just one label. Splitting it between several would be a guess.
@@ -93,6 +167,19 @@ fn titles_of(labels: [Label], places: [Place], corners: [Point]) -> List<Title> 
 
   claim every i, place in places {
     if place is :in_space(space) and result.get(space) is some(:room(label)) { label == labels[i] }
+  }
+
+  claim every i, place in places {
+    if place is :in_space(space) {
+      space < result.size
+        and (result[space] == :room(labels[i]) or result[space] == :undivided(corners[space]))
+    }
+  }
+
+  claim every space, title in result {
+    if title is :room(label) {
+      any i, place in places { place == :in_space(space) and labels[i] == label }
+    }
   }
 
   var titles = corners.map(corner => Title.unlabeled(corner))
@@ -115,12 +202,24 @@ fn titles_of(labels: [Label], places: [Place], corners: [Point]) -> List<Title> 
 
 fn flags_of(labels: [Label], places: [Place], titles: [Title]) -> List<Flag> {
   require labels.size == places.size
+  proved require are_distinct(labels)
   claim every i, place in places {
-    if place is :in_the_open { result.has(Flag { label: labels[i], fault: :not_enclosed }) }
+    if fault_for(place, titles) is some(fault) { result.has(Flag { label: labels[i], fault }) }
   }
+
+  claim every i, place in places {
+    result.count(flag => flag.label == labels[i]) == Int(fault_for(place, titles) is not none)
+  }
+
+  claim every flag in result { labels.has(flag.label) }
 
   var flags = List<Flag>()
   for i, place in places {
+    invariant every j in 0..places.size {
+      flags.count(flag => flag.label == labels[j])
+        == Int(j < i and fault_for(places[j], titles) is not none)
+    }
+
     if fault_of(place, titles) is some(fault) { flags.push(Flag { label: labels[i], fault }) }
   }
 
