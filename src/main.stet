@@ -4,7 +4,7 @@
 import cli
 import io
 import system
-import ./plan
+import ./plan { Floor }
 import ./report
 import ./schedule { Schedule }
 import ./units { Millimetres }
@@ -35,6 +35,22 @@ fn stop(exit_code: u8, message: Str) -> u8 {
 }
 
 fn main() -> u8 {
+  // The plan is measured with the user's tolerance.
+  claim before print_schedules(floors, tolerance) {
+    any plan.parse(_) returned parsed { identical(floors, parsed) }
+      and any cli.read<Options>(_, _, _, _, _) returned options {
+        tolerance == options.tolerance.units
+      }
+  }
+
+  // Any plan that has a floor is printed, and nothing else is.
+  claim after plan.parse(_) returned floors {
+    floors.is_empty() or any print_schedules(_, _) returned exit_code { result == exit_code }
+  }
+
+  claim print_schedules.calls.size <= 1
+  claim never uses Stdout except [print_schedules, cli.read, cli.report]
+
   options = cli.read<Options>("areas") catch e { return cli.report(e) }
   input = io.reader_or_stdin(options.plan?.path()).read_all() catch e {
     return stop(bad_input, "{e}")
@@ -47,7 +63,23 @@ fn main() -> u8 {
 
   if floors.is_empty() { return stop(bad_input, "the plan has no floors") }
 
-  schedules = floors.map(floor => Schedule.of(floor, options.tolerance.units))
+  print_schedules(floors, options.tolerance.units)
+}
+
+fn print_schedules(floors: [Floor], tolerance: Int) -> u8 {
+  claim (result == output_lost) == (io.with_stdout failed _)
+  claim result == output_lost or any report.render(schedules) returned page {
+    io.printed() == page.bytes
+      and schedules.size == floors.size
+      and every i, floor in floors {
+        identical(schedules[i], Schedule.of(floor, tolerance))
+          and schedules[i].adds_up()
+          and schedules[i].accounts_for(floor.labels)
+      }
+      and result == if schedules.any(floor => floor.flags.size > 0) { 1 } else { 0 }
+  }
+
+  schedules = floors.map(floor => Schedule.of(floor, tolerance))
   io.with_stdout(add => add(report.render(schedules))) catch e {
     return stop(output_lost, "the output is incomplete: {e}")
   }

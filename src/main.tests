@@ -70,6 +70,25 @@ test "what rounding adds is shown, so the figures add up on paper" with scenario
   })
 }
 
+test "a void can be a polygon, and a flag on any floor gives exit code 1" with scenarios {
+  input = hut + "room 500 500 Hut\nvoid 1000 1000 3000 1000 1000 2500\nfloor Roof\nroom 0 0 Deck"
+  expect_schedule("", input, 1, """
+    Floor: Ground
+    Room   At (mm)     Net m²  Gross m²  Voids m²
+    Hut    (500, 500)    9.14     11.94      1.50
+    Total                9.14     11.94      1.50
+    Outline 13.44 m² = 11.94 gross + 1.50 voids
+
+    Floor: Roof
+    Room   At (mm)  Net m²  Gross m²  Voids m²
+    Deck   (0, 0)        -         -         -  NOT ENCLOSED: open to the outside
+    Total             0.00      0.00      0.00
+    Outline 0.00 m² = 0.00 gross + 0.00 voids
+
+    All floors: 9.14 m² net, 11.94 m² gross, 1.50 m² voids
+    """)
+}
+
 test "a floor with no walls has an empty schedule" with scenarios {
   expect_schedule("", "floor Roof", 0, """
     Floor: Roof

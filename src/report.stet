@@ -3,7 +3,7 @@ import printf
 import unicode { Align }
 import ./geometry { Point }
 import ./ledger { Areas }
-import ./schedule { Fault, Schedule, Title }
+import ./schedule { Fault, Flag, Schedule, Title }
 import ./units { area_text, hundredths, length_text, point_text }
 
 // Areas as they're printed, in hundredths of a square metre. Totals are sums of these, so that the
@@ -17,29 +17,61 @@ const headings: List<Text> = ["Room", "At (mm)", "Net m²", "Gross m²", "Voids 
 const alignments: List<Align> = [:left, :left, :right, :right, :right]
 
 pub fn render(schedules: [Schedule]) -> Text {
+  claim every floor in schedules { result.contains(table_text(floor)) }
+
   var sections = schedules.map(floor => render_floor(floor))
   if schedules.size > 1 { sections.push(render_building(schedules)) }
   sections.join("\n")
 }
 
 fn render_floor(floor: Schedule) -> Text {
-  var lines = floor.rows.map(row => measured_line(row.title, row.areas))
-  for flag in floor.flags {
-    cells: List<Text> = ["-", "-", "-", fault_text(flag.fault)]
-    lines.push(Line { is_room: true, name: flag.label.name, at: flag.label.at, cells })
-  }
-
-  lines.sort_by(line => (not line.is_room, line.name[..], line.at))
-  total = total_of([floor])
-  var rows: List<List<Text>> = [headings]
-  for line in lines { rows.push([line.name, point_text(line.at)] + line.cells) }
-  rows.push(["Total", ""] + total.cells())
+  claim result.contains(table_text(floor))
 
   var text = "Floor: {printf.replace_control_chars(floor.floor)}\n"
-  text += unicode.format_table(rows, alignments)
-  text += outline_text(hundredths(floor.outline), total)
+  text += table_text(floor)
+  text += outline_text(hundredths(floor.outline), total_of([floor]))
   for note in notes(floor) { text += "{note}\n" }
   text
+}
+
+fn table_text(floor: Schedule) -> Text { unicode.format_table(table_of(floor), alignments) }
+
+// Returns the cells of each line of the table.
+fn table_of(floor: Schedule) -> List<List<Text>> {
+  // Between the headings and the total, there's a line for each row and each flag, and no other.
+  claim result.size == floor.rows.size + floor.flags.size + 2
+  claim every row in floor.rows {
+    any cells in result {
+      cells.size == 5
+        and cells[2] == area_text(hundredths(row.areas.net))
+        and cells[3] == area_text(hundredths(row.areas.gross))
+        and cells[4] == area_text(hundredths(row.areas.void))
+        and match row.title {
+          :room(label) => cells[0] == label.name and cells[1] == point_text(label.at)
+          :unlabeled(at) => cells[0] == "(unlabeled space)" and cells[1] == point_text(at)
+          :undivided(at) => cells[0] == "(undivided space)" and cells[1] == point_text(at)
+        }
+    }
+  }
+
+  claim every flag in floor.flags {
+    any cells in result {
+      cells.size == 6
+        and cells[0] == flag.label.name
+        and cells[1] == point_text(flag.label.at)
+        and cells[2] == "-"
+        and cells[3] == "-"
+        and cells[4] == "-"
+        and cells[5] == fault_text(flag.fault)
+    }
+  }
+
+  var lines = floor.rows.map(row => measured_line(row.title, row.areas))
+    + floor.flags.map(flag => flagged_line(flag))
+  lines.sort_by(line => (not line.is_room, line.name[..], line.at))
+  [headings]
+    + lines.map(line => [line.name, point_text(line.at)] + line.cells)
+    + [["Total", ""] + total_of([floor]).cells()]
 }
 
 fn render_building(schedules: [Schedule]) -> Text {
@@ -55,6 +87,11 @@ fn measured_line(title: Title, areas: Areas) -> Line {
     :unlabeled(at) => Line { is_room: false, name: "(unlabeled space)", at, cells }
     :undivided(at) => Line { is_room: false, name: "(undivided space)", at, cells }
   }
+}
+
+fn flagged_line(flag: Flag) -> Line {
+  cells: List<Text> = ["-", "-", "-", fault_text(flag.fault)]
+  Line { is_room: true, name: flag.label.name, at: flag.label.at, cells }
 }
 
 fn fault_text(fault: Fault) -> Text {

@@ -33,6 +33,9 @@ grep -v '^wall 0 0' hut.plan > open.plan
 expect_exit 1 "$PROGRAM" open.plan
 expect_text out 'NOT ENCLOSED'
 
+expect_exit 3 sh -c '"$PROGRAM" hut.plan > /dev/full'
+expect_text err 'the output is incomplete'
+
 printf 'floor \377\n' > binary.plan
 expect_exit 2 "$PROGRAM" binary.plan
 expect_text err "isn't UTF-8"
