@@ -49,7 +49,23 @@ pub fn Segment.progress(self, point: Point) -> i128 {
 }
 
 // Adding this up around a counterclockwise ring gives the area inside it.
-pub fn Segment.swept_area(self) -> Area { i128(@from.x) * @to.y - i128(@to.x) * @from.y }
+pub fn Segment.swept_area(self) -> Area {
+  claim result == shoelace(self)
+
+  i128(@from.x) * @to.y - i128(@to.x) * @from.y
+}
+
+// A side's term in the shoelace formula, which is the usual way to find a polygon's area.
+pub spec fn shoelace(side: Segment) -> Int { side.from.x * side.to.y - side.to.x * side.from.y }
+
+// Returns the area of the polygons that have these sides, with their insides on the left.
+pub fn area_within(boundary: [Segment]) -> Area {
+  claim result == boundary.sum(side => shoelace(side))
+
+  var area: Area = 0
+  for side in boundary { area += side.swept_area() }
+  area
+}
 
 // Returns the grid point nearest to the point that's `part / whole` of the way along. Halves round
 // toward the upper right, which `passes_through` has to agree with.

@@ -3,7 +3,7 @@ import ./geometry { Area, Point, sides }
 import ./network { Network }
 import ./overlay { Cell, Overlay, Shape }
 import ./plan { Corners }
-import ./planar { Graph, outside }
+import ./planar { Graph, face_area, outside }
 
 // Faces and edges are the network's, and a void is numbered by its position in the floor's list.
 type Cover = face(Size) | wall(Size) | corner([Size; 2]) | joint([Size; 2]) | void(Size)
@@ -23,6 +23,10 @@ pub data Tile {
 pub data Layout { graph: Graph, tiles: List<Tile> }
 
 pub fn Layout.of(network: Network, voids: [Corners]) -> Layout {
+  claim every face, tile in result.tiles {
+    face == outside or tile.area == face_area(result.graph.edges, face)
+  }
+
   var shapes = List<Shape<Cover>>()
   for face, rings in network.graph.rings {
     if face == outside { continue }
@@ -44,6 +48,8 @@ pub fn Layout.of(network: Network, voids: [Corners]) -> Layout {
 fn shape(tag: Cover, corners: [Point]) -> Shape<Cover> { Shape { tag, boundary: sides(corners) } }
 
 fn tile_of(cell: Cell<Cover>) -> Tile {
+  claim result.area == cell.area
+
   var tile = Tile { area: cell.area }
   for cover in cell.tags {
     match cover {

@@ -1,7 +1,7 @@
 // Lays shapes over each other, and cuts the plane into cells that each shape covers either wholly
 // or not at all. Counting each cell once is what keeps overlaps from being counted twice.
 import ./geometry { Area, Point, Segment }
-import ./planar { Edge, Graph, outside }
+import ./planar { Edge, Graph, face_area, outside }
 
 // A shape covers the points that its boundary winds around, in either direction.
 pub data Shape<Tag> { tag: Tag, boundary: List<Segment> }
@@ -15,6 +15,10 @@ pub data Overlay<Tag> { graph: Graph, cells: List<Cell<Tag>> }
 data Winding { shape: Size, turns: Int }
 
 pub fn Overlay.of<Tag: Copy + Owned>(shapes: [Shape<Tag>]) -> Overlay<Tag> {
+  claim every face, cell in result.cells {
+    face == outside or cell.area == face_area(result.graph.edges, face)
+  }
+
   var segments = List<Segment>(), shape_of = List<Size>()
   for position, shape in shapes {
     segments.extend(shape.boundary)

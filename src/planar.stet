@@ -3,8 +3,10 @@
 //
 // This is snap rounding: every crossing is rounded to the grid, and every segment is bent through
 // each such point that it passes within half a step of. That never makes a new crossing.
+part proofs/planar
+
 import ./box_tree { BoxTree }
-import ./geometry { Area, Bounds, Point, Segment, cross, line_crossing }
+import ./geometry { Area, Bounds, Point, Segment, cross, line_crossing, shoelace }
 
 // The face around everything.
 pub const outside = 0
@@ -161,10 +163,44 @@ fn is_east_of(a: Segment, b: Segment) -> Bool {
   if a.from.y >= b.from.y { b.side(a.from) < 0 } else { a.side(b.from) > 0 }
 }
 
+pub spec fn face_area(edges: [Edge], face: Int) -> Int {
+  edges.sum(edge => term_for(edge, edge.left == face, edge.right == face))
+}
+
+// What an edge adds to the area of a region, given which of its sides are in that region.
+pub spec fn term_for(edge: Edge, has_left: Bool, has_right: Bool) -> Int {
+  (if has_left { shoelace(edge.line) } else { 0 })
+    - (if has_right { shoelace(edge.line) } else { 0 })
+}
+
+// Returns the sides of the region that these faces make up, with the region on their left.
+pub fn Graph.boundary(self, is_inside: [Bool]) -> List<Segment> {
+  // The area within it is that of those faces, each counted once.
+  claim result.sum(side => shoelace(side))
+    == range_list(0, is_inside.size)
+      .sum(face => if is_inside[face] { face_area(@edges, face) } else { 0 })
+
+  var boundary = List<Segment>()
+  for number, edge in @edges {
+    invariant boundary.sum(side => shoelace(side)) == region_area(@edges[..number], is_inside)
+
+    if is_inside[edge.left] == is_inside[edge.right] { continue }
+    boundary.push(if is_inside[edge.left] { edge.line } else { edge.line.reversed() })
+  }
+
+  proof inner_edges_cancel(@edges, is_inside)
+  boundary
+}
+
 // Returns each face's area. The outside's is minus the sum of the others.
 pub fn Graph.face_areas(self) -> List<Area> {
+  claim result.size == @face_count()
+  claim every face, area in result { area == face_area(@edges, face) }
+
   var areas = List.filled(@face_count(), Area(0))
-  for edge in @edges {
+  for number, edge in @edges {
+    invariant every face, area in areas { area == face_area(@edges[..number], face) }
+
     areas[edge.left] += edge.line.swept_area()
     areas[edge.right] -= edge.line.swept_area()
   }

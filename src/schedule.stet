@@ -2,7 +2,7 @@
 part proofs/schedule
 
 import ./gaps { Gap }
-import ./geometry { Area, Point }
+import ./geometry { Area, Point, area_within, shoelace }
 import ./junctions
 import ./ledger { Amount, Areas }
 import ./network { Network }
@@ -61,7 +61,7 @@ pub spec fn Schedule.follows(self, labels: [Label], found: Survey) -> Bool {
   @rows.size == found.ledger.spaces.size
     and @rows.size == found.corners.size
     and labels.size == found.places.size
-    and @outline == found.ledger.outline
+    and @outline == found.outline.sum(side => shoelace(side))
     and every space, row in @rows { row.areas == found.ledger.spaces[space] }
     and every i, label in labels {
       match found.places[i] {
@@ -123,6 +123,7 @@ fn draw_up(floor: Floor, tolerance: Int) -> Schedule {
 
 fn list(floor: Floor, found: Survey, closed_gaps: [Gap]) -> Schedule {
   proved require are_distinct(floor.labels)
+  proved require found.ledger.outline == found.outline.sum(side => shoelace(side))
   require found.corners.size == found.ledger.spaces.size
   claim result.adds_up()
   claim result.accounts_for(floor.labels)
@@ -141,7 +142,7 @@ fn list(floor: Floor, found: Survey, closed_gaps: [Gap]) -> Schedule {
   drawn_up = Schedule {
     floor: floor.name,
     rows,
-    outline: found.ledger.outline,
+    outline: area_within(found.outline),
     flags: flags_of(floor.labels, found.places, titles),
     closed_gaps,
     overhangs,

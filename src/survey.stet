@@ -1,11 +1,11 @@
 // Measures a floor: finds its enclosed spaces, and decides whose each tile is.
-import ./geometry { Area, Point }
+import ./geometry { Area, Point, Segment, shoelace }
 import ./layout { Layout, Tile }
 import ./ledger { Ledger, Share, Usage }
 import ./nearest { Border, Borders }
 import ./network { Network }
 import ./plan { Corners, Label }
-import ./planar { Edge }
+import ./planar { Edge, face_area, outside }
 import ./roles { Roles }
 
 // Where a label is.
@@ -13,6 +13,8 @@ pub type Place = in_space(Size) | in_wall | in_the_open
 
 pub data Survey {
   ledger: Ledger,
+  // The sides of the floor's outline.
+  outline: List<Segment>,
   // The least corner of each space's floor, to find it by if it has no label.
   corners: List<Point>,
   // Where each label is, and how much of each void is outside the outline.
@@ -23,6 +25,9 @@ pub data Survey {
 type Surveyor { network: read Network, layout: read Layout, roles: Roles, borders: Borders }
 
 pub fn Survey.of(network: Network, labels: [Label], voids: [Corners]) -> Survey {
+  // What's been entered is just the area within the outline, so no tile is left out or repeated.
+  claim result.ledger.outline == result.outline.sum(side => shoelace(side))
+
   layout = Layout.of(network, voids)
   roles = Roles.of(network.graph, layout, labels.map(label => label.at))
   corners = roles.rims.map(rim => rim.map(line => line.from).min() else panic("a space has floor"))
@@ -32,16 +37,39 @@ pub fn Survey.of(network: Network, labels: [Label], voids: [Corners]) -> Survey 
   }
 
   surveyor = Surveyor { network, layout, roles, borders: Borders.of(borders) }
-  var ledger = Ledger.new(corners.size), void_overhangs = List.filled(voids.size, Area(0))
+  is_inside = List.filled_by(layout.tiles.size, number => {
+    number != outside and surveyor.is_inside_outline(layout.tiles[number])
+  })
+
+  var void_overhangs = List.filled(voids.size, Area(0))
   for number, tile in layout.tiles {
-    if surveyor.is_inside_outline(tile) {
-      ledger.enter(tile.area, surveyor.usage(tile), surveyor.shares(number))
-    } else {
-      for void in tile.voids { void_overhangs[void] += tile.area }
-    }
+    if is_inside[number] { continue }
+    for void in tile.voids { void_overhangs[void] += tile.area }
   }
 
-  Survey { ledger, corners, places: labels.map(label => surveyor.place(label.at)), void_overhangs }
+  Survey {
+    ledger: surveyor.tally(is_inside),
+    outline: layout.graph.boundary(is_inside),
+    corners,
+    places: labels.map(label => surveyor.place(label.at)),
+    void_overhangs,
+  }
+}
+
+fn Surveyor.tally(self, is_inside: [Bool]) -> Ledger {
+  require is_inside.size == @layout.tiles.size
+  claim result.outline == range_list(0, is_inside.size)
+    .sum(number => if is_inside[number] { @layout.tiles[number].area } else { 0 })
+
+  var ledger = Ledger.new(@roles.rims.size)
+  for number, tile in @layout.tiles {
+    invariant ledger.outline == range_list(0, number)
+      .sum(each => if is_inside[each] { @layout.tiles[each].area } else { 0 })
+
+    if is_inside[number] { ledger.enter(tile.area, @usage(tile), @shares(number)) }
+  }
+
+  ledger
 }
 
 fn Surveyor.usage(self, tile: Tile) -> Usage {
