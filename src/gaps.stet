@@ -23,7 +23,11 @@ data Opening { pair: Pair, span: Segment, repair: Repair }
 type Progress { bodies: List<List<List<Point>>>, on_piece: List<List<Size>> }
 
 pub fn close(walls: [Wall], tolerance: Int) -> Closed {
-  claim every gap in result.gaps { gap.width <= tolerance }
+  claim every gap in result.gaps { touching < gap.width <= tolerance }
+
+  // No wall is lengthened or added unless a gap is reported, and each added wall has its own.
+  claim if result.gaps.is_empty() { result.walls == walls }
+  claim walls.size <= result.walls.size <= walls.size + result.gaps.size
 
   solids = Pieces.of(walls)
   pairs = solids.pairs_within(tolerance)
@@ -68,6 +72,9 @@ fn choose_repairs(solids: Pieces, openings: [Opening]) -> List<Patch> {
 }
 
 fn with_repairs(walls: [Wall], openings: [Opening]) -> List<Wall> {
+  claim if openings.is_empty() { result == walls }
+  claim walls.size <= result.size <= walls.size + openings.size
+
   var extensions = List<Extension>(), bridges = List<Wall>()
   for opening in openings {
     match opening.repair {

@@ -81,6 +81,9 @@ fn up_to(walls: [Wall], position: Size, next: Wall) -> Extension? {
 
 // If an end has several extensions, it gets the longest.
 pub fn lengthened(walls: [Wall], extensions: [Extension]) -> List<Wall> {
+  claim result.size == walls.size
+  claim if extensions.is_empty() { result == walls }
+
   var longer = copy walls
   for extension in extensions.sorted_by(each => each.line.length()) {
     extension.apply(edit longer[extension.end.wall])

@@ -32,6 +32,15 @@ pub fn Ledger.enter(edit self, area: Amount, usage: Usage, shares: [Share]) {
   claim @net() == (old self).net() + if usage is :floor { area } else { 0 }
   claim @voids() == (old self).voids() + if usage is :void { area } else { 0 }
 
+  // Floor that isn't shared goes to its own space, and nothing else adds to a net area.
+  claim if shares.size == 1 or usage is not :floor {
+    every space, areas in @spaces {
+      areas.net
+        == (old @spaces)[space].net
+          + if usage is :floor and space == shares[0].space { area } else { 0 }
+    }
+  }
+
   total_weight = shares.sum(share => share.weight)
   var left: Amount = area
   for share in shares[1..] {

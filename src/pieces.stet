@@ -19,6 +19,8 @@ pub data Pair { first: Size, second: Size, distance: Int }
 pub type Pieces { pub readonly walls: List<Wall>, pub readonly all: List<Piece>, index: BoxTree }
 
 pub fn Pieces.of(walls: [Wall]) -> Pieces {
+  claim result.walls == walls
+
   var all =
     walls.map(each => Piece { body: each.body(), spine: each.line, thickness: each.thickness })
   for corner in Network.of(walls, []).corners() {

@@ -24,9 +24,24 @@ pub data Survey {
 
 type Surveyor { network: read Network, layout: read Layout, roles: Roles, borders: Borders }
 
+spec fn net_part(tile: Tile, roles: Roles, space: Int) -> Int {
+  is_own = roles.faces.get(tile.face) is some(:space(own)) and own == space
+  if is_own and not tile.is_solid and tile.voids.is_empty() { tile.area } else { 0 }
+}
+
 pub fn Survey.of(network: Network, labels: [Label], voids: [Corners]) -> Survey {
   // What's been entered is just the area within the outline, so no tile is left out or repeated.
   claim result.ledger.outline == result.outline.sum(side => shoelace(side))
+
+  // A space's net area is all of its tiles that no wall or void covers.
+  claim any Layout.of(_, _) returned layout {
+    any Roles.of(_, _, _) returned roles {
+      every space, areas in result.ledger.spaces {
+        areas.net == range_list(0, layout.tiles.size)
+          .sum(i => if i == outside { 0 } else { net_part(layout.tiles[i], roles, space) })
+      }
+    }
+  }
 
   layout = Layout.of(network, voids)
   roles = Roles.of(network.graph, layout, labels.map(label => label.at))
@@ -40,6 +55,12 @@ pub fn Survey.of(network: Network, labels: [Label], voids: [Corners]) -> Survey 
   is_inside = List.filled_by(layout.tiles.size, number => {
     number != outside and surveyor.is_inside_outline(layout.tiles[number])
   })
+
+  prove every space: Int {
+    every i, tile in layout.tiles {
+      i == outside or is_inside[i] or net_part(tile, surveyor.roles, space) == 0
+    }
+  }
 
   var void_overhangs = List.filled(voids.size, Area(0))
   for number, tile in layout.tiles {
@@ -58,18 +79,34 @@ pub fn Survey.of(network: Network, labels: [Label], voids: [Corners]) -> Survey 
 
 fn Surveyor.tally(self, is_inside: [Bool]) -> Ledger {
   require is_inside.size == @layout.tiles.size
-  claim result.outline == range_list(0, is_inside.size)
-    .sum(number => if is_inside[number] { @layout.tiles[number].area } else { 0 })
+  claim @has_entered(result, is_inside, is_inside.size)
 
   var ledger = Ledger.new(@roles.rims.size)
   for number, tile in @layout.tiles {
-    invariant ledger.outline == range_list(0, number)
-      .sum(each => if is_inside[each] { @layout.tiles[each].area } else { 0 })
+    invariant @has_entered(ledger, is_inside, number)
 
     if is_inside[number] { ledger.enter(tile.area, @usage(tile), @shares(number)) }
   }
 
   ledger
+}
+
+// Of the first `count` tiles, the ledger has each one that's inside, and has it once. That goes for
+// a tile under several voids too.
+spec fn Surveyor.has_entered(self, ledger: Ledger, is_inside: [Bool], count: Int) -> Bool {
+  (tiles, numbers) = (@layout.tiles, range_list(0, count))
+  0 <= count <= is_inside.size
+    and is_inside.size == tiles.size
+    and ledger.outline == numbers.sum(i => if is_inside[i] { tiles[i].area } else { 0 })
+    and ledger.voids() == numbers.sum(i => if is_inside[i] { void_part(tiles[i]) } else { 0 })
+    and every space, areas in ledger.spaces {
+      areas.net
+        == numbers.sum(i => if is_inside[i] { net_part(tiles[i], @roles, space) } else { 0 })
+    }
+}
+
+spec fn void_part(tile: Tile) -> Int {
+  if tile.voids.is_empty() { 0 } else { tile.area }
 }
 
 fn Surveyor.usage(self, tile: Tile) -> Usage {
