@@ -179,3 +179,35 @@ test "closing a gap at a corner doesn't open what its mitre had sealed" {
     """
   expect flagged(lines, each(0, 125_000, 300_000)).is_empty()
 }
+
+// Walls that cross in any way, on the four sides of the label. They're 1.5 m from it and the first
+// on each side is long, so the label isn't itself in a gap. On a grid, they often overlap, share
+// their ends, and have gaps of just the same width.
+fn scribble(edit rng: random.Rng) -> List<Stroke> {
+  step = [1, 100, 300][rng.below(3)]
+  var strokes = List<Stroke>()
+  for quarter in 0..4 {
+    for number in 0..rng.between(1, 4) {
+      var ends = List.filled_by(2, end => {
+        across = step * (rng.between(1500, 2400) / step)
+        along = step * (rng.between(if number == 0 { 1200 } else { -900 }, 2700) / step)
+        (across, if end == 0 { along } else { -along })
+      })
+
+      if rng.chance(0.5) { ends[1].0 = ends[0].0 }
+      for _ in 0..quarter { ends = ends.map(((x, y)) => (-y, x)) }
+      thickness = F64(100 * rng.between(1, 3))
+      if ends[0] != ends[1] {
+        strokes.push(Stroke { from: spot(ends[0]), to: spot(ends[1]), thickness })
+      }
+    }
+  }
+
+  strokes
+}
+
+test "so is a room in a scribble" (seed: Int) {
+  var rng = random.new(seed)
+  floor = floor_of(scribble(edit rng))
+  _ = expect_sealed_from(floor, sealing_gap(joined_bodies(floor)).width)
+}

@@ -140,3 +140,9 @@ test "a hairline between the end of a slanted wall and its leaves takes nothing 
   expect areas("{around}; {ends}; {leaves}")
     == areas("{around}; -660.612 -5618.148 1818.157 -8757.529 315")
 }
+
+test "a duct that's packed with fins leaves no hole in the outline" {
+  duct = "1000 1000 2000 1000 100; 2000 1000 2000 2000 100; 2000 2000 1000 2000 100; 1000 2000 1000 1000 100"
+  fins = List.filled_by(11, i => "{1100 + 80 * i} 1070 {1100 + 80 * i} 1930 50").join("; ")
+  expect areas("{hut}; {duct}; {fins}") == [(9.43, 13.44, 0.0)]
+}
