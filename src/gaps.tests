@@ -45,3 +45,10 @@ test "a closed room that's narrower than the tolerance has no gaps" {
   cupboard = "0 0 600 0 100; 600 0 600 2000 100; 600 2000 0 2000 100; 0 2000 0 0 100"
   expect widths(cupboard, 900_000).is_empty()
 }
+
+test "two corners aren't completed if they'd then touch each other" {
+  drawn =
+    walls("103 0 900 0 200; 0 104 0 900 200; -293 -190 -900 -190 200; -190 -294 -190 -900 200")
+  closed = close(drawn, 5000)
+  expect closed.walls == drawn and closed.gaps.map(gap => gap.width) == [5000, 5000]
+}
