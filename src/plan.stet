@@ -116,6 +116,10 @@ pub proof fn standard_order_is_shared(floor: Floor, reordered: List<Wall>) {
   )
 
   permutation_map(floor.walls, reordered, drawn => drawn.undirected())
+
+  // This step shortens the search.
+  prove reordered.map(drawn => drawn.undirected()).sorted()
+    == floor.walls.map(drawn => drawn.undirected()).sorted()
 }
 
 fn distinct<T: Copy + Ordered>(items: [T]) -> List<T> {

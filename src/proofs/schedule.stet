@@ -41,19 +41,4 @@ proof fn counted_once(
 
   require every flag in schedule.flags { labels.has(flag.label) }
   claim schedule.times_measured(label) + schedule.times_flagged(label) == Int(labels.has(label))
-
-  if labels.find(label) is some(i) {
-    prove every space, row in schedule.rows {
-      if row.title == :room(label) { places[i] == :in_space(space) }
-    }
-
-    if places[i] is :in_space(space) {
-      count_differs_at(schedule.rows, space, row => row.title == :room(label), _ => false)
-    } else {
-      prove schedule.times_measured(label) == 0
-    }
-  } else {
-    prove schedule.times_measured(label) == 0
-    prove schedule.times_flagged(label) == 0
-  }
 }
