@@ -3,6 +3,10 @@
 ## Open questions
 - **Is a gap measured between wall faces or centre lines?** Between faces. A partition drawn up to
   the face of another wall has no gap, whatever the tolerance.
+- **May tidying a junction close a gap that's wider than the tolerance?** Only within that junction.
+  Walls that touch are lengthened to meet and are mitred, and a third wall that this reaches has no
+  gap. Closing a gap may likewise reach a third wall, but only one that touches one of the two, or
+  is within the tolerance of it, somewhere along its length.
 - **Is a room unenclosed when a wide gap leads only to another room?** If both have labels, both are
   flagged. If the other side has no label, nothing says that it was meant to be a room of its own,
   so the two sides are measured as one room.
@@ -14,7 +18,8 @@
 2. Its gross area adds half of each shared wall and the whole of each outside wall, less voids.
 3. Gross areas plus voids add up to the floor's outline. No wall or void is counted twice.
 4. A gap within my tolerance is closed, and I'm told. A wider one stays open.
-5. A room that isn't enclosed is flagged, and never gets an area.
+5. A room that isn't enclosed is flagged, and never gets an area. Every other label gets an area or
+   a flag, and never both.
 6. Reordering the segments never changes the answer.
 
 ## Other rules
@@ -22,11 +27,13 @@
 - Walls within 0.002 mm of each other are touching, and that isn't reported as a gap.
 - Walls that touch, but whose centre lines stop short of each other, are lengthened to meet. That
   isn't reported either. Gaps are measured after this, and from mitred corners too.
-- If lengthening or a short wall would also reach a third wall, which isn't within the tolerance of
-  either side of the gap, the gap is closed by a line of no thickness. The floor runs up to that line.
+- If lengthening or a short wall would close a wider gap as well, the narrow one is closed by a line
+  of no thickness instead. The floor runs up to that line.
 - Several gaps that one repair closes are reported once, with the narrowest one's width.
 - A wall's free end is square. A corner sharper than about 28 degrees has its tip cut off, and walls
   that leave a point within about 15 degrees of each other get no mitre.
+- A junction is mitred only if its walls leave more than a half turn empty. So a garden wall that
+  leaves a corner at a slant can take a notch out of that corner.
 - A wall that stands inside a room comes off its net area, but not its gross.
 - An unlabeled space whose floor is on average 100 mm wide or less (twice its area over its
   perimeter) is a cavity, and counts as wall. With a label, it's a room.

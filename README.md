@@ -69,20 +69,44 @@ Lengths are in millimetres, and are read to the nearest 0.001. Blank lines and l
 
 ## What's proved, and what's tested
 
+The program cuts a floor into tiles, each of which is all floor, all wall or all void. The proofs
+cover what's done with those tiles, and the tests cover the geometry that makes them.
+
 Proved, for every run that finishes:
 
-- A floor's gross areas plus its voids equal its outline exactly, before rounding, and no net area
-  is more than its gross. Here the outline is the total of the pieces that were found to be inside
-  it. Finding those pieces, with no overlap among them, is only tested.
-- Reordering a floor's walls doesn't change its schedule.
-- No gap that's reported as closed has a measured width above the tolerance. Measuring gaps, finding
-  them all and leaving the wider ones open are only tested.
-- Given where each label is, a space is titled as a room just when it holds one label, and a label
-  in the open gets a flag. Finding where labels are, and carrying those titles and flags to the
-  page, are only tested.
-- Rounding an area for printing moves it by at most 0.005 m².
+- **The areas add up.** Before rounding, a floor's gross areas plus its voids equal the area within
+  its outline, which is worked out from the outline's own sides. So no tile within it is dropped or
+  counted twice. Where the outline runs, and whose share a wall is, are only tested.
+- **A room's net area** is just its tiles that no wall or void covers, and is never more than its
+  gross. A tile under several voids counts once. What covers each tile, and which room it's in, are
+  only tested.
+- **Each label gets one area or one flag, and never both.** It gets the area of its space if it's
+  alone there. It's flagged, with the reason, if it's in the open, in a wall or with another label.
+  Finding where a label is, and so whether its room is enclosed, is only tested.
+- **Gaps.** No gap in the schedule has a measured width above your tolerance, and closing gaps
+  changes no wall unless it reports one. Measuring gaps, finding them all and leaving the wider ones
+  open are only tested.
+- **Reordering a floor's walls** doesn't change its schedule. Reversing walls, and reordering labels
+  and voids, are only tested.
+- **What's printed.** If a plan is read and has a floor, the output holds each floor's table, unless
+  writing it fails. That has a line with the figures of each space, a line with dashes for each
+  flag, and no others but its headings and total. The exit code is then 1 if there's a flag, and
+  otherwise 0. Rounding moves a figure by at most 0.005 m². Reading the plan, writing a number as
+  text, the totals, and the lines under the table are only tested.
 
-The geometry, reading the plan and laying out the table are only tested. The tests compare areas
-with hand-worked cases, and with a model that counts pixels, on generated plans that are tidy,
-turned, broken into pieces or rough at their junctions. They also check enclosure on random
-scribbles, and run a floor of 10,000 rooms. Overflow and indexes are checked at run time.
+The tests have hand-worked cases and a floor of 10,000 rooms. They also generate plans, and compare
+the results with models that don't use the program's geometry:
+
+| Plans | What has to agree |
+|-|-|
+| Right angles, tidy, turned, in pieces or rough at their junctions | Net, gross, voids and outline, to 50 mm² |
+| Slanted walls, with voids that overlap, are concave or cross themselves | The same, to 100 mm² |
+| Walls in two or three leaves, and rooms that each have their own walls | The same, but where leaves run into a junction, gross only to within that junction's area |
+| Breaks 0.003 mm either side of a tolerance of up to 400 mm | The same, and which breaks are reported |
+| Rough rings of walls, and scribbles | The least tolerance that encloses the room, to 0.003 mm |
+
+The models let an outside corner go to any of the rooms that meet there. Where a ring has other
+walls near its gaps, and in a scribble, the model starts from the walls as the program has joined and
+mitred them, so it checks only the gaps that are left.
+
+Overflow and indexes are checked at run time.
