@@ -106,7 +106,7 @@ the results with models that don't use the program's geometry:
 | Rough rings of walls, and scribbles | The least tolerance that encloses the room, to 0.003 mm |
 
 The models let an outside corner go to any of the rooms that meet there. Where a ring has other
-walls near its gaps, and in a scribble, the model starts from the walls as the program has joined and
-mitred them, so it checks only the gaps that are left.
+walls near its gaps, and in a scribble, the model starts from the walls as the program has joined
+and mitred them, so it checks only the gaps that are left.
 
 Overflow and indexes are checked at run time.
