@@ -1,15 +1,20 @@
 // What's done to join an untidy drawing up mustn't change its areas by more than the untidiness.
-import ./geometry { Area }
-import ./plan
+import random
+import vectors { vec2 }
+import ./geometry { Area, Point, Segment, Vector }
+import ./plan { Floor }
+import ./samples { walls }
 import ./schedule { Schedule }
+import ./wall { Wall }
 
 // To four places.
 fn square_metres(area: Area) -> F64 { F64(Int((area + 100_000_000) / 200_000_000)) / 10_000 }
 
 // Returns each space's net and gross areas, from left to right. Semicolons separate the walls.
-fn areas(lines: Str, tolerance: Int = 10_000) -> List<(F64, F64)> {
-  floor = plan.parse("floor G\nwall " + lines.replace(";", "\nwall "))[0]
-  Schedule.of(floor, tolerance).rows.map(row => {
+fn areas(lines: Str) -> List<(F64, F64)> { measure(walls(lines)) }
+
+fn measure(drawn: [Wall]) -> List<(F64, F64)> {
+  Schedule.of(Floor { name: "G", walls: drawn }, 10_000).rows.map(row => {
     (square_metres(row.areas.net), square_metres(row.areas.gross))
   })
 }
@@ -20,4 +25,47 @@ const hut = "0 0 4000 0 400; 4000 0 4000 3000 400; 4000 3000 0 3000 400; 0 3000 
 test "a pier that's 5 mm off a wall counts for just itself and that slit" {
   expect areas("{hut}; 1500 405 2500 405 400") == [(8.955, 14.96)]
   expect areas("{hut}; 1500 -405 2500 -405 400") == [(9.36, 15.365)]
+}
+
+// In millimetres.
+fn stroke(from: Vector, to: Vector, thickness: F64) -> Wall {
+  origin = Point { x: 0, y: 0 }
+  Wall {
+    line: Segment { from: origin.moved(from * 1000), to: origin.moved(to * 1000) },
+    thickness: geometry.rounded(thickness * 1000),
+  }
+}
+
+fn heading(degrees: F64) -> Vector { vec2(degrees.to_radians().cos(), degrees.to_radians().sin()) }
+
+fn turned(drawn: [Wall], degrees: F64) -> List<Wall> {
+  drawn.map(each => {
+    [from, to] = [each.line.from, each.line.to].map(end => {
+      vec2(F64(end.x), F64(end.y)).rotate(heading(degrees)) / 1000
+    }) else panic("a wall has two ends")
+
+    stroke(from, to, F64(each.thickness) / 1000)
+  })
+}
+
+// Both plans have one room, and its areas agree to within `slack` square metres.
+fn expect_alike(rough: [Wall], neat: [Wall], slack: F64) {
+  [(net, gross)] = measure(rough) else panic("the rough plan has one room")
+  [(neat_net, neat_gross)] = measure(neat) else panic("the neat plan has one room")
+  expect (net - neat_net).abs() <= slack
+  expect (gross - neat_gross).abs() <= slack
+}
+
+test "a wall that's 1 mm off another, at any slant, measures as if it touched" (seed: Int) {
+  var rng = random.new(seed)
+  (slant, side) = (each(0.0, 3.0, 10.0, 30.0, 60.0, 90.0), each(1.0, -1.0))
+  (thickness, angle) = (F64(rng.between(50, 600)), 360 * rng.float())
+  [off, touching] = [1.0, -0.01].map(gap => {
+    start = vec2(1500.0, side * (200 + gap + thickness / 2 * heading(slant).x))
+    stub = stroke(start, start + heading(side * slant) * 1200, thickness)
+    turned(walls(hut) + [stub], angle)
+  }) else panic("there are two gaps")
+
+  // Moving the wall sweeps 1 mm by less than 2 m.
+  expect_alike(off, touching, 0.002)
 }
