@@ -27,8 +27,8 @@
 - Walls within 0.002 mm of each other are touching, and that isn't reported as a gap.
 - Walls that touch, but whose centre lines stop short of each other, are lengthened to meet. That
   isn't reported either. Gaps are measured after this, and from mitred corners too.
-- If lengthening or a short wall would close a wider gap as well, the narrow one is closed by a line
-  of no thickness instead. The floor runs up to that line.
+- If lengthening would close a wider gap as well, the narrow one is closed by a line of no thickness
+  instead. The floor runs up to that line.
 - Several gaps that one repair closes are reported once, with the narrowest one's width.
 - A wall's free end is square. A corner sharper than about 28 degrees has its tip cut off, and walls
   that leave a point within about 15 degrees of each other get no mitre.

@@ -59,7 +59,7 @@ Lengths are in millimetres, and are read to the nearest 0.001. Blank lines and l
 - **Corners** are mitred. Walls that overlap or stand back to back are one wall, which is split down
   the middle of the whole.
 - **A gap** is the clear distance between walls' faces, so a partition drawn up to a face has none.
-  One within the tolerance is closed by lengthening the walls, or by a short piece of wall if they
+  One within the tolerance is closed by lengthening the walls, or by a line of no thickness if they
   don't point at each other. A tolerance as wide as a door closes doorways, and may close a passage
   that's no wider.
 - **A room is flagged,** with no area, if it's open to the outside, if it's open to another labeled

@@ -12,9 +12,9 @@ pub data Gap { at: Point, width: Int }
 // The walls with their gaps closed, the links between them, and those gaps.
 pub data Closed { walls: List<Wall>, links: List<Segment>, gaps: List<Gap> }
 
-// Walls that point at each other are lengthened. Others are joined by a short wall. Where either
-// would close a wider gap as well, they're joined by a link, which has no thickness.
-type Repair = lengthen(List<Extension>) | bridge(Wall) | link
+// Walls that point at each other are lengthened, unless that would close a wider gap as well.
+// Others are joined by a link, which has no thickness and so takes no floor.
+type Repair = lengthen(List<Extension>) | link
 
 // The span is a shortest line between the pair.
 data Opening { pair: Pair, span: Segment, repair: Repair }
@@ -25,9 +25,9 @@ type Progress { bodies: List<List<List<Point>>>, on_piece: List<List<Size>> }
 pub fn close(walls: [Wall], tolerance: Int) -> Closed {
   claim every gap in result.gaps { touching < gap.width <= tolerance }
 
-  // No wall is lengthened or added unless a gap is reported, and each added wall has its own.
+  // No wall is added, and none is lengthened unless a gap is reported.
+  claim result.walls.size == walls.size
   claim if result.gaps.is_empty() { result.walls == walls }
-  claim walls.size <= result.walls.size <= walls.size + result.gaps.size
 
   solids = Pieces.of(walls)
   pairs = solids.pairs_within(tolerance)
@@ -73,18 +73,14 @@ fn choose_repairs(solids: Pieces, openings: [Opening]) -> List<Patch> {
 
 fn with_repairs(walls: [Wall], openings: [Opening]) -> List<Wall> {
   claim if openings.is_empty() { result == walls }
-  claim walls.size <= result.size <= walls.size + openings.size
+  claim result.size == walls.size
 
-  var extensions = List<Extension>(), bridges = List<Wall>()
+  var extensions = List<Extension>()
   for opening in openings {
-    match opening.repair {
-      :lengthen(needed) => extensions.extend(needed)
-      :bridge(bridge) => bridges.push(bridge)
-      :link => {}
-    }
+    if opening.repair is :lengthen(needed) { extensions.extend(needed) }
   }
 
-  junctions.lengthened(walls, extensions) + bridges
+  junctions.lengthened(walls, extensions)
 }
 
 // Returns the narrowest first, and among those, the ones that lengthening will close.
@@ -96,11 +92,11 @@ fn find_openings(solids: Pieces, pairs: [Pair]) -> List<Opening> {
     if pair.distance <= touching { continue }
     for span in spans(solids, pair) {
       if is_obstructed(solids, pair, span) { continue }
-      openings.push(Opening { pair, span, repair: repair_for(solids, pair, span) })
+      openings.push(Opening { pair, span, repair: repair_for(solids.walls, pair) })
     }
   }
 
-  openings.sorted_by(opening => (opening.pair.distance, opening.repair is :bridge(_)))
+  openings.sorted_by(opening => (opening.pair.distance, opening.repair is :link))
 }
 
 // Returns the shortest lines from the first piece to the second. Parallel faces have one at each
@@ -127,19 +123,10 @@ fn is_obstructed(solids: Pieces, pair: Pair, span: Segment) -> Bool {
   })
 }
 
-fn repair_for(solids: Pieces, pair: Pair, span: Segment) -> Repair {
-  if lengthening_for(solids.walls, pair) is some(extensions) { return :lengthen(extensions) }
-
-  (first, second) = (solids.all[pair.first], solids.all[pair.second])
-  from = first.spine.shortest_from(span.from).to
-  to = second.spine.shortest_from(span.to).to
-  :bridge(Wall { line: Segment { from, to }, thickness: min(first.thickness, second.thickness) })
-}
-
-// Returns none unless both pieces are walls, and lengthening them makes them touch.
-fn lengthening_for(walls: [Wall], pair: Pair) -> List<Extension>? {
-  if pair.second >= walls.size { return none }
-  extensions = try junctions.to_meet(walls, pair)
+// Lengthens only if both pieces are walls, and that makes them touch.
+fn repair_for(walls: [Wall], pair: Pair) -> Repair {
+  if pair.second >= walls.size { return :link }
+  extensions = junctions.to_meet(walls, pair) else return :link
   [first, second] = [pair.first, pair.second].map(position => {
     var longer = walls[position]
     for extension in extensions.filter(each => each.end.wall == position) {
@@ -149,14 +136,13 @@ fn lengthening_for(walls: [Wall], pair: Pair) -> List<Extension>? {
     longer.body()
   }) else panic("a pair has two walls")
 
-  if distance(first, second) <= touching { extensions } else { none }
+  if distance(first, second) <= touching { :lengthen(extensions) } else { :link }
 }
 
 // Returns the bodies that the repair adds.
 fn Opening.bodies(self, walls: [Wall]) -> List<List<Point>> {
   match @repair {
     :lengthen(extensions) => extensions.map(each => walls[each.end.wall].body_along(each.line))
-    :bridge(bridge) => [bridge.body()]
     :link => [[@span.from, @span.to]]
   }
 }

@@ -1,4 +1,4 @@
-import ./samples { walls }
+import ./samples { segment, walls }
 
 fn widths(lines: Str, tolerance: Int = 20_000) -> List<Int> {
   close(walls(lines), tolerance).gaps.map(gap => gap.width)
@@ -21,9 +21,10 @@ test "an open corner is completed" {
   expect_closed("103 0 900 0 200; 0 104 0 900 200", 5000, "0 0 900 0 200; 0 0 0 900 200")
 }
 
-test "walls that would pass each other are joined by a short wall" {
+test "walls that would pass each other are joined by a link across the gap" {
   drawn = "0 0 500 0 100; 503 104 900 104 100"
-  expect_closed(drawn, 5000, "{drawn}; 500 0 503 104 100")
+  expect_closed(drawn, 5000, drawn)
+  expect close(walls(drawn), 5000).links.has(segment(500_000, 50_000, 503_000, 54_000))
 }
 
 test "a gap at a junction, a corner or a repeated wall is reported once" {

@@ -3,7 +3,7 @@
 import ./geometry { Point, Segment, Vector, sides }
 import ./planar { Edge, Graph, Spoke, outside }
 import ./polygon
-import ./wall { Thickness, Wall, are_nearly_parallel }
+import ./wall { Wall, are_nearly_parallel }
 
 // A sharp corner is cut off this many half thicknesses from its point, which is below 28 degrees.
 const mitre_limit = 4.0
@@ -18,7 +18,7 @@ pub type Network {
 }
 
 // The piece between the square ends of the walls along two edges, out to where their faces meet.
-pub data Mitre { at: Point, edges: [Size; 2], thickness: Thickness, body: List<Point> }
+pub data Mitre { at: Point, edges: [Size; 2], body: List<Point> }
 
 // An edge at a junction, with its wall pointing away from there.
 data Arm { spoke: Spoke, wall: Wall }
@@ -123,6 +123,5 @@ fn mitre(at: Point, a: Arm, b: Arm) -> Mitre? {
 
   body = corners.map(corner => at.moved(corner))
   if sides(body).sum(side => side.swept_area()) <= 0 { return none }
-  thickness = min(a.wall.thickness, b.wall.thickness)
-  Mitre { at, edges: [a.spoke.edge, b.spoke.edge], thickness, body }
+  Mitre { at, edges: [a.spoke.edge, b.spoke.edge], body }
 }

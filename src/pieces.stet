@@ -4,13 +4,13 @@ import vectors { vec2 }
 import ./box_tree { BoxTree }
 import ./geometry { Bounds, Point, Segment, rounded, sides }
 import ./network { Network }
-import ./wall { Thickness, Wall }
+import ./wall { Wall }
 
 // Pieces this many micrometres apart are touching, since slanted faces are rounded to the grid.
 pub const touching = 2
 
 // The body is convex. The spine is a wall's centre line, or the point that a corner is at.
-pub data Piece { body: List<Point>, spine: Segment, thickness: Thickness }
+pub data Piece { body: List<Point>, spine: Segment }
 
 // Two pieces by their positions, the lesser first, and the clear distance between them.
 pub data Pair { first: Size, second: Size, distance: Int }
@@ -21,11 +21,10 @@ pub type Pieces { pub readonly walls: List<Wall>, pub readonly all: List<Piece>,
 pub fn Pieces.of(walls: [Wall]) -> Pieces {
   claim result.walls == walls
 
-  var all =
-    walls.map(each => Piece { body: each.body(), spine: each.line, thickness: each.thickness })
+  var all = walls.map(each => Piece { body: each.body(), spine: each.line })
   for corner in Network.of(walls, []).corners() {
     spine = Segment { from: corner.at, to: corner.at }
-    all.push(Piece { body: corner.body, spine, thickness: corner.thickness })
+    all.push(Piece { body: corner.body, spine })
   }
 
   Pieces { walls, index: BoxTree.of(all.map(piece => Bounds.around(piece.body))), all }
