@@ -69,3 +69,10 @@ test "a wall that's 1 mm off another, at any slant, measures as if it touched" (
   // Moving the wall sweeps 1 mm by less than 2 m.
   expect_alike(off, touching, 0.002)
 }
+
+test "the floor in the angle between two walls that touch stays with its own room" {
+  // The thin wall leaves a corner of the thick one's end, and has a slope of -7/24.
+  hall = "0 0 8800 0 200; 8800 0 8800 6000 200; 8800 6000 0 6000 200; 0 6000 0 0 200"
+  found = areas("{hall}; 0 3000 4000 3000 1000; 4014 3548 8814 2148 100")
+  expect found[0].0 == 22.1185
+}
