@@ -146,6 +146,19 @@ test "so is one with other walls near its gaps" (seed: Int) {
     or reported.any(gap => (spot((gap.at.x, gap.at.y)) / 1000 - widest.at).length() < 1500)
 }
 
+test "with no gap to close, what divides one space from another is all within walls" (seed: Int) {
+  var rng = random.new(seed)
+  floor = floor_of(if each(true, false) { cluttered_ring(edit rng) } else { scribble(edit rng) })
+  bodies = joined_bodies(floor)
+  for link in gaps.close(junctions.neaten(floor.in_standard_order().walls), 0).links {
+    (from, to) = (spot((link.from.x, link.from.y)), spot((link.to.x, link.to.y)))
+    for step in 1..20 {
+      at = from.mix(to, F64(step) / 20) / 1000
+      expect bodies.any(body => body.holds(at) or (body.nearest_to(at) - at).length() < 0.005)
+    }
+  }
+}
+
 fn flagged(lines: Str, tolerance: Int) -> List<Text> {
   Schedule.of(plan.parse("floor G\n{lines}")[0], tolerance).flags.map(flag => flag.label.name)
 }
