@@ -1,17 +1,37 @@
 // Walls can touch without their centre lines meeting. A link is a line of no thickness that joins
 // two such centre lines, so that the network encloses whatever the walls do.
 import ./geometry { Segment }
-import ./pieces { Pair, Pieces, touching }
+import ./pieces { Pair, Piece, Pieces, are_touching, contacts, touching }
 import ./wall { Wall, are_nearly_parallel }
 
 pub fn find(solids: Pieces) -> List<Segment> { between(solids, solids.pairs_within(touching)) }
 
 // Each pair has to be touching.
 pub fn between(solids: Pieces, pairs: [Pair]) -> List<Segment> {
-  pairs.flat_map(pair => join(solids, pair)).filter(link => link.from != link.to)
+  var links = List<Segment>()
+  for pair in pairs {
+    for line in straight_links(solids, pair) {
+      if line.from == line.to { continue }
+      links.extend(kept_within(solids.all[pair.first], solids.all[pair.second], line))
+    }
+  }
+
+  links.filter(link => link.from != link.to)
 }
 
-fn join(solids: Pieces, pair: Pair) -> List<Segment> {
+// A link that crossed open floor would give some of it to the wrong side. So unless the line passes
+// straight from one piece into the other, it's bent through the nearest point where they touch.
+fn kept_within(first: Piece, second: Piece, line: Segment) -> List<Segment> {
+  in_first = contacts([line.from, line.to], first.body)
+  if in_first.any(point => are_touching([point], second.body)) { return [line] }
+
+  bend = contacts(first.body, second.body).min_by(point => line.shortest_from(point).length())
+    else panic("the pieces are touching")
+
+  [first.spine.shortest_from(bend), second.spine.shortest_from(bend)]
+}
+
+fn straight_links(solids: Pieces, pair: Pair) -> List<Segment> {
   if solids.walls.get(pair.first) is some(a) and solids.walls.get(pair.second) is some(b) {
     ties = side_ties(a, b) + side_ties(b, a)
     if not ties.is_empty() { return ties }

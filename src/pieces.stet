@@ -2,7 +2,7 @@
 // each other.
 import vectors { vec2 }
 import ./box_tree { BoxTree }
-import ./geometry { Bounds, Point, Segment, rounded, sides }
+import ./geometry { Bounds, Point, Segment, line_crossing, rounded, sides }
 import ./network { Network }
 import ./wall { Wall }
 
@@ -57,6 +57,17 @@ pub fn Pieces.pairs_within(self, reach: Int) -> List<Pair> {
 }
 
 pub fn are_touching(a: [Point], b: [Point]) -> Bool { distance(a, b) <= touching }
+
+// Returns the corners of what two convex shapes share. There's at least one if they're touching.
+pub fn contacts(a: [Point], b: [Point]) -> List<Point> {
+  crossings = sides(a).flat_map(side => {
+    sides(b).filter(other => side.crosses(other)).map(other => line_crossing(side, other))
+  })
+
+  a.filter(corner => are_touching([corner], b))
+    + b.filter(corner => are_touching([corner], a))
+    + crossings
+}
 
 // Returns the clear distance between two shapes, each of which is a polygon or a line's two ends.
 pub fn distance(a: [Point], b: [Point]) -> Int {
