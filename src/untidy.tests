@@ -76,3 +76,7 @@ test "the floor in the angle between two walls that touch stays with its own roo
   found = areas("{hall}; 0 3000 4000 3000 1000; 4014 3548 8814 2148 100")
   expect found[0].0 == 22.1185
 }
+
+test "an outer leaf counts though it's 0.01 mm out of true" {
+  expect areas("{hut}; 0 -250 4000 -250.01 100") == [(9.36, 15.36)]
+}
