@@ -48,12 +48,14 @@ fn turned(drawn: [Wall], degrees: F64) -> List<Wall> {
   })
 }
 
-// Both plans have one room, and its areas agree to within `slack` square metres.
+// Both plans have the same rooms, whose areas agree to within `slack` square metres.
 fn expect_alike(rough: [Wall], neat: [Wall], slack: F64) {
-  [(net, gross)] = measure(rough) else panic("the rough plan has one room")
-  [(neat_net, neat_gross)] = measure(neat) else panic("the neat plan has one room")
-  expect (net - neat_net).abs() <= slack
-  expect (gross - neat_gross).abs() <= slack
+  (found, expected) = (measure(rough), measure(neat))
+  expect found.size == expected.size and expected.size > 0
+  for i, (net, gross) in expected {
+    expect (found[i].0 - net).abs() <= slack
+    expect (found[i].1 - gross).abs() <= slack
+  }
 }
 
 test "a wall that's 1 mm off another, at any slant, measures as if it touched" (seed: Int) {
@@ -79,4 +81,30 @@ test "the floor in the angle between two walls that touch stays with its own roo
 
 test "an outer leaf counts though it's 0.01 mm out of true" {
   expect areas("{hut}; 0 -250 4000 -250.01 100") == [(9.36, 15.36)]
+}
+
+// Moves each end by up to `miss` millimetres, in any direction.
+fn jittered(drawn: [Wall], miss: F64, edit rng: random.Rng) -> List<Wall> {
+  drawn.map(each => {
+    from = each.line.from.moved(heading(360 * rng.float()) * (1000 * miss * rng.float()))
+    to = each.line.to.moved(heading(360 * rng.float()) * (1000 * miss * rng.float()))
+    Wall { ..each, line: Segment { from, to } }
+  })
+}
+
+test "a leaf whose ends are up to 1 mm out measures as a true one does" (seed: Int) {
+  var rng = random.new(seed)
+  thickness = F64(rng.between(50, 300))
+  beside = 200 + each(0.0, 5.0) + thickness / 2
+  leaf = each(
+    stroke(vec2(0.0, -beside), vec2(4000.0, -beside), thickness),
+    stroke(vec2(500.0, -beside), vec2(3000.0, -beside), thickness),
+    stroke(vec2(4000 + beside, 500.0), vec2(4000 + beside, 2500.0), thickness),
+  )
+
+  // The last of those leaves is on the wall that the hut shares with this.
+  annex = walls("4000 0 9000 0 400; 9000 0 9000 3000 400; 9000 3000 4000 3000 400")
+  (angle, miss) = (360 * rng.float(), [0.01, 1.0][rng.below(2)])
+  rough = turned(walls(hut) + annex + jittered([leaf], miss, edit rng), angle)
+  expect_alike(rough, turned(walls(hut) + annex + [leaf], angle), 0.005)
 }
