@@ -29,6 +29,8 @@
   isn't reported either. Gaps are measured after this, and from mitred corners too.
 - If lengthening would close a wider gap as well, the narrow one is closed by a line of no thickness
   instead. The floor runs up to that line.
+- A slit between two walls that run side by side has a gap at each end, with its own width. A leaf
+  that's open at either end isn't part of the other wall.
 - Several gaps that one repair closes are reported once, with the narrowest one's width.
 - A wall's free end is square. A corner sharper than about 28 degrees has its tip cut off, and walls
   that leave a point within about 15 degrees of each other get no mitre.

@@ -2,6 +2,7 @@
 // distance between two solid pieces.
 import ./geometry { Point, Segment, rounded, sides }
 import ./junctions { Extension }
+import ./leaves
 import ./links
 import ./patches { Patch }
 import ./pieces { Pair, Pieces, are_touching, distance, touching }
@@ -16,7 +17,7 @@ pub data Closed { walls: List<Wall>, links: List<Segment>, gaps: List<Gap> }
 // Others are joined by a link, which has no thickness and so takes no floor.
 type Repair = lengthen(List<Extension>) | link
 
-// The span is a shortest line between the pair.
+// The span is a shortest line across the gap, and the pair's distance is measured there.
 data Opening { pair: Pair, span: Segment, repair: Repair }
 
 // The bodies that repairs have added, and the repairs that touch each piece.
@@ -31,7 +32,7 @@ pub fn close(walls: [Wall], tolerance: Int) -> Closed {
 
   solids = Pieces.of(walls)
   pairs = solids.pairs_within(tolerance)
-  var openings = find_openings(solids, pairs)
+  var openings = find_openings(solids, pairs, tolerance)
   if openings.is_empty() { return Closed { walls, links: links.find(solids), gaps: [] } }
 
   // A repair at a corner can take its mitre away, and what that touched has to stay joined.
@@ -84,27 +85,35 @@ fn with_repairs(walls: [Wall], openings: [Opening]) -> List<Wall> {
 }
 
 // Returns the narrowest first, and among those, the ones that lengthening will close.
-fn find_openings(solids: Pieces, pairs: [Pair]) -> List<Opening> {
-  claim every opening in result { pairs.has(opening.pair) and opening.pair.distance > touching }
+fn find_openings(solids: Pieces, pairs: [Pair], tolerance: Int) -> List<Opening> {
+  claim every opening in result { touching < opening.pair.distance <= tolerance }
 
   var openings = List<Opening>()
   for pair in pairs {
-    if pair.distance <= touching { continue }
-    for span in spans(solids, pair) {
-      if is_obstructed(solids, pair, span) { continue }
-      openings.push(Opening { pair, span, repair: repair_for(solids.walls, pair) })
+    for facing in facing_parts(solids, pair) {
+      across = Pair { ..pair, distance: distance(facing[0], facing[1]) }
+      if across.distance <= touching or across.distance > tolerance { continue }
+      for span in spans(facing[0], facing[1], across.distance) {
+        if is_obstructed(solids, across, facing, span) { continue }
+        openings.push(Opening { pair: across, span, repair: repair_for(solids.walls, across) })
+      }
     }
   }
 
   openings.sorted_by(opening => (opening.pair.distance, opening.repair is :link))
 }
 
-// Returns the shortest lines from the first piece to the second. Parallel faces have one at each
+// There may be a gap between the whole bodies, and one at each end of a slit between two leaves.
+fn facing_parts(solids: Pieces, pair: Pair) -> List<[List<Point>; 2]> {
+  [[solids.all[pair.first].body, solids.all[pair.second].body]]
+    + leaves.ends(solids, pair).map(end => [end.first, end.second])
+}
+
+// Returns the shortest lines from the first shape to the second. Parallel faces have one at each
 // end.
-fn spans(solids: Pieces, pair: Pair) -> List<Segment> {
-  (first, second) = (solids.all[pair.first].body, solids.all[pair.second].body)
+fn spans(first: [Point], second: [Point], width: Int) -> List<Segment> {
   lines = lines_to(first, second) + lines_to(second, first).map(line => line.reversed())
-  lines.filter(line => rounded(line.length()) <= pair.distance + touching)
+  lines.filter(line => rounded(line.length()) <= width + touching)
 }
 
 fn lines_to(from: [Point], to: [Point]) -> List<Segment> {
@@ -113,13 +122,11 @@ fn lines_to(from: [Point], to: [Point]) -> List<Segment> {
 
 // Tests whether a third piece stands in the opening. Any gaps beside that piece are narrower, so
 // they're closed in their own right.
-fn is_obstructed(solids: Pieces, pair: Pair, span: Segment) -> Bool {
-  ends = [span.from, span.to]
-  solids.near(ends, touching).any(position => {
-    body = solids.all[position].body
-    distance(body, ends) <= touching
-      and distance(body, solids.all[pair.first].body) < pair.distance
-      and distance(body, solids.all[pair.second].body) < pair.distance
+fn is_obstructed(solids: Pieces, pair: Pair, facing: [List<Point>], span: Segment) -> Bool {
+  solids.touched_by([span.from, span.to]).any(third => {
+    third != pair.first
+      and third != pair.second
+      and facing.all(part => distance(solids.all[third].body, part) < pair.distance)
   })
 }
 

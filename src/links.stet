@@ -1,8 +1,8 @@
 // Walls can touch without their centre lines meeting. A link is a line of no thickness that joins
 // two such centre lines, so that the network encloses whatever the walls do.
 import ./geometry { Segment }
+import ./leaves
 import ./pieces { Pair, Piece, Pieces, are_touching, contacts, touching }
-import ./wall { Wall, are_nearly_parallel }
 
 pub fn find(solids: Pieces) -> List<Segment> { between(solids, solids.pairs_within(touching)) }
 
@@ -32,24 +32,13 @@ fn kept_within(first: Piece, second: Piece, line: Segment) -> List<Segment> {
 }
 
 fn straight_links(solids: Pieces, pair: Pair) -> List<Segment> {
-  if solids.walls.get(pair.first) is some(a) and solids.walls.get(pair.second) is some(b) {
-    ties = side_ties(a, b) + side_ties(b, a)
-    if not ties.is_empty() { return ties }
-  }
+  // Ties at both ends of two leaves enclose their core.
+  tied = leaves.ends(solids, pair).filter(end => are_touching(end.first, end.second))
+  if not tied.is_empty() { return tied.map(end => end.tie) }
 
   (first, second) = (solids.all[pair.first].spine, solids.all[pair.second].spine)
   if first.crosses(second) { return [] }
   lines = [first.from, first.to].map(end => second.shortest_from(end))
     + [second.from, second.to].map(end => first.shortest_from(end))
   [lines.min_by(line => line.length()) else panic("there are four lines")]
-}
-
-// Walls that lie side by side are tied at both ends of their overlap, which encloses their core.
-fn side_ties(leaf: Wall, other: Wall) -> List<Segment> {
-  if not are_nearly_parallel(leaf, other) { return [] }
-  reach = leaf.half_thickness() + other.half_thickness() + F64(touching)
-  [leaf.line.from, leaf.line.to]
-    .filter(end => other.line.is_abreast_of(end))
-    .map(end => other.line.shortest_from(end))
-    .filter(tie => tie.length() <= reach)
 }
