@@ -180,6 +180,22 @@ test "closing a corner's gap doesn't close a wider one beside it" {
   expect flagged(lines, 104_000).is_empty()
 }
 
+test "joining a fin to the end of a partition doesn't close the doorway there" {
+  // The doorway is 620 mm wide. The fin points into it at 20 degrees.
+  lines = """
+    wall 0 0 8000 0 400
+    wall 8000 0 8000 6000 400
+    wall 8000 6000 0 6000 400
+    wall 0 6000 0 0 400
+    wall 0 3000 7180 3000 400
+    wall 7080 3240 6140 3582 100
+    room 1000 1000 South
+    room 1000 5000 North
+    """
+  expect flagged(lines, each(0, 619_999)) == ["North", "South"]
+  expect flagged(lines, 620_000).is_empty()
+}
+
 test "closing a gap at a corner doesn't open what its mitre had sealed" {
   lines = """
     wall -2469.634 5074.794 -3087.89 113.245 293
