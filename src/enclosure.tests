@@ -127,10 +127,9 @@ fn cluttered_ring(edit rng: random.Rng) -> List<Stroke> {
   strokes
 }
 
-// Gaps are measured once the walls that touch have been joined and mitred, so this takes those
-// bodies from the program. It has no part in measuring or closing the gaps between them.
-fn joined_bodies(floor: Floor) -> List<Shape> {
-  Pieces.of(junctions.neaten(floor.in_standard_order().walls)).all.map(piece => {
+// Returns the walls' bodies and the mitres where their centre lines meet, as the program has them.
+fn bodies_of(walls: [Wall]) -> List<Shape> {
+  Pieces.of(walls).all.map(piece => {
     Shape.of(piece.body.map(corner => spot((corner.x, corner.y)) / 1000))
   })
 }
@@ -138,7 +137,7 @@ fn joined_bodies(floor: Floor) -> List<Shape> {
 test "so is one with other walls near its gaps" (seed: Int) {
   var rng = random.new(seed)
   floor = floor_of(cluttered_ring(edit rng))
-  widest = sealing_gap(joined_bodies(floor))
+  widest = sealing_gap(bodies_of(floor.walls))
   reported = expect_sealed_from(floor, widest.width)
 
   // Gaps that one repair closes are reported once, so this may be another at the same junction.
@@ -149,8 +148,9 @@ test "so is one with other walls near its gaps" (seed: Int) {
 test "with no gap to close, what divides one space from another is all within walls" (seed: Int) {
   var rng = random.new(seed)
   floor = floor_of(if each(true, false) { cluttered_ring(edit rng) } else { scribble(edit rng) })
-  bodies = joined_bodies(floor)
-  for link in gaps.close(junctions.neaten(floor.in_standard_order().walls), 0).links {
+  closed = gaps.close(junctions.neaten(floor.in_standard_order().walls), 0)
+  bodies = bodies_of(closed.walls)
+  for link in closed.links {
     (from, to) = (spot((link.from.x, link.from.y)), spot((link.to.x, link.to.y)))
     for step in 1..20 {
       at = from.mix(to, F64(step) / 20) / 1000
@@ -238,5 +238,5 @@ fn scribble(edit rng: random.Rng) -> List<Stroke> {
 test "so is a room in a scribble" (seed: Int) {
   var rng = random.new(seed)
   floor = floor_of(scribble(edit rng))
-  _ = expect_sealed_from(floor, sealing_gap(joined_bodies(floor)).width)
+  _ = expect_sealed_from(floor, sealing_gap(bodies_of(floor.walls)).width)
 }
