@@ -3,10 +3,6 @@
 ## Open questions
 - **Is a gap measured between wall faces or centre lines?** Between faces. A partition drawn up to
   the face of another wall has no gap, whatever the tolerance.
-- **May tidying a junction close a gap that's wider than the tolerance?** Only within that junction.
-  Walls that touch are lengthened to meet and are mitred, and a third wall that this reaches has no
-  gap. Closing a gap may likewise reach a third wall, but only one that touches one of the two, or
-  is within the tolerance of it, somewhere along its length.
 - **Is a room unenclosed when a wide gap leads only to another room?** If both have labels, both are
   flagged. If the other side has no label, nothing says that it was meant to be a room of its own,
   so the two sides are measured as one room.
@@ -26,9 +22,11 @@
 - Numbers in a plan run from -10,000 km to 10,000 km, so that areas can be worked out exactly.
 - Walls within 0.002 mm of each other are touching, and that isn't reported as a gap.
 - Walls that touch, but whose centre lines stop short of each other, are lengthened to meet. That
-  isn't reported either. Gaps are measured after this, and from mitred corners too.
-- If lengthening would close a wider gap as well, the narrow one is closed by a line of no thickness
-  instead. The floor runs up to that line.
+  isn't reported either.
+- Gaps are measured between the walls as they're drawn, and from the mitre of any corner whose centre
+  lines meet as they're drawn.
+- No wall is lengthened if that would close a gap that's wider than the tolerance. It's joined by a
+  line of no thickness instead, and the floor runs up to that line.
 - A slit between two walls that run side by side has a gap at each end, with its own width. A leaf
   that's open at either end isn't part of the other wall.
 - Several gaps that one repair closes are reported once, with the narrowest one's width.

@@ -4,7 +4,6 @@ import random
 import vectors { vec2 }
 import ./gaps { Gap }
 import ./geometry { Point, Segment }
-import ./junctions
 import ./pieces { Pieces }
 import ./plan { Floor, Label }
 import ./schedule { Schedule }
@@ -148,7 +147,7 @@ test "so is one with other walls near its gaps" (seed: Int) {
 test "with no gap to close, what divides one space from another is all within walls" (seed: Int) {
   var rng = random.new(seed)
   floor = floor_of(if each(true, false) { cluttered_ring(edit rng) } else { scribble(edit rng) })
-  closed = gaps.close(junctions.neaten(floor.in_standard_order().walls), 0)
+  closed = gaps.close(floor.walls, 0)
   bodies = bodies_of(closed.walls)
   for link in closed.links {
     (from, to) = (spot((link.from.x, link.from.y)), spot((link.to.x, link.to.y)))

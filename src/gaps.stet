@@ -1,11 +1,12 @@
-// Finds the gaps that are within the tolerance, and closes them. A gap's width is the clear
-// distance between two solid pieces.
+// Joins a drawing up: closes the gaps that are within the tolerance, and lengthens walls that touch
+// until they meet. A gap's width is the clear distance between two solid pieces, as they were
+// drawn.
 import ./geometry { Point, Segment, rounded, sides }
 import ./junctions { Extension }
 import ./leaves
 import ./links
 import ./patches { Patch }
-import ./pieces { Pair, Pieces, are_touching, distance, touching }
+import ./pieces { Pair, Pieces, are_touching, contacts, distance, touching }
 import ./wall { Wall }
 
 pub data Gap { at: Point, width: Int }
@@ -20,20 +21,24 @@ type Repair = lengthen(List<Extension>) | link
 // The span is a shortest line across the gap, and the pair's distance is measured there.
 data Opening { pair: Pair, span: Segment, repair: Repair }
 
+// An opening that isn't a gap is between the centre lines of walls that touch.
+fn Opening.is_gap(self) -> Bool { @pair.distance > touching }
+
 // The bodies that repairs have added, and the repairs that touch each piece.
 type Progress { bodies: List<List<List<Point>>>, on_piece: List<List<Size>> }
 
 pub fn close(walls: [Wall], tolerance: Int) -> Closed {
   claim every gap in result.gaps { touching < gap.width <= tolerance }
 
-  // No wall is added, and none is lengthened unless a gap is reported.
+  // Walls change only by the chosen repairs, and each of those that closes a gap is reported.
   claim result.walls.size == walls.size
-  claim if result.gaps.is_empty() { result.walls == walls }
+  claim any with_repairs(_, chosen) returned repaired {
+    result.walls == repaired and result.gaps.size == chosen.count(opening => opening.is_gap())
+  }
 
   solids = Pieces.of(walls)
-  pairs = solids.pairs_within(tolerance)
-  var openings = find_openings(solids, pairs, tolerance)
-  if openings.is_empty() { return Closed { walls, links: links.find(solids), gaps: [] } }
+  pairs = solids.pairs_within(max(tolerance, touching))
+  var openings = find_gaps(solids, pairs, tolerance) + find_loose_ends(solids, pairs)
 
   // A repair at a corner can take its mitre away, and what that touched has to stay joined.
   held = pairs.filter(pair => pair.second >= walls.size and pair.distance <= touching)
@@ -52,20 +57,23 @@ pub fn close(walls: [Wall], tolerance: Int) -> Closed {
       links: links.find(repaired)
         + links.between(solids, held)
         + chosen.flat_map(opening => opening.links(solids)),
-      gaps: chosen.map(opening => Gap { at: opening.span.middle(), width: opening.pair.distance }),
+      gaps: chosen
+        .filter(opening => opening.is_gap())
+        .map(opening => Gap { at: opening.span.middle(), width: opening.pair.distance }),
     }
   }
 }
 
 // One gap is often between several pairs, as when a wall stops short of a junction. Returns what
-// the first of its repairs adds.
+// the first of its repairs adds. Lengthening a loose end isn't reported, so it can't stand in for
+// one.
 fn choose_repairs(solids: Pieces, openings: [Opening]) -> List<Patch> {
   var progress = Progress { bodies: [], on_piece: List.filled(solids.all.size, List<Size>()) }
   var added = List<Patch>()
   for repair, opening in openings {
-    if progress.seals(opening) { continue }
+    if opening.is_gap() and progress.seals(opening) { continue }
     bodies = opening.bodies(solids.walls)
-    progress.add(solids, bodies)
+    if opening.is_gap() { progress.add(solids, bodies) }
     added.extend(bodies.map(body => Patch { repair, pair: opening.pair, body }))
   }
 
@@ -84,8 +92,17 @@ fn with_repairs(walls: [Wall], openings: [Opening]) -> List<Wall> {
   junctions.lengthened(walls, extensions)
 }
 
+fn find_loose_ends(solids: Pieces, pairs: [Pair]) -> List<Opening> {
+  claim every opening in result { not opening.is_gap() }
+
+  junctions.for_loose_ends(solids.walls, pairs).map((pair, extensions) => {
+    at = contacts(solids.all[pair.first].body, solids.all[pair.second].body)[0]
+    Opening { pair, span: Segment { from: at, to: at }, repair: :lengthen(extensions) }
+  })
+}
+
 // Returns the narrowest first, and among those, the ones that lengthening will close.
-fn find_openings(solids: Pieces, pairs: [Pair], tolerance: Int) -> List<Opening> {
+fn find_gaps(solids: Pieces, pairs: [Pair], tolerance: Int) -> List<Opening> {
   claim every opening in result { touching < opening.pair.distance <= tolerance }
 
   var openings = List<Opening>()

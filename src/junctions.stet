@@ -1,7 +1,7 @@
 // Lengthens walls so that their centre lines meet. A junction that was drawn roughly, or only up to
 // a wall's face, then measures the same as a neat one.
 import ./geometry { Point, Segment, line_crossing }
-import ./pieces { Pair, Pieces, touching }
+import ./pieces { Pair, touching }
 import ./wall { Wall, are_nearly_parallel }
 
 // One end of the wall at this position.
@@ -10,25 +10,28 @@ pub data End { wall: Size, is_start: Bool }
 // The line runs from where the end is to where it should be.
 pub data Extension { end: End, line: Segment }
 
-// Lengthens each loose end to the nearest centre line among the walls that it touches.
-pub fn neaten(walls: [Wall]) -> List<Wall> {
-  pairs = Pieces.of(walls).pairs_within(touching).filter(pair => pair.second < walls.size)
+// Returns the extension that takes each loose end to the nearest centre line among the walls that
+// it touches, along with the pair that it's for.
+pub fn for_loose_ends(walls: [Wall], close: [Pair]) -> Map<Pair, List<Extension>> {
+  pairs = close.filter(pair => pair.distance <= touching and pair.second < walls.size)
   var joined = Set<End>()
   for Pair { first, second, .. } in pairs {
     joined.extend(ends_on(walls, first, second) + ends_on(walls, second, first))
   }
 
-  var shortest = Map<End, Extension>()
+  var shortest = Map<End, (Pair, Extension)>()
   for pair in pairs {
     extensions = to_meet(walls, pair) else continue
     if extensions.any(extension => joined.has(extension.end)) { continue }
     for extension in extensions {
-      edit best = shortest.get_or_insert(extension.end, extension)
-      if extension.line.length() < best.line.length() { best = extension }
+      edit best = shortest.get_or_insert(extension.end, (pair, extension))
+      if extension.line.length() < best.1.line.length() { best = (pair, extension) }
     }
   }
 
-  lengthened(walls, shortest.values())
+  var needed = Map<Pair, List<Extension>>()
+  for _, (pair, extension) in shortest { needed.get_or_insert(pair, []).push(extension) }
+  needed
 }
 
 // Returns the ends of a wall that have reached the other's centre line, and stop inside its body.

@@ -1,7 +1,10 @@
+import ./gaps
 import ./samples { walls }
 
+fn neaten(drawn: [Wall]) -> List<Wall> { gaps.close(drawn, 0).walls }
+
 test "a partition that stops at or inside a wall runs on to its centre line" {
-  start = each(100, 40)
+  start = each("100.002", "100", "40")
   expect neaten(walls("0 0 4000 0 200; 1000 {start} 1000 900 100"))
     == walls("0 0 4000 0 200; 1000 0 1000 900 100")
 }

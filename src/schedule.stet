@@ -3,7 +3,6 @@ part proofs/schedule
 
 import ./gaps { Gap }
 import ./geometry { Area, Point, area_within, shoelace }
-import ./junctions
 import ./ledger { Amount, Areas }
 import ./network { Network }
 import ./plan { Floor, Label, are_distinct }
@@ -116,7 +115,7 @@ fn draw_up(floor: Floor, tolerance: Int) -> Schedule {
     limit == tolerance and result.closed_gaps == closed.gaps
   }
 
-  closed = gaps.close(junctions.neaten(floor.walls), tolerance)
+  closed = gaps.close(floor.walls, tolerance)
   found = Survey.of(Network.of(closed.walls, closed.links), floor.labels, floor.voids)
   list(floor, found, closed.gaps)
 }
