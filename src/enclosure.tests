@@ -195,6 +195,23 @@ test "joining a fin to the end of a partition doesn't close the doorway there" {
   expect flagged(lines, 620_000).is_empty()
 }
 
+test "closing a gap doesn't close a wider one between walls that touch somewhere else" {
+  // The thick wall stops 5 mm short of the partition, and would stick out through it if it ran on.
+  // The screen leaves the other side of the partition 4 m away, and is some 150 mm off it there.
+  lines = """
+    wall 0 0 8000 0 200
+    wall 8000 0 8000 6000 200
+    wall 8000 6000 0 6000 200
+    wall 0 6000 0 0 200
+    wall 0 3000 8000 3000 50
+    wall 5500 3270 7100 4470 600
+    wall 1000 2950 5500 2785 50
+    room 1000 1000 South
+    room 4500 2920 Nook
+    """
+  expect flagged(lines, each(0, 10_000)) == ["Nook", "South"]
+}
+
 test "closing a gap at a corner doesn't open what its mitre had sealed" {
   lines = """
     wall -2469.634 5074.794 -3087.89 113.245 293
