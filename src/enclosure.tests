@@ -144,6 +144,28 @@ test "so is one with other walls near its gaps" (seed: Int) {
     or reported.any(gap => (spot((gap.at.x, gap.at.y)) / 1000 - widest.at).length() < 1500)
 }
 
+test "a nook between two walls stays open, whatever is joined to them from behind" (seed: Int) {
+  var rng = random.new(seed)
+  (mouth, thickness) = (F64(rng.between(40, 300)), F64(rng.between(100, 600)))
+  (along, gap) = (polar(1, 0.4 + 2.3 * rng.float()), each(-5.0, 5.0))
+
+  // The nook's sides touch at x = -3000. The wall behind is aimed at x = 1500, near its mouth.
+  end = vec2(1500.0, 35.0) + along * ((25 + gap + thickness / 2 * along.x.abs()) / along.y)
+  strokes: List<Stroke> = [
+    Stroke { from: vec2(-4000.0, 35.0), to: vec2(5000.0, 35.0), thickness: 50 },
+    Stroke { from: vec2(-3000.0, -10.0), to: vec2(1800.0, -15 - mouth), thickness: 50 },
+    Stroke { from: end, to: end + along * 2000, thickness },
+  ]
+
+  turn = polar(1, 7 * rng.float())
+  floor = floor_of(strokes.map(stroke => {
+    Stroke { ..stroke, from: stroke.from.rotate(turn), to: stroke.to.rotate(turn) }
+  }))
+
+  expect Schedule.of(floor, 10_000).flags.map(flag => flag.fault) == [:not_enclosed]
+  expect Schedule.of(floor, micrometres(mouth + 1)).flags.is_empty()
+}
+
 test "with no gap to close, what divides one space from another is all within walls" (seed: Int) {
   var rng = random.new(seed)
   floor = floor_of(if each(true, false) { cluttered_ring(edit rng) } else { scribble(edit rng) })
