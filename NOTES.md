@@ -26,7 +26,8 @@
 - Gaps are measured between the walls as they're drawn, and from the mitre of any corner whose centre
   lines meet as they're drawn.
 - No wall is lengthened if that would close a gap that's wider than the tolerance. It's joined by a
-  line of no thickness instead, and the floor runs up to that line.
+  line of no thickness instead, and the floor runs up to that line. But it may reach a third wall
+  that's already within the tolerance of one of the two, no more than a wall's thickness away.
 - A slit between two walls that run side by side has a gap at each end, with its own width. A leaf
   that's open at either end isn't part of the other wall.
 - Several gaps that one repair closes are reported once, with the narrowest one's width.

@@ -37,7 +37,8 @@ pub fn close(walls: [Wall], tolerance: Int) -> Closed {
   }
 
   solids = Pieces.of(walls)
-  pairs = solids.pairs_within(max(tolerance, touching))
+  reach = max(tolerance, touching)
+  pairs = solids.pairs_within(reach)
   var openings = find_gaps(solids, pairs, tolerance) + find_loose_ends(solids, pairs)
 
   // A repair at a corner can take its mitre away, and what that touched has to stay joined.
@@ -46,7 +47,7 @@ pub fn close(walls: [Wall], tolerance: Int) -> Closed {
     added = choose_repairs(solids, openings)
     chosen = Set.of(added.map(patch => patch.repair)).keys().map(position => openings[position])
     repaired = Pieces.of(with_repairs(walls, chosen))
-    too_big = patches.overreaching(solids, pairs, added, repaired)
+    too_big = patches.overreaching(solids, reach, added, repaired)
       .keys()
       .filter(position => openings[position].repair is not :link)
     for position in too_big { openings[position].repair = :link }

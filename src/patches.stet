@@ -1,35 +1,57 @@
 // What repairs add to a floor, and whether that does more than close their own gaps.
 import ./box_tree { BoxTree }
 import ./geometry { Bounds, Point }
-import ./pieces { Pair, Pieces, are_touching, touching }
+import ./pieces { Pair, Pieces, are_touching, distance, touching }
+import ./polygon
 
 // A body that's added to close the gap between a pair. `repair` says which repair it's part of.
 pub data Patch { repair: Size, pair: Pair, body: List<Point> }
 
 // A wall that's lengthened, or a corner that's completed, can run into some third piece. Returns
-// the repairs that do, unless that piece is `close` to one of their pair and so joins them anyway.
-pub fn overreaching(before: Pieces, close: [Pair], added: [Patch], after: Pieces) -> Set<Size> {
-  neighbors = Set.of(close.map(pair => (pair.first, pair.second)))
+// the repairs that do, unless that piece is within the tolerance of one of their pair at the same
+// junction, and so joins them there anyway.
+pub fn overreaching(before: Pieces, tolerance: Int, added: [Patch], after: Pieces) -> Set<Size> {
   patches = added + new_corners(before, added, after)
   index = index_of(patches)
   var repairs = Set<Size>()
-  for Patch { repair, pair, body } in patches {
-    meets_stranger = before.touched_by(body).any(piece => not is_kin(neighbors, pair, piece))
-      or touched_by(body, patches, index).any(other => {
-        not is_kin(neighbors, pair, other.pair.first)
-          and not is_kin(neighbors, pair, other.pair.second)
+  for patch in patches {
+    meets_stranger = before.touched_by(patch.body)
+        .any(piece => { not patch.is_kin(before, piece, tolerance) })
+      or touched_by(patch.body, patches, index).any(other => {
+        not patch.is_kin(before, other.pair.first, tolerance)
+          and not patch.is_kin(before, other.pair.second, tolerance)
       })
 
-    if meets_stranger { repairs.add(repair) }
+    if meets_stranger { repairs.add(patch.repair) }
   }
 
   repairs
 }
 
-fn is_kin(neighbors: Set<(Size, Size)>, pair: Pair, piece: Size) -> Bool {
-  [pair.first, pair.second].any(
-    own => own == piece or neighbors.has((min(own, piece), max(own, piece)))
-  )
+fn Patch.is_kin(self, solids: Pieces, piece: Size, tolerance: Int) -> Bool {
+  pair = [@pair.first, @pair.second]
+  if pair.has(piece) { return true }
+
+  // The junction is what's within a wall's thickness of the patch, or across a gap from there.
+  thickness = pair.filter_map(own => solids.walls.get(own)?.thickness).max() else 0
+  junction = Bounds.around(@body).grown(thickness + tolerance)
+  whole = solids.all[piece].body
+  part = part_within(whole, junction)
+  not part.is_empty() and pair.any(own => {
+    body = solids.all[own].body
+    distance(whole, body) <= tolerance and distance(part, body) <= tolerance + touching
+  })
+}
+
+// The new corners are rounded to the grid.
+fn part_within(body: [Point], box: Bounds) -> List<Point> {
+  size = box.low.vector_to(box.high)
+  var corners = body.map(corner => box.low.vector_to(corner))
+  corners = polygon.clip(corners, point => -point.x)
+  corners = polygon.clip(corners, point => -point.y)
+  corners = polygon.clip(corners, point => point.x - size.x)
+  corners = polygon.clip(corners, point => point.y - size.y)
+  corners.map(corner => box.low.moved(corner))
 }
 
 // Counts each corner that wasn't there before as part of the repairs that it touches.
