@@ -108,3 +108,7 @@ test "a leaf whose ends are up to 1 mm out measures as a true one does" (seed: I
   rough = turned(walls(hut) + annex + jittered([leaf], miss, edit rng), angle)
   expect_alike(rough, turned(walls(hut) + annex + [leaf], angle), 0.005)
 }
+
+test "a corner is whole though two copies of a wall run just past it" {
+  expect areas("{hut}; -10 0 2000 0 400; -20 0 3000 0 400") == [(9.36, 14.96)]
+}
