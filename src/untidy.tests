@@ -112,3 +112,31 @@ test "a leaf whose ends are up to 1 mm out measures as a true one does" (seed: I
 test "a corner is whole though two copies of a wall run just past it" {
   expect areas("{hut}; -10 0 2000 0 400; -20 0 3000 0 400") == [(9.36, 14.96)]
 }
+
+// Returns one to three copies of the wall, each in two pieces. Their ends are up to 40 mm past the
+// wall's, or short of them.
+fn redrawn(whole: Wall, edit rng: random.Rng) -> List<Wall> {
+  var pieces = List<Wall>()
+  for _ in 0..rng.between(1, 3) {
+    step = whole.direction() * 1000
+    from = whole.line.from.moved(step * F64(rng.between(-40, 40)))
+    to = whole.line.to.moved(step * F64(rng.between(-40, 40)))
+    cut = from.moved(step * F64(rng.between(20, 300)))
+    for line in [Segment { from, to: cut }, Segment { from: cut, to }] {
+      pieces.push(Wall { ..whole, line })
+    }
+  }
+
+  pieces
+}
+
+test "corners are whole however their walls overlap, break and overshoot" (seed: Int) {
+  var rng = random.new(seed), rough = List<Wall>()
+  ell = "0 0 4000 0 400; 4000 0 4000 2000 400; 4000 2000 2000 2000 400; "
+    + "2000 2000 2000 3000 400; 2000 3000 0 3000 400; 0 3000 0 0 400"
+  neat = turned(walls(ell), [0.0, 360 * rng.float()][rng.below(2)])
+  for whole in neat { rough.extend(redrawn(whole, edit rng)) }
+
+  // Moving every face by 0.3 mm would change an area by less than 0.005 m², and a corner is 0.04.
+  expect_alike(jittered(rough, each(0.0, 0.3), edit rng), neat, 0.005)
+}
