@@ -23,6 +23,7 @@
 - Walls within 0.002 mm of each other are touching, and that isn't reported as a gap.
 - Walls that touch, but whose centre lines stop short of each other, are lengthened to meet. That
   isn't reported either.
+- A wall that's drawn past a corner, but not as far as the far face, is mitred as if it had stopped.
 - Gaps are measured between the walls as they're drawn, and from the mitre of any corner whose centre
   lines meet as they're drawn.
 - No wall is lengthened if that would close a gap that's wider than the tolerance. It's joined by a

@@ -170,7 +170,9 @@ test "with no gap to close, what divides one space from another is all within wa
   var rng = random.new(seed)
   floor = floor_of(if each(true, false) { cluttered_ring(edit rng) } else { scribble(edit rng) })
   closed = gaps.close(floor.walls, 0)
-  bodies = bodies_of(closed.walls)
+
+  // Lengthening a wall can take a mitre away, and a link then keeps what that had joined.
+  bodies = bodies_of(closed.walls) + bodies_of(floor.walls)
   for link in closed.links {
     (from, to) = (spot((link.from.x, link.from.y)), spot((link.to.x, link.to.y)))
     for step in 1..20 {

@@ -10,8 +10,8 @@ pub data End { wall: Size, is_start: Bool }
 // The line runs from where the end is to where it should be.
 pub data Extension { end: End, line: Segment }
 
-// Returns the extension that takes each loose end to the nearest centre line among the walls that
-// it touches, along with the pair that it's for.
+// Returns the extensions that take each loose end to the nearest place where it can meet a wall
+// that it touches, by the pair that they're for.
 pub fn for_loose_ends(walls: [Wall], close: [Pair]) -> Map<Pair, List<Extension>> {
   pairs = close.filter(pair => pair.distance <= touching and pair.second < walls.size)
   var joined = Set<End>()
@@ -19,18 +19,28 @@ pub fn for_loose_ends(walls: [Wall], close: [Pair]) -> Map<Pair, List<Extension>
     joined.extend(ends_on(walls, first, second) + ends_on(walls, second, first))
   }
 
-  var shortest = Map<End, (Pair, Extension)>()
+  var meetings = List<(Pair, List<Extension>)>()
   for pair in pairs {
     extensions = to_meet(walls, pair) else continue
-    if extensions.any(extension => joined.has(extension.end)) { continue }
-    for extension in extensions {
-      edit best = shortest.get_or_insert(extension.end, (pair, extension))
-      if extension.line.length() < best.1.line.length() { best = (pair, extension) }
+
+    // An end that has met one wall goes no further, unless it's all but on the line of the other.
+    slack = min(walls[pair.first].half_thickness(), walls[pair.second].half_thickness())
+    if extensions.all(each => not joined.has(each.end) or each.line.length() < slack) {
+      meetings.push((pair, extensions))
     }
   }
 
-  var needed = Map<Pair, List<Extension>>()
-  for _, (pair, extension) in shortest { needed.get_or_insert(pair, []).push(extension) }
+  // Both ends of a corner rank it alike. Otherwise each could stop at the line of some third wall
+  // that never gets there, and they'd miss each other.
+  meetings.sort_by(((_, extensions)) => extensions.sum(each => each.line.length()))
+  var needed = Map<Pair, List<Extension>>(), moved = Set<End>()
+  for (pair, extensions) in meetings {
+    fresh = extensions.filter(each => not moved.has(each.end))
+    if fresh.all(each => joined.has(each.end)) { continue }
+    moved.extend(fresh.map(each => each.end))
+    needed[pair] = fresh
+  }
+
   needed
 }
 

@@ -44,30 +44,41 @@ pub fn Network.body(self, edge: Size) -> List<Point>? {
   @walls[edge]?.body_along(@graph.edges[edge].line)
 }
 
+// The wall points away from the spoke's own end.
+fn Network.wall_along(self, spoke: Spoke) -> Wall? {
+  along = try @walls[spoke.edge]
+  if spoke.is_forward { along } else { along.reversed() }
+}
+
 // Returns the junctions, each with its arms counterclockwise.
 fn Network.junctions(self) -> List<Junction> {
   var junctions = List<Junction>(), seen = Set<Point>()
   for at, _ in @graph.spokes {
     if seen.has(at) { continue }
-    var arms = List<Arm>(), waiting: List<Point> = [at]
-    while waiting.pop() is some(point) {
-      if seen.has(point) { continue }
-      seen.add(point)
-      for spoke in @graph.spokes_at(point) {
-        line = @graph.line(spoke)
-        if line.length() <= junction_blur {
-          waiting.push(line.to)
-        } else if @walls[spoke.edge] is some(along) {
-          arms.push(Arm { spoke, wall: if spoke.is_forward { along } else { along.reversed() } })
-        }
-      }
-    }
-
+    points = @blurred_with(at)
+    seen.extend(points)
+    var arms = points
+      .flat_map(point => @arms_at(point))
+      .filter(arm => not points.has(@graph.line(arm.spoke).to))
     arms.sort_by(arm => arm.wall.direction().y.atan2(arm.wall.direction().x))
     junctions.push(Junction { at, arms: arms.filter(arm => not @is_slight_overshoot(arm, arms)) })
   }
 
   junctions
+}
+
+// Returns the points that only rounding keeps apart from this one, and the point itself.
+fn Network.blurred_with(self, at: Point) -> List<Point> {
+  var points: List<Point> = [at], waiting: List<Point> = [at]
+  while waiting.pop() is some(point) {
+    for line in @graph.spokes_at(point).map(spoke => @graph.line(spoke)) {
+      if line.length() > junction_blur or points.has(line.to) { continue }
+      points.push(line.to)
+      waiting.push(line.to)
+    }
+  }
+
+  points
 }
 
 // Returns a mitre for each corner: a junction where the arms leave more than a half turn empty.
@@ -101,18 +112,49 @@ pub fn Network.joints(self) -> List<Mitre> {
 
 // Tests whether the arm is just the end of a wall that was drawn past a junction, but not as far as
 // the far face. The corner there is mitred as if the wall had stopped in time.
+// If it leads on to another wall, the corner is there and not here.
 fn Network.is_slight_overshoot(self, arm: Arm, arms: [Arm]) -> Bool {
-  line = @graph.line(arm.spoke)
-  arms.size > 2
-    and @graph.spokes_at(line.to).count(spoke => @walls[spoke.edge] is not none) == 1
-    and arms.any(other => line.length() < other.wall.half_thickness())
+  if arms.size <= 2 { return false }
+  far_face = arms.map(other => other.wall.half_thickness()).max() else panic("there are arms")
+  stops = @stops_within(arm, far_face, false) else return false
+  @stops_within(arm, far_face, true) is not none
+    and stops.flat_map(point => @arms_at(point)).all(other => {
+      are_nearly_parallel(arm.wall, other.wall) or @stops_within(other, far_face, true) is not none
+    })
+}
+
+// Follows an arm's wall, which may be in pieces or drawn twice, and returns the points on the way.
+// Returns none if it goes on as far as `reach`.
+fn Network.stops_within(self, arm: Arm, reach: F64, follows_links: Bool) -> List<Point>? {
+  start = @graph.line(arm.spoke).from
+  var stops = List<Point>(), waiting: List<Spoke> = [arm.spoke]
+  while waiting.pop() is some(spoke) {
+    point = @graph.line(spoke).to
+    ahead = start.vector_to(point).dot(arm.wall.direction())
+    if ahead >= reach and @walls[spoke.edge] is not none { return none }
+    if ahead <= 0 or ahead >= reach or stops.has(point) { continue }
+    stops.push(point)
+    waiting.extend(@graph.spokes_at(point).filter(next => {
+      if @wall_along(next) is some(along) { run_together(arm.wall, along) } else { follows_links }
+    }))
+  }
+
+  stops
+}
+
+fn Network.arms_at(self, point: Point) -> List<Arm> {
+  @graph.spokes_at(point).filter_map(spoke => Arm { spoke, wall: try @wall_along(spoke) })
+}
+
+fn run_together(a: Wall, b: Wall) -> Bool {
+  are_nearly_parallel(a, b) and a.direction().dot(b.direction()) > 0
 }
 
 // Returns what both walls would cover if they ran on past the point, or none if that's nothing.
 fn mitre(at: Point, a: Arm, b: Arm) -> Mitre? {
-  (first, second) = (a.wall.direction(), b.wall.direction())
-  if are_nearly_parallel(a.wall, b.wall) and first.dot(second) > 0 { return none }
+  if run_together(a.wall, b.wall) { return none }
 
+  (first, second) = (a.wall.direction(), b.wall.direction())
   reach = mitre_limit * max(a.wall.half_thickness(), b.wall.half_thickness())
   left = first.perpendicular() * a.wall.half_thickness()
   var corners: List<Vector> = [left, left - first * reach, -left - first * reach, -left]

@@ -32,6 +32,14 @@ fn Patch.is_kin(self, solids: Pieces, piece: Size, tolerance: Int) -> Bool {
   pair = [@pair.first, @pair.second]
   if pair.has(piece) { return true }
 
+  // A mitre goes with the walls at its corner.
+  if piece >= solids.walls.size {
+    at_corner = solids.touched_by([solids.all[piece].spine.from])
+    if at_corner.any(other => other < solids.walls.size and @is_kin(solids, other, tolerance)) {
+      return true
+    }
+  }
+
   // The junction is what's within a wall's thickness of the patch, or across a gap from there.
   thickness = pair.filter_map(own => solids.walls.get(own)?.thickness).max() else 0
   junction = Bounds.around(@body).grown(thickness + tolerance)

@@ -113,6 +113,24 @@ test "a corner is whole though two copies of a wall run just past it" {
   expect areas("{hut}; -10 0 2000 0 400; -20 0 3000 0 400") == [(9.36, 14.96)]
 }
 
+test "so is one whose walls are in short pieces that just miss each other" {
+  rest = "4000 0 4000 3000 400; 4000 3000 0 3000 400"
+  corner = each(
+    // Each end is nearest to the line of a piece that doesn't reach it.
+    "0.1 0.2 4000 0 400; 0.13 0.4 -0.3 76.6 400; 0.3 76.5 0 3000 400",
+    // A piece lies wholly past the corner.
+    "-37.3 0 -8 -0.2 400; -8.2 0.1 4000 0 400; -0.25 -16.1 0 3000 400",
+    // The short piece has met the other wall, and the long one is just outside it.
+    "0.181 0.014 4000 0 400; 0.188 -0.035 0.033 174.6 400; -0.126 175.2 0 3000 400",
+    // A hairline mitre between two pieces lies within a third.
+    "-7.999 0 56 0 400; 9 0.001 67.001 -0.001 400; 67.001 -0.001 4000 0.001 400; 0.001 19.999 0 3000 400",
+    // Two copies of each wall cross within a few micrometres.
+    "-19.763 0.002 4000 -2.6 400; -18.062 -0.003 244.894 -0.181 400; -0.17 -16.744 0.09 3000 400; -0.172 -16.96 0.01 3000 400",
+  )
+
+  expect_alike(walls("{corner}; {rest}"), walls(hut), 0.01)
+}
+
 // Returns one to three copies of the wall, each in two pieces. Their ends are up to 40 mm past the
 // wall's, or short of them.
 fn redrawn(whole: Wall, edit rng: random.Rng) -> List<Wall> {
