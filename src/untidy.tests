@@ -158,3 +158,7 @@ test "corners are whole however their walls overlap, break and overshoot" (seed:
   // Moving every face by 0.3 mm would change an area by less than 0.005 m², and a corner is 0.04.
   expect_alike(jittered(rough, each(0.0, 0.3), edit rng), neat, 0.005)
 }
+
+test "a garden wall that leaves a corner takes nothing from it" {
+  expect areas("{hut}; 0 0 {each("-3000 0", "-3000 -3000")} 100") == [(9.36, 14.96)]
+}
