@@ -88,14 +88,13 @@ fn GridPlan.number_bays(self) -> Map<(Int, Int), Int> {
   numbers
 }
 
-// Returns the square outside each right angle of these sides. With `only_corners`, it skips the
-// angles where a third side meets them.
-fn angle_squares(sides: [Side], only_corners: Bool) -> List<Box> {
+// Returns the square outside each right angle of these sides, where no third side meets them.
+fn angle_squares(sides: [Side]) -> List<Box> {
   var squares = List<Box>()
   for level in sides.filter(side => side.is_level) {
     for (x, y) in [(level.x, level.y), level.far_end()] {
       meeting = sides.filter(side => side.has_end((x, y)))
-      if only_corners and meeting.size > 2 { continue }
+      if meeting.size > 2 { continue }
       for upright in meeting.filter(side => not side.is_level) {
         left = if level.x == x { x - upright.thickness / 2 } else { x }
         bottom = if upright.y == y { y - level.thickness / 2 } else { y }
@@ -131,16 +130,17 @@ pub fn GridPlan.measure(self) -> Measures {
     if number == 0 { measures.open_points.push(at) } else { measures.rooms[number] = Room { at } }
   }
 
-  solids = @sides.map(side => side.body()) + angle_squares(@sides, true)
+  solids = @sides.map(side => side.body()) + angle_squares(@sides)
   enclosing = @sides.filter(side => side.bays().any(bay => numbers[bay] != 0))
-  outer_squares = angle_squares(enclosing, false)
+
+  // The outline has these corners, whatever other walls run off from them into the open.
+  outer_squares = angle_squares(enclosing)
   for x in -175..1000 * columns + 200 by pixel {
     for y in -175..1000 * rows + 200 by pixel {
       number = numbers[(1000 * x.floor_div(1000), 1000 * y.floor_div(1000))]
       is_solid = solids.any(box => box.holds(x, y))
       var owners = Set.of([number])
       if number == 0 {
-        if not is_solid { continue }
         var walls = enclosing.filter(side => side.body().holds(x, y))
         if walls.is_empty() {
           if not outer_squares.any(box => box.holds(x, y)) { continue }
@@ -153,7 +153,7 @@ pub fn GridPlan.measure(self) -> Measures {
         )
       }
 
-      measures.count(F64(pixel * pixel), owners, is_solid, @voids.any(box => box.holds(x, y)))
+      measures.count(F64(pixel * pixel), owners, is_solid or number == 0, @voids.any(box => box.holds(x, y)))
     }
   }
 

@@ -170,9 +170,9 @@ fn mitre(end: Node, a: Span, b: Span) -> Shape {
 // A part of the plan that's wall, and the rooms that could have what's outside of it.
 data Solid { shape: Shape, rooms: List<Int> = [] }
 
-// Returns the mitre of each angle between two of these walls. With `only_corners`, it skips an
-// angle unless every other wall that ends there is within it.
-fn mitres(spans: [Span], only_corners: Bool) -> List<(Node, Shape)> {
+// Returns the mitre of each angle between two of these walls, if every other wall that ends there is
+// within that angle.
+fn mitres(spans: [Span]) -> List<(Node, Shape)> {
   var found = List<(Node, Shape)>()
   for end in Set.of(spans.flat_map(span => [span.from, span.to])) {
     meeting = spans.filter(span => span.has_end(end))
@@ -182,7 +182,7 @@ fn mitres(spans: [Span], only_corners: Bool) -> List<(Node, Shape)> {
           a.away_from(end).cross(other) >= 0 and other.cross(b.away_from(end)) >= 0
         })
 
-        if is_corner or not only_corners { found.push((end, mitre(end, a, b))) }
+        if is_corner { found.push((end, mitre(end, a, b))) }
       }
     }
   }
@@ -208,7 +208,7 @@ fn SlantedPlan.envelope(self, numbers: [Int]) -> Envelope {
     }
   }
 
-  for (end, shape) in mitres(enclosing, false) {
+  for (end, shape) in mitres(enclosing) {
     envelope.junctions.push(Solid { shape, rooms: @rooms_at(numbers, end) })
   }
 
@@ -236,15 +236,14 @@ pub fn SlantedPlan.measure(self) -> Measures {
   }
 
   bays = @bays.map(bay => bay.shape())
-  solids = @spans.flat_map(span => span.bodies()) + mitres(@spans, true).map(found => found.1)
+  solids = @spans.flat_map(span => span.bodies()) + mitres(@spans).map(found => found.1)
   voids = @voids.map(corners => Shape.of(corners.map(corner => spot(corner))))
   envelope = @envelope(numbers)
   site = Shape.strip(vec2(-9000.0, 0.0), vec2(30_000.0, 0.0), 60_000)
   for cell in site.cut_by(bays + solids + voids + envelope.junctions.map(solid => solid.shape)) {
     at = cell.middle()
     number = bays.find_where(bay => bay.holds(at)).map(bay => numbers[bay]) else 0
-    is_solid = solids.any(solid => solid.holds(at))
-    if number == 0 and not is_solid { continue }
+    is_solid = number == 0 or solids.any(solid => solid.holds(at))
     owners = if number == 0 { envelope.owners(at) } else { Set.of([number]) }
     if owners.is_empty() { continue }
     measures.count(cell.area(), owners, is_solid, voids.any(void => void.holds(at)))
