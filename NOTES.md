@@ -34,8 +34,8 @@
 - Several gaps that one repair closes are reported once, with the narrowest one's width.
 - A wall's free end is square. A corner sharper than about 28 degrees has its tip cut off, and walls
   that leave a point within about 15 degrees of each other get no mitre.
-- A junction is mitred only if its walls leave more than a half turn empty. So a garden wall that
-  leaves a corner at a slant can take a notch out of that corner.
+- A junction is mitred only if its walls leave more than a half turn empty. Walls that run off into
+  the open don't count toward that for the outline, so a garden wall changes no gross area.
 - A wall that stands inside a room comes off its net area, but not its gross.
 - An unlabeled space whose floor is on average 100 mm wide or less (twice its area over its
   perimeter) is a cavity, and counts as wall. With a label, it's a room.

@@ -1,21 +1,24 @@
 // Cuts a floor into tiles, by laying its faces, walls and voids over each other.
 import ./geometry { Area, Point, sides }
-import ./network { Network }
+import ./network { Joint, Network }
 import ./overlay { Cell, Overlay, Shape }
 import ./plan { Corners }
 import ./planar { Graph, face_area, outside }
 
 // Faces and edges are the network's, and a void is numbered by its position in the floor's list.
-type Cover = face(Size) | wall(Size) | corner([Size; 2]) | joint([Size; 2]) | void(Size)
+type Cover = face(Size) | wall(Size) | corner(Angle) | joint(Angle) | void(Size)
+
+// The two edges that a mitre is between, and any others that leave its junction behind it.
+pub data Angle { edges: [Size; 2], behind: List<Size> = [] }
 
 // A piece of the plan that's the same all over.
 pub data Tile {
   area: Area,
   face: Size = outside,
   is_solid: Bool = false,
-  // The edges whose walls cover it, and the pairs of edges whose mitres do.
+  // The edges whose walls cover it, and the angles whose mitres do.
   walls: List<Size> = [],
-  mitres: List<[Size; 2]> = [],
+  mitres: List<Angle> = [],
   voids: List<Size> = [],
 }
 
@@ -37,8 +40,14 @@ pub fn Layout.of(network: Network, voids: [Corners]) -> Layout {
     if network.body(edge) is some(body) { shapes.push(shape(:wall(edge), body)) }
   }
 
-  shapes.extend(network.corners().map(mitre => shape(:corner(mitre.edges), mitre.body)))
-  shapes.extend(network.joints().map(mitre => shape(:joint(mitre.edges), mitre.body)))
+  for mitre in network.corners() {
+    shapes.push(shape(:corner(Angle { edges: mitre.edges }), mitre.body))
+  }
+
+  for Joint { mitre, behind } in network.joints() {
+    shapes.push(shape(:joint(Angle { edges: mitre.edges, behind }), mitre.body))
+  }
+
   for position, corners in voids { shapes.push(shape(:void(position), corners)) }
 
   Overlay { graph, cells } = Overlay.of(shapes)
@@ -55,7 +64,7 @@ fn tile_of(cell: Cell<Cover>) -> Tile {
     match cover {
       :face(face) => tile.face = face
       :wall(edge) => tile.walls.push(edge)
-      :corner(edges) | :joint(edges) => tile.mitres.push(edges)
+      :corner(angle) | :joint(angle) => tile.mitres.push(angle)
       :void(position) => tile.voids.push(position)
     }
 

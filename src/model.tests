@@ -153,7 +153,12 @@ pub fn GridPlan.measure(self) -> Measures {
         )
       }
 
-      measures.count(F64(pixel * pixel), owners, is_solid or number == 0, @voids.any(box => box.holds(x, y)))
+      measures.count(
+        F64(pixel * pixel),
+        owners,
+        is_solid or number == 0,
+        @voids.any(box => box.holds(x, y)),
+      )
     }
   }
 

@@ -1,6 +1,6 @@
 // The graph of a floor's centre lines. Its faces are the spaces that the walls enclose, and its
 // points are where corners need filling in.
-import ./geometry { Point, Segment, Vector, sides }
+import ./geometry { Point, Segment, Vector, cross, sides }
 import ./planar { Edge, Graph, Spoke, outside }
 import ./polygon
 import ./wall { Wall, are_nearly_parallel }
@@ -19,6 +19,10 @@ pub type Network {
 
 // The piece between the square ends of the walls along two edges, out to where their faces meet.
 pub data Mitre { at: Point, edges: [Size; 2], body: List<Point> }
+
+// A mitre that's a corner of the building if its own walls enclose something, and those along the
+// edges `behind` it don't.
+pub data Joint { mitre: Mitre, behind: List<Size> }
 
 // An edge at a junction, with its wall pointing away from there.
 data Arm { spoke: Spoke, wall: Wall }
@@ -95,19 +99,30 @@ pub fn Network.corners(self) -> List<Mitre> {
   mitres
 }
 
-// Returns a mitre for each pair of arms at each junction on the outside. Walls cover those already,
-// but if the other arms run off into the open, this is the part that makes the building's corner.
-pub fn Network.joints(self) -> List<Mitre> {
-  var mitres = List<Mitre>()
+// Returns a joint for each pair of arms at each junction on the outside. Which of them makes the
+// building's corner depends on which walls run off into the open.
+pub fn Network.joints(self) -> List<Joint> {
+  var joints = List<Joint>()
   for Junction { at, arms } in @junctions() {
     is_on_outside = arms.any(arm => @graph.edges[arm.spoke.edge].borders(outside))
     if arms.size < 3 or not is_on_outside { continue }
     for i, arm in arms {
-      mitres.extend(arms[..i].filter_map(other => mitre(at, other, arm)))
+      for other in arms[..i] {
+        between = mitre(at, other, arm) else continue
+        behind = arms.filter(third => not third.is_between(other, arm))
+        joints.push(Joint { mitre: between, behind: behind.map(third => third.spoke.edge) })
+      }
     }
   }
 
-  mitres
+  joints
+}
+
+// Tests whether this is within the lesser angle between two arms, or along one of them.
+fn Arm.is_between(self, a: Arm, b: Arm) -> Bool {
+  turn = cross(a.wall.line, b.wall.line).sign()
+  cross(a.wall.line, @wall.line).sign() * turn >= 0
+    and cross(@wall.line, b.wall.line).sign() * turn >= 0
 }
 
 // Tests whether the arm is just the end of a wall that was drawn past a junction, but not as far as

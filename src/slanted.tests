@@ -170,8 +170,8 @@ fn mitre(end: Node, a: Span, b: Span) -> Shape {
 // A part of the plan that's wall, and the rooms that could have what's outside of it.
 data Solid { shape: Shape, rooms: List<Int> = [] }
 
-// Returns the mitre of each angle between two of these walls, if every other wall that ends there is
-// within that angle.
+// Returns the mitre of each angle between two of these walls, if every other wall that ends there
+// is within that angle.
 fn mitres(spans: [Span]) -> List<(Node, Shape)> {
   var found = List<(Node, Shape)>()
   for end in Set.of(spans.flat_map(span => [span.from, span.to])) {

@@ -115,14 +115,17 @@ fn Surveyor.usage(self, tile: Tile) -> Usage {
 }
 
 // The outline holds the enclosed faces and the walls around them. A wall that runs off into the
-// open encloses nothing, so it's left out.
+// open encloses nothing, so it's left out, and the corners are as they'd be without it.
 fn Surveyor.is_inside_outline(self, tile: Tile) -> Bool {
   if not @roles.is_open(tile.face) { return true }
-  tile.is_solid and (tile.walls.any(edge => @encloses(edge)) or @enclosing_mitres(tile).size > 0)
+  tile.walls.any(edge => @encloses(edge)) or @enclosing_mitres(tile).size > 0
 }
 
 fn Surveyor.enclosing_mitres(self, tile: Tile) -> List<[Size; 2]> {
-  tile.mitres.filter(edges => edges.all(edge => @encloses(edge)))
+  tile.mitres
+    .filter(angle => angle.edges.all(edge => @encloses(edge)))
+    .filter(angle => not angle.behind.any(edge => @encloses(edge)))
+    .map(angle => angle.edges)
 }
 
 fn Surveyor.encloses(self, edge: Size) -> Bool {
