@@ -124,8 +124,16 @@ fn Surveyor.is_inside_outline(self, tile: Tile) -> Bool {
 fn Surveyor.enclosing_mitres(self, tile: Tile) -> List<[Size; 2]> {
   tile.mitres
     .filter(angle => angle.edges.all(edge => @encloses(edge)))
-    .filter(angle => not angle.behind.any(edge => @encloses(edge)))
+    .filter(angle => not angle.behind.any(edge => @spoils_corner(edge, tile)))
     .map(angle => angle.edges)
+}
+
+// An edge that bounds only a core may be a hairline between two copies of a wall, so a corner
+// that's drawn solid stands in spite of it.
+fn Surveyor.spoils_corner(self, edge: Size, tile: Tile) -> Bool {
+  Edge { left, right, .. } = @network.graph.edges[edge]
+  bounds_space = [left, right].any(face => @roles.space_of(face) is not none)
+  bounds_space or (@encloses(edge) and not tile.is_solid)
 }
 
 fn Surveyor.encloses(self, edge: Size) -> Bool {

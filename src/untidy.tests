@@ -162,3 +162,9 @@ test "corners are whole however their walls overlap, break and overshoot" (seed:
 test "a garden wall that leaves a corner takes nothing from it" {
   expect areas("{hut}; 0 0 {each("-3000 0", "-3000 -3000")} 100") == [(9.36, 14.96)]
 }
+
+test "nor do copies of its walls, where one runs far past it and one by a hair" {
+  north = "4710.6 3000.205 -787.735 3000.386 400; 4488.937 3000.111 -518.81 3000.007 400"
+  west = "-0.332 3000.456 -0.115 0 400; 0.15 3744.403 0.487 0 400"
+  expect_alike(walls("0 0 4000 0 400; 4000 0 4000 3000 400; {north}; {west}"), walls(hut), 0.005)
+}
