@@ -2,7 +2,7 @@
 // until they meet. A gap's width is the clear distance between two solid pieces, as they were
 // drawn.
 import ./geometry { Point, Segment, rounded, sides }
-import ./junctions { Extension }
+import ./junctions { Extension, Meeting }
 import ./leaves
 import ./links
 import ./patches { Patch }
@@ -58,11 +58,25 @@ pub fn close(walls: [Wall], tolerance: Int) -> Closed {
       links: links.find(repaired)
         + links.between(solids, held)
         + chosen.flat_map(opening => opening.links(solids)),
-      gaps: chosen
-        .filter(opening => opening.is_gap())
-        .map(opening => Gap { at: opening.span.middle(), width: opening.pair.distance }),
+      gaps: gaps_among(chosen),
     }
   }
+}
+
+fn gaps_among(openings: [Opening]) -> List<Gap> {
+  claim result.size == openings.count(opening => opening.is_gap())
+  claim every gap in result {
+    any opening in openings { opening.is_gap() and gap.width == opening.pair.distance }
+  }
+
+  var gaps = List<Gap>()
+  for opening in openings {
+    if opening.is_gap() {
+      gaps.push(Gap { at: opening.span.middle(), width: opening.pair.distance })
+    }
+  }
+
+  gaps
 }
 
 // One gap is often between several pairs, as when a wall stops short of a junction. Returns what
@@ -96,7 +110,8 @@ fn with_repairs(walls: [Wall], openings: [Opening]) -> List<Wall> {
 fn find_loose_ends(solids: Pieces, pairs: [Pair]) -> List<Opening> {
   claim every opening in result { not opening.is_gap() }
 
-  junctions.for_loose_ends(solids.walls, pairs).map((pair, extensions) => {
+  junctions.for_loose_ends(solids.walls, pairs).map(meeting => {
+    Meeting { pair, extensions } = meeting
     at = contacts(solids.all[pair.first].body, solids.all[pair.second].body)[0]
     Opening { pair, span: Segment { from: at, to: at }, repair: :lengthen(extensions) }
   })

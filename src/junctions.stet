@@ -10,35 +10,43 @@ pub data End { wall: Size, is_start: Bool }
 // The line runs from where the end is to where it should be.
 pub data Extension { end: End, line: Segment }
 
-// Returns the extensions that take each loose end to the nearest place where it can meet a wall
-// that it touches, by the pair that they're for.
-pub fn for_loose_ends(walls: [Wall], close: [Pair]) -> Map<Pair, List<Extension>> {
+// The extensions that join the centre lines of a pair.
+pub data Meeting { pair: Pair, extensions: List<Extension> }
+
+// Takes each loose end to the nearest place where it can meet a wall that it touches.
+pub fn for_loose_ends(walls: [Wall], close: [Pair]) -> List<Meeting> {
+  claim every meeting in result { meeting.pair.distance <= touching }
+
   pairs = close.filter(pair => pair.distance <= touching and pair.second < walls.size)
   var joined = Set<End>()
   for Pair { first, second, .. } in pairs {
     joined.extend(ends_on(walls, first, second) + ends_on(walls, second, first))
   }
 
-  var meetings = List<(Pair, List<Extension>)>()
+  var meetings = List<Meeting>()
   for pair in pairs {
+    invariant every meeting in meetings { meeting.pair.distance <= touching }
+
     extensions = to_meet(walls, pair) else continue
 
     // An end that has met one wall goes no further, unless it's all but on the line of the other.
     slack = min(walls[pair.first].half_thickness(), walls[pair.second].half_thickness())
     if extensions.all(each => not joined.has(each.end) or each.line.length() < slack) {
-      meetings.push((pair, extensions))
+      meetings.push(Meeting { pair, extensions })
     }
   }
 
   // Both ends of a corner rank it alike. Otherwise each could stop at the line of some third wall
   // that never gets there, and they'd miss each other.
-  meetings.sort_by(((_, extensions)) => extensions.sum(each => each.line.length()))
-  var needed = Map<Pair, List<Extension>>(), moved = Set<End>()
-  for (pair, extensions) in meetings {
+  meetings.sort_by(meeting => meeting.extensions.sum(each => each.line.length()))
+  var needed = List<Meeting>(), moved = Set<End>()
+  for Meeting { pair, extensions } in meetings {
+    invariant every meeting in needed { meeting.pair.distance <= touching }
+
     fresh = extensions.filter(each => not moved.has(each.end))
     if fresh.all(each => joined.has(each.end)) { continue }
     moved.extend(fresh.map(each => each.end))
-    needed[pair] = fresh
+    needed.push(Meeting { pair, extensions: fresh })
   }
 
   needed

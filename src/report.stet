@@ -40,6 +40,7 @@ fn table_text(floor: Schedule) -> Text { unicode.format_table(table_of(floor), a
 fn table_of(floor: Schedule) -> List<List<Text>> {
   // Between the headings and the total, there's a line for each row and each flag, and no other.
   claim result.size == floor.rows.size + floor.flags.size + 2
+  claim result[0] == headings and result[result.size - 1][0] == "Total"
   claim every row in floor.rows {
     any cells in result {
       cells.size == 5

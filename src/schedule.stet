@@ -115,6 +115,15 @@ fn draw_up(floor: Floor, tolerance: Int) -> Schedule {
     limit == tolerance and result.closed_gaps == closed.gaps
   }
 
+  // What's measured is the floor's own walls and voids, with just the gaps closed that are
+  // reported.
+  claim gaps.close.calls.size <= 1
+  claim before Survey.of(network, _, voids) {
+    voids == floor.voids and any gaps.close(drawn, _) returned closed {
+      drawn == floor.walls and identical(network, Network.of(closed.walls, closed.links))
+    }
+  }
+
   closed = gaps.close(floor.walls, tolerance)
   found = Survey.of(Network.of(closed.walls, closed.links), floor.labels, floor.voids)
   list(floor, found, closed.gaps)
