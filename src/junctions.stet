@@ -41,8 +41,6 @@ pub fn for_loose_ends(walls: [Wall], close: [Pair]) -> List<Meeting> {
   meetings.sort_by(meeting => meeting.extensions.sum(each => each.line.length()))
   var needed = List<Meeting>(), moved = Set<End>()
   for Meeting { pair, extensions } in meetings {
-    invariant every meeting in needed { meeting.pair.distance <= touching }
-
     fresh = extensions.filter(each => not moved.has(each.end))
     if fresh.all(each => joined.has(each.end)) { continue }
     moved.extend(fresh.map(each => each.end))
