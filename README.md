@@ -83,9 +83,10 @@ Proved, for every run that finishes:
 - **Each label gets one area or one flag, and never both.** It gets the area of its space if it's
   alone there. It's flagged, with the reason, if it's in the open, in a wall or with another label.
   Finding where a label is, and so whether its room is enclosed, is only tested.
-- **Gaps.** No gap in the schedule has a measured width above your tolerance, and closing gaps
-  changes no wall unless it reports one. Measuring gaps, finding them all and leaving the wider ones
-  open are only tested.
+- **Gaps.** No gap in the schedule has a measured width above your tolerance. A floor is measured
+  from its own voids and its own walls, joined up once at that tolerance, and as many gaps are
+  reported as there are repairs across one. Measuring gaps, finding them all, leaving the wider ones
+  open, and what a repair adds, are only tested.
 - **Reordering a floor's walls** doesn't change its schedule. Reversing walls, and reordering labels
   and voids, are only tested.
 - **What's printed.** If a plan is read and has a floor, the output holds each floor's table, unless
@@ -106,7 +107,10 @@ the results with models that don't use the program's geometry:
 | Rough rings of walls, and scribbles | The least tolerance that encloses the room, to 0.003 mm |
 
 The models let an outside corner go to any of the rooms that meet there. Where a ring has other
-walls near its gaps, and in a scribble, the model starts from the walls as the program has joined
-and mitred them, so it checks only the gaps that are left.
+walls near its gaps, and in a scribble, the model takes the drawn walls' rectangles and mitres from
+the program.
+
+Other tests compare an untidy plan with the same one drawn neatly, to 0.005 m²: a wall 1 mm off
+another, a leaf that's out of true, and corners whose walls overlap, break and overshoot.
 
 Overflow and indexes are checked at run time.

@@ -8,46 +8,44 @@ import ./polygon
 pub data Patch { repair: Size, pair: Pair, body: List<Point> }
 
 // A wall that's lengthened, or a corner that's completed, can run into some third piece. Returns
-// the repairs that do, unless that piece is within the tolerance of one of their pair at the same
+// the repairs that do, unless that piece is within `reach` of one of their pair at the same
 // junction, and so joins them there anyway.
-pub fn overreaching(before: Pieces, tolerance: Int, added: [Patch], after: Pieces) -> Set<Size> {
+pub fn overreaching(before: Pieces, reach: Int, added: [Patch], after: Pieces) -> Set<Size> {
   patches = added + new_corners(before, added, after)
   index = index_of(patches)
   var repairs = Set<Size>()
   for patch in patches {
-    meets_stranger = before.touched_by(patch.body)
-        .any(piece => { not patch.is_kin(before, piece, tolerance) })
-      or touched_by(patch.body, patches, index).any(other => {
-        not patch.is_kin(before, other.pair.first, tolerance)
-          and not patch.is_kin(before, other.pair.second, tolerance)
+    stays_with_kin = before.touched_by(patch.body).all(piece => patch.is_kin(before, piece, reach))
+      and touched_by(patch.body, patches, index).all(other => {
+        [other.pair.first, other.pair.second].any(piece => patch.is_kin(before, piece, reach))
       })
 
-    if meets_stranger { repairs.add(patch.repair) }
+    if not stays_with_kin { repairs.add(patch.repair) }
   }
 
   repairs
 }
 
-fn Patch.is_kin(self, solids: Pieces, piece: Size, tolerance: Int) -> Bool {
+fn Patch.is_kin(self, solids: Pieces, piece: Size, reach: Int) -> Bool {
   pair = [@pair.first, @pair.second]
   if pair.has(piece) { return true }
 
   // A mitre goes with the walls at its corner.
   if piece >= solids.walls.size {
     at_corner = solids.touched_by([solids.all[piece].spine.from])
-    if at_corner.any(other => other < solids.walls.size and @is_kin(solids, other, tolerance)) {
+    if at_corner.any(other => other < solids.walls.size and @is_kin(solids, other, reach)) {
       return true
     }
   }
 
   // The junction is what's within a wall's thickness of the patch, or across a gap from there.
   thickness = pair.filter_map(own => solids.walls.get(own)?.thickness).max() else 0
-  junction = Bounds.around(@body).grown(thickness + tolerance)
+  junction = Bounds.around(@body).grown(thickness + reach)
   whole = solids.all[piece].body
   part = part_within(whole, junction)
   not part.is_empty() and pair.any(own => {
     body = solids.all[own].body
-    distance(whole, body) <= tolerance and distance(part, body) <= tolerance + touching
+    distance(whole, body) <= reach and distance(part, body) <= reach + touching
   })
 }
 
