@@ -98,6 +98,12 @@ fn parse_length(text: Str) -> Int { units.read_length(text) else fail Mistake.ba
 pub fn Floor.in_standard_order(self) -> Floor {
   claim are_distinct(result.labels)
   claim every label: Label { result.labels.has(label) == @labels.has(label) }
+  claim every void: Corners { result.voids.has(void) == @voids.has(void) }
+  claim every drawn in @walls {
+    result.walls.has(drawn) or result.walls.has(drawn.reversed())
+  }
+
+  claim every kept in result.walls { @walls.has(kept) or @walls.has(kept.reversed()) }
 
   Floor {
     name: @name,

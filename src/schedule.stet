@@ -88,6 +88,10 @@ pub fn Schedule.of(floor: Floor, tolerance: Int) -> Schedule {
     limit == tolerance and result.closed_gaps == closed.gaps
   }
 
+  claim any draw_up(ordered, _) returned drawn_up {
+    identical(ordered, floor.in_standard_order()) and identical(result, drawn_up)
+  }
+
   draw_up(floor.in_standard_order(), tolerance)
 }
 
