@@ -280,3 +280,14 @@ test "so is a room in a scribble" (seed: Int) {
   floor = floor_of(scribble(edit rng))
   _ = expect_sealed_from(floor, sealing_gap(bodies_of(floor.walls)).width)
 }
+
+test "a duct whose only gap is reported closed is measured" {
+  lines = """
+    wall 5131 2384 1115 818 900
+    wall 5014 3702 2393 3821 900
+    wall 4945 2725 920 3677 300
+    room 4600 3150 Duct
+    """
+  expect flagged(lines, 374_000) == ["Duct"]
+  expect flagged(lines, 400_000).is_empty()
+}

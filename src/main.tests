@@ -136,3 +136,72 @@ test "a tolerance has to be a length" with scenarios {
     expect run_command(each("-t -1 hut.plan", "-t wide hut.plan")).exit_code == 2
   })
 }
+
+test "a room is measured just when its only gap is reported closed" with scenarios {
+  input = """
+    floor G
+    wall 80 2 2999 59 200
+    wall 2503 -154 7018 -863 200
+    wall 7018 -863 6920 4136 200
+    wall 6920 4136 -78 3999 200
+    wall -78 3999 0 0 200
+    room 2000 2000 Studio
+    """
+  expect_schedule("", input, 0, """
+    Floor: G
+    Room    At (mm)       Net m²  Gross m²  Voids m²
+    Studio  (2000, 2000)   28.34     33.05      0.00
+    Total                  28.34     33.05      0.00
+    Outline 33.05 m² = 33.05 gross + 0.00 voids
+    Closed a gap of 4.808 mm at (2518.466, -52.807)
+    """)
+  expect_schedule("--tolerance 4", input, 1, """
+    Floor: G
+    Room    At (mm)       Net m²  Gross m²  Voids m²
+    Studio  (2000, 2000)       -         -         -  NOT ENCLOSED: open to the outside
+    Total                   0.00      0.00      0.00
+    Outline 0.00 m² = 0.00 gross + 0.00 voids
+    """)
+}
+
+test "a leaf whose ends are reported closed is in the gross area" with scenarios {
+  input = """
+    floor G
+    wall 80 -5 4909 -331 200
+    wall 488 -188 4479 -458 100
+    wall 4989 -337 5258 3654 200
+    wall 5258 3654 269 3991 200
+    wall 269 3991 0 0 200
+    room 2000 2000 Studio
+    """
+  expect_schedule("", input, 0, """
+    Floor: G
+    Room    At (mm)       Net m²  Gross m²  Voids m²
+    Studio  (2000, 2000)   18.24     22.26      0.00
+    Total                  18.24     22.26      0.00
+    Outline 22.26 m² = 22.26 gross + 0.00 voids
+    Closed a gap of 5.103 mm at (491.547, -135.568)
+    Closed a gap of 5.674 mm at (4482.566, -405.283)
+    """)
+}
+
+test "a lap whose ends are reported closed is in the gross area" with scenarios {
+  input = """
+    floor G
+    wall 50 0 3000 15 200
+    wall 2501 -193 4951 -181 200
+    wall 5001 -181 4980 4024 200
+    wall 4980 4024 -20 4000 200
+    wall -20 4000 0 0 200
+    room 2000 2000 Studio
+    """
+  expect_schedule("", input, 0, """
+    Floor: G
+    Room    At (mm)       Net m²  Gross m²  Voids m²
+    Studio  (2000, 2000)   18.63     22.37      0.00
+    Total                  18.63     22.37      0.00
+    Outline 22.37 m² = 22.37 gross + 0.00 voids
+    Closed a gap of 5.46 mm at (2500.496, -90.271)
+    Closed a gap of 5.553 mm at (3000.522, -87.775)
+    """)
+}
