@@ -291,3 +291,34 @@ test "a duct whose only gap is reported closed is measured" {
   expect flagged(lines, 374_000) == ["Duct"]
   expect flagged(lines, 400_000).is_empty()
 }
+
+// A room's south wall stops at (0, -3000), and the last of the `others` carries on from near there.
+// At any angle, the room has to be enclosed from the model's tolerance upward, and not below it.
+fn expect_south_side_sealed(others: [Stroke], edit rng: random.Rng) {
+  rest = [
+    (vec2(-4000 + 90 * rng.float(), -3000.0), spot((0, -3000))),
+    (others[others.size - 1].to, spot((5000, 4000))),
+    (spot((5000, 4000)), spot((-4000, 4000))),
+    (spot((-4000, 4000)), spot((-4000, -3000))),
+  ].map(((from, to)) => Stroke { from, to, thickness: 200 })
+
+  turn = polar(1, 7 * rng.float())
+  floor = floor_of((rest + others).map(stroke => {
+    Stroke { ..stroke, from: stroke.from.rotate(turn), to: stroke.to.rotate(turn) }
+  }))
+
+  width = sealing_gap(bodies_of(floor.walls)).width
+  _ = expect_sealed_from(floor, width)
+  expect Schedule.of(floor, micrometres(width + 1 + 400 * rng.float())).flags.is_empty()
+}
+
+test "a splayed wall is joined to the face of one that's lengthened" (seed: Int) {
+  var rng = random.new(seed)
+  (along, gap) = (polar(1, -0.05 - 0.2 * rng.float()), 10 * rng.float())
+  from = vec2(-3500 * rng.float(), -3100 - gap - 100 * along.x)
+  fin = Stroke { from: spot((50, -3000)), to: spot((50, -2500)), thickness: 200 }
+  expect_south_side_sealed(
+    [fin, Stroke { from, to: from + along * 7000, thickness: 200 }],
+    edit rng,
+  )
+}

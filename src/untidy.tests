@@ -13,7 +13,7 @@ fn square_metres(area: Area) -> F64 { F64(Int((area + 100_000_000) / 200_000_000
 // Returns each space's net and gross areas, from left to right. Semicolons separate the walls.
 fn areas(lines: Str) -> List<(F64, F64)> { measure(walls(lines)) }
 
-fn measure(drawn: [Wall]) -> List<(F64, F64)> {
+pub fn measure(drawn: [Wall]) -> List<(F64, F64)> {
   Schedule.of(Floor { name: "G", walls: drawn }, 10_000).rows.map(row => {
     (square_metres(row.areas.net), square_metres(row.areas.gross))
   })
@@ -28,7 +28,7 @@ test "a pier that's 5 mm off a wall counts for just itself and that slit" {
 }
 
 // In millimetres.
-fn stroke(from: Vector, to: Vector, thickness: F64) -> Wall {
+pub fn stroke(from: Vector, to: Vector, thickness: F64) -> Wall {
   origin = Point { x: 0, y: 0 }
   Wall {
     line: Segment { from: origin.moved(from * 1000), to: origin.moved(to * 1000) },
@@ -36,9 +36,11 @@ fn stroke(from: Vector, to: Vector, thickness: F64) -> Wall {
   }
 }
 
-fn heading(degrees: F64) -> Vector { vec2(degrees.to_radians().cos(), degrees.to_radians().sin()) }
+pub fn heading(degrees: F64) -> Vector {
+  vec2(degrees.to_radians().cos(), degrees.to_radians().sin())
+}
 
-fn turned(drawn: [Wall], degrees: F64) -> List<Wall> {
+pub fn turned(drawn: [Wall], degrees: F64) -> List<Wall> {
   drawn.map(each => {
     [from, to] = [each.line.from, each.line.to].map(end => {
       vec2(F64(end.x), F64(end.y)).rotate(heading(degrees)) / 1000

@@ -1,0 +1,64 @@
+// Rooms with an outer leaf, as they're drawn on a real site: at any angle, with rounded ends that
+// stop short of their corners. Their areas are worked out from their sizes, in millimetres.
+import random
+import vectors { vec2 }
+import ./geometry { Point, Segment, rounded }
+import ./untidy { heading, measure, stroke, turned }
+import ./wall { Wall }
+
+fn uniform(edit rng: random.Rng, low: F64, high: F64) -> F64 { low + (high - low) * rng.float() }
+
+// It stands outside the south wall, from x = `west` to `east`, with a gap at each end.
+data Leaf { west: F64, east: F64, thickness: F64, gaps: [F64; 2] }
+
+// Its centre lines are 5 m by 4 m, from the origin. The south wall is the first.
+data Room { thickness: F64, walls: List<Wall>, leaf: Leaf }
+
+fn Room.random(edit rng: random.Rng, least_thickness: Int = 100) -> Room {
+  thickness = F64(rng.between(least_thickness, 600))
+  corners = [vec2(0.0, 0.0), vec2(5000.0, 0.0), vec2(5000.0, 4000.0), vec2(0.0, 4000.0)]
+  walls = List.filled_by(4, i => {
+    miss = heading(90 * F64(i)) * (thickness / 2 - 2)
+    stroke(corners[i] + miss * rng.float(), corners[(i + 1) % 4] - miss * rng.float(), thickness)
+  })
+
+  leaf = Leaf {
+    west: uniform(edit rng, 500, 2000),
+    east: uniform(edit rng, 3000, 4500),
+    thickness: F64(rng.between(50, 300)),
+    gaps: [uniform(edit rng, 2, 8), uniform(edit rng, 2, 8)],
+  }
+
+  Room { thickness, walls, leaf }
+}
+
+// Returns the y of the leaf's centre line where it has this gap.
+fn Room.leaf_y(self, gap: F64) -> F64 { -(@thickness + @leaf.thickness) / 2 - gap }
+
+fn snapped(point: Point, step: Int) -> Point {
+  Point { x: step * rounded(F64(point.x) / F64(step)), y: step * rounded(F64(point.y) / F64(step)) }
+}
+
+// Turns the room, and rounds its ends to `step` micrometres. Rounding to whole millimetres moves an
+// area by less than 0.02 m².
+fn Room.expect_leaf_counted(self, edit rng: random.Rng, step: Int) {
+  Leaf { west, east, thickness, gaps } = @leaf
+  leaf = stroke(vec2(west, @leaf_y(gaps[0])), vec2(east, @leaf_y(gaps[1])), thickness)
+  found = measure(turned(@walls + [leaf], 360 * rng.float()).map(drawn => {
+    line = Segment { from: snapped(drawn.line.from, step), to: snapped(drawn.line.to, step) }
+    Wall { ..drawn, line }
+  }))
+
+  net = (5000 - @thickness) * (4000 - @thickness)
+  added = (east - west) * (thickness + (gaps[0] + gaps[1]) / 2)
+  gross = (5000 + @thickness) * (4000 + @thickness) + added
+  expect found.size == 1
+  expect (found[0].0 - net / 1e6).abs() < 0.02
+  expect (found[0].1 - gross / 1e6).abs() < 0.02
+}
+
+test "an outer leaf adds itself and its slit to the gross area" (seed: Int) {
+  var rng = random.new(seed)
+  room = Room.random(edit rng)
+  room.expect_leaf_counted(edit rng, each(1, 1000))
+}
