@@ -53,11 +53,10 @@ pub fn close(walls: [Wall], tolerance: Int) -> Closed {
     for position in too_big { openings[position].repair = :link }
     if too_big.size > 0 { continue }
 
+    as_drawn = links.between(solids, held) + chosen.flat_map(opening => opening.links(solids))
     return Closed {
       walls: repaired.walls,
-      links: links.find(repaired)
-        + links.between(solids, held)
-        + chosen.flat_map(opening => opening.links(solids)),
+      links: links.find(repaired) + as_drawn + links.anchors(as_drawn, solids, repaired.walls),
       gaps: gaps_among(chosen),
     }
   }

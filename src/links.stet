@@ -3,6 +3,7 @@
 import ./geometry { Segment }
 import ./leaves
 import ./pieces { Pair, Piece, Pieces, are_touching, contacts, touching }
+import ./wall { Wall }
 
 pub fn find(solids: Pieces) -> List<Segment> { between(solids, solids.pairs_within(touching)) }
 
@@ -17,6 +18,26 @@ pub fn between(solids: Pieces, pairs: [Pair]) -> List<Segment> {
   }
 
   links.filter(link => link.from != link.to)
+}
+
+// A lengthened wall's new end is rounded to the grid, which can swing its centre line just clear of
+// a link that ended on it as it was `drawn`. Returns a step from each such end to the `longer`
+// wall.
+pub fn anchors(links: [Segment], drawn: Pieces, longer: [Wall]) -> List<Segment> {
+  var steps = List<Segment>()
+  for link in links {
+    for end in [link.from, link.to] {
+      for position in drawn.near([end], 0) {
+        before = drawn.walls.get(position) else continue
+        after = longer[position].line
+        if before.line.passes_through(end) and not after.passes_through(end) {
+          steps.push(after.shortest_from(end))
+        }
+      }
+    }
+  }
+
+  steps
 }
 
 // A link that crossed open floor would give some of it to the wrong side. So unless the line passes
