@@ -3,6 +3,9 @@
 import random
 import vectors { vec2 }
 import ./geometry { Point, Segment, rounded }
+import ./plan
+import ./schedule { Schedule }
+import ./units { area_text, hundredths }
 import ./untidy { heading, measure, stroke, turned }
 import ./wall { Wall }
 
@@ -61,4 +64,20 @@ test "an outer leaf adds itself and its slit to the gross area" (seed: Int) {
   var rng = random.new(seed)
   room = Room.random(edit rng)
   room.expect_leaf_counted(edit rng, each(1, 1000))
+}
+
+fn printed_gross(lines: Str) -> List<Text> {
+  rows = Schedule.of(plan.parse("floor G\n{lines}")[0], 10_000).rows
+  rows.map(row => area_text(hundredths(row.areas.gross)))
+}
+
+test "a flush leaf counts though its wall is lengthened" {
+  lines = """
+    wall -1516.224 -2795.733 3006.445 -916.621 200
+    wall 3076.032 -887.708 1541.283 2806.144 200
+    wall 1541.283 2806.144 -3076.032 887.708 200
+    wall -3041.512 804.624 -1541.283 -2806.144 200
+    wall -274.253 -2442.143 2591.417 -1251.494 100
+    """
+  expect printed_gross(lines) == ["22.15"]
 }
