@@ -322,3 +322,10 @@ test "a splayed wall is joined to the face of one that's lengthened" (seed: Int)
     edit rng,
   )
 }
+
+test "a wall that barely touches one that's lengthened stays joined to it" (seed: Int) {
+  var rng = random.new(seed)
+  along = polar(1, each(0.0, -0.1))
+  from = vec2(-3500 * rng.float(), -3100 - 0.004 * rng.float() - 100 * along.x)
+  expect_south_side_sealed([Stroke { from, to: from + along * 7000, thickness: 200 }], edit rng)
+}

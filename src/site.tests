@@ -81,3 +81,10 @@ test "a flush leaf counts though its wall is lengthened" {
     """
   expect printed_gross(lines) == ["22.15"]
 }
+
+test "a leaf that barely touches its wall is counted" (seed: Int) {
+  var rng = random.new(seed)
+  var room = Room.random(edit rng)
+  room.leaf.gaps = [uniform(edit rng, 0, 0.004), uniform(edit rng, 0, 0.004)]
+  room.expect_leaf_counted(edit rng, 1)
+}
