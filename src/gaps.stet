@@ -40,9 +40,6 @@ pub fn close(walls: [Wall], tolerance: Int) -> Closed {
   reach = max(tolerance, touching)
   pairs = solids.pairs_within(reach)
   var openings = find_gaps(solids, pairs, tolerance) + find_loose_ends(solids, pairs)
-
-  // A repair at a corner can take its mitre away, and what that touched has to stay joined.
-  held = pairs.filter(pair => pair.second >= walls.size and pair.distance <= touching)
   loop {
     added = choose_repairs(solids, openings)
     chosen = Set.of(added.map(patch => patch.repair)).keys().map(position => openings[position])
@@ -53,6 +50,7 @@ pub fn close(walls: [Wall], tolerance: Int) -> Closed {
     for position in too_big { openings[position].repair = :link }
     if too_big.size > 0 { continue }
 
+    held = pairs.filter(pair => pair.distance <= touching and may_part(solids, repaired, pair))
     as_drawn = links.between(solids, held) + chosen.flat_map(opening => opening.links(solids))
     return Closed {
       walls: repaired.walls,
@@ -60,6 +58,22 @@ pub fn close(walls: [Wall], tolerance: Int) -> Closed {
       gaps: gaps_among(chosen),
     }
   }
+}
+
+// What touched as it was drawn has to stay joined. But a repair at a corner can take its mitre
+// away, and a lengthened wall's faces are rounded afresh.
+fn may_part(drawn: Pieces, repaired: Pieces, pair: Pair) -> Bool {
+  if pair.second >= drawn.walls.size { return true }
+  still = which_touch(repaired, pair)
+  for place, touched in which_touch(drawn, pair) {
+    if touched and still.get(place) != true { return true }
+  }
+
+  false
+}
+
+fn which_touch(solids: Pieces, pair: Pair) -> List<Bool> {
+  facing_parts(solids, pair).map(facing => are_touching(facing[0], facing[1]))
 }
 
 fn gaps_among(openings: [Opening]) -> List<Gap> {
