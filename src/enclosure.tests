@@ -329,3 +329,32 @@ test "a wall that barely touches one that's lengthened stays joined to it" (seed
   from = vec2(-3500 * rng.float(), -3100 - 0.004 * rng.float() - 100 * along.x)
   expect_south_side_sealed([Stroke { from, to: from + along * 7000, thickness: 200 }], edit rng)
 }
+
+test "a gap stays closed though another repair turns the wall beyond it" {
+  lines = """
+    wall -3041.892 -3906.363 766.134 -2900.524 200
+    wall 817.739 -3030.179 828.793 -3027.26 200
+    wall 935.128 -2930.223 942.382 -3074.152 200
+    wall 879.718 -2782.543 3778.429 -2009.582 200
+    wall 3786.909 -2007.32 3812.694 5144.256 200
+    wall 3812.694 5144.256 -4888.878 2845.852 200
+    wall -4888.878 2845.852 -3101.231 -3922.036 200
+    room 0 0 Room
+    """
+  expect flagged(lines, 100_000).is_empty()
+}
+
+test "a gap stays closed though another repair takes away the mitre beyond it" {
+  lines = """
+    wall 721.611 4937.233 -2111.15 2131.442 200
+    wall -2273.855 1867.814 -1762.116 1351.155 600
+    wall -2282.42 2290.643 -2279.55 2890.636 200
+    wall -2302.468 2276.071 -2456.279 2164.271 29
+    wall -2282.42 2290.643 -5282.386 2304.992 200
+    wall -5282.386 2304.992 -737.538 -6360.506 200
+    wall -737.538 -6360.506 5656.79 -27.057 200
+    wall 5656.79 -27.057 730.774 4946.309 200
+    room 0 0 Room
+    """
+  expect flagged(lines, 10_000).is_empty()
+}
