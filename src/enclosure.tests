@@ -358,3 +358,33 @@ test "a gap stays closed though another repair takes away the mitre beyond it" {
     """
   expect flagged(lines, 10_000).is_empty()
 }
+
+// A stub that's a little beyond the end of the south wall, which is lengthened to meet it.
+fn stub_ahead(thickness: F64, edit rng: random.Rng) -> Stroke {
+  x = thickness / 2 + 1 + 4 * rng.float()
+  Stroke { from: vec2(x, -2980 + 80 * rng.float()), to: vec2(x, -2200.0), thickness }
+}
+
+test "a wall that's grazed in passing is joined" (seed: Int) {
+  var rng = random.new(seed)
+  from = vec2(5 + 5 * rng.float(), -3200.001 - 0.003 * rng.float())
+  others = [stub_ahead(200, edit rng), Stroke { from, to: from + polar(3000, 0), thickness: 200 }]
+  expect_south_side_sealed(others, edit rng)
+}
+
+test "a mitre that's clipped in passing is joined, whatever else meets its corner" (seed: Int) {
+  var rng = random.new(seed)
+  corner = vec2(5 + 5 * rng.float(), -3241 + 30 * rng.float())
+  aside = polar(1, 3.7 * rng.float() - 0.3)
+  others = [
+    stub_ahead(600, edit rng),
+    Stroke {
+      from: corner + aside * (5 + 145 * rng.float()),
+      to: corner + aside * 220,
+      thickness: 30,
+    },
+    Stroke { from: corner, to: corner + spot((-400, -400)), thickness: 200 },
+    Stroke { from: corner, to: corner + spot((2000, -2000)), thickness: 200 },
+  ]
+  expect_south_side_sealed(others, edit rng)
+}
