@@ -24,7 +24,10 @@ data Opening { pair: Pair, span: Segment, repair: Repair }
 // An opening that isn't a gap is between the centre lines of walls that touch.
 fn Opening.is_gap(self) -> Bool { @pair.distance > touching }
 
-// The bodies that repairs have added, and the repairs that touch each piece.
+// What the chosen repairs add, and for each opening, the one whose repair is to close it.
+data Choice { added: List<Patch>, closers: List<Size> }
+
+// The bodies that each repair has added, and the repairs that touch each piece.
 type Progress { bodies: List<List<List<Point>>>, on_piece: List<List<Size>> }
 
 pub fn close(walls: [Wall], tolerance: Int) -> Closed {
@@ -41,7 +44,7 @@ pub fn close(walls: [Wall], tolerance: Int) -> Closed {
   pairs = solids.pairs_within(reach)
   var openings = find_gaps(solids, pairs, tolerance) + find_loose_ends(solids, pairs)
   loop {
-    added = choose_repairs(solids, openings)
+    Choice { added, closers } = choose_repairs(solids, openings)
     chosen = Set.of(added.map(patch => patch.repair)).keys().map(position => openings[position])
     repaired = Pieces.of(with_repairs(walls, chosen))
     too_big = patches.overreaching(solids, reach, added, repaired)
@@ -51,7 +54,7 @@ pub fn close(walls: [Wall], tolerance: Int) -> Closed {
     if too_big.size > 0 { continue }
 
     held = pairs.filter(pair => pair.distance <= touching and may_part(solids, repaired, pair))
-    as_drawn = links.between(solids, held) + chosen.flat_map(opening => opening.links(solids))
+    as_drawn = links.between(solids, held) + links_across(openings, closers, solids, repaired)
     return Closed {
       walls: repaired.walls,
       links: links.find(repaired) + as_drawn + links.anchors(as_drawn, solids, repaired.walls),
@@ -92,20 +95,25 @@ fn gaps_among(openings: [Opening]) -> List<Gap> {
   gaps
 }
 
-// One gap is often between several pairs, as when a wall stops short of a junction. Returns what
-// the first of its repairs adds. Lengthening a loose end isn't reported, so it can't stand in for
-// one.
-fn choose_repairs(solids: Pieces, openings: [Opening]) -> List<Patch> {
-  var progress = Progress { bodies: [], on_piece: List.filled(solids.all.size, List<Size>()) }
-  var added = List<Patch>()
+// One gap is often between several pairs, as when a wall stops short of a junction. Chooses the
+// first of its repairs. Lengthening a loose end isn't reported, so it can't stand in for one.
+fn choose_repairs(solids: Pieces, openings: [Opening]) -> Choice {
+  var progress = Progress {
+    bodies: List.filled(openings.size, List<List<Point>>()),
+    on_piece: List.filled(solids.all.size, List<Size>()),
+  }
+
+  var added = List<Patch>(), closers = List<Size>()
   for repair, opening in openings {
-    if opening.is_gap() and progress.seals(opening) { continue }
+    earlier = if opening.is_gap() { progress.sealer_of(opening) } else { none }
+    closers.push(earlier else repair)
+    if earlier is not none { continue }
     bodies = opening.bodies(solids.walls)
-    if opening.is_gap() { progress.add(solids, bodies) }
+    if opening.is_gap() { progress.add(solids, repair, bodies) }
     added.extend(bodies.map(body => Patch { repair, pair: opening.pair, body }))
   }
 
-  added
+  Choice { added, closers }
 }
 
 fn with_repairs(walls: [Wall], openings: [Opening]) -> List<Wall> {
@@ -200,9 +208,51 @@ fn Opening.bodies(self, walls: [Wall]) -> List<List<Point>> {
   }
 }
 
+// Returns the links that were chosen, and one for each gap that lengthening has left open after
+// all. Each repair was tried by itself, and another may have moved a face by a hair or taken a
+// mitre away.
+fn links_across(
+  openings: [Opening],
+  closers: [Size],
+  drawn: Pieces,
+  repaired: Pieces,
+) -> List<Segment> {
+  var across = List<Segment>()
+  for position, opening in openings {
+    closer = openings[closers[position]]
+    needs_link = match closer.repair {
+      :link => closers[position] == position
+      :lengthen(_) =>
+        opening.is_gap() and not is_bridged(opening.pair, closer.pair, drawn, repaired)
+    }
+
+    if needs_link { across.extend(opening.links(drawn)) }
+  }
+
+  across
+}
+
+// Tests whether two repaired walls touch each other, and between them both sides of a gap.
+fn is_bridged(gap: Pair, bridge: Pair, drawn: Pieces, repaired: Pieces) -> Bool {
+  (a, b) = (repaired.all[bridge.first].body, repaired.all[bridge.second].body)
+  are_touching(a, b) and [gap.first, gap.second].all(side => {
+    // In a mitre's place, there's whatever is now at its corner.
+    is_wall = side < drawn.walls.size
+    now: List<Size> = if is_wall {
+      [side]
+    } else {
+      repaired.touched_by([drawn.all[side].spine.from])
+    }
+
+    now.any(
+      piece => are_touching(repaired.all[piece].body, a)
+        or are_touching(repaired.all[piece].body, b)
+    )
+  })
+}
+
 // A link runs out from one piece's spine, along the span, and in to the other's.
 fn Opening.links(self, solids: Pieces) -> List<Segment> {
-  if @repair is not :link { return [] }
   [
     solids.all[@pair.first].spine.shortest_from(@span.from),
     @span,
@@ -210,17 +260,17 @@ fn Opening.links(self, solids: Pieces) -> List<Segment> {
   ].filter(line => line.from != line.to)
 }
 
-fn Progress.add(edit self, solids: Pieces, bodies: [List<Point>]) {
+fn Progress.add(edit self, solids: Pieces, repair: Size, bodies: [List<Point>]) {
   for body in bodies {
-    for position in solids.touched_by(body) { @on_piece[position].push(@bodies.size) }
+    for position in solids.touched_by(body) { @on_piece[position].push(repair) }
   }
 
-  @bodies.push(bodies)
+  @bodies[repair] = bodies
 }
 
-// Tests whether an earlier repair joins the same two pieces, in the same place.
-fn Progress.seals(self, opening: Opening) -> Bool {
-  @on_piece[opening.pair.first].any(repair => {
+// Returns an earlier repair that joins the same two pieces, in the same place.
+fn Progress.sealer_of(self, opening: Opening) -> Size? {
+  @on_piece[opening.pair.first].first_where(repair => {
     @on_piece[opening.pair.second].has(repair)
       and @bodies[repair].any(body => are_touching(body, [opening.span.from, opening.span.to]))
   })
