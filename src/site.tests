@@ -88,3 +88,27 @@ test "a leaf that barely touches its wall is counted" (seed: Int) {
   room.leaf.gaps = [uniform(edit rng, 0, 0.004), uniform(edit rng, 0, 0.004)]
   room.expect_leaf_counted(edit rng, 1)
 }
+
+test "a leaf that ends at a garden wall counts" {
+  lines = """
+    wall -2611 1596 -1143 -2991 491
+    wall -950 -2929 2542 -1811 491
+    wall 2657 -1740 1152 2962 491
+    wall 1143 2991 -2518 1819 491
+    wall -2839 1039 -1630 -2737 273
+    wall -2827 1019 -3129 922 279
+    """
+  expect printed_gross(lines) == ["25.76"]
+}
+
+test "a leaf that ends at a joint in its wall counts" {
+  lines = """
+    wall 1733 2600 1454 2517 362
+    wall -2920 1054 -1876 -2467 362
+    wall -1828 -2628 2966 -1207 362
+    wall 2962 -1194 1828 2628 362
+    wall 1388 2739 -1511 1879 100
+    wall 1454 2517 -2966 1207 362
+    """
+  expect printed_gross(lines) == ["23.69"]
+}
