@@ -112,3 +112,16 @@ test "a leaf that ends at a joint in its wall counts" {
     """
   expect printed_gross(lines) == ["23.69"]
 }
+
+test "a leaf is counted whatever else is at its end" (seed: Int) {
+  var rng = random.new(seed)
+  var room = Room.random(edit rng)
+  room.leaf.thickness = F64(rng.between(150, 300))
+  Leaf { west, east, thickness, gaps } = copy room.leaf
+  end = vec2(west, room.leaf_y(gaps[0]))
+  start = end + vec2(uniform(edit rng, 0, 30), uniform(edit rng, 0, 10))
+  garden_wall = stroke(start, start + heading(uniform(edit rng, 250, 290)) * 1000, 100)
+  near_copy = stroke(end, vec2(east, room.leaf_y(gaps[1] + 0.5)), thickness)
+  room.walls.push(each(garden_wall, near_copy))
+  room.expect_leaf_counted(edit rng, each(1, 1000))
+}
