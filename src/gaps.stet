@@ -144,11 +144,17 @@ fn find_gaps(solids: Pieces, pairs: [Pair], tolerance: Int) -> List<Opening> {
 
   var openings = List<Opening>()
   for pair in pairs {
-    for facing in facing_parts(solids, pair) {
+    for place, facing in facing_parts(solids, pair) {
+      is_slit_end = place > 0
       across = Pair { ..pair, distance: distance(facing[0], facing[1]) }
       if across.distance <= touching or across.distance > tolerance { continue }
       for span in spans(facing[0], facing[1], across.distance) {
-        if is_obstructed(solids, across, facing, span) { continue }
+        is_covered = obstacles(solids, across, facing, span).any(third => {
+          not is_slit_end
+            or [pair.first, pair.second].all(own => stops_slit(solids, third, own, span))
+        })
+
+        if is_covered { continue }
         openings.push(Opening { pair: across, span, repair: repair_for(solids.walls, across) })
       }
     }
@@ -174,13 +180,27 @@ fn lines_to(from: [Point], to: [Point]) -> List<Segment> {
   from.flat_map(corner => sides(to).map(side => side.shortest_from(corner)))
 }
 
-// Tests whether a third piece stands in the opening. Any gaps beside that piece are narrower, so
-// they're closed in their own right.
-fn is_obstructed(solids: Pieces, pair: Pair, facing: [List<Point>], span: Segment) -> Bool {
-  solids.touched_by([span.from, span.to]).any(third => {
+// Returns the other pieces that stand in the opening. Any gaps beside them are narrower, so the way
+// through is closed without this one.
+fn obstacles(solids: Pieces, pair: Pair, facing: [List<Point>], span: Segment) -> List<Size> {
+  solids.touched_by([span.from, span.to]).filter(third => {
     third != pair.first
       and third != pair.second
       and facing.all(part => distance(solids.all[third].body, part) < pair.distance)
+  })
+}
+
+// A slit has to be closed at its mouth, and not just where it's narrowest. Tests whether an
+// obstacle there is joined to the leaf without the other leaf's help, or else carries the slit on.
+fn stops_slit(solids: Pieces, obstacle: Size, leaf: Size, mouth: Segment) -> Bool {
+  pair = solids.pair(obstacle, leaf)
+  parts = facing_parts(solids, pair)
+  at_mouth = parts[1..].filter(end => end.all(part => are_touching(part, [mouth.from, mouth.to])))
+  (if parts.size == 1 { parts } else { at_mouth }).all(facing => {
+    across = Pair { ..pair, distance: distance(facing[0], facing[1]) }
+    across.distance <= touching
+      or spans(facing[0], facing[1], across.distance)
+        .any(span => obstacles(solids, across, facing, span).is_empty())
   })
 }
 

@@ -41,6 +41,10 @@ pub fn Pieces.touched_by(self, shape: [Point]) -> List<Size> {
   @near(shape, touching).filter(position => are_touching(shape, @all[position].body))
 }
 
+pub fn Pieces.pair(self, a: Size, b: Size) -> Pair {
+  Pair { first: min(a, b), second: max(a, b), distance: distance(@all[a].body, @all[b].body) }
+}
+
 pub fn Pieces.pairs_within(self, reach: Int) -> List<Pair> {
   claim every pair in result { pair.distance <= reach }
 
@@ -48,7 +52,7 @@ pub fn Pieces.pairs_within(self, reach: Int) -> List<Pair> {
   for first, piece in @all {
     for second in @near(piece.body, reach) {
       if second <= first { continue }
-      pair = Pair { first, second, distance: distance(piece.body, @all[second].body) }
+      pair = @pair(first, second)
       if pair.distance <= reach { pairs.push(pair) }
     }
   }
