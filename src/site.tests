@@ -125,3 +125,14 @@ test "a leaf is counted whatever else is at its end" (seed: Int) {
   room.walls.push(each(garden_wall, near_copy))
   room.expect_leaf_counted(edit rng, each(1, 1000))
 }
+
+test "a leaf that passes a corner leaves it whole" {
+  lines = """
+    wall -1771 -2667 2991 -1142 489
+    wall 2991 -1142 1771 2667 489
+    wall 1735 2656 -2991 1142 489
+    wall -2991 1142 -1832 -2475 489
+    wall -1912 -3027 3082 -1427 100
+    """
+  expect printed_gross(lines) == ["25.16"]
+}
