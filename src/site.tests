@@ -53,7 +53,7 @@ fn Room.expect_leaf_counted(self, edit rng: random.Rng, step: Int) {
   }))
 
   net = (5000 - @thickness) * (4000 - @thickness)
-  added = (east - west) * (thickness + (gaps[0] + gaps[1]) / 2)
+  added = (min(east, 5000) - max(west, 0)) * (thickness + (gaps[0] + gaps[1]) / 2)
   gross = (5000 + @thickness) * (4000 + @thickness) + added
   expect found.size == 1
   expect (found[0].0 - net / 1e6).abs() < 0.02
@@ -135,4 +135,14 @@ test "a leaf that passes a corner leaves it whole" {
     wall -1912 -3027 3082 -1427 100
     """
   expect printed_gross(lines) == ["25.16"]
+}
+
+test "a leaf is counted as far as its wall goes, with the corners there" (seed: Int) {
+  var rng = random.new(seed)
+  var room = Room.random(edit rng, least_thickness: 350)
+  past = each(0.0, 3.0) * rng.float()
+  room.walls[0] = stroke(vec2(-past, 0.0), vec2(5000 + past, 0.0), room.thickness)
+  room.leaf.west = -room.thickness * rng.float()
+  room.leaf.east = 5000 + room.thickness / 2
+  room.expect_leaf_counted(edit rng, each(1, 1000))
 }
