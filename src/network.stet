@@ -150,7 +150,8 @@ fn Network.stops_within(self, arm: Arm, reach: F64, follows_links: Bool) -> List
     if ahead <= 0 or ahead >= reach or stops.has(point) { continue }
     stops.push(point)
     waiting.extend(@graph.spokes_at(point).filter(next => {
-      if @wall_along(next) is some(along) { run_together(arm.wall, along) } else { follows_links }
+      along = @wall_along(next) else return follows_links
+      run_together(arm.wall, along) and not passes_beside(along, arm.wall, start)
     }))
   }
 
@@ -163,6 +164,13 @@ fn Network.arms_at(self, point: Point) -> List<Arm> {
 
 fn run_together(a: Wall, b: Wall) -> Bool {
   are_nearly_parallel(a, b) and a.direction().dot(b.direction()) > 0
+}
+
+// Tests whether a wall comes from well behind the junction `at`, and clear of the `main` one. It's
+// then a leaf of that wall, and doesn't carry it on.
+fn passes_beside(leaf: Wall, main: Wall, at: Point) -> Bool {
+  leaf.line.from.vector_to(at).dot(leaf.direction()) > F64(leaf.thickness + main.thickness)
+    and leaf.line.shortest_from(at).length() > main.half_thickness()
 }
 
 // Returns what both walls would cover if they ran on past the point, or none if that's nothing.
