@@ -146,3 +146,14 @@ test "a leaf is counted as far as its wall goes, with the corners there" (seed: 
   room.leaf.east = 5000 + room.thickness / 2
   room.expect_leaf_counted(edit rng, each(1, 1000))
 }
+
+test "a short leaf counts, but a stub that's thicker than it's long doesn't" {
+  lines = """
+    wall 0 0 5000 0 600
+    wall 5000 0 5000 4000 600
+    wall 5000 4000 0 4000 600
+    wall 0 4000 0 0 600
+    """
+  expect printed_gross("{lines}\nwall 2000 -405 2250 -405 200") == ["25.81"]
+  expect printed_gross("{lines}\nwall 2000 -430 2200 -430 250") == ["25.76"]
+}
