@@ -157,3 +157,10 @@ test "a short leaf counts, but a stub that's thicker than it's long doesn't" {
   expect printed_gross("{lines}\nwall 2000 -405 2250 -405 200") == ["25.81"]
   expect printed_gross("{lines}\nwall 2000 -430 2200 -430 250") == ["25.76"]
 }
+
+test "a leaf is counted however short it is beside its wall's thickness" (seed: Int) {
+  var rng = random.new(seed)
+  var room = Room.random(edit rng, least_thickness: 400)
+  room.leaf.east = room.leaf.west + room.leaf.thickness + uniform(edit rng, 20, 100)
+  room.expect_leaf_counted(edit rng, each(1, 1000))
+}
