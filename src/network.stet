@@ -14,7 +14,7 @@ const junction_blur = 4.0
 pub type Network {
   pub readonly graph: Graph,
   // The thickest wall along each edge, pointing the way that the edge does. A link has none.
-  walls: List<Wall?>,
+  pub readonly walls: List<Wall?>,
 }
 
 // The piece between the square ends of the walls along two edges, out to where their faces meet.

@@ -2,8 +2,10 @@
 import graph { UnionFind }
 import ./geometry { Area, Point, Segment }
 import ./layout { Layout, Tile }
+import ./network { Network }
 import ./planar { Graph, outside }
 import ./units { millimetre }
+import ./wall { Wall, are_nearly_parallel }
 
 // A `core` lies between the centre lines of walls that act as one: they overlap, stand back to
 // back, or have only a cavity between them. An `open` face isn't part of the building.
@@ -21,16 +23,19 @@ const least_attachment = 0.2
 
 data Flooring { area: Area = 0, rim: List<Segment> = [], is_labeled: Bool = false }
 
-pub fn Roles.of(network: Graph, layout: Layout, labels: [Point]) -> Roles {
-  var roles = Roles { faces: List.filled(network.face_count(), Role.open), rims: [] }
-  for face, floor in find_flooring(layout, network.face_count(), labels) {
+// An edge around an open face. It's attached if the building is on its other side.
+data Side { length: F64, wall: Wall?, is_attached: Bool }
+
+pub fn Roles.of(network: Network, layout: Layout, labels: [Point]) -> Roles {
+  var roles = Roles { faces: List.filled(network.graph.face_count(), Role.open), rims: [] }
+  for face, floor in find_flooring(layout, network.graph.face_count(), labels) {
     if face == outside or not floor.is_space() { continue }
     roles.faces[face] = :space(roles.rims.size)
     roles.rims.push(floor.rim)
   }
 
   while roles.add_attached_cores(network) {}
-  roles.add_surrounded_cores(network)
+  roles.add_surrounded_cores(network.graph)
   roles
 }
 
@@ -64,24 +69,46 @@ fn Flooring.is_space(self) -> Bool {
 }
 
 // Takes in the open faces that lie along the building, and returns whether there were any.
-fn Roles.add_attached_cores(edit self, network: Graph) -> Bool {
-  var perimeter = List.filled(@faces.size, 0.0), attached = List.filled(@faces.size, 0.0)
-  for edge in network.edges {
+fn Roles.add_attached_cores(edit self, network: Network) -> Bool {
+  var around = List.filled(@faces.size, List<Side>())
+  for number, edge in network.graph.edges {
     for (face, neighbor) in [(edge.left, edge.right), (edge.right, edge.left)] {
-      perimeter[face] += edge.line.length()
-      if not @is_open(neighbor) { attached[face] += edge.line.length() }
+      if face == outside or not @is_open(face) { continue }
+      is_attached = not @is_open(neighbor)
+      around[face].push(Side {
+        length: edge.line.length(),
+        wall: network.walls[number],
+        is_attached,
+      })
     }
   }
 
   var has_grown = false
-  for face in 0..@faces.size {
-    if face != outside and @is_open(face) and attached[face] >= least_attachment * perimeter[face] {
+  for face, sides in around {
+    if lie_along_building(sides) or lie_behind_leaf(sides) {
       @faces[face] = :core
       has_grown = true
     }
   }
 
   has_grown
+}
+
+fn lie_along_building(sides: [Side]) -> Bool {
+  attached = sides.filter(side => side.is_attached).sum(side => side.length)
+  attached > 0 and attached >= least_attachment * sides.sum(side => side.length)
+}
+
+// The links at a short leaf's ends are longer than the leaf, so just the walls are compared. One
+// that's thicker than it's long isn't a leaf, but a stub that runs off into the open.
+fn lie_behind_leaf(sides: [Side]) -> Bool {
+  walled = sides.filter(side => side.wall is not none)
+  walls = sides.filter_map(side => side.wall)
+  leaf = walled.filter(side => not side.is_attached)
+  thickness = leaf.filter_map(side => side.wall?.thickness).max() else return false
+  walls.all(each => are_nearly_parallel(each, walls[0]))
+    and leaf.sum(side => side.length) >= F64(thickness)
+    and lie_along_building(walled)
 }
 
 // Takes in the open faces that have no way out, so that the outline has no holes.

@@ -44,7 +44,7 @@ pub fn Survey.of(network: Network, labels: [Label], voids: [Corners]) -> Survey 
   }
 
   layout = Layout.of(network, voids)
-  roles = Roles.of(network.graph, layout, labels.map(label => label.at))
+  roles = Roles.of(network, layout, labels.map(label => label.at))
   corners = roles.rims.map(rim => rim.map(line => line.from).min() else panic("a space has floor"))
   var borders = List<Border>()
   for space, rim in roles.rims {
