@@ -205,3 +205,50 @@ test "a lap whose ends are reported closed is in the gross area" with scenarios 
     Closed a gap of 5.553 mm at (3000.522, -87.775)
     """)
 }
+
+const studio = """
+  floor G
+  wall 0 0 5000 0 200
+  wall 5000 0 5000 4000 200
+  wall 5000 4000 0 4000 200
+  wall 0 4000 0 0 200
+  room 2000 2000 Studio
+
+  """
+
+test "a file's lines can end in a bare CR" with scenarios {
+  stdout = """
+    Floor: G
+    Room    At (mm)       Net m²  Gross m²  Voids m²
+    Studio  (2000, 2000)   18.24     21.84      0.00
+    Total                  18.24     21.84      0.00
+    Outline 21.84 m² = 21.84 gross + 0.00 voids
+
+    """
+  scenarios.run(
+    main,
+    autostart: false,
+    files: [("studio.plan", studio.replace("\n", "\r"))],
+    () => {
+      expect run_command("studio.plan") == CommandResult { exit_code: 0, stdout }
+    },
+  )
+}
+
+test "a bare CR ends a comment" with scenarios {
+  input = studio + "# stair\rvoid 3000 2000 4000 3000\r\n"
+  expect_schedule("", input, 0, """
+    Floor: G
+    Room    At (mm)       Net m²  Gross m²  Voids m²
+    Studio  (2000, 2000)   17.24     20.84      1.00
+    Total                  17.24     20.84      1.00
+    Outline 21.84 m² = 20.84 gross + 1.00 voids
+    """)
+}
+
+test "a bare CR counts toward an error's line number" with scenarios {
+  input = "floor G\r\nwall 0 0 5000 0 200\n\r# east side\rwall 5000 0 5000\r"
+  with_tool(() => {
+    expect run_command("", input: input) == refusal("line 5: expected: wall X1 Y1 X2 Y2 THICKNESS")
+  })
+}
