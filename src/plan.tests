@@ -1,3 +1,4 @@
+import random
 import ./samples { rectangle, segment }
 
 test "reads each kind of line" {
@@ -43,4 +44,34 @@ test "the standard order hides order, direction and repeats" {
   one = parse("floor G\nwall 0 0 5 0 1\nwall 5 0 5 5 1\nroom 1 1 A\nroom 2 2 B")
   other = parse("floor G\nroom 2 2 B\nwall 5 5 5 0 1\nwall 0 0 5 0 1\nroom 1 1 A\nwall 5 0 0 0 1")
   expect one[0].in_standard_order() == other[0].in_standard_order()
+}
+
+test "the kind of line ending changes neither the plan nor a line's number" (seed: Int) {
+  var rng = random.new(seed), mixed = "", plain = ""
+  count = rng.between(1, 12)
+  for i in 0..count {
+    kinds: List<Text> = [
+      "",
+      " ",
+      "# note",
+      "floor {i}",
+      "wall 0 0 {i} 1 1",
+      "room {i} 0 Hall",
+      "void 0 0 {i} 1",
+    ]
+    line: Text = if i == 0 { "floor G" } else { kinds[rng.below(kinds.size)] }
+    mixed += line
+
+    // An LF straight after a CR is part of the same ending.
+    mixed += ["\r", "\r\n", "\n"][rng.below(if mixed.ends_with("\r") { 2 } else { 3 })]
+    plain += "{line}\n"
+  }
+
+  expect parse(mixed) == parse(plain)
+  _ = parse(mixed + "door") catch bad {
+    expect bad == BadLine { number: count + 1, mistake: :unknown_word }
+    return
+  }
+
+  panic("the bad line was accepted")
 }
