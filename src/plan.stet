@@ -39,7 +39,7 @@ pub data BadLine { number: Int, mistake: Mistake }
 // Returns the floors in the order that they're first named.
 pub fn parse(text: Str) -> List<Floor> {
   var floors = Map<Text, Floor>(), current: Text? = none
-  for index, line in text.trim_prefix("\u{feff}").lines() {
+  for index, line in with_lf_endings(text.trim_prefix("\u{feff}")).lines() {
     words = line.words().list()
     if words.is_empty() or words[0].starts_with("#") { continue }
     number = index + 1
@@ -58,6 +58,9 @@ pub fn parse(text: Str) -> List<Floor> {
 
   floors.values()
 }
+
+// LF, CR LF and a bare CR each end one line.
+fn with_lf_endings(text: Str) -> Text { text.replace("\r\n", "\n").replace("\r", "\n") }
 
 fn Floor.add(edit self, keyword: Str, fields: [Str]) {
   match keyword {
