@@ -40,7 +40,7 @@ flagged, 2 if the plan or an option can't be used, and 3 if the output couldn't 
 ## The plan file
 
 Lengths are in millimetres, and are read to the nearest 0.001. Blank lines and lines that start with
-`#` are skipped.
+`#` are skipped. A line ends in LF, CR LF or a bare CR, in any mix.
 
 | Line | Meaning |
 |-|-|
@@ -67,6 +67,15 @@ Lengths are in millimetres, and are read to the nearest 0.001. Blank lines and l
 - **Other enclosed spaces** are listed too, so that the floor adds up: `(unlabeled space)` has no
   label, and `(undivided space)` has several.
 
+## Limits
+
+- Lengthening walls that touch at a shallow angle can take floor, and that isn't reported. A 600 mm
+  wall that a 100 mm one leaves at 17 degrees grows by 1 m, which takes 0.5 m².
+- A plan may need a higher tolerance than any width that's listed, since gaps that one repair closes
+  are listed once, with the narrowest width.
+- A stray millimetre of wall can move an area, since it counts at its full thickness.
+- Dozens of near copies of one wall are slow to measure.
+
 ## What's proved, and what's tested
 
 The program cuts a floor into tiles, each of which is all floor, all wall or all void. The proofs
@@ -86,7 +95,7 @@ Proved, for every run that finishes:
 - **Gaps.** No gap in the schedule has a measured width above your tolerance. A floor is measured
   from its own voids and its own walls, joined up once at that tolerance, and as many gaps are
   reported as there are repairs across one. Measuring gaps, finding them all, leaving the wider ones
-  open, and what a repair adds, are only tested.
+  open, what a repair adds, and that it really closes its gap, are only tested.
 - **Reordering a floor's walls** doesn't change its schedule. Reversing walls, and reordering labels
   and voids, are only tested.
 - **What's printed.** If a plan is read and has a floor, the output holds each floor's table, unless
@@ -104,11 +113,12 @@ the results with models that don't use the program's geometry:
 | Slanted walls, with voids that overlap, are concave or cross themselves | The same, to 100 mm² |
 | Walls in two or three leaves, and rooms that each have their own walls | The same, but where leaves run into a junction, gross only to within that junction's area |
 | Breaks 0.003 mm either side of a tolerance of up to 400 mm | The same, and which breaks are reported |
-| Rough rings of walls, and scribbles | The least tolerance that encloses the room, to 0.003 mm |
+| Rough rings of walls, scribbles, and gaps beside lengthened walls | The least tolerance that encloses the room, to 0.003 mm |
+| Rooms with an outer leaf, turned and rounded to whole millimetres | Net and gross, to 0.02 m² |
 
 The models let an outside corner go to any of the rooms that meet there. Where a ring has other
-walls near its gaps, and in a scribble, the model takes the drawn walls' rectangles and mitres from
-the program.
+walls near its gaps, in a scribble, and beside lengthened walls, the model takes the drawn walls'
+rectangles and mitres from the program.
 
 Other tests compare an untidy plan with the same one drawn neatly, to 0.005 m²: a wall 1 mm off
 another, a leaf that's out of true, and corners whose walls overlap, break and overshoot.
