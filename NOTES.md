@@ -1,9 +1,12 @@
 # Notes
 
 ## Open questions
-- **Is a wall that's thicker than it's long a leaf?** Not for that alone. Against an outside wall,
-  it's the same shape as a stub of garden wall. So it's in the gross area only if its length is at
-  least two thirds of the distance between their centre lines. The alternative is to count them all.
+- **Should a wall that stops just short of a divider's side be joined to it?** It isn't, since the
+  ticket closes gaps only from a divider's end. The rooms on either side of that wall stay open to
+  each other, and its end isn't listed as loose, since the divider is within the tolerance.
+- **Should a divider that runs alongside an end, and goes no further, keep it from being loose?** It
+  does, since the ticket excepts only walls. So two dividers that overlap and stop together aren't
+  listed. Openings are taken as walls here.
 
 ## Rules that must always hold
 1. A room's net area is the floor inside its wall faces, less voids.
@@ -12,10 +15,14 @@
 4. A gap within my tolerance is closed, and I'm told. A wider one stays open.
 5. A room that isn't enclosed is flagged, and never gets an area. Every other label gets an area or
    a flag, and never both.
-6. Reordering the segments never changes the answer.
+6. Reordering or reversing walls, openings and dividers never changes the answer.
 7. A gap that I'm told is closed really is closed, at whatever angle the building is drawn. A room
    with no other gap is measured, and a leaf that's closed at both ends counts as wall.
 8. The kind of line ending never changes the answer.
+9. Dividers only share out what's there. Before rounding, they never change a floor's outline, or
+   its total net, gross or void area.
+10. An opening that isn't ignored gives the same areas and flags as a wall of its thickness in its
+    place.
 
 ## Other rules
 - Numbers in a plan run from -10,000 km to 10,000 km, so that areas can be worked out exactly.
@@ -33,6 +40,9 @@
   that's already within the tolerance of one of the two, no more than a wall's thickness away.
 - A slit between two walls that run side by side has a gap at each end, with its own width. A leaf
   that's open at either end isn't part of the other wall.
+- A wall that's thicker than it's long isn't a leaf for that alone. Against an outside wall, it's in
+  the gross area only if its length is at least two thirds of the distance between their centre
+  lines.
 - A wall's free end is square. A corner sharper than about 28 degrees has its tip cut off, and walls
   that leave a point within about 15 degrees of each other get no mitre.
 - A junction is mitred only if its walls leave more than a half turn empty. Walls that run off into
@@ -54,3 +64,16 @@
 - A wall of no length is ignored, with a note. One of no thickness is refused.
 - Floors are printed in the order that they're first named, and naming one again adds to it. Rooms
   are sorted by name.
+- An opening never takes its thickness from another opening. Two on the same line that come to the
+  same thickness are listed once.
+- A divider's gap is measured to the walls once their own gaps are closed, and is closed by the
+  shortest line across it. That line counts as part of the divider.
+- A divider's end has no gap to what's behind a wall, or to what it's already joined to close by. So
+  one that overshoots has none, and one that stops short of a corner has just the narrower.
+- A gap between an ignored divider and another is listed only if closing it separates two spaces.
+- Where a divider runs exactly into a room's corner, the wall behind is as near to one part as to
+  the other. It's split along the line that halves the corner.
+- Thin parts all choose what to join at once, and on a tie, another thin part comes last. If some
+  join only each other, they're judged again as one part.
+- A label is on a divider if it's within 0.002 mm of any of it, even an overshoot. One that's also
+  in a wall or in the open is flagged for that instead.
