@@ -38,7 +38,19 @@ fn dot(a: Segment, b: Segment) -> i128 {
 
 pub fn Segment.reversed(self) -> Segment { Segment { from: @to, to: @from } }
 
+pub fn Segment.undirected(self) -> Segment {
+  if @from < @to { self } else { @reversed() }
+}
+
+pub fn Segment.ends(self) -> List<Point> { [@from, @to] }
+
 pub fn Segment.length(self) -> F64 { @from.vector_to(@to).length() }
+
+// Either segment may point either way.
+pub fn Segment.is_within_15_degrees_of(self, other: Segment) -> Bool {
+  turn = @from.vector_to(@to).cross(other.from.vector_to(other.to))
+  turn.abs() <= F64(15).to_radians().sin() * @length() * other.length()
+}
 
 // Is positive if the point is to the left of this segment's line, and zero if it's on it.
 pub fn Segment.side(self, point: Point) -> i128 { cross(self, Segment { from: @from, to: point }) }

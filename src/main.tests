@@ -252,3 +252,46 @@ test "a bare CR counts toward an error's line number" with scenarios {
     expect run_command("", input: input) == refusal("line 5: expected: wall X1 Y1 X2 Y2 THICKNESS")
   })
 }
+
+test "openings are measured as walls, and listed" with scenarios {
+  input = """
+    floor G
+    wall 0 0 3000 0 300
+    wall 4000 0 8000 0 200
+    wall 8000 0 8000 5000 300
+    wall 8000 5000 5000 5000 300
+    wall 3000 5000 0 5000 300
+    wall 0 5000 0 0 300
+    room 2000 2500 Office
+    room 7000 2500 Store
+    opening 3000 0 4000 0
+    opening 4000 0 3000 0
+    opening 3000 5000 4994 5000
+    opening 0 1000 0 2200
+    opening 6100 0 6100 5000 80
+    """
+  expect_schedule("", input, 0, """
+    Floor: G
+    Room    At (mm)       Net m²  Gross m²  Voids m²
+    Office  (2000, 2500)   27.93     32.97      0.00
+    Store   (7000, 2500)    8.12     10.76      0.00
+    Total                  36.05     43.73      0.00
+    Outline 43.73 m² = 43.73 gross + 0.00 voids
+    Closed a gap of 6 mm at (4997, 4850)
+    Opening of 1200 mm at (0, 1600), 300 mm thick
+    Opening of 1000 mm at (3500, 0), 200 mm thick
+    Opening of 1994 mm at (3997, 5000), 300 mm thick
+    Opening of 5000 mm at (6100, 2500), 80 mm thick
+    """)
+}
+
+test "an opening that continues no wall is noted last, and changes nothing" with scenarios {
+  input = hut + "opening 0 500 0 1500\nwall 7 7 7 7 100\n"
+  with_tool(() => {
+    stdout = run_command("", input: input).stdout
+      + "Ignored an opening at (1000, 1500), which continues no wall\n"
+      + "Ignored an opening at (2000, 1000), which continues no wall\n"
+    expect run_command("", input: input + "opening 0 1000 4000 1000\nopening 1000 0 1000 3000")
+      == CommandResult { exit_code: 0, stdout }
+  })
+}

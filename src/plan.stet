@@ -14,9 +14,13 @@ pub spec fn are_distinct(labels: [Label]) -> Bool {
 
 pub type Corners = List<Point> where it.size >= 3
 
+// Doors and windows, along their walls' centre lines. The `bare` ones were given no thickness.
+pub data Openings { sized: List<Wall> = [], bare: List<Segment> = [] }
+
 pub data Floor {
   name: Text,
   walls: List<Wall> = [],
+  openings: Openings = Openings {},
   labels: List<Label> = [],
   voids: List<Corners> = [],
   // Where walls of no length were drawn. They have no direction, so they can't have faces.
@@ -24,14 +28,17 @@ pub data Floor {
 }
 
 pub table Mistake | message: Str {
-  unknown_word    | "expected a line that starts with floor, wall, room or void"
+  unknown_word    | "expected a line that starts with floor, wall, opening, room or void"
   no_floor        | "expected a line such as 'floor Ground' before this one"
   bad_floor       | "expected: floor NAME"
   bad_wall        | "expected: wall X1 Y1 X2 Y2 THICKNESS"
+  bad_opening     | "expected: opening X1 Y1 X2 Y2 [THICKNESS]"
   bad_room        | "expected: room X Y NAME"
   bad_void        | "expected: void X1 Y1 X2 Y2 ..., with two or more points"
   bad_number      | "expected a number of millimetres, from -10000000000 to 10000000000"
   bad_thickness   | "a wall has to be at least 0.001 mm thick"
+  thin_opening    | "an opening has to be at least 0.001 mm thick"
+  no_length       | "the two ends have to be different points"
 }
 
 pub data BadLine { number: Int, mistake: Mistake }
@@ -65,6 +72,7 @@ fn with_lf_endings(text: Str) -> Text { text.replace("\r\n", "\n").replace("\r",
 fn Floor.add(edit self, keyword: Str, fields: [Str]) {
   match keyword {
     "wall" => @add_wall(fields)
+    "opening" => @openings.add(fields)
     "room" => @labels.push(parse_label(fields))
     "void" => @voids.push(parse_void(fields))
     else => fail Mistake.unknown_word
@@ -76,6 +84,22 @@ fn Floor.add_wall(edit self, fields: [Str]) {
   line = Segment { from: parse_point(x1, y1), to: parse_point(x2, y2) }
   thickness = Thickness.of(parse_length(width)) else fail Mistake.bad_thickness
   if line.from == line.to { @specks.push(line.from) } else { @walls.push(Wall { line, thickness }) }
+}
+
+fn Openings.add(edit self, fields: [Str]) {
+  if fields.size != 4 and fields.size != 5 { fail Mistake.bad_opening }
+  line = parse_line(fields[..4])
+  width = fields.get(4) else return @bare.push(line)
+  thickness = Thickness.of(parse_length(width)) else fail Mistake.thin_opening
+  @sized.push(Wall { line, thickness })
+}
+
+fn parse_line(fields: [Str]) -> Segment {
+  require fields.size == 4
+
+  (from, to) = (parse_point(fields[0], fields[1]), parse_point(fields[2], fields[3]))
+  if from == to { fail Mistake.no_length }
+  Segment { from, to }
 }
 
 fn parse_label(fields: [Str]) -> Label {
@@ -97,7 +121,7 @@ fn parse_point(x: Str, y: Str) -> Point { Point { x: parse_length(x), y: parse_l
 fn parse_length(text: Str) -> Int { units.read_length(text) else fail Mistake.bad_number }
 
 // Returns the same drawing in a form that doesn't depend on the order of its lines, on which way
-// its walls were drawn, or on lines that are repeated.
+// they were drawn, or on lines that are repeated.
 pub fn Floor.in_standard_order(self) -> Floor {
   claim are_distinct(result.labels)
   claim every label: Label { result.labels.has(label) == @labels.has(label) }
@@ -111,6 +135,10 @@ pub fn Floor.in_standard_order(self) -> Floor {
   Floor {
     name: @name,
     walls: distinct(@walls.map(drawn => drawn.undirected())),
+    openings: Openings {
+      sized: distinct(@openings.sized.map(drawn => drawn.undirected())),
+      bare: distinct(@openings.bare.map(drawn => drawn.undirected())),
+    },
     labels: distinct(@labels),
     voids: distinct(@voids),
     specks: distinct(@specks),
@@ -131,7 +159,8 @@ pub proof fn standard_order_is_shared(floor: Floor, reordered: List<Wall>) {
     == floor.walls.map(drawn => drawn.undirected()).sorted()
 }
 
-fn distinct<T: Copy + Ordered>(items: [T]) -> List<T> {
+// Returns each item once, in ascending order.
+pub fn distinct<T: Copy + Ordered>(items: [T]) -> List<T> {
   var ascending = items.sorted()
   ascending.dedup()
   ascending

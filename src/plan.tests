@@ -40,6 +40,14 @@ test "each mistake is named" {
   expect mistake_in(each("void 0 0", "void 0 0 1 1 2")) == :bad_void
 }
 
+test "an opening needs a length, and any thickness has to be one" {
+  expect mistake_in(each("opening 0 0 1 1", "opening 0 0 1 1 0.001")) is none
+  expect mistake_in(each("opening 0 0 1", "opening 0 0 1 1 1 1")) == :bad_opening
+  expect mistake_in(each("opening 1 1 1 1", "opening 1 1 1 1.0001 5")) == :no_length
+  expect mistake_in(each("opening 0 0 1 1 0", "opening 0 0 1 1 -5")) == :thin_opening
+  expect mistake_in(each("opening 0 x 1 1", "opening 0 0 1 1 thick")) == :bad_number
+}
+
 test "the standard order hides order, direction and repeats" {
   one = parse("floor G\nwall 0 0 5 0 1\nwall 5 0 5 5 1\nroom 1 1 A\nroom 2 2 B")
   other = parse("floor G\nroom 2 2 B\nwall 5 5 5 0 1\nwall 0 0 5 0 1\nroom 1 1 A\nwall 5 0 0 0 1")

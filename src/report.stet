@@ -1,7 +1,7 @@
 // Lays schedules out as text.
 import printf
 import unicode { Align }
-import ./geometry { Point }
+import ./geometry { Point, Segment, rounded }
 import ./ledger { Areas }
 import ./schedule { Fault, Flag, Schedule, Title }
 import ./units { area_text, hundredths, length_text, point_text }
@@ -132,8 +132,20 @@ fn notes(floor: Schedule) -> List<Text> {
     lines.push("Ignored a wall of no length at {point_text(speck)}")
   }
 
+  for opening in floor.infill.walls.sorted_by(each => each.line.middle()) {
+    width = length_text(rounded(opening.line.length()))
+    at = point_text(opening.line.middle())
+    lines.push("Opening of {width} mm at {at}, {length_text(opening.thickness)} mm thick")
+  }
+
+  for at in midpoints(floor.infill.ignored) {
+    lines.push("Ignored an opening at {point_text(at)}, which continues no wall")
+  }
+
   lines
 }
+
+fn midpoints(lines: [Segment]) -> List<Point> { lines.map(line => line.middle()).sorted() }
 
 fn Figures.of(areas: Areas) -> Figures {
   Figures {

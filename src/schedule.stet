@@ -5,6 +5,7 @@ import ./gaps { Gap }
 import ./geometry { Area, Point, area_within, shoelace }
 import ./ledger { Amount, Areas }
 import ./network { Network }
+import ./openings { Infill }
 import ./plan { Floor, Label, are_distinct }
 import ./survey { Place, Survey }
 import ./wall { Wall }
@@ -31,6 +32,7 @@ pub data Schedule {
   closed_gaps: List<Gap>,
   overhangs: List<Overhang>,
   specks: List<Point>,
+  infill: Infill,
 }
 
 // Gross areas plus voids add up to the outline, and no net area is more than its gross.
@@ -128,12 +130,13 @@ fn draw_up(floor: Floor, tolerance: Int) -> Schedule {
     }
   }
 
-  closed = gaps.close(floor.walls, tolerance)
+  infill = openings.fill(floor.openings, floor.walls, tolerance)
+  closed = gaps.close(infill.among(floor.walls), tolerance)
   found = Survey.of(Network.of(closed.walls, closed.links), floor.labels, floor.voids)
-  list(floor, found, closed.gaps)
+  list(floor, found, closed.gaps, infill)
 }
 
-fn list(floor: Floor, found: Survey, closed_gaps: [Gap]) -> Schedule {
+fn list(floor: Floor, found: Survey, closed_gaps: [Gap], infill: Infill) -> Schedule {
   proved require are_distinct(floor.labels)
   proved require found.ledger.outline == found.outline.sum(side => shoelace(side))
   require found.corners.size == found.ledger.spaces.size
@@ -159,6 +162,7 @@ fn list(floor: Floor, found: Survey, closed_gaps: [Gap]) -> Schedule {
     closed_gaps,
     overhangs,
     specks: floor.specks,
+    infill,
   }
 
   prove every label: Label {

@@ -347,6 +347,23 @@ test "a scribble gives the same schedule in any order" (seed: Int) {
   expect Schedule.of(shuffled, tolerance) == Schedule.of(floor, tolerance)
 }
 
+test "openings measure exactly as walls in their places do" (seed: Int) {
+  var rng = random.new(seed)
+  floor = scribble(edit rng)
+  var marked = Floor { ..floor, walls: [] }
+  for each in floor.walls {
+    if rng.chance(0.4) {
+      marked.openings.sized.push(each.reversed())
+    } else {
+      marked.walls.push(each)
+    }
+  }
+
+  tolerance = rng.choice([0, 10_000, 400_000]) else panic("there are choices")
+  expect Schedule { ..Schedule.of(marked, tolerance), infill: Infill {} }
+    == Schedule.of(floor, tolerance)
+}
+
 // Tests whether a walk in 40 mm steps gets out of a scribble, while it stays `clearance` away from
 // every wall's rectangle. A negative clearance lets it into their edges.
 fn can_escape(walls: [Wall], start: Point, clearance: F64) -> Bool {
