@@ -19,8 +19,12 @@ const finest_fraction = 0.001
 
 const total_weight = 1e12
 
-// A stretch of the edge of a space's floor.
-pub data Border { line: Segment, space: Size }
+// Borders that meet at a room's corner are equally near to all that's behind it. Leaving this many
+// micrometres off their ends settles that, along the line that halves the corner.
+const end_trim = 0.1
+
+// A stretch of the edge of a space's floor. A part is a space that dividers have cut from another.
+pub data Border { line: Segment, space: Size, is_part: Bool = false }
 
 pub type Borders { all: List<Border>, index: BoxTree }
 
@@ -101,7 +105,9 @@ fn Division.divide(edit self, region: Region, candidates: [Border]) {
   close = candidates.filter(border => @distance(border, centre) <= limit)
   rivals = close.filter(border => border.space != best.space)
   if rivals.is_empty() { return @credit(best.space, area) }
-  if box.radius() <= @finest or area <= finest_area {
+  if has_two_parts(close) {
+    if box.radius() <= @finest { return @trace_between(region, close) }
+  } else if box.radius() <= @finest or area <= finest_area {
     return @cut_between(region, best, @closest(rivals, centre))
   }
 
@@ -119,6 +125,39 @@ fn Division.cut_between(edit self, region: Region, a: Border, b: Border) {
 
   @credit(a.space, part)
   @credit(b.space, area_of(region) - part)
+}
+
+fn has_two_parts(borders: [Border]) -> Bool {
+  one = borders.first_where(border => border.is_part) else return false
+  borders.any(other => other.is_part and other.space != one.space)
+}
+
+// Two parts' floors meet at a wall's face, where the difference between their distances is far from
+// linear. So the cut between them has to be searched for.
+fn Division.trace_between(edit self, region: Region, borders: [Border]) {
+  space = borders[0].space
+  own = borders.filter(border => border.space == space)
+  rivals = borders.filter(border => border.space != space)
+  if rivals.is_empty() { return @credit(space, area_of(region)) }
+
+  halves = region.map(ring => {
+    polygon.split(ring, point => @trimmed_distance(own, point) < @trimmed_distance(rivals, point))
+  })
+
+  @credit(space, area_of(halves.map(each => each.0)))
+  @trace_between(halves.map(each => each.1), rivals)
+}
+
+fn Division.trimmed_distance(self, borders: [Border], point: Vector) -> F64 {
+  var least = F64.infinity()
+  for Border { line, .. } in borders {
+    (offset, length) = (point - @origin.vector_to(line.from), line.length())
+    direction = line.from.vector_to(line.to) / length
+    along = offset.dot(direction).clamp(end_trim, length - end_trim)
+    least = min(least, (offset - direction * along).length())
+  }
+
+  least
 }
 
 fn Division.credit(edit self, space: Size, area: F64) { @areas.get_or_insert(space, 0.0) += area }

@@ -6,10 +6,10 @@ fn metres(left: F64, bottom: F64, right: F64, top: F64) -> Ring {
 }
 
 // Returns each room's share of the region, in hundredths of a percent.
-fn split(region: [Ring], rooms: [Ring]) -> List<Int> {
+fn split(region: [Ring], rooms: [Ring], is_part: Bool = false) -> List<Int> {
   var borders = List<Border>(), parts = List.filled(rooms.size, 0)
   for space, room in rooms {
-    borders.extend(sides(room).map(line => Border { line, space }))
+    borders.extend(sides(room).map(line => Border { line, space, is_part }))
   }
 
   for share in Borders.of(borders).shares(region, _ => true) {
@@ -33,6 +33,17 @@ test "a ring around two rooms is split where they meet" {
   rooms = [metres(0, 0, 2.9, 4), metres(3.1, 0, 6, 4)]
   expect split([metres(-0.2, -0.2, 6.2, 4.2), metres(-0.1, -0.1, 6.1, 4.1).reversed()], rooms)
     == [5000, 5000]
+}
+
+test "a wall is cut square where two parts meet at its face" {
+  at = each(7, 123, 500, 871)
+  parts = [metres(0, 0, F64(at) / 1000, 3), metres(F64(at) / 1000, 0, 1, 3)]
+  expect split([metres(0, -0.3, 1, 0)], parts, is_part: true) == [10 * at, 10_000 - 10 * at]
+}
+
+test "the wall behind a corner is halved between two parts that meet there" {
+  [a, b, c, d] = metres(0, 0, 8, 1) else panic("a rectangle has four corners")
+  expect split([metres(-0.3, -0.3, 0, 0)], [[a, b, c], [a, c, d]], is_part: true) == [5000, 5000]
 }
 
 test "a room is found however far away it is" {

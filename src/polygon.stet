@@ -15,6 +15,30 @@ pub fn clip(corners: [Vector], height: fn(Vector) -> F64) -> List<Vector> {
   kept
 }
 
+// Returns the part of the polygon where `is_in` holds, and the rest. It's exact if they meet in a
+// straight line.
+pub fn split(corners: [Vector], is_in: fn(Vector) -> Bool) -> (List<Vector>, List<Vector>) {
+  are_in = corners.map(corner => is_in(corner))
+  var part = List<Vector>(), rest = List<Vector>()
+  for i, corner in corners {
+    if are_in[i] { part.push(corner) } else { rest.push(corner) }
+    next = (i + 1) % corners.size
+    if are_in[i] == are_in[next] { continue }
+
+    // This finds where the side changes over, to a billionth of its length.
+    var near = corner, far = corners[next]
+    for _ in 0..30 {
+      middle = (near + far) / 2
+      if is_in(middle) == are_in[i] { near = middle } else { far = middle }
+    }
+
+    part.push(near)
+    rest.push(near)
+  }
+
+  (part, rest)
+}
+
 // Is negative if the corners run clockwise.
 pub fn area(corners: [Vector]) -> F64 {
   var doubled = 0.0
