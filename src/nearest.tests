@@ -13,7 +13,7 @@ fn split(region: [Ring], rooms: [Ring], is_part: Bool = false) -> List<Int> {
   }
 
   for share in Borders.of(borders).shares(region, _ => true) {
-    parts[share.space] = rounded(F64(share.weight) / total_weight * 10_000)
+    parts[share.space] = rounded(F64(Int(share.weight)) / total_weight * 10_000)
   }
 
   parts
