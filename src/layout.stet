@@ -1,5 +1,5 @@
 // Cuts a floor into tiles, by laying its faces, walls and voids over each other.
-import ./geometry { Area, Point, sides }
+import ./geometry { Area, Point, Segment, sides }
 import ./network { Joint, Network }
 import ./overlay { Cell, Overlay, Shape }
 import ./plan { Corners }
@@ -25,7 +25,8 @@ pub data Tile {
 // The tiles are numbered as the graph's faces are.
 pub data Layout { graph: Graph, tiles: List<Tile> }
 
-pub fn Layout.of(network: Network, voids: [Corners]) -> Layout {
+// Tiles are also cut along any `lines`, which are the graph's first sources.
+pub fn Layout.of(network: Network, voids: [Corners], lines: [Segment] = []) -> Layout {
   claim every face, tile in result.tiles {
     face == outside or tile.area == face_area(result.graph.edges, face)
   }
@@ -50,7 +51,7 @@ pub fn Layout.of(network: Network, voids: [Corners]) -> Layout {
 
   for position, corners in voids { shapes.push(shape(:void(position), corners)) }
 
-  Overlay { graph, cells } = Overlay.of(shapes)
+  Overlay { graph, cells } = Overlay.of(shapes, lines)
   Layout { graph, tiles: cells.map(cell => tile_of(cell)) }
 }
 

@@ -16,6 +16,7 @@ type Tolerance = Millimetres where 0 <= it <= 10_000_000_000
 //   floor NAME
 //   wall X1 Y1 X2 Y2 THICKNESS
 //   opening X1 Y1 X2 Y2 [THICKNESS]
+//   divider X1 Y1 X2 Y2
 //   room X Y NAME
 //   void X1 Y1 X2 Y2 ...
 //

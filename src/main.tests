@@ -295,3 +295,85 @@ test "an opening that continues no wall is noted last, and changes nothing" with
       == CommandResult { exit_code: 0, stdout }
   })
 }
+
+test "a flat with doors, windows and an open-plan kitchen" with scenarios {
+  input = """
+    floor Flat
+    wall 0 0 4500 0 300
+    wall 5450 0 10000 0 300
+    wall 10000 0 10000 8000 300
+    wall 10000 8000 8600 8000 300
+    wall 6200 8000 2800 8000 300
+    wall 1300 8000 0 8000 300
+    wall 0 8000 0 0 300
+    wall 4400 0 4400 1500 100
+    wall 4400 2260 4400 3500 100
+    wall 4400 4340 4400 8000 100
+    wall 5500 0 5500 1200 100
+    wall 5500 2040 5500 4500 100
+    wall 0 2500 4400 2500 100
+    wall 5500 3200 10000 3200 100
+    wall 0 4500 4400 4500 100
+    wall 4400 4500 4530 4500 100
+    wall 5370 4500 5500 4500 100
+    wall 3500 0 3500 1000 100
+    wall 3500 1000 3650 1000 100
+    wall 4250 1000 4400 1000 100
+    room 1500 1200 Bathroom
+    room 3950 500 Cupboard
+    room 4950 2500 Hall
+    room 2000 3500 Study
+    room 2000 6000 Bedroom
+    room 8000 1500 Bedroom 2
+    room 8000 4000 Kitchen
+    room 7000 6500 Living
+    opening 4500 0 5450 0
+    opening 8600 8000 6200 8000
+    opening 2800 8000 1300 8000
+    opening 4400 1500 4400 2260
+    opening 4400 3500 4400 4340
+    opening 5500 1200 5500 2040
+    opening 4530 4500 5370 4500
+    opening 3650 1000 4250 1000
+    divider 5500 4500 5500 5600
+    divider 5500 5600 10000 5600
+    """
+  expect_schedule("", input, 0, """
+    Floor: Flat
+    Room       At (mm)       Net m²  Gross m²  Voids m²
+    Bathroom   (1500, 1200)    8.85     11.02      0.00
+    Bedroom    (2000, 6000)   13.86     16.61      0.00
+    Bedroom 2  (8000, 1500)   12.90     15.58      0.00
+    Cupboard   (3950, 500)     0.64      1.04      0.00
+    Hall       (4950, 2500)    4.30      5.12      0.00
+    Kitchen    (8000, 4000)   10.16     11.16      0.00
+    Living     (7000, 6500)   13.25     15.87      0.00
+    Study      (2000, 3500)    7.98      9.10      0.00
+    Total                     71.94     85.50      0.00
+    Outline 85.49 m² = 85.50 gross + 0.00 voids - 0.01 rounding
+    Opening of 1500 mm at (2050, 8000), 300 mm thick
+    Opening of 600 mm at (3950, 1000), 100 mm thick
+    Opening of 760 mm at (4400, 1880), 100 mm thick
+    Opening of 840 mm at (4400, 3920), 100 mm thick
+    Opening of 840 mm at (4950, 4500), 100 mm thick
+    Opening of 950 mm at (4975, 0), 300 mm thick
+    Opening of 840 mm at (5500, 1620), 100 mm thick
+    Opening of 2400 mm at (7400, 8000), 300 mm thick
+    """)
+}
+
+const open_plan = """
+  floor G
+  wall 0 0 8000 0 300
+  wall 8000 0 8000 5000 300
+  wall 8000 5000 0 5000 300
+  wall 0 5000 0 0 300
+
+  """
+
+test "a divider of no length is refused" with scenarios {
+  with_tool(() => {
+    expect run_command("", input: open_plan + "divider 3150 2000 3150 2000\n")
+      == refusal("line 6: the two ends have to be different points")
+  })
+}

@@ -74,6 +74,13 @@ pub fn Borders.shares(self, rings: [Ring], is_eligible: fn(Size) -> Bool) -> Lis
   [Share { space: division.closest(candidates, vec2(0.0, 0.0)).space, weight: 1 }]
 }
 
+// Returns the eligible space that's nearest to the point. There has to be one.
+pub fn Borders.nearest(self, point: Point, is_eligible: fn(Size) -> Bool) -> Size {
+  candidates = @near(Bounds.around([point]), is_eligible)
+  candidates.min_by(border => border.line.distance_from(point, vec2(0.0, 0.0)))?.space
+    else panic("some border is nearest")
+}
+
 // Returns some eligible borders, which include the nearest one to each point of the box.
 fn Borders.near(self, box: Bounds, is_eligible: fn(Size) -> Bool) -> List<Border> {
   var margin = 100 * millimetre
@@ -145,7 +152,7 @@ fn Division.trace_between(edit self, region: Region, borders: [Border]) {
   })
 
   @credit(space, area_of(halves.map(each => each.0)))
-  @trace_between(halves.map(each => each.1), rivals)
+  @trace_between(halves.map(each => copy each.1), rivals)
 }
 
 fn Division.trimmed_distance(self, borders: [Border], point: Vector) -> F64 {

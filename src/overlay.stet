@@ -14,12 +14,13 @@ pub data Overlay<Tag> { graph: Graph, cells: List<Cell<Tag>> }
 // How many times the shape at this position winds around a cell. It's never zero.
 data Winding { shape: Size, turns: Int }
 
-pub fn Overlay.of<Tag: Copy + Owned>(shapes: [Shape<Tag>]) -> Overlay<Tag> {
+// The `lines` cut cells too, but cover nothing. They're the graph's first sources.
+pub fn Overlay.of<Tag: Copy + Owned>(shapes: [Shape<Tag>], lines: [Segment] = []) -> Overlay<Tag> {
   claim every face, cell in result.cells {
     face == outside or cell.area == face_area(result.graph.edges, face)
   }
 
-  var segments = List<Segment>(), shape_of = List<Size>()
+  var segments = copy lines, shape_of: List<Size?> = List.filled(lines.size, none)
   for position, shape in shapes {
     segments.extend(shape.boundary)
     shape_of.grow_by(shape.boundary.size, position)
@@ -37,13 +38,14 @@ pub fn Overlay.of<Tag: Copy + Owned>(shapes: [Shape<Tag>]) -> Overlay<Tag> {
 }
 
 // Spreads from the outside, where nothing winds, to each face across one of its edges.
-fn find_windings(graph: Graph, shape_of: [Size]) -> List<List<Winding>> {
+fn find_windings(graph: Graph, shape_of: [Size?]) -> List<List<Winding>> {
   var windings = List.filled(graph.face_count(), List<Winding>())
   graph.spread((edge, from, to) => {
     var around = copy windings[from]
     for source in edge.sources {
+      shape = shape_of[source.position] else continue
       is_entering = source.is_forward == (to == edge.left)
-      add_turn(edit around, shape_of[source.position], if is_entering { 1 } else { -1 })
+      add_turn(edit around, shape, if is_entering { 1 } else { -1 })
     }
 
     windings[to] = around

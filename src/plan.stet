@@ -21,6 +21,7 @@ pub data Floor {
   name: Text,
   walls: List<Wall> = [],
   openings: Openings = Openings {},
+  dividers: List<Segment> = [],
   labels: List<Label> = [],
   voids: List<Corners> = [],
   // Where walls of no length were drawn. They have no direction, so they can't have faces.
@@ -28,11 +29,12 @@ pub data Floor {
 }
 
 pub table Mistake | message: Str {
-  unknown_word    | "expected a line that starts with floor, wall, opening, room or void"
+  unknown_word    | "expected a line that starts with floor, wall, opening, divider, room or void"
   no_floor        | "expected a line such as 'floor Ground' before this one"
   bad_floor       | "expected: floor NAME"
   bad_wall        | "expected: wall X1 Y1 X2 Y2 THICKNESS"
   bad_opening     | "expected: opening X1 Y1 X2 Y2 [THICKNESS]"
+  bad_divider     | "expected: divider X1 Y1 X2 Y2"
   bad_room        | "expected: room X Y NAME"
   bad_void        | "expected: void X1 Y1 X2 Y2 ..., with two or more points"
   bad_number      | "expected a number of millimetres, from -10000000000 to 10000000000"
@@ -73,6 +75,7 @@ fn Floor.add(edit self, keyword: Str, fields: [Str]) {
   match keyword {
     "wall" => @add_wall(fields)
     "opening" => @openings.add(fields)
+    "divider" => @dividers.push(parse_divider(fields))
     "room" => @labels.push(parse_label(fields))
     "void" => @voids.push(parse_void(fields))
     else => fail Mistake.unknown_word
@@ -92,6 +95,11 @@ fn Openings.add(edit self, fields: [Str]) {
   width = fields.get(4) else return @bare.push(line)
   thickness = Thickness.of(parse_length(width)) else fail Mistake.thin_opening
   @sized.push(Wall { line, thickness })
+}
+
+fn parse_divider(fields: [Str]) -> Segment {
+  if fields.size != 4 { fail Mistake.bad_divider }
+  parse_line(fields)
 }
 
 fn parse_line(fields: [Str]) -> Segment {
@@ -139,6 +147,7 @@ pub fn Floor.in_standard_order(self) -> Floor {
       sized: distinct(@openings.sized.map(drawn => drawn.undirected())),
       bare: distinct(@openings.bare.map(drawn => drawn.undirected())),
     },
+    dividers: distinct(@dividers.map(drawn => drawn.undirected())),
     labels: distinct(@labels),
     voids: distinct(@voids),
     specks: distinct(@specks),

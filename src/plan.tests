@@ -48,6 +48,12 @@ test "an opening needs a length, and any thickness has to be one" {
   expect mistake_in(each("opening 0 x 1 1", "opening 0 0 1 1 thick")) == :bad_number
 }
 
+test "a divider has a length, and no thickness" {
+  expect mistake_in(each("divider 0 0 1", "divider 0 0 1 1 1")) == :bad_divider
+  expect mistake_in("divider 1 1 1 1") == :no_length
+  expect mistake_in("divider 0 0 1 1e11") == :bad_number
+}
+
 test "the standard order hides order, direction and repeats" {
   one = parse("floor G\nwall 0 0 5 0 1\nwall 5 0 5 5 1\nroom 1 1 A\nroom 2 2 B")
   other = parse("floor G\nroom 2 2 B\nwall 5 5 5 0 1\nwall 0 0 5 0 1\nroom 1 1 A\nwall 5 0 0 0 1")

@@ -142,6 +142,10 @@ fn notes(floor: Schedule) -> List<Text> {
     lines.push("Ignored an opening at {point_text(at)}, which continues no wall")
   }
 
+  for at in midpoints(floor.ignored_dividers) {
+    lines.push("Ignored a divider at {point_text(at)}, which divides nothing")
+  }
+
   lines
 }
 

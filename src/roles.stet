@@ -59,6 +59,11 @@ fn find_flooring(layout: Layout, face_count: Size, labels: [Point]) -> List<Floo
   floors
 }
 
+// Returns the point that a space is found by, if it has no label.
+pub fn least_corner(rim: [Segment]) -> Point {
+  rim.map(line => line.from).min() else panic("a space has floor")
+}
+
 fn floor_face(tile: Tile) -> Size? {
   if tile.is_solid { none } else { tile.face }
 }

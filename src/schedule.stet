@@ -1,8 +1,9 @@
 // A floor's area schedule: which rooms have which areas, and which can't be given one.
 part proofs/schedule
 
+import ./dividers { Dividers }
 import ./gaps { Gap }
-import ./geometry { Area, Point, area_within, shoelace }
+import ./geometry { Area, Point, Segment, area_within, shoelace }
 import ./ledger { Amount, Areas }
 import ./network { Network }
 import ./openings { Infill }
@@ -32,7 +33,8 @@ pub data Schedule {
   closed_gaps: List<Gap>,
   overhangs: List<Overhang>,
   specks: List<Point>,
-  infill: Infill,
+  infill: Infill = Infill {},
+  ignored_dividers: List<Segment> = [],
 }
 
 // Gross areas plus voids add up to the outline, and no net area is more than its gross.
@@ -132,11 +134,18 @@ fn draw_up(floor: Floor, tolerance: Int) -> Schedule {
 
   infill = openings.fill(floor.openings, floor.walls, tolerance)
   closed = gaps.close(infill.among(floor.walls), tolerance)
-  found = Survey.of(Network.of(closed.walls, closed.links), floor.labels, floor.voids)
-  list(floor, found, closed.gaps, infill)
+  network = Network.of(closed.walls, closed.links)
+  whole = Survey.of(network, floor.labels, floor.voids)
+  joined = Dividers.joined(floor.dividers, closed.walls)
+  found = whole.divided(network, floor.labels, floor.voids, joined)
+  Schedule {
+    ..list(floor, found, closed.gaps),
+    infill,
+    ignored_dividers: joined.ignored(found.in_use),
+  }
 }
 
-fn list(floor: Floor, found: Survey, closed_gaps: [Gap], infill: Infill) -> Schedule {
+fn list(floor: Floor, found: Survey, closed_gaps: [Gap]) -> Schedule {
   proved require are_distinct(floor.labels)
   proved require found.ledger.outline == found.outline.sum(side => shoelace(side))
   require found.corners.size == found.ledger.spaces.size
@@ -162,7 +171,6 @@ fn list(floor: Floor, found: Survey, closed_gaps: [Gap], infill: Infill) -> Sche
     closed_gaps,
     overhangs,
     specks: floor.specks,
-    infill,
   }
 
   prove every label: Label {

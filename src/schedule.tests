@@ -1,6 +1,6 @@
 import random
 import vectors { vec2 }
-import ./geometry { Segment, sides }
+import ./geometry { sides }
 import ./model { GridPlan }
 import ./samples { SmallPoint, SmallSegment }
 import ./slanted { Bay, Pattern, SlantedPlan, Span }

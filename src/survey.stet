@@ -1,12 +1,14 @@
 // Measures a floor: finds its enclosed spaces, and decides whose each tile is.
+import ./dividers { Dividers }
 import ./geometry { Area, Point, Segment, shoelace }
 import ./layout { Layout, Tile }
-import ./ledger { Ledger, Share, Usage }
+import ./ledger { Areas, Ledger, Share, Usage }
 import ./nearest { Border, Borders }
 import ./network { Network }
+import ./parts { Parts, Sheet }
 import ./plan { Corners, Label }
 import ./planar { Edge, face_area, outside }
-import ./roles { Roles }
+import ./roles { Roles, least_corner }
 
 // Where a label is.
 pub type Place = in_space(Size) | in_wall | in_the_open
@@ -20,6 +22,9 @@ pub data Survey {
   // Where each label is, and how much of each void is outside the outline.
   places: List<Place>,
   void_overhangs: List<Area>,
+  // What the walls enclose, before any dividers, and which of those separate two spaces.
+  roles: Roles,
+  in_use: List<Bool> = [],
 }
 
 type Surveyor { network: read Network, layout: read Layout, roles: Roles, borders: Borders }
@@ -45,7 +50,7 @@ pub fn Survey.of(network: Network, labels: [Label], voids: [Corners]) -> Survey 
 
   layout = Layout.of(network, voids)
   roles = Roles.of(network, layout, labels.map(label => label.at))
-  corners = roles.rims.map(rim => rim.map(line => line.from).min() else panic("a space has floor"))
+  corners = roles.rims.map(rim => least_corner(rim))
   var borders = List<Border>()
   for space, rim in roles.rims {
     borders.extend(nearest.without_cracks(rim).map(line => Border { line, space }))
@@ -74,7 +79,55 @@ pub fn Survey.of(network: Network, labels: [Label], voids: [Corners]) -> Survey 
     corners,
     places: labels.map(label => surveyor.place(label.at)),
     void_overhangs,
+    roles: surveyor.roles,
   }
+}
+
+// Returns the survey whose spaces are the parts that dividers cut these ones into. Cutting the
+// floor again rounds its tiles afresh, so they only say in what proportions to share out what's
+// measured.
+pub fn Survey.divided(
+  take self,
+  network: Network,
+  labels: [Label],
+  voids: [Corners],
+  dividers: Dividers,
+) -> Survey {
+  if dividers.lines.is_empty() { return self }
+
+  sheet = Sheet.of(network, voids, @roles, dividers)
+  found = sheet.parts()
+  surveyor = Surveyor { network, layout: sheet.layout, roles: @roles, borders: found.borders }
+  Survey {
+    ..self,
+    ledger: @ledger.shared_out(found.of_space, surveyor.estimate(found)),
+    corners: found.all.map(part => part.corner()),
+    places: List.filled_by(labels.size, i => {
+      :in_space(space) = @places[i] else return @places[i]
+      :in_space(sheet.part_at(found, labels[i].at, space))
+    }),
+    in_use: found.in_use,
+  }
+}
+
+// The surveyor's borders have to be the parts'. A wall goes to the nearest part of any space that
+// claims it.
+fn Surveyor.estimate(self, found: Parts) -> List<Areas> {
+  var ledger = Ledger.new(found.all.size)
+  for number, tile in @layout.tiles {
+    if number == outside or not @is_inside_outline(tile) { continue }
+    claimants = @claimants(tile)
+    shares: List<Share> = match found.of_tile[number] {
+      some(part) => [Share { space: part, weight: 1 }]
+      none => @borders.shares(@layout.graph.rings[number], part => {
+        claimants.is_empty() or claimants.has(found.all[part].space)
+      })
+    }
+
+    ledger.enter(tile.area, @usage(tile), shares)
+  }
+
+  ledger.spaces
 }
 
 fn Surveyor.tally(self, is_inside: [Bool]) -> Ledger {
@@ -141,21 +194,24 @@ fn Surveyor.encloses(self, edge: Size) -> Bool {
   not (@roles.is_open(left) and @roles.is_open(right))
 }
 
-// A space has all that's on its side of the centre lines, and the outer halves of its outside
-// walls. A tile that several spaces claim, or none, goes to the nearest floor.
+// A tile that several spaces claim, or none, goes to the nearest floor.
 fn Surveyor.shares(self, tile_number: Size) -> List<Share> {
-  tile = @layout.tiles[tile_number]
-  claimants: List<Size> = match @roles.faces[tile.face] {
-    :space(space) => [space]
-    :core => []
-    :open => @outside_claimants(tile)
-  }
-
+  claimants = @claimants(@layout.tiles[tile_number])
   if claimants is [space] { return [Share { space, weight: 1 }] }
   @borders.shares(
     @layout.graph.rings[tile_number],
     space => claimants.is_empty() or claimants.has(space),
   )
+}
+
+// A space has all that's on its side of the centre lines, and the outer halves of its outside
+// walls.
+fn Surveyor.claimants(self, tile: Tile) -> List<Size> {
+  match @roles.faces[tile.face] {
+    :space(space) => [space]
+    :core => []
+    :open => @outside_claimants(tile)
+  }
 }
 
 // Returns the spaces whose outside walls cover the tile, or else those whose corners do.

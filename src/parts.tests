@@ -1,0 +1,50 @@
+import ./samples { hall, listing }
+
+test "dividers may meet, cross and overshoot" {
+  lines = "divider 3150 -900 3150 5900; divider 0 2150 5150 2150; divider 5150 2150 5150 150"
+  expect listing("{hall}; {lines}") == [
+    "(unlabeled space) (150, 150) 6.00 7.59 0.00",
+    "(unlabeled space) (150, 2150) 8.10 9.90 0.00",
+    "(unlabeled space) (3150, 150) 4.00 4.60 0.00",
+    "(unlabeled space) (3150, 2150) 18.09 21.90 0.00",
+  ]
+}
+
+test "an island of dividers has no wall" {
+  island = "divider 1000 1000 3000 1000; divider 3000 1000 1000 2000; divider 1000 2000 1000 1000"
+  expect listing("{hall}; {island}; room 1200 1200 Desk")
+    == ["Desk (1200, 1200) 1.00 1.00 0.00", "(unlabeled space) (150, 150) 35.19 42.99 0.00"]
+}
+
+test "a wall that a divider carries on is split down the middle" {
+  expect listing("{hall}; wall 3150 0 3150 2150 200; divider 3150 2150 3150 5000") == [
+    "(unlabeled space) (150, 150) 13.90 17.49 0.00",
+    "(unlabeled space) (3150, 2150) 21.89 26.50 0.00",
+  ]
+}
+
+test "a divider in a wall, along its face, outside or short of the far side is ignored" {
+  line = each("0 0 8000 0", "0 150 8000 150", "0 -900 8000 -900", "4000 0 4000 3000")
+  [space, note] = listing("{hall}; divider {line}") else panic("there's a space and a note")
+  expect space == "(unlabeled space) (150, 150) 36.19 43.99 0.00"
+  expect note.starts_with("Ignored a divider at (4000, ")
+}
+
+test "a divider makes no spaces of a cavity" {
+  leaves = "{hall}; wall 3000 0 3000 5000 100; wall 3180 0 3180 5000 100"
+  expect listing("{leaves}; divider 3000 900 3180 900")
+    == listing(leaves) + ["Ignored a divider at (3090, 900), which divides nothing"]
+}
+
+test "a space's half of a cavity wall is shared among its parts" {
+  leaves = "wall 2900 0 2900 5000 100; wall 3100 0 3100 5000 100"
+  divided = "{hall}; divider 0 1234 2900 1234"
+  expect listing("{divided}; {leaves}") == listing("{divided}; wall 3000 0 3000 5000 300")
+}
+
+test "an area that's halfway between two figures rounds up, as any other does" {
+  expect listing("{hall}; divider 3100 0 3100 5000") == [
+    "(unlabeled space) (150, 150) 13.87 17.23 0.00",
+    "(unlabeled space) (3100, 150) 22.33 26.77 0.00",
+  ]
+}
