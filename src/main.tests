@@ -377,3 +377,22 @@ test "a divider of no length is refused" with scenarios {
       == refusal("line 6: the two ends have to be different points")
   })
 }
+
+test "a slanted divider splits a room, and one that cuts off a thin strip is ignored"
+    with scenarios {
+  input = open_plan + """
+    room 800 600 Entry
+    room 5000 3000 Living
+    divider 4150 150 150 2150
+    divider 7800 0 7800 5000
+    """
+  expect_schedule("", input, 0, """
+    Floor: G
+    Room    At (mm)       Net m²  Gross m²  Voids m²
+    Entry   (800, 600)      4.00      5.89      0.00
+    Living  (5000, 3000)   32.19     38.10      0.00
+    Total                  36.19     43.99      0.00
+    Outline 43.99 m² = 43.99 gross + 0.00 voids
+    Ignored a divider at (7800, 2500), which divides nothing
+    """)
+}

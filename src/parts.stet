@@ -1,12 +1,13 @@
 // Finds the parts that dividers cut the spaces' floors into.
 import graph { UnionFind }
 import ./dividers { Dividers }
-import ./geometry { Point, Segment }
+import ./geometry { Area, Point, Segment }
 import ./layout { Layout }
 import ./nearest { Border, Borders }
 import ./network { Network }
-import ./plan { Corners }
-import ./roles { Roles, least_corner }
+import ./plan { Corners, Label }
+import ./roles { Roles, is_thin_as_cavity, least_corner }
+import ./survey { Place }
 
 // Rounding to the grid can change a length of divider by this many micrometres.
 const blur = 5.0
@@ -14,12 +15,26 @@ const blur = 5.0
 pub data Part {
   space: Size,
   tiles: List<Size> = [],
+  area: Area = 0,
   rim: List<Segment> = [],
+  labels: List<Label> = [],
   // The length of divider that it shares with each other part.
   shared: Map<Size, F64> = Map(),
 }
 
 pub fn Part.corner(self) -> Point { least_corner(@rim) }
+
+fn Part.is_thin(self) -> Bool { @labels.is_empty() and is_thin_as_cavity(@area, @rim) }
+
+// The table has rooms by name, then undivided spaces, and then unlabeled ones. A thin part won't be
+// in it, so it comes last.
+fn Part.table_order(self) -> (Int, Text, Point) {
+  match @labels {
+    [label] => (0, label.name, label.at)
+    [] => (if @is_thin() { 3 } else { 2 }, "", @corner())
+    else => (1, "", @corner())
+  }
+}
 
 pub data Parts {
   all: List<Part>,
@@ -29,6 +44,8 @@ pub data Parts {
   borders: Borders = Borders.of([]),
   // Whether each divider separates two parts.
   in_use: List<Bool> = [],
+  // Where each label is, among the parts.
+  places: List<Place> = [],
 }
 
 // A floor that's been cut into tiles again, along its dividers as well.
@@ -46,7 +63,8 @@ pub fn Sheet.of(network: Network, voids: [Corners], roles: Roles, dividers: Divi
   Sheet { layout, roles, dividers, barrier_count: barriers.size }
 }
 
-pub fn Sheet.parts(self) -> Parts {
+// `places` says where each label is, among the whole spaces.
+pub fn Sheet.parts(self, labels: [Label], places: [Place]) -> Parts {
   var joined = UnionFind.new()
   for edge in @layout.graph.edges {
     is_floor = @space_under(edge.left) is not none and @space_under(edge.right) is not none
@@ -56,7 +74,13 @@ pub fn Sheet.parts(self) -> Parts {
   }
 
   loop {
-    parts = @grouped(joined.labels(@layout.tiles.size))
+    var parts = @grouped(joined.labels(@layout.tiles.size))
+    for i, label in labels {
+      place = @place_among(parts, label.at, places[i])
+      if place is :in_space(part) { parts.all[part].labels.push(label) }
+      parts.places.push(place)
+    }
+
     var is_settled = true
     for number, part in parts.all {
       host = parts.host_of(number) else continue
@@ -68,12 +92,13 @@ pub fn Sheet.parts(self) -> Parts {
   }
 }
 
-// Returns the part that holds a point of this space's floor. Cutting again may have moved a wall's
-// face over the point.
-pub fn Sheet.part_at(self, parts: Parts, point: Point, space: Size) -> Size {
+fn Sheet.place_among(self, parts: Parts, point: Point, undivided: Place) -> Place {
+  :in_space(space) = undivided else return undivided
   found = parts.of_tile[@layout.graph.face_at(point)]
-  if found is some(part) and parts.all[part].space == space { return part }
-  parts.borders.nearest(point, part => parts.all[part].space == space)
+  if found is some(part) and parts.all[part].space == space { return :in_space(part) }
+
+  // Cutting again has moved the edge of the floor past the point.
+  :in_space(parts.borders.nearest(point, part => parts.all[part].space == space))
 }
 
 // Returns the space whose floor the tile is, whether or not a void covers it.
@@ -95,7 +120,9 @@ fn Sheet.grouped(self, groups: [Size]) -> Parts {
     space = @space_under(tile) else continue
     if not numbers.has(group) { numbers[group] = parts.empty_part(space) }
     parts.of_tile[tile] = numbers[group]
-    parts.all[numbers[group]].tiles.push(tile)
+    edit part = parts.all[numbers[group]]
+    part.tiles.push(tile)
+    part.area += @layout.tiles[tile].area
   }
 
   @follow_edges(edit parts)
@@ -152,12 +179,15 @@ fn Parts.host_of(self, number: Size) -> Size? {
   part = @all[number]
   if @of_space[part.space].size == 1 { return none }
 
-  // It wasn't a divider that cut this off. It's a crack in a wall, or the like.
-  if part.shared.all((_, length) => length <= blur) {
+  most = part.shared.values().max() else 0.0
+  if most <= blur {
+    // It wasn't a divider that cut this off. It's a crack in a wall, or the like.
     return @borders.nearest(part.corner(), other => {
       other != number and @all[other].space == part.space
     })
   }
 
-  none
+  if not part.is_thin() { return none }
+  tied = part.shared.keys().filter(other => part.shared[other] >= most - blur)
+  tied.min_by(other => (@all[other].table_order(), other))
 }

@@ -48,3 +48,41 @@ test "an area that's halfway between two figures rounds up, as any other does" {
     "(unlabeled space) (3100, 150) 22.33 26.77 0.00",
   ]
 }
+
+// It's 80 mm wide, with 14.10 m² to its west and 21.71 m² to its east.
+const strip = "divider 3150 0 3150 5000; divider 3230 0 3230 5000"
+
+test "a thin part stands by itself if it has a label" {
+  expect listing("{hall}; {strip}; room 3190 900 Sill")[0] == "Sill (3190, 900) 0.38 0.42 0.00"
+}
+
+test "on a tie, a thin part joins the first in the table" {
+  west = "Ignored a divider at (3150, 2500), which divides nothing"
+  east = "Ignored a divider at (3230, 2500), which divides nothing"
+  expect listing("{hall}; {strip}; room 900 900 B; room 5000 900 A")
+    == ["A (5000, 900) 22.09 26.50 0.00", "B (900, 900) 14.10 17.49 0.00", east]
+  expect listing("{hall}; {strip}; room 900 900 A; room 5000 900 {each("A", "B")}").has(west)
+  expect listing("{hall}; {strip}").has(west)
+  expect listing("{hall}; {strip}; room 5000 900 A; room 6000 900 B").has(east)
+  expect listing("{hall}; {strip}; room 900 900 A; room 999 900 B; room 5000 900 Z").has(east)
+}
+
+test "a thin part joins the one with which it shares the most divider" {
+  rooms = "divider 0 2150 3150 2150; room 900 900 A; room 900 3000 B; room 5000 900 C"
+  expect listing("{hall}; {strip}; {rooms}")[2] == "C (5000, 900) 22.09 26.50 0.00"
+}
+
+test "a thin part behind another joins the same room" {
+  lines = "{hall}; divider 230 0 230 5000; divider 310 0 310 5000"
+  expect listing(lines) == [
+    "(unlabeled space) (150, 150) 36.19 43.99 0.00",
+    "Ignored a divider at (230, 2500), which divides nothing",
+    "Ignored a divider at (310, 2500), which divides nothing",
+  ]
+}
+
+test "a space that's all thin parts stays whole" {
+  duct = "{hall}; wall 350 0 350 5000 100"
+  expect listing("{duct}; divider 225 0 225 5000")
+    == listing(duct) + ["Ignored a divider at (225, 2500), which divides nothing"]
+}

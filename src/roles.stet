@@ -68,9 +68,11 @@ fn floor_face(tile: Tile) -> Size? {
   if tile.is_solid { none } else { tile.face }
 }
 
+fn Flooring.is_space(self) -> Bool { @is_labeled or not is_thin_as_cavity(@area, @rim) }
+
 // A long strip's width is twice its area over its perimeter, and an Area is doubled already.
-fn Flooring.is_space(self) -> Bool {
-  @is_labeled or F64(@area) > widest_cavity * @rim.sum(line => line.length())
+pub fn is_thin_as_cavity(area: Area, rim: [Segment]) -> Bool {
+  F64(area) <= widest_cavity * rim.sum(line => line.length())
 }
 
 // Takes in the open faces that lie along the building, and returns whether there were any.

@@ -96,16 +96,13 @@ pub fn Survey.divided(
   if dividers.lines.is_empty() { return self }
 
   sheet = Sheet.of(network, voids, @roles, dividers)
-  found = sheet.parts()
+  found = sheet.parts(labels, @places)
   surveyor = Surveyor { network, layout: sheet.layout, roles: @roles, borders: found.borders }
   Survey {
     ..self,
     ledger: @ledger.shared_out(found.of_space, surveyor.estimate(found)),
     corners: found.all.map(part => part.corner()),
-    places: List.filled_by(labels.size, i => {
-      :in_space(space) = @places[i] else return @places[i]
-      :in_space(sheet.part_at(found, labels[i].at, space))
-    }),
+    places: found.places,
     in_use: found.in_use,
   }
 }
