@@ -396,3 +396,42 @@ test "a slanted divider splits a room, and one that cuts off a thin strip is ign
     Ignored a divider at (7800, 2500), which divides nothing
     """)
 }
+
+test "a divider encloses nothing, and a label on one is flagged" with scenarios {
+  input = """
+    floor G
+    wall 0 0 3000 0 300
+    wall 4000 0 8000 0 300
+    wall 8000 0 8000 5000 300
+    wall 8000 5000 0 5000 300
+    wall 0 5000 0 0 300
+    room 2000 2500 Shop
+    divider 3000 0 4000 0
+    floor First
+    wall 0 0 8000 0 300
+    wall 8000 0 8000 5000 300
+    wall 8000 5000 0 5000 300
+    wall 0 5000 0 0 300
+    divider 3150 0 3150 5000
+    room 1500 2500 Kitchen
+    room 3150 2500 Dining
+    """
+  expect_schedule("", input, 1, """
+    Floor: G
+    Room   At (mm)       Net m²  Gross m²  Voids m²
+    Shop   (2000, 2500)       -         -         -  NOT ENCLOSED: open to the outside
+    Total                  0.00      0.00      0.00
+    Outline 0.00 m² = 0.00 gross + 0.00 voids
+    Ignored a divider at (3500, 0), which divides nothing
+
+    Floor: First
+    Room               At (mm)       Net m²  Gross m²  Voids m²
+    Dining             (3150, 2500)       -         -         -  NOT MEASURED: the label is on a divider
+    Kitchen            (1500, 2500)   14.10     17.49      0.00
+    (unlabeled space)  (3150, 150)    22.09     26.50      0.00
+    Total                             36.19     43.99      0.00
+    Outline 43.99 m² = 43.99 gross + 0.00 voids
+
+    All floors: 36.19 m² net, 43.99 m² gross, 0.00 m² voids
+    """)
+}

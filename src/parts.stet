@@ -94,6 +94,8 @@ pub fn Sheet.parts(self, labels: [Label], places: [Place]) -> Parts {
 
 fn Sheet.place_among(self, parts: Parts, point: Point, undivided: Place) -> Place {
   :in_space(space) = undivided else return undivided
+  if @dividers.under(point).any(cut => parts.in_use[cut]) { return :on_divider }
+
   found = parts.of_tile[@layout.graph.face_at(point)]
   if found is some(part) and parts.all[part].space == space { return :in_space(part) }
 

@@ -86,3 +86,19 @@ test "a space that's all thin parts stays whole" {
   expect listing("{duct}; divider 225 0 225 5000")
     == listing(duct) + ["Ignored a divider at (225, 2500), which divides nothing"]
 }
+
+test "a label anywhere on a divider that's in use is flagged, unless it's not in a space" {
+  lines = "divider 3000 -900 3000 3000; divider 0 2000 3000 2000"
+  labels = "room 3000 -500 A; room 3000 0 B; room 3000 2500 C; room 3000.003 900 D"
+  expect listing("{hall}; {lines}; {labels}")[..4] == [
+    "A (3000, -500) - - - NOT ENCLOSED: open to the outside",
+    "B (3000, 0) - - - NOT MEASURED: the label is inside a wall",
+    "C (3000, 2500) - - - NOT MEASURED: the label is on a divider",
+    "D (3000.003, 900) 30.92 37.22 0.00",
+  ]
+}
+
+test "a label on an ignored divider is measured" {
+  (line, at) = each(("3000 0 3000 3000", 3000), ("200 0 200 5000", 200), ("7800 0 7800 5000", 7800))
+  expect listing("{hall}; divider {line}; room {at} 900 A")[0] == "A ({at}, 900) 36.19 43.99 0.00"
+}

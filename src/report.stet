@@ -100,6 +100,7 @@ fn fault_text(fault: Fault) -> Text {
     :not_enclosed => "NOT ENCLOSED: open to the outside"
     :not_separated(at) => "NOT ENCLOSED: open to another room, in the space at {point_text(at)}"
     :label_in_wall => "NOT MEASURED: the label is inside a wall"
+    :label_on_divider => "NOT MEASURED: the label is on a divider"
   }
 }
 

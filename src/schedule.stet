@@ -18,7 +18,7 @@ pub data Row { title: Title, areas: Areas }
 
 // Why a room has no area. It's `not_separated` if another label is in the same space, whose corner
 // this holds.
-pub type Fault = not_enclosed | not_separated(Point) | label_in_wall
+pub type Fault = not_enclosed | not_separated(Point) | label_in_wall | label_on_divider
 
 pub data Flag { label: Label, fault: Fault }
 
@@ -70,6 +70,7 @@ pub spec fn Schedule.follows(self, labels: [Label], found: Survey) -> Bool {
       match found.places[i] {
         :in_the_open => @flags.has(Flag { label, fault: :not_enclosed })
         :in_wall => @flags.has(Flag { label, fault: :label_in_wall })
+        :on_divider => @flags.has(Flag { label, fault: :label_on_divider })
         :in_space(space) => space < @rows.size
           and if found.places.count(place => place == :in_space(space)) == 1 {
             @rows[space].title == :room(label)
@@ -255,6 +256,7 @@ fn fault_of(place: Place, titles: [Title]) -> Fault? {
   match place {
     :in_the_open => :not_enclosed
     :in_wall => :label_in_wall
+    :on_divider => :label_on_divider
     :in_space(space) => if titles[space] is :undivided(corner) {
       :not_separated(corner)
     } else {

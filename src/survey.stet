@@ -11,7 +11,7 @@ import ./planar { Edge, face_area, outside }
 import ./roles { Roles, least_corner }
 
 // Where a label is.
-pub type Place = in_space(Size) | in_wall | in_the_open
+pub type Place = in_space(Size) | in_wall | on_divider | in_the_open
 
 pub data Survey {
   ledger: Ledger,

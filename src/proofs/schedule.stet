@@ -6,6 +6,7 @@ spec fn fault_for(place: Place, titles: [Title]) -> Fault? {
   match place {
     :in_the_open => :not_enclosed
     :in_wall => :label_in_wall
+    :on_divider => :label_on_divider
     :in_space(space) => if titles.get(space) is some(:undivided(corner)) {
       :not_separated(corner)
     } else {
