@@ -1,48 +1,176 @@
 // Joins dividers to the walls and to each other. The walls stay as they are.
 import ./box_tree { BoxTree }
-import ./geometry { Bounds, Point, Segment }
-import ./pieces { Piece, Pieces, are_touching, contacts, touching }
+import ./gaps { Gap }
+import ./geometry { Bounds, Point, Segment, sides }
+import ./pieces { Piece, Pieces, are_touching, contacts, distance, part_within, touching }
 import ./plan { distinct }
 import ./wall { Wall }
 
-// A seal runs from where a divider touches something to that thing's spine, so that rounding leaves
-// no way between them.
+// What's within this many of a gap's widths is at the same place. Lines that meet further away than
+// that are within 15 degrees of each other, and have a slit between them.
+const vicinity = 4
+
+// The span is the shortest line from one end of a divider to a target.
+data Bridge { divider: Size, target: Size, span: Segment, width: Int }
+
 pub type Dividers {
-  pub readonly lines: List<Segment>,
+  lines: List<Segment> = [],
+  bridges: List<Bridge> = [],
+  // The lines that split floor: the dividers, and then the spans that close their gaps.
+  pub readonly cuts: List<Segment> = [],
+  // A seal runs from where a cut touches something to that thing's spine, so that rounding leaves
+  // no way between them.
   pub readonly seals: List<Segment> = [],
   index: BoxTree = BoxTree.of([]),
 }
 
 // All that a divider can be joined to. The dividers come first, and then the solid pieces.
-type Targets { all: List<Piece>, index: BoxTree }
+type Targets { all: List<Piece>, divider_count: Size, index: BoxTree, tolerance: Int }
 
-pub fn Dividers.joined(lines: [Segment], walls: [Wall]) -> Dividers {
-  if lines.is_empty() { return Dividers { lines } }
+pub fn Dividers.joined(lines: [Segment], walls: [Wall], tolerance: Int) -> Dividers {
+  if lines.is_empty() { return Dividers {} }
 
   all = lines.map(line => Piece { body: line.ends(), spine: line }) + Pieces.of(walls).all
-  targets = Targets { index: BoxTree.of(all.map(piece => Bounds.around(piece.body))), all }
-  seals = lines.flat_map(line => targets.seals(line))
+  index = BoxTree.of(all.map(piece => Bounds.around(piece.body)))
+  targets = Targets { all, divider_count: lines.size, index, tolerance }
+  bridges = targets.choose_bridges()
+  cuts = lines + bridges.map(bridge => bridge.span)
+  seals = cuts.flat_map(cut => targets.seals(cut)).filter(seal => seal.from != seal.to)
   Dividers {
     lines,
-    seals: distinct(seals.filter(seal => seal.from != seal.to)),
-    index: BoxTree.of(lines.map(line => line.bounds())),
+    bridges,
+    cuts,
+    seals: distinct(seals),
+    index: BoxTree.of(cuts.map(cut => cut.bounds())),
   }
 }
 
-fn Targets.seals(self, line: Segment) -> List<Segment> {
-  @index.search(box => line.meets(box.grown(touching + 1))).flat_map(target => {
-    Piece { body, spine } = @all[target]
-    contacts(line.ends(), body).flat_map(at => [line.shortest_from(at), spine.shortest_from(at)])
+// Goes from the narrowest gap to the widest, since closing one often closes others.
+fn Targets.choose_bridges(self) -> List<Bridge> {
+  var chosen = List<Bridge>(), on_target = List.filled(@all.size, List<Bridge>())
+  for bridge in @possible_bridges().sorted_by(each => each.width) {
+    if not (touching < bridge.width <= @tolerance) { continue }
+    if @is_behind_wall(bridge) or @is_closed(bridge, on_target[bridge.target]) { continue }
+    chosen.push(bridge)
+    on_target[bridge.divider].push(bridge)
+    on_target[bridge.target].push(bridge)
+  }
+
+  chosen
+}
+
+fn Targets.possible_bridges(self) -> List<Bridge> {
+  var bridges = List<Bridge>()
+  for divider in 0..@divider_count {
+    for end in @all[divider].body { bridges.extend(@bridges_from(divider, end, @tolerance)) }
+  }
+
+  bridges
+}
+
+// Returns a bridge to each target that may be within `reach`, narrowest first. On a tie, the walls
+// come before the dividers.
+fn Targets.bridges_from(self, divider: Size, end: Point, reach: Int) -> List<Bridge> {
+  bridges = @index.overlapping(Bounds.around([end]).grown(reach + 1)).map(target => {
+    body = @all[target].body
+    span = sides(body).map(side => side.shortest_from(end)).min_by(line => line.length())
+      else panic("a body has sides")
+    Bridge { divider, target, span, width: distance([end], body) }
+  })
+
+  bridges.sorted_by(bridge => (bridge.width, not @is_solid(bridge.target)))
+}
+
+fn Targets.is_solid(self, target: Size) -> Bool { target >= @divider_count }
+
+// Tests whether a solid piece stands in the gap, and is nearer than that to both of its sides.
+fn Targets.is_behind_wall(self, bridge: Bridge) -> Bool {
+  @near(bridge.span).filter(third => @is_solid(third)).any(third => {
+    body = @all[third].body
+    distance(body, [bridge.span.from]) < bridge.width
+      and distance(body, @all[bridge.target].body) < bridge.width - touching
+      and are_touching(body, bridge.span.ends())
   })
 }
 
-// Returns the positions of the dividers that the point is on.
-pub fn Dividers.under(self, point: Point) -> List<Size> {
-  near = @index.overlapping(Bounds.around([point]).grown(touching + 1))
-  near.filter(cut => are_touching([point], @lines[cut].ends()))
+// The end is already joined to all that's nearer to it, starting with its own divider. Tests
+// whether the target is joined to one of those here. `earlier` has the target's bridges so far.
+fn Targets.is_closed(self, bridge: Bridge, earlier: [Bridge]) -> Bool {
+  here = Bounds.around([bridge.span.from]).grown(vicinity * bridge.width)
+  for Bridge { target: nearer, .. } in @bridges_from(
+    bridge.divider, bridge.span.from, bridge.width,
+  ) {
+    if nearer == bridge.target { break }
+    is_bridged = earlier.any(other => {
+      (other.divider == nearer or other.target == nearer) and other.span.meets(here)
+    })
+
+    if is_bridged or @meet_within(nearer, bridge.target, here) { return true }
+  }
+
+  false
 }
 
-// Returns the dividers that divide nothing, given which of them are in use.
+// Solid pieces that are within the tolerance of each other have had their own gap closed.
+fn Targets.meet_within(self, first: Size, second: Size, box: Bounds) -> Bool {
+  reach = if @is_solid(first) and @is_solid(second) { @tolerance } else { touching }
+  (a, b) = (@all[first].body, @all[second].body)
+  (a_part, b_part) = (part_within(a, box), part_within(b, box))
+  distance(a, b) <= reach and distance(a_part, b_part) <= reach + touching
+}
+
+fn Targets.near(self, line: Segment) -> List<Size> {
+  @index.search(box => line.meets(box.grown(touching + 1)))
+}
+
+fn Targets.seals(self, cut: Segment) -> List<Segment> {
+  @near(cut).flat_map(target => {
+    Piece { body, spine } = @all[target]
+    contacts(cut.ends(), body).flat_map(at => [cut.shortest_from(at), spine.shortest_from(at)])
+  })
+}
+
+// Returns the positions of the cuts that the point is on.
+pub fn Dividers.under(self, point: Point) -> List<Size> {
+  near = @index.overlapping(Bounds.around([point]).grown(touching + 1))
+  near.filter(cut => are_touching([point], @cuts[cut].ends()))
+}
+
+// Returns whether each cut is in use, given whether it lies between two spaces.
+pub fn Dividers.in_use(self, separates: [Bool]) -> List<Bool> {
+  var in_use = copy separates
+
+  // A divider may separate two spaces by its bridges alone, as when it ends between two walls.
+  for number, bridge in @bridges {
+    own = @dividers_of(bridge)
+    if not separates[@lines.size + number] or own.any(divider => separates[divider]) { continue }
+    for divider in own { in_use[divider] = true }
+  }
+
+  for number, bridge in @bridges {
+    if @dividers_of(bridge).all(divider => in_use[divider]) { in_use[@lines.size + number] = true }
+  }
+
+  in_use
+}
+
+fn Dividers.dividers_of(self, bridge: Bridge) -> List<Size> {
+  [bridge.divider, bridge.target].filter(target => target < @lines.size)
+}
+
+// Returns the gaps to report, given which cuts are in use.
+pub fn Dividers.gaps(self, in_use: [Bool]) -> List<Gap> {
+  var closed = List<Gap>()
+  for number, bridge in @bridges {
+    if in_use[@lines.size + number] {
+      closed.push(Gap { at: bridge.span.middle(), width: bridge.width })
+    }
+  }
+
+  closed
+}
+
+// Returns the dividers that divide nothing, given which cuts are in use.
 pub fn Dividers.ignored(self, in_use: [Bool]) -> List<Segment> {
   var unused = List<Segment>()
   for number, line in @lines {

@@ -435,3 +435,21 @@ test "a divider encloses nothing, and a label on one is flagged" with scenarios 
     All floors: 36.19 m² net, 43.99 m² gross, 0.00 m² voids
     """)
 }
+
+test "a divider's gap is closed and reported, and a void is split by it" with scenarios {
+  input = open_plan + """
+    room 1500 2500 Kitchen
+    room 6000 2500 Living
+    void 2650 1000 4150 2000
+    divider 3150 -500 3150 4842
+    """
+  expect_schedule("", input, 0, """
+    Floor: G
+    Room     At (mm)       Net m²  Gross m²  Voids m²
+    Kitchen  (1500, 2500)   13.60     16.99      0.50
+    Living   (6000, 2500)   21.09     25.50      1.00
+    Total                   34.69     42.49      1.50
+    Outline 43.99 m² = 42.49 gross + 1.50 voids
+    Closed a gap of 8 mm at (3150, 4846)
+    """)
+}

@@ -42,7 +42,7 @@ pub data Parts {
   of_space: List<List<Size>>,
   of_tile: List<Size?>,
   borders: Borders = Borders.of([]),
-  // Whether each divider separates two parts.
+  // Whether each of the dividers' cuts is in use.
   in_use: List<Bool> = [],
   // Where each label is, among the parts.
   places: List<Place> = [],
@@ -53,12 +53,12 @@ pub type Sheet {
   pub readonly layout: Layout,
   roles: read Roles,
   dividers: read Dividers,
-  // The layout's first sources are the lines that floor doesn't run across, dividers first.
+  // The layout's first sources are the lines that floor doesn't run across, the cuts first.
   barrier_count: Size,
 }
 
 pub fn Sheet.of(network: Network, voids: [Corners], roles: Roles, dividers: Dividers) -> Sheet {
-  barriers = dividers.lines + dividers.seals + network.graph.edges.map(edge => edge.line)
+  barriers = dividers.cuts + dividers.seals + network.graph.edges.map(edge => edge.line)
   layout = Layout.of(network, voids, barriers)
   Sheet { layout, roles, dividers, barrier_count: barriers.size }
 }
@@ -142,7 +142,7 @@ fn Parts.empty_part(edit self, space: Size) -> Size {
 
 // Finds each part's rim, and the dividers that lie between parts.
 fn Sheet.follow_edges(self, edit parts: Parts) {
-  var dividing = List.filled(@dividers.lines.size, 0.0)
+  var dividing = List.filled(@dividers.cuts.size, 0.0)
   for edge in @layout.graph.edges {
     (left, right) = (parts.of_tile[edge.left], parts.of_tile[edge.right])
     if left == right { continue }
@@ -157,7 +157,7 @@ fn Sheet.follow_edges(self, edit parts: Parts) {
     parts.all[b].shared.get_or_insert(a, 0.0) += edge.line.length()
   }
 
-  parts.in_use = dividing.map(length => length > blur)
+  parts.in_use = @dividers.in_use(dividing.map(length => length > blur))
 
   // A whole space keeps its own rim. Cutting again can move that by a hair, or leave none of it.
   for space, own in parts.of_space {

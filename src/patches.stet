@@ -1,8 +1,7 @@
 // What repairs add to a floor, and whether that does more than close their own gaps.
 import ./box_tree { BoxTree }
 import ./geometry { Bounds, Point }
-import ./pieces { Pair, Pieces, are_touching, distance, touching }
-import ./polygon
+import ./pieces { Pair, Pieces, are_touching, distance, part_within, touching }
 
 // A body that's added to close the gap between a pair. `repair` says which repair it's part of.
 pub data Patch { repair: Size, pair: Pair, body: List<Point> }
@@ -47,17 +46,6 @@ fn Patch.is_kin(self, solids: Pieces, piece: Size, reach: Int) -> Bool {
     body = solids.all[own].body
     distance(whole, body) <= reach and distance(part, body) <= reach + touching
   })
-}
-
-// The new corners are rounded to the grid.
-fn part_within(body: [Point], box: Bounds) -> List<Point> {
-  size = box.low.vector_to(box.high)
-  var corners = body.map(corner => box.low.vector_to(corner))
-  corners = polygon.clip(corners, point => -point.x)
-  corners = polygon.clip(corners, point => -point.y)
-  corners = polygon.clip(corners, point => point.x - size.x)
-  corners = polygon.clip(corners, point => point.y - size.y)
-  corners.map(corner => box.low.moved(corner))
 }
 
 // Counts each corner that wasn't there before as part of the repairs that it touches.

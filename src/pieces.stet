@@ -4,6 +4,7 @@ import vectors { vec2 }
 import ./box_tree { BoxTree }
 import ./geometry { Bounds, Point, Segment, line_crossing, rounded, sides }
 import ./network { Network }
+import ./polygon
 import ./wall { Wall }
 
 // Pieces this many micrometres apart are touching, since slanted faces are rounded to the grid.
@@ -71,6 +72,17 @@ pub fn contacts(a: [Point], b: [Point]) -> List<Point> {
   a.filter(corner => are_touching([corner], b))
     + b.filter(corner => are_touching([corner], a))
     + crossings
+}
+
+// The new corners are rounded to the grid.
+pub fn part_within(body: [Point], box: Bounds) -> List<Point> {
+  size = box.low.vector_to(box.high)
+  var corners = body.map(corner => box.low.vector_to(corner))
+  corners = polygon.clip(corners, point => -point.x)
+  corners = polygon.clip(corners, point => -point.y)
+  corners = polygon.clip(corners, point => point.x - size.x)
+  corners = polygon.clip(corners, point => point.y - size.y)
+  corners.map(corner => box.low.moved(corner))
 }
 
 // Returns the clear distance between two shapes, each of which is a polygon or a line's two ends.

@@ -114,7 +114,7 @@ fn outline_text(outline: Int, total: Figures) -> Text {
 }
 
 fn notes(floor: Schedule) -> List<Text> {
-  var lines = floor.closed_gaps.sorted_by(gap => gap.at).map(gap => {
+  var lines = (floor.closed_gaps + floor.divider_gaps).sorted_by(gap => gap.at).map(gap => {
     "Closed a gap of {length_text(gap.width)} mm at {point_text(gap.at)}"
   })
 

@@ -34,6 +34,7 @@ pub data Schedule {
   overhangs: List<Overhang>,
   specks: List<Point>,
   infill: Infill = Infill {},
+  divider_gaps: List<Gap> = [],
   ignored_dividers: List<Segment> = [],
 }
 
@@ -137,11 +138,12 @@ fn draw_up(floor: Floor, tolerance: Int) -> Schedule {
   closed = gaps.close(infill.among(floor.walls), tolerance)
   network = Network.of(closed.walls, closed.links)
   whole = Survey.of(network, floor.labels, floor.voids)
-  joined = Dividers.joined(floor.dividers, closed.walls)
+  joined = Dividers.joined(floor.dividers, closed.walls, tolerance)
   found = whole.divided(network, floor.labels, floor.voids, joined)
   Schedule {
     ..list(floor, found, closed.gaps),
     infill,
+    divider_gaps: joined.gaps(found.in_use),
     ignored_dividers: joined.ignored(found.in_use),
   }
 }

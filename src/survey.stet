@@ -22,7 +22,7 @@ pub data Survey {
   // Where each label is, and how much of each void is outside the outline.
   places: List<Place>,
   void_overhangs: List<Area>,
-  // What the walls enclose, before any dividers, and which of those separate two spaces.
+  // What the walls enclose, before any dividers, and which of their cuts are in use.
   roles: Roles,
   in_use: List<Bool> = [],
 }
@@ -93,7 +93,7 @@ pub fn Survey.divided(
   voids: [Corners],
   dividers: Dividers,
 ) -> Survey {
-  if dividers.lines.is_empty() { return self }
+  if dividers.cuts.is_empty() { return self }
 
   sheet = Sheet.of(network, voids, @roles, dividers)
   found = sheet.parts(labels, @places)

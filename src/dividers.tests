@@ -1,0 +1,70 @@
+import ./samples { hall, listing }
+
+// Returns how many spaces these lines make of the hall, and the widths of the gaps that are listed.
+fn outcome(lines: Str, tolerance: Int = 10) -> (Int, List<Text>) {
+  printed = listing("{hall}; {lines}", tolerance)
+  widths: List<Text> =
+    printed.filter_map(line => { "{(try line.strip_prefix("Closed a gap of ")).cut(' ').0}" })
+
+  (printed.count(line => line.starts_with("(unlabeled")), widths)
+}
+
+test "a divider's gap is closed only if it's within the tolerance" {
+  expect outcome("divider 3000 160 3000 4845") == (2, ["10", "5"])
+  expect outcome("divider 3000 160.001 3000 4845") == (1, [])
+  expect outcome("divider 3000 150.002 3000 4850", 0) == (2, [])
+}
+
+test "a gap between dividers is listed once" {
+  south = "divider 3000 0 3000 2000"
+  expect outcome("{south}; divider 3000 2007 3000 5000") == (2, ["7"])
+  expect outcome("{south}; divider 0 2007 8000 2007") == (3, ["7"])
+  expect outcome("{south}; divider 0 2007 3000 2007; divider 3000 2007 8000 2007") == (3, ["7"])
+  expect outcome("{south}; divider 0 2000 2997 2000; divider 3000 2004 3000 5000")
+    == (3, ["3", "4"])
+}
+
+test "so is one to a corner, to a window in a wall, or from two dividers that meet" {
+  expect outcome("divider 156 158 5000 5000") == (2, ["6"])
+  expect outcome("divider 3000 158 3000 5000; opening 2000 0 3000 0") == (2, ["8"])
+  expect outcome("divider 3000 158 1000 5000; divider 3000 158 5000 5000") == (3, ["8"])
+}
+
+test "an overshoot isn't a gap" {
+  expect outcome("divider 3000 -155 3000 2005; divider 0 2000 3005 2000") == (2, [])
+}
+
+test "a wall's gap isn't listed again for a divider that ends beside it" {
+  partition = "wall 4000 0 4000 2000 100; wall 4000 2006 4000 5000 100"
+  expect outcome("{partition}; divider 0 {each("2000 4000 2000", "2003 3950 2003")}") == (3, ["6"])
+}
+
+test "a wide tolerance closes the same gap, and doesn't reach through a wall" {
+  expect outcome("divider 0 900 742 158", each(10, 1000)) == (2, ["8"])
+  lines = "wall 4000 0 4000 5000 100; divider 0 2500 4000 2500; divider 4400 0 4400 5000"
+  expect outcome(lines, 500) == (4, [])
+}
+
+test "a divider that ends between two walls is joined to both" {
+  partition = "wall 4000 0 4000 2000 100; wall 4000 2016 4000 5000 100"
+  expect outcome("{partition}; divider 0 2007 4000 2007") == (3, ["7", "9"])
+  expect outcome("{partition}; divider 900 2007 4000 2007") == (2, ["7", "9"])
+}
+
+test "a stray divider has no gaps listed, but for those that separate two spaces" {
+  expect outcome("divider 3000 0 3000 5000; divider 3005 900 4000 900") == (2, [])
+  broken = "divider 3000 0 3000 1997; divider 3000 2004 3000 5000"
+  expect outcome("{broken}; divider 2000 2000 4000 2000") == (2, ["3", "4"])
+}
+
+test "the slit behind a divider that's out of true takes no wall from its room" {
+  printed = listing("{hall}; divider 150 150 3150 155; divider 3150 155 3150 5000")
+  expect printed[0] == "(unlabeled space) (150, 150) 14.10 17.49 0.00"
+}
+
+test "no wall is lengthened or mitred for a divider" {
+  stub = "{hall}; wall 3000 0 3000 2000 400"
+  expect listing("{stub}; divider 3000 2300 3000 5000", 400)[..2]
+    == listing("{stub}; divider 3000 2000 3000 5000", 400)
+  expect listing("{stub}; divider 3000 2000 5000 2000")[..1] == listing(stub)
+}
