@@ -453,3 +453,47 @@ test "a divider's gap is closed and reported, and a void is split by it" with sc
     Closed a gap of 8 mm at (3150, 4846)
     """)
 }
+
+test "loose ends show a doorway whose opening is ignored" with scenarios {
+  input = """
+    floor G
+    wall 0 0 3000 0 300
+    wall 4000 0 8000 0 300
+    wall 8000 0 8000 5000 300
+    wall 8000 5000 0 5000 300
+    wall 0 5000 0 0 300
+    room 2000 2500 Shop
+    opening 3000 150 4000 150
+    """
+  expect_schedule("--loose-ends", input, 1, """
+    Floor: G
+    Room   At (mm)       Net m²  Gross m²  Voids m²
+    Shop   (2000, 2500)       -         -         -  NOT ENCLOSED: open to the outside
+    Total                  0.00      0.00      0.00
+    Outline 0.00 m² = 0.00 gross + 0.00 voids
+    Ignored an opening at (3500, 150), which continues no wall
+    Loose end at (3000, 0)
+    Loose end at (4000, 0)
+    """)
+}
+
+test "loose ends show a divider that stops short" with scenarios {
+  input = open_plan + """
+    room 1500 2500 Kitchen
+    room 6000 2500 Living
+    void 2650 1000 4150 2000
+    divider 3150 -500 3150 4842
+    """
+  expect_schedule("--tolerance 5 --loose-ends", input, 1, """
+    Floor: G
+    Room               At (mm)       Net m²  Gross m²  Voids m²
+    Kitchen            (1500, 2500)       -         -         -  NOT ENCLOSED: open to another room, in the space at (150, 150)
+    Living             (6000, 2500)       -         -         -  NOT ENCLOSED: open to another room, in the space at (150, 150)
+    (undivided space)  (150, 150)     34.69     42.49      1.50
+    Total                             34.69     42.49      1.50
+    Outline 43.99 m² = 42.49 gross + 1.50 voids
+    Ignored a divider at (3150, 2171), which divides nothing
+    Loose end at (3150, -500)
+    Loose end at (3150, 4842)
+    """)
+}

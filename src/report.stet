@@ -16,21 +16,23 @@ data Line { is_room: Bool, name: Text, at: Point, cells: List<Text> }
 const headings: List<Text> = ["Room", "At (mm)", "Net m²", "Gross m²", "Voids m²"]
 const alignments: List<Align> = [:left, :left, :right, :right, :right]
 
-pub fn render(schedules: [Schedule]) -> Text {
+// `loose_ends` has the ones to list for each floor.
+pub fn render(schedules: [Schedule], loose_ends: [List<Point>]) -> Text {
   claim every floor in schedules { result.contains(table_text(floor)) }
 
-  var sections = schedules.map(floor => render_floor(floor))
+  var sections = List.filled_by(schedules.size, i => render_floor(schedules[i], loose_ends[i]))
   if schedules.size > 1 { sections.push(render_building(schedules)) }
   sections.join("\n")
 }
 
-fn render_floor(floor: Schedule) -> Text {
+fn render_floor(floor: Schedule, loose_ends: [Point]) -> Text {
   claim result.contains(table_text(floor))
 
   var text = "Floor: {printf.replace_control_chars(floor.floor)}\n"
   text += table_text(floor)
   text += outline_text(hundredths(floor.outline), total_of([floor]))
   for note in notes(floor) { text += "{note}\n" }
+  for at in loose_ends { text += "Loose end at {point_text(at)}\n" }
   text
 }
 

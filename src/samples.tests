@@ -42,7 +42,7 @@ pub const hall =
 // tolerance is in millimetres.
 pub fn listing(lines: Str, tolerance: Int = 10) -> List<Text> {
   floor = plan.parse("floor G\n" + lines.replace(";", "\n"))[0]
-  page = report.render([Schedule.of(floor, 1000 * tolerance)])
+  page = report.render([Schedule.of(floor, 1000 * tolerance)], [[]])
   page.lines()[2..]
     .filter(line => not (line.starts_with("Total") or line.starts_with("Outline")))
     .map(line => line.words().list().join(" "))

@@ -45,3 +45,6 @@ expect_text err 'no such file or folder'
 
 expect_exit 0 "$PROGRAM" --help
 expect_text out usage
+expect_text out 'opening X1 Y1 X2 Y2 [THICKNESS]'
+expect_text out 'divider X1 Y1 X2 Y2'
+expect_text out --loose-ends
