@@ -4,7 +4,7 @@ import random
 
 const columns = 4
 const rows = 3
-const pixel = 50
+pub const pixel = 50
 
 // All in millimetres.
 pub data Box { left: Int, bottom: Int, right: Int, top: Int }
@@ -115,11 +115,15 @@ fn angle_squares(sides: [Side]) -> List<Box> {
 // corners that the room has a part in along with another room, which are `contested`.
 pub data Room { at: (Int, Int), net: F64 = 0, gross: F64 = 0, contested: F64 = 0 }
 
+// A pixel within the outline, by its centre, and the rooms that have a part in it.
+pub data Pixel { at: (Int, Int), owners: List<Int>, is_solid: Bool, is_void: Bool }
+
 pub data Measures {
   rooms: Map<Int, Room>,
   open_points: List<(Int, Int)>,
   void: F64 = 0,
   outline: F64 = 0,
+  pixels: List<Pixel> = [],
 }
 
 pub fn GridPlan.measure(self) -> Measures {
@@ -153,12 +157,10 @@ pub fn GridPlan.measure(self) -> Measures {
         )
       }
 
-      measures.count(
-        F64(pixel * pixel),
-        owners,
-        is_solid or number == 0,
-        @voids.any(box => box.holds(x, y)),
-      )
+      is_wall = is_solid or number == 0
+      is_void = @voids.any(box => box.holds(x, y))
+      measures.count(F64(pixel * pixel), owners, is_wall, is_void)
+      measures.pixels.push(Pixel { at: (x, y), owners: owners.keys(), is_solid: is_wall, is_void })
     }
   }
 

@@ -1,8 +1,9 @@
 import random
 import vectors { vec2 }
+import ./division
 import ./geometry { sides }
 import ./model { GridPlan }
-import ./samples { SmallPoint, SmallSegment }
+import ./samples { SmallPoint, SmallSegment, rectangle }
 import ./slanted { Bay, Pattern, SlantedPlan, Span }
 import ./units { millimetre }
 import ./wall { Wall }
@@ -95,6 +96,26 @@ test "so does one at any angle, far from the origin" (seed: Int) {
   // Rounding to the grid moves each face by about a micrometre, along some 30 m of wall.
   expect_matches(found, expected, 50)
   expect found.closed_gaps.is_empty()
+}
+
+test "so does one with dividers, even if they stop just short" (seed: Int) {
+  set_time_limit(120s)
+  grid = GridPlan.from_seed(seed)
+  var rng = random.stream(seed, 1)
+  lines = division.random_dividers(edit rng)
+  expected = division.divide(grid.measure(), lines)
+  placement = Placement { angle: if rng.chance(0.3) { 0 } else { 7 * rng.float() } }
+  var floor = placement.draw(grid, expected)
+  for line in lines {
+    short = [0, 0, 3, 7][rng.below(4)]
+    (x, y) = if line.left == line.right { (0, short) } else { (short, 0) }
+    from = placement.point((line.left + x, line.bottom + y))
+    floor.dividers.push(Segment { from, to: placement.point((line.right - x, line.top - y)) })
+  }
+
+  // A gap at a corner is closed across it, which moves up to 25 mm² of floor. The model gives a
+  // whole pixel of wall to the floor that's nearest to its centre.
+  expect_matches(Schedule.of(floor, 10 * millimetre), expected, 100, traded: 2500)
 }
 
 // Draws each wall in two pieces, which overlap, abut or have a break of up to 10 mm between them.
@@ -364,6 +385,72 @@ test "openings measure exactly as walls in their places do" (seed: Int) {
     == Schedule.of(floor, tolerance)
 }
 
+// A scribble with openings over some of its walls, and dividers that start near walls' corners and
+// each other's ends, or run along walls' faces.
+fn marked_scribble(edit rng: random.Rng) -> Floor {
+  var floor = scribble(edit rng)
+  floor.dividers = scribble(edit rng).walls.first_items(8).map(each => each.line)
+  for each in floor.walls {
+    body = each.body()
+    match rng.below(10) {
+      0 => floor.dividers.push(Segment { from: body[0], to: body[1] })
+      1 => floor.dividers.push(Segment { from: body[0], to: random_point(edit rng) })
+      2 => floor.openings.bare.push(each.stretch(1, 1.5).line)
+      3 => floor.openings.sized.push(each.stretch(-0.5, 0))
+      else => {}
+    }
+  }
+
+  floor
+}
+
+test "openings and dividers give the same schedule in any order, however often" (seed: Int) {
+  set_time_limit(120s)
+  var rng = random.new(seed)
+  floor = marked_scribble(edit rng)
+  var shuffled = copy floor
+  shuffled.dividers = floor.dividers.map(line => line.reversed()) + floor.dividers.first_items(2)
+  shuffled.openings.bare = floor.openings.bare.map(line => line.reversed())
+  shuffled.openings.sized = floor.openings.sized.map(each => each.reversed())
+  rng.shuffle(edit shuffled.dividers)
+  rng.shuffle(edit shuffled.openings.bare)
+  rng.shuffle(edit shuffled.openings.sized)
+  tolerance = rng.choice([0, 10_000, 400_000]) else panic("there are choices")
+  expect Schedule.of(shuffled, tolerance) == Schedule.of(floor, tolerance)
+}
+
+fn Schedule.totals(self) -> List<Area> {
+  areas = @rows.map(row => row.areas)
+  [
+    @outline,
+    areas.sum(each => each.net),
+    areas.sum(each => each.gross),
+    areas.sum(each => each.void),
+  ]
+}
+
+fn expect_only_shared_out(floor: Floor, tolerance: Int) {
+  divided = Schedule.of(floor, tolerance)
+  whole = Schedule.of(Floor { ..floor, dividers: [] }, tolerance)
+  expect divided.totals() == whole.totals()
+  expect divided.flags.filter(flag => flag.fault is :not_enclosed | :label_in_wall)
+    == whole.flags.filter(flag => flag.fault is :not_enclosed | :label_in_wall)
+  if divided.ignored_dividers == floor.in_standard_order().dividers {
+    expect Schedule { ..divided, ignored_dividers: [] } == whole
+  } else {
+    expect divided.rows.size > whole.rows.size
+  }
+}
+
+test "dividers only share out what's there, and are ignored just if they make no space" (
+  seed: Int,
+) {
+  set_time_limit(120s)
+  var rng = random.new(seed)
+  floor = marked_scribble(edit rng)
+  expect_only_shared_out(floor, [0, 10_000, 400_000][rng.below(3)])
+}
+
 // Tests whether a walk in 40 mm steps gets out of a scribble, while it stays `clearance` away from
 // every wall's rectangle. A negative clearance lets it into their edges.
 fn can_escape(walls: [Wall], start: Point, clearance: F64) -> Bool {
@@ -427,6 +514,27 @@ test "any walls at any scale give a schedule that adds up" (
   found = Schedule.of(floor, tolerance.length)
   expect found.rows.sum(row => row.areas.gross + row.areas.void) == found.outline
   expect found.flags.size + found.rows.count(row => row.title is :room(_)) == 1
+}
+
+test "any dividers at any scale only share out what's there" (
+  drawn: List<SmallSegment>,
+  labels: List<SmallPoint>,
+  scale: Scale,
+  thickness: Scale,
+  tolerance: Scale,
+) {
+  set_time_limit(120s)
+  around = sides(rectangle(0, 0, 9 * scale.length, 9 * scale.length))
+  lines =
+    drawn.map(small => Segment { from: scaled(small.from, scale), to: scaled(small.to, scale) })
+  floor = Floor {
+    name: "G",
+    walls: around.map(line => Wall { line, thickness: thickness.length }),
+    dividers: lines.first_items(8).filter(line => line.from != line.to),
+    labels: labels.first_items(4).map(at => Label { name: "A", at: scaled(at, scale) }),
+  }
+
+  expect_only_shared_out(floor, tolerance.length)
 }
 
 fn scaled(point: SmallPoint, scale: Scale) -> Point {
