@@ -50,7 +50,7 @@ fn Targets.choose_bridges(self) -> List<Bridge> {
   var chosen = List<Bridge>(), on_target = List.filled(@all.size, List<Bridge>())
   for bridge in @possible_bridges().sorted_by(each => each.width) {
     if not (touching < bridge.width <= @tolerance) { continue }
-    if @is_behind_wall(bridge) or @is_closed(bridge, on_target[bridge.target]) { continue }
+    if @is_behind_wall(bridge) or @is_closed(bridge, on_target) { continue }
     chosen.push(bridge)
     on_target[bridge.divider].push(bridge)
     on_target[bridge.target].push(bridge)
@@ -93,19 +93,18 @@ fn Targets.is_behind_wall(self, bridge: Bridge) -> Bool {
   })
 }
 
-// The end is already joined to all that's nearer to it, starting with its own divider. Tests
-// whether the target is joined to one of those here. `earlier` has the target's bridges so far.
-fn Targets.is_closed(self, bridge: Bridge, earlier: [Bridge]) -> Bool {
+// The end is already joined to its own divider, to all that's nearer than the target, and to what
+// those have been bridged to here. Tests whether the target is one of them, or meets one here.
+fn Targets.is_closed(self, bridge: Bridge, on_target: [List<Bridge>]) -> Bool {
   here = Bounds.around([bridge.span.from]).grown(vicinity * bridge.width)
-  for Bridge { target: nearer, .. } in @bridges_from(
-    bridge.divider, bridge.span.from, bridge.width,
-  ) {
-    if nearer == bridge.target { break }
-    is_bridged = earlier.any(other => {
-      (other.divider == nearer or other.target == nearer) and other.span.meets(here)
-    })
+  for nearer in @bridges_from(bridge.divider, bridge.span.from, bridge.width) {
+    if nearer.target == bridge.target { break }
+    var joined = Set.of([nearer.target])
+    for other in on_target[nearer.target] {
+      if other.span.meets(here) { joined.extend([other.divider, other.target]) }
+    }
 
-    if is_bridged or @meet_within(nearer, bridge.target, here) { return true }
+    if joined.any(other => @meet_within(other, bridge.target, here)) { return true }
   }
 
   false
@@ -116,6 +115,7 @@ fn Targets.meet_within(self, first: Size, second: Size, box: Bounds) -> Bool {
   reach = if @is_solid(first) and @is_solid(second) { @tolerance } else { touching }
   (a, b) = (@all[first].body, @all[second].body)
   (a_part, b_part) = (part_within(a, box), part_within(b, box))
+  if a_part.is_empty() or b_part.is_empty() { return false }
   distance(a, b) <= reach and distance(a_part, b_part) <= reach + touching
 }
 

@@ -24,6 +24,12 @@ test "a gap between dividers is listed once" {
     == (3, ["3", "4"])
 }
 
+test "so is one to where two others meet, whichever side it's on" {
+  (short, other) = each(("0 3000 1995", 5000), ("5000 3000 2005", 0))
+  lines = "divider 3000 {short}; divider 3000 2000 3000 {other}; divider 0 2000 8000 2000"
+  expect outcome(lines) == (4, ["5"])
+}
+
 test "so is one to a corner, to a window in a wall, or from two dividers that meet" {
   expect outcome("divider 156 158 5000 5000") == (2, ["6"])
   expect outcome("divider 3000 158 3000 5000; opening 2000 0 3000 0") == (2, ["8"])
