@@ -24,10 +24,17 @@ pub type Dividers {
   index: BoxTree = BoxTree.of([]),
 }
 
+pub spec fn Dividers.is_within(self, tolerance: Int) -> Bool {
+  every bridge in @bridges { bridge.width <= tolerance }
+}
+
 // All that a divider can be joined to. The dividers come first, and then the solid pieces.
 type Targets { all: List<Piece>, divider_count: Size, index: BoxTree, tolerance: Int }
 
 pub fn Dividers.joined(lines: [Segment], walls: [Wall], tolerance: Int) -> Dividers {
+  claim result.is_within(tolerance)
+  claim if lines.is_empty() { result.cuts.is_empty() }
+
   if lines.is_empty() { return Dividers {} }
 
   all = lines.map(line => Piece { body: line.ends(), spine: line }) + Pieces.of(walls).all
@@ -47,6 +54,8 @@ pub fn Dividers.joined(lines: [Segment], walls: [Wall], tolerance: Int) -> Divid
 
 // Goes from the narrowest gap to the widest, since closing one often closes others.
 fn Targets.choose_bridges(self) -> List<Bridge> {
+  claim every bridge in result { bridge.width <= @tolerance }
+
   var chosen = List<Bridge>(), on_target = List.filled(@all.size, List<Bridge>())
   for bridge in @possible_bridges().sorted_by(each => each.width) {
     if not (touching < bridge.width <= @tolerance) { continue }
@@ -160,6 +169,12 @@ fn Dividers.dividers_of(self, bridge: Bridge) -> List<Size> {
 
 // Returns the gaps to report, given which cuts are in use.
 pub fn Dividers.gaps(self, in_use: [Bool]) -> List<Gap> {
+  claim every limit: Int {
+    if @is_within(limit) {
+      every gap in result { gap.width <= limit }
+    }
+  }
+
   var closed = List<Gap>()
   for number, bridge in @bridges {
     if in_use[@lines.size + number] {

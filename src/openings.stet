@@ -9,6 +9,14 @@ import ./wall { Thickness, Wall }
 pub data Infill { walls: List<Wall> = [], ignored: List<Segment> = [] }
 
 pub fn fill(openings: Openings, walls: [Wall], tolerance: Int) -> Infill {
+  // No opening is lost, and no wall is put where there's no opening.
+  claim every each in openings.sized { result.walls.has(each) }
+  claim every line in openings.bare {
+    result.ignored.has(line) or any each in result.walls { each.line == line }
+  }
+
+  claim every each in result.walls { openings.sized.has(each) or openings.bare.has(each.line) }
+
   index = BoxTree.of(walls.map(each => each.line.bounds()))
   reach = max(tolerance, touching)
   var infill = Infill { walls: openings.sized }
@@ -33,4 +41,8 @@ fn thinnest_continued(line: Segment, walls: [Wall], reach: Int) -> Thickness? {
 }
 
 // Returns these walls with the drawn ones, in the order that they'd have if all were drawn.
-pub fn Infill.among(self, drawn: [Wall]) -> List<Wall> { distinct(drawn + @walls) }
+pub fn Infill.among(self, drawn: [Wall]) -> List<Wall> {
+  claim every each: Wall { result.has(each) == (drawn.has(each) or @walls.has(each)) }
+
+  distinct(drawn + @walls)
+}

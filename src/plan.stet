@@ -142,30 +142,63 @@ pub fn Floor.in_standard_order(self) -> Floor {
 
   Floor {
     name: @name,
-    walls: distinct(@walls.map(drawn => drawn.undirected())),
+    walls: standard_walls(@walls),
     openings: Openings {
-      sized: distinct(@openings.sized.map(drawn => drawn.undirected())),
-      bare: distinct(@openings.bare.map(drawn => drawn.undirected())),
+      sized: standard_walls(@openings.sized),
+      bare: standard_lines(@openings.bare),
     },
-    dividers: distinct(@dividers.map(drawn => drawn.undirected())),
+    dividers: standard_lines(@dividers),
     labels: distinct(@labels),
     voids: distinct(@voids),
     specks: distinct(@specks),
   }
 }
 
-pub proof fn standard_order_is_shared(floor: Floor, reordered: List<Wall>) {
-  require is_permutation(floor.walls, reordered)
-  claim identical(
-    Floor { ..floor, walls: reordered }.in_standard_order(),
-    floor.in_standard_order(),
-  )
+// The floors differ only in the order of their walls, openings and dividers.
+pub spec fn Floor.is_reordering_of(self, other: Floor) -> Bool {
+  identical(self, Floor { ..other, walls: @walls, openings: @openings, dividers: @dividers })
+    and is_permutation(other.walls, @walls)
+    and is_permutation(other.openings.sized, @openings.sized)
+    and is_permutation(other.openings.bare, @openings.bare)
+    and is_permutation(other.dividers, @dividers)
+}
 
-  permutation_map(floor.walls, reordered, drawn => drawn.undirected())
+pub proof fn standard_order_is_shared(floor: Floor, reordered: Floor) {
+  require reordered.is_reordering_of(floor)
+  claim identical(reordered.in_standard_order(), floor.in_standard_order())
+
+  walls_sort_alike(floor.walls, reordered.walls)
+  walls_sort_alike(floor.openings.sized, reordered.openings.sized)
+  lines_sort_alike(floor.openings.bare, reordered.openings.bare)
+  lines_sort_alike(floor.dividers, reordered.dividers)
+}
+
+proof fn walls_sort_alike(walls: [Wall], reordered: [Wall]) {
+  require is_permutation(walls, reordered)
+  claim standard_walls(reordered) == standard_walls(walls)
+
+  permutation_map(walls, reordered, drawn => drawn.undirected())
 
   // This step shortens the search.
   prove reordered.map(drawn => drawn.undirected()).sorted()
-    == floor.walls.map(drawn => drawn.undirected()).sorted()
+    == walls.map(drawn => drawn.undirected()).sorted()
+}
+
+proof fn lines_sort_alike(lines: [Segment], reordered: [Segment]) {
+  require is_permutation(lines, reordered)
+  claim standard_lines(reordered) == standard_lines(lines)
+
+  permutation_map(lines, reordered, drawn => drawn.undirected())
+
+  // This step shortens the search.
+  prove reordered.map(drawn => drawn.undirected()).sorted()
+    == lines.map(drawn => drawn.undirected()).sorted()
+}
+
+fn standard_walls(walls: [Wall]) -> List<Wall> { distinct(walls.map(drawn => drawn.undirected())) }
+
+fn standard_lines(lines: [Segment]) -> List<Segment> {
+  distinct(lines.map(drawn => drawn.undirected()))
 }
 
 // Returns each item once, in ascending order.

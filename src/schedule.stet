@@ -4,7 +4,7 @@ part proofs/schedule
 import ./dividers { Dividers }
 import ./gaps { Gap }
 import ./geometry { Area, Point, Segment, area_within, shoelace }
-import ./ledger { Amount, Areas }
+import ./ledger { Amount, Areas, Ledger }
 import ./network { Network }
 import ./openings { Infill }
 import ./plan { Floor, Label, are_distinct }
@@ -52,6 +52,14 @@ pub spec fn Schedule.times_flagged(self, label: Label) -> Int {
   @flags.count(flag => flag.label == label)
 }
 
+// The outline, and the total net, gross and void areas, are the ledger's.
+pub spec fn Schedule.shares_out(self, whole: Ledger) -> Bool {
+  @outline == whole.outline
+    and @rows.sum(row => row.areas.net) == whole.net()
+    and @rows.sum(row => row.areas.void) == whole.voids()
+    and @rows.sum(row => row.areas.gross) == whole.outline - whole.voids()
+}
+
 // Each of these labels gets one area or one flag, and never both. No other label gets either.
 pub spec fn Schedule.accounts_for(self, labels: [Label]) -> Bool {
   every label: Label {
@@ -86,9 +94,15 @@ pub fn Schedule.of(floor: Floor, tolerance: Int) -> Schedule {
   claim result.adds_up()
   claim result.accounts_for(floor.labels)
   claim every gap in result.closed_gaps { gap.width <= tolerance }
-  claim any Survey.of(_, labels, _) returned found {
+  claim every gap in result.divider_gaps { gap.width <= tolerance }
+  claim any Survey.divided(_, _, labels, _, _) returned found {
     result.follows(labels, found) and result.accounts_for(labels)
   }
+
+  claim floor.dividers.size > 0
+    or any Survey.of(_, labels, _) returned whole {
+      result.follows(labels, whole) and result.accounts_for(labels)
+    }
 
   claim any gaps.close(_, limit) returned closed {
     limit == tolerance and result.closed_gaps == closed.gaps
@@ -101,12 +115,10 @@ pub fn Schedule.of(floor: Floor, tolerance: Int) -> Schedule {
   draw_up(floor.in_standard_order(), tolerance)
 }
 
-pub proof fn wall_order_is_ignored(floor: Floor, reordered: List<Wall>, tolerance: Int) {
-  require is_permutation(floor.walls, reordered)
+pub proof fn line_order_is_ignored(floor: Floor, reordered: Floor, tolerance: Int) {
+  require reordered.is_reordering_of(floor)
   claim if Schedule.of(floor, tolerance) returns first {
-    if Schedule.of(Floor { ..floor, walls: reordered }, tolerance) returns second {
-      identical(first, second)
-    }
+    if Schedule.of(reordered, tolerance) returns second { identical(first, second) }
   }
 
   plan.standard_order_is_shared(floor, reordered)
@@ -117,21 +129,33 @@ fn draw_up(floor: Floor, tolerance: Int) -> Schedule {
   claim result.adds_up()
   claim result.accounts_for(floor.labels)
   claim every gap in result.closed_gaps { gap.width <= tolerance }
-  claim any Survey.of(_, labels, _) returned found {
+  claim every gap in result.divider_gaps { gap.width <= tolerance }
+  claim any Survey.divided(_, _, labels, _, _) returned found {
     result.follows(labels, found) and result.accounts_for(labels)
   }
+
+  claim floor.dividers.size > 0
+    or any Survey.of(_, labels, _) returned whole {
+      result.follows(labels, whole) and result.accounts_for(labels)
+    }
 
   claim any gaps.close(_, limit) returned closed {
     limit == tolerance and result.closed_gaps == closed.gaps
   }
 
-  // What's measured is the floor's own walls and voids, with just the gaps closed that are
-  // reported.
+  // What's measured is the floor's own walls, openings and voids, with just the gaps closed that
+  // are reported.
   claim gaps.close.calls.size <= 1
   claim before Survey.of(network, _, voids) {
     voids == floor.voids and any gaps.close(drawn, _) returned closed {
-      drawn == floor.walls and identical(network, Network.of(closed.walls, closed.links))
+      drawn == openings.fill(floor.openings, floor.walls, tolerance).among(floor.walls)
+        and identical(network, Network.of(closed.walls, closed.links))
     }
+  }
+
+  // So it's measured without its dividers, and they only share that out.
+  claim any Survey.of(_, labels, _) returned whole {
+    labels == floor.labels and result.shares_out(whole.ledger)
   }
 
   infill = openings.fill(floor.openings, floor.walls, tolerance)
@@ -155,6 +179,7 @@ fn list(floor: Floor, found: Survey, closed_gaps: [Gap]) -> Schedule {
   claim result.adds_up()
   claim result.accounts_for(floor.labels)
   claim result.follows(floor.labels, found)
+  claim result.shares_out(found.ledger)
   claim result.closed_gaps == closed_gaps
 
   titles = titles_of(floor.labels, found.places, found.corners)

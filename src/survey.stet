@@ -39,7 +39,7 @@ pub fn Survey.of(network: Network, labels: [Label], voids: [Corners]) -> Survey 
   claim result.ledger.outline == result.outline.sum(side => shoelace(side))
 
   // A space's net area is all of its tiles that no wall or void covers.
-  claim any Layout.of(_, _) returned layout {
+  claim any Layout.of(_, _, _) returned layout {
     any Roles.of(_, _, _) returned roles {
       every space, areas in result.ledger.spaces {
         areas.net == range_list(0, layout.tiles.size)
@@ -93,6 +93,9 @@ pub fn Survey.divided(
   voids: [Corners],
   dividers: Dividers,
 ) -> Survey {
+  claim result.ledger.has_totals_of((old self).ledger) and result.outline == (old self).outline
+  claim if dividers.cuts.is_empty() { identical(result, old self) }
+
   if dividers.cuts.is_empty() { return self }
 
   sheet = Sheet.of(network, voids, @roles, dividers)
