@@ -167,6 +167,7 @@ pub proof fn standard_order_is_shared(floor: Floor, reordered: Floor) {
   require reordered.is_reordering_of(floor)
   claim identical(reordered.in_standard_order(), floor.in_standard_order())
 
+  // Each of the four lists is put in order by itself.
   walls_sort_alike(floor.walls, reordered.walls)
   walls_sort_alike(floor.openings.sized, reordered.openings.sized)
   lines_sort_alike(floor.openings.bare, reordered.openings.bare)
