@@ -12,7 +12,8 @@
 1. A room's net area is the floor inside its wall faces, less voids.
 2. Its gross area adds half of each shared wall and the whole of each outside wall, less voids.
 3. Gross areas plus voids add up to the floor's outline. No wall or void is counted twice.
-4. A gap within my tolerance is closed, and I'm told. A wider one stays open.
+4. A gap within my tolerance is closed, and I'm told. A wider one stays open. For a divider, a gap is
+   from one of its ends.
 5. A room that isn't enclosed is flagged, and never gets an area. Every other label gets an area or
    a flag, and never both.
 6. Reordering or reversing walls, openings and dividers never changes the answer.

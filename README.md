@@ -1,7 +1,8 @@
 # Floor plan area scheduler
 
 A command that rebuilds rooms from drawn wall segments, and prints their net and gross areas. Walls
-may cross, overlap, run at any angle or stop just short of meeting.
+may cross, overlap, run at any angle or stop just short of meeting. You can mark doors and windows,
+and divide open-plan rooms.
 
     stet build
     tmp/main examples/cottage.plan
@@ -46,6 +47,8 @@ Lengths are in millimetres, and are read to the nearest 0.001. Blank lines and l
 |-|-|
 | `floor NAME` | The lines that follow are on this floor. |
 | `wall X1 Y1 X2 Y2 THICKNESS` | A wall, by its centre line. |
+| `opening X1 Y1 X2 Y2 [THICKNESS]` | A door or a window of any width, along its wall's centre line. |
+| `divider X1 Y1 X2 Y2` | A line of no thickness that splits an enclosed space. |
 | `room X Y NAME` | A label, anywhere on the room's floor. |
 | `void X1 Y1 X2 Y2 ...` | A stair opening or a shaft: a polygon, or a rectangle by two opposite corners. |
 
@@ -61,11 +64,44 @@ Lengths are in millimetres, and are read to the nearest 0.001. Blank lines and l
 - **A gap** is the clear distance between walls' faces, so a partition drawn up to a face has none.
   One within the tolerance is closed by lengthening the walls, or by a line of no thickness if they
   don't point at each other. A tolerance as wide as a door closes doorways, and may close a passage
-  that's no wider.
+  that's no wider, so mark doors as openings instead.
 - **A room is flagged,** with no area, if it's open to the outside, if it's open to another labeled
-  room, or if its label is inside a wall.
+  room, or if its label is inside a wall or on a divider that separates two spaces.
 - **Other enclosed spaces** are listed too, so that the floor adds up: `(unlabeled space)` has no
   label, and `(undivided space)` has several.
+
+## Doors, windows and open-plan rooms
+
+examples/flat.plan has all three. Their notes follow a floor's others, and don't change the exit
+code. An opening or a divider is placed by its midpoint, and a repeated line counts once.
+
+**An opening** is measured exactly as a wall on its line would be, so a threshold isn't net floor.
+With no thickness, it takes that of the thinnest wall that it continues: a drawn wall within 15
+degrees of parallel, whose centre line comes within the tolerance of either of its ends. If there's
+no such wall, it counts for nothing.
+
+    Opening of 950 mm at (4975, 0), 300 mm thick
+    Ignored an opening at (3500, 150), which continues no wall
+
+**A divider** splits an enclosed space into parts, each with its own labels and voids. The walls in
+the space's gross area are shared among them, each point to the nearest floor. Dividers may meet,
+cross and overshoot, and a gap within the tolerance at a divider's end is closed and reported. They
+enclose nothing, so a room that's open to the outside stays flagged. An unlabeled part that's as
+thin as a cavity, 100 mm on average, joins the part with which it shares the most divider, or on a
+tie the first in the table. A divider that ends up separating no two spaces gets a note:
+
+    Ignored a divider at (3150, 2171), which divides nothing
+
+**`--loose-ends`** shows what's still to be marked. It lists each end of a wall, an opening or a
+divider that has no other within the tolerance of any part of its square end. Walls that run
+alongside it and go no further don't count, so two leaves that stop together are both loose.
+
+    grep -v '^opening 4500' examples/flat.plan | tmp/main --loose-ends
+
+With the front door left out like that, the notes end with its two sides:
+
+    Loose end at (4500, 0)
+    Loose end at (5450, 0)
 
 ## Limits
 
@@ -75,6 +111,8 @@ Lengths are in millimetres, and are read to the nearest 0.001. Blank lines and l
   are listed once, with the narrowest width.
 - A stray millimetre of wall can move an area, since it counts at its full thickness.
 - Dozens of near copies of one wall are slow to measure.
+- A wall that stops just short of a divider's side isn't joined to it, and isn't listed as loose.
+- Where one slanted divider is drawn along another, rounding may leave the shorter one ignored.
 
 ## What's proved, and what's tested
 
@@ -86,31 +124,38 @@ Proved, for every run that finishes:
 - **The areas add up.** Before rounding, a floor's gross areas plus its voids equal the area within
   its outline, which is worked out from the outline's own sides. So no tile within it is dropped or
   counted twice. Where the outline runs, and whose share a wall is, are only tested.
-- **A room's net area** is just its tiles that no wall or void covers, and is never more than its
-  gross. A tile under several voids counts once. What covers each tile, and which room it's in, are
-  only tested.
+- **A space's net area,** before any dividers, is just its tiles that no wall or void covers. No net
+  area is more than its gross. A tile under several voids counts once. What covers each tile, and
+  which space it's in, are only tested.
+- **Dividers only share out what's there.** Before rounding, a floor's outline and its total net,
+  gross and void areas are the ones that were measured without its dividers. Finding the parts, and
+  how much each gets, are only tested.
 - **Each label gets one area or one flag, and never both.** It gets the area of its space if it's
-  alone there. It's flagged, with the reason, if it's in the open, in a wall or with another label.
-  Finding where a label is, and so whether its room is enclosed, is only tested.
+  alone there. It's flagged, with the reason, if it's in the open, in a wall, on a divider or with
+  another label. Finding where a label is, and so whether its room is enclosed, is only tested.
 - **Gaps.** No gap in the schedule has a measured width above your tolerance. A floor is measured
-  from its own voids and its own walls, joined up once at that tolerance, and as many gaps are
-  reported as there are repairs across one. Measuring gaps, finding them all, leaving the wider ones
-  open, what a repair adds, and that it really closes its gap, are only tested.
-- **Reordering a floor's walls** doesn't change its schedule. Reversing walls, and reordering labels
-  and voids, are only tested.
+  from its own voids, walls and openings, joined up once at that tolerance, and as many gaps between
+  them are reported as there are repairs across one. Measuring gaps, finding them all, leaving the
+  wider ones open, what a repair adds, that it really closes its gap, and which of a divider's gaps
+  are listed, are only tested.
+- **An opening** with a thickness is measured as one of the walls. One without is either measured as
+  a wall on its line, or ignored. Which of those, and how thick it is, are only tested.
+- **Reordering a floor's walls, openings and dividers** doesn't change its schedule. Reversing them,
+  and reordering labels and voids, are only tested.
 - **What's printed.** If a plan is read and has a floor, the output holds each floor's table, unless
   writing it fails. That has a line with the figures of each space, a line with dashes for each
   flag, and no others but its headings and total. The exit code is then 1 if there's a flag, and
   otherwise 0. Rounding moves a figure by at most 0.005 m². Reading the plan, writing a number as
-  text, the totals, and the lines under the table are only tested.
+  text, the totals, and the lines under the table, loose ends among them, are only tested.
 
-The tests have hand-worked cases and a floor of 10,000 rooms. They also generate plans, and compare
-the results with models that don't use the program's geometry:
+The tests have hand-worked cases and two floors of 10,000 rooms, one walled and one open-plan. They
+also generate plans, and compare the results with models that don't use the program's geometry:
 
 | Plans | What has to agree |
 |-|-|
 | Right angles, tidy, turned, in pieces or rough at their junctions | Net, gross, voids and outline, to 50 mm² |
-| Slanted walls, with voids that overlap, are concave or cross themselves | The same, to 100 mm² |
+| Right angles, turned, with dividers that meet, cross, overshoot or stop short | The same, to 100 mm², and each part's gross to 2,600 mm² |
+| Slanted walls, with voids that overlap, are concave or cross themselves | Net, gross, voids and outline, to 100 mm² |
 | Walls in two or three leaves, and rooms that each have their own walls | The same, but where leaves run into a junction, gross only to within that junction's area |
 | Breaks 0.003 mm either side of a tolerance of up to 400 mm | The same, and which breaks are reported |
 | Rough rings of walls, scribbles, and gaps beside lengthened walls | The least tolerance that encloses the room, to 0.003 mm |
