@@ -96,12 +96,12 @@ tie the first in the table. A divider that ends up separating no two spaces gets
 divider that has no other within the tolerance of any part of its square end. Walls that run
 alongside it and go no further don't count, so two leaves that stop together are both loose.
 
-    grep -v '^opening 4500' examples/flat.plan | tmp/main --loose-ends
+    grep -v '^opening 2800' examples/flat.plan | tmp/main --loose-ends
 
-With the front door left out like that, the notes end with its two sides:
+With a window left out like that, the notes end with its two sides:
 
-    Loose end at (4500, 0)
-    Loose end at (5450, 0)
+    Loose end at (1300, 8000)
+    Loose end at (2800, 8000)
 
 ## Limits
 
