@@ -139,6 +139,13 @@ pub fn Floor.in_standard_order(self) -> Floor {
   }
 
   claim every kept in result.walls { @walls.has(kept) or @walls.has(kept.reversed()) }
+  claim every drawn in @openings.sized {
+    result.openings.sized.has(drawn) or result.openings.sized.has(drawn.reversed())
+  }
+
+  claim every drawn in @openings.bare {
+    result.openings.bare.has(drawn) or result.openings.bare.has(drawn.reversed())
+  }
 
   Floor {
     name: @name,
