@@ -1,19 +1,18 @@
 # Notes
 
 ## Open questions
-- **Should a wall that stops just short of a divider's side be joined to it?** It isn't, since the
-  ticket closes gaps only from a divider's end. The rooms on either side of that wall stay open to
-  each other, and its end isn't listed as loose, since the divider is within the tolerance.
-- **Should a divider that runs alongside an end, and goes no further, keep it from being loose?** It
-  does, since the ticket excepts only walls. So two dividers that overlap and stop together aren't
-  listed. Openings are taken as walls here.
+- **Should a label in a marked courtyard be flagged?** It is, as open to the outside, so the exit code
+  is 1. The ticket gives the space no row, but rule 5 gives every label an area or a flag, and the
+  label may be that of a room with a gap onto the courtyard.
+- **Should a mark stop at a divider?** It doesn't, since rule 9 keeps dividers from changing the
+  outline. So a veranda that only a divider parts from a marked courtyard is open air too.
 
 ## Rules that must always hold
 1. A room's net area is the floor inside its wall faces, less voids.
 2. Its gross area adds half of each shared wall and the whole of each outside wall, less voids.
 3. Gross areas plus voids add up to the floor's outline. No wall or void is counted twice.
 4. A gap within my tolerance is closed, and I'm told. A wider one stays open. For a divider, a gap is
-   from one of its ends.
+   from one of its ends, or to its side from the end of a wall or opening that meets nothing else.
 5. A room that isn't enclosed is flagged, and never gets an area. Every other label gets an area or
    a flag, and never both.
 6. Reordering or reversing walls, openings and dividers never changes the answer.
@@ -24,6 +23,8 @@
    its total net, gross or void area.
 10. An opening that isn't ignored gives the same areas and flags as a wall of its thickness in its
     place.
+11. Marking a courtyard never changes the net area of a room that's walled off from it.
+12. The order of the outside marks never changes the answer.
 
 ## Other rules
 - Numbers in a plan run from -10,000 km to 10,000 km, so that areas can be worked out exactly.
@@ -48,12 +49,16 @@
   that leave a point within about 15 degrees of each other get no mitre.
 - A junction is mitred only if its walls leave more than a half turn empty. Walls that run off into
   the open don't count toward that for the outline, so a garden wall leaves its corner whole.
-- An inside corner with a third wall at its back keeps its notch, which is floor.
+- An inside corner with a third wall at its back keeps its notch, which is floor. In a marked
+  courtyard it's an outside corner, which a garden wall leaves whole.
 - At a slanted junction of several leaves, each point goes to the nearest floor.
 - A wall counts at its full thickness, however short it is.
 - A room that's open to an unlabeled space is measured with it.
-- A courtyard is an enclosed space like any other, so it takes half of its walls. Marking it as a
-  void removes its floor.
+- A courtyard with no outside mark is an enclosed space like any other, so it takes half of its
+  walls. Marking it as a void removes its floor.
+- A wall between a marked courtyard and the outside, or between two of them, is a garden wall.
+- An outside mark in a garden wall, or in its cavity, is inside a wall. A thin space with a label is
+  a room and not a cavity, so a mark there makes it open air.
 - A wall that stands inside a room comes off its net area, but not its gross.
 - An unlabeled space whose floor is on average 100 mm wide or less (twice its area over its
   perimeter) is a cavity, and counts as wall. With a label, it's a room.
@@ -71,6 +76,13 @@
   shortest line across it. That line counts as part of the divider.
 - A divider's end has no gap to what's behind a wall, or to what it's already joined to close by. So
   one that overshoots has none, and one that stops short of a corner has just the narrower.
+- A wall's end meets something else if another wall, a corner, another divider's end or a divider
+  that touches the wall is within the tolerance of it. As for loose ends, a wall that runs alongside
+  and goes no further doesn't count.
+- A wall's end that stops short of several dividers' sides is joined to the nearest. One that
+  overshoots has no gap, and leaves that touch and stop together have one between them.
+- If a divider's own end is as near to a wall's end as its side is, the gap is from the divider's end.
+- Two dividers that overlap and stop together aren't loose.
 - A gap between an ignored divider and another is listed only if closing it separates two spaces.
 - Where a divider runs exactly into a room's corner, the wall behind is as near to one part as to
   the other. It's split along the line that halves the corner.
