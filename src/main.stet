@@ -20,9 +20,11 @@ type Tolerance = Millimetres where 0 <= it <= 10_000_000_000
 //   divider X1 Y1 X2 Y2
 //   room X Y NAME
 //   void X1 Y1 X2 Y2 ...
+//   outside X Y
 //
 // An opening is a door or a window, and is measured as a wall. With no THICKNESS, it takes that of
 // the wall that it continues. A divider is a line of no thickness that splits an enclosed space.
+// An outside mark makes the space at that point open air, as for a courtyard or a light well.
 //
 // Exits with 1 if some room couldn't be given an area.
 data Options {

@@ -497,3 +497,135 @@ test "loose ends show a divider that stops short" with scenarios {
     Loose end at (3150, 4842)
     """)
 }
+
+const cloister = """
+  floor G
+  wall 0 0 12000 0 300
+  wall 12000 0 12000 10000 300
+  wall 12000 10000 0 10000 300
+  wall 0 10000 0 0 300
+  wall 4000 3000 8000 3000 300
+  wall 8000 3000 8000 7000 300
+  wall 8000 7000 4000 7000 300
+  wall 4000 7000 4000 3000 300
+
+  """
+
+const wings = """
+  wall 5000 0 5000 3000 100
+  wall 5000 7000 5000 10000 100
+  room 2000 5000 West
+  room 10000 5000 East
+
+  """
+
+test "a marked courtyard has no row, and its walls are counted whole" with scenarios {
+  expect_schedule("", cloister + wings + "outside 6000 5000", 0, """
+    Floor: G
+    Room   At (mm)        Net m²  Gross m²  Voids m²
+    East   (10000, 5000)   52.63     63.10      0.00
+    West   (2000, 5000)    41.83     49.90      0.00
+    Total                  94.46    113.00      0.00
+    Outline 113.00 m² = 113.00 gross + 0.00 voids
+    Outside at (6000, 5000)
+    """)
+}
+
+test "a courtyard with a window, a garden wall and part of a void" with scenarios {
+  input = cloister.replace("4000 7000 4000 3000", "4000 7000 4000 6000") + wings + """
+    opening 4000 6000 4000 4000
+    wall 4000 4000 4000 3000 300
+    wall 6000 3000 6000 4500 200
+    void 7000 4000 9000 5000
+    outside 5000 6000
+    """
+  expect_schedule("--loose-ends", input, 0, """
+    Floor: G
+    Room   At (mm)        Net m²  Gross m²  Voids m²
+    East   (10000, 5000)   51.78     61.95      1.15
+    West   (2000, 5000)    41.83     49.90      0.00
+    Total                  93.61    111.85      1.15
+    Outline 113.00 m² = 111.85 gross + 1.15 voids
+    Ignored 0.85 m² of the void at (7000, 4000), which is outside the outline
+    Opening of 2000 mm at (4000, 5000), 300 mm thick
+    Outside at (5000, 6000)
+    Loose end at (6000, 4500)
+    """)
+}
+
+test "marks are listed once each, in order, with those in walls last" with scenarios {
+  input = cloister + wings + """
+    outside 7000 4000
+    outside 6000 5000
+    outside 50 5000
+    outside -2000 500
+    outside 6000 5000
+    """
+  expect_schedule("", input, 0, """
+    Floor: G
+    Room   At (mm)        Net m²  Gross m²  Voids m²
+    East   (10000, 5000)   52.63     63.10      0.00
+    West   (2000, 5000)    41.83     49.90      0.00
+    Total                  94.46    113.00      0.00
+    Outline 113.00 m² = 113.00 gross + 0.00 voids
+    Outside at (-2000, 500)
+    Outside at (6000, 5000)
+    Outside at (7000, 4000)
+    Ignored an outside mark at (50, 5000), which is inside a wall
+    """)
+}
+
+test "a mark is only for its own floor" with scenarios {
+  input = cloister.replace("floor G", "floor Ground")
+    + "room 2000 5000 Shop\nroom 6000 5000 Store\n"
+    + cloister.replace("floor G", "floor First")
+    + "room 2000 5000 Office\noutside 6000 5000"
+  expect_schedule("", input, 0, """
+    Floor: Ground
+    Room   At (mm)       Net m²  Gross m²  Voids m²
+    Shop   (2000, 5000)   95.00    110.69      0.00
+    Store  (6000, 5000)   13.69     16.00      0.00
+    Total                108.69    126.69      0.00
+    Outline 126.69 m² = 126.69 gross + 0.00 voids
+
+    Floor: First
+    Room    At (mm)       Net m²  Gross m²  Voids m²
+    Office  (2000, 5000)   95.00    113.00      0.00
+    Total                  95.00    113.00      0.00
+    Outline 113.00 m² = 113.00 gross + 0.00 voids
+    Outside at (6000, 5000)
+
+    All floors: 203.69 m² net, 239.69 m² gross, 0.00 m² voids
+    """)
+}
+
+test "a mark in a cavity is ignored" with scenarios {
+  input = """
+    floor G
+    wall 0 0 8000 0 300
+    wall 8000 0 8000 5900 300
+    wall 8000 5900 0 5900 300
+    wall 0 5900 0 0 300
+    wall 3912.5 0 3912.5 5900 125
+    wall 4087.5 0 4087.5 5900 125
+    room 2000 3000 A
+    room 6000 3000 B
+    outside 4000 3000
+    """
+  expect_schedule("", input, 0, """
+    Floor: G
+    Room   At (mm)       Net m²  Gross m²  Voids m²
+    A      (2000, 3000)   20.72     25.73      0.00
+    B      (6000, 3000)   20.72     25.73      0.00
+    Total                 41.44     51.46      0.00
+    Outline 51.46 m² = 51.46 gross + 0.00 voids
+    Ignored an outside mark at (4000, 3000), which is inside a wall
+    """)
+}
+
+test "a mark with one number is refused" with scenarios {
+  with_tool(() => {
+    expect run_command("", input: open_plan + "outside 4000\n")
+      == refusal("line 6: expected: outside X Y")
+  })
+}

@@ -24,12 +24,14 @@ pub data Floor {
   dividers: List<Segment> = [],
   labels: List<Label> = [],
   voids: List<Corners> = [],
+  // Points that are marked as outside.
+  marks: List<Point> = [],
   // Where walls of no length were drawn. They have no direction, so they can't have faces.
   specks: List<Point> = [],
 }
 
 pub table Mistake | message: Str {
-  unknown_word    | "expected a line that starts with floor, wall, opening, divider, room or void"
+  unknown_word    | "expected a line that starts with floor, wall, opening, divider, room, void or outside"
   no_floor        | "expected a line such as 'floor Ground' before this one"
   bad_floor       | "expected: floor NAME"
   bad_wall        | "expected: wall X1 Y1 X2 Y2 THICKNESS"
@@ -37,6 +39,7 @@ pub table Mistake | message: Str {
   bad_divider     | "expected: divider X1 Y1 X2 Y2"
   bad_room        | "expected: room X Y NAME"
   bad_void        | "expected: void X1 Y1 X2 Y2 ..., with two or more points"
+  bad_outside     | "expected: outside X Y"
   bad_number      | "expected a number of millimetres, from -10000000000 to 10000000000"
   bad_thickness   | "a wall has to be at least 0.001 mm thick"
   thin_opening    | "an opening has to be at least 0.001 mm thick"
@@ -78,6 +81,7 @@ fn Floor.add(edit self, keyword: Str, fields: [Str]) {
     "divider" => @dividers.push(parse_divider(fields))
     "room" => @labels.push(parse_label(fields))
     "void" => @voids.push(parse_void(fields))
+    "outside" => @marks.push(parse_mark(fields))
     else => fail Mistake.unknown_word
   }
 }
@@ -124,6 +128,11 @@ fn parse_void(fields: [Str]) -> Corners {
   [a, Point { x: b.x, y: a.y }, b, Point { x: a.x, y: b.y }]
 }
 
+fn parse_mark(fields: [Str]) -> Point {
+  [x, y] = fields else fail Mistake.bad_outside
+  parse_point(x, y)
+}
+
 fn parse_point(x: Str, y: Str) -> Point { Point { x: parse_length(x), y: parse_length(y) } }
 
 fn parse_length(text: Str) -> Int { units.read_length(text) else fail Mistake.bad_number }
@@ -134,6 +143,7 @@ pub fn Floor.in_standard_order(self) -> Floor {
   claim are_distinct(result.labels)
   claim every label: Label { result.labels.has(label) == @labels.has(label) }
   claim every void: Corners { result.voids.has(void) == @voids.has(void) }
+  claim every mark: Point { result.marks.has(mark) == @marks.has(mark) }
   claim every drawn in @walls {
     result.walls.has(drawn) or result.walls.has(drawn.reversed())
   }
@@ -157,6 +167,7 @@ pub fn Floor.in_standard_order(self) -> Floor {
     dividers: standard_lines(@dividers),
     labels: distinct(@labels),
     voids: distinct(@voids),
+    marks: distinct(@marks),
     specks: distinct(@specks),
   }
 }

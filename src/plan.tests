@@ -54,6 +54,13 @@ test "a divider has a length, and no thickness" {
   expect mistake_in("divider 0 0 1 1e11") == :bad_number
 }
 
+test "an outside mark has exactly two numbers" {
+  expect parse("floor G\noutside 1 -2.5")[0].marks == [Point { x: 1000, y: -2500 }]
+  expect mistake_in(each("outside", "outside 1", "outside 1 2 3", "outside 1 2 Yard"))
+    == :bad_outside
+  expect mistake_in(each("outside x 2", "outside 1 1e11")) == :bad_number
+}
+
 test "the standard order hides order, direction and repeats" {
   one = parse("floor G\nwall 0 0 5 0 1\nwall 5 0 5 5 1\nroom 1 1 A\nroom 2 2 B")
   other = parse("floor G\nroom 2 2 B\nwall 5 5 5 0 1\nwall 0 0 5 0 1\nroom 1 1 A\nwall 5 0 0 0 1")

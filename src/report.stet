@@ -149,6 +149,11 @@ fn notes(floor: Schedule) -> List<Text> {
     lines.push("Ignored a divider at {point_text(at)}, which divides nothing")
   }
 
+  for at in floor.marks.in_open_air { lines.push("Outside at {point_text(at)}") }
+  for at in floor.marks.ignored {
+    lines.push("Ignored an outside mark at {point_text(at)}, which is inside a wall")
+  }
+
   lines
 }
 

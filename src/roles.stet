@@ -8,8 +8,9 @@ import ./units { millimetre }
 import ./wall { Wall, are_nearly_parallel }
 
 // A `core` lies between the centre lines of walls that act as one: they overlap, stand back to
-// back, or have only a cavity between them. An `open` face isn't part of the building.
-pub type Role = space(Size) | core | open
+// back, or have only a cavity between them. An `open` face isn't part of the building, and nor is a
+// `courtyard`, which would be a space if it weren't marked as outside.
+pub type Role = space(Size) | core | open | courtyard
 
 // `faces` has each face's role, and `rims` the edges of each space's floor.
 pub data Roles { faces: List<Role>, rims: List<List<Segment>> }
@@ -21,17 +22,26 @@ const widest_cavity = F64(100 * millimetre)
 // it only at one end.
 const least_attachment = 0.2
 
-data Flooring { area: Area = 0, rim: List<Segment> = [], is_labeled: Bool = false }
+data Flooring {
+  area: Area = 0,
+  rim: List<Segment> = [],
+  is_labeled: Bool = false,
+  is_marked: Bool = false,
+}
 
 // An edge around an open face. It's attached if the building is on its other side.
 data Side { length: F64, wall: Wall?, is_attached: Bool }
 
-pub fn Roles.of(network: Network, layout: Layout, labels: [Point]) -> Roles {
+pub fn Roles.of(network: Network, layout: Layout, labels: [Point], marks: [Point]) -> Roles {
   var roles = Roles { faces: List.filled(network.graph.face_count(), Role.open), rims: [] }
-  for face, floor in find_flooring(layout, network.graph.face_count(), labels) {
+  for face, floor in find_flooring(layout, network.graph.face_count(), labels, marks) {
     if face == outside or not floor.is_space() { continue }
-    roles.faces[face] = :space(roles.rims.size)
-    roles.rims.push(floor.rim)
+    if floor.is_marked {
+      roles.faces[face] = :courtyard
+    } else {
+      roles.faces[face] = :space(roles.rims.size)
+      roles.rims.push(floor.rim)
+    }
   }
 
   while roles.add_attached_cores(network) {}
@@ -39,7 +49,12 @@ pub fn Roles.of(network: Network, layout: Layout, labels: [Point]) -> Roles {
   roles
 }
 
-fn find_flooring(layout: Layout, face_count: Size, labels: [Point]) -> List<Flooring> {
+fn find_flooring(
+  layout: Layout,
+  face_count: Size,
+  labels: [Point],
+  marks: [Point],
+) -> List<Flooring> {
   var floors = List.filled(face_count, Flooring {})
   for tile in layout.tiles {
     if floor_face(tile) is some(face) { floors[face].area += tile.area }
@@ -47,6 +62,10 @@ fn find_flooring(layout: Layout, face_count: Size, labels: [Point]) -> List<Floo
 
   for label in labels {
     if floor_face(layout.tile_at(label)) is some(face) { floors[face].is_labeled = true }
+  }
+
+  for mark in marks {
+    if floor_face(layout.tile_at(mark)) is some(face) { floors[face].is_marked = true }
   }
 
   for edge in layout.graph.edges {
@@ -80,7 +99,7 @@ fn Roles.add_attached_cores(edit self, network: Network) -> Bool {
   var around = List.filled(@faces.size, List<Side>())
   for number, edge in network.graph.edges {
     for (face, neighbor) in [(edge.left, edge.right), (edge.right, edge.left)] {
-      if face == outside or not @is_open(face) { continue }
+      if @is_open_air(face) or not @is_open(face) { continue }
       is_attached = not @is_open(neighbor)
       around[face].push(Side {
         length: edge.line.length(),
@@ -125,12 +144,19 @@ fn Roles.add_surrounded_cores(edit self, network: Graph) {
     if @is_open(edge.left) and @is_open(edge.right) { _ = joined.union(edge.left, edge.right) }
   }
 
+  for face, role in @faces {
+    if role is :courtyard { _ = joined.union(face, outside) }
+  }
+
   for face in 0..@faces.size {
     if @is_open(face) and joined.find(face) != joined.find(outside) { @faces[face] = :core }
   }
 }
 
-pub fn Roles.is_open(self, face: Size) -> Bool { @faces[face] is :open }
+pub fn Roles.is_open(self, face: Size) -> Bool { @faces[face] is :open | :courtyard }
+
+// Any other open face is within a garden wall.
+pub fn Roles.is_open_air(self, face: Size) -> Bool { face == outside or @faces[face] is :courtyard }
 
 pub fn Roles.space_of(self, face: Size) -> Size? {
   if @faces[face] is :space(space) { space } else { none }

@@ -8,7 +8,7 @@ import ./ledger { Amount, Areas, Ledger }
 import ./network { Network }
 import ./openings { Infill }
 import ./plan { Floor, Label, are_distinct }
-import ./survey { Place, Survey }
+import ./survey { Marks, Place, Survey }
 import ./wall { Wall }
 
 // What an enclosed space is listed as. A space that isn't a room is found by a corner of its floor.
@@ -33,6 +33,7 @@ pub data Schedule {
   closed_gaps: List<Gap>,
   overhangs: List<Overhang>,
   specks: List<Point>,
+  marks: Marks,
   infill: Infill = Infill {},
   divider_gaps: List<Gap> = [],
   ignored_dividers: List<Segment> = [],
@@ -100,7 +101,7 @@ pub fn Schedule.of(floor: Floor, tolerance: Int) -> Schedule {
   }
 
   claim floor.dividers.size > 0
-    or any Survey.of(_, labels, _) returned whole {
+    or any Survey.of(_, labels, _, _) returned whole {
       result.follows(labels, whole) and result.accounts_for(labels)
     }
 
@@ -135,7 +136,7 @@ fn draw_up(floor: Floor, tolerance: Int) -> Schedule {
   }
 
   claim floor.dividers.size > 0
-    or any Survey.of(_, labels, _) returned whole {
+    or any Survey.of(_, labels, _, _) returned whole {
       result.follows(labels, whole) and result.accounts_for(labels)
     }
 
@@ -143,25 +144,25 @@ fn draw_up(floor: Floor, tolerance: Int) -> Schedule {
     limit == tolerance and result.closed_gaps == closed.gaps
   }
 
-  // What's measured is the floor's own walls, openings and voids, with just the gaps closed that
-  // are reported.
+  // What's measured is the floor's own walls, openings, voids and marks, with just the gaps closed
+  // that are reported.
   claim gaps.close.calls.size <= 1
-  claim before Survey.of(network, _, voids) {
-    voids == floor.voids and any gaps.close(drawn, _) returned closed {
+  claim before Survey.of(network, _, voids, marks) {
+    voids == floor.voids and marks == floor.marks and any gaps.close(drawn, _) returned closed {
       drawn == openings.fill(floor.openings, floor.walls, tolerance).among(floor.walls)
         and identical(network, Network.of(closed.walls, closed.links))
     }
   }
 
   // So it's measured without its dividers, and they only share that out.
-  claim any Survey.of(_, labels, _) returned whole {
+  claim any Survey.of(_, labels, _, _) returned whole {
     labels == floor.labels and result.shares_out(whole.ledger)
   }
 
   infill = openings.fill(floor.openings, floor.walls, tolerance)
   closed = gaps.close(infill.among(floor.walls), tolerance)
   network = Network.of(closed.walls, closed.links)
-  whole = Survey.of(network, floor.labels, floor.voids)
+  whole = Survey.of(network, floor.labels, floor.voids, floor.marks)
   joined = Dividers.joined(floor.dividers, closed.walls, tolerance)
   found = whole.divided(network, floor.labels, floor.voids, joined)
   Schedule {
@@ -199,6 +200,7 @@ fn list(floor: Floor, found: Survey, closed_gaps: [Gap]) -> Schedule {
     closed_gaps,
     overhangs,
     specks: floor.specks,
+    marks: found.marks,
   }
 
   prove every label: Label {

@@ -13,6 +13,9 @@ import ./roles { Roles, least_corner }
 // Where a label is.
 pub type Place = in_space(Size) | in_wall | on_divider | in_the_open
 
+// The outside marks that are in open air, and those that are in a wall or a cavity.
+pub data Marks { in_open_air: List<Point>, ignored: List<Point> }
+
 pub data Survey {
   ledger: Ledger,
   // The sides of the floor's outline.
@@ -22,6 +25,7 @@ pub data Survey {
   // Where each label is, and how much of each void is outside the outline.
   places: List<Place>,
   void_overhangs: List<Area>,
+  marks: Marks,
   // What the walls enclose, before any dividers, and which of their cuts are in use.
   roles: Roles,
   in_use: List<Bool> = [],
@@ -34,13 +38,13 @@ spec fn net_part(tile: Tile, roles: Roles, space: Int) -> Int {
   if is_own and not tile.is_solid and tile.voids.is_empty() { tile.area } else { 0 }
 }
 
-pub fn Survey.of(network: Network, labels: [Label], voids: [Corners]) -> Survey {
+pub fn Survey.of(network: Network, labels: [Label], voids: [Corners], marks: [Point]) -> Survey {
   // What's been entered is just the area within the outline, so no tile is left out or repeated.
   claim result.ledger.outline == result.outline.sum(side => shoelace(side))
 
   // A space's net area is all of its tiles that no wall or void covers.
   claim any Layout.of(_, _, _) returned layout {
-    any Roles.of(_, _, _) returned roles {
+    any Roles.of(_, _, _, _) returned roles {
       every space, areas in result.ledger.spaces {
         areas.net == range_list(0, layout.tiles.size)
           .sum(i => if i == outside { 0 } else { net_part(layout.tiles[i], roles, space) })
@@ -49,7 +53,7 @@ pub fn Survey.of(network: Network, labels: [Label], voids: [Corners]) -> Survey 
   }
 
   layout = Layout.of(network, voids)
-  roles = Roles.of(network, layout, labels.map(label => label.at))
+  roles = Roles.of(network, layout, labels.map(label => label.at), marks)
   corners = roles.rims.map(rim => least_corner(rim))
   var borders = List<Border>()
   for space, rim in roles.rims {
@@ -79,6 +83,10 @@ pub fn Survey.of(network: Network, labels: [Label], voids: [Corners]) -> Survey 
     corners,
     places: labels.map(label => surveyor.place(label.at)),
     void_overhangs,
+    marks: Marks {
+      in_open_air: marks.filter(mark => surveyor.is_in_open_air(mark)),
+      ignored: marks.filter(mark => not surveyor.is_in_open_air(mark)),
+    },
     roles: surveyor.roles,
   }
 }
@@ -210,7 +218,7 @@ fn Surveyor.claimants(self, tile: Tile) -> List<Size> {
   match @roles.faces[tile.face] {
     :space(space) => [space]
     :core => []
-    :open => @outside_claimants(tile)
+    :open | :courtyard => @outside_claimants(tile)
   }
 }
 
@@ -237,4 +245,9 @@ fn Surveyor.place(self, point: Point) -> Place {
   tile = @layout.tile_at(point)
   if tile.is_solid { return :in_wall }
   if @roles.space_of(tile.face) is some(space) { :in_space(space) } else { :in_the_open }
+}
+
+fn Surveyor.is_in_open_air(self, point: Point) -> Bool {
+  tile = @layout.tile_at(point)
+  not tile.is_solid and @roles.is_open_air(tile.face)
 }

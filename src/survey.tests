@@ -10,7 +10,7 @@ fn square_metres(area: Area) -> F64 { F64(Int((area + 100_000_000) / 200_000_000
 fn survey(lines: Str, marks: Str = "") -> Survey {
   floor = plan.parse("floor G\n{marks}")[0]
   drawn = walls(lines)
-  Survey.of(Network.of(drawn, links.find(Pieces.of(drawn))), floor.labels, floor.voids)
+  Survey.of(Network.of(drawn, links.find(Pieces.of(drawn))), floor.labels, floor.voids, floor.marks)
 }
 
 // Returns each space's net, gross and void areas, from left to right.

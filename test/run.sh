@@ -47,4 +47,5 @@ expect_exit 0 "$PROGRAM" --help
 expect_text out usage
 expect_text out 'opening X1 Y1 X2 Y2 [THICKNESS]'
 expect_text out 'divider X1 Y1 X2 Y2'
+expect_text out 'outside X Y'
 expect_text out --loose-ends

@@ -1,0 +1,50 @@
+import ./samples { hall, listing }
+
+// A light well in the hall, whose centre lines are 2 m square.
+const well = "wall 3000 1000 5000 1000 200; wall 5000 1000 5000 3000 200; wall 5000 3000 3000 3000 200; wall 3000 3000 3000 1000 200"
+
+const marked = "{hall}; {well}; room 900 900 Hall; outside 3500 1500"
+const hall_row = "Hall (900, 900) 31.35 40.75 0.00"
+const note = "Outside at (3500, 1500)"
+
+test "a label in a marked courtyard is flagged, even behind a divider" {
+  expect listing("{marked}; divider 4000 1000 4000 3000; room 4500 2000 Veranda") == [
+    hall_row,
+    "Veranda (4500, 2000) - - - NOT ENCLOSED: open to the outside",
+    "Any wall beside a room that's open to the outside is counted as an outside wall",
+    "Ignored a divider at (4000, 2000), which divides nothing",
+    note,
+  ]
+}
+
+test "a room with a gap onto a marked courtyard is measured only if that's closed" {
+  broken = marked.replace("wall 3000 1000 5000", "wall 3120 1000 5000")
+  expect listing(broken, 20) == [hall_row, "Closed a gap of 20 mm at (3110, 1000)", note]
+  expect listing(broken) == ["Hall (900, 900) - - - NOT ENCLOSED: open to the outside", note]
+}
+
+test "a leaf on a courtyard's side is counted whole, and a garden wall of two leaves isn't" {
+  expect listing("{marked}; wall 3500 2850 4500 2850 100")
+    == ["Hall (900, 900) 31.35 40.85 0.00", note]
+
+  leaves = "wall 4000 1000 4000 2500 50; wall 4100 1000 4100 2500 50; wall 4000 2500 4100 2500 50"
+  expect listing("{marked}; {leaves}; outside 4050 2000; outside 4000 2000") == [
+    hall_row,
+    note,
+    "Ignored an outside mark at (4000, 2000), which is inside a wall",
+    "Ignored an outside mark at (4050, 2000), which is inside a wall",
+  ]
+}
+
+test "a wall with open air on both sides is a garden wall" {
+  expect listing("{marked}; wall 4000 1000 4000 3000 100; outside 4500 1500")[0] == hall_row
+  expect listing("{hall}; {well}; outside 900 900")
+    == ["(unlabeled space) (3100, 1100) 3.24 4.84 0.00", "Outside at (900, 900)"]
+}
+
+test "a thin space with a label isn't a cavity, so it can be marked" {
+  duct = "{hall}; wall 3000 0 3000 5000 100; wall 3180 0 3180 5000 100; room 3090 900 Duct"
+  printed = listing("{duct}; outside 3090 2000")
+  expect printed[0] == "Duct (3090, 900) - - - NOT ENCLOSED: open to the outside"
+  expect printed.has("Outside at (3090, 2000)")
+}
