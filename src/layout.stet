@@ -6,7 +6,7 @@ import ./plan { Corners }
 import ./planar { Graph, face_area, outside }
 
 // Faces and edges are the network's, and a void is numbered by its position in the floor's list.
-type Cover = face(Size) | wall(Size) | corner(Angle) | joint(Angle) | void(Size)
+type Cover = face(Size) | wall(Size) | corner(Angle) | joint(Angle) | notch(Angle) | void(Size)
 
 // The two edges that a mitre is between, and any others that leave its junction behind it.
 pub data Angle { edges: [Size; 2], behind: List<Size> = [] }
@@ -20,13 +20,24 @@ pub data Tile {
   walls: List<Size> = [],
   mitres: List<Angle> = [],
   voids: List<Size> = [],
+  // The angles beside a courtyard whose mitres would cover it.
+  notches: List<Angle> = [],
 }
+
+// Returns the tile as it is with its notches filled.
+pub fn Tile.mitred(self) -> Tile { Tile { ..self, mitres: @mitres + @notches } }
 
 // The tiles are numbered as the graph's faces are.
 pub data Layout { graph: Graph, tiles: List<Tile> }
 
-// Tiles are also cut along any `lines`, which are the graph's first sources.
-pub fn Layout.of(network: Network, voids: [Corners], lines: [Segment] = []) -> Layout {
+// Tiles are also cut along any `lines`, which are the graph's first sources, and around the mitres
+// of any `notches`.
+pub fn Layout.of(
+  network: Network,
+  voids: [Corners],
+  lines: [Segment] = [],
+  notches: [Joint] = [],
+) -> Layout {
   claim every face, tile in result.tiles {
     face == outside or tile.area == face_area(result.graph.edges, face)
   }
@@ -45,8 +56,12 @@ pub fn Layout.of(network: Network, voids: [Corners], lines: [Segment] = []) -> L
     shapes.push(shape(:corner(Angle { edges: mitre.edges }), mitre.body))
   }
 
-  for Joint { mitre, behind } in network.joints() {
+  for Joint { mitre, behind } in network.joints(face => face == outside) {
     shapes.push(shape(:joint(Angle { edges: mitre.edges, behind }), mitre.body))
+  }
+
+  for Joint { mitre, behind } in notches {
+    shapes.push(shape(:notch(Angle { edges: mitre.edges, behind }), mitre.body))
   }
 
   for position, corners in voids { shapes.push(shape(:void(position), corners)) }
@@ -66,6 +81,7 @@ fn tile_of(cell: Cell<Cover>) -> Tile {
       :face(face) => tile.face = face
       :wall(edge) => tile.walls.push(edge)
       :corner(angle) | :joint(angle) => tile.mitres.push(angle)
+      :notch(angle) => tile.notches.push(angle)
       :void(position) => tile.voids.push(position)
     }
 

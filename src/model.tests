@@ -34,7 +34,8 @@ fn Side.bays(self) -> [(Int, Int); 2] {
 
 pub fn Side.has_end(self, point: (Int, Int)) -> Bool { point == (@x, @y) or point == @far_end() }
 
-pub data GridPlan { sides: List<Side>, voids: List<Box> }
+// The outside marks are at the centres of bays.
+pub data GridPlan { sides: List<Side>, voids: List<Box>, marks: List<(Int, Int)> = [] }
 
 pub fn GridPlan.from_seed(seed: Int) -> GridPlan {
   var rng = random.new(seed), sides = List<Side>()
@@ -54,6 +55,12 @@ pub fn GridPlan.from_seed(seed: Int) -> GridPlan {
   GridPlan { sides, voids }
 }
 
+pub fn GridPlan.add_marks(edit self, edit rng: random.Rng) {
+  for _ in 0..rng.between(1, 3) {
+    @marks.push((1000 * rng.below(columns) + 500, 1000 * rng.below(rows) + 500))
+  }
+}
+
 fn every_side() -> List<Side> {
   var sides = List<Side>()
   for x in 0..=1000 * columns by 1000 {
@@ -67,7 +74,7 @@ fn every_side() -> List<Side> {
 }
 
 // Numbers the bays so that those with no wall between them are alike, and those open to the
-// outside have 0.
+// outside or to a mark have 0.
 fn GridPlan.number_bays(self) -> Map<(Int, Int), Int> {
   var numbers = Map<(Int, Int), Int>()
   for column in -1..=columns {
@@ -83,6 +90,11 @@ fn GridPlan.number_bays(self) -> Map<(Int, Int), Int> {
     for _, edit number in numbers {
       if number == max(a, b) { number = min(a, b) }
     }
+  }
+
+  marked = @marks.map(((x, y)) => numbers[(x - 500, y - 500)])
+  for _, edit number in numbers {
+    if marked.has(number) { number = 0 }
   }
 
   numbers

@@ -1,7 +1,7 @@
 // The graph of a floor's centre lines. Its faces are the spaces that the walls enclose, and its
 // points are where corners need filling in.
 import ./geometry { Point, Segment, Vector, cross, sides }
-import ./planar { Edge, Graph, Spoke, outside }
+import ./planar { Edge, Graph, Spoke }
 import ./polygon
 import ./wall { Wall, are_nearly_parallel }
 
@@ -99,12 +99,16 @@ pub fn Network.corners(self) -> List<Mitre> {
   mitres
 }
 
-// Returns a joint for each pair of arms at each junction on the outside. Which of them makes the
-// building's corner depends on which walls run off into the open.
-pub fn Network.joints(self) -> List<Joint> {
+// Returns a joint for each pair of arms at each junction beside a face that's open air. Which of
+// them makes the building's corner depends on which walls run off into the open.
+pub fn Network.joints(self, is_open_air: fn(Size) -> Bool) -> List<Joint> {
   var joints = List<Joint>()
   for Junction { at, arms } in @junctions() {
-    is_on_outside = arms.any(arm => @graph.edges[arm.spoke.edge].borders(outside))
+    is_on_outside = arms.any(arm => {
+      Edge { left, right, .. } = @graph.edges[arm.spoke.edge]
+      is_open_air(left) or is_open_air(right)
+    })
+
     if arms.size < 3 or not is_on_outside { continue }
     for i, arm in arms {
       for other in arms[..i] {

@@ -33,10 +33,12 @@ test "overlapping walls are as thick as the thickest" {
 
 test "points that only rounding keeps apart are one junction" {
   network = Network.of(walls("-9 0 0 0 2; 0 0 9 0 4; 0.001 0 0.001 -9 1"), [])
-  expect network.joints().map(joint => joint.mitre.body.sorted())
+  expect network.joints(face => face == planar.outside).map(joint => joint.mitre.body.sorted())
     == [rectangle(-500, 0, 0, 2000).sorted(), rectangle(0, 0, 500, 1000).sorted()]
 }
 
 test "a slight overshoot at a tee makes no joints of its own" {
-  expect Network.of(walls("-9 0 0 0 2; 0 0 9 0 4; 0 0.5 0 -9 2"), []).joints().size == 2
+  expect Network.of(walls("-9 0 0 0 2; 0 0 9 0 4; 0 0.5 0 -9 2"), [])
+      .joints(face => face == planar.outside).size
+    == 2
 }

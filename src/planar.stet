@@ -17,8 +17,6 @@ pub data Source { position: Size, is_forward: Bool }
 // The edge runs forward from its lesser point. `left` and `right` are the faces beside it.
 pub data Edge { line: Segment, sources: List<Source>, left: Size = outside, right: Size = outside }
 
-pub fn Edge.borders(self, face: Size) -> Bool { @left == face or @right == face }
-
 // An edge, as seen from one of its ends.
 pub data Spoke { edge: Size, is_forward: Bool }
 

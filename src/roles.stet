@@ -3,7 +3,7 @@ import graph { UnionFind }
 import ./geometry { Area, Point, Segment }
 import ./layout { Layout, Tile }
 import ./network { Network }
-import ./planar { Graph, outside }
+import ./planar { Edge, Graph, outside }
 import ./units { millimetre }
 import ./wall { Wall, are_nearly_parallel }
 
@@ -160,4 +160,8 @@ pub fn Roles.is_open_air(self, face: Size) -> Bool { face == outside or @faces[f
 
 pub fn Roles.space_of(self, face: Size) -> Size? {
   if @faces[face] is :space(space) { space } else { none }
+}
+
+pub fn Roles.bounds_space(self, edge: Edge) -> Bool {
+  [edge.left, edge.right].any(face => @space_of(face) is not none)
 }

@@ -32,6 +32,7 @@ fn Placement.draw(self, grid: GridPlan, expected: model.Measures) -> Floor {
       thickness: side.thickness * millimetre,
     }),
     labels: @labels(expected),
+    marks: grid.marks.map(at => @point(at)),
     voids: grid.voids.map(box => {
       [
         (box.left, box.bottom),
@@ -98,10 +99,27 @@ test "so does one at any angle, far from the origin" (seed: Int) {
   expect found.closed_gaps.is_empty()
 }
 
+test "so does one with courtyards" (seed: Int) {
+  var grid = GridPlan.from_seed(seed), rng = random.stream(seed, 1)
+  grid.add_marks(edit rng)
+  expected = grid.measure()
+  expect_matches(Schedule.of(Placement {}.draw(grid, expected), 10 * millimetre), expected, 0)
+}
+
 test "so does one with dividers, even if they stop just short" (seed: Int) {
   set_time_limit(120s)
-  grid = GridPlan.from_seed(seed)
   var rng = random.stream(seed, 1)
+  expect_divided_as_model(GridPlan.from_seed(seed), edit rng)
+}
+
+test "so does one with both courtyards and dividers" (seed: Int) {
+  set_time_limit(120s)
+  var grid = GridPlan.from_seed(seed), rng = random.stream(seed, 1)
+  grid.add_marks(edit rng)
+  expect_divided_as_model(grid, edit rng)
+}
+
+fn expect_divided_as_model(grid: GridPlan, edit rng: random.Rng) {
   lines = division.random_dividers(edit rng)
   expected = division.divide(grid.measure(), lines)
   placement = Placement { angle: if rng.chance(0.3) { 0 } else { 7 * rng.float() } }
@@ -181,6 +199,7 @@ fn Placement.draw_slanted(self, patchwork: SlantedPlan, expected: model.Measures
       thickness: span.thickness * millimetre,
     }),
     labels: @labels(expected),
+    marks: patchwork.marked.map(bay => @point(slanted.node(patchwork.bays[bay].shape().middle()))),
     voids: patchwork.voids.map(corners => corners.map(at => @point(at))),
   }
 }
@@ -196,6 +215,14 @@ test "slanted walls and voids of any shape measure as their model does" (seed: I
   found = Schedule.of(floor, 10 * millimetre)
   expect_matches(found, expected, slanted_slack)
   expect found.closed_gaps.is_empty()
+}
+
+test "so do slanted courtyards" (seed: Int) {
+  var patchwork = SlantedPlan.from_seed(seed, each(Pattern.all)), rng = random.stream(seed, 1)
+  for _ in 0..rng.between(1, 2) { patchwork.marked.push(rng.below(patchwork.bays.size)) }
+  expected = patchwork.measure()
+  floor = Placement { angle: 7 * rng.float() }.draw_slanted(patchwork, expected)
+  expect_matches(Schedule.of(floor, 10 * millimetre), expected, slanted_slack)
 }
 
 // Returns the wall between two fractions of its length.

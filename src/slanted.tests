@@ -76,7 +76,13 @@ fn Span.away_from(self, end: Node) -> Spot {
   direction(spot(end), spot(if @from == end { @to } else { @from }))
 }
 
-pub data SlantedPlan { bays: List<Bay>, spans: List<Span>, voids: List<List<Node>> }
+// `marked` has the positions of the bays with an outside mark.
+pub data SlantedPlan {
+  bays: List<Bay>,
+  spans: List<Span>,
+  voids: List<List<Node>>,
+  marked: List<Int> = [],
+}
 
 pub type Pattern = triangles | quadrilaterals
 
@@ -137,7 +143,7 @@ fn SlantedPlan.beside(self, numbers: [Int], from: Node, to: Node) -> List<Int> {
 }
 
 // Numbers the bays so that those with no wall between them are alike, and those open to the
-// outside have 0.
+// outside or to a mark have 0.
 fn SlantedPlan.number_bays(self) -> List<Int> {
   var numbers = List.filled_by(@bays.size, bay => bay + 1)
   for (from, to) in every_side(@bays) {
@@ -151,7 +157,7 @@ fn SlantedPlan.number_bays(self) -> List<Int> {
     }
   }
 
-  numbers
+  numbers.map(number => if @marked.any(bay => numbers[bay] == number) { 0 } else { number })
 }
 
 // Returns what's past the square ends of two walls and between the faces of both, as far as twice

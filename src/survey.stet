@@ -7,7 +7,7 @@ import ./nearest { Border, Borders }
 import ./network { Network }
 import ./parts { Parts, Sheet }
 import ./plan { Corners, Label }
-import ./planar { Edge, face_area, outside }
+import ./planar { Edge, Ring, face_area, outside }
 import ./roles { Roles, least_corner }
 
 // Where a label is.
@@ -15,6 +15,9 @@ pub type Place = in_space(Size) | in_wall | on_divider | in_the_open
 
 // The outside marks that are in open air, and those that are in a wall or a cavity.
 pub data Marks { in_open_air: List<Point>, ignored: List<Point> }
+
+// A tile of an outside corner in a courtyard, which would be floor if that weren't marked.
+pub data Notch { tile: Tile, rings: List<Ring> }
 
 pub data Survey {
   ledger: Ledger,
@@ -29,6 +32,7 @@ pub data Survey {
   // What the walls enclose, before any dividers, and which of their cuts are in use.
   roles: Roles,
   in_use: List<Bool> = [],
+  notches: List<Notch> = [],
 }
 
 type Surveyor { network: read Network, layout: read Layout, roles: Roles, borders: Borders }
@@ -43,7 +47,7 @@ pub fn Survey.of(network: Network, labels: [Label], voids: [Corners], marks: [Po
   claim result.ledger.outline == result.outline.sum(side => shoelace(side))
 
   // A space's net area is all of its tiles that no wall or void covers.
-  claim any Layout.of(_, _, _) returned layout {
+  claim any Layout.of(_, _, _, _) returned layout {
     any Roles.of(_, _, _, _) returned roles {
       every space, areas in result.ledger.spaces {
         areas.net == range_list(0, layout.tiles.size)
@@ -55,12 +59,7 @@ pub fn Survey.of(network: Network, labels: [Label], voids: [Corners], marks: [Po
   layout = Layout.of(network, voids)
   roles = Roles.of(network, layout, labels.map(label => label.at), marks)
   corners = roles.rims.map(rim => least_corner(rim))
-  var borders = List<Border>()
-  for space, rim in roles.rims {
-    borders.extend(nearest.without_cracks(rim).map(line => Border { line, space }))
-  }
-
-  surveyor = Surveyor { network, layout, roles, borders: Borders.of(borders) }
+  surveyor = Surveyor { network, layout, borders: borders_of(roles), roles }
   is_inside = List.filled_by(layout.tiles.size, number => {
     number != outside and surveyor.is_inside_outline(layout.tiles[number])
   })
@@ -71,24 +70,52 @@ pub fn Survey.of(network: Network, labels: [Label], voids: [Corners], marks: [Po
     }
   }
 
-  var void_overhangs = List.filled(voids.size, Area(0))
-  for number, tile in layout.tiles {
-    if is_inside[number] { continue }
-    for void in tile.voids { void_overhangs[void] += tile.area }
-  }
-
-  Survey {
+  var found = Survey {
     ledger: surveyor.tally(is_inside),
     outline: layout.graph.boundary(is_inside),
     corners,
     places: labels.map(label => surveyor.place(label.at)),
-    void_overhangs,
+    void_overhangs: surveyor.overhangs(voids.size),
     marks: Marks {
       in_open_air: marks.filter(mark => surveyor.is_in_open_air(mark)),
       ignored: marks.filter(mark => not surveyor.is_in_open_air(mark)),
     },
     roles: surveyor.roles,
   }
+
+  if not marks.is_empty() { found.fill_notches(network, voids) }
+  found
+}
+
+// A garden wall leaves its corner whole in a courtyard too. Cutting tiles for those corners can
+// move a room's faces by a hair, so that's done on a second layout, from which no floor is taken.
+fn Survey.fill_notches(edit self, network: Network, voids: [Corners]) {
+  joints = network
+    .joints(face => @roles.faces[face] is :courtyard)
+    .filter(joint => not joint.behind.any(edge => @roles.bounds_space(network.graph.edges[edge])))
+  if joints.is_empty() { return }
+
+  layout = Layout.of(network, voids, notches: joints)
+  surveyor = Surveyor { network, layout, roles: @roles, borders: borders_of(@roles) }
+  is_notch = layout.tiles.map(tile => surveyor.is_notch(tile))
+  for number, tile in layout.tiles {
+    if not is_notch[number] { continue }
+    notch = Notch { tile: tile.mitred(), rings: layout.graph.rings[number] }
+    @ledger.enter(tile.area, surveyor.usage(tile), surveyor.shares(notch.tile, notch.rings))
+    @notches.push(notch)
+  }
+
+  @outline += layout.graph.boundary(is_notch)
+  @void_overhangs = surveyor.overhangs(voids.size)
+}
+
+fn borders_of(roles: Roles) -> Borders {
+  var borders = List<Border>()
+  for space, rim in roles.rims {
+    borders.extend(nearest.without_cracks(rim).map(line => Border { line, space }))
+  }
+
+  Borders.of(borders)
 }
 
 // Returns the survey whose spaces are the parts that dividers cut these ones into. Cutting the
@@ -111,31 +138,37 @@ pub fn Survey.divided(
   surveyor = Surveyor { network, layout: sheet.layout, roles: @roles, borders: found.borders }
   Survey {
     ..self,
-    ledger: @ledger.shared_out(found.of_space, surveyor.estimate(found)),
+    ledger: @ledger.shared_out(found.of_space, surveyor.estimate(found, @notches)),
     corners: found.all.map(part => part.corner()),
     places: found.places,
     in_use: found.in_use,
   }
 }
 
-// The surveyor's borders have to be the parts'. A wall goes to the nearest part of any space that
-// claims it.
-fn Surveyor.estimate(self, found: Parts) -> List<Areas> {
+// The surveyor's borders have to be the parts'.
+fn Surveyor.estimate(self, found: Parts, notches: [Notch]) -> List<Areas> {
   var ledger = Ledger.new(found.all.size)
   for number, tile in @layout.tiles {
     if number == outside or not @is_inside_outline(tile) { continue }
-    claimants = @claimants(tile)
     shares: List<Share> = match found.of_tile[number] {
       some(part) => [Share { space: part, weight: 1 }]
-      none => @borders.shares(@layout.graph.rings[number], part => {
-        claimants.is_empty() or claimants.has(found.all[part].space)
-      })
+      none => @shares_among(found, tile, @layout.graph.rings[number])
     }
 
     ledger.enter(tile.area, @usage(tile), shares)
   }
 
+  for Notch { tile, rings } in notches {
+    ledger.enter(tile.area, @usage(tile), @shares_among(found, tile, rings))
+  }
+
   ledger.spaces
+}
+
+// A wall goes to the nearest part of any space that claims it.
+fn Surveyor.shares_among(self, found: Parts, tile: Tile, rings: [Ring]) -> List<Share> {
+  claimants = @claimants(tile)
+  @borders.shares(rings, part => claimants.is_empty() or claimants.has(found.all[part].space))
 }
 
 fn Surveyor.tally(self, is_inside: [Bool]) -> Ledger {
@@ -146,7 +179,9 @@ fn Surveyor.tally(self, is_inside: [Bool]) -> Ledger {
   for number, tile in @layout.tiles {
     invariant @has_entered(ledger, is_inside, number)
 
-    if is_inside[number] { ledger.enter(tile.area, @usage(tile), @shares(number)) }
+    if is_inside[number] {
+      ledger.enter(tile.area, @usage(tile), @shares(tile, @layout.graph.rings[number]))
+    }
   }
 
   ledger
@@ -182,6 +217,21 @@ fn Surveyor.is_inside_outline(self, tile: Tile) -> Bool {
   tile.walls.any(edge => @encloses(edge)) or @enclosing_mitres(tile).size > 0
 }
 
+fn Surveyor.is_notch(self, tile: Tile) -> Bool {
+  not @is_inside_outline(tile) and @is_inside_outline(tile.mitred())
+}
+
+// Returns how much of each void is outside the outline.
+fn Surveyor.overhangs(self, void_count: Size) -> List<Area> {
+  var overhangs = List.filled(void_count, Area(0))
+  for tile in @layout.tiles {
+    if @is_inside_outline(tile) or @is_notch(tile) { continue }
+    for void in tile.voids { overhangs[void] += tile.area }
+  }
+
+  overhangs
+}
+
 fn Surveyor.enclosing_mitres(self, tile: Tile) -> List<[Size; 2]> {
   tile.mitres
     .filter(angle => angle.edges.all(edge => @encloses(edge)))
@@ -192,9 +242,7 @@ fn Surveyor.enclosing_mitres(self, tile: Tile) -> List<[Size; 2]> {
 // An edge that bounds only a core may be a hairline between two copies of a wall, so a corner
 // that's drawn solid stands in spite of it.
 fn Surveyor.spoils_corner(self, edge: Size, tile: Tile) -> Bool {
-  Edge { left, right, .. } = @network.graph.edges[edge]
-  bounds_space = [left, right].any(face => @roles.space_of(face) is not none)
-  bounds_space or (@encloses(edge) and not tile.is_solid)
+  @roles.bounds_space(@network.graph.edges[edge]) or (@encloses(edge) and not tile.is_solid)
 }
 
 fn Surveyor.encloses(self, edge: Size) -> Bool {
@@ -203,13 +251,10 @@ fn Surveyor.encloses(self, edge: Size) -> Bool {
 }
 
 // A tile that several spaces claim, or none, goes to the nearest floor.
-fn Surveyor.shares(self, tile_number: Size) -> List<Share> {
-  claimants = @claimants(@layout.tiles[tile_number])
+fn Surveyor.shares(self, tile: Tile, rings: [Ring]) -> List<Share> {
+  claimants = @claimants(tile)
   if claimants is [space] { return [Share { space, weight: 1 }] }
-  @borders.shares(
-    @layout.graph.rings[tile_number],
-    space => claimants.is_empty() or claimants.has(space),
-  )
+  @borders.shares(rings, space => claimants.is_empty() or claimants.has(space))
 }
 
 // A space has all that's on its side of the centre lines, and the outer halves of its outside

@@ -146,3 +146,14 @@ test "a duct that's packed with fins leaves no hole in the outline" {
   fins = List.filled_by(11, i => "{1100 + 80 * i} 1070 {1100 + 80 * i} 1930 50").join("; ")
   expect areas("{hut}; {duct}; {fins}") == [(9.43, 13.44, 0.0)]
 }
+
+test "a garden wall leaves a corner whole in a courtyard, as it does outside" {
+  around = "-3000 -3000 9000 -3000 200; 9000 -3000 9000 9000 200; 9000 9000 -3000 9000 200; "
+    + "-3000 9000 -3000 -3000 200"
+  lines = "{hut}; {around}; 4000 3000 {each("5000 3000", "5000 4000")} 100"
+  expect areas(lines, "outside -900 0") == [(10.64, 13.44, 0.0)]
+
+  marks = "outside -900 0\nvoid 4000 3000 5000 4000"
+  expect areas(lines, marks) == [(10.64, 13.43, 0.01)]
+  expect survey(lines, marks).void_overhangs.map(area => square_metres(area)) == [0.99]
+}
