@@ -48,3 +48,18 @@ test "a thin space with a label isn't a cavity, so it can be marked" {
   expect printed[0] == "Duct (3090, 900) - - - NOT ENCLOSED: open to the outside"
   expect printed.has("Outside at (3090, 2000)")
 }
+
+test "a mark beyond the building or in a wall only adds its note" {
+  plain = "{hall}; {well}; wall 8000 0 9000 0 200; void 2000 2000 9000 2500"
+  expect listing("{plain}; outside 8500 900; outside 8500 0; outside 3050 2000")
+    == listing(plain) + [
+      "Outside at (8500, 900)",
+      "Ignored an outside mark at (3050, 2000), which is inside a wall",
+      "Ignored an outside mark at (8500, 0), which is inside a wall",
+    ]
+}
+
+test "a corner in a courtyard goes to the nearest part, though a garden wall leaves it" {
+  lines = "{hall}; {well}; divider 4000 0 4000 5000; outside 900 900"
+  expect listing("{lines}; wall 5000 3000 6000 3000 100") == listing(lines)
+}

@@ -478,6 +478,53 @@ test "dividers only share out what's there, and are ignored just if they make no
   expect_only_shared_out(floor, [0, 10_000, 400_000][rng.below(3)])
 }
 
+// Puts a wall around a scribble, well clear of it. Returns a point in the yard that this makes.
+fn wall_in(edit floor: Floor) -> Point {
+  around = sides(rectangle(-9_000_000, -9_000_000, 15_000_000, 15_000_000))
+  floor.walls.extend(around.map(line => Wall { line, thickness: 200 * millimetre }))
+  Point { x: -8_000_000, y: -8_000_000 }
+}
+
+test "a scribble measures the same in a marked courtyard as in the open" (seed: Int) {
+  set_time_limit(120s)
+  var rng = random.new(seed)
+  var floor = scribble(edit rng)
+  in_the_open = Schedule.of(floor, 10 * millimetre)
+  floor.marks = [wall_in(edit floor)]
+  found = Schedule.of(floor, 10 * millimetre)
+  expect found.flags.map(flag => flag.label) == in_the_open.flags.map(flag => flag.label)
+  expect found.rows.size == in_the_open.rows.size
+
+  expected = in_the_open.figures()
+  for i, area in found.figures() {
+    expect_between(area - expected[i], -slanted_slack, slanted_slack)
+  }
+}
+
+fn Schedule.figures(self) -> List<Area> {
+  var figures = @overhangs.map(overhang => overhang.area)
+  for Row { areas, .. } in @rows { figures.extend([areas.net, areas.gross, areas.void]) }
+  figures
+}
+
+test "marks leave every other space's net area exactly as it was, in any order" (seed: Int) {
+  set_time_limit(120s)
+  var rng = random.new(seed)
+  var floor = marked_scribble(edit rng)
+  yard = wall_in(edit floor)
+  tolerance = [0, 10_000, 400_000][rng.below(3)]
+  plain = Schedule.of(floor, tolerance)
+
+  floor.marks = [yard, random_point(edit rng), random_point(edit rng)]
+  found = Schedule.of(floor, tolerance)
+  for row in found.rows {
+    expect plain.rows.any(before => before.title == row.title and before.areas.net == row.areas.net)
+  }
+
+  floor.marks = floor.marks.reversed() + [yard]
+  expect Schedule.of(floor, tolerance) == found
+}
+
 // Tests whether a walk in 40 mm steps gets out of a scribble, while it stays `clearance` away from
 // every wall's rectangle. A negative clearance lets it into their edges.
 fn can_escape(walls: [Wall], start: Point, clearance: F64) -> Bool {
