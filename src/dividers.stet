@@ -1,8 +1,9 @@
 // Joins dividers to the walls and to each other. The walls stay as they are.
 import ./box_tree { BoxTree }
+import ./ends { End, stops_alongside }
 import ./gaps { Gap }
-import ./geometry { Bounds, Point, Segment, sides }
-import ./pieces { Piece, Pieces, are_touching, contacts, distance, part_within, touching }
+import ./geometry { Bounds, Point, Segment, rounded, sides }
+import ./pieces { Piece, Pieces, are_touching, contacts, distance, lines_to, part_within, touching }
 import ./plan { distinct }
 import ./wall { Wall }
 
@@ -10,8 +11,9 @@ import ./wall { Wall }
 // that are within 15 degrees of each other, and have a slit between them.
 const vicinity = 4
 
-// The span is the shortest line from one end of a divider to a target.
-data Bridge { divider: Size, target: Size, span: Segment, width: Int }
+// The span is the shortest line to a target from one end of another, the source. One of the two is
+// a divider.
+data Bridge { source: Size, end: End, target: Size, span: Segment, width: Int }
 
 pub type Dividers {
   lines: List<Segment> = [],
@@ -28,8 +30,15 @@ pub spec fn Dividers.is_within(self, tolerance: Int) -> Bool {
   every bridge in @bridges { bridge.width <= tolerance }
 }
 
-// All that a divider can be joined to. The dividers come first, and then the solid pieces.
-type Targets { all: List<Piece>, divider_count: Size, index: BoxTree, tolerance: Int }
+// All that a divider can be joined to. The dividers come first, and then the solid pieces, which
+// start with the walls.
+type Targets {
+  all: List<Piece>,
+  divider_count: Size,
+  walls: [Wall],
+  index: BoxTree,
+  tolerance: Int,
+}
 
 pub fn Dividers.joined(lines: [Segment], walls: [Wall], tolerance: Int) -> Dividers {
   claim result.is_within(tolerance)
@@ -39,7 +48,7 @@ pub fn Dividers.joined(lines: [Segment], walls: [Wall], tolerance: Int) -> Divid
 
   all = lines.map(line => Piece { body: line.ends(), spine: line }) + Pieces.of(walls).all
   index = BoxTree.of(all.map(piece => Bounds.around(piece.body)))
-  targets = Targets { all, divider_count: lines.size, index, tolerance }
+  targets = Targets { all, divider_count: lines.size, walls, index, tolerance }
   bridges = targets.choose_bridges()
   cuts = lines + bridges.map(bridge => bridge.span)
   seals = cuts.flat_map(cut => targets.seals(cut)).filter(seal => seal.from != seal.to)
@@ -61,7 +70,7 @@ fn Targets.choose_bridges(self) -> List<Bridge> {
     if not (touching < bridge.width <= @tolerance) { continue }
     if @is_behind_wall(bridge) or @is_closed(bridge, on_target) { continue }
     chosen.push(bridge)
-    on_target[bridge.divider].push(bridge)
+    on_target[bridge.source].push(bridge)
     on_target[bridge.target].push(bridge)
   }
 
@@ -71,30 +80,78 @@ fn Targets.choose_bridges(self) -> List<Bridge> {
 fn Targets.possible_bridges(self) -> List<Bridge> {
   var bridges = List<Bridge>()
   for divider in 0..@divider_count {
-    for end in @all[divider].body { bridges.extend(@bridges_from(divider, end, @tolerance)) }
+    for end in ends.of_divider(@all[divider].spine) {
+      bridges.extend(@bridges_from(divider, end, @tolerance))
+    }
+  }
+
+  for number, each in @walls {
+    bridges.extend(
+      ends.of_wall(each).filter_map(end => @bridge_to_side(@divider_count + number, end))
+    )
   }
 
   bridges
 }
 
+// Returns the bridge from a wall's end to the nearest divider's side, if it meets nothing else.
+fn Targets.bridge_to_side(self, source: Size, end: End) -> Bridge? {
+  nearby = @bridges_from(source, end, @tolerance).filter(bridge => {
+    bridge.width <= @tolerance and bridge.target != source and not @is_leaf_at(bridge.target, end)
+  })
+
+  nearest = try nearby.first()
+  if nearby.any(other => @is_solid(other.target)) { return none }
+
+  // The gap is at the divider's end if that's as near as its side, and is closed from there.
+  if @ends_within(nearest.target, end, min(nearest.width + touching, @tolerance)) { return none }
+
+  // Stopping short of a second divider's side isn't meeting it.
+  meets_another = nearby[1..].any(other => {
+    @ends_within(other.target, end, @tolerance)
+      or are_touching(@all[source].body, @all[other.target].body)
+  })
+
+  if meets_another { none } else { nearest }
+}
+
+fn Targets.is_leaf_at(self, target: Size, end: End) -> Bool {
+  @walls.get(target - @divider_count) is some(other) and stops_alongside(other.line, end)
+}
+
+// Tests whether one of the divider's own ends is within `reach` of this one.
+fn Targets.ends_within(self, divider: Size, end: End, reach: Int) -> Bool {
+  @all[divider].body.any(point => distance([point], end.face) <= reach)
+}
+
 // Returns a bridge to each target that may be within `reach`, narrowest first. On a tie, the walls
 // come before the dividers.
-fn Targets.bridges_from(self, divider: Size, end: Point, reach: Int) -> List<Bridge> {
-  bridges = @index.overlapping(Bounds.around([end]).grown(reach + 1)).map(target => {
+fn Targets.bridges_from(self, source: Size, end: End, reach: Int) -> List<Bridge> {
+  bridges = @index.overlapping(Bounds.around(end.face).grown(reach + 1)).map(target => {
     body = @all[target].body
-    span = sides(body).map(side => side.shortest_from(end)).min_by(line => line.length())
-      else panic("a body has sides")
-    Bridge { divider, target, span, width: distance([end], body) }
+    Bridge { source, end, target, span: span_from(end, body), width: distance(end.face, body) }
   })
 
   bridges.sorted_by(bridge => (bridge.width, not @is_solid(bridge.target)))
+}
+
+// Of equally short lines from a square end, returns the one from its centre line.
+fn span_from(end: End, body: [Point]) -> Segment {
+  central = shortest_line([end.inward.from], body)
+  if end.face.size == 1 { return central }
+  shortest = shortest_line(end.face, body)
+  if rounded(central.length() - shortest.length()) <= touching { central } else { shortest }
+}
+
+fn shortest_line(points: [Point], body: [Point]) -> Segment {
+  lines_to(points, body).min_by(line => line.length()) else panic("a body has sides")
 }
 
 fn Targets.is_solid(self, target: Size) -> Bool { target >= @divider_count }
 
 // Tests whether a solid piece stands in the gap, and is nearer than that to both of its sides.
 fn Targets.is_behind_wall(self, bridge: Bridge) -> Bool {
-  @near(bridge.span).filter(third => @is_solid(third)).any(third => {
+  @near(bridge.span).filter(third => @is_solid(third) and third != bridge.source).any(third => {
     body = @all[third].body
     distance(body, [bridge.span.from]) < bridge.width
       and distance(body, @all[bridge.target].body) < bridge.width - touching
@@ -102,21 +159,26 @@ fn Targets.is_behind_wall(self, bridge: Bridge) -> Bool {
   })
 }
 
-// The end is already joined to its own divider, to all that's nearer than the target, and to what
+// The end is already joined to its own source, to all that's nearer than the target, and to what
 // those have been bridged to here. Tests whether the target is one of them, or meets one here.
 fn Targets.is_closed(self, bridge: Bridge, on_target: [List<Bridge>]) -> Bool {
-  here = Bounds.around([bridge.span.from]).grown(vicinity * bridge.width)
-  for nearer in @bridges_from(bridge.divider, bridge.span.from, bridge.width) {
+  here = Bounds.around(bridge.end.face).grown(vicinity * bridge.width)
+  for nearer in @bridges_from(bridge.source, bridge.end, bridge.width) {
     if nearer.target == bridge.target { break }
     var joined = Set.of([nearer.target])
     for other in on_target[nearer.target] {
-      if other.span.meets(here) { joined.extend([other.divider, other.target]) }
+      if other.is_at(here) { joined.extend([other.source, other.target]) }
     }
 
     if joined.any(other => @meet_within(other, bridge.target, here)) { return true }
   }
 
   false
+}
+
+// A bridge from a wall joins the whole of its square end.
+fn Bridge.is_at(self, box: Bounds) -> Bool {
+  @span.meets(box) or (@end.face is [from, to] and Segment { from, to }.meets(box))
 }
 
 // Solid pieces that are within the tolerance of each other have had their own gap closed.
@@ -164,7 +226,7 @@ pub fn Dividers.in_use(self, separates: [Bool]) -> List<Bool> {
 }
 
 fn Dividers.dividers_of(self, bridge: Bridge) -> List<Size> {
-  [bridge.divider, bridge.target].filter(target => target < @lines.size)
+  [bridge.source, bridge.target].filter(target => target < @lines.size)
 }
 
 // Returns the gaps to report, given which cuts are in use.

@@ -74,3 +74,64 @@ test "no wall is lengthened or mitred for a divider" {
     == listing("{stub}; divider 3000 2000 3000 5000", 400)
   expect listing("{stub}; divider 3000 2000 5000 2000")[..1] == listing(stub)
 }
+
+// Like `outcome`, but says where each gap is too.
+fn placed(lines: Str, tolerance: Int = 10) -> (Int, List<Text>) {
+  printed = listing("{hall}; {lines}", tolerance)
+  places: List<Text> = printed.filter_map(line => { "{try line.strip_prefix("Closed a gap of ")}" })
+  (printed.count(line => line.starts_with("(unlabeled")), places)
+}
+
+const across = "divider 0 3000 8000 3000"
+const stem = "wall 4000 0 4000 2995 100"
+const at_centre: List<Text> = ["5 mm at (4000, 2997.5)"]
+
+test "a gap at a divider's side is closed only if it's within the tolerance" {
+  kind = each("wall", "opening")
+  expect placed("{across}; {kind} 4000 0 4000 2990 100") == (3, ["10 mm at (4000, 2995)"])
+  expect placed("{across}; {kind} 4000 0 4000 2989.999 100") == (2, [])
+  expect placed("{across}; {kind} 4000 0 4000 2999.998 100") == (3, [])
+  expect placed("{across}; {stem}", each(5, 1000)) == (3, at_centre)
+}
+
+test "at a slant, it's closed from the wall's nearer corner" {
+  expect placed("{across}; wall 1776.25 0 4000 2965 100") == (3, ["5 mm at (3960, 2997.5)"])
+}
+
+test "a wall between two dividers is joined to both" {
+  expect outcome("{across}; divider 0 1000 8000 1000; wall 4000 1007 4000 2995 100")
+    == (4, ["7", "5"])
+}
+
+test "a wall that overshoots a divider has no gap" {
+  expect placed("{across}; wall 4000 0 4000 3005 100", each(10, 1000)) == (3, [])
+}
+
+test "an end that meets something else has no gap to a divider's side" {
+  expect placed("{across}; {stem}; wall 4000 2935 5000 2935 100") == (2, [])
+  expect placed("{across}; {stem}; wall 4000 2934 5000 2934 100") == (3, at_centre)
+  expect placed("{across}; {stem}; divider 4050 2988 8000 1000") == (3, [])
+}
+
+test "a gap that's as near to a divider's end is closed from there" {
+  x = each(3950, 4030, 4050)
+  expect placed("{stem}; divider 0 3000 {x} 3000") == (2, ["5 mm at ({x}, 2997.5)"])
+  expect placed("{stem}; {across}; divider {x} 3000 {x} 5000") == (4, ["5 mm at ({x}, 2997.5)"])
+}
+
+test "a gap at a side is listed once, if the divider stops just past it or is drawn twice" {
+  expect placed("{stem}; divider 0 3000 {each(4055, 4300)} 3000", each(10, 400)) == (2, at_centre)
+  expect placed("{stem}; divider 0 3000 5000 3000; divider 3000 3000 8000 3000") == (3, at_centre)
+}
+
+test "leaves that stop together have one gap if they touch, and otherwise one each" {
+  expect placed(
+    "{across}; {stem}; {each("opening 4000 2000 4000 2995", "wall 4100 0 4100 2995 100")}"
+  ) == (3, at_centre)
+  expect outcome("{across}; {stem}; wall 4150 0 4150 2995 100") == (3, ["5", "5"])
+}
+
+test "a gap at the side of a divider that divides nothing isn't listed" {
+  expect listing("{hall}; {stem}; divider 3000 3000 5000 3000")
+    == listing("{hall}; {stem}") + ["Ignored a divider at (4000, 3000), which divides nothing"]
+}

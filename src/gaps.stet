@@ -1,12 +1,12 @@
 // Joins a drawing up: closes the gaps that are within the tolerance, and lengthens walls that touch
 // until they meet. A gap's width is the clear distance between two solid pieces, as they were
 // drawn.
-import ./geometry { Point, Segment, rounded, sides }
+import ./geometry { Point, Segment, rounded }
 import ./junctions { Extension, Meeting }
 import ./leaves
 import ./links
 import ./patches { Patch }
-import ./pieces { Pair, Pieces, are_touching, contacts, distance, touching }
+import ./pieces { Pair, Pieces, are_touching, contacts, distance, lines_to, touching }
 import ./wall { Wall }
 
 pub data Gap { at: Point, width: Int }
@@ -174,10 +174,6 @@ fn facing_parts(solids: Pieces, pair: Pair) -> List<[List<Point>; 2]> {
 fn spans(first: [Point], second: [Point], width: Int) -> List<Segment> {
   lines = lines_to(first, second) + lines_to(second, first).map(line => line.reversed())
   lines.filter(line => rounded(line.length()) <= width + touching)
-}
-
-fn lines_to(from: [Point], to: [Point]) -> List<Segment> {
-  from.flat_map(corner => sides(to).map(side => side.shortest_from(corner)))
 }
 
 // Returns the other pieces that stand in the opening. Any gaps beside them are narrower, so the way

@@ -629,3 +629,43 @@ test "a mark with one number is refused" with scenarios {
       == refusal("line 6: expected: outside X Y")
   })
 }
+
+const studios = """
+  floor G
+  wall 0 0 8000 0 300
+  wall 8000 0 8000 6000 300
+  wall 8000 6000 0 6000 300
+  wall 0 6000 0 0 300
+  divider 0 3250 8000 3250
+  room 2000 1000 A
+  room 6000 1000 B
+  room 4000 5000 C
+
+  """
+
+test "a wall that stops just short of a divider's side is joined to it" with scenarios {
+  expect_schedule("", studios + "wall 4000 0 4000 3245 100", 0, """
+    Floor: G
+    Room   At (mm)       Net m²  Gross m²  Voids m²
+    A      (2000, 1000)   11.78     14.11      0.00
+    B      (6000, 1000)   11.78     14.11      0.00
+    C      (4000, 5000)   20.02     24.07      0.00
+    Total                 43.58     52.29      0.00
+    Outline 52.29 m² = 52.29 gross + 0.00 voids
+    Closed a gap of 5 mm at (4000, 3247.5)
+    """)
+}
+
+test "one that stops further off is loose" with scenarios {
+  expect_schedule("--loose-ends", studios + "wall 4000 0 4000 3239 100", 1, """
+    Floor: G
+    Room               At (mm)       Net m²  Gross m²  Voids m²
+    A                  (2000, 1000)       -         -         -  NOT ENCLOSED: open to another room, in the space at (150, 150)
+    B                  (6000, 1000)       -         -         -  NOT ENCLOSED: open to another room, in the space at (150, 150)
+    C                  (4000, 5000)   20.02     24.07      0.00
+    (undivided space)  (150, 150)     23.56     28.22      0.00
+    Total                             43.58     52.29      0.00
+    Outline 52.29 m² = 52.29 gross + 0.00 voids
+    Loose end at (4000, 3239)
+    """)
+}

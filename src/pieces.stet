@@ -93,6 +93,11 @@ pub fn distance(a: [Point], b: [Point]) -> Int {
   rounded(min(least_distance(a, b_sides), least_distance(b, a_sides)))
 }
 
+// Returns the shortest line from each corner of one shape to each side of another.
+pub fn lines_to(from: [Point], to: [Point]) -> List<Segment> {
+  from.flat_map(corner => sides(to).map(side => side.shortest_from(corner)))
+}
+
 fn least_distance(points: [Point], lines: [Segment]) -> F64 {
   var least = F64.infinity()
   for point in points {
