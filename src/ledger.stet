@@ -60,6 +60,11 @@ pub fn Ledger.enter(edit self, area: Amount, usage: Usage, shares: [Share]) {
   @credit(shares[0].space, left, usage)
 }
 
+pub spec fn Ledger.has_nets_of(self, other: Ledger) -> Bool {
+  @spaces.size == other.spaces.size
+    and every space, areas in @spaces { areas.net == other.spaces[space].net }
+}
+
 pub spec fn Ledger.has_totals_of(self, other: Ledger) -> Bool {
   @outline == other.outline and @net() == other.net() and @voids() == other.voids()
 }

@@ -172,24 +172,32 @@ pub fn Floor.in_standard_order(self) -> Floor {
   }
 }
 
-// The floors differ only in the order of their walls, openings and dividers.
+// The floors differ only in the order of their walls, openings, dividers and marks.
 pub spec fn Floor.is_reordering_of(self, other: Floor) -> Bool {
-  identical(self, Floor { ..other, walls: @walls, openings: @openings, dividers: @dividers })
+  identical(self, Floor {
+    ..other,
+    walls: @walls,
+    openings: @openings,
+    dividers: @dividers,
+    marks: @marks,
+  })
     and is_permutation(other.walls, @walls)
     and is_permutation(other.openings.sized, @openings.sized)
     and is_permutation(other.openings.bare, @openings.bare)
     and is_permutation(other.dividers, @dividers)
+    and is_permutation(other.marks, @marks)
 }
 
 pub proof fn standard_order_is_shared(floor: Floor, reordered: Floor) {
   require reordered.is_reordering_of(floor)
   claim identical(reordered.in_standard_order(), floor.in_standard_order())
 
-  // Each of the four lists is put in order by itself.
+  // Each of the lists is put in order by itself.
   walls_sort_alike(floor.walls, reordered.walls)
   walls_sort_alike(floor.openings.sized, reordered.openings.sized)
   lines_sort_alike(floor.openings.bare, reordered.openings.bare)
   lines_sort_alike(floor.dividers, reordered.dividers)
+  prove reordered.marks.sorted() == floor.marks.sorted()
 }
 
 proof fn walls_sort_alike(walls: [Wall], reordered: [Wall]) {

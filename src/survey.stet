@@ -90,6 +90,10 @@ pub fn Survey.of(network: Network, labels: [Label], voids: [Corners], marks: [Po
 // A garden wall leaves its corner whole in a courtyard too. Cutting tiles for those corners can
 // move a room's faces by a hair, so that's done on a second layout, from which no floor is taken.
 fn Survey.fill_notches(edit self, network: Network, voids: [Corners]) {
+  proved require @ledger.outline == @outline.sum(side => shoelace(side))
+  claim @ledger.outline == @outline.sum(side => shoelace(side))
+  claim @ledger.has_nets_of(old @ledger)
+
   joints = network
     .joints(face => @roles.faces[face] is :courtyard)
     .filter(joint => not joint.behind.any(edge => @roles.bounds_space(network.graph.edges[edge])))
@@ -97,11 +101,20 @@ fn Survey.fill_notches(edit self, network: Network, voids: [Corners]) {
 
   layout = Layout.of(network, voids, notches: joints)
   surveyor = Surveyor { network, layout, roles: @roles, borders: borders_of(@roles) }
-  is_notch = layout.tiles.map(tile => surveyor.is_notch(tile))
+  is_notch = List.filled_by(layout.tiles.size, number => {
+    number != outside and surveyor.is_notch(layout.tiles[number])
+  })
+
   for number, tile in layout.tiles {
+    invariant @ledger.has_nets_of(old @ledger)
+    invariant @ledger.outline
+      == (old @ledger).outline
+        + range_list(0, number).sum(i => if is_notch[i] { layout.tiles[i].area } else { 0 })
+
     if not is_notch[number] { continue }
     notch = Notch { tile: tile.mitred(), rings: layout.graph.rings[number] }
-    @ledger.enter(tile.area, surveyor.usage(tile), surveyor.shares(notch.tile, notch.rings))
+    usage: Usage = if tile.voids.is_empty() { :wall } else { :void }
+    @ledger.enter(tile.area, usage, surveyor.shares(notch.tile, notch.rings))
     @notches.push(notch)
   }
 
