@@ -6,7 +6,7 @@ import ./plan { Corners }
 import ./planar { Graph, face_area, outside }
 
 // Faces and edges are the network's, and a void is numbered by its position in the floor's list.
-type Cover = face(Size) | wall(Size) | corner(Angle) | joint(Angle) | notch(Angle) | void(Size)
+type Cover = face(Size) | wall(Size) | corner(Angle) | joint(Angle) | void(Size)
 
 // The two edges that a mitre is between, and any others that leave its junction behind it.
 pub data Angle { edges: [Size; 2], behind: List<Size> = [] }
@@ -20,23 +20,18 @@ pub data Tile {
   walls: List<Size> = [],
   mitres: List<Angle> = [],
   voids: List<Size> = [],
-  // The angles beside a courtyard whose mitres would cover it.
-  notches: List<Angle> = [],
 }
-
-// Returns the tile as it is with its notches filled.
-pub fn Tile.mitred(self) -> Tile { Tile { ..self, mitres: @mitres + @notches } }
 
 // The tiles are numbered as the graph's faces are.
 pub data Layout { graph: Graph, tiles: List<Tile> }
 
-// Tiles are also cut along any `lines`, which are the graph's first sources, and around the mitres
-// of any `notches`.
+// Tiles are also cut along any `lines`, which are the graph's first sources. The faces that are
+// `courtyards` get outside corners, as the outside does.
 pub fn Layout.of(
   network: Network,
   voids: [Corners],
   lines: [Segment] = [],
-  notches: [Joint] = [],
+  courtyards: Set<Size> = Set(),
 ) -> Layout {
   claim every face, tile in result.tiles {
     face == outside or tile.area == face_area(result.graph.edges, face)
@@ -56,12 +51,8 @@ pub fn Layout.of(
     shapes.push(shape(:corner(Angle { edges: mitre.edges }), mitre.body))
   }
 
-  for Joint { mitre, behind } in network.joints(face => face == outside) {
+  for Joint { mitre, behind } in network.joints(face => face == outside or courtyards.has(face)) {
     shapes.push(shape(:joint(Angle { edges: mitre.edges, behind }), mitre.body))
-  }
-
-  for Joint { mitre, behind } in notches {
-    shapes.push(shape(:notch(Angle { edges: mitre.edges, behind }), mitre.body))
   }
 
   for position, corners in voids { shapes.push(shape(:void(position), corners)) }
@@ -81,7 +72,6 @@ fn tile_of(cell: Cell<Cover>) -> Tile {
       :face(face) => tile.face = face
       :wall(edge) => tile.walls.push(edge)
       :corner(angle) | :joint(angle) => tile.mitres.push(angle)
-      :notch(angle) => tile.notches.push(angle)
       :void(position) => tile.voids.push(position)
     }
 

@@ -3,7 +3,7 @@ import graph { UnionFind }
 import ./geometry { Area, Point, Segment }
 import ./layout { Layout, Tile }
 import ./network { Network }
-import ./planar { Edge, Graph, outside }
+import ./planar { Graph, outside }
 import ./units { millimetre }
 import ./wall { Wall, are_nearly_parallel }
 
@@ -137,17 +137,15 @@ fn lie_behind_leaf(sides: [Side]) -> Bool {
     and lie_along_building(walled)
 }
 
-// Takes in the open faces that have no way out, so that the outline has no holes.
+// Takes in the open faces that have no way to open air, so that the outline's only holes are
+// courtyards.
 fn Roles.add_surrounded_cores(edit self, network: Graph) {
   var joined = UnionFind.new()
   for edge in network.edges {
     if @is_open(edge.left) and @is_open(edge.right) { _ = joined.union(edge.left, edge.right) }
   }
 
-  for face, role in @faces {
-    if role is :courtyard { _ = joined.union(face, outside) }
-  }
-
+  for face in @courtyards() { _ = joined.union(face, outside) }
   for face in 0..@faces.size {
     if @is_open(face) and joined.find(face) != joined.find(outside) { @faces[face] = :core }
   }
@@ -162,6 +160,11 @@ pub fn Roles.space_of(self, face: Size) -> Size? {
   if @faces[face] is :space(space) { space } else { none }
 }
 
-pub fn Roles.bounds_space(self, edge: Edge) -> Bool {
-  [edge.left, edge.right].any(face => @space_of(face) is not none)
+pub fn Roles.courtyards(self) -> Set<Size> {
+  var courtyards = Set<Size>()
+  for face, role in @faces {
+    if role is :courtyard { courtyards.add(face) }
+  }
+
+  courtyards
 }

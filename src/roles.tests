@@ -63,3 +63,20 @@ test "a corner in a courtyard goes to the nearest part, though a garden wall lea
   lines = "{hall}; {well}; divider 4000 0 4000 5000; outside 900 900"
   expect listing("{lines}; wall 5000 3000 6000 3000 100") == listing(lines)
 }
+
+test "a corner that several rooms claim is shared in a courtyard as it is in the open" {
+  huddle = """
+    wall 3378.320 3390.587 2313.923 4433.256 500
+    wall 2385.119 4411.898 -1237.103 6059.668 500
+    wall -1241.852 6069.590 3671.443 2752.618 215
+    wall 3761.646 2795.787 1759.059 6748.577 500
+    wall -211.302 325.694 2350.905 5511.905 215
+    outside -8000 -8000
+    """
+  around = "wall -9000 -9000 40000 -9000 200; wall 40000 -9000 -9000 40000 200; wall -9000 40000 -9000 -9000 200"
+  [walled, open] = ["{huddle}; {around}", "{huddle}"].map(lines => {
+    listing(lines).map(line => line.words().list().last_items(3).join(" "))
+  }) else panic("there are two plans")
+
+  expect walled == open
+}

@@ -16,12 +16,9 @@ pub type Place = in_space(Size) | in_wall | on_divider | in_the_open
 // The outside marks that are in open air, and those that are in a wall or a cavity.
 pub data Marks { in_open_air: List<Point>, ignored: List<Point> }
 
-// A tile of an outside corner in a courtyard, which would be floor if that weren't marked.
-pub data Notch { tile: Tile, rings: List<Ring> }
-
 pub data Survey {
   ledger: Ledger,
-  // The sides of the floor's outline.
+  // The sides of the floor's outline, in two pieces: the enclosed faces, and the wall beyond them.
   outline: List<Segment>,
   // The least corner of each space's floor, to find it by if it has no label.
   corners: List<Point>,
@@ -32,10 +29,19 @@ pub data Survey {
   // What the walls enclose, before any dividers, and which of their cuts are in use.
   roles: Roles,
   in_use: List<Bool> = [],
-  notches: List<Notch> = [],
+  // If the floor has courtyards, its layout with their outside corners. Cutting tiles for those can
+  // move a room's faces by a hair, so no floor is measured on it.
+  recut: Layout?,
 }
 
-type Surveyor { network: read Network, layout: read Layout, roles: Roles, borders: Borders }
+// The enclosed faces are measured on `layout`, and all that's beyond them on `outer`.
+type Surveyor {
+  network: read Network,
+  layout: read Layout,
+  outer: read Layout,
+  roles: Roles,
+  borders: Borders,
+}
 
 spec fn net_part(tile: Tile, roles: Roles, space: Int) -> Int {
   is_own = roles.faces.get(tile.face) is some(:space(own)) and own == space
@@ -59,9 +65,26 @@ pub fn Survey.of(network: Network, labels: [Label], voids: [Corners], marks: [Po
   layout = Layout.of(network, voids)
   roles = Roles.of(network, layout, labels.map(label => label.at), marks)
   corners = roles.rims.map(rim => least_corner(rim))
-  surveyor = Surveyor { network, layout, borders: borders_of(roles), roles }
+  var borders = List<Border>()
+  for space, rim in roles.rims {
+    borders.extend(nearest.without_cracks(rim).map(line => Border { line, space }))
+  }
+
+  courtyards = roles.courtyards()
+  recut: Layout? = if courtyards.is_empty() {
+    none
+  } else {
+    Layout.of(network, voids, [], courtyards)
+  }
+
+  outer = recut else layout
+  surveyor = Surveyor { network, layout, outer, roles, borders: Borders.of(borders) }
   is_inside = List.filled_by(layout.tiles.size, number => {
-    number != outside and surveyor.is_inside_outline(layout.tiles[number])
+    number != outside and not surveyor.roles.is_open(layout.tiles[number].face)
+  })
+
+  is_outer_wall = List.filled_by(outer.tiles.size, number => {
+    number != outside and surveyor.is_outer_wall(outer.tiles[number])
   })
 
   prove every space: Int {
@@ -70,65 +93,27 @@ pub fn Survey.of(network: Network, labels: [Label], voids: [Corners], marks: [Po
     }
   }
 
-  var found = Survey {
-    ledger: surveyor.tally(is_inside),
-    outline: layout.graph.boundary(is_inside),
+  var void_overhangs = List.filled(voids.size, Area(0))
+  for tile in outer.tiles {
+    if not surveyor.roles.is_open(tile.face) or surveyor.is_outer_wall(tile) { continue }
+    for void in tile.voids { void_overhangs[void] += tile.area }
+  }
+
+  var ledger = surveyor.tally(is_inside)
+  surveyor.enter_outer_walls(edit ledger, is_outer_wall)
+  Survey {
+    ledger,
+    outline: layout.graph.boundary(is_inside) + outer.graph.boundary(is_outer_wall),
     corners,
     places: labels.map(label => surveyor.place(label.at)),
-    void_overhangs: surveyor.overhangs(voids.size),
+    void_overhangs,
     marks: Marks {
       in_open_air: marks.filter(mark => surveyor.is_in_open_air(mark)),
       ignored: marks.filter(mark => not surveyor.is_in_open_air(mark)),
     },
     roles: surveyor.roles,
+    recut,
   }
-
-  if not marks.is_empty() { found.fill_notches(network, voids) }
-  found
-}
-
-// A garden wall leaves its corner whole in a courtyard too. Cutting tiles for those corners can
-// move a room's faces by a hair, so that's done on a second layout, from which no floor is taken.
-fn Survey.fill_notches(edit self, network: Network, voids: [Corners]) {
-  proved require @ledger.outline == @outline.sum(side => shoelace(side))
-  claim @ledger.outline == @outline.sum(side => shoelace(side))
-  claim @ledger.has_nets_of(old @ledger)
-
-  joints = network
-    .joints(face => @roles.faces[face] is :courtyard)
-    .filter(joint => not joint.behind.any(edge => @roles.bounds_space(network.graph.edges[edge])))
-  if joints.is_empty() { return }
-
-  layout = Layout.of(network, voids, notches: joints)
-  surveyor = Surveyor { network, layout, roles: @roles, borders: borders_of(@roles) }
-  is_notch = List.filled_by(layout.tiles.size, number => {
-    number != outside and surveyor.is_notch(layout.tiles[number])
-  })
-
-  for number, tile in layout.tiles {
-    invariant @ledger.has_nets_of(old @ledger)
-    invariant @ledger.outline
-      == (old @ledger).outline
-        + range_list(0, number).sum(i => if is_notch[i] { layout.tiles[i].area } else { 0 })
-
-    if not is_notch[number] { continue }
-    notch = Notch { tile: tile.mitred(), rings: layout.graph.rings[number] }
-    usage: Usage = if tile.voids.is_empty() { :wall } else { :void }
-    @ledger.enter(tile.area, usage, surveyor.shares(notch.tile, notch.rings))
-    @notches.push(notch)
-  }
-
-  @outline += layout.graph.boundary(is_notch)
-  @void_overhangs = surveyor.overhangs(voids.size)
-}
-
-fn borders_of(roles: Roles) -> Borders {
-  var borders = List<Border>()
-  for space, rim in roles.rims {
-    borders.extend(nearest.without_cracks(rim).map(line => Border { line, space }))
-  }
-
-  Borders.of(borders)
 }
 
 // Returns the survey whose spaces are the parts that dividers cut these ones into. Cutting the
@@ -148,10 +133,18 @@ pub fn Survey.divided(
 
   sheet = Sheet.of(network, voids, @roles, dividers)
   found = sheet.parts(labels, @places)
-  surveyor = Surveyor { network, layout: sheet.layout, roles: @roles, borders: found.borders }
+  outer = @recut else sheet.layout
+  surveyor = Surveyor {
+    network,
+    layout: sheet.layout,
+    outer,
+    roles: @roles,
+    borders: found.borders,
+  }
+
   Survey {
     ..self,
-    ledger: @ledger.shared_out(found.of_space, surveyor.estimate(found, @notches)),
+    ledger: @ledger.shared_out(found.of_space, surveyor.estimate(found)),
     corners: found.all.map(part => part.corner()),
     places: found.places,
     in_use: found.in_use,
@@ -159,10 +152,10 @@ pub fn Survey.divided(
 }
 
 // The surveyor's borders have to be the parts'.
-fn Surveyor.estimate(self, found: Parts, notches: [Notch]) -> List<Areas> {
+fn Surveyor.estimate(self, found: Parts) -> List<Areas> {
   var ledger = Ledger.new(found.all.size)
   for number, tile in @layout.tiles {
-    if number == outside or not @is_inside_outline(tile) { continue }
+    if number == outside or @roles.is_open(tile.face) { continue }
     shares: List<Share> = match found.of_tile[number] {
       some(part) => [Share { space: part, weight: 1 }]
       none => @shares_among(found, tile, @layout.graph.rings[number])
@@ -171,8 +164,9 @@ fn Surveyor.estimate(self, found: Parts, notches: [Notch]) -> List<Areas> {
     ledger.enter(tile.area, @usage(tile), shares)
   }
 
-  for Notch { tile, rings } in notches {
-    ledger.enter(tile.area, @usage(tile), @shares_among(found, tile, rings))
+  for number, tile in @outer.tiles {
+    if not @is_outer_wall(tile) { continue }
+    ledger.enter(tile.area, @usage(tile), @shares_among(found, tile, @outer.graph.rings[number]))
   }
 
   ledger.spaces
@@ -200,6 +194,23 @@ fn Surveyor.tally(self, is_inside: [Bool]) -> Ledger {
   ledger
 }
 
+fn Surveyor.enter_outer_walls(self, edit ledger: Ledger, is_wall: [Bool]) {
+  require is_wall.size == @outer.tiles.size
+  proved require every i, tile in @outer.tiles {
+    if is_wall[i] { @roles.faces.get(tile.face) is some(:open | :courtyard) }
+  }
+
+  claim @has_added(old ledger, ledger, is_wall, is_wall.size)
+
+  for number, tile in @outer.tiles {
+    invariant @has_added(old ledger, ledger, is_wall, number)
+
+    if is_wall[number] {
+      ledger.enter(tile.area, @usage(tile), @shares(tile, @outer.graph.rings[number]))
+    }
+  }
+}
+
 // Of the first `count` tiles, the ledger has each one that's inside, and has it once. That goes for
 // a tile under several voids too.
 spec fn Surveyor.has_entered(self, ledger: Ledger, is_inside: [Bool], count: Int) -> Bool {
@@ -214,6 +225,24 @@ spec fn Surveyor.has_entered(self, ledger: Ledger, is_inside: [Bool], count: Int
     }
 }
 
+// The same goes for the first `count` outer tiles, which add to no net area.
+spec fn Surveyor.has_added(
+  self,
+  before: Ledger,
+  after: Ledger,
+  is_wall: [Bool],
+  count: Int,
+) -> Bool {
+  (tiles, numbers) = (@outer.tiles, range_list(0, count))
+  0 <= count <= is_wall.size
+    and is_wall.size == tiles.size
+    and after.outline
+      == before.outline + numbers.sum(i => if is_wall[i] { tiles[i].area } else { 0 })
+    and after.voids()
+      == before.voids() + numbers.sum(i => if is_wall[i] { void_part(tiles[i]) } else { 0 })
+    and after.has_nets_of(before)
+}
+
 spec fn void_part(tile: Tile) -> Int {
   if tile.voids.is_empty() { 0 } else { tile.area }
 }
@@ -223,26 +252,11 @@ fn Surveyor.usage(self, tile: Tile) -> Usage {
   if tile.is_solid or @roles.space_of(tile.face) is none { :wall } else { :floor }
 }
 
-// The outline holds the enclosed faces and the walls around them. A wall that runs off into the
-// open encloses nothing, so it's left out, and the corners are as they'd be without it.
-fn Surveyor.is_inside_outline(self, tile: Tile) -> Bool {
-  if not @roles.is_open(tile.face) { return true }
+// Tests whether the tile is beyond the enclosed faces, but within the outline. A wall that runs off
+// into the open encloses nothing, so it's left out, and the corners are as they'd be without it.
+fn Surveyor.is_outer_wall(self, tile: Tile) -> Bool {
+  if not @roles.is_open(tile.face) { return false }
   tile.walls.any(edge => @encloses(edge)) or @enclosing_mitres(tile).size > 0
-}
-
-fn Surveyor.is_notch(self, tile: Tile) -> Bool {
-  not @is_inside_outline(tile) and @is_inside_outline(tile.mitred())
-}
-
-// Returns how much of each void is outside the outline.
-fn Surveyor.overhangs(self, void_count: Size) -> List<Area> {
-  var overhangs = List.filled(void_count, Area(0))
-  for tile in @layout.tiles {
-    if @is_inside_outline(tile) or @is_notch(tile) { continue }
-    for void in tile.voids { overhangs[void] += tile.area }
-  }
-
-  overhangs
 }
 
 fn Surveyor.enclosing_mitres(self, tile: Tile) -> List<[Size; 2]> {
@@ -255,7 +269,9 @@ fn Surveyor.enclosing_mitres(self, tile: Tile) -> List<[Size; 2]> {
 // An edge that bounds only a core may be a hairline between two copies of a wall, so a corner
 // that's drawn solid stands in spite of it.
 fn Surveyor.spoils_corner(self, edge: Size, tile: Tile) -> Bool {
-  @roles.bounds_space(@network.graph.edges[edge]) or (@encloses(edge) and not tile.is_solid)
+  Edge { left, right, .. } = @network.graph.edges[edge]
+  bounds_space = [left, right].any(face => @roles.space_of(face) is not none)
+  bounds_space or (@encloses(edge) and not tile.is_solid)
 }
 
 fn Surveyor.encloses(self, edge: Size) -> Bool {
