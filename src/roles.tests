@@ -80,3 +80,9 @@ test "a corner that several rooms claim is shared in a courtyard as it is in the
 
   expect walled == open
 }
+
+test "a divider that split only a courtyard is ignored, so a label on its overshoot is measured" {
+  lines = "{hall}; {well}; divider 4000 500 4000 3000; room 4000 600 Hall"
+  expect listing(lines)[0] == "Hall (4000, 600) - - - NOT MEASURED: the label is on a divider"
+  expect listing("{lines}; outside 3500 1500")[0] == "Hall (4000, 600) 31.35 40.75 0.00"
+}

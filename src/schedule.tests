@@ -530,12 +530,19 @@ test "a scribble measures the same in a marked courtyard as in the open" (seed: 
   for i, area in found.figures() {
     expect_between(area - expected[i], -slanted_slack, slanted_slack)
   }
+
+  // Where rooms share a junction, which is nearest is estimated, and that depends on how it's cut
+  // into tiles. This allows a quarter of the largest piece that's cut in a straight line.
+  traded = 2500.0
+  for i, Row { areas, .. } in found.rows {
+    expect_between(areas.gross - in_the_open.rows[i].areas.gross, -traded, traded)
+    expect_between(areas.void - in_the_open.rows[i].areas.void, -traded, traded)
+  }
 }
 
+// Returns the areas that don't depend on how walls are shared.
 fn Schedule.figures(self) -> List<Area> {
-  var figures = @overhangs.map(overhang => overhang.area)
-  for Row { areas, .. } in @rows { figures.extend([areas.net, areas.gross, areas.void]) }
-  figures
+  @totals() + @overhangs.map(overhang => overhang.area) + @rows.map(row => Area(row.areas.net))
 }
 
 test "marks leave every other space's net area exactly as it was, in any order" (seed: Int) {
@@ -548,8 +555,19 @@ test "marks leave every other space's net area exactly as it was, in any order" 
 
   floor.marks = [yard, random_point(edit rng), random_point(edit rng)]
   found = Schedule.of(floor, tolerance)
+
+  // A label on a divider that split only a courtyard is no longer flagged, so it retitles its
+  // space.
+  is_retitled = plain.flags.any(flag => {
+    flag.fault is :label_on_divider and not found.flags.any(now => {
+      now.label == flag.label and now.fault is :label_on_divider | :not_enclosed
+    })
+  })
+
   for row in found.rows {
-    expect plain.rows.any(before => before.title == row.title and before.areas.net == row.areas.net)
+    expect plain.rows.any(
+      before => before.areas.net == row.areas.net and (before.title == row.title or is_retitled)
+    )
   }
 
   floor.marks = floor.marks.reversed() + [yard]
