@@ -32,9 +32,43 @@ data Flooring {
 // An edge around an open face. It's attached if the building is on its other side.
 data Side { length: F64, wall: Wall?, is_attached: Bool }
 
+pub spec fn Roles.is_space(self, face: Int) -> Bool { @faces.get(face) is some(:space(_)) }
+
+spec fn Roles.keeps_spaces_of(self, before: Roles) -> Bool {
+  every face in 0..before.faces.size {
+    if before.is_space(face) { @is_space(face) }
+  }
+}
+
+pub spec fn Roles.has_distinct_spaces(self) -> Bool {
+  every face, role in @faces {
+    if role is :space(space) {
+      space < @rims.size and every other in 0..face { @faces[other] != role }
+    }
+  }
+}
+
 pub fn Roles.of(network: Network, layout: Layout, labels: [Point], marks: [Point]) -> Roles {
+  // Each space is just one face, and any face with a label and no mark is a space.
+  claim result.has_distinct_spaces()
+  claim every label in labels {
+    if layout.tile_at(label) returns tile {
+      tile.is_solid
+        or tile.face == outside
+        or result.is_space(tile.face)
+        or any mark in marks { layout.tile_at(mark).face == tile.face }
+    }
+  }
+
   var roles = Roles { faces: List.filled(network.graph.face_count(), Role.open), rims: [] }
-  for face, floor in find_flooring(layout, network.graph.face_count(), labels, marks) {
+  floors = find_flooring(layout, network.graph.face_count(), labels, marks)
+  for face, floor in floors {
+    invariant every done in 0..face {
+      if done != outside and floors[done].is_labeled and not floors[done].is_marked {
+        roles.is_space(done)
+      }
+    }
+
     if face == outside or not floor.is_space() { continue }
     if floor.is_marked {
       roles.faces[face] = :courtyard
@@ -44,7 +78,11 @@ pub fn Roles.of(network: Network, layout: Layout, labels: [Point], marks: [Point
     }
   }
 
-  while roles.add_attached_cores(network) {}
+  spec numbered = roles
+  while roles.add_attached_cores(network) {
+    invariant roles.keeps_spaces_of(numbered)
+  }
+
   roles.add_surrounded_cores(network.graph)
   roles
 }
@@ -55,6 +93,18 @@ fn find_flooring(
   labels: [Point],
   marks: [Point],
 ) -> List<Flooring> {
+  claim result.size == face_count
+  claim every label in labels {
+    tile = layout.tile_at(label)
+    tile.is_solid or (tile.face < result.size and result[tile.face].is_labeled)
+  }
+
+  claim every face, floor in result {
+    if floor.is_marked {
+      any mark in marks { layout.tile_at(mark).face == face }
+    }
+  }
+
   var floors = List.filled(face_count, Flooring {})
   for tile in layout.tiles {
     if floor_face(tile) is some(face) { floors[face].area += tile.area }
@@ -96,8 +146,14 @@ pub fn is_thin_as_cavity(area: Area, rim: [Segment]) -> Bool {
 
 // Takes in the open faces that lie along the building, and returns whether there were any.
 fn Roles.add_attached_cores(edit self, network: Network) -> Bool {
+  claim @keeps_spaces_of(old self)
+
   var around = List.filled(@faces.size, List<Side>())
   for number, edge in network.graph.edges {
+    invariant every each, sides in around {
+      if @is_space(each) { sides.is_empty() }
+    }
+
     for (face, neighbor) in [(edge.left, edge.right), (edge.right, edge.left)] {
       if @is_open_air(face) or not @is_open(face) { continue }
       is_attached = not @is_open(neighbor)
@@ -111,6 +167,9 @@ fn Roles.add_attached_cores(edit self, network: Network) -> Bool {
 
   var has_grown = false
   for face, sides in around {
+    invariant @keeps_spaces_of(old self)
+
+    if sides.is_empty() { continue }
     if lie_along_building(sides) or lie_behind_leaf(sides) {
       @faces[face] = :core
       has_grown = true
@@ -140,6 +199,8 @@ fn lie_behind_leaf(sides: [Side]) -> Bool {
 // Takes in the open faces that have no way to open air, so that the outline's only holes are
 // courtyards.
 fn Roles.add_surrounded_cores(edit self, network: Graph) {
+  claim @keeps_spaces_of(old self)
+
   var joined = UnionFind.new()
   for edge in network.edges {
     if @is_open(edge.left) and @is_open(edge.right) { _ = joined.union(edge.left, edge.right) }

@@ -48,6 +48,15 @@ spec fn net_part(tile: Tile, roles: Roles, space: Int) -> Int {
   if is_own and not tile.is_solid and tile.voids.is_empty() { tile.area } else { 0 }
 }
 
+// The area of a face's tiles that no wall or void covers.
+spec fn bare_floor(tiles: [Tile], face: Int) -> Int {
+  range_list(0, tiles.size).sum(i => if i == outside { 0 } else { bare_part(tiles[i], face) })
+}
+
+spec fn bare_part(tile: Tile, face: Int) -> Int {
+  if tile.face == face and not tile.is_solid and tile.voids.is_empty() { tile.area } else { 0 }
+}
+
 pub fn Survey.of(network: Network, labels: [Label], voids: [Corners], marks: [Point]) -> Survey {
   // What's been entered is just the area within the outline, so no tile is left out or repeated.
   claim result.ledger.outline == result.outline.sum(side => shoelace(side))
@@ -58,6 +67,20 @@ pub fn Survey.of(network: Network, labels: [Label], voids: [Corners], marks: [Po
       every space, areas in result.ledger.spaces {
         areas.net == range_list(0, layout.tiles.size)
           .sum(i => if i == outside { 0 } else { net_part(layout.tiles[i], roles, space) })
+      }
+    }
+  }
+
+  // A room that's walled off from the marks is measured, and its net area doesn't depend on them.
+  claim if Layout.of(network, voids) returns layout {
+    every i, label in labels {
+      tile = layout.tile_at(label.at)
+      if not tile.is_solid
+          and tile.face != outside
+          and every mark in marks { layout.tile_at(mark).face != tile.face } {
+        result.places.get(i) is some(:in_space(space))
+          and result.ledger.spaces.get(space) is some(areas)
+          and areas.net == bare_floor(layout.tiles, tile.face)
       }
     }
   }
@@ -93,6 +116,14 @@ pub fn Survey.of(network: Network, labels: [Label], voids: [Corners], marks: [Po
     }
   }
 
+  prove every face, role in surveyor.roles.faces {
+    if role is :space(space) {
+      every tile in layout.tiles {
+        net_part(tile, surveyor.roles, space) == bare_part(tile, face)
+      }
+    }
+  }
+
   var void_overhangs = List.filled(voids.size, Area(0))
   for tile in outer.tiles {
     if not surveyor.roles.is_open(tile.face) or surveyor.is_outer_wall(tile) { continue }
@@ -101,6 +132,12 @@ pub fn Survey.of(network: Network, labels: [Label], voids: [Corners], marks: [Po
 
   var ledger = surveyor.tally(is_inside)
   surveyor.enter_outer_walls(edit ledger, is_outer_wall)
+  prove every face, role in surveyor.roles.faces {
+    if role is :space(space) {
+      space < ledger.spaces.size and ledger.spaces[space].net == bare_floor(layout.tiles, face)
+    }
+  }
+
   Survey {
     ledger,
     outline: layout.graph.boundary(is_inside) + outer.graph.boundary(is_outer_wall),
@@ -181,6 +218,7 @@ fn Surveyor.shares_among(self, found: Parts, tile: Tile, rings: [Ring]) -> List<
 fn Surveyor.tally(self, is_inside: [Bool]) -> Ledger {
   require is_inside.size == @layout.tiles.size
   claim @has_entered(result, is_inside, is_inside.size)
+  claim result.spaces.size == @roles.rims.size
 
   var ledger = Ledger.new(@roles.rims.size)
   for number, tile in @layout.tiles {
