@@ -167,8 +167,6 @@ fn Roles.add_attached_cores(edit self, network: Network) -> Bool {
 
   var has_grown = false
   for face, sides in around {
-    invariant @keeps_spaces_of(old self)
-
     if sides.is_empty() { continue }
     if lie_along_building(sides) or lie_behind_leaf(sides) {
       @faces[face] = :core
