@@ -90,3 +90,5 @@
   join only each other, they're judged again as one part.
 - A label is on a divider if it's within 0.002 mm of any of it, even an overshoot. One that's also
   in a wall or in the open is flagged for that instead.
+- A divider that splits only a marked courtyard is ignored. So a label on its overshoot isn't flagged
+  for that, and counts as a label of the room that it's in.

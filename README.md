@@ -2,7 +2,7 @@
 
 A command that rebuilds rooms from drawn wall segments, and prints their net and gross areas. Walls
 may cross, overlap, run at any angle or stop just short of meeting. You can mark doors and windows,
-and divide open-plan rooms.
+divide open-plan rooms, and mark a courtyard as outside.
 
     stet build
     tmp/main examples/cottage.plan
@@ -51,14 +51,15 @@ Lengths are in millimetres, and are read to the nearest 0.001. Blank lines and l
 | `divider X1 Y1 X2 Y2` | A line of no thickness that splits an enclosed space. |
 | `room X Y NAME` | A label, anywhere on the room's floor. |
 | `void X1 Y1 X2 Y2 ...` | A stair opening or a shaft: a polygon, or a rectangle by two opposite corners. |
+| `outside X Y` | The space at this point is open air, such as a courtyard or a light well. |
 
 ## How it measures
 
 - **Net area** is the floor inside a room's wall faces. **Gross area** runs to the centre lines of
   shared walls, and to the far faces of outside walls. Voids are taken from both.
-- **The outline** goes around the enclosed spaces and their walls. A garden wall, or a wall drawn
-  past a corner, isn't part of it. Each area is rounded on its own and the totals add the printed
-  figures, so any difference from the outline is shown as rounding.
+- **The outline** goes around the enclosed spaces and their walls. A marked courtyard, a garden wall
+  or a wall drawn past a corner isn't part of it. Each area is rounded on its own and the totals add
+  the printed figures, so any difference from the outline is shown as rounding.
 - **Corners** are mitred. Walls that overlap or stand back to back are one wall, which is split down
   the middle of the whole.
 - **A gap** is the clear distance between walls' faces, so a partition drawn up to a face has none.
@@ -85,7 +86,8 @@ no such wall, it counts for nothing.
 
 **A divider** splits an enclosed space into parts, each with its own labels and voids. The walls in
 the space's gross area are shared among them, each point to the nearest floor. Dividers may meet,
-cross and overshoot, and a gap within the tolerance at a divider's end is closed and reported. They
+cross and overshoot, and a gap within the tolerance at a divider's end is closed and reported. So is
+one to a divider's side from the end of a wall or opening that meets nothing else. Dividers
 enclose nothing, so a room that's open to the outside stays flagged. An unlabeled part that's as
 thin as a cavity, 100 mm on average, joins the part with which it shares the most divider, or on a
 tie the first in the table. A divider that ends up separating no two spaces gets a note:
@@ -103,6 +105,22 @@ With a window left out like that, the notes end with its two sides:
     Loose end at (1300, 8000)
     Loose end at (2800, 8000)
 
+## Courtyards
+
+`outside X Y` makes the space at that point open air, on that floor, as in examples/courtyard.plan.
+It has no row, and isn't in the outline or the totals. The walls around it are outside walls, and
+are counted whole. A wall that only stands in it is a garden wall, and any part of a void that lies
+in it is ignored, with the usual note.
+
+A mark opens the whole space, as far as its walls and openings. A divider doesn't stop it, and a
+label in it is flagged as open to the outside, so take a courtyard's own label out.
+
+Each mark is listed once, after the floor's other notes and before its loose ends. One that's beyond
+the building changes nothing, and nor does one in a wall or a cavity:
+
+    Outside at (6000, 5000)
+    Ignored an outside mark at (50, 5000), which is inside a wall
+
 ## Limits
 
 - Lengthening walls that touch at a shallow angle can take floor, and that isn't reported. A 600 mm
@@ -111,7 +129,10 @@ With a window left out like that, the notes end with its two sides:
   are listed once, with the narrowest width.
 - A stray millimetre of wall can move an area, since it counts at its full thickness.
 - Dozens of near copies of one wall are slow to measure.
-- A wall that stops just short of a divider's side isn't joined to it, and isn't listed as loose.
+- A corner of two walls that's just short of a divider's side isn't joined to it, and isn't listed
+  as loose.
+- A garden wall of two leaves may count as part of the building if its cavity runs on from the
+  building's own. A wall across the cavity parts them.
 - Where one slanted divider is drawn along another, rounding may leave the shorter one ignored.
 
 ## What's proved, and what's tested
@@ -123,11 +144,16 @@ Proved, for every run that finishes:
 
 - **The areas add up.** Before rounding, a floor's gross areas plus its voids equal the area within
   its outline, which is worked out from the outline's own sides. So no tile within it is dropped or
-  counted twice. Where the outline runs, and whose share a wall is, are only tested.
+  counted twice. Where the outline runs, and whose share a wall is, are only tested. On a floor with
+  a courtyard, the outer halves of outside walls are cut into tiles separately, and that they meet
+  the inner halves is only tested.
 - **A space's net area,** before any dividers, is just its tiles that no wall or void covers. No net
   area is more than its gross. A tile under several voids counts once. What covers each tile, and
   which space it's in, are only tested.
-- **Dividers only share out what's there.** Before rounding, a floor's outline and its total net,
+- **Outside marks leave other rooms' net areas alone.** Before any dividers, an enclosed space with a
+  label and no mark is still measured, and its net area doesn't depend on the marks. The same is only
+  tested for unlabeled spaces and for parts, and so is all that a mark does to its own space.
+ out what's there.** Before rounding, a floor's outline and its total net,
   gross and void areas are the ones that were measured without its dividers. Finding the parts, and
   how much each gets, are only tested.
 - **Each label gets one area or one flag, and never both.** It gets the area of its space if it's
@@ -140,8 +166,8 @@ Proved, for every run that finishes:
   are listed, are only tested.
 - **An opening** with a thickness is measured as one of the walls. One without is either measured as
   a wall on its line, or ignored. Which of those, and how thick it is, are only tested.
-- **Reordering a floor's walls, openings and dividers** doesn't change its schedule. Reversing them,
-  and reordering labels and voids, are only tested.
+- **Reordering a floor's walls, openings, dividers and outside marks** doesn't change its schedule.
+  Reversing lines, and reordering labels and voids, are only tested.
 - **What's printed.** If a plan is read and has a floor, the output holds each floor's table, unless
   writing it fails. That has a line with the figures of each space, a line with dashes for each
   flag, and no others but its headings and total. The exit code is then 1 if there's a flag, and
@@ -160,12 +186,15 @@ also generate plans, and compare the results with models that don't use the prog
 | Breaks 0.003 mm either side of a tolerance of up to 400 mm | The same, and which breaks are reported |
 | Rough rings of walls, scribbles, and gaps beside lengthened walls | The least tolerance that encloses the room, to 0.003 mm |
 | Rooms with an outer leaf, turned and rounded to whole millimetres | Net and gross, to 0.02 m² |
+| Tidy, divided or slanted plans with courtyards | As for the same plans without them |
 
 The models let an outside corner go to any of the rooms that meet there. Where a ring has other
 walls near its gaps, in a scribble, and beside lengthened walls, the model takes the drawn walls'
 rectangles and mitres from the program.
 
 Other tests compare an untidy plan with the same one drawn neatly, to 0.005 m²: a wall 1 mm off
-another, a leaf that's out of true, and corners whose walls overlap, break and overshoot.
+another, a leaf that's out of true, and corners whose walls overlap, break and overshoot. A
+scribble in a marked courtyard is compared with the same one in the open: net areas and totals to
+100 mm², and each room's gross and voids to 2,500 mm².
 
 Overflow and indexes are checked at run time.
