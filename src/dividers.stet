@@ -96,12 +96,16 @@ fn Targets.possible_bridges(self) -> List<Bridge> {
 
 // Returns the bridge from a wall's end to the nearest divider's side, if it meets nothing else.
 fn Targets.bridge_to_side(self, source: Size, end: End) -> Bridge? {
-  nearby = @bridges_from(source, end, @tolerance).filter(bridge => {
-    bridge.width <= @tolerance and bridge.target != source and not @is_leaf_at(bridge.target, end)
-  })
+  var nearby = List<Bridge>()
+  for target in @index.overlapping(Bounds.around(end.face).grown(@tolerance + 1)) {
+    if target == source or @is_leaf_at(target, end) { continue }
+    bridge = @bridge_within(source, end, target, @tolerance) else continue
+    if @is_solid(target) { return none }
+    nearby.push(bridge)
+  }
 
+  nearby.sort_by(bridge => bridge.width)
   nearest = try nearby.first()
-  if nearby.any(other => @is_solid(other.target)) { return none }
 
   // The gap is at the divider's end if that's as near as its side, and is closed from there.
   if @ends_within(nearest.target, end, min(nearest.width + touching, @tolerance)) { return none }
@@ -124,15 +128,20 @@ fn Targets.ends_within(self, divider: Size, end: End, reach: Int) -> Bool {
   @all[divider].body.any(point => distance([point], end.face) <= reach)
 }
 
-// Returns a bridge to each target that may be within `reach`, narrowest first. On a tie, the walls
+// Returns a bridge to each target that's within `reach`, narrowest first. On a tie, the walls
 // come before the dividers.
 fn Targets.bridges_from(self, source: Size, end: End, reach: Int) -> List<Bridge> {
-  bridges = @index.overlapping(Bounds.around(end.face).grown(reach + 1)).map(target => {
-    body = @all[target].body
-    Bridge { source, end, target, span: span_from(end, body), width: distance(end.face, body) }
-  })
+  bridges = @index.overlapping(Bounds.around(end.face).grown(reach + 1))
+    .filter_map(target => @bridge_within(source, end, target, reach))
 
   bridges.sorted_by(bridge => (bridge.width, not @is_solid(bridge.target)))
+}
+
+fn Targets.bridge_within(self, source: Size, end: End, target: Size, reach: Int) -> Bridge? {
+  body = @all[target].body
+  width = distance(end.face, body)
+  if width > reach { return none }
+  Bridge { source, end, target, span: span_from(end, body), width }
 }
 
 // Of equally short lines from a square end, returns the one from its centre line.
