@@ -138,41 +138,37 @@ the building changes nothing, and nor does one in a wall or a cavity:
 ## What's proved, and what's tested
 
 The program cuts a floor into tiles, each of which is all floor, all wall or all void. The proofs
-cover what's done with those tiles, and the tests cover the geometry that makes them.
+cover what's done with those tiles. Reading the plan and all of the geometry are only tested: where
+the outline runs, what covers each tile, which space a tile or a label is in, and whose share a wall
+is. So a schedule can add up and still be wrong, as in the cases in REVIEWS.md.
 
 Proved, for every run that finishes:
 
 - **The areas add up.** Before rounding, a floor's gross areas plus its voids equal the area within
-  its outline, which is worked out from the outline's own sides. So no tile within it is dropped or
-  counted twice. Where the outline runs, and whose share a wall is, are only tested. On a floor with
-  a courtyard, the outer halves of outside walls are cut into tiles separately, and that they meet
-  the inner halves is only tested.
-- **A space's net area,** before any dividers, is just its tiles that no wall or void covers. No net
-  area is more than its gross. A tile under several voids counts once. What covers each tile, and
-  which space it's in, are only tested.
-- **Outside marks leave other rooms' net areas alone.** Before any dividers, an enclosed space with a
-  label and no mark is still measured, and its net area doesn't depend on the marks. The same is only
-  tested for unlabeled spaces and for parts, and so is all that a mark does to its own space.
- out what's there.** Before rounding, a floor's outline and its total net,
-  gross and void areas are the ones that were measured without its dividers. Finding the parts, and
-  how much each gets, are only tested.
+  its outline. No tile is dropped or counted twice, even under several voids, and no net area is
+  more than its gross. On a floor with a courtyard, the two halves of each outside wall are measured
+  separately, and it's only tested that they meet.
+- **A space's net area is its tiles that no wall or void covers,** on a floor with no dividers.
+- **Outside marks leave other rooms' net areas alone.** This is proved on a floor with no dividers,
+  for an enclosed room that has a label, and has no mark in it or in its walls. Other cases are only
+  tested, and so is what a mark does to its own space.
+- **Dividers only share out what's there.** Before rounding, they don't change a floor's outline, or
+  its total net, gross or void area. But once a floor has a divider, how much each room gets is only
+  tested, even for a room that no divider crosses.
 - **Each label gets one area or one flag, and never both.** It gets the area of its space if it's
-  alone there. It's flagged, with the reason, if it's in the open, in a wall, on a divider or with
-  another label. Finding where a label is, and so whether its room is enclosed, is only tested.
-- **Gaps.** No gap in the schedule has a measured width above your tolerance. A floor is measured
-  from its own voids, walls and openings, joined up once at that tolerance, and as many gaps between
-  them are reported as there are repairs across one. Measuring gaps, finding them all, leaving the
-  wider ones open, what a repair adds, that it really closes its gap, and which of a divider's gaps
-  are listed, are only tested.
-- **An opening** with a thickness is measured as one of the walls. One without is either measured as
+  alone there. It's flagged if it's found in the open, in a wall, on a divider or with another label.
+- **No gap that's listed as closed is wider than your tolerance,** as the program measured it. The
+  rest of the rule is only tested: that every gap within the tolerance is really closed, that you're
+  told about it, and that wider ones stay open.
+- **An opening with a thickness is measured as one of the walls.** One without is either measured as
   a wall on its line, or ignored. Which of those, and how thick it is, are only tested.
-- **Reordering a floor's walls, openings, dividers and outside marks** doesn't change its schedule.
+- **Reordering a floor's walls, openings, dividers and outside marks doesn't change its schedule.**
   Reversing lines, and reordering labels and voids, are only tested.
-- **What's printed.** If a plan is read and has a floor, the output holds each floor's table, unless
-  writing it fails. That has a line with the figures of each space, a line with dashes for each
-  flag, and no others but its headings and total. The exit code is then 1 if there's a flag, and
-  otherwise 0. Rounding moves a figure by at most 0.005 m². Reading the plan, writing a number as
-  text, the totals, and the lines under the table, loose ends among them, are only tested.
+- **Each floor's table is printed,** unless the plan is refused or the output can't be written. It
+  has a line of figures for each space, a line of dashes for each flag, and no others but its
+  headings and total. Rounding moves a space's figure by at most 0.005 m². The exit code is 1 if
+  there's a flag, and otherwise 0. The totals, the lines under the table, the wording of a flag, and
+  turning the figures and the table into text are only tested.
 
 The tests have hand-worked cases and two floors of 10,000 rooms, one walled and one open-plan. They
 also generate plans, and compare the results with models that don't use the program's geometry:
