@@ -126,3 +126,146 @@ README.md or NOTES.md names each of these, but a user could be hurt by it.
    of net area with no note.
 10. **Is it all right for near copies to be this slow?** A room drawn 25 times, each within 1 mm,
     took 68 s. Ten copies took 0.4 s.
+
+## 2027-01-07, at 71b9a74
+
+This looked where the review above didn't. The code is the same, so that one's bugs still stand.
+
+Tried by hand: options, pipes, links, a full disk, UTF-16, stray byte order marks, names in other
+scripts and with control characters, odd voids, chimneys, linings, ducts, boundary walls, dividers in
+doorways, along wall faces and in curves, and loose ends. Timed: turned and rough grids, 120 walls at
+one point, 400 round voids, tolerances up to 5 m, and plans drawn in metres by mistake.
+
+Generated, and compared with areas worked out separately: about 55,000 buildings with butt joints,
+doors at corners, leaves, cavities and ends up to 2 mm out, 12,000 rooms with stepped or cavity walls
+and windows, and 4,000 with jogs, bays, niches and rounded corners. None panicked. Another 4,000 with
+no marks printed just what they did before the ticket, and their voids moved no wall between rooms.
+
+### Bugs, worst first
+
+**1. A tight rounded corner gains wall that isn't drawn.** This room's north-east corner has a radius
+of 200 mm, in four pieces. Every joint is exact.
+
+    floor G
+    wall 0 0 5000 0 400
+    wall 5000 0 5000 3800 400
+    wall 5000 3800 4985 3877 400
+    wall 4985 3877 4941 3941 400
+    wall 4941 3941 4877 3985 400
+    wall 4877 3985 4800 4000 400
+    wall 4800 4000 0 4000 400
+    wall 0 4000 0 0 400
+    room 2000 2000 A
+
+- Right: 23.72 gross, which is what the mitred walls cover. With a square corner it's 23.76, and
+  rounding the corner off can't add to that.
+- Got: 23.89, with no note and exit 0.
+- With all four corners like that, in six pieces each, it gives 24.59 for 23.62. In three or eight
+  pieces it's right to 0.01. It happens with walls of 100 to 400 mm, in four to six pieces, where the
+  radius is up to about two thirds of the thickness.
+- Where such a corner juts into the room, it takes floor: 12.35 net for 12.59 in an L-shaped room,
+  which has 12.56 with a square corner.
+- With 300 mm walls and six pieces, the room above has 22.89 gross, but the right 22.76 with
+  `--tolerance 0`. So the tolerance changes the area, though no gap is listed as closed (rule 4).
+
+**2. A lined wall loses its whole corner when the building is turned.** This is a 5 m by 4 m room,
+turned by 10 degrees and rounded to whole millimetres. Its west wall has a 100 mm lining, and both
+stop at the north wall's face.
+
+    floor G
+    wall 0 0 4924 868 400
+    wall 4924 868 4229 4807 400
+    wall 4229 4807 -695 3939 400
+    wall 0 0 -660 3742 400
+    wall 246 43 -414 3786 100
+    room 1622 2317 A
+
+- Right: 5.4 m by 4.4 m, or 23.76 gross, as when it isn't turned, or has no lining. Corners are
+  mitred, and a lining inside the room can't change the outline.
+- Got: 23.60, with no note and exit 0. The 400 mm square at the north-west corner is outside the
+  outline. This happens at 4 of the whole angles from 1 to 89 degrees, and at 7 with 300 mm walls and
+  a 50 mm lining.
+
+**3. One round column takes minutes.** Draw a 6 m square room with 200 mm walls. In its middle, draw a
+solid 600 mm column as a circle of radius 150, in 48 equal walls that are 300 thick, with their ends
+in whole millimetres.
+
+- Right: an answer in a second or so. The plan has 52 walls, and none is a copy of another, which is
+  the only slow case that README.md names.
+- Got: the right areas after 289 s. It takes 0.1 s in 24 pieces, 9 s in 32 and 17 s in 36. A room with
+  300 mm walls, whose four corners have a radius of 150 mm in 32 pieces each, takes 65 s.
+
+**4. Two leaves that stop together aren't loose if they converge by a millimetre or two.** Run this
+with `--loose-ends`. A 1 m door is missing from the south wall.
+
+    floor G
+    wall 0 1 2000 0 100
+    wall 0 -101 2000 -100 100
+    wall 3000 0 5000 1 100
+    wall 3000 -100 5000 -101 100
+    wall 5000 -50 5000 4000 200
+    wall 5000 4000 0 4000 200
+    wall 0 4000 0 -50 200
+    room 1000 1000 A
+
+- Right: loose ends at (2000, -100), (2000, 0), (3000, -100) and (3000, 0), as when the leaves are
+  parallel. README.md says that "two leaves that stop together are both loose".
+- Got: A is flagged as open to the outside, and no loose end is listed at all. With parallel leaves,
+  turned and rounded to whole millimetres, all four ends are listed at only 4 of the 360 whole angles.
+  At four others, one side of the door has none.
+
+**5. Such leaves aren't joined to a divider's side either.** Both of these stop 5 mm short of it.
+
+    floor G
+    wall 0 0 8000 0 300
+    wall 8000 0 8000 6000 300
+    wall 8000 6000 0 6000 300
+    wall 0 6000 0 0 300
+    wall 3949 0 3950 3245 100
+    wall 4051 0 4050 3245 100
+    divider 0 3250 8000 3250
+    room 2000 1000 A
+    room 6000 1000 B
+    room 4000 5000 C
+
+- Right: the gap is closed and reported, and A and B have about 11.63 net each, as with 3950 and 4050
+  in place of 3949 and 4051. NOTES.md says that leaves that touch and stop together have one gap
+  between them.
+- Got: A and B are flagged as open to another room, exit 1. No gap or loose end says where. The
+  parallel leaves fail in the same way when they're turned 45 degrees and rounded to whole
+  millimetres.
+
+**6. Two windows at a rough corner lose gross area.** The east window stops 3 mm short of its wall.
+
+    floor G
+    wall 0 0 5000 0 400
+    wall 0 0 0 4000 400
+    wall 5000 4000 4801 3999 400
+    opening 4801 3999 4000 4000 400
+    wall 4000 4000 0 4000 400
+    wall 5000 4000 5000 3800 400
+    opening 5001 3797 5000 3000 400
+    wall 5000 3000 5000 0 400
+    room 2000 2000 A
+
+- Right: 5.4 m by 4.4 m, or 23.76 gross, as with 5000 in place of 5001, or 3800 in place of 3797.
+- Got: 23.60, exit 0, with the gap reported as closed. Walls in place of the openings do the same.
+  It's rare: 3 of 8,000 rough corners with windows.
+
+### For the owner to decide
+
+README.md, NOTES.md or a ticket allows each of these, but a user could be hurt by it.
+
+1. **Should a label that lands in a cavity be flagged?** In a 5 m by 4 m room with a 50 mm cavity, it
+   gets the cavity: 0.93 net for 19.11, exit 0. The room is listed as an `(unlabeled space)`. A label
+   in either leaf is flagged, and an outside mark in the same place is "inside a wall".
+2. **Should a zone that's outlined just inside the walls keep its walls?** Outline two zones with
+   dividers 20 mm inside the faces of an 8 m by 6 m room. The whole strip around them joins the larger
+   one, and takes all the wall with it. They have 16.02 and 36.27 gross, where one divider across the
+   room gives 19.85 and 32.45. The exit code is 0.
+3. **Should a void that crosses itself, or has no area, get a note?** A rectangle whose last two
+   corners are swapped, as in `void 1000 1000 2000 1000 1000 2000 2000 2000`, takes 0.50 m² and not
+   1.00. `void 1000 1000 2000 2000 1000 1000` takes nothing. Neither is mentioned.
+4. **Should a window take its thickness from a garden fence?** A 2 m one at the corner of a 300 mm
+   wall is 20 mm thick if a 20 mm fence carries on from there. The room gains 0.26 m² of net area. The
+   only sign is the thickness in the opening's note.
