@@ -669,3 +669,94 @@ test "one that stops further off is loose" with scenarios {
     Loose end at (4000, 3239)
     """)
 }
+
+test "a 100 mm cavity is wall when the building is turned" with scenarios {
+  input = """
+    floor G
+    wall 0 0 4330.127 2500 100
+    wall 4330.127 2500 2330.127 5964.102 100
+    wall 2330.127 5964.102 -2000 3464.102 100
+    wall -2000 3464.102 0 0 100
+    wall -73.205 -273.205 4603.332 2426.795 100
+    wall 4603.332 2426.795 2403.332 6237.307 100
+    wall 2403.332 6237.307 -2273.205 3537.307 100
+    wall -2273.205 3537.307 -73.205 -273.205 100
+    room 366.025 1366.025 A
+    """
+  expect_schedule("", input, 0, """
+    Floor: G
+    Room   At (mm)              Net m²  Gross m²  Voids m²
+    A      (366.025, 1366.025)   19.11     24.75      0.00
+    Total                        19.11     24.75      0.00
+    Outline 24.75 m² = 24.75 gross + 0.00 voids
+    """)
+}
+
+test "so is one that branches between two rooms" with scenarios {
+  input = """
+    floor G
+    wall 0 0 4000 0 100
+    wall 4000 0 4000 3900 100
+    wall 4000 3900 0 3900 100
+    wall 0 3900 0 0 100
+    wall 4200 0 7200 0 100
+    wall 7200 0 7200 3900 100
+    wall 7200 3900 4200 3900 100
+    wall 4200 3900 4200 0 100
+    wall -200 -200 7400 -200 100
+    wall 7400 -200 7400 4100 100
+    wall 7400 4100 -200 4100 100
+    wall -200 4100 -200 -200 100
+    room 1000 1000 A
+    room 6000 1000 B
+    """
+  expect_schedule("", input, 0, """
+    Floor: G
+    Room   At (mm)       Net m²  Gross m²  Voids m²
+    A      (1000, 1000)   14.82     19.14      0.00
+    B      (6000, 1000)   11.02     14.74      0.00
+    Total                 25.84     33.88      0.00
+    Outline 33.88 m² = 33.88 gross + 0.00 voids
+    """)
+}
+
+test "a cavity is up to 105 mm wide" with scenarios {
+  input = """
+    floor 105
+    wall 0 0 5000 0 100
+    wall 5000 0 5000 4000 100
+    wall 5000 4000 0 4000 100
+    wall 0 4000 0 0 100
+    wall -205 -205 5205 -205 100
+    wall 5205 -205 5205 4205 100
+    wall 5205 4205 -205 4205 100
+    wall -205 4205 -205 -205 100
+    room 1000 1000 A
+    floor 106
+    wall 0 0 5000 0 100
+    wall 5000 0 5000 4000 100
+    wall 5000 4000 0 4000 100
+    wall 0 4000 0 0 100
+    wall -206 -206 5206 -206 100
+    wall 5206 -206 5206 4206 100
+    wall 5206 4206 -206 4206 100
+    wall -206 4206 -206 -206 100
+    room 1000 1000 A
+    """
+  expect_schedule("", input, 0, """
+    Floor: 105
+    Room   At (mm)       Net m²  Gross m²  Voids m²
+    A      (1000, 1000)   19.11     24.85      0.00
+    Total                 19.11     24.85      0.00
+    Outline 24.85 m² = 24.85 gross + 0.00 voids
+
+    Floor: 106
+    Room               At (mm)       Net m²  Gross m²  Voids m²
+    A                  (1000, 1000)   19.11     20.00      0.00
+    (unlabeled space)  (-156, -156)    2.00      4.87      0.00
+    Total                             21.11     24.87      0.00
+    Outline 24.87 m² = 24.87 gross + 0.00 voids
+
+    All floors: 40.22 m² net, 49.72 m² gross, 0.00 m² voids
+    """)
+}

@@ -52,6 +52,16 @@ test "an area that's halfway between two figures rounds up, as any other does" {
 // It's 80 mm wide, with 14.10 m² to its west and 21.71 m² to its east.
 const strip = "divider 3150 0 3150 5000; divider 3230 0 3230 5000"
 
+test "a part is thin up to 105 mm on average, as a cavity is" {
+  // They're 4.7 m long, so their averages are 104.6 mm and 105.6 mm.
+  expect listing("{hall}; divider 257 0 257 5000") == [
+    "(unlabeled space) (150, 150) 36.19 43.99 0.00",
+    "Ignored a divider at (257, 2500), which divides nothing",
+  ]
+  expect listing("{hall}; divider 258 0 258 5000")[0]
+    == "(unlabeled space) (150, 150) 0.51 2.16 0.00"
+}
+
 test "a thin part stands by itself if it has a label" {
   expect listing("{hall}; {strip}; room 3190 900 Sill")[0] == "Sill (3190, 900) 0.38 0.42 0.00"
 }
