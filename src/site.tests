@@ -2,11 +2,10 @@
 // stop short of their corners. Their areas are worked out from their sizes, in millimetres.
 import random
 import vectors { vec2 }
-import ./geometry { Point, Segment, rounded }
 import ./plan
 import ./schedule { Schedule }
 import ./units { area_text, hundredths }
-import ./untidy { heading, measure, stroke, turned }
+import ./untidy { heading, measure, snapped, stroke, turned }
 import ./wall { Wall }
 
 fn uniform(edit rng: random.Rng, low: F64, high: F64) -> F64 { low + (high - low) * rng.float() }
@@ -38,19 +37,12 @@ fn Room.random(edit rng: random.Rng, least_thickness: Int = 100) -> Room {
 // Returns the y of the leaf's centre line where it has this gap.
 fn Room.leaf_y(self, gap: F64) -> F64 { -(@thickness + @leaf.thickness) / 2 - gap }
 
-fn snapped(point: Point, step: Int) -> Point {
-  Point { x: step * rounded(F64(point.x) / F64(step)), y: step * rounded(F64(point.y) / F64(step)) }
-}
-
 // Turns the room, and rounds its ends to `step` micrometres. Rounding to whole millimetres moves an
 // area by less than 0.02 m².
 fn Room.expect_leaf_counted(self, edit rng: random.Rng, step: Int) {
   Leaf { west, east, thickness, gaps } = @leaf
   leaf = stroke(vec2(west, @leaf_y(gaps[0])), vec2(east, @leaf_y(gaps[1])), thickness)
-  found = measure(turned(@walls + [leaf], 360 * rng.float()).map(drawn => {
-    line = Segment { from: snapped(drawn.line.from, step), to: snapped(drawn.line.to, step) }
-    Wall { ..drawn, line }
-  }))
+  found = measure(snapped(turned(@walls + [leaf], 360 * rng.float()), step))
 
   net = (5000 - @thickness) * (4000 - @thickness)
   added = (min(east, 5000) - max(west, 0)) * (thickness + (gaps[0] + gaps[1]) / 2)

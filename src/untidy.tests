@@ -50,6 +50,23 @@ pub fn turned(drawn: [Wall], degrees: F64) -> List<Wall> {
   })
 }
 
+// Rounds the walls' ends to `step` micrometres, and leaves out any that then have no length.
+pub fn snapped(drawn: [Wall], step: Int) -> List<Wall> {
+  drawn.filter_map(each => {
+    [from, to] = each.line.ends().map(end => Point {
+      x: step * geometry.rounded(F64(end.x) / F64(step)),
+      y: step * geometry.rounded(F64(end.y) / F64(step)),
+    }) else panic("a wall has two ends")
+
+    if from == to { none } else { Wall { ..each, line: Segment { from, to } } }
+  })
+}
+
+// Returns a wall from each corner to the next, and from the last to the first.
+pub fn ring(corners: [Vector], thickness: F64) -> List<Wall> {
+  List.filled_by(corners.size, i => stroke(corners[i], corners[(i + 1) % corners.size], thickness))
+}
+
 // Both plans have the same rooms, whose areas agree to within `slack` square metres.
 fn expect_alike(rough: [Wall], neat: [Wall], slack: F64) {
   (found, expected) = (measure(rough), measure(neat))
