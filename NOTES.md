@@ -25,6 +25,7 @@
     place.
 11. Marking a courtyard never changes the net area of a room that's walled off from it.
 12. The order of the outside marks never changes the answer.
+13. A 100 mm cavity is wall, at whatever angle the building is drawn.
 
 ## Other rules
 - Numbers in a plan run from -10,000 km to 10,000 km, so that areas can be worked out exactly.
@@ -60,7 +61,7 @@
 - An outside mark in a garden wall, or in its cavity, is inside a wall. A thin space with a label is
   a room and not a cavity, so a mark there makes it open air.
 - A wall that stands inside a room comes off its net area, but not its gross.
-- An unlabeled space whose floor is on average 100 mm wide or less (twice its area over its
+- An unlabeled space whose floor is on average 105 mm wide or less (twice its area over its
   perimeter) is a cavity, and counts as wall. With a label, it's a room.
 - Where two rooms' outside walls overlap or turn a corner, each point goes to the nearer room.
 - A void that covers some wall takes it from the gross area alone. The part of a void that's outside

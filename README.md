@@ -89,7 +89,7 @@ the space's gross area are shared among them, each point to the nearest floor. D
 cross and overshoot, and a gap within the tolerance at a divider's end is closed and reported. So is
 one to a divider's side from the end of a wall or opening that meets nothing else. Dividers
 enclose nothing, so a room that's open to the outside stays flagged. An unlabeled part that's as
-thin as a cavity, 100 mm on average, joins the part with which it shares the most divider, or on a
+thin as a cavity, 105 mm on average, joins the part with which it shares the most divider, or on a
 tie the first in the table. A divider that ends up separating no two spaces gets a note:
 
     Ignored a divider at (3150, 2171), which divides nothing

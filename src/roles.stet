@@ -15,8 +15,9 @@ pub type Role = space(Size) | core | open | courtyard
 // `faces` has each face's role, and `rims` the edges of each space's floor.
 pub data Roles { faces: List<Role>, rims: List<List<Segment>> }
 
-// Unlabeled floor that's no wider than this, on average, is a cavity within a wall.
-const widest_cavity = F64(100 * millimetre)
+// Unlabeled floor that's no wider than this, on average, is a cavity within a wall. Many are built
+// 100 mm wide, and rounding or a branch adds a little to that.
+const widest_cavity = F64(105 * millimetre)
 
 // An outside wall's core has the building along nearly half of its perimeter. A garden wall's has
 // it only at one end.
