@@ -760,3 +760,65 @@ test "a cavity is up to 105 mm wide" with scenarios {
     All floors: 40.22 m² net, 49.72 m² gross, 0.00 m² voids
     """)
 }
+
+test "tight rounded corners have just their mitred walls" with scenarios {
+  input = """
+    floor Round
+    wall 4800 0 4852 7 400
+    wall 4852 7 4900 27 400
+    wall 4900 27 4941 59 400
+    wall 4941 59 4973 100 400
+    wall 4973 100 4993 148 400
+    wall 4993 148 5000 200 400
+    wall 5000 200 5000 3800 400
+    wall 5000 3800 4993 3852 400
+    wall 4993 3852 4973 3900 400
+    wall 4973 3900 4941 3941 400
+    wall 4941 3941 4900 3973 400
+    wall 4900 3973 4852 3993 400
+    wall 4852 3993 4800 4000 400
+    wall 4800 4000 200 4000 400
+    wall 200 4000 148 3993 400
+    wall 148 3993 100 3973 400
+    wall 100 3973 59 3941 400
+    wall 59 3941 27 3900 400
+    wall 27 3900 7 3852 400
+    wall 7 3852 0 3800 400
+    wall 0 3800 0 200 400
+    wall 0 200 7 148 400
+    wall 7 148 27 100 400
+    wall 27 100 59 59 400
+    wall 59 59 100 27 400
+    wall 100 27 148 7 400
+    wall 148 7 200 0 400
+    wall 200 0 4800 0 400
+    room 1000 1000 A
+    floor L
+    wall 0 0 5030 0 400
+    wall 5030 0 5030 2000 400
+    wall 5030 2000 3200 2000 400
+    wall 3200 2000 3123 2015 400
+    wall 3123 2015 3059 2059 400
+    wall 3059 2059 3015 2123 400
+    wall 3015 2123 3000 2200 400
+    wall 3000 2200 3000 4000 400
+    wall 3000 4000 0 4000 400
+    wall 0 4000 0 0 400
+    room 1000 1000 A
+    """
+  expect_schedule("", input, 0, """
+    Floor: Round
+    Room   At (mm)       Net m²  Gross m²  Voids m²
+    A      (1000, 1000)   16.56     23.62      0.00
+    Total                 16.56     23.62      0.00
+    Outline 23.62 m² = 23.62 gross + 0.00 voids
+
+    Floor: L
+    Room   At (mm)       Net m²  Gross m²  Voids m²
+    A      (1000, 1000)   12.64     19.83      0.00
+    Total                 12.64     19.83      0.00
+    Outline 19.83 m² = 19.83 gross + 0.00 voids
+
+    All floors: 29.20 m² net, 43.45 m² gross, 0.00 m² voids
+    """)
+}
