@@ -1,0 +1,78 @@
+// Rooms with rounded corners, which are drawn as short walls that meet exactly. The model adds up
+// those walls' rectangles and mitres, and shares no code with the program. Sizes are in
+// millimetres.
+import random
+import vectors { vec2 }
+import ./geometry { Point }
+import ./plan { Floor }
+import ./schedule { Schedule }
+import ./shapes { Shape, Spot, direction }
+import ./untidy { heading, measure, ring, snapped, turned }
+import ./wall { Wall }
+
+// Returns the points of an arc that rounds off the corner between two others.
+fn rounded_off(before: Spot, corner: Spot, after: Spot, radius: F64, pieces: Int) -> List<Spot> {
+  (back, on) = (direction(corner, before), direction(corner, after))
+  centre = corner + (back + on) * radius
+  List.filled_by(pieces + 1, i => {
+    turn = heading(90 * F64(i) / F64(pieces))
+    centre - (on * turn.x + back * turn.y) * radius
+  })
+}
+
+// An L-shaped room, with one rounded corner that juts out and one that juts in.
+fn ell(radius: F64, pieces: Int) -> List<Spot> {
+  corners = [(0, 0), (8000, 0), (8000, 3000), (4000, 3000), (4000, 6000), (0, 6000)].map(
+    at => shapes.spot(at)
+  )
+  [corners[0]]
+    + rounded_off(corners[0], corners[1], corners[2], radius, pieces)
+    + [corners[2]]
+    + rounded_off(corners[2], corners[3], corners[4], radius, pieces)
+    + [corners[4], corners[5]]
+}
+
+fn spot_of(point: Point) -> Spot { vec2(F64(point.x), F64(point.y)) / 1000 }
+
+fn body_of(drawn: Wall) -> Shape {
+  Shape.strip(spot_of(drawn.line.from), spot_of(drawn.line.to), F64(drawn.thickness) / 1000)
+}
+
+// Returns what's past the square ends of two walls of one thickness, and between the faces of both.
+fn mitre(before: Wall, after: Wall) -> Shape {
+  (at, half) = (spot_of(before.line.to), F64(before.thickness) / 2000)
+  (first, second) =
+    (direction(spot_of(before.line.from), at), direction(at, spot_of(after.line.to)))
+  outward = if first.cross(second) > 0 { -half } else { half }
+  (a, b) = (first.perpendicular() * outward, second.perpendicular() * outward)
+  Shape.of([at, at + a, at + (a + b) / (1 + first.dot(second)), at + b])
+}
+
+// Returns the net and gross areas within a ring of walls, in square metres.
+fn model(around: [Wall]) -> (F64, F64) {
+  inside = Shape.of(around.map(each => spot_of(each.line.from)))
+  solids = around.map(each => body_of(each))
+    + List.filled_by(around.size, i => mitre(around[i], around[(i + 1) % around.size]))
+  var net = 0.0, gross = 0.0
+  for cell in Shape.strip(vec2(-2e4, 0.0), vec2(2e4, 0.0), 4e4).cut_by([inside] + solids) {
+    is_solid = solids.any(solid => solid.holds(cell.middle()))
+    if is_solid or inside.holds(cell.middle()) { gross += cell.area() }
+    if not is_solid and inside.holds(cell.middle()) { net += cell.area() }
+  }
+
+  (net / 1e6, gross / 1e6)
+}
+
+test "a rounded corner has just the wall that its mitred pieces cover" (seed: Int) {
+  var rng = random.new(seed)
+  thickness = F64(rng.between(100, 600))
+  radius = thickness * (0.25 + [0.5, 2.0][rng.below(2)] * rng.float())
+  neat = ring(ell(radius, rng.between(1, 12)), thickness)
+  drawn = snapped(turned(neat, [0.0, 360 * rng.float()][rng.below(2)]), each(1, 1000))
+  (net, gross) = model(drawn)
+  found = measure(drawn)
+  expect found.size == 1
+  expect (found[0].0 - net).abs() < 0.0002
+  expect (found[0].1 - gross).abs() < 0.0002
+  expect Schedule.of(Floor { name: "G", walls: drawn }, 50_000).closed_gaps.is_empty()
+}
