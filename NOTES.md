@@ -26,6 +26,7 @@
 11. Marking a courtyard never changes the net area of a room that's walled off from it.
 12. The order of the outside marks never changes the answer.
 13. A 100 mm cavity is wall, at whatever angle the building is drawn.
+14. A rounded corner whose pieces meet exactly has just the wall that its mitred pieces cover.
 
 ## Other rules
 - Numbers in a plan run from -10,000 km to 10,000 km, so that areas can be worked out exactly.
@@ -34,6 +35,9 @@
   whatever the tolerance.
 - Walls that touch are lengthened until their centre lines meet, by up to one and a half times their
   two thicknesses. That isn't reported.
+- An end that another wall carries on from exactly isn't lengthened, unless that wall is thinner and
+  it only takes its place. There's no gap between walls that meet exactly in a chain, at places
+  within two thicknesses of each other along it.
 - Gaps that one repair closes are listed once, with the narrowest width.
 - A wall that's drawn past a corner, but not as far as the far face, is mitred as if it had stopped.
 - Gaps are measured between the walls as they're drawn, and from the mitre of any corner whose

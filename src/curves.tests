@@ -7,7 +7,7 @@ import ./geometry { Point }
 import ./plan { Floor }
 import ./schedule { Schedule }
 import ./shapes { Shape, Spot, direction }
-import ./untidy { heading, measure, ring, snapped, turned }
+import ./untidy { heading, measure, ring, snapped, stroke, turned }
 import ./wall { Wall }
 
 // Returns the points of an arc that rounds off the corner between two others.
@@ -75,4 +75,23 @@ test "a rounded corner has just the wall that its mitred pieces cover" (seed: In
   expect (found[0].0 - net).abs() < 0.0002
   expect (found[0].1 - gross).abs() < 0.0002
   expect Schedule.of(Floor { name: "G", walls: drawn }, 50_000).closed_gaps.is_empty()
+}
+
+test "a wall that runs into a rounded corner, or stops at its face, takes none away" (seed: Int) {
+  var rng = random.new(seed)
+  (thickness, pieces) = (F64(rng.between(200, 600)), rng.between(2, 12))
+  corners = ell(thickness * (0.25 + rng.float()), pieces)
+  start = corners[rng.between(1, pieces + 1)]
+  screen = stroke(
+    start + heading(135) * (each(0.0, thickness / 2) * rng.float()),
+    vec2(6500.0, 1500.0),
+    50,
+  )
+  angle = 360 * rng.float()
+  [plain, screened] = [ring(corners, thickness), ring(corners, thickness) + [screen]].map(drawn => {
+    measure(turned(drawn, angle))
+  }) else panic("there are two plans")
+
+  expect screened.size == 1
+  expect (screened[0].1 - plain[0].1).abs() < 0.0002
 }

@@ -131,7 +131,7 @@ fn with_repairs(walls: [Wall], openings: [Opening]) -> List<Wall> {
 fn find_loose_ends(solids: Pieces, pairs: [Pair]) -> List<Opening> {
   claim every opening in result { not opening.is_gap() }
 
-  junctions.for_loose_ends(solids.walls, pairs).map(meeting => {
+  junctions.for_loose_ends(solids, pairs).map(meeting => {
     Meeting { pair, extensions } = meeting
     at = contacts(solids.all[pair.first].body, solids.all[pair.second].body)[0]
     Opening { pair, span: Segment { from: at, to: at }, repair: :lengthen(extensions) }
@@ -149,13 +149,14 @@ fn find_gaps(solids: Pieces, pairs: [Pair], tolerance: Int) -> List<Opening> {
       across = Pair { ..pair, distance: distance(facing[0], facing[1]) }
       if across.distance <= touching or across.distance > tolerance { continue }
       for span in spans(facing[0], facing[1], across.distance) {
+        if solids.is_across_bend(pair, span) { continue }
         is_covered = obstacles(solids, across, facing, span).any(third => {
           not is_slit_end
             or [pair.first, pair.second].all(own => stops_slit(solids, third, own, span))
         })
 
         if is_covered { continue }
-        openings.push(Opening { pair: across, span, repair: repair_for(solids.walls, across) })
+        openings.push(Opening { pair: across, span, repair: repair_for(solids, across) })
       }
     }
   }
@@ -201,7 +202,8 @@ fn stops_slit(solids: Pieces, obstacle: Size, leaf: Size, mouth: Segment) -> Boo
 }
 
 // Lengthens only if both pieces are walls, and that makes them touch.
-fn repair_for(walls: [Wall], pair: Pair) -> Repair {
+fn repair_for(solids: Pieces, pair: Pair) -> Repair {
+  walls = solids.walls
   if pair.second >= walls.size { return :link }
   extensions = junctions.to_meet(walls, pair) else return :link
   [first, second] = [pair.first, pair.second].map(position => {
@@ -213,7 +215,8 @@ fn repair_for(walls: [Wall], pair: Pair) -> Repair {
     longer.body()
   }) else panic("a pair has two walls")
 
-  if distance(first, second) <= touching { :lengthen(extensions) } else { :link }
+  needed = extensions.filter(each => not each.is_held(solids))
+  if are_touching(first, second) and not needed.is_empty() { :lengthen(needed) } else { :link }
 }
 
 // Returns the bodies that the repair adds.

@@ -1,7 +1,7 @@
 // Lengthens walls so that their centre lines meet. A junction that was drawn roughly, or only up to
 // a wall's face, then measures the same as a neat one.
 import ./geometry { Point, Segment, line_crossing }
-import ./pieces { Pair, touching }
+import ./pieces { Pair, Pieces, touching }
 import ./wall { Wall, are_nearly_parallel }
 
 // One end of the wall at this position.
@@ -14,9 +14,10 @@ pub data Extension { end: End, line: Segment }
 pub data Meeting { pair: Pair, extensions: List<Extension> }
 
 // Takes each loose end to the nearest place where it can meet a wall that it touches.
-pub fn for_loose_ends(walls: [Wall], close: [Pair]) -> List<Meeting> {
+pub fn for_loose_ends(solids: Pieces, close: [Pair]) -> List<Meeting> {
   claim every meeting in result { meeting.pair.distance <= touching }
 
+  walls = solids.walls
   pairs = close.filter(pair => pair.distance <= touching and pair.second < walls.size)
   var joined = Set<End>()
   for Pair { first, second, .. } in pairs {
@@ -28,6 +29,7 @@ pub fn for_loose_ends(walls: [Wall], close: [Pair]) -> List<Meeting> {
     invariant every meeting in meetings { meeting.pair.distance <= touching }
 
     extensions = to_meet(walls, pair) else continue
+    if extensions.any(each => each.is_across_bend(solids, pair)) { continue }
 
     // An end that has met one wall goes no further, unless it's all but on the line of the other.
     slack = min(walls[pair.first].half_thickness(), walls[pair.second].half_thickness())
@@ -41,13 +43,28 @@ pub fn for_loose_ends(walls: [Wall], close: [Pair]) -> List<Meeting> {
   meetings.sort_by(meeting => meeting.extensions.sum(each => each.line.length()))
   var needed = List<Meeting>(), moved = Set<End>()
   for Meeting { pair, extensions } in meetings {
-    fresh = extensions.filter(each => not moved.has(each.end))
+    fresh = extensions.filter(each => not moved.has(each.end) and not each.is_held(solids))
     if fresh.all(each => joined.has(each.end)) { continue }
     moved.extend(fresh.map(each => each.end))
     needed.push(Meeting { pair, extensions: fresh })
   }
 
   needed
+}
+
+fn Extension.is_across_bend(self, solids: Pieces, pair: Pair) -> Bool {
+  solids.is_across_bend(pair, Segment { from: @line.from, to: @line.from })
+}
+
+// An end that another wall carries on from stays where it is, since it would stick out of a curve.
+// It goes on only to take the place of a thinner wall.
+pub fn Extension.is_held(self, solids: Pieces) -> Bool {
+  drawn = solids.walls[@end.wall]
+  own = if @end.is_start { drawn.reversed() } else { drawn }
+  solids.near([@line.from], 0).filter_map(position => solids.walls.get(position)).any(other => {
+    [other, other.reversed()].any(next => next.carries_on(own))
+      and (other.thickness >= own.thickness or not other.line.is_abreast_of(@line.to))
+  })
 }
 
 // Returns the ends of a wall that have reached the other's centre line, and stop inside its body.

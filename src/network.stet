@@ -136,10 +136,24 @@ fn Network.is_slight_overshoot(self, arm: Arm, arms: [Arm]) -> Bool {
   if arms.size <= 2 { return false }
   far_face = arms.map(other => other.wall.half_thickness()).max() else panic("there are arms")
   stops = @stops_within(arm, far_face, false) else return false
-  @stops_within(arm, far_face, true) is not none
+  not @curves_away(arm, far_face)
+    and @stops_within(arm, far_face, true) is not none
     and stops.flat_map(point => @arms_at(point)).all(other => {
       are_nearly_parallel(arm.wall, other.wall) or @stops_within(other, far_face, true) is not none
     })
+}
+
+// Tests whether the arm is part of a curve that goes on as far as `reach`, or comes full circle.
+fn Network.curves_away(self, arm: Arm, reach: F64) -> Bool {
+  start = @graph.line(arm.spoke).from
+  var piece = arm.wall, seen = Set<Point>()
+  while start.vector_to(piece.line.to).length() < reach and not seen.has(piece.line.to) {
+    seen.add(piece.line.to)
+    piece = @arms_at(piece.line.to).first_where(next => next.wall.carries_on(piece))?.wall
+      else return false
+  }
+
+  not seen.is_empty()
 }
 
 // Follows an arm's wall, which may be in pieces or drawn twice, and returns the points on the way.

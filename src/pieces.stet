@@ -1,6 +1,7 @@
 // The solid pieces of a floor, which are its walls and their corners, and how near they come to
 // each other.
 import vectors { vec2 }
+import ./bends { Bends, Stop }
 import ./box_tree { BoxTree }
 import ./geometry { Bounds, Point, Segment, line_crossing, rounded, sides }
 import ./network { Network }
@@ -17,7 +18,12 @@ pub data Piece { body: List<Point>, spine: Segment }
 pub data Pair { first: Size, second: Size, distance: Int }
 
 // The first pieces are the walls', in the same order.
-pub type Pieces { pub readonly walls: List<Wall>, pub readonly all: List<Piece>, index: BoxTree }
+pub type Pieces {
+  pub readonly walls: List<Wall>,
+  pub readonly all: List<Piece>,
+  index: BoxTree,
+  bends: Bends,
+}
 
 pub fn Pieces.of(walls: [Wall]) -> Pieces {
   claim result.walls == walls
@@ -28,7 +34,8 @@ pub fn Pieces.of(walls: [Wall]) -> Pieces {
     all.push(Piece { body: corner.body, spine })
   }
 
-  Pieces { walls, index: BoxTree.of(all.map(piece => Bounds.around(piece.body))), all }
+  index = BoxTree.of(all.map(piece => Bounds.around(piece.body)))
+  Pieces { walls, all, index, bends: Bends.of(walls) }
 }
 
 pub fn Pieces.corners(self) -> [Piece] { @all[@walls.size..] }
@@ -59,6 +66,19 @@ pub fn Pieces.pairs_within(self, reach: Int) -> List<Pair> {
   }
 
   pairs
+}
+
+// Tests whether a line from the first of a pair to the second only cuts across a bend.
+pub fn Pieces.is_across_bend(self, pair: Pair, line: Segment) -> Bool {
+  @bends.join(@ends_from(pair.first, line.from), @ends_from(pair.second, line.to))
+}
+
+// Returns the ends of a piece's spine, and how far along it they are from abreast of the point.
+fn Pieces.ends_from(self, position: Size, point: Point) -> List<Stop> {
+  spine = @all[position].spine
+  Wall { thickness, .. } = @walls.get(position) else return [Stop { at: spine.from, distance: 0 }]
+  foot = spine.shortest_from(point).to
+  spine.ends().map(at => Stop { at, distance: foot.vector_to(at).length() / F64(thickness) })
 }
 
 pub fn are_touching(a: [Point], b: [Point]) -> Bool { distance(a, b) <= touching }

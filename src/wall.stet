@@ -36,3 +36,8 @@ pub fn Wall.body(self) -> List<Point> { @body_along(@line) }
 pub fn are_nearly_parallel(a: Wall, b: Wall) -> Bool {
   a.direction().cross(b.direction()).abs() < 0.25
 }
+
+// Tests whether this starts exactly where the other stops, and turns by less than about 53 degrees.
+pub fn Wall.carries_on(self, other: Wall) -> Bool {
+  @line.from == other.line.to and @direction().dot(other.direction()) > 0.6
+}
