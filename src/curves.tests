@@ -3,7 +3,9 @@
 // millimetres.
 import random
 import vectors { vec2 }
+import ./gaps
 import ./geometry { Point }
+import ./network { Network }
 import ./plan { Floor }
 import ./schedule { Schedule }
 import ./shapes { Shape, Spot, direction }
@@ -94,4 +96,16 @@ test "a wall that runs into a rounded corner, or stops at its face, takes none a
 
   expect screened.size == 1
   expect (screened[0].1 - plain[0].1).abs() < 0.0002
+}
+
+// All that follows takes time by the size of the network, so this is a steadier test than a clock.
+test "a curve's network grows no faster than its pieces" (seed: Int) {
+  var rng = random.new(seed)
+  (thickness, pieces) = (F64(rng.between(100, 600)), rng.between(8, 48))
+  radius = thickness * (0.25 + rng.float())
+  column = List.filled_by(pieces, i => heading(360 * F64(i) / F64(pieces)) * radius)
+  neat = ring(each(column, ell(radius, pieces / 2)), thickness)
+  drawn = snapped(turned(neat, 360 * rng.float()), [1, 1000][rng.below(2)])
+  closed = gaps.close(drawn, 10_000)
+  expect Network.of(closed.walls, closed.links).graph.edges.size <= 2 * drawn.size
 }

@@ -30,3 +30,12 @@ A      (1000, 1000)   33.36     38.44      0.00
 Total                 33.36     38.44      0.00
 Outline 38.44 m² = 38.44 gross + 0.00 voids
 END
+
+# Four rounded corners, in as many pieces each.
+{
+  echo 'wall 150 0 4850 0 300'; arc 4850 150 150 -1 0 48 300
+  echo 'wall 5000 150 5000 3850 300'; arc 4850 3850 150 0 1 48 300
+  echo 'wall 4850 4000 150 4000 300'; arc 150 3850 150 1 2 48 300
+  echo 'wall 0 3850 0 150 300'; arc 150 150 150 2 3 48 300
+} | measure
+grep -qxF 'A      (1000, 1000)   17.39     22.71      0.00' out
