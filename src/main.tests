@@ -822,3 +822,22 @@ test "tight rounded corners have just their mitred walls" with scenarios {
     All floors: 29.20 m² net, 43.45 m² gross, 0.00 m² voids
     """)
 }
+
+test "a lined wall keeps its corner when the building is turned" with scenarios {
+  input = """
+    floor G
+    wall 0 0 4924 868 400
+    wall 4924 868 4229 4807 400
+    wall 4229 4807 -695 3939 400
+    wall 0 0 -660 3742 400
+    wall 246 43 -414 3786 100
+    room 1622 2317 A
+    """
+  expect_schedule("", input, 0, """
+    Floor: G
+    Room   At (mm)       Net m²  Gross m²  Voids m²
+    A      (1622, 2317)   16.20     23.76      0.00
+    Total                 16.20     23.76      0.00
+    Outline 23.76 m² = 23.76 gross + 0.00 voids
+    """)
+}
