@@ -25,7 +25,7 @@
     place.
 11. Marking a courtyard never changes the net area of a room that's walled off from it.
 12. The order of the outside marks never changes the answer.
-13. A 100 mm cavity is wall, at whatever angle the building is drawn.
+13. A 100 mm cavity is wall, and a lined corner is whole, at whatever angle the building is drawn.
 14. A rounded corner whose pieces meet exactly has just the wall that its mitred pieces cover.
 
 ## Other rules
@@ -34,7 +34,8 @@
 - Gaps are measured between faces. A partition drawn up to the face of another wall has no gap,
   whatever the tolerance.
 - Walls that touch are lengthened until their centre lines meet, by up to one and a half times their
-  two thicknesses. That isn't reported.
+  two thicknesses. That isn't reported. The same goes for a wall that's within the tolerance of
+  another, where its lining closes the gap.
 - An end that another wall carries on from exactly isn't lengthened, unless that wall is thinner and
   it only takes its place. There's no gap between walls that meet exactly in a chain, at places
   within two thicknesses of each other along it.

@@ -131,10 +131,15 @@ fn with_repairs(walls: [Wall], openings: [Opening]) -> List<Wall> {
 fn find_loose_ends(solids: Pieces, pairs: [Pair]) -> List<Opening> {
   claim every opening in result { not opening.is_gap() }
 
-  junctions.for_loose_ends(solids, pairs).map(meeting => {
+  junctions.for_loose_ends(solids, leaves.with_lined_touching(solids, pairs)).map(meeting => {
     Meeting { pair, extensions } = meeting
-    at = contacts(solids.all[pair.first].body, solids.all[pair.second].body)[0]
-    Opening { pair, span: Segment { from: at, to: at }, repair: :lengthen(extensions) }
+    (first, second) = (solids.all[pair.first].body, solids.all[pair.second].body)
+    span = match contacts(first, second).first() {
+      some(at) => Segment { from: at, to: at }
+      none => spans(first, second, distance(first, second))[0]
+    }
+
+    Opening { pair, span, repair: :lengthen(extensions) }
   })
 }
 

@@ -1,7 +1,7 @@
 // Walls that run side by side are leaves of one wall, if they're joined at both ends of the stretch
 // where they do. They may not be quite parallel, so each end has to be looked at by itself.
 import ./geometry { Point, Segment }
-import ./pieces { Pair, Pieces }
+import ./pieces { Pair, Pieces, touching }
 import ./wall { Wall, are_nearly_parallel }
 
 // One end of that stretch. `first` and `second` are what the pair have there: the square end of the
@@ -12,11 +12,40 @@ pub data LeafEnd { first: List<Point>, second: List<Point>, tie: Segment }
 pub fn ends(solids: Pieces, pair: Pair) -> List<LeafEnd> {
   if pair.second >= solids.walls.size { return [] }
   (a, drawn) = (solids.walls[pair.first], solids.walls[pair.second])
-  if not are_nearly_parallel(a, drawn) { return [] }
+  if not run_side_by_side(a, drawn) { return [] }
 
   b = if a.direction().dot(drawn.direction()) > 0 { drawn } else { drawn.reversed() }
-  if a.line.progress(b.line.to) < 0 or a.reversed().line.progress(b.line.from) < 0 { return [] }
   [start_of(a, b), start_of(a.reversed(), b.reversed())]
+}
+
+// Where a wall and its lining stop at another wall, closing the gap from either closes both, so the
+// other's isn't repaired. It still has to run on to the corner. Returns the pairs that are `close`,
+// with any two walls that a leaf of one joins counted as touching.
+pub fn with_lined_touching(solids: Pieces, close: [Pair]) -> List<Pair> {
+  var neighbors = List.filled(solids.walls.size, List<Size>())
+  for pair in close.filter(pair => pair.second < solids.walls.size) {
+    neighbors[pair.first].push(pair.second)
+    neighbors[pair.second].push(pair.first)
+  }
+
+  close.map(pair => {
+    is_lined = pair.distance > touching
+      and pair.second < solids.walls.size
+      and neighbors[pair.first].any(third => {
+        neighbors[pair.second].has(third)
+          and [pair.first, pair.second].any(
+            own => run_side_by_side(solids.walls[own], solids.walls[third])
+          )
+      })
+
+    if is_lined { Pair { ..pair, distance: touching } } else { pair }
+  })
+}
+
+fn run_side_by_side(a: Wall, b: Wall) -> Bool {
+  are_nearly_parallel(a, b)
+    and b.line.ends().any(end => a.line.progress(end) >= 0)
+    and b.line.ends().any(end => a.reversed().line.progress(end) >= 0)
 }
 
 // Both walls point the same way.
