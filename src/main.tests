@@ -841,3 +841,73 @@ test "a lined wall keeps its corner when the building is turned" with scenarios 
     Outline 23.76 m² = 23.76 gross + 0.00 voids
     """)
 }
+
+test "a cavity wall around a terrace is a garden wall, however long" with scenarios {
+  input = """
+    floor Long
+    wall 0 0 15000 0 100
+    wall 15000 0 15000 4000 100
+    wall 15000 4000 0 4000 100
+    wall 0 4000 0 0 100
+    wall -150 -150 15150 -150 100
+    wall 15150 -150 15150 4150 100
+    wall 15150 4150 -150 4150 100
+    wall -150 4150 -150 -150 100
+    wall 5000 0 5000 4000 100
+    room 1000 1000 Flat
+    outside 7000 2000
+    floor Short
+    wall 0 0 13000 0 100
+    wall 13000 0 13000 4000 100
+    wall 13000 4000 0 4000 100
+    wall 0 4000 0 0 100
+    wall -150 -150 13150 -150 100
+    wall 13150 -150 13150 4150 100
+    wall 13150 4150 -150 4150 100
+    wall -150 4150 -150 -150 100
+    wall 5000 0 5000 4000 100
+    room 1000 1000 Flat
+    outside 7000 2000
+    """
+  expect_schedule("", input, 0, """
+    Floor: Long
+    Room   At (mm)       Net m²  Gross m²  Voids m²
+    Flat   (1000, 1000)   19.11     23.10      0.00
+    Total                 19.11     23.10      0.00
+    Outline 23.10 m² = 23.10 gross + 0.00 voids
+    Outside at (7000, 2000)
+
+    Floor: Short
+    Room   At (mm)       Net m²  Gross m²  Voids m²
+    Flat   (1000, 1000)   19.11     23.10      0.00
+    Total                 19.11     23.10      0.00
+    Outline 23.10 m² = 23.10 gross + 0.00 voids
+    Outside at (7000, 2000)
+
+    All floors: 38.22 m² net, 46.20 m² gross, 0.00 m² voids
+    """)
+}
+
+test "so is one that runs on from a corner" with scenarios {
+  input = """
+    floor G
+    wall 0 0 5000 0 100
+    wall 5000 0 5000 4000 100
+    wall 5000 4000 0 4000 100
+    wall 0 4000 0 0 100
+    wall 5150 0 5150 4150 100
+    wall 5150 4150 -150 4150 100
+    wall -150 4150 -150 -150 100
+    wall -150 -150 12000 -150 100
+    wall 12000 -150 12000 0 100
+    wall 12000 0 5000 0 100
+    room 1000 1000 A
+    """
+  expect_schedule("", input, 0, """
+    Floor: G
+    Room   At (mm)       Net m²  Gross m²  Voids m²
+    A      (1000, 1000)   19.11     23.76      0.00
+    Total                 19.11     23.76      0.00
+    Outline 23.76 m² = 23.76 gross + 0.00 voids
+    """)
+}
