@@ -1,11 +1,7 @@
 # Notes
 
 ## Open questions
-- **Should a label in a marked courtyard be flagged?** It is, as open to the outside, so the exit code
-  is 1. The ticket gives the space no row, but rule 5 gives every label an area or a flag, and the
-  label may be that of a room with a gap onto the courtyard.
-- **Should a mark stop at a divider?** It doesn't, since rule 9 keeps dividers from changing the
-  outline. So a veranda that only a divider parts from a marked courtyard is open air too.
+None.
 
 ## Rules that must always hold
 1. A room's net area is the floor inside its wall faces, less voids.
@@ -26,7 +22,8 @@
 11. Marking a courtyard never changes the net area of a room that's walled off from it.
 12. The order of the outside marks never changes the answer.
 13. A 100 mm cavity is wall, and a lined corner is whole, at whatever angle the building is drawn.
-14. A rounded corner whose pieces meet exactly has just the wall that its mitred pieces cover.
+14. However far a wall of two leaves runs on as a garden wall, no room's area changes.
+15. A rounded corner whose pieces meet exactly has just the wall that its mitred pieces cover.
 
 ## Other rules
 - Numbers in a plan run from -10,000 km to 10,000 km, so that areas can be worked out exactly.
@@ -63,6 +60,10 @@
 - A courtyard with no outside mark is an enclosed space like any other, so it takes half of its
   walls. Marking it as a void removes its floor.
 - A wall between a marked courtyard and the outside, or between two of them, is a garden wall.
+- Where a wall of two leaves runs on, the outline follows the building's outside wall straight across
+  it. If that wall doesn't point across it, as on a curve, the outline crosses it squarely.
+- Leaves that stop by the far face of the wall that they pass haven't run on. Any that go further
+  are a garden wall, even a hollow pier whose sides are 105 mm apart or less.
 - An outside mark in a garden wall, or in its cavity, is inside a wall. A thin space with a label is
   a room and not a cavity, so a mark there makes it open air.
 - A wall that stands inside a room comes off its net area, but not its gross.

@@ -61,7 +61,10 @@ Lengths are in millimetres, and are read to the nearest 0.001. Blank lines and l
   or a wall drawn past a corner isn't part of it. Each area is rounded on its own and the totals add
   the printed figures, so any difference from the outline is shown as rounding.
 - **Corners** are mitred. Walls that overlap or stand back to back are one wall, which is split down
-  the middle of the whole.
+  the middle of the whole. Draw a curve as short walls that meet exactly, end to end.
+- **A cavity** is an unlabeled space that's on average 105 mm wide or less, and counts as wall. Both
+  leaves and the cavity count whole beside an enclosed space, and are garden wall beyond it. A cavity
+  has to be closed all round, so give such a garden wall a wall across its far end.
 - **A gap** is the clear distance between walls' faces, so a partition drawn up to a face has none.
   One within the tolerance is closed by lengthening the walls, or by a line of no thickness if they
   don't point at each other. A tolerance as wide as a door closes doorways, and may close a passage
@@ -83,6 +86,9 @@ no such wall, it counts for nothing.
 
     Opening of 950 mm at (4975, 0), 300 mm thick
     Ignored an opening at (3500, 150), which continues no wall
+
+In a wall of two leaves, mark one opening in each leaf, or one with the wall's whole thickness along
+the middle of the whole wall. If a leaf is left unmarked, the cavity is open there, and isn't wall.
 
 **A divider** splits an enclosed space into parts, each with its own labels and voids. The walls in
 the space's gross area are shared among them, each point to the nearest floor. Dividers may meet,
@@ -131,8 +137,6 @@ the building changes nothing, and nor does one in a wall or a cavity:
 - Dozens of near copies of one wall are slow to measure.
 - A corner of two walls that's just short of a divider's side isn't joined to it, and isn't listed
   as loose.
-- A garden wall of two leaves may count as part of the building if its cavity runs on from the
-  building's own. A wall across the cavity parts them.
 - Where one slanted divider is drawn along another, rounding may leave the shorter one ignored.
 
 ## What's proved, and what's tested

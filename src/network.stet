@@ -15,6 +15,9 @@ pub type Network {
   pub readonly graph: Graph,
   // The thickest wall along each edge, pointing the way that the edge does. A link has none.
   pub readonly walls: List<Wall?>,
+  // The edges that are along partings, and those of them that have no wall but a parting's.
+  pub readonly partings: Set<Size> = Set(),
+  undrawn: Set<Size> = Set(),
 }
 
 // The piece between the square ends of the walls along two edges, out to where their faces meet.
@@ -24,19 +27,45 @@ pub data Mitre { at: Point, edges: [Size; 2], body: List<Point> }
 // edges `behind` it don't.
 pub data Joint { mitre: Mitre, behind: List<Size> }
 
+// A line across a wall of several leaves, and the wall that's carried on along it, pointing
+// the same way.
+pub data Parting { line: Segment, wall: Wall? = none }
+
 // An edge at a junction, with its wall pointing away from there.
 data Arm { spoke: Spoke, wall: Wall }
 
 data Junction { at: Point, arms: List<Arm> }
 
 pub fn Network.of(walls: [Wall], links: [Segment]) -> Network {
-  graph = Graph.of(walls.map(each => each.line) + links)
+  var along: List<Wall?> = walls.map(each => some(each))
+  along.grow_by(links.size, none)
+  Network.along(walls.map(each => each.line) + links, along)
+}
+
+// The new graph's sources are this one's edges, and then the partings.
+pub fn Network.parted(self, partings: [Parting]) -> Network {
+  lines = @graph.edges.map(edge => edge.line) + partings.map(parting => parting.line)
+  var parted = Network.along(lines, @walls + partings.map(parting => parting.wall))
+  for number, Edge { sources, .. } in parted.graph.edges {
+    if sources.all(source => source.position < @walls.size) { continue }
+    parted.partings.add(number)
+    if not sources.any(source => @walls.get(source.position) is some(some(_))) {
+      parted.undrawn.add(number)
+    }
+  }
+
+  parted
+}
+
+// Each line has its wall, if it has one, at the same position.
+fn Network.along(lines: [Segment], walls: [Wall?]) -> Network {
+  graph = Graph.of(lines)
   Network { walls: graph.edges.map(edge => thickest_along(edge, walls)), graph }
 }
 
-fn thickest_along(edge: Edge, walls: [Wall]) -> Wall? {
+fn thickest_along(edge: Edge, walls: [Wall?]) -> Wall? {
   along = edge.sources.filter_map(source => {
-    drawn = try walls.get(source.position)
+    drawn = try walls[source.position]
     if source.is_forward { drawn } else { drawn.reversed() }
   })
 
@@ -49,7 +78,7 @@ pub fn Network.body(self, edge: Size) -> List<Point>? {
 }
 
 // The wall points away from the spoke's own end.
-fn Network.wall_along(self, spoke: Spoke) -> Wall? {
+pub fn Network.wall_along(self, spoke: Spoke) -> Wall? {
   along = try @walls[spoke.edge]
   if spoke.is_forward { along } else { along.reversed() }
 }
@@ -89,31 +118,44 @@ fn Network.blurred_with(self, at: Point) -> List<Point> {
 pub fn Network.corners(self) -> List<Mitre> {
   var mitres = List<Mitre>()
   for Junction { at, arms } in @junctions() {
-    for i, arm in arms {
-      next = arms[(i + 1) % arms.size]
-      is_reflex = arm.wall.direction().cross(next.wall.direction()) < 0
-      if is_reflex and mitre(at, arm, next) is some(corner) { mitres.push(corner) }
-    }
+    mitres.extend(corners_between(at, arms))
+
+    // A parting takes nothing from the corner that's drawn.
+    drawn = arms.filter(arm => not @undrawn.has(arm.spoke.edge))
+    if drawn.size < arms.size { mitres.extend(corners_between(at, drawn)) }
   }
 
   mitres
 }
 
-// Returns a joint for each pair of arms at each junction beside a face that's open air. Which of
-// them makes the building's corner depends on which walls run off into the open.
+fn corners_between(at: Point, arms: [Arm]) -> List<Mitre> {
+  var mitres = List<Mitre>()
+  for i, arm in arms {
+    next = arms[(i + 1) % arms.size]
+    is_reflex = arm.wall.direction().cross(next.wall.direction()) < 0
+    if is_reflex and mitre(at, arm, next) is some(corner) { mitres.push(corner) }
+  }
+
+  mitres
+}
+
+// Returns a joint for each pair of arms at each junction that's beside open air or on a parting.
+// Which of them makes the building's corner depends on which walls run off into the open.
 pub fn Network.joints(self, is_open_air: fn(Size) -> Bool) -> List<Joint> {
   var joints = List<Joint>()
   for Junction { at, arms } in @junctions() {
     is_on_outside = arms.any(arm => {
       Edge { left, right, .. } = @graph.edges[arm.spoke.edge]
-      is_open_air(left) or is_open_air(right)
+      is_open_air(left) or is_open_air(right) or @partings.has(arm.spoke.edge)
     })
 
     if arms.size < 3 or not is_on_outside { continue }
     for i, arm in arms {
       for other in arms[..i] {
         between = mitre(at, other, arm) else continue
-        behind = arms.filter(third => not third.is_between(other, arm))
+        behind = arms.filter(
+          third => not third.is_between(other, arm) and not @undrawn.has(third.spoke.edge)
+        )
         joints.push(Joint { mitre: between, behind: behind.map(third => third.spoke.edge) })
       }
     }

@@ -106,13 +106,27 @@ pub fn Graph.spokes_at(self, point: Point) -> [Spoke] {
   @spokes.get(point) else panic("the point is in the graph")
 }
 
+// Returns the positions of the edges that may be within `reach` of the line.
+pub fn Graph.edges_near(self, line: Segment, reach: Int) -> List<Size> {
+  @index.search(box => line.meets(box.grown(reach + 1)))
+}
+
+// Returns the spoke that goes on from this one with the same face on its left, if only the edges
+// that `is_wanted` accepts were there. It has to accept this one's.
+pub fn Graph.next_around(self, spoke: Spoke, is_wanted: fn(Size) -> Bool) -> Spoke {
+  around = @spokes_at(@line(spoke).to)
+  var at = around.find_where(other => other.edge == spoke.edge) else panic("an edge has two spokes")
+  loop {
+    at = (at + around.size - 1) % around.size
+    if is_wanted(around[at].edge) { return around[at] }
+  }
+}
+
 // Returns the closed walk that starts along `first`, and keeps the same face on its left.
 fn Graph.ring_from(self, first: Spoke) -> List<Spoke> {
   var ring: List<Spoke> = [first], spoke = first
   loop {
-    around = @spokes_at(@line(spoke).to)
-    back = around.find_where(other => other.edge == spoke.edge) else panic("an edge has two spokes")
-    spoke = around[(back + around.size - 1) % around.size]
+    spoke = @next_around(spoke, _ => true)
     if spoke == first { return ring }
     ring.push(spoke)
   }
@@ -227,4 +241,23 @@ pub fn Graph.spread(self, step: fn(Edge, Size, Size)) {
       waiting.push(to)
     }
   }
+}
+
+// This graph's first sources have to be the other's edges. Returns the face of that one which each
+// face is part of.
+pub fn Graph.faces_within(self, whole: Graph) -> List<Size> {
+  var within: List<Size> = List.filled(@face_count(), outside)
+  @spread((edge, from, to) => {
+    // Rounding may have pressed several edges together, and they're crossed one after another.
+    var steps = edge.sources.filter_map(source => {
+      Edge { left, right, .. } = try whole.edges.get(source.position)
+      if source.is_forward == (to == edge.left) { (right, left) } else { (left, right) }
+    })
+
+    var face = within[from]
+    while steps.find_where(step => step.0 == face) is some(next) { face = steps.remove(next).1 }
+    within[to] = face
+  })
+
+  within
 }

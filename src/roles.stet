@@ -17,7 +17,7 @@ pub data Roles { faces: List<Role>, rims: List<List<Segment>> }
 
 // Unlabeled floor that's no wider than this, on average, is a cavity within a wall. Many are built
 // 100 mm wide, and rounding or a branch adds a little to that.
-const widest_cavity = F64(105 * millimetre)
+pub const widest_cavity = F64(105 * millimetre)
 
 // An outside wall's core has the building along nearly half of its perimeter. A garden wall's has
 // it only at one end.
@@ -79,13 +79,35 @@ pub fn Roles.of(network: Network, layout: Layout, labels: [Point], marks: [Point
     }
   }
 
-  spec numbered = roles
-  while roles.add_attached_cores(network) {
-    invariant roles.keeps_spaces_of(numbered)
+  roles.add_cores(network)
+  roles
+}
+
+// Returns the roles of the faces of a network that's been `parted` from the `whole` one. Spaces and
+// courtyards stay as they are, and a core doesn't reach across a parting.
+pub fn Roles.parted(self, whole: Network, parted: Network) -> Roles {
+  faces = parted.graph.faces_within(whole.graph).map(face => match @faces[face] {
+    :core => Role.open
+
+    // Where a parting cuts off a bit of the outside, that's still open air.
+    :open if face == outside => Role.courtyard
+    else => @faces[face]
+  })
+
+  var roles = Roles { faces, rims: @rims }
+  roles.faces[outside] = :open
+  roles.add_cores(parted)
+  roles
+}
+
+fn Roles.add_cores(edit self, network: Network) {
+  claim @keeps_spaces_of(old self)
+
+  while @add_attached_cores(network) {
+    invariant @keeps_spaces_of(old self)
   }
 
-  roles.add_surrounded_cores(network.graph)
-  roles
+  @add_surrounded_cores(network.graph)
 }
 
 fn find_flooring(
@@ -157,7 +179,7 @@ fn Roles.add_attached_cores(edit self, network: Network) -> Bool {
 
     for (face, neighbor) in [(edge.left, edge.right), (edge.right, edge.left)] {
       if @is_open_air(face) or not @is_open(face) { continue }
-      is_attached = not @is_open(neighbor)
+      is_attached = not @is_open(neighbor) and not network.partings.has(number)
       around[face].push(Side {
         length: edge.line.length(),
         wall: network.walls[number],

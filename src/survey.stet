@@ -1,5 +1,6 @@
 // Measures a floor: finds its enclosed spaces, and decides whose each tile is.
 import ./dividers { Dividers }
+import ./gardens
 import ./geometry { Area, Point, Segment, shoelace }
 import ./layout { Layout, Tile }
 import ./ledger { Areas, Ledger, Share, Usage }
@@ -18,7 +19,7 @@ pub data Marks { in_open_air: List<Point>, ignored: List<Point> }
 
 pub data Survey {
   ledger: Ledger,
-  // The sides of the floor's outline, in two pieces: the enclosed faces, and the wall beyond them.
+  // The sides of the floor's outline, in two pieces: the spaces' faces, and the wall beyond them.
   outline: List<Segment>,
   // The least corner of each space's floor, to find it by if it has no label.
   corners: List<Point>,
@@ -29,18 +30,39 @@ pub data Survey {
   // What the walls enclose, before any dividers, and which of their cuts are in use.
   roles: Roles,
   in_use: List<Bool> = [],
-  // If the floor has courtyards, its layout with their outside corners. Cutting tiles for those can
-  // move a room's faces by a hair, so no floor is measured on it.
-  recut: Layout?,
+  recut: Recut?,
 }
 
-// The enclosed faces are measured on `layout`, and all that's beyond them on `outer`.
+// A floor that's been cut again, to give its courtyards outside corners and to part its garden
+// walls from the building. That can move a room's faces by a hair, so it's only for what's beyond
+// them.
+pub data Recut { network: Network, layout: Layout, roles: Roles }
+
 type Surveyor {
   network: read Network,
   layout: read Layout,
-  outer: read Layout,
-  roles: Roles,
-  borders: Borders,
+  roles: read Roles,
+  borders: read Borders,
+}
+
+// Returns none if there's nothing to cut again.
+fn Recut.of(network: Network, roles: Roles, voids: [Corners]) -> Recut? {
+  partings = gardens.partings(network, roles)
+  if partings.is_empty() {
+    courtyards = roles.courtyards()
+    if courtyards.is_empty() { return none }
+    return Recut { network, layout: Layout.of(network, voids, [], courtyards), roles }
+  }
+
+  parted = network.parted(partings)
+  now = roles.parted(network, parted)
+  Recut { layout: Layout.of(parted, voids, [], now.courtyards()), network: parted, roles: now }
+}
+
+// Returns the surveyor of all that's beyond the spaces' faces.
+fn Surveyor.outer(self, recut: Recut?) -> Surveyor {
+  again = recut else return self
+  Surveyor { network: again.network, layout: again.layout, roles: again.roles, borders: @borders }
 }
 
 spec fn net_part(tile: Tile, roles: Roles, space: Int) -> Int {
@@ -88,26 +110,21 @@ pub fn Survey.of(network: Network, labels: [Label], voids: [Corners], marks: [Po
   layout = Layout.of(network, voids)
   roles = Roles.of(network, layout, labels.map(label => label.at), marks)
   corners = roles.rims.map(rim => least_corner(rim))
-  var borders = List<Border>()
+  var rims = List<Border>()
   for space, rim in roles.rims {
-    borders.extend(nearest.without_cracks(rim).map(line => Border { line, space }))
+    rims.extend(nearest.without_cracks(rim).map(line => Border { line, space }))
   }
 
-  courtyards = roles.courtyards()
-  recut: Layout? = if courtyards.is_empty() {
-    none
-  } else {
-    Layout.of(network, voids, [], courtyards)
-  }
-
-  outer = recut else layout
-  surveyor = Surveyor { network, layout, outer, roles, borders: Borders.of(borders) }
+  borders = Borders.of(rims)
+  recut = Recut.of(network, roles, voids)
+  surveyor = Surveyor { network, layout, roles, borders }
+  outer = surveyor.outer(recut)
   is_inside = List.filled_by(layout.tiles.size, number => {
-    number != outside and not surveyor.roles.is_open(layout.tiles[number].face)
+    number != outside and roles.space_of(layout.tiles[number].face) is not none
   })
 
-  is_outer_wall = List.filled_by(outer.tiles.size, number => {
-    number != outside and surveyor.is_outer_wall(outer.tiles[number])
+  is_outer_wall = List.filled_by(outer.layout.tiles.size, number => {
+    number != outside and outer.is_outer_wall(outer.layout.tiles[number])
   })
 
   prove every space: Int {
@@ -125,13 +142,13 @@ pub fn Survey.of(network: Network, labels: [Label], voids: [Corners], marks: [Po
   }
 
   var void_overhangs = List.filled(voids.size, Area(0))
-  for tile in outer.tiles {
-    if not surveyor.roles.is_open(tile.face) or surveyor.is_outer_wall(tile) { continue }
+  for tile in outer.layout.tiles {
+    if not outer.roles.is_open(tile.face) or outer.is_outer_wall(tile) { continue }
     for void in tile.voids { void_overhangs[void] += tile.area }
   }
 
   var ledger = surveyor.tally(is_inside)
-  surveyor.enter_outer_walls(edit ledger, is_outer_wall)
+  outer.enter_outer_walls(edit ledger, is_outer_wall)
   prove every face, role in surveyor.roles.faces {
     if role is :space(space) {
       space < ledger.spaces.size and ledger.spaces[space].net == bare_floor(layout.tiles, face)
@@ -140,7 +157,7 @@ pub fn Survey.of(network: Network, labels: [Label], voids: [Corners], marks: [Po
 
   Survey {
     ledger,
-    outline: layout.graph.boundary(is_inside) + outer.graph.boundary(is_outer_wall),
+    outline: layout.graph.boundary(is_inside) + outer.layout.graph.boundary(is_outer_wall),
     corners,
     places: labels.map(label => surveyor.place(label.at)),
     void_overhangs,
@@ -148,7 +165,7 @@ pub fn Survey.of(network: Network, labels: [Label], voids: [Corners], marks: [Po
       in_open_air: marks.filter(mark => surveyor.is_in_open_air(mark)),
       ignored: marks.filter(mark => not surveyor.is_in_open_air(mark)),
     },
-    roles: surveyor.roles,
+    roles,
     recut,
   }
 }
@@ -170,18 +187,10 @@ pub fn Survey.divided(
 
   sheet = Sheet.of(network, voids, @roles, dividers)
   found = sheet.parts(labels, @places)
-  outer = @recut else sheet.layout
-  surveyor = Surveyor {
-    network,
-    layout: sheet.layout,
-    outer,
-    roles: @roles,
-    borders: found.borders,
-  }
-
+  surveyor = Surveyor { network, layout: sheet.layout, roles: @roles, borders: found.borders }
   Survey {
     ..self,
-    ledger: @ledger.shared_out(found.of_space, surveyor.estimate(found)),
+    ledger: @ledger.shared_out(found.of_space, surveyor.estimate(found, surveyor.outer(@recut))),
     corners: found.all.map(part => part.corner()),
     places: found.places,
     in_use: found.in_use,
@@ -189,10 +198,10 @@ pub fn Survey.divided(
 }
 
 // The surveyor's borders have to be the parts'.
-fn Surveyor.estimate(self, found: Parts) -> List<Areas> {
+fn Surveyor.estimate(self, found: Parts, outer: Surveyor) -> List<Areas> {
   var ledger = Ledger.new(found.all.size)
   for number, tile in @layout.tiles {
-    if number == outside or @roles.is_open(tile.face) { continue }
+    if number == outside or @roles.space_of(tile.face) is none { continue }
     shares: List<Share> = match found.of_tile[number] {
       some(part) => [Share { space: part, weight: 1 }]
       none => @shares_among(found, tile, @layout.graph.rings[number])
@@ -201,9 +210,10 @@ fn Surveyor.estimate(self, found: Parts) -> List<Areas> {
     ledger.enter(tile.area, @usage(tile), shares)
   }
 
-  for number, tile in @outer.tiles {
-    if not @is_outer_wall(tile) { continue }
-    ledger.enter(tile.area, @usage(tile), @shares_among(found, tile, @outer.graph.rings[number]))
+  for number, tile in outer.layout.tiles {
+    if not outer.is_outer_wall(tile) { continue }
+    shares = outer.shares_among(found, tile, outer.layout.graph.rings[number])
+    ledger.enter(tile.area, outer.usage(tile), shares)
   }
 
   ledger.spaces
@@ -233,18 +243,20 @@ fn Surveyor.tally(self, is_inside: [Bool]) -> Ledger {
 }
 
 fn Surveyor.enter_outer_walls(self, edit ledger: Ledger, is_wall: [Bool]) {
-  require is_wall.size == @outer.tiles.size
-  proved require every i, tile in @outer.tiles {
-    if is_wall[i] { @roles.faces.get(tile.face) is some(:open | :courtyard) }
+  require is_wall.size == @layout.tiles.size
+  proved require every i, tile in @layout.tiles {
+    if is_wall[i] {
+      @roles.faces.get(tile.face) is some(:core | :open | :courtyard)
+    }
   }
 
   claim @has_added(old ledger, ledger, is_wall, is_wall.size)
 
-  for number, tile in @outer.tiles {
+  for number, tile in @layout.tiles {
     invariant @has_added(old ledger, ledger, is_wall, number)
 
     if is_wall[number] {
-      ledger.enter(tile.area, @usage(tile), @shares(tile, @outer.graph.rings[number]))
+      ledger.enter(tile.area, @usage(tile), @shares(tile, @layout.graph.rings[number]))
     }
   }
 }
@@ -271,7 +283,7 @@ spec fn Surveyor.has_added(
   is_wall: [Bool],
   count: Int,
 ) -> Bool {
-  (tiles, numbers) = (@outer.tiles, range_list(0, count))
+  (tiles, numbers) = (@layout.tiles, range_list(0, count))
   0 <= count <= is_wall.size
     and is_wall.size == tiles.size
     and after.outline
@@ -290,11 +302,15 @@ fn Surveyor.usage(self, tile: Tile) -> Usage {
   if tile.is_solid or @roles.space_of(tile.face) is none { :wall } else { :floor }
 }
 
-// Tests whether the tile is beyond the enclosed faces, but within the outline. A wall that runs off
+// Tests whether the tile is beyond the spaces' faces, but within the outline. A wall that runs off
 // into the open encloses nothing, so it's left out, and the corners are as they'd be without it.
 fn Surveyor.is_outer_wall(self, tile: Tile) -> Bool {
-  if not @roles.is_open(tile.face) { return false }
-  tile.walls.any(edge => @encloses(edge)) or @enclosing_mitres(tile).size > 0
+  match @roles.faces[tile.face] {
+    :space(_) => false
+    :core => true
+    :open | :courtyard =>
+      tile.walls.any(edge => @encloses(edge)) or @enclosing_mitres(tile).size > 0
+  }
 }
 
 fn Surveyor.enclosing_mitres(self, tile: Tile) -> List<[Size; 2]> {
