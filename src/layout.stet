@@ -1,5 +1,6 @@
 // Cuts a floor into tiles, by laying its faces, walls and voids over each other.
-import ./geometry { Area, Point, Segment, sides }
+import ./box_tree { BoxTree }
+import ./geometry { Area, Bounds, Point, Segment, sides }
 import ./network { Joint, Network }
 import ./overlay { Cell, Overlay, Shape }
 import ./plan { Corners }
@@ -25,24 +26,68 @@ pub data Tile {
 // The tiles are numbered as the graph's faces are.
 pub data Layout { graph: Graph, tiles: List<Tile> }
 
-// Tiles are also cut along any `lines`, which are the graph's first sources. The faces that are
-// `courtyards` get outside corners, as the outside does.
-pub fn Layout.of(
+// Tiles are also cut along any `lines`, which are the graph's first sources.
+pub fn Layout.of(network: Network, voids: [Corners], lines: [Segment] = []) -> Layout {
+  claim result.has_true_areas()
+
+  Layout.cut(faces(network, _ => true) + solids(network, Set()), voids, lines)
+}
+
+// Returns a layout that's right only beyond the faces that are spaces. Those are run together, and
+// their own walls are left out, which saves most of the work. The faces that are `courtyards` get
+// outside corners, as the outside does.
+pub fn Layout.beyond(
   network: Network,
   voids: [Corners],
-  lines: [Segment] = [],
-  courtyards: Set<Size> = Set(),
+  is_space: [Bool],
+  courtyards: Set<Size>,
 ) -> Layout {
-  claim every face, tile in result.tiles {
-    face == outside or tile.area == face_area(result.graph.edges, face)
+  claim result.has_true_areas()
+
+  lines = network.graph.edges
+    .filter(edge => not (is_space[edge.left] and is_space[edge.right]))
+    .map(edge => edge.line)
+  index = BoxTree.of(lines.map(line => line.bounds()))
+  var shapes = faces(network, face => not is_space[face])
+  if is_space.find(true) is some(face) {
+    shapes.push(Shape { tag: :face(face), boundary: network.graph.boundary(is_space) })
   }
 
+  for solid in take solids(network, courtyards) {
+    box = Bounds.around(solid.boundary.map(side => side.from)).grown(1)
+    if index.overlapping(box).any(near => lines[near].meets(box)) { shapes.push(solid) }
+  }
+
+  Layout.cut(shapes, voids, [])
+}
+
+pub spec fn Layout.has_true_areas(self) -> Bool {
+  every face, tile in @tiles {
+    face == outside or tile.area == face_area(@graph.edges, face)
+  }
+}
+
+fn Layout.cut(take shapes: List<Shape<Cover>>, voids: [Corners], lines: [Segment]) -> Layout {
+  claim result.has_true_areas()
+
+  for position, corners in voids { shapes.push(shape(:void(position), corners)) }
+
+  Overlay { graph, cells } = Overlay.of(shapes, lines)
+  Layout { graph, tiles: cells.map(cell => tile_of(cell)) }
+}
+
+fn faces(network: Network, is_wanted: fn(Size) -> Bool) -> List<Shape<Cover>> {
   var shapes = List<Shape<Cover>>()
   for face, rings in network.graph.rings {
-    if face == outside { continue }
+    if face == outside or not is_wanted(face) { continue }
     shapes.push(Shape { tag: :face(face), boundary: rings.flat_map(ring => sides(ring)) })
   }
 
+  shapes
+}
+
+fn solids(network: Network, courtyards: Set<Size>) -> List<Shape<Cover>> {
+  var shapes = List<Shape<Cover>>()
   for edge in 0..network.graph.edges.size {
     if network.body(edge) is some(body) { shapes.push(shape(:wall(edge), body)) }
   }
@@ -55,10 +100,7 @@ pub fn Layout.of(
     shapes.push(shape(:joint(Angle { edges: mitre.edges, behind }), mitre.body))
   }
 
-  for position, corners in voids { shapes.push(shape(:void(position), corners)) }
-
-  Overlay { graph, cells } = Overlay.of(shapes, lines)
-  Layout { graph, tiles: cells.map(cell => tile_of(cell)) }
+  shapes
 }
 
 fn shape(tag: Cover, corners: [Point]) -> Shape<Cover> { Shape { tag, boundary: sides(corners) } }

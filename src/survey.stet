@@ -48,15 +48,13 @@ type Surveyor {
 // Returns none if there's nothing to cut again.
 fn Recut.of(network: Network, roles: Roles, voids: [Corners]) -> Recut? {
   partings = gardens.partings(network, roles)
-  if partings.is_empty() {
-    courtyards = roles.courtyards()
-    if courtyards.is_empty() { return none }
-    return Recut { network, layout: Layout.of(network, voids, [], courtyards), roles }
-  }
+  if partings.is_empty() and roles.courtyards().is_empty() { return none }
 
   parted = network.parted(partings)
   now = roles.parted(network, parted)
-  Recut { layout: Layout.of(parted, voids, [], now.courtyards()), network: parted, roles: now }
+  is_space = now.faces.map(role => role is :space(_))
+  layout = Layout.beyond(parted, voids, is_space, now.courtyards())
+  Recut { network: parted, layout, roles: now }
 }
 
 // Returns the surveyor of all that's beyond the spaces' faces.
@@ -84,7 +82,7 @@ pub fn Survey.of(network: Network, labels: [Label], voids: [Corners], marks: [Po
   claim result.ledger.outline == result.outline.sum(side => shoelace(side))
 
   // A space's net area is all of its tiles that no wall or void covers.
-  claim any Layout.of(_, _, _, _) returned layout {
+  claim any Layout.of(_, _, _) returned layout {
     any Roles.of(_, _, _, _) returned roles {
       every space, areas in result.ledger.spaces {
         areas.net == range_list(0, layout.tiles.size)
