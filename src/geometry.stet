@@ -113,22 +113,27 @@ pub fn line_crossing(a: Segment, b: Segment) -> Point {
 
 // Tests whether two segments cross at a point that's strictly between the ends of both.
 pub fn Segment.crosses(self, other: Segment) -> Bool {
-  @side(other.from).sign() * @side(other.to).sign() < 0
+  @bounds().overlaps(other.bounds())
+    and @side(other.from).sign() * @side(other.to).sign() < 0
     and other.side(@from).sign() * other.side(@to).sign() < 0
 }
 
-pub fn Segment.bounds(self) -> Bounds { Bounds.around([@from, @to]) }
+pub fn Segment.bounds(self) -> Bounds {
+  Bounds { low: @from, high: @from }.joined(Bounds { low: @to, high: @to })
+}
 
 // Tests whether the segment touches the box.
 pub fn Segment.meets(self, box: Bounds) -> Bool {
   if not @bounds().overlaps(box) { return false }
-  corners = [
-    box.low,
-    box.high,
-    Point { x: box.low.x, y: box.high.y },
-    Point { x: box.high.x, y: box.low.y },
-  ]
-  corners.any(corner => @side(corner) >= 0) and corners.any(corner => @side(corner) <= 0)
+
+  // These two corners are the furthest to either side of the line.
+  (one, other) = if (@to.x > @from.x) == (@to.y > @from.y) {
+    (Point { x: box.low.x, y: box.high.y }, Point { x: box.high.x, y: box.low.y })
+  } else {
+    (box.low, box.high)
+  }
+
+  @side(one).sign() * @side(other).sign() <= 0
 }
 
 pub fn Bounds.around(points: [Point]) -> Bounds {

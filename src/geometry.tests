@@ -37,3 +37,21 @@ test "a slanted segment meets only the boxes that it touches" {
   expect segment(0, 0, 10, 10).meets(Bounds.around(rectangle(5, 0, 9, 5)))
   expect not segment(0, 0, 10, 10).meets(Bounds.around(rectangle(6, 0, 9, 5)))
 }
+
+test "a segment meets a box just if one of its points is in it" (
+  small: SmallSegment,
+  one: SmallPoint,
+  other: SmallPoint,
+) {
+  (line, box) = (small.segment(), Bounds.around([one.point(), other.point()]))
+  (width, height) = (line.to.x - line.from.x, line.to.y - line.from.y)
+
+  // The steps land on every line of the grid that it crosses.
+  steps = max(width.abs(), 1) * max(height.abs(), 1)
+  is_met = List.filled_by(steps + 1, step => step).any(step => {
+    box.low.x * steps <= line.from.x * steps + width * step <= box.high.x * steps
+      and box.low.y * steps <= line.from.y * steps + height * step <= box.high.y * steps
+  })
+
+  expect line.meets(box) == is_met
+}
