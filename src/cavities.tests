@@ -4,7 +4,7 @@ import random
 import vectors { vec2 }
 import ./geometry { Point, Vector }
 import ./plan { Floor }
-import ./samples { listing }
+import ./samples { listing, walls }
 import ./schedule { Schedule }
 import ./untidy { heading, measure, ring, snapped, stroke, turned }
 import ./wall { Wall }
@@ -178,6 +178,24 @@ test "a window is one opening in each leaf, or one with the wall's whole thickne
     each("opening 1000 0 2000 0; opening 1000 -150 2000 -150", "opening 1000 -75 2000 -75 250")
   expect listing("{broken}; {window}; wall 5000 0 5000 4000 100; outside 7000 2000")[0]
     == "(unlabeled space) (50, 50) 19.11 23.10 0.00"
+}
+
+test "a corner is whole beside such a window, which stops at the end wall's face" (seed: Int) {
+  var rng = random.new(seed)
+  [inner, outer] = [0.0, 259.0].map(out => {
+    [
+      (4950.0, -out),
+      (9000 + out, -out),
+      (9000 + out, 4000 + out),
+      (-out, 4000 + out),
+      (-out, -out),
+      (3950.0, -out),
+    ].map(((x, y)) => vec2(x, y))
+  }) else panic("there are two leaves")
+
+  drawn =
+    chain(inner, 216) + chain(outer, 102) + walls("3950 -101 4950 -101 418; 5000 0 5000 4000 100")
+  expect_gross(drawn, [vec2(7000.0, 2000.0)], vec2(5360.0, 4620.0), edit rng)
 }
 
 test "the cavity around a small bay isn't taken for a garden wall's" (seed: Int) {

@@ -177,9 +177,10 @@ fn Roles.add_attached_cores(edit self, network: Network) -> Bool {
       if @is_space(each) { sides.is_empty() }
     }
 
+    if network.partings.has(number) { continue }
     for (face, neighbor) in [(edge.left, edge.right), (edge.right, edge.left)] {
       if @is_open_air(face) or not @is_open(face) { continue }
-      is_attached = not @is_open(neighbor) and not network.partings.has(number)
+      is_attached = not @is_open(neighbor)
       around[face].push(Side {
         length: edge.line.length(),
         wall: network.walls[number],
