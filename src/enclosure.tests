@@ -388,3 +388,18 @@ test "a mitre that's clipped in passing is joined, whatever else meets its corne
   ]
   expect_south_side_sealed(others, edit rng)
 }
+
+test "a wall isn't lengthened if it would graze one that's further off than the tolerance" {
+  // The first wall is 2.83 mm short of the fifth, and 7.576 mm from the sixth.
+  lines = """
+    wall 3217.825 3756.607 -627.835 2933.568 200
+    wall -3610.668 2499.723 -4052.167 -4957.816 200
+    wall -4052.167 -4957.816 4748.538 -3074.311 200
+    wall 4748.538 -3074.311 3283.59 3770.682 200
+    wall -710.223 2827.17 -560.966 2129.763 200
+    wall -677.1 3127.557 -3610.668 2499.723 200
+    room 0 0 Room
+    """
+  expect flagged(lines, each(5000, 7575)) == ["Room"]
+  expect flagged(lines, 7576).is_empty()
+}
