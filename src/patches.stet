@@ -14,7 +14,7 @@ pub fn overreaching(before: Pieces, reach: Int, added: [Patch], after: Pieces) -
   index = index_of(patches)
   var repairs = Set<Size>()
   for patch in patches {
-    stays_with_kin = before.touched_by(patch.body).all(piece => patch.is_kin(before, piece, reach))
+    stays_with_kin = grazed_by(patch.body, before).all(piece => patch.is_kin(before, piece, reach))
       and touched_by(patch.body, patches, index).all(other => {
         [other.pair.first, other.pair.second].any(piece => patch.is_kin(before, piece, reach))
       })
@@ -23,6 +23,12 @@ pub fn overreaching(before: Pieces, reach: Int, added: [Patch], after: Pieces) -
   }
 
   repairs
+}
+
+// A lengthened wall's faces are rounded afresh, so it may touch what its patch just misses.
+fn grazed_by(body: [Point], solids: Pieces) -> List<Size> {
+  reach = 2 * touching
+  solids.near(body, reach).filter(piece => distance(body, solids.all[piece].body) <= reach)
 }
 
 fn Patch.is_kin(self, solids: Pieces, piece: Size, reach: Int) -> Bool {
