@@ -7,6 +7,7 @@ import ./gaps
 import ./geometry { Point }
 import ./network { Network }
 import ./plan { Floor }
+import ./samples { walls }
 import ./schedule { Schedule }
 import ./shapes { Shape, Spot, direction }
 import ./untidy { heading, measure, ring, snapped, stroke, turned }
@@ -108,4 +109,12 @@ test "a curve's network grows no faster than its pieces" (seed: Int) {
   drawn = snapped(turned(neat, 360 * rng.float()), [1, 1000][rng.below(2)])
   closed = gaps.close(drawn, 10_000)
   expect Network.of(closed.walls, closed.links).graph.edges.size <= 2 * drawn.size
+}
+
+test "a rounded corner gains no wall though its pieces only nearly meet" {
+  corner = "5000.1 3800.3 4993.3 3852.1 400; 4993.5 3852.2 4973.3 3899.7 400; "
+    + "4973.5 3900.4 4941.7 3941.5 400; 4941.6 3941.2 4900.3 3973.3 400; "
+    + "4899.8 3972.9 4852.0 3993.6 400; 4851.4 3993.4 4799.9 3999.7 400"
+  rest = "4800 4000 0 4000 400; 0 4000 0 0 400; 0 0 5000 0 400; 5000 0 5000 3800 400"
+  expect (measure(walls("{corner}; {rest}"))[0].1 - 23.725).abs() < 0.005
 }

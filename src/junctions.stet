@@ -62,7 +62,7 @@ pub fn Extension.is_held(self, solids: Pieces) -> Bool {
   drawn = solids.walls[@end.wall]
   own = if @end.is_start { drawn.reversed() } else { drawn }
   solids.near([@line.from], 0).filter_map(position => solids.walls.get(position)).any(other => {
-    [other, other.reversed()].any(next => next.carries_on(own))
+    [other, other.reversed()].any(next => next.line.from == own.line.to and next.heads_on_from(own))
       and (other.thickness >= own.thickness or not other.line.is_abreast_of(@line.to))
   })
 }

@@ -11,6 +11,9 @@ const mitre_limit = 4.0
 // Rounding to the grid can spread a junction over points that are this many micrometres apart.
 const junction_blur = 4.0
 
+// A curve's pieces may miss each other by this many micrometres, and be joined by a link.
+const rough_joint = 5000.0
+
 pub type Network {
   pub readonly graph: Graph,
   // The thickest wall along each edge, pointing the way that the edge does. A link has none.
@@ -188,14 +191,22 @@ fn Network.is_slight_overshoot(self, arm: Arm, arms: [Arm]) -> Bool {
 // Tests whether the arm is part of a curve that goes on as far as `reach`, or comes full circle.
 fn Network.curves_away(self, arm: Arm, reach: F64) -> Bool {
   start = @graph.line(arm.spoke).from
-  var piece = arm.wall, seen = Set<Point>()
-  while start.vector_to(piece.line.to).length() < reach and not seen.has(piece.line.to) {
-    seen.add(piece.line.to)
-    piece = @arms_at(piece.line.to).first_where(next => next.wall.carries_on(piece))?.wall
-      else return false
+  var seen = Set<Spoke>(), waiting: List<Arm> = [arm]
+  while waiting.pop() is some(piece) {
+    point = @graph.line(piece.spoke).to
+    is_far = start.vector_to(point).length() >= reach
+    if (is_far or point == start) and not run_together(arm.wall, piece.wall) { return true }
+    if is_far { continue }
+    for spoke in @graph.spokes_at(point) {
+      if @walls[spoke.edge] is none and @graph.line(spoke).length() > rough_joint { continue }
+      next = Arm { spoke, wall: @wall_along(spoke) else piece.wall }
+      if seen.has(spoke) or not next.wall.heads_on_from(piece.wall) { continue }
+      seen.add(spoke)
+      waiting.push(next)
+    }
   }
 
-  not seen.is_empty()
+  false
 }
 
 // Follows an arm's wall, which may be in pieces or drawn twice, and returns the points on the way.

@@ -37,7 +37,5 @@ pub fn are_nearly_parallel(a: Wall, b: Wall) -> Bool {
   a.direction().cross(b.direction()).abs() < 0.25
 }
 
-// Tests whether this starts exactly where the other stops, and turns by less than about 53 degrees.
-pub fn Wall.carries_on(self, other: Wall) -> Bool {
-  @line.from == other.line.to and @direction().dot(other.direction()) > 0.6
-}
+// Tests whether this turns from the other by less than about 53 degrees, as a curve's pieces do.
+pub fn Wall.heads_on_from(self, other: Wall) -> Bool { @direction().dot(other.direction()) > 0.6 }
