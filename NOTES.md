@@ -1,7 +1,9 @@
 # Notes
 
 ## Open questions
-None.
+- **Should a garden wall's cavity have to be closed at its far end?** It does, as any cavity does.
+  If it's open there, the building's own cavity is open air too, so the outer leaf isn't counted,
+  however long the garden wall is. Only `--loose-ends` gives a hint.
 
 ## Rules that must always hold
 1. A room's net area is the floor inside its wall faces, less voids.

@@ -134,7 +134,10 @@ the building changes nothing, and nor does one in a wall or a cavity:
 - A plan may need a higher tolerance than any width that's listed, since gaps that one repair closes
   are listed once, with the narrowest width.
 - A stray millimetre of wall can move an area, since it counts at its full thickness.
-- Dozens of near copies of one wall are slow to measure.
+- Dozens of near copies of one wall are slow to measure, and so is a tight curve in dozens of pieces
+  that don't meet exactly. Such a curve may also be out by about 0.02 m².
+- Where a garden wall of two leaves starts right at a corner or an opening's end, and the walls there
+  are rough or differ in thickness, that corner may be out by a few hundredths of a square metre.
 - A corner of two walls that's just short of a divider's side isn't joined to it, and isn't listed
   as loose.
 - Where one slanted divider is drawn along another, rounding may leave the shorter one ignored.
@@ -150,8 +153,8 @@ Proved, for every run that finishes:
 
 - **The areas add up.** Before rounding, a floor's gross areas plus its voids equal the area within
   its outline. No tile is dropped or counted twice, even under several voids, and no net area is
-  more than its gross. On a floor with a courtyard, the two halves of each outside wall are measured
-  separately, and it's only tested that they meet.
+  more than its gross. On a floor with a courtyard, or a garden wall of two leaves, the two halves of
+  each outside wall are measured separately, and it's only tested that they meet.
 - **A space's net area is its tiles that no wall or void covers,** on a floor with no dividers.
 - **Outside marks leave other rooms' net areas alone.** This is proved on a floor with no dividers,
   for an enclosed room that has a label, and has no mark in it or in its walls. Other cases are only
@@ -174,8 +177,9 @@ Proved, for every run that finishes:
   there's a flag, and otherwise 0. The totals, the lines under the table, the wording of a flag, and
   turning the figures and the table into text are only tested.
 
-The tests have hand-worked cases and two floors of 10,000 rooms, one walled and one open-plan. They
-also generate plans, and compare the results with models that don't use the program's geometry:
+The tests have hand-worked cases and two floors of 10,000 rooms, one walled and one open-plan, and
+they time curves of 48 pieces. They also generate plans, and compare the results with models that
+don't use the program's geometry:
 
 | Plans | What has to agree |
 |-|-|
@@ -187,6 +191,9 @@ also generate plans, and compare the results with models that don't use the prog
 | Rough rings of walls, scribbles, and gaps beside lengthened walls | The least tolerance that encloses the room, to 0.003 mm |
 | Rooms with an outer leaf, turned and rounded to whole millimetres | Net and gross, to 0.02 m² |
 | Tidy, divided or slanted plans with courtyards | As for the same plans without them |
+| Lined corners, and 100 mm cavities that branch, turned and rounded | Net and gross, to within what the rounding moves |
+| Walls of two leaves that run on for up to 40 m, turned and rounded | Gross, as for a solid wall, to 0.001 m², or 0.014 m² in whole millimetres |
+| Rounded corners of up to 12 pieces, jutting out and in | Net and gross, as for their mitred pieces, to 200 mm² |
 
 The models let an outside corner go to any of the rooms that meet there. Where a ring has other
 walls near its gaps, in a scribble, and beside lengthened walls, the model takes the drawn walls'

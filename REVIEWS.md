@@ -1,5 +1,9 @@
 # Reviews
 
+Since these were written, bugs 1, 2 and 5 of the first review have been fixed, and bugs 1 to 3 of the
+second. The owner has settled the questions: the first review's 1 and 3 as README.md now has them,
+and the rest as the program had them.
+
 ## 2027-01-07, at fc01251
 
 Tried by hand: cavity walls with doors and terraces, curved walls, columns, courtyards with a
