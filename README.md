@@ -64,7 +64,9 @@ Lengths are in millimetres, and are read to the nearest 0.001. Blank lines and l
   the middle of the whole. Draw a curve as short walls that meet exactly, end to end.
 - **A cavity** is an unlabeled space that's on average 105 mm wide or less, and counts as wall. Both
   leaves and the cavity count whole beside an enclosed space, and are garden wall beyond it. A cavity
-  has to be closed all round, so give such a garden wall a wall across its far end.
+  has to be closed all round, so give such a garden wall a wall across its far end. If you leave that
+  open, the building's own cavity is open air too, and its whole outer leaf is left out of the gross
+  area. Only `--loose-ends` gives a hint.
 - **A gap** is the clear distance between walls' faces, so a partition drawn up to a face has none.
   One within the tolerance is closed by lengthening the walls, or by a line of no thickness if they
   don't point at each other. A tolerance as wide as a door closes doorways, and may close a passage
@@ -113,10 +115,10 @@ With a window left out like that, the notes end with its two sides:
 
 ## Courtyards
 
-`outside X Y` makes the space at that point open air, on that floor, as in examples/courtyard.plan.
-It has no row, and isn't in the outline or the totals. The walls around it are outside walls, and
-are counted whole. A wall that only stands in it is a garden wall, and any part of a void that lies
-in it is ignored, with the usual note.
+A courtyard is an enclosed space like any other until you mark it. `outside X Y` makes the space at
+that point open air, on that floor, as in examples/courtyard.plan. It then has no row, and isn't in
+the outline or the totals. The walls around it are outside walls, and are counted whole. A wall that
+only stands in it is a garden wall, and any part of a void that lies in it is ignored, with a note.
 
 A mark opens the whole space, as far as its walls and openings. A divider doesn't stop it, and a
 label in it is flagged as open to the outside, so take a courtyard's own label out.
