@@ -911,3 +911,280 @@ test "so is one that runs on from a corner" with scenarios {
     Outline 23.76 m² = 23.76 gross + 0.00 voids
     """)
 }
+
+test "a label in a wall and an open room are flagged, and the other spaces are measured"
+    with scenarios {
+  input = """
+    floor G
+    wall 0 0 9000 0 200
+    wall 0 4000 9000 4000 200
+    wall 0 0 0 4000 200
+    wall 3000 0 3000 4000 100
+    wall 6000 0 6000 4000 100
+    wall 7000 1000 7000 1000 100
+    room 1000 1000 Bedroom
+    room 3020 2000 Hall
+    room 8000 2000 Store
+    """
+  expect_schedule("", input, 1, """
+    Floor: G
+    Room               At (mm)       Net m²  Gross m²  Voids m²
+    Bedroom            (1000, 1000)   10.83     13.02      0.00
+    Hall               (3020, 2000)       -         -         -  NOT MEASURED: the label is inside a wall
+    Store              (8000, 2000)       -         -         -  NOT ENCLOSED: open to the outside
+    (unlabeled space)  (3050, 100)    11.02     12.81      0.00
+    Total                             21.85     25.83      0.00
+    Outline 25.83 m² = 25.83 gross + 0.00 voids
+    Any wall beside a room that's open to the outside is counted as an outside wall
+    Ignored a wall of no length at (7000, 1000)
+    """)
+}
+
+test "a floor that's named again keeps its place, and its voids may overlap or cross a wall"
+    with scenarios {
+  input = """
+    floor Upper
+    wall 0 0 8000 0 200
+    wall 8000 0 8000 5000 200
+    wall 8000 5000 0 5000 200
+    wall 0 5000 0 0 200
+    wall 4000 0 4000 5000 200
+    floor Lower
+    wall 0 0 6000 0 215
+    wall 6000 0 6000 3000 215
+    wall 6000 3000 0 3000 215
+    wall 0 3000 0 0 215
+    wall 2000 0 2000 3000 100
+    wall 4000 0 4000 3000 100
+    room 5000 1000 Store
+    room 1000 1000 Store
+    room 3000 1000 Plant
+    floor Upper
+    room 500 500 Landing
+    room 5000 500 Study
+    void 1000 1000 2000 3000
+    void 1500 2000 2500 3000
+    void 3500 4000 5000 4500
+    void 6000 1000 7000 1000 6000 2000
+    """
+  expect_schedule("", input, 0, """
+    Floor: Upper
+    Room     At (mm)      Net m²  Gross m²  Voids m²
+    Landing  (500, 500)    15.54     18.57      2.75
+    Study    (5000, 500)   17.29     20.32      1.00
+    Total                  32.83     38.89      3.75
+    Outline 42.64 m² = 38.89 gross + 3.75 voids
+
+    Floor: Lower
+    Room   At (mm)       Net m²  Gross m²  Voids m²
+    Plant  (3000, 1000)    5.29      6.43      0.00
+    Store  (1000, 1000)    5.13      6.78      0.00
+    Store  (5000, 1000)    5.13      6.78      0.00
+    Total                 15.55     19.99      0.00
+    Outline 19.98 m² = 19.99 gross + 0.00 voids - 0.01 rounding
+
+    All floors: 48.38 m² net, 58.88 m² gross, 3.75 m² voids
+    """)
+}
+
+test "a window in two leaves has to be marked in both, or the outer leaf isn't counted"
+    with scenarios {
+  input = """
+    floor Each
+    wall 0 0 1000 0 100
+    wall 2000 0 5000 0 100
+    wall 5000 0 5000 4000 100
+    wall 5000 4000 0 4000 100
+    wall 0 4000 0 0 100
+    wall -150 -150 1000 -150 100
+    wall 2000 -150 5150 -150 100
+    wall 5150 -150 5150 4150 100
+    wall 5150 4150 -150 4150 100
+    wall -150 4150 -150 -150 100
+    room 1000 1000 A
+    opening 1000 0 2000 0
+    opening 1000 -150 2000 -150
+    floor Whole
+    wall 0 0 1000 0 100
+    wall 2000 0 5000 0 100
+    wall 5000 0 5000 4000 100
+    wall 5000 4000 0 4000 100
+    wall 0 4000 0 0 100
+    wall -150 -150 1000 -150 100
+    wall 2000 -150 5150 -150 100
+    wall 5150 -150 5150 4150 100
+    wall 5150 4150 -150 4150 100
+    wall -150 4150 -150 -150 100
+    room 1000 1000 A
+    opening 1000 -75 2000 -75 250
+    floor Inner
+    wall 0 0 1000 0 100
+    wall 2000 0 5000 0 100
+    wall 5000 0 5000 4000 100
+    wall 5000 4000 0 4000 100
+    wall 0 4000 0 0 100
+    wall -150 -150 1000 -150 100
+    wall 2000 -150 5150 -150 100
+    wall 5150 -150 5150 4150 100
+    wall 5150 4150 -150 4150 100
+    wall -150 4150 -150 -150 100
+    room 1000 1000 A
+    opening 1000 0 2000 0
+    """
+  expect_schedule("--loose-ends", input, 0, """
+    Floor: Each
+    Room   At (mm)       Net m²  Gross m²  Voids m²
+    A      (1000, 1000)   19.11     23.76      0.00
+    Total                 19.11     23.76      0.00
+    Outline 23.76 m² = 23.76 gross + 0.00 voids
+    Opening of 1000 mm at (1500, -150), 100 mm thick
+    Opening of 1000 mm at (1500, 0), 100 mm thick
+
+    Floor: Whole
+    Room   At (mm)       Net m²  Gross m²  Voids m²
+    A      (1000, 1000)   19.11     23.76      0.00
+    Total                 19.11     23.76      0.00
+    Outline 23.76 m² = 23.76 gross + 0.00 voids
+    Opening of 1000 mm at (1500, -75), 250 mm thick
+
+    Floor: Inner
+    Room   At (mm)       Net m²  Gross m²  Voids m²
+    A      (1000, 1000)   19.11     20.91      0.00
+    Total                 19.11     20.91      0.00
+    Outline 20.91 m² = 20.91 gross + 0.00 voids
+    Opening of 1000 mm at (1500, 0), 100 mm thick
+    Loose end at (1000, -150)
+    Loose end at (2000, -150)
+
+    All floors: 57.33 m² net, 68.43 m² gross, 0.00 m² voids
+    """)
+}
+
+test "a garden wall whose cavity is open at its far end costs the building its outer leaf"
+    with scenarios {
+  input = """
+    floor G
+    wall 0 0 5000 0 100
+    wall 5000 0 5000 4000 100
+    wall 5000 4000 0 4000 100
+    wall 0 4000 0 0 100
+    wall 5150 0 5150 4150 100
+    wall 5150 4150 -150 4150 100
+    wall -150 4150 -150 -150 100
+    wall -150 -150 12000 -150 100
+    wall 12000 0 5000 0 100
+    room 1000 1000 A
+    """
+  expect_schedule("--loose-ends", input, 0, """
+    Floor: G
+    Room   At (mm)       Net m²  Gross m²  Voids m²
+    A      (1000, 1000)   19.11     20.91      0.00
+    Total                 19.11     20.91      0.00
+    Outline 20.91 m² = 20.91 gross + 0.00 voids
+    Loose end at (12000, -150)
+    Loose end at (12000, 0)
+    """)
+}
+
+test "a divider and a void are measured beside a cavity wall that runs on around a terrace"
+    with scenarios {
+  input = """
+    floor G
+    wall 0 0 15000 0 100
+    wall 15000 0 15000 4000 100
+    wall 15000 4000 0 4000 100
+    wall 0 4000 0 0 100
+    wall -150 -150 15150 -150 100
+    wall 15150 -150 15150 4150 100
+    wall 15150 4150 -150 4150 100
+    wall -150 4150 -150 -150 100
+    wall 5000 0 5000 4000 100
+    divider 2050 0 2050 4000
+    void 4050 -900 9000 1050
+    room 1000 2000 Kitchen
+    room 3000 2000 Living room
+    outside 7000 2000
+    """
+  expect_schedule("", input, 0, """
+    Floor: G
+    Room         At (mm)       Net m²  Gross m²  Voids m²
+    Kitchen      (1000, 2000)    7.80      9.90      0.00
+    Living room  (3000, 2000)   10.41     11.95      1.25
+    Total                       18.21     21.85      1.25
+    Outline 23.10 m² = 21.85 gross + 1.25 voids
+    Ignored 8.40 m² of the void at (4050, -900), which is outside the outline
+    Outside at (7000, 2000)
+    """)
+}
+
+test "a thin space is a cavity unless it has a label" with scenarios {
+  input = """
+    floor Bare
+    wall 0 0 4000 0 200
+    wall 4000 0 4000 3000 200
+    wall 4000 3000 0 3000 200
+    wall 0 3000 0 0 200
+    wall 900 0 900 3000 100
+    wall 1100 0 1100 3000 100
+    room 500 500 Store
+    room 2000 500 Office
+    floor Labeled
+    wall 0 0 4000 0 200
+    wall 4000 0 4000 3000 200
+    wall 4000 3000 0 3000 200
+    wall 0 3000 0 0 200
+    wall 900 0 900 3000 100
+    wall 1100 0 1100 3000 100
+    room 500 500 Store
+    room 2000 500 Office
+    room 1000 1000 Duct
+    """
+  expect_schedule("", input, 0, """
+    Floor: Bare
+    Room    At (mm)      Net m²  Gross m²  Voids m²
+    Office  (2000, 500)    7.70      9.92      0.00
+    Store   (500, 500)     2.10      3.52      0.00
+    Total                  9.80     13.44      0.00
+    Outline 13.44 m² = 13.44 gross + 0.00 voids
+
+    Floor: Labeled
+    Room    At (mm)       Net m²  Gross m²  Voids m²
+    Duct    (1000, 1000)    0.28      0.64      0.00
+    Office  (2000, 500)     7.70      9.60      0.00
+    Store   (500, 500)      2.10      3.20      0.00
+    Total                  10.08     13.44      0.00
+    Outline 13.44 m² = 13.44 gross + 0.00 voids
+
+    All floors: 19.88 m² net, 26.88 m² gross, 0.00 m² voids
+    """)
+}
+
+test "a garden wall leaves a sharp corner whole" with scenarios {
+  input = """
+    floor G
+    wall 0 0 8000 0 200
+    wall 8000 0 0 6000 200
+    wall 0 6000 0 0 200
+    wall 8000 0 12000 -1000 100
+    room 1000 1000 Studio
+    """
+  expect_schedule("", input, 0, """
+    Floor: G
+    Room    At (mm)       Net m²  Gross m²  Voids m²
+    Studio  (1000, 1000)   21.66     26.46      0.00
+    Total                  21.66     26.46      0.00
+    Outline 26.46 m² = 26.46 gross + 0.00 voids
+    """)
+}
+
+test "a wall of no thickness is refused" with scenarios {
+  input = """
+    floor G
+    wall 0 0 4000 0 200
+    wall 4000 0 4000 3000 0
+    """
+  with_tool(() => {
+    expect run_command("", input: input)
+      == refusal("line 3: a wall has to be at least 0.001 mm thick")
+  })
+}
