@@ -3,8 +3,9 @@ import ./box_tree { BoxTree }
 import ./ends { End, stops_alongside }
 import ./gaps { Gap }
 import ./geometry { Bounds, Point, Segment, rounded, sides }
-import ./pieces { Piece, Pieces, are_touching, contacts, distance, lines_to, part_within, touching }
-import ./plan { distinct }
+import ./lists { distinct }
+import ./pieces { Piece, Pieces }
+import ./proximity { are_touching, contacts, distance, lines_to, part_within, touching }
 import ./wall { Wall }
 
 // What's within this many of a gap's widths is at the same place. Lines that meet further away than

@@ -1,6 +1,6 @@
 // Where a wall, an opening or a divider stops.
 import ./geometry { Point, Segment }
-import ./pieces { touching }
+import ./proximity { touching }
 import ./wall { Wall }
 
 // `inward` runs from the end to its line's other one. `face` is a square end, or just a point.

@@ -6,7 +6,8 @@ import ./junctions { Extension, Meeting }
 import ./leaves
 import ./links
 import ./patches { Patch }
-import ./pieces { Pair, Pieces, are_touching, contacts, distance, lines_to, touching }
+import ./pieces { Pair, Pieces }
+import ./proximity { are_touching, contacts, distance, lines_to, touching }
 import ./wall { Wall }
 
 pub data Gap { at: Point, width: Int }

@@ -1,6 +1,5 @@
 // Where a wall of two leaves runs on past the building, one face lies between its leaves all the
 // way. Finds the lines that part the building's stretch of it from the garden wall.
-import vectors { vec2 }
 import ./box_tree { BoxTree }
 import ./geometry { Point, Segment, Vector, line_crossing, rounded }
 import ./network { Network, Parting }
@@ -127,7 +126,7 @@ fn Site.walls_along(self, line: Segment) -> List<Segment> {
   @network.graph.edges_near(line, rounded(slack))
     .filter(edge => @network.walls[edge] is not none)
     .map(edge => @network.graph.edges[edge].line)
-    .filter(drawn => drawn.ends().all(end => line.distance_from(end, vec2(0.0, 0.0)) <= slack))
+    .filter(drawn => drawn.ends().all(end => line.distance_from(end) <= slack))
 }
 
 // Where a line crosses an edge, on its way from one face to another.

@@ -173,8 +173,12 @@ pub fn sides(corners: [Point]) -> List<Segment> {
   })
 }
 
-// Returns the distance from the point that's `offset` away from `origin`.
-pub fn Segment.distance_from(self, origin: Point, offset: Vector) -> F64 {
+pub fn Segment.distance_from(self, point: Point) -> F64 {
+  @distance_from_offset(point, vec2(0.0, 0.0))
+}
+
+// Returns the distance from a point that's `offset` away from `origin`, and so may be off the grid.
+pub fn Segment.distance_from_offset(self, origin: Point, offset: Vector) -> F64 {
   start = origin.vector_to(@from) - offset
   run = @from.vector_to(@to)
   if start.dot(run) >= 0 { return start.length() }

@@ -1,7 +1,8 @@
 // Lengthens walls so that their centre lines meet. A junction that was drawn roughly, or only up to
 // a wall's face, then measures the same as a neat one.
 import ./geometry { Point, Segment, line_crossing }
-import ./pieces { Pair, Pieces, touching }
+import ./pieces { Pair, Pieces }
+import ./proximity { touching }
 import ./wall { Wall, are_nearly_parallel }
 
 // One end of the wall at this position.

@@ -1,7 +1,8 @@
 // Walls that run side by side are leaves of one wall, if they're joined at both ends of the stretch
 // where they do. They may not be quite parallel, so each end has to be looked at by itself.
 import ./geometry { Point, Segment }
-import ./pieces { Pair, Pieces, touching }
+import ./pieces { Pair, Pieces }
+import ./proximity { touching }
 import ./wall { Wall, are_nearly_parallel }
 
 // One end of that stretch. `first` and `second` are what the pair have there: the square end of the

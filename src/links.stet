@@ -2,7 +2,8 @@
 // two such centre lines, so that the network encloses whatever the walls do.
 import ./geometry { Segment }
 import ./leaves
-import ./pieces { Pair, Piece, Pieces, are_touching, contacts, touching }
+import ./pieces { Pair, Piece, Pieces }
+import ./proximity { are_touching, contacts, touching }
 import ./wall { Wall }
 
 pub fn find(solids: Pieces) -> List<Segment> { between(solids, solids.pairs_within(touching)) }

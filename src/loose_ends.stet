@@ -2,9 +2,10 @@
 import ./box_tree { BoxTree }
 import ./ends { End, stops_alongside }
 import ./geometry { Bounds, Point, Segment }
+import ./lists { distinct }
 import ./openings
-import ./pieces { distance, touching }
-import ./plan { Floor, distinct }
+import ./plan { Floor }
+import ./proximity { distance, touching }
 
 // A wall, an opening or a divider. A divider's body is just its line.
 data Stroke { line: Segment, body: List<Point>, ends: List<End>, is_wall: Bool }

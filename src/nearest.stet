@@ -4,9 +4,9 @@ import vectors { vec2 }
 import ./box_tree { BoxTree }
 import ./geometry { Bounds, Point, Segment, Vector, rounded }
 import ./ledger { Share }
-import ./pieces { touching }
 import ./planar { Ring }
 import ./polygon
+import ./proximity { touching }
 import ./units { millimetre }
 
 // A piece is halved until it's nearest to one room or is this small, and is then cut in a straight
@@ -41,7 +41,7 @@ pub fn without_cracks(rim: [Segment]) -> List<Segment> {
   faces = rim.filter(line => {
     middle = line.middle()
     index.overlapping(Bounds.around([middle])).all(other => {
-      rim[other] == line or rim[other].distance_from(middle, vec2(0.0, 0.0)) > F64(touching + 1)
+      rim[other] == line or rim[other].distance_from(middle) > F64(touching + 1)
     })
   })
 
@@ -77,7 +77,7 @@ pub fn Borders.shares(self, rings: [Ring], is_eligible: fn(Size) -> Bool) -> Lis
 // Returns the eligible space that's nearest to the point. There has to be one.
 pub fn Borders.nearest(self, point: Point, is_eligible: fn(Size) -> Bool) -> Size {
   candidates = @near(Bounds.around([point]), is_eligible)
-  candidates.min_by(border => border.line.distance_from(point, vec2(0.0, 0.0)))?.space
+  candidates.min_by(border => border.line.distance_from(point))?.space
     else panic("some border is nearest")
 }
 
@@ -87,8 +87,7 @@ fn Borders.near(self, box: Bounds, is_eligible: fn(Size) -> Bool) -> List<Border
   loop {
     // Any one border bounds how far the box's points are from their nearest.
     found = @within(box.grown(margin), is_eligible)
-    if found.map(border => border.line.distance_from(box.low, vec2(0.0, 0.0))).min()
-        is some(least) {
+    if found.map(border => border.line.distance_from(box.low)).min() is some(least) {
       reach = least + box.low.vector_to(box.high).length()
       return @within(box.grown(rounded(reach) + 1), is_eligible)
     }
@@ -170,7 +169,7 @@ fn Division.trimmed_distance(self, borders: [Border], point: Vector) -> F64 {
 fn Division.credit(edit self, space: Size, area: F64) { @areas.get_or_insert(space, 0.0) += area }
 
 fn Division.distance(self, border: Border, point: Vector) -> F64 {
-  border.line.distance_from(@origin, point)
+  border.line.distance_from_offset(@origin, point)
 }
 
 fn Division.closest(self, borders: [Border], point: Vector) -> Border {

@@ -1,8 +1,9 @@
 // Doors and windows. Each is measured as a wall, so all that it needs is a thickness.
 import ./box_tree { BoxTree }
 import ./geometry { Segment }
-import ./pieces { distance, touching }
-import ./plan { Openings, distinct }
+import ./lists { distinct }
+import ./plan { Openings }
+import ./proximity { distance, touching }
 import ./wall { Thickness, Wall }
 
 // The walls that stand in for a floor's openings, and the openings that continue no wall.

@@ -1,7 +1,7 @@
 // Lays shapes over each other, and cuts the plane into cells that each shape covers either wholly
 // or not at all. Counting each cell once is what keeps overlaps from being counted twice.
-import ./geometry { Area, Point, Segment }
-import ./planar { Edge, Graph, face_area, outside }
+import ./geometry { Area, Segment }
+import ./planar { Graph, face_area, outside }
 
 // A shape covers the points that its boundary winds around, in either direction.
 pub data Shape<Tag> { tag: Tag, boundary: List<Segment> }

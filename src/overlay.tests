@@ -1,4 +1,4 @@
-import ./geometry { sides }
+import ./geometry { Point, sides }
 import ./samples { SmallPoint, SmallSegment, rectangle }
 
 fn area_of(overlay: Overlay<Int>, tag: Int) -> Area {

@@ -1,7 +1,8 @@
 // What repairs add to a floor, and whether that does more than close their own gaps.
 import ./box_tree { BoxTree }
 import ./geometry { Bounds, Point }
-import ./pieces { Pair, Pieces, are_touching, distance, part_within, touching }
+import ./pieces { Pair, Pieces }
+import ./proximity { are_touching, distance, part_within, touching }
 
 // A body that's added to close the gap between a pair. `repair` says which repair it's part of.
 pub data Patch { repair: Size, pair: Pair, body: List<Point> }

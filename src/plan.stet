@@ -1,5 +1,6 @@
 // What's drawn on each floor, and the file that it's read from.
 import ./geometry { Point, Segment }
+import ./lists { distinct }
 import ./units
 import ./wall { Thickness, Wall }
 
@@ -226,11 +227,4 @@ fn standard_walls(walls: [Wall]) -> List<Wall> { distinct(walls.map(drawn => dra
 
 fn standard_lines(lines: [Segment]) -> List<Segment> {
   distinct(lines.map(drawn => drawn.undirected()))
-}
-
-// Returns each item once, in ascending order.
-pub fn distinct<T: Copy + Ordered>(items: [T]) -> List<T> {
-  var ascending = items.sorted()
-  ascending.dedup()
-  ascending
 }

@@ -9,7 +9,6 @@ import ./network { Network }
 import ./openings { Infill }
 import ./plan { Floor, Label, are_distinct }
 import ./survey { Marks, Place, Survey }
-import ./wall { Wall }
 
 // What an enclosed space is listed as. A space that isn't a room is found by a corner of its floor.
 pub type Title = room(Label) | unlabeled(Point) | undivided(Point)

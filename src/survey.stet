@@ -8,7 +8,7 @@ import ./nearest { Border, Borders }
 import ./network { Network }
 import ./parts { Parts, Sheet }
 import ./plan { Corners, Label }
-import ./planar { Edge, Ring, face_area, outside }
+import ./planar { Edge, Ring, outside }
 import ./roles { Roles, least_corner }
 
 // Where a label is.
