@@ -19,13 +19,14 @@ pub data Closed { walls: List<Wall>, links: List<Segment>, gaps: List<Gap> }
 // Others are joined by a link, which has no thickness and so takes no floor.
 type Repair = lengthen(List<Extension>) | link
 
-// The span is a shortest line across the gap, and the pair's distance is measured there.
-data Opening { pair: Pair, span: Segment, repair: Repair }
+// A place where two pieces are to be joined. The span is a shortest line across it, and the pair's
+// distance is measured there.
+data Seam { pair: Pair, span: Segment, repair: Repair }
 
-// An opening that isn't a gap is between the centre lines of walls that touch.
-fn Opening.is_gap(self) -> Bool { @pair.distance > touching }
+// A seam that isn't a gap is between the centre lines of walls that touch.
+fn Seam.is_gap(self) -> Bool { @pair.distance > touching }
 
-// What the chosen repairs add, and for each opening, the one whose repair is to close it.
+// What the chosen repairs add, and for each seam, the one whose repair is to close it.
 data Choice { added: List<Patch>, closers: List<Size> }
 
 // The bodies that each repair has added, and the repairs that touch each piece.
@@ -37,25 +38,25 @@ pub fn close(walls: [Wall], tolerance: Int) -> Closed {
   // Walls change only by the chosen repairs, and each of those that closes a gap is reported.
   claim result.walls.size == walls.size
   claim any with_repairs(_, chosen) returned repaired {
-    result.walls == repaired and result.gaps.size == chosen.count(opening => opening.is_gap())
+    result.walls == repaired and result.gaps.size == chosen.count(seam => seam.is_gap())
   }
 
   solids = Pieces.of(walls)
   reach = max(tolerance, touching)
   pairs = solids.pairs_within(reach)
-  var openings = find_gaps(solids, pairs, tolerance) + find_loose_ends(solids, pairs)
+  var seams = find_gaps(solids, pairs, tolerance) + find_touching_walls(solids, pairs)
   loop {
-    Choice { added, closers } = choose_repairs(solids, openings)
-    chosen = Set.of(added.map(patch => patch.repair)).keys().map(position => openings[position])
+    Choice { added, closers } = choose_repairs(solids, seams)
+    chosen = Set.of(added.map(patch => patch.repair)).keys().map(position => seams[position])
     repaired = Pieces.of(with_repairs(walls, chosen))
     too_big = patches.overreaching(solids, reach, added, repaired)
       .keys()
-      .filter(position => openings[position].repair is not :link)
-    for position in too_big { openings[position].repair = :link }
+      .filter(position => seams[position].repair is not :link)
+    for position in too_big { seams[position].repair = :link }
     if too_big.size > 0 { continue }
 
     held = pairs.filter(pair => pair.distance <= touching and may_part(solids, repaired, pair))
-    as_drawn = links.between(solids, held) + links_across(openings, closers, solids, repaired)
+    as_drawn = links.between(solids, held) + links_across(seams, closers, solids, repaired)
     return Closed {
       walls: repaired.walls,
       links: links.find(repaired) + as_drawn + links.anchors(as_drawn, solids, repaired.walls),
@@ -80,16 +81,16 @@ fn which_touch(solids: Pieces, pair: Pair) -> List<Bool> {
   facing_parts(solids, pair).map(facing => are_touching(facing[0], facing[1]))
 }
 
-fn gaps_among(openings: [Opening]) -> List<Gap> {
-  claim result.size == openings.count(opening => opening.is_gap())
+fn gaps_among(seams: [Seam]) -> List<Gap> {
+  claim result.size == seams.count(seam => seam.is_gap())
   claim every gap in result {
-    any opening in openings { opening.is_gap() and gap.width == opening.pair.distance }
+    any seam in seams { seam.is_gap() and gap.width == seam.pair.distance }
   }
 
   var gaps = List<Gap>()
-  for opening in openings {
-    if opening.is_gap() {
-      gaps.push(Gap { at: opening.span.middle(), width: opening.pair.distance })
+  for seam in seams {
+    if seam.is_gap() {
+      gaps.push(Gap { at: seam.span.middle(), width: seam.pair.distance })
     }
   }
 
@@ -97,42 +98,42 @@ fn gaps_among(openings: [Opening]) -> List<Gap> {
 }
 
 // One gap is often between several pairs, as when a wall stops short of a junction. Chooses the
-// first of its repairs. Lengthening a loose end isn't reported, so it can't stand in for one.
-fn choose_repairs(solids: Pieces, openings: [Opening]) -> Choice {
+// first of its repairs. Lengthening walls that touch isn't reported, so it can't stand in for one.
+fn choose_repairs(solids: Pieces, seams: [Seam]) -> Choice {
   var progress = Progress {
-    bodies: List.filled(openings.size, List<List<Point>>()),
+    bodies: List.filled(seams.size, List<List<Point>>()),
     on_piece: List.filled(solids.all.size, List<Size>()),
   }
 
   var added = List<Patch>(), closers = List<Size>()
-  for repair, opening in openings {
-    earlier = if opening.is_gap() { progress.sealer_of(opening) } else { none }
+  for repair, seam in seams {
+    earlier = if seam.is_gap() { progress.sealer_of(seam) } else { none }
     closers.push(earlier else repair)
     if earlier is not none { continue }
-    bodies = opening.bodies(solids.walls)
-    if opening.is_gap() { progress.add(solids, repair, bodies) }
-    added.extend(bodies.map(body => Patch { repair, pair: opening.pair, body }))
+    bodies = seam.bodies(solids.walls)
+    if seam.is_gap() { progress.add(solids, repair, bodies) }
+    added.extend(bodies.map(body => Patch { repair, pair: seam.pair, body }))
   }
 
   Choice { added, closers }
 }
 
-fn with_repairs(walls: [Wall], openings: [Opening]) -> List<Wall> {
-  claim if openings.is_empty() { result == walls }
+fn with_repairs(walls: [Wall], seams: [Seam]) -> List<Wall> {
+  claim if seams.is_empty() { result == walls }
   claim result.size == walls.size
 
   var extensions = List<Extension>()
-  for opening in openings {
-    if opening.repair is :lengthen(needed) { extensions.extend(needed) }
+  for seam in seams {
+    if seam.repair is :lengthen(needed) { extensions.extend(needed) }
   }
 
   junctions.lengthened(walls, extensions)
 }
 
-fn find_loose_ends(solids: Pieces, pairs: [Pair]) -> List<Opening> {
-  claim every opening in result { not opening.is_gap() }
+fn find_touching_walls(solids: Pieces, pairs: [Pair]) -> List<Seam> {
+  claim every seam in result { not seam.is_gap() }
 
-  junctions.for_loose_ends(solids, leaves.with_lined_touching(solids, pairs)).map(meeting => {
+  junctions.for_touching_walls(solids, leaves.with_lined_touching(solids, pairs)).map(meeting => {
     Meeting { pair, extensions } = meeting
     (first, second) = (solids.all[pair.first].body, solids.all[pair.second].body)
     span = match contacts(first, second).first() {
@@ -140,15 +141,15 @@ fn find_loose_ends(solids: Pieces, pairs: [Pair]) -> List<Opening> {
       none => spans(first, second, distance(first, second))[0]
     }
 
-    Opening { pair, span, repair: :lengthen(extensions) }
+    Seam { pair, span, repair: :lengthen(extensions) }
   })
 }
 
 // Returns the narrowest first, and among those, the ones that lengthening will close.
-fn find_gaps(solids: Pieces, pairs: [Pair], tolerance: Int) -> List<Opening> {
-  claim every opening in result { touching < opening.pair.distance <= tolerance }
+fn find_gaps(solids: Pieces, pairs: [Pair], tolerance: Int) -> List<Seam> {
+  claim every seam in result { touching < seam.pair.distance <= tolerance }
 
-  var openings = List<Opening>()
+  var seams = List<Seam>()
   for pair in pairs {
     for place, facing in facing_parts(solids, pair) {
       is_slit_end = place > 0
@@ -162,12 +163,12 @@ fn find_gaps(solids: Pieces, pairs: [Pair], tolerance: Int) -> List<Opening> {
         })
 
         if is_covered { continue }
-        openings.push(Opening { pair: across, span, repair: repair_for(solids, across) })
+        seams.push(Seam { pair: across, span, repair: repair_for(solids, across) })
       }
     }
   }
 
-  openings.sorted_by(opening => (opening.pair.distance, opening.repair is :link))
+  seams.sorted_by(seam => (seam.pair.distance, seam.repair is :link))
 }
 
 // There may be a gap between the whole bodies, and one at each end of a slit between two leaves.
@@ -183,7 +184,7 @@ fn spans(first: [Point], second: [Point], width: Int) -> List<Segment> {
   lines.filter(line => rounded(line.length()) <= width + touching)
 }
 
-// Returns the other pieces that stand in the opening. Any gaps beside them are narrower, so the way
+// Returns the other pieces that stand in the gap. Any gaps beside them are narrower, so the way
 // through is closed without this one.
 fn obstacles(solids: Pieces, pair: Pair, facing: [List<Point>], span: Segment) -> List<Size> {
   solids.touched_by([span.from, span.to]).filter(third => {
@@ -226,7 +227,7 @@ fn repair_for(solids: Pieces, pair: Pair) -> Repair {
 }
 
 // Returns the bodies that the repair adds.
-fn Opening.bodies(self, walls: [Wall]) -> List<List<Point>> {
+fn Seam.bodies(self, walls: [Wall]) -> List<List<Point>> {
   match @repair {
     :lengthen(extensions) => extensions.map(each => walls[each.end.wall].body_along(each.line))
     :link => [[@span.from, @span.to]]
@@ -236,22 +237,16 @@ fn Opening.bodies(self, walls: [Wall]) -> List<List<Point>> {
 // Returns the links that were chosen, and one for each gap that lengthening has left open after
 // all. Each repair was tried by itself, and another may have moved a face by a hair or taken a
 // mitre away.
-fn links_across(
-  openings: [Opening],
-  closers: [Size],
-  drawn: Pieces,
-  repaired: Pieces,
-) -> List<Segment> {
+fn links_across(seams: [Seam], closers: [Size], drawn: Pieces, repaired: Pieces) -> List<Segment> {
   var across = List<Segment>()
-  for position, opening in openings {
-    closer = openings[closers[position]]
+  for position, seam in seams {
+    closer = seams[closers[position]]
     needs_link = match closer.repair {
       :link => closers[position] == position
-      :lengthen(_) =>
-        opening.is_gap() and not is_bridged(opening.pair, closer.pair, drawn, repaired)
+      :lengthen(_) => seam.is_gap() and not is_bridged(seam.pair, closer.pair, drawn, repaired)
     }
 
-    if needs_link { across.extend(opening.links(drawn)) }
+    if needs_link { across.extend(seam.links(drawn)) }
   }
 
   across
@@ -277,7 +272,7 @@ fn is_bridged(gap: Pair, bridge: Pair, drawn: Pieces, repaired: Pieces) -> Bool 
 }
 
 // A link runs out from one piece's spine, along the span, and in to the other's.
-fn Opening.links(self, solids: Pieces) -> List<Segment> {
+fn Seam.links(self, solids: Pieces) -> List<Segment> {
   [
     solids.all[@pair.first].spine.shortest_from(@span.from),
     @span,
@@ -294,9 +289,9 @@ fn Progress.add(edit self, solids: Pieces, repair: Size, bodies: [List<Point>]) 
 }
 
 // Returns an earlier repair that joins the same two pieces, in the same place.
-fn Progress.sealer_of(self, opening: Opening) -> Size? {
-  @on_piece[opening.pair.first].first_where(repair => {
-    @on_piece[opening.pair.second].has(repair)
-      and @bodies[repair].any(body => are_touching(body, [opening.span.from, opening.span.to]))
+fn Progress.sealer_of(self, seam: Seam) -> Size? {
+  @on_piece[seam.pair.first].first_where(repair => {
+    @on_piece[seam.pair.second].has(repair)
+      and @bodies[repair].any(body => are_touching(body, [seam.span.from, seam.span.to]))
   })
 }

@@ -6,7 +6,7 @@ import ./network { Network, Parting }
 import ./planar { Edge, Spoke }
 import ./roles { Roles, widest_cavity }
 import ./units { millimetre }
-import ./wall { Wall, are_nearly_parallel }
+import ./wall { Wall, make_no_corner }
 
 // Rounding to whole millimetres moves two walls together or apart by less than this.
 const slack = F64(2 * millimetre)
@@ -92,7 +92,7 @@ fn Site.next_wall(self, start: Spoke) -> (Spoke, Wall) {
 // If `leaf` is one of a garden wall's, carries the wall that it leaves straight on across that. The
 // corner there is then mitred as a solid wall's is.
 fn Site.carried_across(self, outside_wall: Flank, leaf: Flank) -> List<Parting> {
-  if are_nearly_parallel(outside_wall.wall, leaf.wall) { return [] }
+  if make_no_corner(outside_wall.wall, leaf.wall) { return [] }
   face = outside_wall.past_face()
   widths = distances.filter_map(distance => @width_at(leaf, face + F64(distance * millimetre)))
   width = widths.first()?.length() else return []
@@ -138,14 +138,14 @@ fn Site.width_at(self, leaf: Flank, distance: F64) -> Segment? {
   crossings = @through_wall(leaf, distance)
   (start, end) = (try crossings.first(), try crossings.last())
   (near, far) = (try start.wall, try end.wall)
-  if not (@roles.is_open_air(end.to) and are_nearly_parallel(near, far)) { return none }
+  if not (@roles.is_open_air(end.to) and make_no_corner(near, far)) { return none }
 
   // A cavity may be wider here than on average. The one around a bay or a pier isn't so long.
   widest = max(widest_cavity + slack, distance / 4)
   var reached = 0.0
   for Crossing { at, wall, .. } in crossings {
     next = wall else continue
-    if not are_nearly_parallel(next, near) { continue }
+    if not make_no_corner(next, near) { continue }
     depth = start.at.vector_to(at).length()
     if depth - next.half_thickness() - reached > widest { return none }
     reached = max(reached, depth + next.half_thickness())

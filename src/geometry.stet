@@ -46,7 +46,8 @@ pub fn Segment.ends(self) -> List<Point> { [@from, @to] }
 
 pub fn Segment.length(self) -> F64 { @from.vector_to(@to).length() }
 
-// Either segment may point either way.
+// This is the limit for an opening to continue a wall, and for a wall to stop alongside an end.
+// Corners have a slightly lower one, in `wall.make_no_corner`. Either segment may point either way.
 pub fn Segment.is_within_15_degrees_of(self, other: Segment) -> Bool {
   turn = @from.vector_to(@to).cross(other.from.vector_to(other.to))
   turn.abs() <= F64(15).to_radians().sin() * @length() * other.length()

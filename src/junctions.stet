@@ -3,24 +3,24 @@
 import ./geometry { Point, Segment, line_crossing }
 import ./pieces { Pair, Pieces }
 import ./proximity { touching }
-import ./wall { Wall, are_nearly_parallel }
+import ./wall { Wall, make_no_corner }
 
-// One end of the wall at this position.
-pub data End { wall: Size, is_start: Bool }
+// Says which end of which wall, by that wall's position.
+pub data EndId { wall: Size, is_start: Bool }
 
 // The line runs from where the end is to where it should be.
-pub data Extension { end: End, line: Segment }
+pub data Extension { end: EndId, line: Segment }
 
 // The extensions that join the centre lines of a pair.
 pub data Meeting { pair: Pair, extensions: List<Extension> }
 
-// Takes each loose end to the nearest place where it can meet a wall that it touches.
-pub fn for_loose_ends(solids: Pieces, close: [Pair]) -> List<Meeting> {
+// Takes each end that's short of a junction to the nearest centre line of a wall that it touches.
+pub fn for_touching_walls(solids: Pieces, close: [Pair]) -> List<Meeting> {
   claim every meeting in result { meeting.pair.distance <= touching }
 
   walls = solids.walls
   pairs = close.filter(pair => pair.distance <= touching and pair.second < walls.size)
-  var joined = Set<End>()
+  var joined = Set<EndId>()
   for Pair { first, second, .. } in pairs {
     joined.extend(ends_on(walls, first, second) + ends_on(walls, second, first))
   }
@@ -42,7 +42,7 @@ pub fn for_loose_ends(solids: Pieces, close: [Pair]) -> List<Meeting> {
   // Both ends of a corner rank it alike. Otherwise each could stop at the line of some third wall
   // that never gets there, and they'd miss each other.
   meetings.sort_by(meeting => meeting.extensions.sum(each => each.line.length()))
-  var needed = List<Meeting>(), moved = Set<End>()
+  var needed = List<Meeting>(), moved = Set<EndId>()
   for Meeting { pair, extensions } in meetings {
     fresh = extensions.filter(each => not moved.has(each.end) and not each.is_held(solids))
     if fresh.all(each => joined.has(each.end)) { continue }
@@ -69,25 +69,25 @@ pub fn Extension.is_held(self, solids: Pieces) -> Bool {
 }
 
 // Returns the ends of a wall that have reached the other's centre line, and stop inside its body.
-fn ends_on(walls: [Wall], position: Size, other_position: Size) -> List<End> {
+fn ends_on(walls: [Wall], position: Size, other_position: Size) -> List<EndId> {
   (own, other) = (walls[position], walls[other_position])
-  if are_nearly_parallel(own, other) { return [] }
+  if make_no_corner(own, other) { return [] }
   crossing = line_crossing(own.line, other.line)
   if not (own.line.is_abreast_of(crossing) and other.line.is_abreast_of(crossing)) { return [] }
 
-  [true, false].map(is_start => End { wall: position, is_start }).filter(end => {
+  [true, false].map(is_start => EndId { wall: position, is_start }).filter(end => {
     other.line.shortest_from(end.point(walls)).length() <= other.half_thickness()
   })
 }
 
-fn End.point(self, walls: [Wall]) -> Point {
+fn EndId.point(self, walls: [Wall]) -> Point {
   if @is_start { walls[@wall].line.from } else { walls[@wall].line.to }
 }
 
 // Returns the extensions that make two walls meet, or none if they don't point at each other.
 pub fn to_meet(walls: [Wall], pair: Pair) -> List<Extension>? {
   (a, b) = (walls[pair.first], walls[pair.second])
-  if are_nearly_parallel(a, b) {
+  if make_no_corner(a, b) {
     (thin, thick) = if a.thickness <= b.thickness { (pair.first, b) } else { (pair.second, a) }
     return [try up_to(walls, thin, thick)]
   }
@@ -103,7 +103,7 @@ pub fn to_meet(walls: [Wall], pair: Pair) -> List<Extension>? {
 fn toward(walls: [Wall], position: Size, target: Point) -> Extension? {
   line = walls[position].line
   if line.is_abreast_of(target) { return none }
-  end = End { wall: position, is_start: line.progress(target) < 0 }
+  end = EndId { wall: position, is_start: line.progress(target) < 0 }
   Extension { end, line: Segment { from: end.point(walls), to: target } }
 }
 

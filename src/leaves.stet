@@ -3,7 +3,7 @@
 import ./geometry { Point, Segment }
 import ./pieces { Pair, Pieces }
 import ./proximity { touching }
-import ./wall { Wall, are_nearly_parallel }
+import ./wall { Wall, make_no_corner }
 
 // One end of that stretch. `first` and `second` are what the pair have there: the square end of the
 // one that stops, and the body of the other. The tie runs from one centre line to the other.
@@ -44,7 +44,7 @@ pub fn with_lined_touching(solids: Pieces, close: [Pair]) -> List<Pair> {
 }
 
 fn run_side_by_side(a: Wall, b: Wall) -> Bool {
-  are_nearly_parallel(a, b)
+  make_no_corner(a, b)
     and b.line.ends().any(end => a.line.progress(end) >= 0)
     and b.line.ends().any(end => a.reversed().line.progress(end) >= 0)
 }

@@ -23,8 +23,9 @@ const total_weight = 1e12
 // micrometres off their ends settles that, along the line that halves the corner.
 const end_trim = 0.1
 
-// A stretch of the edge of a space's floor. A part is a space that dividers have cut from another.
-pub data Border { line: Segment, space: Size, is_part: Bool = false }
+// A stretch of the edge of a floor. Its owner is the number of a space, or on a floor with
+// dividers, of a part. `is_part` is true only if the owner is one of several parts of its space.
+pub data Border { line: Segment, owner: Size, is_part: Bool = false }
 
 pub type Borders { all: List<Border>, index: BoxTree }
 
@@ -52,7 +53,7 @@ pub fn Borders.of(take all: List<Border>) -> Borders {
   Borders { index: BoxTree.of(all.map(border => border.line.bounds())), all }
 }
 
-// Divides the region inside these rings among the eligible spaces, of which there has to be one.
+// Divides the region inside these rings among the eligible owners, of which there has to be one.
 pub fn Borders.shares(self, rings: [Ring], is_eligible: fn(Size) -> Bool) -> List<Share> {
   origin = rings[0][0]
   region = rings.map(ring => ring.map(point => origin.vector_to(point)))
@@ -63,21 +64,21 @@ pub fn Borders.shares(self, rings: [Ring], is_eligible: fn(Size) -> Bool) -> Lis
   division.divide(region, candidates)
 
   whole = area_of(region)
-  shares = division.areas.filter_map((space, area) => {
+  shares = division.areas.filter_map((owner, area) => {
     weight = rounded(area / whole * total_weight)
-    if weight > 0 { Share { space, weight } } else { none }
+    if weight > 0 { Share { space: owner, weight } } else { none }
   })
 
   if not shares.is_empty() { return shares }
 
   // The region is too thin for floats to measure.
-  [Share { space: division.closest(candidates, vec2(0.0, 0.0)).space, weight: 1 }]
+  [Share { space: division.closest(candidates, vec2(0.0, 0.0)).owner, weight: 1 }]
 }
 
-// Returns the eligible space that's nearest to the point. There has to be one.
+// Returns the eligible owner that's nearest to the point. There has to be one.
 pub fn Borders.nearest(self, point: Point, is_eligible: fn(Size) -> Bool) -> Size {
   candidates = @near(Bounds.around([point]), is_eligible)
-  candidates.min_by(border => border.line.distance_from(point))?.space
+  candidates.min_by(border => border.line.distance_from(point))?.owner
     else panic("some border is nearest")
 }
 
@@ -97,7 +98,7 @@ fn Borders.near(self, box: Bounds, is_eligible: fn(Size) -> Bool) -> List<Border
 }
 
 fn Borders.within(self, box: Bounds, is_eligible: fn(Size) -> Bool) -> List<Border> {
-  @index.overlapping(box).map(found => @all[found]).filter(border => is_eligible(border.space))
+  @index.overlapping(box).map(found => @all[found]).filter(border => is_eligible(border.owner))
 }
 
 fn Division.divide(edit self, region: Region, candidates: [Border]) {
@@ -109,8 +110,8 @@ fn Division.divide(edit self, region: Region, candidates: [Border]) {
   best = @closest(candidates, centre)
   limit = @distance(best, centre) + 2 * box.radius()
   close = candidates.filter(border => @distance(border, centre) <= limit)
-  rivals = close.filter(border => border.space != best.space)
-  if rivals.is_empty() { return @credit(best.space, area) }
+  rivals = close.filter(border => border.owner != best.owner)
+  if rivals.is_empty() { return @credit(best.owner, area) }
   if has_two_parts(close) {
     if box.radius() <= @finest { return @trace_between(region, close) }
   } else if box.radius() <= @finest or area <= finest_area {
@@ -129,28 +130,28 @@ fn Division.cut_between(edit self, region: Region, a: Border, b: Border) {
     polygon.clip(ring, point => @distance(a, point) - @distance(b, point))
   }))
 
-  @credit(a.space, part)
-  @credit(b.space, area_of(region) - part)
+  @credit(a.owner, part)
+  @credit(b.owner, area_of(region) - part)
 }
 
 fn has_two_parts(borders: [Border]) -> Bool {
   one = borders.first_where(border => border.is_part) else return false
-  borders.any(other => other.is_part and other.space != one.space)
+  borders.any(other => other.is_part and other.owner != one.owner)
 }
 
 // Two parts' floors meet at a wall's face, where the difference between their distances is far from
 // linear. So the cut between them has to be searched for.
 fn Division.trace_between(edit self, region: Region, borders: [Border]) {
-  space = borders[0].space
-  own = borders.filter(border => border.space == space)
-  rivals = borders.filter(border => border.space != space)
-  if rivals.is_empty() { return @credit(space, area_of(region)) }
+  owner = borders[0].owner
+  own = borders.filter(border => border.owner == owner)
+  rivals = borders.filter(border => border.owner != owner)
+  if rivals.is_empty() { return @credit(owner, area_of(region)) }
 
   halves = region.map(ring => {
     polygon.split(ring, point => @trimmed_distance(own, point) < @trimmed_distance(rivals, point))
   })
 
-  @credit(space, area_of(halves.map(each => each.0)))
+  @credit(owner, area_of(halves.map(each => each.0)))
   @trace_between(halves.map(each => copy each.1), rivals)
 }
 
@@ -166,7 +167,7 @@ fn Division.trimmed_distance(self, borders: [Border], point: Vector) -> F64 {
   least
 }
 
-fn Division.credit(edit self, space: Size, area: F64) { @areas.get_or_insert(space, 0.0) += area }
+fn Division.credit(edit self, owner: Size, area: F64) { @areas.get_or_insert(owner, 0.0) += area }
 
 fn Division.distance(self, border: Border, point: Vector) -> F64 {
   border.line.distance_from_offset(@origin, point)

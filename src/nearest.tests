@@ -8,8 +8,8 @@ fn metres(left: F64, bottom: F64, right: F64, top: F64) -> Ring {
 // Returns each room's share of the region, in hundredths of a percent.
 fn split(region: [Ring], rooms: [Ring], is_part: Bool = false) -> List<Int> {
   var borders = List<Border>(), parts = List.filled(rooms.size, 0)
-  for space, room in rooms {
-    borders.extend(sides(room).map(line => Border { line, space, is_part }))
+  for owner, room in rooms {
+    borders.extend(sides(room).map(line => Border { line, owner, is_part }))
   }
 
   for share in Borders.of(borders).shares(region, _ => true) {

@@ -3,7 +3,7 @@
 import ./geometry { Point, Segment, Vector, cross, sides }
 import ./planar { Edge, Graph, Spoke }
 import ./polygon
-import ./wall { Wall, are_nearly_parallel }
+import ./wall { Wall, make_no_corner }
 
 // A sharp corner is cut off this many half thicknesses from its point, which is below 28 degrees.
 const mitre_limit = 4.0
@@ -184,7 +184,7 @@ fn Network.is_slight_overshoot(self, arm: Arm, arms: [Arm]) -> Bool {
   not @curves_away(arm, far_face)
     and @stops_within(arm, far_face, true) is not none
     and stops.flat_map(point => @arms_at(point)).all(other => {
-      are_nearly_parallel(arm.wall, other.wall) or @stops_within(other, far_face, true) is not none
+      make_no_corner(arm.wall, other.wall) or @stops_within(other, far_face, true) is not none
     })
 }
 
@@ -234,7 +234,7 @@ fn Network.arms_at(self, point: Point) -> List<Arm> {
 }
 
 fn run_together(a: Wall, b: Wall) -> Bool {
-  are_nearly_parallel(a, b) and a.direction().dot(b.direction()) > 0
+  make_no_corner(a, b) and a.direction().dot(b.direction()) > 0
 }
 
 // Tests whether a wall comes from well behind the junction `at`, and clear of the `main` one. It's

@@ -170,7 +170,7 @@ fn Parts.list_borders(self) -> List<Border> {
   for number, part in @all {
     is_part = @of_space[part.space].size > 1
     faces = nearest.without_cracks(part.rim)
-    borders.extend(faces.map(line => Border { line, space: number, is_part }))
+    borders.extend(faces.map(line => Border { line, owner: number, is_part }))
   }
 
   borders

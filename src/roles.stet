@@ -5,7 +5,7 @@ import ./layout { Layout, Tile }
 import ./network { Network }
 import ./planar { Graph, outside }
 import ./units { millimetre }
-import ./wall { Wall, are_nearly_parallel }
+import ./wall { Wall, make_no_corner }
 
 // A `core` lies between the centre lines of walls that act as one: they overlap, stand back to
 // back, or have only a cavity between them. An `open` face isn't part of the building, and nor is a
@@ -213,7 +213,7 @@ fn lie_behind_leaf(sides: [Side]) -> Bool {
   walls = sides.filter_map(side => side.wall)
   leaf = walled.filter(side => not side.is_attached)
   thickness = leaf.filter_map(side => side.wall?.thickness).max() else return false
-  walls.all(each => are_nearly_parallel(each, walls[0]))
+  walls.all(each => make_no_corner(each, walls[0]))
     and leaf.sum(side => side.length) >= F64(thickness)
     and lie_along_building(walled)
 }

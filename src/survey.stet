@@ -110,7 +110,7 @@ pub fn Survey.of(network: Network, labels: [Label], voids: [Corners], marks: [Po
   corners = roles.rims.map(rim => least_corner(rim))
   var rims = List<Border>()
   for space, rim in roles.rims {
-    rims.extend(nearest.without_cracks(rim).map(line => Border { line, space }))
+    rims.extend(nearest.without_cracks(rim).map(line => Border { line, owner: space }))
   }
 
   borders = Borders.of(rims)

@@ -32,9 +32,12 @@ pub fn Wall.body_along(self, stretch: Segment) -> List<Point> {
 
 pub fn Wall.body(self) -> List<Point> { @body_along(@line) }
 
-// Within about 15 degrees, walls run alongside each other and don't make a corner.
-pub fn are_nearly_parallel(a: Wall, b: Wall) -> Bool {
-  a.direction().cross(b.direction()).abs() < 0.25
+// Walls at a shallower angle than this, which is about 14.5 degrees, run alongside each other. It's
+// not the limit of `Segment.is_within_15_degrees_of`, and changing either would change some areas.
+const least_corner_sine = 0.25
+
+pub fn make_no_corner(a: Wall, b: Wall) -> Bool {
+  a.direction().cross(b.direction()).abs() < least_corner_sine
 }
 
 // Tests whether this turns from the other by less than about 53 degrees, as a curve's pieces do.
