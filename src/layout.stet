@@ -30,17 +30,16 @@ pub data Layout { graph: Graph, tiles: List<Tile> }
 pub fn Layout.of(network: Network, voids: [Corners], lines: [Segment] = []) -> Layout {
   claim result.has_true_areas()
 
-  Layout.cut(faces(network, _ => true) + solids(network, Set()), voids, lines)
+  Layout.cut(faces(network, _ => true) + solids(network, face => face == outside), voids, lines)
 }
 
 // Returns a layout that's right only beyond the faces that are spaces. Those are run together, and
-// their own walls are left out, which saves most of the work. The faces that are `courtyards` get
-// outside corners, as the outside does.
+// their own walls are left out, which saves most of the work. All open air gets outside corners.
 pub fn Layout.beyond(
   network: Network,
   voids: [Corners],
   is_space: [Bool],
-  courtyards: Set<Size>,
+  is_open_air: fn(Size) -> Bool,
 ) -> Layout {
   claim result.has_true_areas()
 
@@ -53,7 +52,7 @@ pub fn Layout.beyond(
     shapes.push(Shape { tag: :face(face), boundary: network.graph.boundary(is_space) })
   }
 
-  for solid in take solids(network, courtyards) {
+  for solid in take solids(network, is_open_air) {
     box = Bounds.around(solid.boundary.map(side => side.from)).grown(1)
     if index.overlapping(box).any(near => lines[near].meets(box)) { shapes.push(solid) }
   }
@@ -86,7 +85,7 @@ fn faces(network: Network, is_wanted: fn(Size) -> Bool) -> List<Shape<Cover>> {
   shapes
 }
 
-fn solids(network: Network, courtyards: Set<Size>) -> List<Shape<Cover>> {
+fn solids(network: Network, is_open_air: fn(Size) -> Bool) -> List<Shape<Cover>> {
   var shapes = List<Shape<Cover>>()
   for edge in 0..network.graph.edges.size {
     if network.body(edge) is some(body) { shapes.push(shape(:wall(edge), body)) }
@@ -96,7 +95,7 @@ fn solids(network: Network, courtyards: Set<Size>) -> List<Shape<Cover>> {
     shapes.push(shape(:corner(Angle { edges: mitre.edges }), mitre.body))
   }
 
-  for Joint { mitre, behind } in network.joints(face => face == outside or courtyards.has(face)) {
+  for Joint { mitre, behind } in network.joints(is_open_air) {
     shapes.push(shape(:joint(Angle { edges: mitre.edges, behind }), mitre.body))
   }
 

@@ -7,10 +7,16 @@ import ./planar { Graph, outside }
 import ./units { millimetre }
 import ./wall { Wall, make_no_corner }
 
-// A `core` lies between the centre lines of walls that act as one: they overlap, stand back to
-// back, or have only a cavity between them. An `open` face isn't part of the building, and nor is a
-// `courtyard`, which would be a space if it weren't marked as outside.
-pub type Role = space(Size) | core | open | courtyard
+// The first two make up the building.
+pub type Role =
+  | space(Size)
+  // This lies between the centre lines of walls that act as one: they overlap, stand back to back,
+  // or have only a cavity between them.
+  | core
+  // This is like a core, but its wall runs off into the open.
+  | garden_wall
+  // This is the outside, or a courtyard, which would be a space if it weren't marked.
+  | open_air
 
 // `faces` has each face's role, and `rims` the edges of each space's floor.
 pub data Roles { faces: List<Role>, rims: List<List<Segment>> }
@@ -30,7 +36,7 @@ data Flooring {
   is_marked: Bool = false,
 }
 
-// An edge around an open face. It's attached if the building is on its other side.
+// An edge around a face that may be a core. It's attached if the building is on its other side.
 data Side { length: F64, wall: Wall?, is_attached: Bool }
 
 pub spec fn Roles.is_space(self, face: Int) -> Bool { @faces.get(face) is some(:space(_)) }
@@ -61,7 +67,8 @@ pub fn Roles.of(network: Network, layout: Layout, labels: [Point], marks: [Point
     }
   }
 
-  var roles = Roles { faces: List.filled(network.graph.face_count(), Role.open), rims: [] }
+  var roles = Roles { faces: List.filled(network.graph.face_count(), Role.garden_wall), rims: [] }
+  roles.faces[outside] = :open_air
   floors = find_flooring(layout, network.graph.face_count(), labels, marks)
   for face, floor in floors {
     invariant every done in 0..face {
@@ -72,7 +79,7 @@ pub fn Roles.of(network: Network, layout: Layout, labels: [Point], marks: [Point
 
     if face == outside or not floor.is_space() { continue }
     if floor.is_marked {
-      roles.faces[face] = :courtyard
+      roles.faces[face] = :open_air
     } else {
       roles.faces[face] = :space(roles.rims.size)
       roles.rims.push(floor.rim)
@@ -84,22 +91,17 @@ pub fn Roles.of(network: Network, layout: Layout, labels: [Point], marks: [Point
 }
 
 // Returns the roles of the faces of a network that's been `parted` from the `whole` one. Spaces and
-// courtyards stay as they are, and a core doesn't reach across a parting.
+// open air stay as they are, and a core doesn't reach across a parting.
 pub fn Roles.parted(self, whole: Network, parted: Network) -> Roles {
-  faces = parted.graph.faces_within(whole.graph).map(face => match @faces[face] {
-    :core => Role.open
-
-    // Where a parting cuts off a bit of the outside, that's still open air.
-    :open if face == outside => Role.courtyard
-    else => @faces[face]
-  })
+  faces = parted.graph.faces_within(whole.graph)
+    .map(face => if @faces[face] is :core { Role.garden_wall } else { @faces[face] })
 
   var roles = Roles { faces, rims: @rims }
-  roles.faces[outside] = :open
   roles.add_cores(parted)
   roles
 }
 
+// Takes into the building the faces that are `garden_wall` only for want of another role.
 fn Roles.add_cores(edit self, network: Network) {
   claim @keeps_spaces_of(old self)
 
@@ -167,7 +169,7 @@ pub fn is_thin_as_cavity(area: Area, rim: [Segment]) -> Bool {
   F64(area) <= widest_cavity * rim.sum(line => line.length())
 }
 
-// Takes in the open faces that lie along the building, and returns whether there were any.
+// Takes in the faces that lie along the building, and returns whether there were any.
 fn Roles.add_attached_cores(edit self, network: Network) -> Bool {
   claim @keeps_spaces_of(old self)
 
@@ -179,8 +181,8 @@ fn Roles.add_attached_cores(edit self, network: Network) -> Bool {
 
     if network.partings.has(number) { continue }
     for (face, neighbor) in [(edge.left, edge.right), (edge.right, edge.left)] {
-      if @is_open_air(face) or not @is_open(face) { continue }
-      is_attached = not @is_open(neighbor)
+      if @faces[face] is not :garden_wall { continue }
+      is_attached = @is_in_building(neighbor)
       around[face].push(Side {
         length: edge.line.length(),
         wall: network.walls[number],
@@ -218,36 +220,34 @@ fn lie_behind_leaf(sides: [Side]) -> Bool {
     and lie_along_building(walled)
 }
 
-// Takes in the open faces that have no way to open air, so that the outline's only holes are
+// Takes in the faces that have no way to open air, so that the outline's only holes are
 // courtyards.
 fn Roles.add_surrounded_cores(edit self, network: Graph) {
   claim @keeps_spaces_of(old self)
 
   var joined = UnionFind.new()
   for edge in network.edges {
-    if @is_open(edge.left) and @is_open(edge.right) { _ = joined.union(edge.left, edge.right) }
+    if @is_in_building(edge.left) or @is_in_building(edge.right) { continue }
+    _ = joined.union(edge.left, edge.right)
   }
 
-  for face in @courtyards() { _ = joined.union(face, outside) }
+  for face, role in @faces {
+    if role is :open_air { _ = joined.union(face, outside) }
+  }
+
   for face in 0..@faces.size {
-    if @is_open(face) and joined.find(face) != joined.find(outside) { @faces[face] = :core }
+    if @faces[face] is :garden_wall and joined.find(face) != joined.find(outside) {
+      @faces[face] = :core
+    }
   }
 }
 
-pub fn Roles.is_open(self, face: Size) -> Bool { @faces[face] is :open | :courtyard }
+pub fn Roles.is_in_building(self, face: Size) -> Bool { @faces[face] is :space(_) | :core }
 
-// Any other open face is within a garden wall.
-pub fn Roles.is_open_air(self, face: Size) -> Bool { face == outside or @faces[face] is :courtyard }
+pub fn Roles.is_open_air(self, face: Size) -> Bool { @faces[face] is :open_air }
 
 pub fn Roles.space_of(self, face: Size) -> Size? {
   if @faces[face] is :space(space) { space } else { none }
 }
 
-pub fn Roles.courtyards(self) -> Set<Size> {
-  var courtyards = Set<Size>()
-  for face, role in @faces {
-    if role is :courtyard { courtyards.add(face) }
-  }
-
-  courtyards
-}
+pub fn Roles.has_courtyard(self) -> Bool { @faces.count(role => role is :open_air) > 1 }

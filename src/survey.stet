@@ -48,12 +48,12 @@ type Surveyor {
 // Returns none if there's nothing to cut again.
 fn Recut.of(network: Network, roles: Roles, voids: [Corners]) -> Recut? {
   partings = gardens.partings(network, roles)
-  if partings.is_empty() and roles.courtyards().is_empty() { return none }
+  if partings.is_empty() and not roles.has_courtyard() { return none }
 
   parted = network.parted(partings)
   now = roles.parted(network, parted)
   is_space = now.faces.map(role => role is :space(_))
-  layout = Layout.beyond(parted, voids, is_space, now.courtyards())
+  layout = Layout.beyond(parted, voids, is_space, face => now.is_open_air(face))
   Recut { network: parted, layout, roles: now }
 }
 
@@ -141,7 +141,7 @@ pub fn Survey.of(network: Network, labels: [Label], voids: [Corners], marks: [Po
 
   var void_overhangs = List.filled(voids.size, Area(0))
   for tile in outer.layout.tiles {
-    if not outer.roles.is_open(tile.face) or outer.is_outer_wall(tile) { continue }
+    if outer.roles.is_in_building(tile.face) or outer.is_outer_wall(tile) { continue }
     for void in tile.voids { void_overhangs[void] += tile.area }
   }
 
@@ -244,7 +244,7 @@ fn Surveyor.enter_outer_walls(self, edit ledger: Ledger, is_wall: [Bool]) {
   require is_wall.size == @layout.tiles.size
   proved require every i, tile in @layout.tiles {
     if is_wall[i] {
-      @roles.faces.get(tile.face) is some(:core | :open | :courtyard)
+      @roles.faces.get(tile.face) is some(:core | :garden_wall | :open_air)
     }
   }
 
@@ -306,7 +306,7 @@ fn Surveyor.is_outer_wall(self, tile: Tile) -> Bool {
   match @roles.faces[tile.face] {
     :space(_) => false
     :core => true
-    :open | :courtyard =>
+    :garden_wall | :open_air =>
       tile.walls.any(edge => @encloses(edge)) or @enclosing_mitres(tile).size > 0
   }
 }
@@ -328,7 +328,7 @@ fn Surveyor.spoils_corner(self, edge: Size, tile: Tile) -> Bool {
 
 fn Surveyor.encloses(self, edge: Size) -> Bool {
   Edge { left, right, .. } = @network.graph.edges[edge]
-  not (@roles.is_open(left) and @roles.is_open(right))
+  @roles.is_in_building(left) or @roles.is_in_building(right)
 }
 
 // A tile that several spaces claim, or none, goes to the nearest floor.
@@ -344,7 +344,7 @@ fn Surveyor.claimants(self, tile: Tile) -> List<Size> {
   match @roles.faces[tile.face] {
     :space(space) => [space]
     :core => []
-    :open | :courtyard => @outside_claimants(tile)
+    :garden_wall | :open_air => @outside_claimants(tile)
   }
 }
 
