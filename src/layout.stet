@@ -1,7 +1,8 @@
 // Cuts a floor into tiles, by laying its faces, walls and voids over each other.
 import ./box_tree { BoxTree }
 import ./geometry { Area, Bounds, Point, Segment, sides }
-import ./network { Joint, Network }
+import ./mitres { Joint }
+import ./network { Network }
 import ./overlay { Cell, Overlay, Shape }
 import ./plan { Corners }
 import ./planar { Graph, face_area, outside }
@@ -91,11 +92,11 @@ fn solids(network: Network, is_open_air: fn(Size) -> Bool) -> List<Shape<Cover>>
     if network.body(edge) is some(body) { shapes.push(shape(:wall(edge), body)) }
   }
 
-  for mitre in network.corners() {
+  for mitre in mitres.corners(network) {
     shapes.push(shape(:corner(Angle { edges: mitre.edges }), mitre.body))
   }
 
-  for Joint { mitre, behind } in network.joints(is_open_air) {
+  for Joint { mitre, behind } in mitres.joints(network, is_open_air) {
     shapes.push(shape(:joint(Angle { edges: mitre.edges, behind }), mitre.body))
   }
 

@@ -3,6 +3,7 @@
 import ./bends { Bends, Stop }
 import ./box_tree { BoxTree }
 import ./geometry { Bounds, Point, Segment }
+import ./mitres
 import ./network { Network }
 import ./proximity { are_touching, distance, touching }
 import ./wall { Wall }
@@ -25,7 +26,7 @@ pub fn Pieces.of(walls: [Wall]) -> Pieces {
   claim result.walls == walls
 
   var all = walls.map(each => Piece { body: each.body(), spine: each.line })
-  for corner in Network.of(walls, []).corners() {
+  for corner in mitres.corners(Network.of(walls, [])) {
     spine = Segment { from: corner.at, to: corner.at }
     all.push(Piece { body: corner.body, spine })
   }
