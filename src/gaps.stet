@@ -156,7 +156,7 @@ fn find_gaps(solids: Pieces, pairs: [Pair], tolerance: Int) -> List<Seam> {
       across = Pair { ..pair, distance: distance(facing[0], facing[1]) }
       if across.distance <= touching or across.distance > tolerance { continue }
       for span in spans(facing[0], facing[1], across.distance) {
-        if solids.is_across_bend(pair, span) { continue }
+        if solids.bend_joins(pair, span.from, span.to) { continue }
         is_covered = obstacles(solids, across, facing, span).any(third => {
           not is_slit_end
             or [pair.first, pair.second].all(own => stops_slit(solids, third, own, span))

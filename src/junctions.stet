@@ -1,5 +1,6 @@
 // Lengthens walls so that their centre lines meet. A junction that was drawn roughly, or only up to
 // a wall's face, then measures the same as a neat one.
+import ./curves
 import ./geometry { Point, Segment, line_crossing }
 import ./pieces { Pair, Pieces }
 import ./proximity { touching }
@@ -30,7 +31,11 @@ pub fn for_touching_walls(solids: Pieces, close: [Pair]) -> List<Meeting> {
     invariant every meeting in meetings { meeting.pair.distance <= touching }
 
     extensions = to_meet(walls, pair) else continue
-    if extensions.any(each => each.is_across_bend(solids, pair)) { continue }
+
+    // The walls touch, so there's no gap to measure across. Both are taken at the end that would
+    // move.
+    moving = extensions.map(each => each.line.from)
+    if moving.any(end => solids.bend_joins(pair, end, end)) { continue }
 
     // An end that has met one wall goes no further, unless it's all but on the line of the other.
     slack = min(walls[pair.first].half_thickness(), walls[pair.second].half_thickness())
@@ -53,19 +58,11 @@ pub fn for_touching_walls(solids: Pieces, close: [Pair]) -> List<Meeting> {
   needed
 }
 
-fn Extension.is_across_bend(self, solids: Pieces, pair: Pair) -> Bool {
-  solids.is_across_bend(pair, Segment { from: @line.from, to: @line.from })
-}
-
-// An end that another wall carries on from stays where it is, since it would stick out of a curve.
-// It goes on only to take the place of a thinner wall.
+// Tests whether the end has to stay where it is, as part of a curve.
 pub fn Extension.is_held(self, solids: Pieces) -> Bool {
   drawn = solids.walls[@end.wall]
-  own = if @end.is_start { drawn.reversed() } else { drawn }
-  solids.near([@line.from], 0).filter_map(position => solids.walls.get(position)).any(other => {
-    [other, other.reversed()].any(next => next.line.from == own.line.to and next.heads_on_from(own))
-      and (other.thickness >= own.thickness or not other.line.is_abreast_of(@line.to))
-  })
+  nearby = solids.near([@line.from], 0).filter_map(position => solids.walls.get(position))
+  curves.holds_end(if @end.is_start { drawn.reversed() } else { drawn }, @line.to, nearby)
 }
 
 // Returns the ends of a wall that have reached the other's centre line, and stop inside its body.

@@ -13,7 +13,7 @@ pub fn between(solids: Pieces, pairs: [Pair]) -> List<Segment> {
   var links = List<Segment>()
   for pair in pairs {
     for line in straight_links(solids, pair) {
-      if line.from == line.to or solids.is_across_bend(pair, line) { continue }
+      if line.from == line.to or solids.bend_joins(pair, line.from, line.to) { continue }
       links.extend(kept_within(solids.all[pair.first], solids.all[pair.second], line))
     }
   }

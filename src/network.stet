@@ -2,10 +2,7 @@
 // points are where corners need filling in.
 import ./geometry { Point, Segment }
 import ./planar { Edge, Graph, Spoke }
-import ./wall { Wall, run_together }
-
-// A curve's pieces may miss each other by this many micrometres, and be joined by a link.
-const rough_joint = 5000.0
+import ./wall { Wall }
 
 pub type Network {
   pub readonly graph: Graph,
@@ -72,25 +69,4 @@ pub fn Network.wall_along(self, spoke: Spoke) -> Wall? {
 
 pub fn Network.arms_at(self, point: Point) -> List<Arm> {
   @graph.spokes_at(point).filter_map(spoke => Arm { spoke, wall: try @wall_along(spoke) })
-}
-
-// Tests whether the arm is part of a curve that goes on as far as `reach`, or comes full circle.
-pub fn Network.curves_away(self, arm: Arm, reach: F64) -> Bool {
-  start = @graph.line(arm.spoke).from
-  var seen = Set<Spoke>(), waiting: List<Arm> = [arm]
-  while waiting.pop() is some(piece) {
-    point = @graph.line(piece.spoke).to
-    is_far = start.vector_to(point).length() >= reach
-    if (is_far or point == start) and not run_together(arm.wall, piece.wall) { return true }
-    if is_far { continue }
-    for spoke in @graph.spokes_at(point) {
-      if @walls[spoke.edge] is none and @graph.line(spoke).length() > rough_joint { continue }
-      next = Arm { spoke, wall: @wall_along(spoke) else piece.wall }
-      if seen.has(spoke) or not next.wall.heads_on_from(piece.wall) { continue }
-      seen.add(spoke)
-      waiting.push(next)
-    }
-  }
-
-  false
 }

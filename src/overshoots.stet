@@ -1,5 +1,6 @@
 // A slight overshoot is the end of a wall that was drawn past a junction, but not as far as the far
 // face. The corner there is mitred as if the wall had stopped in time.
+import ./curves
 import ./geometry { Point }
 import ./network { Arm, Network }
 import ./planar { Spoke }
@@ -11,7 +12,7 @@ pub fn is_slight(network: Network, arm: Arm, arms: [Arm]) -> Bool {
   if arms.size <= 2 { return false }
   far_face = arms.map(other => other.wall.half_thickness()).max() else panic("there are arms")
   stops = stops_within(network, arm, far_face, false) else return false
-  not network.curves_away(arm, far_face)
+  not curves.leads_away(network, arm, far_face)
     and stops_within(network, arm, far_face, true) is not none
     and stops.flat_map(point => network.arms_at(point)).all(other => {
       make_no_corner(arm.wall, other.wall)

@@ -1,7 +1,7 @@
 // The solid pieces of a floor, which are its walls and their corners, and how near they come to
 // each other.
-import ./bends { Bends, Stop }
 import ./box_tree { BoxTree }
+import ./curves { Bends, Stop }
 import ./geometry { Bounds, Point, Segment }
 import ./mitres
 import ./network { Network }
@@ -65,15 +65,12 @@ pub fn Pieces.pairs_within(self, reach: Int) -> List<Pair> {
   pairs
 }
 
-// Tests whether a line from the first of a pair to the second only cuts across a bend.
-pub fn Pieces.is_across_bend(self, pair: Pair, line: Segment) -> Bool {
-  @bends.join(@ends_from(pair.first, line.from), @ends_from(pair.second, line.to))
+// Tests whether a bend joins the pair already, between the places that are nearest to two points.
+pub fn Pieces.bend_joins(self, pair: Pair, by_first: Point, by_second: Point) -> Bool {
+  @bends.join(@stops_from(pair.first, by_first), @stops_from(pair.second, by_second))
 }
 
-// Returns the ends of a piece's spine, and how far along it they are from abreast of the point.
-fn Pieces.ends_from(self, position: Size, point: Point) -> List<Stop> {
-  spine = @all[position].spine
-  Wall { thickness, .. } = @walls.get(position) else return [Stop { at: spine.from, distance: 0 }]
-  foot = spine.shortest_from(point).to
-  spine.ends().map(at => Stop { at, distance: foot.vector_to(at).length() / F64(thickness) })
+fn Pieces.stops_from(self, position: Size, point: Point) -> List<Stop> {
+  drawn = @walls.get(position) else return [Stop { at: @all[position].spine.from, distance: 0 }]
+  curves.stops_from(drawn, point)
 }

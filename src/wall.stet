@@ -44,6 +44,3 @@ pub fn make_no_corner(a: Wall, b: Wall) -> Bool {
 pub fn run_together(a: Wall, b: Wall) -> Bool {
   make_no_corner(a, b) and a.direction().dot(b.direction()) > 0
 }
-
-// Tests whether this turns from the other by less than about 53 degrees, as a curve's pieces do.
-pub fn Wall.heads_on_from(self, other: Wall) -> Bool { @direction().dot(other.direction()) > 0.6 }
