@@ -20,11 +20,11 @@ pub data Closed { walls: List<Wall>, links: List<Segment>, gaps: List<Gap> }
 type Repair = lengthen(List<Extension>) | link
 
 // A place where two pieces are to be joined. The span is a shortest line across it, and the pair's
-// distance is measured there.
-data Seam { pair: Pair, span: Segment, repair: Repair }
+// distance is measured there. It `is_lined` if a lining of one of them joins them already.
+data Seam { pair: Pair, span: Segment, repair: Repair, is_lined: Bool = false }
 
-// A seam that isn't a gap is between the centre lines of walls that touch.
-fn Seam.is_gap(self) -> Bool { @pair.distance > touching }
+// A seam that isn't a gap is between the centre lines of walls that touch, or whose lining does.
+fn Seam.is_gap(self) -> Bool { @pair.distance > touching and not @is_lined }
 
 // What the chosen repairs add, and for each seam, the one whose repair is to close it.
 data Choice { added: List<Patch>, closers: List<Size> }
@@ -133,7 +133,8 @@ fn with_repairs(walls: [Wall], seams: [Seam]) -> List<Wall> {
 fn find_touching_walls(solids: Pieces, pairs: [Pair]) -> List<Seam> {
   claim every seam in result { not seam.is_gap() }
 
-  junctions.for_touching_walls(solids, leaves.with_lined_touching(solids, pairs)).map(meeting => {
+  lined = leaves.joined_by_lining(solids, pairs)
+  junctions.for_touching_walls(solids, pairs, lined).map(meeting => {
     Meeting { pair, extensions } = meeting
     (first, second) = (solids.all[pair.first].body, solids.all[pair.second].body)
     span = match contacts(first, second).first() {
@@ -141,13 +142,13 @@ fn find_touching_walls(solids: Pieces, pairs: [Pair]) -> List<Seam> {
       none => spans(first, second, distance(first, second))[0]
     }
 
-    Seam { pair, span, repair: :lengthen(extensions) }
+    Seam { pair, span, repair: :lengthen(extensions), is_lined: lined.has(pair) }
   })
 }
 
 // Returns the narrowest first, and among those, the ones that lengthening will close.
 fn find_gaps(solids: Pieces, pairs: [Pair], tolerance: Int) -> List<Seam> {
-  claim every seam in result { touching < seam.pair.distance <= tolerance }
+  claim every seam in result { seam.is_gap() and seam.pair.distance <= tolerance }
 
   var seams = List<Seam>()
   for pair in pairs {
@@ -212,7 +213,7 @@ fn stops_slit(solids: Pieces, obstacle: Size, leaf: Size, mouth: Segment) -> Boo
 fn repair_for(solids: Pieces, pair: Pair) -> Repair {
   walls = solids.walls
   if pair.second >= walls.size { return :link }
-  extensions = junctions.to_meet(walls, pair) else return :link
+  extensions = junctions.to_meet(walls, pair, pair.distance) else return :link
   [first, second] = [pair.first, pair.second].map(position => {
     var longer = walls[position]
     for extension in extensions.filter(each => each.end.wall == position) {

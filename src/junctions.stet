@@ -16,11 +16,12 @@ pub data Extension { end: EndId, line: Segment }
 pub data Meeting { pair: Pair, extensions: List<Extension> }
 
 // Takes each end that's short of a junction to the nearest centre line of a wall that it touches.
-pub fn for_touching_walls(solids: Pieces, close: [Pair]) -> List<Meeting> {
-  claim every meeting in result { meeting.pair.distance <= touching }
+// The `lined` pairs touch by way of a lining.
+pub fn for_touching_walls(solids: Pieces, close: [Pair], lined: Set<Pair>) -> List<Meeting> {
+  claim every meeting in result { is_touching(meeting.pair, lined) }
 
   walls = solids.walls
-  pairs = close.filter(pair => pair.distance <= touching and pair.second < walls.size)
+  pairs = close.filter(pair => is_touching(pair, lined) and pair.second < walls.size)
   var joined = Set<EndId>()
   for Pair { first, second, .. } in pairs {
     joined.extend(ends_on(walls, first, second) + ends_on(walls, second, first))
@@ -28,9 +29,10 @@ pub fn for_touching_walls(solids: Pieces, close: [Pair]) -> List<Meeting> {
 
   var meetings = List<Meeting>()
   for pair in pairs {
-    invariant every meeting in meetings { meeting.pair.distance <= touching }
+    invariant every meeting in meetings { is_touching(meeting.pair, lined) }
 
-    extensions = to_meet(walls, pair) else continue
+    // A gap that a lining has closed counts for no more than a hairline.
+    extensions = to_meet(walls, pair, min(pair.distance, touching)) else continue
 
     // The walls touch, so there's no gap to measure across. Both are taken at the end that would
     // move.
@@ -58,6 +60,10 @@ pub fn for_touching_walls(solids: Pieces, close: [Pair]) -> List<Meeting> {
   needed
 }
 
+fn is_touching(pair: Pair, lined: Set<Pair>) -> Bool {
+  pair.distance <= touching or lined.has(pair)
+}
+
 // Tests whether the end has to stay where it is, as part of a curve.
 pub fn Extension.is_held(self, solids: Pieces) -> Bool {
   drawn = solids.walls[@end.wall]
@@ -81,8 +87,9 @@ fn EndId.point(self, walls: [Wall]) -> Point {
   if @is_start { walls[@wall].line.from } else { walls[@wall].line.to }
 }
 
-// Returns the extensions that make two walls meet, or none if they don't point at each other.
-pub fn to_meet(walls: [Wall], pair: Pair) -> List<Extension>? {
+// Returns the extensions that make two walls meet, or none if they don't point at each other. The
+// wider the `gap` that's to be closed, the further they may go.
+pub fn to_meet(walls: [Wall], pair: Pair, gap: Int) -> List<Extension>? {
   (a, b) = (walls[pair.first], walls[pair.second])
   if make_no_corner(a, b) {
     (thin, thick) = if a.thickness <= b.thickness { (pair.first, b) } else { (pair.second, a) }
@@ -90,7 +97,7 @@ pub fn to_meet(walls: [Wall], pair: Pair) -> List<Extension>? {
   }
 
   // This is far enough for walls that meet at 20 degrees.
-  reach = 3 * (a.half_thickness() + b.half_thickness()) + 2 * F64(pair.distance)
+  reach = 3 * (a.half_thickness() + b.half_thickness()) + 2 * F64(gap)
   crossing = line_crossing(a.line, b.line)
   extensions = [pair.first, pair.second].filter_map(position => toward(walls, position, crossing))
   if extensions.all(extension => extension.line.length() <= reach) { extensions } else { none }

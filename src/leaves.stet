@@ -20,17 +20,17 @@ pub fn ends(solids: Pieces, pair: Pair) -> List<LeafEnd> {
 }
 
 // Where a wall and its lining stop at another wall, closing the gap from either closes both, so the
-// other's isn't repaired. It still has to run on to the corner. Returns the pairs that are `close`,
-// with any two walls that a leaf of one joins counted as touching.
-pub fn with_lined_touching(solids: Pieces, close: [Pair]) -> List<Pair> {
+// other's isn't repaired. It still has to run on to the corner. Returns the `close` pairs of walls
+// that have a gap, and that a leaf of one of them joins.
+pub fn joined_by_lining(solids: Pieces, close: [Pair]) -> Set<Pair> {
   var neighbors = List.filled(solids.walls.size, List<Size>())
   for pair in close.filter(pair => pair.second < solids.walls.size) {
     neighbors[pair.first].push(pair.second)
     neighbors[pair.second].push(pair.first)
   }
 
-  close.map(pair => {
-    is_lined = pair.distance > touching
+  lined = close.filter(pair => {
+    pair.distance > touching
       and pair.second < solids.walls.size
       and neighbors[pair.first].any(third => {
         neighbors[pair.second].has(third)
@@ -38,9 +38,9 @@ pub fn with_lined_touching(solids: Pieces, close: [Pair]) -> List<Pair> {
             own => run_side_by_side(solids.walls[own], solids.walls[third])
           )
       })
-
-    if is_lined { Pair { ..pair, distance: touching } } else { pair }
   })
+
+  Set.of(lined)
 }
 
 fn run_side_by_side(a: Wall, b: Wall) -> Bool {
