@@ -2,7 +2,7 @@
 // way. Finds the lines that part the building's stretch of it from the garden wall.
 import ./box_tree { BoxTree }
 import ./geometry { Point, Segment, Vector, line_crossing, rounded }
-import ./network { Network, Parting }
+import ./network { CentreLine, Network }
 import ./planar { Edge, Spoke }
 import ./roles { Roles, widest_cavity }
 import ./units { millimetre }
@@ -31,24 +31,43 @@ data Flank { at: Point, wall: Wall, outward: Vector }
 // Leaves that go no further than a wall's far face have only been drawn past a corner.
 fn Flank.past_face(self) -> F64 { @wall.half_thickness() + slack }
 
-pub fn partings(network: Network, roles: Roles) -> List<Parting> {
+// An outside wall that's carried straight on across a garden wall, along `line`.
+data CarriedWall {
+  line: Segment,
+  wall: Wall,
+  step: Step,
+  // Where a wall is drawn along the line already, rounding may leave it a hair to one side. So it's
+  // made part of the parting too.
+  already_drawn: List<Segment>,
+}
+
+// The way from where a carried wall stops to the far leaf, which is carried on along it. It has no
+// length unless the wall misses that leaf's end.
+data Step { line: Segment, leaf: Wall }
+
+fn CarriedWall.lines(self) -> List<CentreLine> {
+  [CentreLine { line: @line, wall: @wall }, CentreLine { line: @step.line, wall: @step.leaf }]
+    + @already_drawn.map(line => CentreLine { line })
+}
+
+pub fn parting_lines(network: Network, roles: Roles) -> List<CentreLine> {
   site = Site { network, roles }
-  var carried = List<Parting>(), square = List<Segment>()
+  var carried = List<CentreLine>(), square = List<Segment>()
   for (outside_wall, leaf) in site.angles().flat_map(((a, b)) => [(a, b), (b, a)]) {
-    lines = site.carried_across(outside_wall, leaf)
-    carried.extend(lines)
-    if lines.is_empty() and site.width_at(leaf, outside_wall.past_face()) is some(line) {
-      square.push(site.width_at(leaf, slack) else line)
+    if site.carried_across(outside_wall, leaf) is some(across) {
+      carried.extend(across.lines())
+    } else if site.line_across(leaf, outside_wall.past_face()) is some(line) {
+      square.push(site.line_across(leaf, slack) else line)
     }
   }
 
   // A garden wall that no wall is carried across is parted squarely, where it starts.
-  index = BoxTree.of(carried.map(parting => parting.line.bounds()))
+  index = BoxTree.of(carried.map(each => each.line.bounds()))
   needed = square.filter(line => {
     index.overlapping(line.bounds().grown(rounded(line.length()))).is_empty()
   })
 
-  (carried + needed.map(line => Parting { line })).filter(each => each.line.from != each.line.to)
+  (carried + needed.map(line => CentreLine { line })).filter(each => each.line.from != each.line.to)
 }
 
 // Returns the angles that a garden wall could make with the building, as seen from the open air.
@@ -91,22 +110,22 @@ fn Site.next_wall(self, start: Spoke) -> (Spoke, Wall) {
 
 // If `leaf` is one of a garden wall's, carries the wall that it leaves straight on across that. The
 // corner there is then mitred as a solid wall's is.
-fn Site.carried_across(self, outside_wall: Flank, leaf: Flank) -> List<Parting> {
-  if make_no_corner(outside_wall.wall, leaf.wall) { return [] }
+fn Site.carried_across(self, outside_wall: Flank, leaf: Flank) -> CarriedWall? {
+  if make_no_corner(outside_wall.wall, leaf.wall) { return none }
   face = outside_wall.past_face()
-  widths = distances.filter_map(distance => @width_at(leaf, face + F64(distance * millimetre)))
-  width = widths.first()?.length() else return []
+  lines = distances.filter_map(distance => @line_across(leaf, face + F64(distance * millimetre)))
+  width = (try lines.first()).length()
   wall = outside_wall.wall.reversed()
   from = outside_wall.at
   ray = Segment { from, to: from.moved(wall.direction() * (longest_crossing * width + face)) }
-  step = @way_out(ray, wall.half_thickness()) else return []
+  step = try @way_out(ray, wall.half_thickness())
   line = Segment { from, to: step.line.from }
-  [Parting { line, wall }, step] + @walls_along(line).map(drawn => Parting { line: drawn })
+  CarriedWall { line, wall, step, already_drawn: @walls_along(line) }
 }
 
 // Finds where a ray comes to a wall that has open air beyond it, or misses its end by no more than
-// `miss`. Returns the step from there to that wall, which has no length unless it misses.
-fn Site.way_out(self, ray: Segment, miss: F64) -> Parting? {
+// `miss`. Returns the step from there to that wall.
+fn Site.way_out(self, ray: Segment, miss: F64) -> Step? {
   onward = ray.from.vector_to(ray.to) / ray.length()
   steps = @network.graph.edges_near(ray, rounded(miss)).filter_map(edge => {
     spoke = try @facing_out(edge)
@@ -115,13 +134,12 @@ fn Site.way_out(self, ray: Segment, miss: F64) -> Parting? {
     line = @network.graph.line(spoke).shortest_from(line_crossing(ray, far.line))
     if not ray.is_abreast_of(line.from) or line.length() > miss { return none }
     is_forward = line.from.vector_to(line.to).dot(far.direction()) > 0
-    Parting { line, wall: if is_forward { far } else { far.reversed() } }
+    Step { line, leaf: if is_forward { far } else { far.reversed() } }
   })
 
   steps.min_by(step => ray.from.vector_to(step.line.from).length() + step.line.length())
 }
 
-// Where a wall is drawn along a parting already, rounding may leave it a hair to one side.
 fn Site.walls_along(self, line: Segment) -> List<Segment> {
   @network.graph.edges_near(line, rounded(slack))
     .filter(edge => @network.walls[edge] is not none)
@@ -134,7 +152,7 @@ data Crossing { at: Point, wall: Wall?, from: Size, to: Size }
 
 // Returns the line from a leaf to the far one of its garden wall, at this distance along it.
 // Returns none unless there are just leaves and cavities there, with open air on both sides.
-fn Site.width_at(self, leaf: Flank, distance: F64) -> Segment? {
+fn Site.line_across(self, leaf: Flank, distance: F64) -> Segment? {
   crossings = @through_wall(leaf, distance)
   (start, end) = (try crossings.first(), try crossings.last())
   (near, far) = (try start.wall, try end.wall)

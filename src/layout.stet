@@ -4,6 +4,7 @@ import ./geometry { Area, Bounds, Point, Segment, sides }
 import ./mitres { Joint }
 import ./network { Network }
 import ./overlay { Cell, Overlay, Shape }
+import ./partings { Partings }
 import ./plan { Corners }
 import ./planar { Graph, face_area, outside }
 
@@ -31,13 +32,18 @@ pub data Layout { graph: Graph, tiles: List<Tile> }
 pub fn Layout.of(network: Network, voids: [Corners], lines: [Segment] = []) -> Layout {
   claim result.has_true_areas()
 
-  Layout.cut(faces(network, _ => true) + solids(network, face => face == outside), voids, lines)
+  Layout.cut(
+    faces(network, _ => true) + solids(network, Partings {}, face => face == outside),
+    voids,
+    lines,
+  )
 }
 
 // Returns a layout that's right only beyond the faces that are spaces. Those are run together, and
 // their own walls are left out, which saves most of the work. All open air gets outside corners.
 pub fn Layout.beyond(
   network: Network,
+  partings: Partings,
   voids: [Corners],
   is_space: [Bool],
   is_open_air: fn(Size) -> Bool,
@@ -53,7 +59,7 @@ pub fn Layout.beyond(
     shapes.push(Shape { tag: :face(face), boundary: network.graph.boundary(is_space) })
   }
 
-  for solid in take solids(network, is_open_air) {
+  for solid in take solids(network, partings, is_open_air) {
     box = Bounds.around(solid.boundary.map(side => side.from)).grown(1)
     if index.overlapping(box).any(near => lines[near].meets(box)) { shapes.push(solid) }
   }
@@ -86,17 +92,21 @@ fn faces(network: Network, is_wanted: fn(Size) -> Bool) -> List<Shape<Cover>> {
   shapes
 }
 
-fn solids(network: Network, is_open_air: fn(Size) -> Bool) -> List<Shape<Cover>> {
+fn solids(
+  network: Network,
+  partings: Partings,
+  is_open_air: fn(Size) -> Bool,
+) -> List<Shape<Cover>> {
   var shapes = List<Shape<Cover>>()
   for edge in 0..network.graph.edges.size {
     if network.body(edge) is some(body) { shapes.push(shape(:wall(edge), body)) }
   }
 
-  for mitre in mitres.corners(network) {
+  for mitre in mitres.corners(network, partings) {
     shapes.push(shape(:corner(Angle { edges: mitre.edges }), mitre.body))
   }
 
-  for Joint { mitre, behind } in mitres.joints(network, is_open_air) {
+  for Joint { mitre, behind } in mitres.joints(network, is_open_air, partings) {
     shapes.push(shape(:joint(Angle { edges: mitre.edges, behind }), mitre.body))
   }
 

@@ -2,6 +2,7 @@
 import ./geometry { Point, Vector, cross, sides }
 import ./network { Arm, Network }
 import ./overshoots
+import ./partings { Partings }
 import ./planar { Edge }
 import ./polygon
 import ./wall { run_together }
@@ -56,13 +57,13 @@ fn blurred_with(network: Network, at: Point) -> List<Point> {
 }
 
 // Returns a mitre for each corner: a junction where the arms leave more than a half turn empty.
-pub fn corners(network: Network) -> List<Mitre> {
+pub fn corners(network: Network, partings: Partings = Partings {}) -> List<Mitre> {
   var found = List<Mitre>()
   for Junction { at, arms } in junctions(network) {
     found.extend(corners_between(at, arms))
 
     // A parting takes nothing from the corner that's drawn.
-    drawn = arms.filter(arm => not network.undrawn.has(arm.spoke.edge))
+    drawn = arms.filter(arm => not partings.undrawn.has(arm.spoke.edge))
     if drawn.size < arms.size { found.extend(corners_between(at, drawn)) }
   }
 
@@ -82,12 +83,16 @@ fn corners_between(at: Point, arms: [Arm]) -> List<Mitre> {
 
 // Returns a joint for each pair of arms at each junction that's beside open air or on a parting.
 // Which of them makes the building's corner depends on which walls run off into the open.
-pub fn joints(network: Network, is_open_air: fn(Size) -> Bool) -> List<Joint> {
+pub fn joints(
+  network: Network,
+  is_open_air: fn(Size) -> Bool,
+  partings: Partings = Partings {},
+) -> List<Joint> {
   var found = List<Joint>()
   for Junction { at, arms } in junctions(network) {
     is_on_outside = arms.any(arm => {
       Edge { left, right, .. } = network.graph.edges[arm.spoke.edge]
-      is_open_air(left) or is_open_air(right) or network.partings.has(arm.spoke.edge)
+      is_open_air(left) or is_open_air(right) or partings.edges.has(arm.spoke.edge)
     })
 
     if arms.size < 3 or not is_on_outside { continue }
@@ -95,7 +100,7 @@ pub fn joints(network: Network, is_open_air: fn(Size) -> Bool) -> List<Joint> {
       for other in arms[..i] {
         between = mitre(at, other, arm) else continue
         behind = arms.filter(
-          third => not is_between(third, other, arm) and not network.undrawn.has(third.spoke.edge)
+          third => not is_between(third, other, arm) and not partings.undrawn.has(third.spoke.edge)
         )
         found.push(Joint { mitre: between, behind: behind.map(third => third.spoke.edge) })
       }

@@ -8,48 +8,28 @@ pub type Network {
   pub readonly graph: Graph,
   // The thickest wall along each edge, pointing the way that the edge does. A link has none.
   pub readonly walls: List<Wall?>,
-  // The edges that are along partings, and those of them that have no wall but a parting's.
-  pub readonly partings: Set<Size> = Set(),
-  pub readonly undrawn: Set<Size> = Set(),
 }
 
-// A line across a wall of several leaves, and the wall that's carried on along it, pointing
-// the same way.
-pub data Parting { line: Segment, wall: Wall? = none }
+// The wall points the way that the line does, and may be longer. A link has none.
+pub data CentreLine { line: Segment, wall: Wall? = none }
 
 // An edge at a junction, with its wall pointing away from there.
 pub data Arm { spoke: Spoke, wall: Wall }
 
 pub fn Network.of(walls: [Wall], links: [Segment]) -> Network {
-  var along: List<Wall?> = walls.map(each => some(each))
-  along.grow_by(links.size, none)
-  Network.along(walls.map(each => each.line) + links, along)
+  drawn = walls.map(each => CentreLine { line: each.line, wall: each })
+  Network.along(drawn + links.map(line => CentreLine { line }))
 }
 
-// The new graph's sources are this one's edges, and then the partings.
-pub fn Network.parted(self, partings: [Parting]) -> Network {
-  lines = @graph.edges.map(edge => edge.line) + partings.map(parting => parting.line)
-  var parted = Network.along(lines, @walls + partings.map(parting => parting.wall))
-  for number, Edge { sources, .. } in parted.graph.edges {
-    if sources.all(source => source.position < @walls.size) { continue }
-    parted.partings.add(number)
-    if not sources.any(source => @walls.get(source.position) is some(some(_))) {
-      parted.undrawn.add(number)
-    }
-  }
-
-  parted
+// The lines are the graph's sources.
+pub fn Network.along(lines: [CentreLine]) -> Network {
+  graph = Graph.of(lines.map(each => each.line))
+  Network { walls: graph.edges.map(edge => thickest_along(edge, lines)), graph }
 }
 
-// Each line has its wall, if it has one, at the same position.
-fn Network.along(lines: [Segment], walls: [Wall?]) -> Network {
-  graph = Graph.of(lines)
-  Network { walls: graph.edges.map(edge => thickest_along(edge, walls)), graph }
-}
-
-fn thickest_along(edge: Edge, walls: [Wall?]) -> Wall? {
+fn thickest_along(edge: Edge, lines: [CentreLine]) -> Wall? {
   along = edge.sources.filter_map(source => {
-    drawn = try walls[source.position]
+    drawn = try lines[source.position].wall
     if source.is_forward { drawn } else { drawn.reversed() }
   })
 

@@ -3,6 +3,7 @@ import graph { UnionFind }
 import ./geometry { Area, Point, Segment }
 import ./layout { Layout, Tile }
 import ./network { Network }
+import ./partings { Partings }
 import ./planar { Graph, outside }
 import ./units { millimetre }
 import ./wall { Wall, make_no_corner }
@@ -86,26 +87,26 @@ pub fn Roles.of(network: Network, layout: Layout, labels: [Point], marks: [Point
     }
   }
 
-  roles.add_cores(network)
+  roles.add_cores(network, Partings {})
   roles
 }
 
 // Returns the roles of the faces of a network that's been `parted` from the `whole` one. Spaces and
 // open air stay as they are, and a core doesn't reach across a parting.
-pub fn Roles.parted(self, whole: Network, parted: Network) -> Roles {
+pub fn Roles.parted(self, whole: Network, parted: Network, partings: Partings) -> Roles {
   faces = parted.graph.faces_within(whole.graph)
     .map(face => if @faces[face] is :core { Role.garden_wall } else { @faces[face] })
 
   var roles = Roles { faces, rims: @rims }
-  roles.add_cores(parted)
+  roles.add_cores(parted, partings)
   roles
 }
 
 // Takes into the building the faces that are `garden_wall` only for want of another role.
-fn Roles.add_cores(edit self, network: Network) {
+fn Roles.add_cores(edit self, network: Network, partings: Partings) {
   claim @keeps_spaces_of(old self)
 
-  while @add_attached_cores(network) {
+  while @add_attached_cores(network, partings) {
     invariant @keeps_spaces_of(old self)
   }
 
@@ -170,7 +171,7 @@ pub fn is_thin_as_cavity(area: Area, rim: [Segment]) -> Bool {
 }
 
 // Takes in the faces that lie along the building, and returns whether there were any.
-fn Roles.add_attached_cores(edit self, network: Network) -> Bool {
+fn Roles.add_attached_cores(edit self, network: Network, partings: Partings) -> Bool {
   claim @keeps_spaces_of(old self)
 
   var around = List.filled(@faces.size, List<Side>())
@@ -179,7 +180,7 @@ fn Roles.add_attached_cores(edit self, network: Network) -> Bool {
       if @is_space(each) { sides.is_empty() }
     }
 
-    if network.partings.has(number) { continue }
+    if partings.edges.has(number) { continue }
     for (face, neighbor) in [(edge.left, edge.right), (edge.right, edge.left)] {
       if @faces[face] is not :garden_wall { continue }
       is_attached = @is_in_building(neighbor)

@@ -6,6 +6,7 @@ import ./layout { Layout, Tile }
 import ./ledger { Areas, Ledger, Share, Usage }
 import ./nearest { Border, Borders }
 import ./network { Network }
+import ./partings
 import ./parts { Parts, Sheet }
 import ./plan { Corners, Label }
 import ./planar { Edge, Ring, outside }
@@ -47,13 +48,13 @@ type Surveyor {
 
 // Returns none if there's nothing to cut again.
 fn Recut.of(network: Network, roles: Roles, voids: [Corners]) -> Recut? {
-  partings = gardens.partings(network, roles)
-  if partings.is_empty() and not roles.has_courtyard() { return none }
+  lines = gardens.parting_lines(network, roles)
+  if lines.is_empty() and not roles.has_courtyard() { return none }
 
-  parted = network.parted(partings)
-  now = roles.parted(network, parted)
+  (parted, added) = partings.add(network, lines)
+  now = roles.parted(network, parted, added)
   is_space = now.faces.map(role => role is :space(_))
-  layout = Layout.beyond(parted, voids, is_space, face => now.is_open_air(face))
+  layout = Layout.beyond(parted, added, voids, is_space, face => now.is_open_air(face))
   Recut { network: parted, layout, roles: now }
 }
 
