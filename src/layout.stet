@@ -1,6 +1,5 @@
 // Cuts a floor into tiles, by laying its faces, walls and voids over each other.
-import ./box_tree { BoxTree }
-import ./geometry { Area, Bounds, Point, Segment, sides }
+import ./geometry { Area, Point, Segment, sides }
 import ./mitres { Joint }
 import ./network { Network }
 import ./overlay { Cell, Overlay, Shape }
@@ -9,7 +8,7 @@ import ./plan { Corners }
 import ./planar { Graph, face_area, outside }
 
 // Faces and edges are the network's, and a void is numbered by its position in the floor's list.
-type Cover = face(Size) | wall(Size) | corner(Angle) | joint(Angle) | void(Size)
+pub type Cover = face(Size) | wall(Size) | corner(Angle) | joint(Angle) | void(Size)
 
 // The two edges that a mitre is between, and any others that leave its junction behind it.
 pub data Angle { edges: [Size; 2], behind: List<Size> = [] }
@@ -39,41 +38,13 @@ pub fn Layout.of(network: Network, voids: [Corners], lines: [Segment] = []) -> L
   )
 }
 
-// Returns a layout that's right only beyond the faces that are spaces. Those are run together, and
-// their own walls are left out, which saves most of the work. All open air gets outside corners.
-pub fn Layout.beyond(
-  network: Network,
-  partings: Partings,
-  voids: [Corners],
-  is_space: [Bool],
-  is_open_air: fn(Size) -> Bool,
-) -> Layout {
-  claim result.has_true_areas()
-
-  lines = network.graph.edges
-    .filter(edge => not (is_space[edge.left] and is_space[edge.right]))
-    .map(edge => edge.line)
-  index = BoxTree.of(lines.map(line => line.bounds()))
-  var shapes = faces(network, face => not is_space[face])
-  if is_space.find(true) is some(face) {
-    shapes.push(Shape { tag: :face(face), boundary: network.graph.boundary(is_space) })
-  }
-
-  for solid in take solids(network, partings, is_open_air) {
-    box = Bounds.around(solid.boundary.map(side => side.from)).grown(1)
-    if index.overlapping(box).any(near => lines[near].meets(box)) { shapes.push(solid) }
-  }
-
-  Layout.cut(shapes, voids, [])
-}
-
 pub spec fn Layout.has_true_areas(self) -> Bool {
   every face, tile in @tiles {
     face == outside or tile.area == face_area(@graph.edges, face)
   }
 }
 
-fn Layout.cut(take shapes: List<Shape<Cover>>, voids: [Corners], lines: [Segment]) -> Layout {
+pub fn Layout.cut(take shapes: List<Shape<Cover>>, voids: [Corners], lines: [Segment]) -> Layout {
   claim result.has_true_areas()
 
   for position, corners in voids { shapes.push(shape(:void(position), corners)) }
@@ -82,7 +53,7 @@ fn Layout.cut(take shapes: List<Shape<Cover>>, voids: [Corners], lines: [Segment
   Layout { graph, tiles: cells.map(cell => tile_of(cell)) }
 }
 
-fn faces(network: Network, is_wanted: fn(Size) -> Bool) -> List<Shape<Cover>> {
+pub fn faces(network: Network, is_wanted: fn(Size) -> Bool) -> List<Shape<Cover>> {
   var shapes = List<Shape<Cover>>()
   for face, rings in network.graph.rings {
     if face == outside or not is_wanted(face) { continue }
@@ -92,7 +63,8 @@ fn faces(network: Network, is_wanted: fn(Size) -> Bool) -> List<Shape<Cover>> {
   shapes
 }
 
-fn solids(
+// Returns the walls, the corners, and the joints that could be outside corners.
+pub fn solids(
   network: Network,
   partings: Partings,
   is_open_air: fn(Size) -> Bool,

@@ -91,19 +91,8 @@ pub fn Roles.of(network: Network, layout: Layout, labels: [Point], marks: [Point
   roles
 }
 
-// Returns the roles of the faces of a network that's been `parted` from the `whole` one. Spaces and
-// open air stay as they are, and a core doesn't reach across a parting.
-pub fn Roles.parted(self, whole: Network, parted: Network, partings: Partings) -> Roles {
-  faces = parted.graph.faces_within(whole.graph)
-    .map(face => if @faces[face] is :core { Role.garden_wall } else { @faces[face] })
-
-  var roles = Roles { faces, rims: @rims }
-  roles.add_cores(parted, partings)
-  roles
-}
-
 // Takes into the building the faces that are `garden_wall` only for want of another role.
-fn Roles.add_cores(edit self, network: Network, partings: Partings) {
+pub fn Roles.add_cores(edit self, network: Network, partings: Partings) {
   claim @keeps_spaces_of(old self)
 
   while @add_attached_cores(network, partings) {

@@ -1,16 +1,15 @@
 // Measures a floor: finds its enclosed spaces, and decides whose each tile is.
 import ./dividers { Dividers }
-import ./gardens
 import ./geometry { Area, Point, Segment, shoelace }
 import ./layout { Layout, Tile }
 import ./ledger { Areas, Ledger, Share, Usage }
 import ./nearest { Border, Borders }
 import ./network { Network }
-import ./partings
 import ./parts { Parts, Sheet }
 import ./plan { Corners, Label }
 import ./planar { Edge, Ring, outside }
 import ./roles { Roles, least_corner }
+import ./second_cut { SecondCut }
 
 // Where a label is.
 pub type Place = in_space(Size) | in_wall | on_divider | in_the_open
@@ -31,13 +30,8 @@ pub data Survey {
   // What the walls enclose, before any dividers, and which of their cuts are in use.
   roles: Roles,
   in_use: List<Bool> = [],
-  recut: Recut?,
+  second_cut: SecondCut?,
 }
-
-// A floor that's been cut again, to give its courtyards outside corners and to part its garden
-// walls from the building. That can move a room's faces by a hair, so it's only for what's beyond
-// them.
-pub data Recut { network: Network, layout: Layout, roles: Roles }
 
 type Surveyor {
   network: read Network,
@@ -46,21 +40,9 @@ type Surveyor {
   borders: read Borders,
 }
 
-// Returns none if there's nothing to cut again.
-fn Recut.of(network: Network, roles: Roles, voids: [Corners]) -> Recut? {
-  lines = gardens.parting_lines(network, roles)
-  if lines.is_empty() and not roles.has_courtyard() { return none }
-
-  (parted, added) = partings.add(network, lines)
-  now = roles.parted(network, parted, added)
-  is_space = now.faces.map(role => role is :space(_))
-  layout = Layout.beyond(parted, added, voids, is_space, face => now.is_open_air(face))
-  Recut { network: parted, layout, roles: now }
-}
-
 // Returns the surveyor of all that's beyond the spaces' faces.
-fn Surveyor.outer(self, recut: Recut?) -> Surveyor {
-  again = recut else return self
+fn Surveyor.outer(self, second_cut: SecondCut?) -> Surveyor {
+  again = second_cut else return self
   Surveyor { network: again.network, layout: again.layout, roles: again.roles, borders: @borders }
 }
 
@@ -115,9 +97,9 @@ pub fn Survey.of(network: Network, labels: [Label], voids: [Corners], marks: [Po
   }
 
   borders = Borders.of(rims)
-  recut = Recut.of(network, roles, voids)
+  second_cut = SecondCut.of(network, roles, voids)
   surveyor = Surveyor { network, layout, roles, borders }
-  outer = surveyor.outer(recut)
+  outer = surveyor.outer(second_cut)
   is_inside = List.filled_by(layout.tiles.size, number => {
     number != outside and roles.space_of(layout.tiles[number].face) is not none
   })
@@ -165,7 +147,7 @@ pub fn Survey.of(network: Network, labels: [Label], voids: [Corners], marks: [Po
       ignored: marks.filter(mark => not surveyor.is_in_open_air(mark)),
     },
     roles,
-    recut,
+    second_cut,
   }
 }
 
@@ -189,7 +171,10 @@ pub fn Survey.divided(
   surveyor = Surveyor { network, layout: sheet.layout, roles: @roles, borders: found.borders }
   Survey {
     ..self,
-    ledger: @ledger.shared_out(found.of_space, surveyor.estimate(found, surveyor.outer(@recut))),
+    ledger: @ledger.shared_out(
+      found.of_space,
+      surveyor.estimate(found, surveyor.outer(@second_cut)),
+    ),
     corners: found.all.map(part => part.corner()),
     places: found.places,
     in_use: found.in_use,
