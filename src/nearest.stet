@@ -53,6 +53,16 @@ pub fn Borders.of(take all: List<Border>) -> Borders {
   Borders { index: BoxTree.of(all.map(border => border.line.bounds())), all }
 }
 
+// Each rim is that of the whole space with the same number.
+pub fn Borders.around(rims: [List<Segment>]) -> Borders {
+  var all = List<Border>()
+  for owner, rim in rims {
+    all.extend(without_cracks(rim).map(line => Border { line, owner }))
+  }
+
+  Borders.of(all)
+}
+
 // Divides the region inside these rings among the eligible owners, of which there has to be one.
 pub fn Borders.shares(self, rings: [Ring], is_eligible: fn(Size) -> Bool) -> List<Share> {
   origin = rings[0][0]
