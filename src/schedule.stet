@@ -33,9 +33,9 @@ pub data Schedule {
   overhangs: List<Overhang>,
   specks: List<Point>,
   marks: Marks,
-  infill: Infill = Infill {},
-  divider_gaps: List<Gap> = [],
-  ignored_dividers: List<Segment> = [],
+  infill: Infill,
+  divider_gaps: List<Gap>,
+  ignored_dividers: List<Segment>,
 }
 
 // Gross areas plus voids add up to the outline, and no net area is more than its gross.
@@ -124,24 +124,9 @@ pub proof fn line_order_is_ignored(floor: Floor, reordered: Floor, tolerance: In
   plan.standard_order_is_shared(floor, reordered)
 }
 
+// The floor is in standard order. What this gives the user is claimed by `Schedule.of`.
 fn draw_up(floor: Floor, tolerance: Int) -> Schedule {
   proved require are_distinct(floor.labels)
-  claim result.adds_up()
-  claim result.accounts_for(floor.labels)
-  claim every gap in result.closed_gaps { gap.width <= tolerance }
-  claim every gap in result.divider_gaps { gap.width <= tolerance }
-  claim any Survey.divided(_, _, labels, _, _) returned found {
-    result.follows(labels, found) and result.accounts_for(labels)
-  }
-
-  claim floor.dividers.size > 0
-    or any Survey.of(_, labels, _, _) returned whole {
-      result.follows(labels, whole) and result.accounts_for(labels)
-    }
-
-  claim any gaps.close(_, limit) returned closed {
-    limit == tolerance and result.closed_gaps == closed.gaps
-  }
 
   // What's measured is the floor's own walls, openings, voids and marks, with just the gaps closed
   // that are reported.
@@ -164,15 +149,16 @@ fn draw_up(floor: Floor, tolerance: Int) -> Schedule {
   whole = Survey.of(network, floor.labels, floor.voids, floor.marks)
   joined = Dividers.joined(floor.dividers, closed.walls, tolerance)
   found = whole.divided(network, floor.labels, floor.voids, joined)
-  Schedule {
-    ..list(floor, found, closed.gaps),
-    infill,
-    divider_gaps: joined.gaps(found.in_use),
-    ignored_dividers: joined.ignored(found.in_use),
-  }
+  list(floor, found, infill, closed.gaps, joined)
 }
 
-fn list(floor: Floor, found: Survey, closed_gaps: [Gap]) -> Schedule {
+fn list(
+  floor: Floor,
+  found: Survey,
+  infill: Infill,
+  closed_gaps: [Gap],
+  joined: Dividers,
+) -> Schedule {
   proved require are_distinct(floor.labels)
   proved require found.ledger.outline == found.outline.sum(side => shoelace(side))
   require found.corners.size == found.ledger.spaces.size
@@ -200,6 +186,9 @@ fn list(floor: Floor, found: Survey, closed_gaps: [Gap]) -> Schedule {
     overhangs,
     specks: floor.specks,
     marks: found.marks,
+    infill,
+    divider_gaps: joined.gaps(found.in_use),
+    ignored_dividers: joined.ignored(found.in_use),
   }
 
   prove every label: Label {
