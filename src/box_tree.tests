@@ -1,4 +1,4 @@
-import ./samples { SmallSegment }
+import ./helpers/samples { SmallSegment }
 
 test "a search finds what a scan of every box does" (
   diagonals: List<SmallSegment>,

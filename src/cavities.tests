@@ -3,8 +3,8 @@
 import random
 import vectors { vec2 }
 import ./geometry { Point, Vector }
+import ./helpers/samples { listing, walls }
 import ./plan { Floor }
-import ./samples { listing, walls }
 import ./schedule { Schedule }
 import ./untidy { heading, measure, ring, snapped, stroke, turned }
 import ./wall { Wall }

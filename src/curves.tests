@@ -5,11 +5,11 @@ import random
 import vectors { vec2 }
 import ./gaps
 import ./geometry { Point }
+import ./helpers/samples { walls }
+import ./models/shapes { Shape, Spot, direction }
 import ./network { Network }
 import ./plan { Floor }
-import ./samples { walls }
 import ./schedule { Schedule }
-import ./shapes { Shape, Spot, direction }
 import ./untidy { heading, measure, ring, snapped, stroke, turned }
 import ./wall { Wall }
 

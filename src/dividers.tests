@@ -1,4 +1,4 @@
-import ./samples { hall, listing }
+import ./helpers/samples { hall, listing }
 
 // Returns how many spaces these lines make of the hall, and the widths of the gaps that are listed.
 fn outcome(lines: Str, tolerance: Int = 10) -> (Int, List<Text>) {

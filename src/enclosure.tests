@@ -4,11 +4,11 @@ import random
 import vectors { vec2 }
 import ./gaps { Gap }
 import ./geometry { Point, Segment }
+import ./models/shapes { Shape, Spot, spot }
+import ./models/slanted { whole }
 import ./pieces { Pieces }
 import ./plan { Floor, Label }
 import ./schedule { Schedule }
-import ./shapes { Shape, Spot, spot }
-import ./slanted { whole }
 import ./wall { Wall }
 
 // In millimetres. Every plan here has its label at the origin.

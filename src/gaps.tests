@@ -1,4 +1,4 @@
-import ./samples { segment, walls }
+import ./helpers/samples { segment, walls }
 
 fn widths(lines: Str, tolerance: Int = 20_000) -> List<Int> {
   close(walls(lines), tolerance).gaps.map(gap => gap.width)

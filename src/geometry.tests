@@ -1,4 +1,4 @@
-import ./samples { SmallPoint, SmallSegment, rectangle, segment }
+import ./helpers/samples { SmallPoint, SmallSegment, rectangle, segment }
 
 expect sides(rectangle(1, 1, 4, 3)).sum(side => side.swept_area()) == 2 * 6
 expect line_crossing(segment(0, 0, 1, 0), segment(5, 1, 5, 2)) == Point { x: 5, y: 0 }

@@ -1,5 +1,5 @@
 import ./gaps
-import ./samples { walls }
+import ./helpers/samples { walls }
 
 fn neaten(drawn: [Wall]) -> List<Wall> { gaps.close(drawn, 0).walls }
 

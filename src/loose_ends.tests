@@ -1,5 +1,5 @@
+import ./helpers/samples { hall }
 import ./plan
-import ./samples { hall }
 import ./units { millimetre, point_text }
 
 // Returns the loose ends when these lines are added to the hall.

@@ -1,4 +1,4 @@
-import ./samples { rectangle, walls }
+import ./helpers/samples { rectangle, walls }
 
 fn corner_bodies(lines: Str) -> List<List<Point>> {
   corners(Network.of(walls(lines), [])).map(corner => corner.body.sorted())

@@ -1,5 +1,5 @@
 import ./geometry { sides }
-import ./samples { rectangle }
+import ./helpers/samples { rectangle }
 
 fn metres(left: F64, bottom: F64, right: F64, top: F64) -> Ring {
   rectangle(rounded(left * 1e6), rounded(bottom * 1e6), rounded(right * 1e6), rounded(top * 1e6))

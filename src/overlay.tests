@@ -1,5 +1,5 @@
 import ./geometry { Point, sides }
-import ./samples { SmallPoint, SmallSegment, rectangle }
+import ./helpers/samples { SmallPoint, SmallSegment, rectangle }
 
 fn area_of(overlay: Overlay<Int>, tag: Int) -> Area {
   overlay.cells.filter(cell => cell.tags.has(tag)).sum(cell => cell.area)

@@ -1,5 +1,5 @@
 import random
-import ./samples { rectangle, segment }
+import ./helpers/samples { rectangle, segment }
 
 test "reads each kind of line" {
   text =

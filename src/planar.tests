@@ -1,6 +1,6 @@
 import graph { UnionFind }
 import ./geometry { sides }
-import ./samples { SmallSegment, rectangle, segment }
+import ./helpers/samples { SmallSegment, rectangle, segment }
 
 fn Graph.area_at(self, x: Int, y: Int) -> Area { @face_areas()[@face_at(Point { x, y })] / 2 }
 

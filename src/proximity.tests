@@ -1,4 +1,4 @@
-import ./samples { rectangle }
+import ./helpers/samples { rectangle }
 
 test "the distance between shapes is the clear space between them" {
   square = rectangle(0, 0, 10, 10)

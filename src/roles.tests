@@ -1,4 +1,4 @@
-import ./samples { hall, listing }
+import ./helpers/samples { hall, listing }
 
 // A light well in the hall, whose centre lines are 2 m square.
 const well = "wall 3000 1000 5000 1000 200; wall 5000 1000 5000 3000 200; wall 5000 3000 3000 3000 200; wall 3000 3000 3000 1000 200"

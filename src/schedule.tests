@@ -1,10 +1,10 @@
 import random
 import vectors { vec2 }
-import ./division
 import ./geometry { sides }
-import ./model { GridPlan }
-import ./samples { SmallPoint, SmallSegment, rectangle }
-import ./slanted { Bay, Pattern, SlantedPlan, Span }
+import ./helpers/samples { SmallPoint, SmallSegment, rectangle }
+import ./models/division
+import ./models/grid { GridPlan, Measures, Side }
+import ./models/slanted { Bay, Pattern, SlantedPlan, Span }
 import ./units { millimetre }
 import ./wall { Wall }
 
@@ -19,12 +19,12 @@ fn Placement.point(self, at: (Int, Int)) -> Point {
 }
 
 // Gives each room the model's number as its name, and labels each open bay too.
-fn Placement.labels(self, expected: model.Measures) -> List<Label> {
+fn Placement.labels(self, expected: Measures) -> List<Label> {
   expected.rooms.map((number, room) => Label { name: "{number}", at: @point(room.at) })
     + expected.open_points.map(at => Label { name: "open", at: @point(at) })
 }
 
-fn Placement.draw(self, grid: GridPlan, expected: model.Measures) -> Floor {
+fn Placement.draw(self, grid: GridPlan, expected: Measures) -> Floor {
   Floor {
     name: "G",
     walls: grid.sides.map(side => Wall {
@@ -51,7 +51,7 @@ fn Schedule.areas_of(self, name: Str) -> Areas {
 
 // `slack` is in square millimetres. `traded` is how much more a room's gross area may be off by,
 // where it's gained from a neighbor or lost to one.
-fn expect_matches(found: Schedule, expected: model.Measures, slack: F64, traded: F64 = 0) {
+fn expect_matches(found: Schedule, expected: Measures, slack: F64, traded: F64 = 0) {
   expect found.rows.size == expected.rooms.size
   expect found.flags.map(flag => flag.fault) == expected.open_points.map(_ => Fault.not_enclosed)
   expect_between(found.outline, expected.outline - slack, expected.outline + slack)
@@ -197,7 +197,7 @@ test "so does one whose walls are in pieces, and each break is reported once" (s
 }
 
 // Tests whether the side's end is at a corner, or is the stem of a tee.
-fn turns_at(grid: GridPlan, side: model.Side, end: (Int, Int)) -> Bool {
+fn turns_at(grid: GridPlan, side: Side, end: (Int, Int)) -> Bool {
   others = grid.sides.filter(other => other != side and other.has_end(end))
   others.size > 0 and others.all(other => other.is_level != side.is_level)
 }
@@ -222,7 +222,7 @@ test "so does one whose walls stop short of their junctions, or just past them" 
   expect_matches(Schedule.of(floor, 250 * millimetre), expected, 50)
 }
 
-fn Placement.draw_slanted(self, patchwork: SlantedPlan, expected: model.Measures) -> Floor {
+fn Placement.draw_slanted(self, patchwork: SlantedPlan, expected: Measures) -> Floor {
   Floor {
     name: "G",
     walls: patchwork.spans.map(span => Wall {

@@ -1,7 +1,7 @@
+import ./helpers/samples { walls }
 import ./links
 import ./pieces { Pieces }
 import ./plan
-import ./samples { walls }
 
 // Areas in these tests are in square metres, to four places.
 fn square_metres(area: Area) -> F64 { F64(Int((area + 100_000_000) / 200_000_000)) / 10_000 }

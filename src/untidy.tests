@@ -2,8 +2,8 @@
 import random
 import vectors { vec2 }
 import ./geometry { Area, Point, Segment, Vector }
+import ./helpers/samples { walls }
 import ./plan { Floor }
-import ./samples { walls }
 import ./schedule { Schedule }
 import ./wall { Wall }
 

@@ -1,9 +1,9 @@
 // Small shapes that several modules' tests share.
-import ./geometry { Point, Segment }
-import ./plan
-import ./report
-import ./schedule { Schedule }
-import ./wall { Wall }
+import ../geometry { Point, Segment }
+import ../plan
+import ../report
+import ../schedule { Schedule }
+import ../wall { Wall }
 
 // On a grid this coarse, segments often overlap, share ends or cross between grid points.
 pub type Coordinate = Int where 0 <= it <= 9

@@ -2,7 +2,7 @@
 // convex bays, with walls along some of their sides. It shares no code with the program.
 import random
 import vectors { vec2 }
-import ./model { Measures, Room }
+import ./grid { Measures, Room }
 import ./shapes { Shape, Spot, direction, spot }
 
 const columns = 3

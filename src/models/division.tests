@@ -1,6 +1,6 @@
 // Adds dividers to the grid model, by flooding its pixels. It shares no code with the program.
 import random
-import ./model { Box, Measures, Pixel, Room, pixel }
+import ./grid { Box, Measures, Pixel, Room, pixel }
 
 // A divider is a box of no width or no height. These run along the sides of bays or near their
 // middles, so that they leave no thin parts, and they meet, cross, overshoot and stop short.
