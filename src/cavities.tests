@@ -2,16 +2,13 @@
 // in millimetres.
 import random
 import vectors { vec2 }
-import ./geometry { Point, Vector }
-import ./helpers/samples { listing, walls }
+import ./geometry { Vector }
+import ./helpers/drawing { box, chain, heading, point_at, ring, snapped, stroke, turned, walls }
+import ./helpers/samples { listing }
 import ./plan { Floor }
 import ./schedule { Schedule }
-import ./untidy { heading, measure, ring, snapped, stroke, turned }
+import ./untidy { measure }
 import ./wall { Wall }
-
-fn box(west: F64, south: F64, east: F64, north: F64, thickness: F64) -> List<Wall> {
-  ring([vec2(west, south), vec2(east, south), vec2(east, north), vec2(west, north)], thickness)
-}
 
 test "a 100 mm cavity is wall at any angle, however it branches" (seed: Int) {
   var rng = random.new(seed), drawn = List<Wall>()
@@ -55,10 +52,6 @@ fn Leaves.depth(self) -> F64 { @apart + @outer / 2 }
 // From a stub to many times the building's size.
 fn garden_length(edit rng: random.Rng) -> F64 { 200 * F64(200).pow(rng.float()) }
 
-fn chain(corners: [Vector], thickness: F64) -> List<Wall> {
-  List.filled_by(corners.size - 1, i => stroke(corners[i], corners[i + 1], thickness))
-}
-
 // The plan has one room, of this size in millimetres over its walls. Rounding to whole millimetres
 // moves its area by less than 0.014 m².
 fn expect_gross(drawn: [Wall], marks: [Vector], size: Vector, edit rng: random.Rng) {
@@ -66,7 +59,7 @@ fn expect_gross(drawn: [Wall], marks: [Vector], size: Vector, edit rng: random.R
   floor = Floor {
     name: "G",
     walls: snapped(turned(drawn, angle), step),
-    marks: marks.map(at => Point { x: 0, y: 0 }.moved(at.rotate(heading(angle)) * 1000)),
+    marks: marks.map(at => point_at(at.rotate(heading(angle)))),
   }
 
   rows = Schedule.of(floor, 10_000).rows

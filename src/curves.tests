@@ -4,13 +4,12 @@
 import random
 import vectors { vec2 }
 import ./gaps
-import ./geometry { Point }
-import ./helpers/samples { walls }
+import ./helpers/drawing { heading, ring, snapped, spot_of, stroke, turned, walls }
 import ./models/shapes { Shape, Spot, direction }
 import ./network { Network }
 import ./plan { Floor }
 import ./schedule { Schedule }
-import ./untidy { heading, measure, ring, snapped, stroke, turned }
+import ./untidy { measure }
 import ./wall { Wall }
 
 // Returns the points of an arc that rounds off the corner between two others.
@@ -34,8 +33,6 @@ fn ell(radius: F64, pieces: Int) -> List<Spot> {
     + rounded_off(corners[2], corners[3], corners[4], radius, pieces)
     + [corners[4], corners[5]]
 }
-
-fn spot_of(point: Point) -> Spot { vec2(F64(point.x), F64(point.y)) / 1000 }
 
 fn body_of(drawn: Wall) -> Shape {
   Shape.strip(spot_of(drawn.line.from), spot_of(drawn.line.to), F64(drawn.thickness) / 1000)

@@ -3,18 +3,19 @@
 import random
 import vectors { vec2 }
 import ./gaps { Gap }
-import ./geometry { Point, Segment }
+import ./geometry { Point }
+import ./helpers/drawing { any_way, heading, micrometres, spot_of, stroke }
 import ./models/shapes { Shape, Spot, spot }
-import ./models/slanted { whole }
 import ./pieces { Pieces }
 import ./plan { Floor, Label }
 import ./schedule { Schedule }
 import ./wall { Wall }
 
-// In millimetres. Every plan here has its label at the origin.
-data Stroke { from: Spot, to: Spot, thickness: F64 }
+// A wall before it's rounded to the grid, in millimetres. Every plan here has its label at the
+// origin.
+data Strip { from: Spot, to: Spot, thickness: F64 }
 
-fn Stroke.body(self) -> Shape { Shape.strip(@from, @to, @thickness) }
+fn Strip.body(self) -> Shape { Shape.strip(@from, @to, @thickness) }
 
 // A way across from one body to another, and how far around the label that goes between their
 // middles.
@@ -54,37 +55,30 @@ fn sealing_gap(bodies: [Shape]) -> Crossing {
   panic("the bodies are all around the label")
 }
 
-fn micrometres(length: F64) -> Int { whole(1000 * length) }
-
-fn point(at: Spot) -> Point { Point { x: micrometres(at.x), y: micrometres(at.y) } }
-
-fn floor_of(strokes: [Stroke]) -> Floor {
-  walls = strokes.map(stroke => Wall {
-    line: Segment { from: point(stroke.from), to: point(stroke.to) },
-    thickness: micrometres(stroke.thickness),
-  })
-
-  labels: List<Label> = [Label { name: "Room", at: Point { x: 0, y: 0 } }]
-  Floor { name: "G", walls, labels }
+fn room_within(strips: [Strip]) -> Floor {
+  Floor {
+    name: "G",
+    walls: strips.map(strip => stroke(strip.from, strip.to, strip.thickness)),
+    labels: [Label { name: "Room", at: Point { x: 0, y: 0 } }],
+  }
 }
 
 // Rounding to the grid changes a gap by less than this many micrometres.
 const blur = 3
 
-fn polar(radius: F64, angle: F64) -> Spot { vec2(angle.cos(), angle.sin()) * radius }
-
 // A ring of walls of any thickness, whose corners point in or out. Each end misses its corner, in
 // any direction.
-fn rough_ring(edit rng: random.Rng) -> List<Stroke> {
+fn rough_ring(edit rng: random.Rng) -> List<Strip> {
   count = rng.between(4, 9)
   corners = List.filled_by(count, i => {
-    polar(3000 + 4000 * rng.float(), (F64(i) + 0.5 * rng.float()) * 6.283 / F64(count))
+    radius = 3000 + 4000 * rng.float()
+    heading((F64(i) + 0.5 * rng.float()) * 360 / F64(count)) * radius
   })
 
   miss = [30.0, 150.0, 400.0][rng.below(3)]
-  List.filled_by(count, i => Stroke {
-    from: corners[i] + polar(miss * rng.float(), 7 * rng.float()),
-    to: corners[(i + 1) % count] + polar(miss * rng.float(), 7 * rng.float()),
+  List.filled_by(count, i => Strip {
+    from: corners[i] + any_way(miss * rng.float(), edit rng),
+    to: corners[(i + 1) % count] + any_way(miss * rng.float(), edit rng),
     thickness: F64(rng.between(10, 400)),
   })
 }
@@ -103,63 +97,61 @@ fn expect_sealed_from(floor: Floor, width: F64) -> List<Gap> {
 
 test "a rough ring is a room just when the tolerance covers its widest gap" (seed: Int) {
   var rng = random.new(seed)
-  strokes = rough_ring(edit rng)
-  widest = sealing_gap(strokes.map(stroke => stroke.body()))
-  reported = expect_sealed_from(floor_of(strokes), widest.width)
+  strips = rough_ring(edit rng)
+  widest = sealing_gap(strips.map(strip => strip.body()))
+  reported = expect_sealed_from(room_within(strips), widest.width)
   least = micrometres(widest.width)
   expect least <= 2 * blur or reported.any(gap => (gap.width - least).abs() <= blur)
 }
 
 // Adds short walls that start near the ring's corners. Some share an end with another wall.
-fn cluttered_ring(edit rng: random.Rng) -> List<Stroke> {
-  var strokes = rough_ring(edit rng)
-  for corner in strokes.map(stroke => stroke.to) {
+fn cluttered_ring(edit rng: random.Rng) -> List<Strip> {
+  var strips = rough_ring(edit rng)
+  for corner in strips.map(strip => strip.to) {
     for _ in 0..rng.below(3) {
-      last = strokes[strokes.size - 1]
-      near = corner + polar(400 * rng.float(), 7 * rng.float())
+      last = strips[strips.size - 1]
+      near = corner + any_way(400 * rng.float(), edit rng)
       from = [near, near, near, corner, last.to][rng.below(5)]
-      to = from + polar(50 + 700 * rng.float(), 7 * rng.float())
-      strokes.push(Stroke { from, to, thickness: F64(rng.between(10, 400)) })
+      to = from + any_way(50 + 700 * rng.float(), edit rng)
+      strips.push(Strip { from, to, thickness: F64(rng.between(10, 400)) })
     }
   }
 
-  strokes
+  strips
 }
 
 // Returns the walls' bodies and the mitres where their centre lines meet, as the program has them.
 fn bodies_of(walls: [Wall]) -> List<Shape> {
-  Pieces.of(walls).all.map(piece => {
-    Shape.of(piece.body.map(corner => spot((corner.x, corner.y)) / 1000))
-  })
+  Pieces.of(walls).all.map(piece => { Shape.of(piece.body.map(corner => spot_of(corner))) })
 }
 
 test "so is one with other walls near its gaps" (seed: Int) {
   var rng = random.new(seed)
-  floor = floor_of(cluttered_ring(edit rng))
+  floor = room_within(cluttered_ring(edit rng))
   widest = sealing_gap(bodies_of(floor.walls))
   reported = expect_sealed_from(floor, widest.width)
 
   // Gaps that one repair closes are reported once, so this may be another at the same junction.
   expect micrometres(widest.width) <= 2 * blur
-    or reported.any(gap => (spot((gap.at.x, gap.at.y)) / 1000 - widest.at).length() < 1500)
+    or reported.any(gap => (spot_of(gap.at) - widest.at).length() < 1500)
 }
 
 test "a nook between two walls stays open, whatever is joined to them from behind" (seed: Int) {
   var rng = random.new(seed)
   (mouth, thickness) = (F64(rng.between(40, 300)), F64(rng.between(100, 600)))
-  (along, gap) = (polar(1, 0.4 + 2.3 * rng.float()), each(-5.0, 5.0))
+  (along, gap) = (heading(22.9 + 131.8 * rng.float()), each(-5.0, 5.0))
 
   // The nook's sides touch at x = -3000. The wall behind is aimed at x = 1500, near its mouth.
   end = vec2(1500.0, 35.0) + along * ((25 + gap + thickness / 2 * along.x.abs()) / along.y)
-  strokes: List<Stroke> = [
-    Stroke { from: vec2(-4000.0, 35.0), to: vec2(5000.0, 35.0), thickness: 50 },
-    Stroke { from: vec2(-3000.0, -10.0), to: vec2(1800.0, -15 - mouth), thickness: 50 },
-    Stroke { from: end, to: end + along * 2000, thickness },
+  strips: List<Strip> = [
+    Strip { from: vec2(-4000.0, 35.0), to: vec2(5000.0, 35.0), thickness: 50 },
+    Strip { from: vec2(-3000.0, -10.0), to: vec2(1800.0, -15 - mouth), thickness: 50 },
+    Strip { from: end, to: end + along * 2000, thickness },
   ]
 
-  turn = polar(1, 7 * rng.float())
-  floor = floor_of(strokes.map(stroke => {
-    Stroke { ..stroke, from: stroke.from.rotate(turn), to: stroke.to.rotate(turn) }
+  turn = heading(360 * rng.float())
+  floor = room_within(strips.map(strip => {
+    Strip { ..strip, from: strip.from.rotate(turn), to: strip.to.rotate(turn) }
   }))
 
   expect Schedule.of(floor, 10_000).flags.map(flag => flag.fault) == [:not_enclosed]
@@ -168,15 +160,17 @@ test "a nook between two walls stays open, whatever is joined to them from behin
 
 test "with no gap to close, what divides one space from another is all within walls" (seed: Int) {
   var rng = random.new(seed)
-  floor = floor_of(if each(true, false) { cluttered_ring(edit rng) } else { scribble(edit rng) })
+  floor = room_within(
+    if each(true, false) { cluttered_ring(edit rng) } else { scribble_around_label(edit rng) }
+  )
   closed = gaps.close(floor.walls, 0)
 
   // Lengthening a wall can take a mitre away, and a link then keeps what that had joined.
   bodies = bodies_of(closed.walls) + bodies_of(floor.walls)
   for link in closed.links {
-    (from, to) = (spot((link.from.x, link.from.y)), spot((link.to.x, link.to.y)))
+    (from, to) = (spot_of(link.from), spot_of(link.to))
     for step in 1..20 {
-      at = from.mix(to, F64(step) / 20) / 1000
+      at = from.mix(to, F64(step) / 20)
       expect bodies.any(body => body.holds(at) or (body.nearest_to(at) - at).length() < 0.005)
     }
   }
@@ -252,9 +246,9 @@ test "closing a gap at a corner doesn't open what its mitre had sealed" {
 // Walls that cross in any way, on the four sides of the label. They're 1.5 m from it and the first
 // on each side is long, so the label isn't itself in a gap. On a grid, they often overlap, share
 // their ends, and have gaps of just the same width.
-fn scribble(edit rng: random.Rng) -> List<Stroke> {
+fn scribble_around_label(edit rng: random.Rng) -> List<Strip> {
   step = [1, 100, 300][rng.below(3)]
-  var strokes = List<Stroke>()
+  var strips = List<Strip>()
   for quarter in 0..4 {
     for number in 0..rng.between(1, 4) {
       var ends = List.filled_by(2, end => {
@@ -267,17 +261,17 @@ fn scribble(edit rng: random.Rng) -> List<Stroke> {
       for _ in 0..quarter { ends = ends.map(((x, y)) => (-y, x)) }
       thickness = F64(100 * rng.between(1, 3))
       if ends[0] != ends[1] {
-        strokes.push(Stroke { from: spot(ends[0]), to: spot(ends[1]), thickness })
+        strips.push(Strip { from: spot(ends[0]), to: spot(ends[1]), thickness })
       }
     }
   }
 
-  strokes
+  strips
 }
 
 test "so is a room in a scribble" (seed: Int) {
   var rng = random.new(seed)
-  floor = floor_of(scribble(edit rng))
+  floor = room_within(scribble_around_label(edit rng))
   _ = expect_sealed_from(floor, sealing_gap(bodies_of(floor.walls)).width)
 }
 
@@ -294,17 +288,17 @@ test "a duct whose only gap is reported closed is measured" {
 
 // A room's south wall stops at (0, -3000), and the last of the `others` carries on from near there.
 // At any angle, the room has to be enclosed from the model's tolerance upward, and not below it.
-fn expect_south_side_sealed(others: [Stroke], edit rng: random.Rng) {
+fn expect_south_side_sealed(others: [Strip], edit rng: random.Rng) {
   rest = [
     (vec2(-4000 + 90 * rng.float(), -3000.0), spot((0, -3000))),
     (others[others.size - 1].to, spot((5000, 4000))),
     (spot((5000, 4000)), spot((-4000, 4000))),
     (spot((-4000, 4000)), spot((-4000, -3000))),
-  ].map(((from, to)) => Stroke { from, to, thickness: 200 })
+  ].map(((from, to)) => Strip { from, to, thickness: 200 })
 
-  turn = polar(1, 7 * rng.float())
-  floor = floor_of((rest + others).map(stroke => {
-    Stroke { ..stroke, from: stroke.from.rotate(turn), to: stroke.to.rotate(turn) }
+  turn = heading(360 * rng.float())
+  floor = room_within((rest + others).map(strip => {
+    Strip { ..strip, from: strip.from.rotate(turn), to: strip.to.rotate(turn) }
   }))
 
   width = sealing_gap(bodies_of(floor.walls)).width
@@ -314,20 +308,17 @@ fn expect_south_side_sealed(others: [Stroke], edit rng: random.Rng) {
 
 test "a splayed wall is joined to the face of one that's lengthened" (seed: Int) {
   var rng = random.new(seed)
-  (along, gap) = (polar(1, -0.05 - 0.2 * rng.float()), 10 * rng.float())
+  (along, gap) = (heading(-2.86 - 11.47 * rng.float()), 10 * rng.float())
   from = vec2(-3500 * rng.float(), -3100 - gap - 100 * along.x)
-  fin = Stroke { from: spot((50, -3000)), to: spot((50, -2500)), thickness: 200 }
-  expect_south_side_sealed(
-    [fin, Stroke { from, to: from + along * 7000, thickness: 200 }],
-    edit rng,
-  )
+  fin = Strip { from: spot((50, -3000)), to: spot((50, -2500)), thickness: 200 }
+  expect_south_side_sealed([fin, Strip { from, to: from + along * 7000, thickness: 200 }], edit rng)
 }
 
 test "a wall that barely touches one that's lengthened stays joined to it" (seed: Int) {
   var rng = random.new(seed)
-  along = polar(1, each(0.0, -0.1))
+  along = heading(each(0.0, -5.73))
   from = vec2(-3500 * rng.float(), -3100 - 0.004 * rng.float() - 100 * along.x)
-  expect_south_side_sealed([Stroke { from, to: from + along * 7000, thickness: 200 }], edit rng)
+  expect_south_side_sealed([Strip { from, to: from + along * 7000, thickness: 200 }], edit rng)
 }
 
 test "a gap stays closed though another repair turns the wall beyond it" {
@@ -360,31 +351,31 @@ test "a gap stays closed though another repair takes away the mitre beyond it" {
 }
 
 // A stub that's a little beyond the end of the south wall, which is lengthened to meet it.
-fn stub_ahead(thickness: F64, edit rng: random.Rng) -> Stroke {
+fn stub_ahead(thickness: F64, edit rng: random.Rng) -> Strip {
   x = thickness / 2 + 1 + 4 * rng.float()
-  Stroke { from: vec2(x, -2980 + 80 * rng.float()), to: vec2(x, -2200.0), thickness }
+  Strip { from: vec2(x, -2980 + 80 * rng.float()), to: vec2(x, -2200.0), thickness }
 }
 
 test "a wall that's grazed in passing is joined" (seed: Int) {
   var rng = random.new(seed)
   from = vec2(5 + 5 * rng.float(), -3200.001 - 0.003 * rng.float())
-  others = [stub_ahead(200, edit rng), Stroke { from, to: from + polar(3000, 0), thickness: 200 }]
+  others = [stub_ahead(200, edit rng), Strip { from, to: from + spot((3000, 0)), thickness: 200 }]
   expect_south_side_sealed(others, edit rng)
 }
 
 test "a mitre that's clipped in passing is joined, whatever else meets its corner" (seed: Int) {
   var rng = random.new(seed)
   corner = vec2(5 + 5 * rng.float(), -3241 + 30 * rng.float())
-  aside = polar(1, 3.7 * rng.float() - 0.3)
+  aside = heading(212.1 * rng.float() - 17.2)
   others = [
     stub_ahead(600, edit rng),
-    Stroke {
+    Strip {
       from: corner + aside * (5 + 145 * rng.float()),
       to: corner + aside * 220,
       thickness: 30,
     },
-    Stroke { from: corner, to: corner + spot((-400, -400)), thickness: 200 },
-    Stroke { from: corner, to: corner + spot((2000, -2000)), thickness: 200 },
+    Strip { from: corner, to: corner + spot((-400, -400)), thickness: 200 },
+    Strip { from: corner, to: corner + spot((2000, -2000)), thickness: 200 },
   ]
   expect_south_side_sealed(others, edit rng)
 }

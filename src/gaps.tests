@@ -1,4 +1,5 @@
-import ./helpers/samples { segment, walls }
+import ./helpers/drawing { walls }
+import ./helpers/samples { segment }
 
 fn widths(lines: Str, tolerance: Int = 20_000) -> List<Int> {
   close(walls(lines), tolerance).gaps.map(gap => gap.width)

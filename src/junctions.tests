@@ -1,5 +1,5 @@
 import ./gaps
-import ./helpers/samples { walls }
+import ./helpers/drawing { walls }
 
 fn neaten(drawn: [Wall]) -> List<Wall> { gaps.close(drawn, 0).walls }
 

@@ -2,7 +2,8 @@
 // sizes, which are in millimetres.
 import random
 import vectors { vec2 }
-import ./untidy { heading, measure, snapped, stroke, turned }
+import ./helpers/drawing { heading, snapped, stroke, turned }
+import ./untidy { measure }
 import ./wall { Wall }
 
 test "lined corners are whole at any angle, whichever wall stops at the other's face" (seed: Int) {

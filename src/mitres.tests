@@ -1,4 +1,5 @@
-import ./helpers/samples { rectangle, walls }
+import ./helpers/drawing { walls }
+import ./helpers/samples { rectangle }
 
 fn corner_bodies(lines: Str) -> List<List<Point>> {
   corners(Network.of(walls(lines), [])).map(corner => corner.body.sorted())

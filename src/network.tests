@@ -1,4 +1,5 @@
-import ./helpers/samples { rectangle, walls }
+import ./helpers/drawing { walls }
+import ./helpers/samples { rectangle }
 
 test "overlapping walls are as thick as the thickest" {
   network = Network.of(walls("0 0 9 0 2; 9 0 0 0 4"), [])

@@ -1,4 +1,4 @@
-import ./helpers/samples { walls }
+import ./helpers/drawing { walls }
 
 test "a corner is a piece too" {
   solids = Pieces.of(walls("0 0 9 0 2; 0 0 0 9 2; -1.3 -1.4 -9 -1.4 0.002"))

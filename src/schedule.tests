@@ -1,6 +1,7 @@
 import random
 import vectors { vec2 }
 import ./geometry { sides }
+import ./helpers/drawing { heading, stretch }
 import ./helpers/samples { SmallPoint, SmallSegment, rectangle }
 import ./models/division
 import ./models/grid { GridPlan, Measures, Side }
@@ -10,12 +11,12 @@ import ./wall { Wall }
 
 const square_millimetre = 2 * millimetre * millimetre
 
-// Where a grid plan is put: turned about its origin, which is then moved.
+// Where a grid plan is put: turned by so many degrees about its origin, which is then moved.
 data Placement { angle: F64 = 0, origin: Point = Point { x: 0, y: 0 } }
 
 fn Placement.point(self, at: (Int, Int)) -> Point {
   offset = vec2(F64(at.0 * millimetre), F64(at.1 * millimetre))
-  @origin.moved(offset.rotate(vec2(@angle.cos(), @angle.sin())))
+  @origin.moved(offset.rotate(heading(@angle)))
 }
 
 // Gives each room the model's number as its name, and labels each open bay too.
@@ -88,7 +89,7 @@ test "so does one at any angle, far from the origin" (seed: Int) {
   expected = grid.measure()
   var rng = random.stream(seed, 1)
   placement = Placement {
-    angle: 7 * rng.float(),
+    angle: 360 * rng.float(),
     origin: Point { x: 9_000_000_000_000, y: -123_456_789 },
   }
 
@@ -122,7 +123,7 @@ test "so does one with both courtyards and dividers" (seed: Int) {
 fn expect_divided_as_model(grid: GridPlan, edit rng: random.Rng) {
   lines = division.random_dividers(edit rng)
   expected = division.divide(grid.measure(), lines)
-  placement = Placement { angle: if rng.chance(0.3) { 0 } else { 7 * rng.float() } }
+  placement = Placement { angle: if rng.chance(0.3) { 0 } else { 360 * rng.float() } }
   var floor = placement.draw(grid, expected)
   for line in lines {
     short = [0, 0, 3, 7][rng.below(4)]
@@ -140,7 +141,7 @@ test "a wall at any slant is joined to a divider's side just if it's within the 
   seed: Int,
 ) {
   var rng = random.new(seed)
-  placement = Placement { angle: 7 * rng.float() }
+  placement = Placement { angle: 360 * rng.float() }
   corners = [(0, 0), (8000, 0), (8000, 6000), (0, 6000)].map(at => placement.point(at))
   (lean, thickness) = (rng.below(2) * rng.between(-3000, 3000), rng.between(50, 400))
   stem = Segment { from: placement.point((4000 + lean, 0)), to: placement.point((4000, 3000)) }
@@ -189,7 +190,7 @@ test "so does one whose walls are in pieces, and each break is reported once" (s
   grid = GridPlan.from_seed(seed)
   expected = grid.measure()
   var rng = random.stream(seed, 1)
-  var floor = Placement { angle: 7 * rng.float() }.draw(grid, expected)
+  var floor = Placement { angle: 360 * rng.float() }.draw(grid, expected)
   breaks = roughen(edit floor, edit rng)
   found = Schedule.of(floor, 10 * millimetre)
   expect_matches(found, expected, 50)
@@ -206,7 +207,7 @@ test "so does one whose walls stop short of their junctions, or just past them" 
   grid = GridPlan.from_seed(seed)
   expected = grid.measure()
   var rng = random.stream(seed, 1)
-  var floor = Placement { angle: 7 * rng.float() }.draw(grid, expected)
+  var floor = Placement { angle: 360 * rng.float() }.draw(grid, expected)
   for i, side in grid.sides {
     edit rough = floor.walls[i]
     step = rough.direction() * F64(millimetre)
@@ -242,7 +243,7 @@ test "slanted walls and voids of any shape measure as their model does" (seed: I
   patchwork = SlantedPlan.from_seed(seed, each(Pattern.all))
   expected = patchwork.measure()
   var rng = random.stream(seed, 1)
-  floor = Placement { angle: 7 * rng.float() }.draw_slanted(patchwork, expected)
+  floor = Placement { angle: 360 * rng.float() }.draw_slanted(patchwork, expected)
   found = Schedule.of(floor, 10 * millimetre)
   expect_matches(found, expected, slanted_slack)
   expect found.closed_gaps.is_empty()
@@ -252,17 +253,8 @@ test "so do slanted courtyards" (seed: Int) {
   var patchwork = SlantedPlan.from_seed(seed, each(Pattern.all)), rng = random.stream(seed, 1)
   for _ in 0..rng.between(1, 2) { patchwork.marked.push(rng.below(patchwork.bays.size)) }
   expected = patchwork.measure()
-  floor = Placement { angle: 7 * rng.float() }.draw_slanted(patchwork, expected)
+  floor = Placement { angle: 360 * rng.float() }.draw_slanted(patchwork, expected)
   expect_matches(Schedule.of(floor, 10 * millimetre), expected, slanted_slack)
-}
-
-// Returns the wall between two fractions of its length.
-fn Wall.stretch(self, start: F64, end: F64) -> Wall {
-  run = @line.from.vector_to(@line.to)
-  Wall {
-    ..self,
-    line: Segment { from: @line.from.moved(run * start), to: @line.from.moved(run * end) },
-  }
 }
 
 // Turning a plan rounds both sides of a break to the grid, which changes it by less than this.
@@ -277,11 +269,11 @@ test "breaks just within any tolerance are closed, and those just over it stay o
   }
 
   expected = patchwork.measure()
-  var floor = Placement { angle: 7 * rng.float() }.draw_slanted(patchwork, expected)
+  var floor = Placement { angle: 360 * rng.float() }.draw_slanted(patchwork, expected)
   var broken = List<Wall>(), narrow = List<Point>()
   for i, whole in floor.walls {
     half = F64(widths[i]) / whole.line.length() / 2
-    broken.extend([whole.stretch(0, 0.5 - half), whole.stretch(0.5 + half, 1)])
+    broken.extend([stretch(whole, 0, 0.5 - half), stretch(whole, 0.5 + half, 1)])
     if widths[i] <= tolerance { narrow.push(whole.line.middle()) }
   }
 
@@ -317,11 +309,11 @@ test "so do walls that are in several leaves for part of their length" (seed: In
   patchwork = SlantedPlan.from_seed(seed, :quadrilaterals)
   expected = patchwork.measure()
   var rng = random.stream(seed, 1)
-  var floor = Placement { angle: 7 * rng.float() }.draw_slanted(patchwork, expected)
+  var floor = Placement { angle: 360 * rng.float() }.draw_slanted(patchwork, expected)
   var drawn = List<Wall>()
   for whole in floor.walls {
-    drawn.extend([whole.stretch(0, 0.4), whole.stretch(0.6, 1)])
-    drawn.extend(leaves_of(whole.stretch(0.4, 0.6), edit rng))
+    drawn.extend([stretch(whole, 0, 0.4), stretch(whole, 0.6, 1)])
+    drawn.extend(leaves_of(stretch(whole, 0.4, 0.6), edit rng))
   }
 
   floor.walls = drawn
@@ -344,7 +336,7 @@ test "so do rooms that each have walls of their own, within an outer skin" (seed
   half = rng.between(80, 150)
   patchwork = SlantedPlan.fully_walled(edit rng, 2 * half)
   expected = patchwork.measure()
-  placement = Placement { angle: 7 * rng.float() }
+  placement = Placement { angle: 360 * rng.float() }
   var floor = Floor { ..placement.draw_slanted(patchwork, expected), walls: [] }
   for corners in patchwork.bays.map(bay => bay.corners) + [patchwork.perimeter().reversed()] {
     thickness = millimetre * (half + [-40, -15, 0, 0, 15][rng.below(5)])
@@ -372,7 +364,7 @@ test "so does a slanted partition whose leaves each run into the outside walls" 
   outside = Bay { corners: patchwork.perimeter() }.sides()
   patchwork.spans = outside.map(((from, to)) => Span { from, to, thickness: 400 }) + [partition]
   expected = patchwork.measure()
-  var floor = Placement { angle: 7 * rng.float() }.draw_slanted(patchwork, expected)
+  var floor = Placement { angle: 360 * rng.float() }.draw_slanted(patchwork, expected)
   whole = floor.walls.pop() else panic("the partition is last")
   floor.walls.extend(leaves_of(whole, edit rng))
   found = Schedule.of(floor, each(0, 10 * millimetre))
@@ -453,8 +445,8 @@ fn marked_scribble(edit rng: random.Rng) -> Floor {
     match rng.below(10) {
       0 => floor.dividers.push(Segment { from: body[0], to: body[1] })
       1 => floor.dividers.push(Segment { from: body[0], to: random_point(edit rng) })
-      2 => floor.openings.bare.push(each.stretch(1, 1.5).line)
-      3 => floor.openings.sized.push(each.stretch(-0.5, 0))
+      2 => floor.openings.bare.push(stretch(each, 1, 1.5).line)
+      3 => floor.openings.sized.push(stretch(each, -0.5, 0))
       else => {}
     }
   }

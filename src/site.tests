@@ -2,10 +2,11 @@
 // stop short of their corners. Their areas are worked out from their sizes, in millimetres.
 import random
 import vectors { vec2 }
+import ./helpers/drawing { heading, snapped, stroke, turned }
 import ./plan
 import ./schedule { Schedule }
 import ./units { area_text, hundredths }
-import ./untidy { heading, measure, snapped, stroke, turned }
+import ./untidy { measure }
 import ./wall { Wall }
 
 fn uniform(edit rng: random.Rng, low: F64, high: F64) -> F64 { low + (high - low) * rng.float() }

@@ -1,4 +1,4 @@
-import ./helpers/samples { walls }
+import ./helpers/drawing { walls }
 import ./links
 import ./pieces { Pieces }
 import ./plan

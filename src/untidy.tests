@@ -1,8 +1,8 @@
 // What's done to join an untidy drawing up mustn't change its areas by more than the untidiness.
 import random
 import vectors { vec2 }
-import ./geometry { Area, Point, Segment, Vector }
-import ./helpers/samples { walls }
+import ./geometry { Area, Segment }
+import ./helpers/drawing { any_way, heading, stroke, turned, walls }
 import ./plan { Floor }
 import ./schedule { Schedule }
 import ./wall { Wall }
@@ -25,46 +25,6 @@ const hut = "0 0 4000 0 400; 4000 0 4000 3000 400; 4000 3000 0 3000 400; 0 3000 
 test "a pier that's 5 mm off a wall counts for just itself and that slit" {
   expect areas("{hut}; 1500 405 2500 405 400") == [(8.955, 14.96)]
   expect areas("{hut}; 1500 -405 2500 -405 400") == [(9.36, 15.365)]
-}
-
-// In millimetres.
-pub fn stroke(from: Vector, to: Vector, thickness: F64) -> Wall {
-  origin = Point { x: 0, y: 0 }
-  Wall {
-    line: Segment { from: origin.moved(from * 1000), to: origin.moved(to * 1000) },
-    thickness: geometry.rounded(thickness * 1000),
-  }
-}
-
-pub fn heading(degrees: F64) -> Vector {
-  vec2(degrees.to_radians().cos(), degrees.to_radians().sin())
-}
-
-pub fn turned(drawn: [Wall], degrees: F64) -> List<Wall> {
-  drawn.map(each => {
-    [from, to] = [each.line.from, each.line.to].map(end => {
-      vec2(F64(end.x), F64(end.y)).rotate(heading(degrees)) / 1000
-    }) else panic("a wall has two ends")
-
-    stroke(from, to, F64(each.thickness) / 1000)
-  })
-}
-
-// Rounds the walls' ends to `step` micrometres, and leaves out any that then have no length.
-pub fn snapped(drawn: [Wall], step: Int) -> List<Wall> {
-  drawn.filter_map(each => {
-    [from, to] = each.line.ends().map(end => Point {
-      x: step * geometry.rounded(F64(end.x) / F64(step)),
-      y: step * geometry.rounded(F64(end.y) / F64(step)),
-    }) else panic("a wall has two ends")
-
-    if from == to { none } else { Wall { ..each, line: Segment { from, to } } }
-  })
-}
-
-// Returns a wall from each corner to the next, and from the last to the first.
-pub fn ring(corners: [Vector], thickness: F64) -> List<Wall> {
-  List.filled_by(corners.size, i => stroke(corners[i], corners[(i + 1) % corners.size], thickness))
 }
 
 // Both plans have the same rooms, whose areas agree to within `slack` square metres.
@@ -105,8 +65,8 @@ test "an outer leaf counts though it's 0.01 mm out of true" {
 // Moves each end by up to `miss` millimetres, in any direction.
 fn jittered(drawn: [Wall], miss: F64, edit rng: random.Rng) -> List<Wall> {
   drawn.map(each => {
-    from = each.line.from.moved(heading(360 * rng.float()) * (1000 * miss * rng.float()))
-    to = each.line.to.moved(heading(360 * rng.float()) * (1000 * miss * rng.float()))
+    from = each.line.from.moved(any_way(1000 * miss * rng.float(), edit rng))
+    to = each.line.to.moved(any_way(1000 * miss * rng.float(), edit rng))
     Wall { ..each, line: Segment { from, to } }
   })
 }

@@ -1,4 +1,4 @@
-import ./helpers/samples { walls }
+import ./helpers/drawing { walls }
 
 test "walls make a corner from about 14.5 degrees, though they're still within 15" {
   // These are at 14.47, 14.48, 14.99 and 15.01 degrees.

@@ -3,7 +3,6 @@ import ../geometry { Point, Segment }
 import ../plan
 import ../report
 import ../schedule { Schedule }
-import ../wall { Wall }
 
 // On a grid this coarse, segments often overlap, share ends or cross between grid points.
 pub type Coordinate = Int where 0 <= it <= 9
@@ -25,13 +24,6 @@ pub fn rectangle(left: Int, bottom: Int, right: Int, top: Int) -> List<Point> {
     Point { x: right, y: top },
     Point { x: left, y: top },
   ]
-}
-
-// Returns the walls in these lines of a plan, which are separated by semicolons and have no
-// keyword.
-pub fn walls(lines: Str) -> List<Wall> {
-  text = "floor G\nwall " + lines.replace(";", "\nwall ")
-  plan.parse(text)[0].walls catch _ { panic("a test's walls are well formed") }
 }
 
 // Its floor is 7.7 m by 4.7 m, from (150, 150).
