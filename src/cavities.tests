@@ -4,10 +4,9 @@ import random
 import vectors { vec2 }
 import ./geometry { Vector }
 import ./helpers/drawing { box, chain, heading, point_at, ring, snapped, stroke, turned, walls }
-import ./helpers/samples { listing }
+import ./helpers/measuring { listing, measure, usual_tolerance }
 import ./plan { Floor }
 import ./schedule { Schedule }
-import ./untidy { measure }
 import ./wall { Wall }
 
 test "a 100 mm cavity is wall at any angle, however it branches" (seed: Int) {
@@ -62,7 +61,7 @@ fn expect_gross(drawn: [Wall], marks: [Vector], size: Vector, edit rng: random.R
     marks: marks.map(at => point_at(at.rotate(heading(angle)))),
   }
 
-  rows = Schedule.of(floor, 10_000).rows
+  rows = Schedule.of(floor, usual_tolerance).rows
   slack = if step == 1 { 0.001 } else { 0.014 }
   expect rows.size == 1
   expect (F64(Int(rows[0].areas.gross)) / 2e12 - size.x * size.y / 1e6).abs() < slack

@@ -5,11 +5,12 @@ import random
 import vectors { vec2 }
 import ./gaps
 import ./helpers/drawing { heading, ring, snapped, spot_of, stroke, turned, walls }
+import ./helpers/measuring { measure, usual_tolerance }
 import ./models/shapes { Shape, Spot, direction }
 import ./network { Network }
 import ./plan { Floor }
 import ./schedule { Schedule }
-import ./untidy { measure }
+import ./units { millimetre }
 import ./wall { Wall }
 
 // Returns the points of an arc that rounds off the corner between two others.
@@ -74,7 +75,7 @@ test "a rounded corner has just the wall that its mitred pieces cover" (seed: In
   expect found.size == 1
   expect (found[0].0 - net).abs() < 0.0002
   expect (found[0].1 - gross).abs() < 0.0002
-  expect Schedule.of(Floor { name: "G", walls: drawn }, 50_000).closed_gaps.is_empty()
+  expect Schedule.of(Floor { name: "G", walls: drawn }, 50 * millimetre).closed_gaps.is_empty()
 }
 
 test "a wall that runs into a rounded corner, or stops at its face, takes none away" (seed: Int) {
@@ -104,7 +105,7 @@ test "a curve's network grows no faster than its pieces" (seed: Int) {
   column = List.filled_by(pieces, i => heading(360 * F64(i) / F64(pieces)) * radius)
   neat = ring(each(column, ell(radius, pieces / 2)), thickness)
   drawn = snapped(turned(neat, 360 * rng.float()), [1, 1000][rng.below(2)])
-  closed = gaps.close(drawn, 10_000)
+  closed = gaps.close(drawn, usual_tolerance)
   expect Network.of(closed.walls, closed.links).graph.edges.size <= 2 * drawn.size
 }
 

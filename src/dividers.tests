@@ -1,12 +1,18 @@
-import ./helpers/samples { hall, listing }
+import ./helpers/measuring { listing, usual_tolerance }
+import ./helpers/samples { hall }
+import ./units { millimetre }
 
-// Returns how many spaces these lines make of the hall, and the widths of the gaps that are listed.
-fn outcome(lines: Str, tolerance: Int = 10) -> (Int, List<Text>) {
+// Returns how many spaces these lines make of the hall, and the width and place of each listed gap.
+fn placed(lines: Str, tolerance: Int = usual_tolerance) -> (Int, List<Text>) {
   printed = listing("{hall}; {lines}", tolerance)
-  widths: List<Text> =
-    printed.filter_map(line => { "{(try line.strip_prefix("Closed a gap of ")).cut(' ').0}" })
+  listed: List<Text> = printed.filter_map(line => { "{try line.strip_prefix("Closed a gap of ")}" })
+  (printed.count(line => line.starts_with("(unlabeled")), listed)
+}
 
-  (printed.count(line => line.starts_with("(unlabeled")), widths)
+// Like `placed`, but with just the widths.
+fn outcome(lines: Str, tolerance: Int = usual_tolerance) -> (Int, List<Text>) {
+  (spaces, listed) = placed(lines, tolerance)
+  (spaces, listed.map(gap => { "{gap.cut(' ').0}" }))
 }
 
 test "a divider's gap is closed only if it's within the tolerance" {
@@ -46,9 +52,9 @@ test "a wall's gap isn't listed again for a divider that ends beside it" {
 }
 
 test "a wide tolerance closes the same gap, and doesn't reach through a wall" {
-  expect outcome("divider 0 900 742 158", each(10, 1000)) == (2, ["8"])
+  expect outcome("divider 0 900 742 158", each(10, 1000) * millimetre) == (2, ["8"])
   lines = "wall 4000 0 4000 5000 100; divider 0 2500 4000 2500; divider 4400 0 4400 5000"
-  expect outcome(lines, 500) == (4, [])
+  expect outcome(lines, 500 * millimetre) == (4, [])
 }
 
 test "a divider that ends between two walls is joined to both" {
@@ -70,16 +76,9 @@ test "the slit behind a divider that's out of true takes no wall from its room" 
 
 test "no wall is lengthened or mitred for a divider" {
   stub = "{hall}; wall 3000 0 3000 2000 400"
-  expect listing("{stub}; divider 3000 2300 3000 5000", 400)[..2]
-    == listing("{stub}; divider 3000 2000 3000 5000", 400)
+  expect listing("{stub}; divider 3000 2300 3000 5000", 400 * millimetre)[..2]
+    == listing("{stub}; divider 3000 2000 3000 5000", 400 * millimetre)
   expect listing("{stub}; divider 3000 2000 5000 2000")[..1] == listing(stub)
-}
-
-// Like `outcome`, but says where each gap is too.
-fn placed(lines: Str, tolerance: Int = 10) -> (Int, List<Text>) {
-  printed = listing("{hall}; {lines}", tolerance)
-  places: List<Text> = printed.filter_map(line => { "{try line.strip_prefix("Closed a gap of ")}" })
-  (printed.count(line => line.starts_with("(unlabeled")), places)
 }
 
 const across = "divider 0 3000 8000 3000"
@@ -91,7 +90,7 @@ test "a gap at a divider's side is closed only if it's within the tolerance" {
   expect placed("{across}; {kind} 4000 0 4000 2990 100") == (3, ["10 mm at (4000, 2995)"])
   expect placed("{across}; {kind} 4000 0 4000 2989.999 100") == (2, [])
   expect placed("{across}; {kind} 4000 0 4000 2999.998 100") == (3, [])
-  expect placed("{across}; {stem}", each(5, 1000)) == (3, at_centre)
+  expect placed("{across}; {stem}", each(5, 1000) * millimetre) == (3, at_centre)
 }
 
 test "at a slant, it's closed from the wall's nearer corner" {
@@ -104,7 +103,7 @@ test "a wall between two dividers is joined to both" {
 }
 
 test "a wall that overshoots a divider has no gap" {
-  expect placed("{across}; wall 4000 0 4000 3005 100", each(10, 1000)) == (3, [])
+  expect placed("{across}; wall 4000 0 4000 3005 100", each(10, 1000) * millimetre) == (3, [])
 }
 
 test "an end that meets something else has no gap to a divider's side" {
@@ -120,7 +119,8 @@ test "a gap that's as near to a divider's end is closed from there" {
 }
 
 test "a gap at a side is listed once, if the divider stops just past it or is drawn twice" {
-  expect placed("{stem}; divider 0 3000 {each(4055, 4300)} 3000", each(10, 400)) == (2, at_centre)
+  expect placed("{stem}; divider 0 3000 {each(4055, 4300)} 3000", each(10, 400) * millimetre)
+    == (2, at_centre)
   expect placed("{stem}; divider 0 3000 5000 3000; divider 3000 3000 8000 3000") == (3, at_centre)
 }
 

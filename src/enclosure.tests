@@ -5,10 +5,12 @@ import vectors { vec2 }
 import ./gaps { Gap }
 import ./geometry { Point }
 import ./helpers/drawing { any_way, heading, micrometres, spot_of, stroke }
+import ./helpers/measuring { flagged, usual_tolerance }
 import ./models/shapes { Shape, Spot, spot }
 import ./pieces { Pieces }
 import ./plan { Floor, Label }
 import ./schedule { Schedule }
+import ./units { millimetre }
 import ./wall { Wall }
 
 // A wall before it's rounded to the grid, in millimetres. Every plan here has its label at the
@@ -154,7 +156,7 @@ test "a nook between two walls stays open, whatever is joined to them from behin
     Strip { ..strip, from: strip.from.rotate(turn), to: strip.to.rotate(turn) }
   }))
 
-  expect Schedule.of(floor, 10_000).flags.map(flag => flag.fault) == [:not_enclosed]
+  expect Schedule.of(floor, usual_tolerance).flags.map(flag => flag.fault) == [:not_enclosed]
   expect Schedule.of(floor, micrometres(mouth + 1)).flags.is_empty()
 }
 
@@ -176,10 +178,6 @@ test "with no gap to close, what divides one space from another is all within wa
   }
 }
 
-fn flagged(lines: Str, tolerance: Int) -> List<Text> {
-  Schedule.of(plan.parse("floor G\n{lines}")[0], tolerance).flags.map(flag => flag.label.name)
-}
-
 test "closing a corner's gap doesn't close a wider one beside it" {
   // The hut's corner is 5 mm open. The annex stops 104 mm from the hut, where that corner would be.
   lines = """
@@ -192,9 +190,9 @@ test "closing a corner's gap doesn't close a wider one beside it" {
     room 2000 1500 Hut
     room -1500 1500 Annex
     """
-  expect flagged(lines, 4999) == ["Annex", "Hut"]
-  expect flagged(lines, each(5000, 103_999)) == ["Annex"]
-  expect flagged(lines, 104_000).is_empty()
+  expect flagged(lines, 5 * millimetre - 1) == ["Annex", "Hut"]
+  expect flagged(lines, each(5 * millimetre, 104 * millimetre - 1)) == ["Annex"]
+  expect flagged(lines, 104 * millimetre).is_empty()
 }
 
 test "joining a fin to the end of a partition doesn't close the doorway there" {
@@ -209,8 +207,8 @@ test "joining a fin to the end of a partition doesn't close the doorway there" {
     room 1000 1000 South
     room 1000 5000 North
     """
-  expect flagged(lines, each(0, 619_999)) == ["North", "South"]
-  expect flagged(lines, 620_000).is_empty()
+  expect flagged(lines, each(0, 620 * millimetre - 1)) == ["North", "South"]
+  expect flagged(lines, 620 * millimetre).is_empty()
 }
 
 test "closing a gap doesn't close a wider one between walls that touch somewhere else" {
@@ -227,7 +225,7 @@ test "closing a gap doesn't close a wider one between walls that touch somewhere
     room 1000 1000 South
     room 4500 2920 Nook
     """
-  expect flagged(lines, each(0, 10_000)) == ["Nook", "South"]
+  expect flagged(lines, each(0, 10 * millimetre)) == ["Nook", "South"]
 }
 
 test "closing a gap at a corner doesn't open what its mitre had sealed" {
@@ -240,7 +238,7 @@ test "closing a gap at a corner doesn't open what its mitre had sealed" {
     wall 4000 0 -2469.634 5074.794 200
     room 0 0 Room
     """
-  expect flagged(lines, each(0, 125_000, 300_000)).is_empty()
+  expect flagged(lines, each(0, 125 * millimetre, 300 * millimetre)).is_empty()
 }
 
 // Walls that cross in any way, on the four sides of the label. They're 1.5 m from it and the first
@@ -282,8 +280,8 @@ test "a duct whose only gap is reported closed is measured" {
     wall 4945 2725 920 3677 300
     room 4600 3150 Duct
     """
-  expect flagged(lines, 374_000) == ["Duct"]
-  expect flagged(lines, 400_000).is_empty()
+  expect flagged(lines, 374 * millimetre) == ["Duct"]
+  expect flagged(lines, 400 * millimetre).is_empty()
 }
 
 // A room's south wall stops at (0, -3000), and the last of the `others` carries on from near there.
@@ -332,7 +330,7 @@ test "a gap stays closed though another repair turns the wall beyond it" {
     wall -4888.878 2845.852 -3101.231 -3922.036 200
     room 0 0 Room
     """
-  expect flagged(lines, 100_000).is_empty()
+  expect flagged(lines, 100 * millimetre).is_empty()
 }
 
 test "a gap stays closed though another repair takes away the mitre beyond it" {
@@ -347,7 +345,7 @@ test "a gap stays closed though another repair takes away the mitre beyond it" {
     wall 5656.79 -27.057 730.774 4946.309 200
     room 0 0 Room
     """
-  expect flagged(lines, 10_000).is_empty()
+  expect flagged(lines, 10 * millimetre).is_empty()
 }
 
 // A stub that's a little beyond the end of the south wall, which is lengthened to meet it.
@@ -391,6 +389,6 @@ test "a wall isn't lengthened if it would graze one that's further off than the 
     wall -677.1 3127.557 -3610.668 2499.723 200
     room 0 0 Room
     """
-  expect flagged(lines, each(5000, 7575)) == ["Room"]
-  expect flagged(lines, 7576).is_empty()
+  expect flagged(lines, each(5 * millimetre, micrometres(7.575))) == ["Room"]
+  expect flagged(lines, micrometres(7.576)).is_empty()
 }

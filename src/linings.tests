@@ -3,7 +3,7 @@
 import random
 import vectors { vec2 }
 import ./helpers/drawing { heading, snapped, stroke, turned }
-import ./untidy { measure }
+import ./helpers/measuring { measure }
 import ./wall { Wall }
 
 test "lined corners are whole at any angle, whichever wall stops at the other's face" (seed: Int) {

@@ -1,10 +1,11 @@
+import ./helpers/drawing { floor_from }
+import ./helpers/measuring { usual_tolerance }
 import ./helpers/samples { hall }
-import ./plan
-import ./units { millimetre, point_text }
+import ./units { point_text }
 
 // Returns the loose ends when these lines are added to the hall.
-fn loose(lines: Str, tolerance: Int = 10 * millimetre) -> Text {
-  floor = plan.parse("floor G\n{hall}; {lines}".replace(";", "\n"))[0]
+fn loose(lines: Str, tolerance: Int = usual_tolerance) -> Text {
+  floor = floor_from("{hall}; {lines}")
   find(floor, tolerance).map(point => point_text(point)).join(" ")
 }
 

@@ -1,9 +1,10 @@
-import ./plan
+import ./helpers/drawing { floor_from }
+import ./helpers/measuring { usual_tolerance }
 import ./units { millimetre }
 
 // Returns the thickness of each opening that isn't ignored, in millimetres.
-fn thicknesses(lines: Str, tolerance: Int = 10 * millimetre) -> List<Int> {
-  floor = plan.parse("floor G\n" + lines.replace(";", "\n"))[0].in_standard_order()
+fn thicknesses(lines: Str, tolerance: Int = usual_tolerance) -> List<Int> {
+  floor = floor_from(lines).in_standard_order()
   fill(floor.openings, floor.walls, tolerance).walls.map(each => each.thickness / millimetre)
 }
 

@@ -1,4 +1,5 @@
-import ./helpers/samples { hall, listing }
+import ./helpers/measuring { listing }
+import ./helpers/samples { hall }
 
 test "dividers may meet, cross and overshoot" {
   lines = "divider 3150 -900 3150 5900; divider 0 2150 5150 2150; divider 5150 2150 5150 150"

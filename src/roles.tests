@@ -1,4 +1,6 @@
-import ./helpers/samples { hall, listing }
+import ./helpers/measuring { listing }
+import ./helpers/samples { hall }
+import ./units { millimetre }
 
 // A light well in the hall, whose centre lines are 2 m square.
 const well = "wall 3000 1000 5000 1000 200; wall 5000 1000 5000 3000 200; wall 5000 3000 3000 3000 200; wall 3000 3000 3000 1000 200"
@@ -19,7 +21,8 @@ test "a label in a marked courtyard is flagged, even behind a divider" {
 
 test "a room with a gap onto a marked courtyard is measured only if that's closed" {
   broken = marked.replace("wall 3000 1000 5000", "wall 3120 1000 5000")
-  expect listing(broken, 20) == [hall_row, "Closed a gap of 20 mm at (3110, 1000)", note]
+  expect listing(broken, 20 * millimetre)
+    == [hall_row, "Closed a gap of 20 mm at (3110, 1000)", note]
   expect listing(broken) == ["Hall (900, 900) - - - NOT ENCLOSED: open to the outside", note]
 }
 

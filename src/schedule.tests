@@ -2,6 +2,7 @@ import random
 import vectors { vec2 }
 import ./geometry { sides }
 import ./helpers/drawing { heading, stretch }
+import ./helpers/measuring { usual_tolerance }
 import ./helpers/samples { SmallPoint, SmallSegment, rectangle }
 import ./models/division
 import ./models/grid { GridPlan, Measures, Side }
@@ -79,7 +80,7 @@ fn expect_between(area: Area, low: F64, high: F64) {
 test "a tidy plan measures exactly as the model does" (seed: Int) {
   grid = GridPlan.from_seed(seed)
   expected = grid.measure()
-  found = Schedule.of(Placement {}.draw(grid, expected), 10 * millimetre)
+  found = Schedule.of(Placement {}.draw(grid, expected), usual_tolerance)
   expect_matches(found, expected, 0)
   expect found.closed_gaps.is_empty()
 }
@@ -104,7 +105,7 @@ test "so does one with courtyards" (seed: Int) {
   var grid = GridPlan.from_seed(seed), rng = random.stream(seed, 1)
   grid.add_marks(edit rng)
   expected = grid.measure()
-  expect_matches(Schedule.of(Placement {}.draw(grid, expected), 10 * millimetre), expected, 0)
+  expect_matches(Schedule.of(Placement {}.draw(grid, expected), usual_tolerance), expected, 0)
 }
 
 test "so does one with dividers, even if they stop just short" (seed: Int) {
@@ -134,7 +135,7 @@ fn expect_divided_as_model(grid: GridPlan, edit rng: random.Rng) {
 
   // A gap at a corner is closed across it, which moves up to 25 mm² of floor. The model gives a
   // whole pixel of wall to the floor that's nearest to its centre.
-  expect_matches(Schedule.of(floor, 10 * millimetre), expected, 100, traded: 2500)
+  expect_matches(Schedule.of(floor, usual_tolerance), expected, 100, traded: 2500)
 }
 
 test "a wall at any slant is joined to a divider's side just if it's within the tolerance" (
@@ -192,7 +193,7 @@ test "so does one whose walls are in pieces, and each break is reported once" (s
   var rng = random.stream(seed, 1)
   var floor = Placement { angle: 360 * rng.float() }.draw(grid, expected)
   breaks = roughen(edit floor, edit rng)
-  found = Schedule.of(floor, 10 * millimetre)
+  found = Schedule.of(floor, usual_tolerance)
   expect_matches(found, expected, 50)
   expect found.closed_gaps.size == breaks
 }
@@ -244,7 +245,7 @@ test "slanted walls and voids of any shape measure as their model does" (seed: I
   expected = patchwork.measure()
   var rng = random.stream(seed, 1)
   floor = Placement { angle: 360 * rng.float() }.draw_slanted(patchwork, expected)
-  found = Schedule.of(floor, 10 * millimetre)
+  found = Schedule.of(floor, usual_tolerance)
   expect_matches(found, expected, slanted_slack)
   expect found.closed_gaps.is_empty()
 }
@@ -254,7 +255,7 @@ test "so do slanted courtyards" (seed: Int) {
   for _ in 0..rng.between(1, 2) { patchwork.marked.push(rng.below(patchwork.bays.size)) }
   expected = patchwork.measure()
   floor = Placement { angle: 360 * rng.float() }.draw_slanted(patchwork, expected)
-  expect_matches(Schedule.of(floor, 10 * millimetre), expected, slanted_slack)
+  expect_matches(Schedule.of(floor, usual_tolerance), expected, slanted_slack)
 }
 
 // Turning a plan rounds both sides of a break to the grid, which changes it by less than this.
@@ -317,7 +318,7 @@ test "so do walls that are in several leaves for part of their length" (seed: In
   }
 
   floor.walls = drawn
-  expect_matches(Schedule.of(floor, each(0, 10 * millimetre)), expected, slanted_slack)
+  expect_matches(Schedule.of(floor, each(0, usual_tolerance)), expected, slanted_slack)
 }
 
 // Returns a ring of walls whose centre lines are `inset` to the left of these corners' sides.
@@ -344,7 +345,7 @@ test "so do rooms that each have walls of their own, within an outer skin" (seed
     floor.walls.extend(ring_of_walls(corners.map(at => placement.point(at)), inset, thickness))
   }
 
-  found = Schedule.of(floor, each(0, 10 * millimetre))
+  found = Schedule.of(floor, each(0, usual_tolerance))
 
   // A slanted junction goes to the nearest floors, which isn't quite along the centre lines. A room
   // has a quarter of each of four junctions.
@@ -367,7 +368,7 @@ test "so does a slanted partition whose leaves each run into the outside walls" 
   var floor = Placement { angle: 360 * rng.float() }.draw_slanted(patchwork, expected)
   whole = floor.walls.pop() else panic("the partition is last")
   floor.walls.extend(leaves_of(whole, edit rng))
-  found = Schedule.of(floor, each(0, 10 * millimetre))
+  found = Schedule.of(floor, each(0, usual_tolerance))
 
   // A room has half of each of two junctions.
   expect_matches(found, expected, slanted_slack, traded: F64(partition.thickness * 400))
@@ -403,6 +404,8 @@ fn random_point(edit rng: random.Rng) -> Point {
   Point { x: step * rng.between(0, 6_000_000 / step), y: step * rng.between(0, 6_000_000 / step) }
 }
 
+fn any_tolerance(edit rng: random.Rng) -> Int { [0, 10, 400][rng.below(3)] * millimetre }
+
 test "a scribble gives the same schedule in any order" (seed: Int) {
   var rng = random.new(seed)
   floor = scribble(edit rng)
@@ -414,7 +417,7 @@ test "a scribble gives the same schedule in any order" (seed: Int) {
   rng.shuffle(edit shuffled.walls)
   rng.shuffle(edit shuffled.labels)
   rng.shuffle(edit shuffled.voids)
-  tolerance = rng.choice([0, 10_000, 400_000]) else panic("there are choices")
+  tolerance = any_tolerance(edit rng)
   expect Schedule.of(shuffled, tolerance) == Schedule.of(floor, tolerance)
 }
 
@@ -430,7 +433,7 @@ test "openings measure exactly as walls in their places do" (seed: Int) {
     }
   }
 
-  tolerance = rng.choice([0, 10_000, 400_000]) else panic("there are choices")
+  tolerance = any_tolerance(edit rng)
   expect Schedule { ..Schedule.of(marked, tolerance), infill: Infill {} }
     == Schedule.of(floor, tolerance)
 }
@@ -465,7 +468,7 @@ test "openings and dividers give the same schedule in any order, however often" 
   rng.shuffle(edit shuffled.dividers)
   rng.shuffle(edit shuffled.openings.bare)
   rng.shuffle(edit shuffled.openings.sized)
-  tolerance = rng.choice([0, 10_000, 400_000]) else panic("there are choices")
+  tolerance = any_tolerance(edit rng)
   expect Schedule.of(shuffled, tolerance) == Schedule.of(floor, tolerance)
 }
 
@@ -498,7 +501,7 @@ test "dividers only share out what's there, and are ignored just if they make no
   set_time_limit(120s)
   var rng = random.new(seed)
   floor = marked_scribble(edit rng)
-  expect_only_shared_out(floor, [0, 10_000, 400_000][rng.below(3)])
+  expect_only_shared_out(floor, any_tolerance(edit rng))
 }
 
 // Puts a wall around a scribble, well clear of it. Returns a point in the yard that this makes.
@@ -512,9 +515,9 @@ test "a scribble measures the same in a marked courtyard as in the open" (seed: 
   set_time_limit(120s)
   var rng = random.new(seed)
   var floor = scribble(edit rng)
-  in_the_open = Schedule.of(floor, 10 * millimetre)
+  in_the_open = Schedule.of(floor, usual_tolerance)
   floor.marks = [wall_in(edit floor)]
-  found = Schedule.of(floor, 10 * millimetre)
+  found = Schedule.of(floor, usual_tolerance)
   expect found.flags.map(flag => flag.label) == in_the_open.flags.map(flag => flag.label)
   expect found.rows.size == in_the_open.rows.size
 
@@ -542,7 +545,7 @@ test "marks leave every other space's net area exactly as it was, in any order" 
   var rng = random.new(seed)
   var floor = marked_scribble(edit rng)
   yard = wall_in(edit floor)
-  tolerance = [0, 10_000, 400_000][rng.below(3)]
+  tolerance = any_tolerance(edit rng)
   plain = Schedule.of(floor, tolerance)
 
   floor.marks = [yard, random_point(edit rng), random_point(edit rng)]
@@ -598,7 +601,7 @@ test "in a scribble, a room with a wide way out has no area, and a sealed one is
   var rng = random.new(seed)
   floor = scribble(edit rng)
   label = floor.labels[0]
-  found = Schedule.of(Floor { ..floor, labels: [label] }, 10 * millimetre)
+  found = Schedule.of(Floor { ..floor, labels: [label] }, usual_tolerance)
   if found.flags.is_empty() {
     expect not can_escape(floor.walls, label.at, F64(100 * millimetre))
   } else if found.flags[0].fault is :not_enclosed {

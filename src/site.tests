@@ -3,10 +3,7 @@
 import random
 import vectors { vec2 }
 import ./helpers/drawing { heading, snapped, stroke, turned }
-import ./plan
-import ./schedule { Schedule }
-import ./units { area_text, hundredths }
-import ./untidy { measure }
+import ./helpers/measuring { measure, printed_gross }
 import ./wall { Wall }
 
 fn uniform(edit rng: random.Rng, low: F64, high: F64) -> F64 { low + (high - low) * rng.float() }
@@ -57,11 +54,6 @@ test "an outer leaf adds itself and its slit to the gross area" (seed: Int) {
   var rng = random.new(seed)
   room = Room.random(edit rng)
   room.expect_leaf_counted(edit rng, each(1, 1000))
-}
-
-fn printed_gross(lines: Str) -> List<Text> {
-  rows = Schedule.of(plan.parse("floor G\n{lines}")[0], 10_000).rows
-  rows.map(row => area_text(hundredths(row.areas.gross)))
 }
 
 test "a flush leaf counts though its wall is lengthened" {

@@ -1,21 +1,18 @@
-import ./helpers/drawing { walls }
+import ./helpers/drawing { floor_from, walls }
+import ./helpers/measuring { square_metres }
 import ./links
 import ./pieces { Pieces }
-import ./plan
 
-// Areas in these tests are in square metres, to four places.
-fn square_metres(area: Area) -> F64 { F64(Int((area + 100_000_000) / 200_000_000)) / 10_000 }
-
-// `marks` has the plan's other lines.
-fn survey(lines: Str, marks: Str = "") -> Survey {
-  floor = plan.parse("floor G\n{marks}")[0]
-  drawn = walls(lines)
+// `others` has the plan's other lines. Walls that touch are linked but not lengthened, so that a
+// survey is tested on the junctions as they're drawn.
+fn survey(lines: Str, others: Str = "") -> Survey {
+  (drawn, floor) = (walls(lines), floor_from(others))
   Survey.of(Network.of(drawn, links.find(Pieces.of(drawn))), floor.labels, floor.voids, floor.marks)
 }
 
 // Returns each space's net, gross and void areas, from left to right.
-fn areas(lines: Str, marks: Str = "") -> List<(F64, F64, F64)> {
-  survey(lines, marks).ledger.spaces.map(space => {
+fn areas(lines: Str, others: Str = "") -> List<(F64, F64, F64)> {
+  survey(lines, others).ledger.spaces.map(space => {
     (square_metres(space.net), square_metres(space.gross), square_metres(space.void))
   })
 }

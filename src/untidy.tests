@@ -1,30 +1,17 @@
 // What's done to join an untidy drawing up mustn't change its areas by more than the untidiness.
 import random
 import vectors { vec2 }
-import ./geometry { Area, Segment }
+import ./geometry { Segment }
 import ./helpers/drawing { any_way, heading, stroke, turned, walls }
-import ./plan { Floor }
-import ./schedule { Schedule }
+import ./helpers/measuring { measure }
 import ./wall { Wall }
-
-// To four places.
-fn square_metres(area: Area) -> F64 { F64(Int((area + 100_000_000) / 200_000_000)) / 10_000 }
-
-// Returns each space's net and gross areas, from left to right. Semicolons separate the walls.
-fn areas(lines: Str) -> List<(F64, F64)> { measure(walls(lines)) }
-
-pub fn measure(drawn: [Wall]) -> List<(F64, F64)> {
-  Schedule.of(Floor { name: "G", walls: drawn }, 10_000).rows.map(row => {
-    (square_metres(row.areas.net), square_metres(row.areas.gross))
-  })
-}
 
 // Its net area is 9.36 m², and its gross is 14.96 m².
 const hut = "0 0 4000 0 400; 4000 0 4000 3000 400; 4000 3000 0 3000 400; 0 3000 0 0 400"
 
 test "a pier that's 5 mm off a wall counts for just itself and that slit" {
-  expect areas("{hut}; 1500 405 2500 405 400") == [(8.955, 14.96)]
-  expect areas("{hut}; 1500 -405 2500 -405 400") == [(9.36, 15.365)]
+  expect measure(walls("{hut}; 1500 405 2500 405 400")) == [(8.955, 14.96)]
+  expect measure(walls("{hut}; 1500 -405 2500 -405 400")) == [(9.36, 15.365)]
 }
 
 // Both plans have the same rooms, whose areas agree to within `slack` square metres.
@@ -54,12 +41,12 @@ test "a wall that's 1 mm off another, at any slant, measures as if it touched" (
 test "the floor in the angle between two walls that touch stays with its own room" {
   // The thin wall leaves a corner of the thick one's end, and has a slope of -7/24.
   hall = "0 0 8800 0 200; 8800 0 8800 6000 200; 8800 6000 0 6000 200; 0 6000 0 0 200"
-  found = areas("{hall}; 0 3000 4000 3000 1000; 4014 3548 8814 2148 100")
+  found = measure(walls("{hall}; 0 3000 4000 3000 1000; 4014 3548 8814 2148 100"))
   expect found[0].0 == 22.1185
 }
 
 test "an outer leaf counts though it's 0.01 mm out of true" {
-  expect areas("{hut}; 0 -250 4000 -250.01 100") == [(9.36, 15.36)]
+  expect measure(walls("{hut}; 0 -250 4000 -250.01 100")) == [(9.36, 15.36)]
 }
 
 // Moves each end by up to `miss` millimetres, in any direction.
@@ -89,7 +76,7 @@ test "a leaf whose ends are up to 1 mm out measures as a true one does" (seed: I
 }
 
 test "a corner is whole though two copies of a wall run just past it" {
-  expect areas("{hut}; -10 0 2000 0 400; -20 0 3000 0 400") == [(9.36, 14.96)]
+  expect measure(walls("{hut}; -10 0 2000 0 400; -20 0 3000 0 400")) == [(9.36, 14.96)]
 }
 
 test "so is one whose walls are in short pieces that just miss each other" {
@@ -139,7 +126,7 @@ test "corners are whole however their walls overlap, break and overshoot" (seed:
 }
 
 test "a garden wall that leaves a corner takes nothing from it" {
-  expect areas("{hut}; 0 0 {each("-3000 0", "-3000 -3000")} 100") == [(9.36, 14.96)]
+  expect measure(walls("{hut}; 0 0 {each("-3000 0", "-3000 -3000")} 100")) == [(9.36, 14.96)]
 }
 
 test "nor do copies of its walls, where one runs far past it and one by a hair" {

@@ -1,8 +1,5 @@
 // Small shapes that several modules' tests share.
 import ../geometry { Point, Segment }
-import ../plan
-import ../report
-import ../schedule { Schedule }
 
 // On a grid this coarse, segments often overlap, share ends or cross between grid points.
 pub type Coordinate = Int where 0 <= it <= 9
@@ -29,13 +26,3 @@ pub fn rectangle(left: Int, bottom: Int, right: Int, top: Int) -> List<Point> {
 // Its floor is 7.7 m by 4.7 m, from (150, 150).
 pub const hall =
   "wall 0 0 8000 0 300; wall 8000 0 8000 5000 300; wall 8000 5000 0 5000 300; wall 0 5000 0 0 300"
-
-// Returns the rows and notes that are printed for these lines of a plan, with single spaces. The
-// tolerance is in millimetres.
-pub fn listing(lines: Str, tolerance: Int = 10) -> List<Text> {
-  floor = plan.parse("floor G\n" + lines.replace(";", "\n"))[0]
-  page = report.render([Schedule.of(floor, 1000 * tolerance)], [[]])
-  page.lines()[2..]
-    .filter(line => not (line.starts_with("Total") or line.starts_with("Outline")))
-    .map(line => line.words().list().join(" "))
-}
