@@ -1,5 +1,10 @@
+import random
+import vectors { vec2 }
 import ./helpers/measuring { listing, usual_tolerance }
+import ./helpers/placement { Placement, blur }
 import ./helpers/samples { hall }
+import ./plan { Floor }
+import ./schedule { Schedule }
 import ./units { millimetre }
 
 // Returns how many spaces these lines make of the hall, and the width and place of each listed gap.
@@ -134,4 +139,38 @@ test "leaves that stop together have one gap if they touch, and otherwise one ea
 test "a gap at the side of a divider that divides nothing isn't listed" {
   expect listing("{hall}; {stem}; divider 3000 3000 5000 3000")
     == listing("{hall}; {stem}") + ["Ignored a divider at (4000, 3000), which divides nothing"]
+}
+
+test "a wall at any slant is joined to a divider's side just if it's within the tolerance" (
+  seed: Int,
+) {
+  var rng = random.new(seed)
+  placement = Placement { angle: 360 * rng.float() }
+  corners = [(0, 0), (8000, 0), (8000, 6000), (0, 6000)].map(at => placement.point(at))
+  (lean, thickness) = (rng.below(2) * rng.between(-3000, 3000), rng.between(50, 400))
+  leaning = Segment { from: placement.point((4000 + lean, 0)), to: placement.point((4000, 3000)) }
+
+  // The nearer corner of the wall's end is this far north of its centre.
+  rise = F64(thickness * lean.abs()) / 2 / vec2(F64(lean), 3000.0).length()
+  level = 3000 + geometry.rounded(rise) + rng.between(1, 300)
+  width = geometry.rounded((F64(level - 3000) - rise) * F64(millimetre))
+  floor = Floor {
+    name: "G",
+    walls: (sides(corners) + [leaning]).map(line => Wall {
+      line,
+      thickness: thickness * millimetre,
+    }),
+    dividers: [Segment { from: placement.point((0, level)), to: placement.point((8000, level)) }],
+  }
+
+  open = Schedule.of(floor, width - blur)
+  expect open.rows.size == 2 and open.divider_gaps.is_empty()
+
+  closed = Schedule.of(floor, width + blur)
+  expect closed.rows.size == 3 and closed.divider_gaps.size == 1
+  gap = closed.divider_gaps[0]
+  expect (gap.width - width).abs() < blur
+  if lean == 0 {
+    expect leaning.projection(gap.at).vector_to(gap.at).length() < F64(blur)
+  }
 }
