@@ -1,17 +1,16 @@
-// Rooms with rounded corners, which are drawn as short walls that meet exactly. The model adds up
-// those walls' rectangles and mitres, and shares no code with the program. Sizes are in
+// Rooms with rounded corners, which are drawn as short walls that meet exactly. Sizes are in
 // millimetres.
 import random
 import vectors { vec2 }
 import ./gaps
 import ./helpers/drawing { heading, ring, snapped, spot_of, stroke, turned, walls }
 import ./helpers/measuring { measure, usual_tolerance }
-import ./models/shapes { Shape, Spot, direction }
+import ./models/mitred_ring
+import ./models/shapes { Spot, direction }
 import ./network { Network }
 import ./plan { Floor }
 import ./schedule { Schedule }
 import ./units { millimetre }
-import ./wall { Wall }
 
 // Returns the points of an arc that rounds off the corner between two others.
 fn rounded_off(before: Spot, corner: Spot, after: Spot, radius: F64, pieces: Int) -> List<Spot> {
@@ -35,42 +34,13 @@ fn ell(radius: F64, pieces: Int) -> List<Spot> {
     + [corners[4], corners[5]]
 }
 
-fn body_of(drawn: Wall) -> Shape {
-  Shape.strip(spot_of(drawn.line.from), spot_of(drawn.line.to), F64(drawn.thickness) / 1000)
-}
-
-// Returns what's past the square ends of two walls of one thickness, and between the faces of both.
-fn mitre(before: Wall, after: Wall) -> Shape {
-  (at, half) = (spot_of(before.line.to), F64(before.thickness) / 2000)
-  (first, second) =
-    (direction(spot_of(before.line.from), at), direction(at, spot_of(after.line.to)))
-  outward = if first.cross(second) > 0 { -half } else { half }
-  (a, b) = (first.perpendicular() * outward, second.perpendicular() * outward)
-  Shape.of([at, at + a, at + (a + b) / (1 + first.dot(second)), at + b])
-}
-
-// Returns the net and gross areas within a ring of walls, in square metres.
-fn model(around: [Wall]) -> (F64, F64) {
-  inside = Shape.of(around.map(each => spot_of(each.line.from)))
-  solids = around.map(each => body_of(each))
-    + List.filled_by(around.size, i => mitre(around[i], around[(i + 1) % around.size]))
-  var net = 0.0, gross = 0.0
-  for cell in Shape.strip(vec2(-2e4, 0.0), vec2(2e4, 0.0), 4e4).cut_by([inside] + solids) {
-    is_solid = solids.any(solid => solid.holds(cell.middle()))
-    if is_solid or inside.holds(cell.middle()) { gross += cell.area() }
-    if not is_solid and inside.holds(cell.middle()) { net += cell.area() }
-  }
-
-  (net / 1e6, gross / 1e6)
-}
-
 test "a rounded corner has just the wall that its mitred pieces cover" (seed: Int) {
   var rng = random.new(seed)
   thickness = F64(rng.between(100, 600))
   radius = thickness * (0.25 + [0.5, 2.0][rng.below(2)] * rng.float())
   neat = ring(ell(radius, rng.between(1, 12)), thickness)
   drawn = snapped(turned(neat, [0.0, 360 * rng.float()][rng.below(2)]), each(1, 1000))
-  (net, gross) = model(drawn)
+  (net, gross) = mitred_ring.areas(drawn.map(each => spot_of(each.line.from)), thickness)
   found = measure(drawn)
   expect found.size == 1
   expect (found[0].0 - net).abs() < 0.0002
