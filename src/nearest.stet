@@ -125,7 +125,15 @@ fn Division.divide(edit self, region: Region, candidates: [Border]) {
   if has_two_parts(close) {
     if box.radius() <= @finest { return @trace_between(region, close) }
   } else if box.radius() <= @finest or area <= finest_area {
-    return @cut_between(region, best, @closest(rivals, centre))
+    rival = @closest(rivals, centre)
+    part = @area_nearer(region, best, rival)
+
+    // A sliver with holes may be wide, and a straight cut of each ring can then be far out. If that
+    // gives one owner much more than there is, it's halved again.
+    if box.radius() <= @finest or -finest_area <= part <= area + finest_area {
+      @credit(best.owner, part)
+      return @credit(rival.owner, area - part)
+    }
   }
 
   size = box.high - box.low
@@ -135,13 +143,11 @@ fn Division.divide(edit self, region: Region, candidates: [Border]) {
   }
 }
 
-fn Division.cut_between(edit self, region: Region, a: Border, b: Border) {
-  part = area_of(region.map(ring => {
-    polygon.clip(ring, point => @distance(a, point) - @distance(b, point))
-  }))
-
-  @credit(a.owner, part)
-  @credit(b.owner, area_of(region) - part)
+// Returns the area that's nearer to `a` than to `b`, taking the line between those to be straight.
+fn Division.area_nearer(self, region: Region, a: Border, b: Border) -> F64 {
+  area_of(
+    region.map(ring => polygon.clip(ring, point => @distance(a, point) - @distance(b, point)))
+  )
 }
 
 fn has_two_parts(borders: [Border]) -> Bool {

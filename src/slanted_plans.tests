@@ -3,7 +3,7 @@ import random
 import ./geometry { Point, Segment, sides }
 import ./helpers/comparing { expect_matches }
 import ./helpers/drawing { stretch }
-import ./helpers/measuring { usual_tolerance }
+import ./helpers/measuring { listing, usual_tolerance }
 import ./helpers/placement { Placement, blur }
 import ./models/slanted { Bay, Pattern, SlantedPlan, Span }
 import ./plan { Floor }
@@ -143,4 +143,54 @@ test "so does a slanted partition whose leaves each run into the outside walls" 
 
   // A room has half of each of two junctions.
   expect_matches(found, expected, slanted_slack, traded: F64(partition.thickness * 400))
+}
+
+test "a cavity that goes all around six rooms is shared out to the nearest of them" {
+  lines = """
+    wall 420.987 -127.981 3968.297 -1702.818 119
+    wall 3968.297 -1702.818 5277.579 1412.244 119
+    wall 5277.579 1412.244 2150.984 3428.988 119
+    wall 2150.984 3428.988 420.987 -127.981 119
+    wall 2203.453 3536.752 5316.455 1528.776 119
+    wall 5316.455 1528.776 6476.289 5619.475 119
+    wall 6476.289 5619.475 3787.381 6785.558 119
+    wall 3787.381 6785.558 2203.453 3536.752 119
+    wall 4063.55 -1763.951 6939.431 -3849.721 134
+    wall 6939.431 -3849.721 9021.426 -550.019 134
+    wall 9021.426 -550.019 5377.755 1362.822 134
+    wall 5377.755 1362.822 4063.55 -1763.951 134
+    wall 5422.184 1465.428 9068.626 -448.867 119
+    wall 9068.626 -448.867 10906.98 3358.006 119
+    wall 10906.98 3358.006 6585.205 5567.366 119
+    wall 6585.205 5567.366 5422.184 1465.428 119
+    wall 7065.865 -3895.768 10394.307 -5748.292 79
+    wall 10394.307 -5748.292 12681.136 -1529.103 79
+    wall 12681.136 -1529.103 9131.809 -621.505 79
+    wall 9131.809 -621.505 7065.865 -3895.768 79
+    wall 9169.918 -495.518 12770.149 -1416.134 134
+    wall 12770.149 -1416.134 14450.732 2316.295 134
+    wall 14450.732 2316.295 11013.524 3322.23 134
+    wall 11013.524 3322.23 9169.918 -495.518 134
+    wall 2055.357 3550.176 3720.705 6965.981 79
+    wall 3720.705 6965.981 6581.68 5725.278 79
+    wall 6581.68 5725.278 11015.371 3458.705 79
+    wall 11015.371 3458.705 14632.667 2400.066 79
+    wall 14632.667 2400.066 12870.906 -1512.651 79
+    wall 12870.906 -1512.651 10457.477 -5965.418 79
+    wall 10457.477 -5965.418 6910.985 -3991.535 79
+    wall 6910.985 -3991.535 3959.726 -1851.095 79
+    wall 3959.726 -1851.095 233.034 -196.621 79
+    wall 233.034 -196.621 2055.357 3550.176 79
+    room 2954.356 752.73 1
+    room 4446.181 4367.009 2
+    room 6350.498 -1200.178 3
+    room 7994.978 2485.836 4
+    room 9818.689 -2946.623 5
+    room 11850.564 931.497 6
+    """
+  expect listing(lines)[3..] == [
+    "4 (7994.978, 2485.836) 17.82 20.49 0.00",
+    "5 (9818.689, -2946.623) 15.26 18.28 0.00",
+    "6 (11850.564, 931.497) 13.95 16.76 0.00",
+  ]
 }
