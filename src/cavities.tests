@@ -120,7 +120,7 @@ test "a garden wall of two leaves adds nothing, wherever it leaves and however f
   expect_gross(box(0, 0, 5000, 4000, inner) + skin + garden, [], size, edit rng)
 }
 
-test "nor does its length matter where the building curves away from it" (seed: Int) {
+test "a garden wall's length doesn't matter where the building curves away from it" (seed: Int) {
   var rng = random.new(seed)
   (pieces, angle) = (rng.between(3, 12), 360 * rng.float())
   curve = List.filled_by(pieces + 1, i => {
@@ -172,7 +172,9 @@ test "a window is one opening in each leaf, or one with the wall's whole thickne
     == "(unlabeled space) (50, 50) 19.11 23.10 0.00"
 }
 
-test "a corner is whole beside such a window, which stops at the end wall's face" (seed: Int) {
+test "a corner is whole where a window through both leaves stops at the end wall's face" (
+  seed: Int,
+) {
   var rng = random.new(seed)
   [inner, outer] = [0.0, 259.0].map(out => {
     [

@@ -35,13 +35,13 @@ test "a gap between dividers is listed once" {
     == (3, ["3", "4"])
 }
 
-test "so is one to where two others meet, whichever side it's on" {
+test "a divider's gap to where two others meet is listed once, whichever side it's on" {
   (short, other) = each(("0 3000 1995", 5000), ("5000 3000 2005", 0))
   lines = "divider 3000 {short}; divider 3000 2000 3000 {other}; divider 0 2000 8000 2000"
   expect outcome(lines) == (4, ["5"])
 }
 
-test "so is one to a corner, to a window in a wall, or from two dividers that meet" {
+test "a gap is listed once if it's to a corner, to a window, or from two dividers that meet" {
   expect outcome("divider 156 158 5000 5000") == (2, ["6"])
   expect outcome("divider 3000 158 3000 5000; opening 2000 0 3000 0") == (2, ["8"])
   expect outcome("divider 3000 158 1000 5000; divider 3000 158 5000 5000") == (3, ["8"])
@@ -98,7 +98,7 @@ test "a gap at a divider's side is closed only if it's within the tolerance" {
   expect placed("{across}; {stem}", each(5, 1000) * millimetre) == (3, at_centre)
 }
 
-test "at a slant, it's closed from the wall's nearer corner" {
+test "a slanted wall's gap to a divider's side is closed from its nearer corner" {
   expect placed("{across}; wall 1776.25 0 4000 2965 100") == (3, ["5 mm at (3960, 2997.5)"])
 }
 

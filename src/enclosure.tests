@@ -90,7 +90,9 @@ fn bodies_of(walls: [Wall]) -> List<Shape> {
   Pieces.of(walls).all.map(piece => { Shape.of(piece.body.map(corner => spot_of(corner))) })
 }
 
-test "so is one with other walls near its gaps" (seed: Int) {
+test "a ring with other walls near its gaps is a room just when the tolerance seals it" (
+  seed: Int,
+) {
   var rng = random.new(seed)
   floor = room_within(cluttered_ring(edit rng))
   widest = sealing_gap(bodies_of(floor.walls))
@@ -230,7 +232,7 @@ fn scribble_around_label(edit rng: random.Rng) -> List<Strip> {
   strips
 }
 
-test "so is a room in a scribble" (seed: Int) {
+test "a room in a scribble is enclosed just when the tolerance seals it" (seed: Int) {
   var rng = random.new(seed)
   floor = room_within(scribble_around_label(edit rng))
   _ = expect_sealed_from(floor, sealing_gap(bodies_of(floor.walls)).width)

@@ -19,7 +19,7 @@ test "a tidy plan measures exactly as the model does" (seed: Int) {
   expect found.closed_gaps.is_empty()
 }
 
-test "so does one at any angle, far from the origin" (seed: Int) {
+test "a plan at any angle, far from the origin, measures as the model does" (seed: Int) {
   grid = GridPlan.from_seed(seed)
   expected = grid.measure()
   var rng = random.stream(seed, 1)
@@ -35,20 +35,20 @@ test "so does one at any angle, far from the origin" (seed: Int) {
   expect found.closed_gaps.is_empty()
 }
 
-test "so does one with courtyards" (seed: Int) {
+test "a plan with courtyards measures exactly as the model does" (seed: Int) {
   var grid = GridPlan.from_seed(seed), rng = random.stream(seed, 1)
   grid.add_marks(edit rng)
   expected = grid.measure()
   expect_matches(Schedule.of(Placement {}.draw(grid, expected), usual_tolerance), expected, 0)
 }
 
-test "so does one with dividers, even if they stop just short" (seed: Int) {
+test "a plan with dividers measures as the model does, even if they stop just short" (seed: Int) {
   set_time_limit(120s)
   var rng = random.stream(seed, 1)
   expect_divided_as_model(GridPlan.from_seed(seed), edit rng)
 }
 
-test "so does one with both courtyards and dividers" (seed: Int) {
+test "a plan with both courtyards and dividers measures as the model does" (seed: Int) {
   set_time_limit(120s)
   var grid = GridPlan.from_seed(seed), rng = random.stream(seed, 1)
   grid.add_marks(edit rng)
@@ -90,7 +90,7 @@ fn roughen(edit floor: Floor, edit rng: random.Rng) -> Int {
   breaks
 }
 
-test "so does one whose walls are in pieces, and each break is reported once" (seed: Int) {
+test "walls in pieces measure as the model does, and each break is reported once" (seed: Int) {
   grid = GridPlan.from_seed(seed)
   expected = grid.measure()
   var rng = random.stream(seed, 1)
@@ -107,7 +107,9 @@ fn turns_at(grid: GridPlan, side: Side, end: (Int, Int)) -> Bool {
   others.size > 0 and others.all(other => other.is_level != side.is_level)
 }
 
-test "so does one whose walls stop short of their junctions, or just past them" (seed: Int) {
+test "walls that stop short of their junctions, or just past, measure as the model does" (
+  seed: Int,
+) {
   grid = GridPlan.from_seed(seed)
   expected = grid.measure()
   var rng = random.stream(seed, 1)

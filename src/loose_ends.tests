@@ -17,7 +17,7 @@ test "an end is loose unless something comes within the tolerance" {
   expect loose("{kind} 3000 5161 3000 160.001 {thickness}") == "(3000, 160.001) (3000, 5161)"
 }
 
-test "any part of the square end will do, but the wall's side won't" {
+test "a wall's end is met at any part of its square end, but not along its side" {
   expect loose("{stub}; divider 3110 2000 8000 2000") == ""
   expect loose("{stub}; divider 3100 1989 8000 1989") == "(3000, 2000)"
 }

@@ -656,7 +656,7 @@ test "a wall that stops just short of a divider's side is joined to it" with sce
     """)
 }
 
-test "one that stops further off is loose" with scenarios {
+test "a wall that stops more than the tolerance short of a divider's side is loose" with scenarios {
   expect_schedule("--loose-ends", studios + "wall 4000 0 4000 3239 100", 1, """
     Floor: G
     Room               At (mm)       Net m²  Gross m²  Voids m²
@@ -692,7 +692,7 @@ test "a 100 mm cavity is wall when the building is turned" with scenarios {
     """)
 }
 
-test "so is one that branches between two rooms" with scenarios {
+test "a 100 mm cavity that branches between two rooms is wall" with scenarios {
   input = """
     floor G
     wall 0 0 4000 0 100
@@ -888,7 +888,7 @@ test "a cavity wall around a terrace is a garden wall, however long" with scenar
     """)
 }
 
-test "so is one that runs on from a corner" with scenarios {
+test "a cavity wall that runs on from a corner is a garden wall" with scenarios {
   input = """
     floor G
     wall 0 0 5000 0 100

@@ -16,16 +16,16 @@ test "an opening takes the thinnest wall at either end, unless it has its own th
   expect thicknesses("{door} 400; {around}") == [400]
 }
 
-test "the wall may run through, but has to come to an end of the opening" {
+test "an opening continues a wall that runs through it, but not one that reaches neither end" {
   expect thicknesses("{door}; wall -500 0 2000 0 300; wall 100 0 800 0 100") == [300]
 }
 
-test "the wall's centre line has to come within the tolerance" {
+test "an opening continues a wall only if its centre line comes within the tolerance" {
   expect thicknesses("{door}; wall {each("910 0 2000 0", "-500 10 2000 10")} 300") == [300]
   expect thicknesses("{door}; wall {each("910.001 0 2000 0", "908 8 2000 8")} 300") == []
 }
 
-test "the wall has to be within 15 degrees" {
+test "an opening continues a wall only if that's within 15 degrees" {
   expect thicknesses("{door}; wall 900 0 1900 267.9 300") == [300]
   expect thicknesses("{door}; wall 900 0 1900 268 300") == []
 }

@@ -17,7 +17,9 @@ test "each rectangle's cells add up to its area" (diagonals: List<SmallSegment>)
   }
 }
 
-test "so do each triangle's, apart from rounding" (triangles: List<[SmallPoint; 3]>) {
+test "each triangle's cells add up to its area, apart from rounding" (
+  triangles: List<[SmallPoint; 3]>,
+) {
   scale = 1_000_000
   shapes = List.filled_by(min(triangles.size, 8), tag => {
     corners = triangles[tag].map(corner => Point { x: scale * corner.x, y: scale * corner.y })

@@ -1,7 +1,7 @@
 import random
 import ./helpers/samples { rectangle, segment }
 
-test "reads each kind of line" {
+test "a floor's name, walls, labels and voids are read" {
   text =
     "\u{feff}# A hut\r\nfloor Top  floor\r\n\nwall 0 -1 2.5 3 0.2\n room 1\t2 Bed #2\nvoid 0 0 1 2"
   expect parse(text) == [

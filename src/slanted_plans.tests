@@ -24,7 +24,7 @@ test "slanted walls and voids of any shape measure as their model does" (seed: I
   expect found.closed_gaps.is_empty()
 }
 
-test "so do slanted courtyards" (seed: Int) {
+test "slanted courtyards measure as their model does" (seed: Int) {
   var patchwork = SlantedPlan.from_seed(seed, each(Pattern.all)), rng = random.stream(seed, 1)
   for _ in 0..rng.between(1, 2) { patchwork.marked.push(rng.below(patchwork.bays.size)) }
   expected = patchwork.measure()
@@ -77,7 +77,7 @@ fn leaves_of(whole: Wall, edit rng: random.Rng) -> List<Wall> {
 }
 
 // In a sharp triangle the leaves could overlap another wall, and would then be split along with it.
-test "so do walls that are in several leaves for part of their length" (seed: Int) {
+test "walls in several leaves for part of their length measure as solid ones do" (seed: Int) {
   patchwork = SlantedPlan.from_seed(seed, :quadrilaterals)
   expected = patchwork.measure()
   var rng = random.stream(seed, 1)
@@ -103,7 +103,7 @@ fn ring_of_walls(corners: [Point], inset: Int, thickness: Int) -> List<Wall> {
   sides(moved).map(line => Wall { line, thickness })
 }
 
-test "so do rooms that each have walls of their own, within an outer skin" (seed: Int) {
+test "rooms with their own walls, in an outer skin, measure as with shared walls" (seed: Int) {
   var rng = random.new(seed)
   half = rng.between(80, 150)
   patchwork = SlantedPlan.fully_walled(edit rng, 2 * half)
@@ -123,7 +123,9 @@ test "so do rooms that each have walls of their own, within an outer skin" (seed
   expect_matches(found, expected, slanted_slack, traded: F64(4 * half * half))
 }
 
-test "so does a slanted partition whose leaves each run into the outside walls" (seed: Int) {
+test "a slanted partition whose leaves run into the outside walls measures as one wall" (
+  seed: Int,
+) {
   var rng = random.new(seed)
   foot = (rng.between(2000, 5000), 0)
   head = (rng.between(2000, 5000), 4000)

@@ -79,7 +79,7 @@ test "a corner is whole though two copies of a wall run just past it" {
   expect measure(walls("{hut}; -10 0 2000 0 400; -20 0 3000 0 400")) == [(9.36, 14.96)]
 }
 
-test "so is one whose walls are in short pieces that just miss each other" {
+test "a corner is whole though its walls are in short pieces that just miss each other" {
   rest = "4000 0 4000 3000 400; 4000 3000 0 3000 400"
   corner = each(
     // Each end is nearest to the line of a piece that doesn't reach it.
@@ -129,7 +129,7 @@ test "a garden wall that leaves a corner takes nothing from it" {
   expect measure(walls("{hut}; 0 0 {each("-3000 0", "-3000 -3000")} 100")) == [(9.36, 14.96)]
 }
 
-test "nor do copies of its walls, where one runs far past it and one by a hair" {
+test "a corner is whole though copies of its walls run past it, one far and one by a hair" {
   north = "4710.6 3000.205 -787.735 3000.386 400; 4488.937 3000.111 -518.81 3000.007 400"
   west = "-0.332 3000.456 -0.115 0 400; 0.15 3744.403 0.487 0 400"
   expect_alike(walls("0 0 4000 0 400; 4000 0 4000 3000 400; {north}; {west}"), walls(hut), 0.005)
