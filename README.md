@@ -1,42 +1,59 @@
 # Floor plan area scheduler
 
-A command that rebuilds rooms from drawn wall segments, and prints their net and gross areas. Walls
-may cross, overlap, run at any angle or stop just short of meeting. You can mark doors and windows,
-divide open-plan rooms, and mark a courtyard as outside.
+This command turns a floor plan into an area schedule, which is the table that an architect uses to
+report the size of each room. You give it a text file of walls and room labels. It works out the
+rooms on each floor, and prints their net and gross areas.
+
+The drawing needn't be tidy. Walls may cross, overlap, run at any angle or stop just short of
+meeting. You can also mark doors and windows, divide open-plan rooms, and mark a courtyard as
+outside.
+
+## Measuring a plan
+
+This plan, examples/lodge.plan, has two rooms and a stair opening:
+
+```
+floor Ground
+# Four outside walls and a partition, each by its centre line and thickness, in millimetres.
+wall 0 0 8000 0 200
+wall 8000 0 8000 5000 200
+wall 8000 5000 0 5000 200
+wall 0 5000 0 0 200
+wall 3000 0 3000 5000 100
+# A label anywhere in each room, and a stair opening by two opposite corners.
+room 1500 2500 Kitchen
+room 5000 2500 Living room
+void 6000 1000 7000 3000
+```
+
+Build the program, and give it the plan:
 
     stet build
-    tmp/main examples/cottage.plan
+    tmp/main examples/lodge.plan
 
 ```
 Floor: Ground
-Room               At (mm)       Net m²  Gross m²  Voids m²
-Hall               (3000, 1000)    6.66      8.17      0.00
-Kitchen            (2500, 4000)   18.24     21.37      0.00
-Living room        (7000, 3000)   20.66     24.88      0.00
-(unlabeled space)  (150, 150)      1.80      2.90      0.00
-Total                             47.36     57.32      0.00
-Outline 57.33 m² = 57.32 gross + 0.00 voids + 0.01 rounding
-Closed a gap of 8 mm at (5050, 5846)
-
-Floor: First
-Room     At (mm)       Net m²  Gross m²  Voids m²
-Bedroom  (7000, 3000)   20.66     25.09      0.00
-Landing  (1000, 1000)    6.12      8.81      2.52
-Study    (2500, 4000)       -         -         -  NOT ENCLOSED: open to the outside
-Total                   26.78     33.90      2.52
-Outline 36.42 m² = 33.90 gross + 2.52 voids
-Any wall beside a room that's open to the outside is counted as an outside wall
-
-All floors: 74.14 m² net, 91.22 m² gross, 2.52 m² voids
+Room         At (mm)       Net m²  Gross m²  Voids m²
+Kitchen      (1500, 2500)   13.68     16.12      0.00
+Living room  (5000, 2500)   21.28     24.52      2.00
+Total                       34.96     40.64      2.00
+Outline 42.64 m² = 40.64 gross + 2.00 voids
 ```
 
-The study has a 40 mm gap, and the tolerance is 10 mm unless you set it. This closes the gap, and
-says where it was:
+A room's net area is the floor inside its walls, and its gross area adds its share of those walls.
+The stair opening is a void, so it's taken from both. The last line shows that the gross areas and
+the voids add up to all that's within the building's outline.
 
+The program closes any gap in the walls that's within a tolerance, and says where it was. The
+tolerance is 10 mm unless you set it. A wider gap stays open, and a room that it leaves unenclosed
+is flagged instead of being given an area. The study in examples/cottage.plan has a 40 mm gap, so
+the first of these commands flags it, and the second measures it:
+
+    tmp/main examples/cottage.plan
     tmp/main --tolerance 40 examples/cottage.plan
 
-With no file, it reads standard input. It exits with 0 if every room has an area, 1 if some room is
-flagged, 2 if the plan or an option can't be used, and 3 if the output couldn't be written.
+With no file, the program reads standard input. It exits with 0 if every room has an area, 1 if some
+room is flagged, 2 if the plan or an option can't be used, and 3 if the output couldn't be written.
 
 ## The plan file
 
@@ -60,8 +77,8 @@ Lengths are in millimetres, and are read to the nearest 0.001. Blank lines and l
 - **The outline** goes around the enclosed spaces and their walls. A marked courtyard, a garden wall
   or a wall drawn past a corner isn't part of it. Each area is rounded on its own and the totals add
   the printed figures, so any difference from the outline is shown as rounding.
-- **Corners** are mitred. Walls that overlap or stand back to back are one wall, which is split down
-  the middle of the whole. Draw a curve as short walls that meet exactly, end to end.
+- **Corners** are mitred. Walls that overlap or stand back to back are the leaves of one wall, which
+  is split down the middle of the whole. Draw a curve as short walls that meet exactly, end to end.
 - **A cavity** is an unlabeled space that's on average 105 mm wide or less, and counts as wall. Both
   leaves and the cavity count whole beside an enclosed space, and are garden wall beyond it. A cavity
   has to be closed all round, so give such a garden wall a wall across its far end. If you leave that
@@ -131,6 +148,17 @@ the building changes nothing, and nor does one in a wall or a cavity:
 
 ## Limits
 
+Three bugs are known:
+
+- Where a divider meets a wall at a rough joint, some wall can go to the wrong room. With 600 mm
+  walls, that has moved 0.17 m² of gross area.
+- A gap to a divider's side can stay open, and not be listed, if a slanted wall's last piece is
+  shorter than the tolerance.
+- Two leaves that stop together, but converge by a millimetre, may be neither listed as loose nor
+  joined to a divider's side.
+
+The program has these other limits:
+
 - Lengthening walls that touch at a shallow angle can take floor, and that isn't reported. A 600 mm
   wall that a 100 mm one leaves at 17 degrees grows by 1 m, which takes 0.5 m².
 - A plan may need a higher tolerance than any width that's listed, since gaps that one repair closes
@@ -149,9 +177,9 @@ the building changes nothing, and nor does one in a wall or a cavity:
 The program cuts a floor into tiles, each of which is all floor, all wall or all void. The proofs
 cover what's done with those tiles. Reading the plan and all of the geometry are only tested: where
 the outline runs, what covers each tile, which space a tile or a label is in, and whose share a wall
-is. So a schedule can add up and still be wrong, as in the cases in REVIEWS.md.
+is. So a schedule can add up and still be wrong, as it is in some of the limits above.
 
-Proved, for every run that finishes:
+These are proved for every run that finishes:
 
 - **The areas add up.** Before rounding, a floor's gross areas plus its voids equal the area within
   its outline. No tile is dropped or counted twice, even under several voids, and no net area is
@@ -179,31 +207,15 @@ Proved, for every run that finishes:
   there's a flag, and otherwise 0. The totals, the lines under the table, the wording of a flag, and
   turning the figures and the table into text are only tested.
 
-The tests have hand-worked cases and two floors of 10,000 rooms, one walled and one open-plan, and
-they time curves of 48 pieces. They also generate plans, and compare the results with models that
-don't use the program's geometry:
+Everything else is only tested. Some tests are plans whose areas were worked out by hand. Others
+generate plans, and compare the program's areas with those of slow, simple models, or with the same
+plan drawn more neatly or in another order. Most areas have to agree to far less than the 0.01 m²
+that's printed. Looser limits apply where a plan is rounded to whole millimetres (0.02 m²), and to
+how the wall at a junction is shared among its rooms. The models use none of the program's geometry,
+except that some tests of gaps take the walls' rectangles and mitres from it. Two floors of 10,000
+rooms test it at size.
 
-| Plans | What has to agree |
-|-|-|
-| Right angles, tidy, turned, in pieces or rough at their junctions | Net, gross, voids and outline, to 50 mm² |
-| Right angles, turned, with dividers that meet, cross, overshoot or stop short | The same, to 100 mm², and each part's gross to 2,600 mm² |
-| Slanted walls, with voids that overlap, are concave or cross themselves | Net, gross, voids and outline, to 100 mm² |
-| Walls in two or three leaves, and rooms that each have their own walls | The same, but where leaves run into a junction, gross only to within that junction's area |
-| Breaks 0.003 mm either side of a tolerance of up to 400 mm | The same, and which breaks are reported |
-| Rough rings of walls, scribbles, and gaps beside lengthened walls | The least tolerance that encloses the room, to 0.003 mm |
-| Rooms with an outer leaf, turned and rounded to whole millimetres | Net and gross, to 0.02 m² |
-| Tidy, divided or slanted plans with courtyards | As for the same plans without them |
-| Lined corners, and 100 mm cavities that branch, turned and rounded | Net and gross, to within what the rounding moves |
-| Walls of two leaves that run on for up to 40 m, turned and rounded | Gross, as for a solid wall, to 0.001 m², or 0.014 m² in whole millimetres |
-| Rounded corners of up to 12 pieces, jutting out and in | Net and gross, as for their mitred pieces, to 200 mm² |
+Overflow and indexes are checked at run time. To run the proofs and then the tests:
 
-The models let an outside corner go to any of the rooms that meet there. Where a ring has other
-walls near its gaps, in a scribble, and beside lengthened walls, the model takes the drawn walls'
-rectangles and mitres from the program.
-
-Other tests compare an untidy plan with the same one drawn neatly, to 0.005 m²: a wall 1 mm off
-another, a leaf that's out of true, and corners whose walls overlap, break and overshoot. A
-scribble in a marked courtyard is compared with the same one in the open: net areas and totals to
-100 mm², and each room's gross and voids to 2,500 mm².
-
-Overflow and indexes are checked at run time.
+    stet prove --thorough
+    stet test --thorough --scripts

@@ -20,6 +20,17 @@ fn expect_schedule(arguments: Str, input: Str, exit_code: u8, stdout: Str) {
   })
 }
 
+const readme: [u8] = embed "../README.md"
+const lodge: [u8] = embed "../examples/lodge.plan"
+
+test "README.md's first example runs as shown" with scenarios {
+  with_tool(() => {
+    printed = run_command("", input: lodge.utf8_lossy())
+    expect printed.exit_code == 0
+    expect readme.contains(lodge) and readme.contains("```\n{printed.stdout}```")
+  })
+}
+
 test "rooms, an unlabeled space and a void, on two floors" with scenarios {
   input = hut
     + "wall 1000 0 1000 3000 100\nroom 2000 2000 Living room\nvoid 3000 1000 5000 2000\n"
