@@ -91,7 +91,7 @@ pub fn Roles.of(network: Network, layout: Layout, labels: [Point], marks: [Point
   roles
 }
 
-// Takes into the building the faces that are `garden_wall` only for want of another role.
+// Each face within a wall starts as `garden_wall`. Makes cores of those that are the building's.
 pub fn Roles.add_cores(edit self, network: Network, partings: Partings) {
   claim @keeps_spaces_of(old self)
 
